@@ -1,0 +1,37 @@
+# Notes
+
+## Open questions
+The brief leaves these open. Each says what the app does until the owner decides otherwise.
+
+1. **May someone who was never asked about further contact be suggested?** The brief bars only those who declined. So they're suggested, marked "Ask first".
+2. **Which of two results on the same day is the latest?** The one that was entered last, so a retake in the afternoon replaces the morning's result. If two interviewers disagree about one interview, the second to type it in decides.
+3. **Does a recent failure rule someone out?** No. That assessment is left for them to take again, and the failure is shown.
+4. **Who is a "past finalist"?** Anyone in the book, however far they got, unless they've accepted an offer and still work here.
+5. **May the recruiter change an interviewer's result?** The recruiter may delete one, since its author may have left, but can't rewrite it.
+
+## Rules that always hold
+
+### Who sees and does what
+- A visitor sees nothing but the sign-in form. Nobody joins without the recruiter's invitation.
+- An interviewer sees the assessments, the openings and who is in them, and each candidate's name, headline and results, with their notes.
+- Only the recruiter sees contact details, private notes, answers about further contact, offers and suggestions.
+- Only the recruiter changes assessments, openings, candidates, who is in an opening, offers, the age limit and the team.
+- Anyone on the team can record a result, and only in their own name.
+- Nobody edits a result that someone else entered. Only its author or the recruiter deletes it.
+
+### What counts
+- Only a candidate's latest result for an assessment counts. An older pass never makes up for a newer failure.
+- A result counts only while it's within the recruiter's age limit.
+- An assessment can be skipped exactly when the result that counts is a pass.
+- No result is dated in the future.
+
+### Who is suggested
+- Someone who declined further contact is never suggested, and can't be brought into an opening.
+- Nobody is ranked below a person who has more assessments left.
+
+### The book stays whole
+- An opening needs at least one assessment, and lists none twice.
+- Nothing refers to a candidate, an assessment or an opening that's gone. So erasing a candidate leaves nothing about them in the book.
+
+## Other rules
+- "Today" is the date in São Paulo, wherever the reader is.
