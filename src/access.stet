@@ -3,7 +3,7 @@
 import calls
 import server/backend { User }
 import ./roles { Role }
-import ./rows { Assessment }
+import ./rows { Assessment, Opening }
 import ./state { State }
 
 // ## The recruiter
@@ -27,4 +27,8 @@ pub fn check_recruiter(user: User) { _ = recruiter(user) }
 
 pub fn assessment(db: State, id: Str) -> Assessment {
   db.assessments.get(id) else fail calls.not_found("That assessment isn't in the book.")
+}
+
+pub fn opening(db: State, id: Str) -> Opening {
+  db.openings.get(id) else fail calls.not_found("That opening isn't in the book.")
 }

@@ -15,7 +15,7 @@ test "each route refuses those whom it isn't for" with scenarios {
 // What an interviewer may use follows `except`, so a route that's added later has to refuse them.
 const only_for_the_recruiter = """
   /_calls/* except /_calls/account/* /_calls/reset/* /_calls/session /_calls/sign_out
-  /_calls/assessments/list
+  /_calls/assessments/list /_calls/openings/list /_calls/openings/one
   """
 
 // This is called for each of two users, on one server.

@@ -42,6 +42,10 @@ export mutation delete(user: User, edit db: State, seen: Seen<ListedAssessment>)
   access.check_recruiter(user)
   id = seen.value.id
   seen.check_unchanged(ListedAssessment { id, details: access.assessment(db, id).details })
+  if db.opening_that_needs(id) is some(opening) {
+    fail calls.invalid("The opening “{opening.details.title}” needs this assessment.")
+  }
+
   db.assessments.remove(id)
 }
 

@@ -8,7 +8,7 @@ with scenarios
 
 test "the recruiter adds, edits and deletes an assessment" with test_tabs {
   play(() => {
-    tab = signed_in("rita").open_tab("/")
+    tab = signed_in("rita").open_tab("/assessments")
     for name in ["System design", "Ética"] {
       tab.click("New assessment")
       tab.type("Name", name)
@@ -47,7 +47,7 @@ test "an interviewer reads the assessments, but can't change them" with test_tab
   play(() => {
     _ = signed_in("rita").send(Server.assessments.add(AssessmentDetails { name: "Coding" }))
     (ivo, _) = invited("ivo")
-    tab = ivo.open_tab("/")
+    tab = ivo.open_tab("/assessments")
     expect tab.is_visible("Coding") and tab.count(css("main button")) == 0
     expect ivo.send(Server.assessments.add(AssessmentDetails { name: "Chess" })) fails e
       and e.message == "Only the recruiter can do that."

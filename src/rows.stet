@@ -1,5 +1,6 @@
 // The rows of the book. A row's `details` are what its form may set, and the server sets the rest.
 // A form shows the message that follows each `where`.
+import time { Date }
 
 pub type Name = Text
   where not it.is_blank() and it.char_count() <= 100, "Enter a name of up to 100 characters."
@@ -12,3 +13,11 @@ pub type Minutes = Int where 1 <= it <= 2_400, "Enter from 1 to 2,400 minutes."
 
 pub data AssessmentDetails { name: Name, minutes: Minutes = 60, description: Notes = "" }
 pub data Assessment { details: AssessmentDetails }
+
+// ## Openings
+
+pub data OpeningDetails { title: Name, assessment_ids: List<Text> }
+  where 0 < assessment_ids.size == Set.of(assessment_ids).size,
+    "Pick at least one assessment, and none twice."
+
+pub data Opening { details: OpeningDetails, opened_on: Date, is_open: Bool = true }

@@ -3,11 +3,12 @@ import server/members
 import server/saved_state
 import server/store
 import ./roles { Role }
-import ./rows { Assessment, Name }
+import ./rows { Assessment, Name, Opening }
 
 pub type State {
   pub names: store.Table<Text, Name> = store.Table(),  // the team's, by account id
   pub assessments: store.Table<Text, Assessment> = store.Table(),
+  pub openings: store.Table<Text, Opening> = store.Table(),
 }
 
 pub State is store.Tables
@@ -40,10 +41,39 @@ pub State is saved_state.Stored {
     only_own_name = after.names.all_changes(before.names, (id, _, _) => id == tx.user_id)
     tx.guard_rule("only the recruiter names someone else", by_recruiter or only_own_name)
   }
+
+  fn invariants(before: State, after: State, edit checks: saved_state.Checks) {
+    checks.guard_rule("a row only refers to what's in the book", has_what_rows_name(before, after))
+    checks.guard_rule(
+      "nothing is removed while a row refers to it",
+      removes_only_unused(before, after),
+    )
+  }
 }
 
 fn is_same_book(before: State, after: State) -> Bool {
   // A new table won't compile until it's listed here.
-  State { names: _, assessments } = after
+  State { names: _, assessments, openings } = after
   assessments.all_changes(before.assessments, (_, _, _) => false)
+    and openings.all_changes(before.openings, (_, _, _) => false)
+}
+
+fn has_what_rows_name(before: State, after: State) -> Bool {
+  State { assessments, openings, .. } = after
+  openings.all_new_values(
+    before.openings,
+    opening => opening.details.assessment_ids,
+    ids => ids.all(id => assessments.has(id)),
+  )
+}
+
+fn removes_only_unused(before: State, after: State) -> Bool {
+  after.assessments.all_changes(
+    before.assessments,
+    (id, _, kept) => kept is not none or after.opening_that_needs(id) is none,
+  )
+}
+
+pub fn State.opening_that_needs(self, assessment_id: Str) -> Opening? {
+  @openings.all().values().first_where(opening => opening.details.assessment_ids.has(assessment_id))
 }

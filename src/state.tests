@@ -1,5 +1,9 @@
 // These tests break each rule on purpose. The mutations never do, so nothing else would notice if a
 // rule were weakened.
+import ./office
+import ./rows { OpeningDetails }
+
+const today = office.today(Moment.epoch())
 
 fn sample() -> State {
   var book = State {}
@@ -7,7 +11,13 @@ fn sample() -> State {
     details: rows.AssessmentDetails { name: "Coding" },
   })
 
+  book.openings.insert("backend", opening_for("coding"))
   book
+}
+
+fn opening_for(assessment_id: Str) -> Opening {
+  details = OpeningDetails { title: "Backend", assessment_ids: [assessment_id] }
+  Opening { details, opened_on: today }
 }
 
 // Returns the name of the rule that stops `user_id` from making this edit. Rita is the recruiter.
@@ -26,6 +36,7 @@ fn expect_only_recruiter(make_edit: fn(edit State)) {
 }
 
 test "only the recruiter keeps the book" {
+  expect_only_recruiter(book => book.openings.put("mobile", opening_for("coding")))
   expect_only_recruiter(book => book.assessments.put("coding", Assessment {
     details: rows.AssessmentDetails { name: "Pairing" },
   }))
@@ -35,4 +46,14 @@ test "only the recruiter names someone else" {
   expect broken_rule(each("rita", "bia"), book => book.names.put("bia", "Bia")) is none
   expect broken_rule("ivo", book => book.names.put("bia", "Bia"))
     == "only the recruiter names someone else"
+}
+
+test "a row only refers to what's in the book" {
+  rule = "a row only refers to what's in the book"
+  expect broken_rule("rita", book => book.openings.put("backend", opening_for("chess"))) == rule
+}
+
+test "nothing is removed while a row refers to it" {
+  rule = "nothing is removed while a row refers to it"
+  expect broken_rule("rita", book => book.assessments.remove("coding")) == rule
 }

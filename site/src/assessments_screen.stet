@@ -10,7 +10,7 @@ import ./parts { IconButton, ScreenHeader }
 import ./wording
 import ../../src/account
 
-view AssessmentsScreen() at "/" in Shell {
+view AssessmentsScreen() at "/assessments" in Shell {
   live is_recruiter = await Server.account.is_recruiter()
   live listed = await Server.assessments.list()
   var is_adding = false

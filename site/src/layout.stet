@@ -45,6 +45,7 @@ pub view Shell(children: view()) in Layout {
     <header>
       <a class="brand" href="/"><Icon name={icons.book_marked}/>{app_name}</a>
       <nav>
+        <NavLink section="openings"><Icon name={icons.briefcase}/>"Openings"</NavLink>
         <NavLink section="assessments"><Icon name={icons.list_checks}/>"Assessments"</NavLink>
       </nav>
       <AccountMenu me={@me}/>
@@ -53,8 +54,14 @@ pub view Shell(children: view()) in Layout {
   </div>
 }
 
+// The first screen belongs to the section "openings".
 view NavLink(section: Str, children: view()) {
-  <a href="/{section}" aria-current={if router.segments().first() == section { "page" }}>
+  live is_current = (router.segments().first() else "openings") == section
+
+  <a
+    href={if section == "openings" { "/" } else { "/{section}" }}
+    aria-current={if @is_current { "page" }}
+  >
     children()
   </a>
 }

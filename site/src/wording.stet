@@ -1,4 +1,6 @@
 // How the page words its figures.
+import locale
+import ../../src/openings { ShownOpening }
 
 pub fn length(minutes: Int) -> Text {
   match (minutes / 60, minutes % 60) {
@@ -9,3 +11,8 @@ pub fn length(minutes: Int) -> Text {
 }
 
 expect [0, 45, 60, 150].map(length) == ["0 min", "45 min", "1 h", "2 h 30 min"]
+
+pub fn opening_facts(opening: ShownOpening) -> Text {
+  count = opening.assessment_names.size.with_noun("assessment", "assessments")
+  "Opened {locale.date(opening.opened_on)} · {count} · {length(opening.minutes)} from start to finish"
+}

@@ -1,0 +1,60 @@
+// The first screen, which has every opening.
+import icons { Icon }
+import ../../src/account
+import ../../src/openings { ShownOpening }
+import ./layout { Shell }
+import ./opening_form { OpeningDialog }
+import ./parts { ScreenHeader }
+import ./wording
+
+view OpeningsScreen() at "/" in Shell {
+  live is_recruiter = await Server.account.is_recruiter()
+  live listed = await Server.openings.list()
+  live open = @listed.filter(opening => opening.is_open)
+  live closed = @listed.filter(opening => not opening.is_open)
+  var is_adding = false
+
+  <ScreenHeader title="Openings" about="Each search starts from the interviews that still count.">
+    if @is_recruiter {
+      <button class="primary" on.click={@is_adding = true}>
+        <Icon name={icons.plus}/>"New opening"
+      </button>
+    }
+  </ScreenHeader>
+  if @open.is_empty() {
+    <p class="empty">"Nothing is open right now."</p>
+  } else {
+    <div class="opening-cards">
+      for opening in @open { <OpeningCard opening={opening}/> }
+    </div>
+  }
+  if not @closed.is_empty() { <ClosedOpenings closed={@closed}/> }
+  if @is_adding {
+    <OpeningDialog saved={none} on.close={@is_adding = false}/>
+  }
+}
+
+view OpeningCard(opening: ShownOpening) {
+  <article class="card stack">
+    <hgroup>
+      <h2><a href="/openings/{opening.id}">{opening.details.title}</a></h2>
+      <p>{opening.assessment_names.join(" → ")}</p>
+    </hgroup>
+  </article>
+}
+
+view ClosedOpenings(closed: [ShownOpening]) {
+  <section class="closed-openings">
+    <h2>"Closed"</h2>
+    <ul class="list">
+      for opening in closed {
+        <li>
+          <div>
+            <a href="/openings/{opening.id}">{opening.details.title}</a>
+            <small>{wording.opening_facts(opening)}</small>
+          </div>
+        </li>
+      }
+    </ul>
+  </section>
+}

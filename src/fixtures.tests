@@ -1,0 +1,27 @@
+// What scenes start from. A scene's first day is 2027-03-01.
+import server/scenarios { TestClient }
+import ./account { signed_in }
+import ./assessments
+import ./openings
+import ./rows { AssessmentDetails, Minutes, Name, OpeningDetails }
+
+// Rita is the recruiter. The rest are the ids of three assessments, and of an opening that needs
+// all three.
+pub data Book { rita: TestClient, screening: Text, coding: Text, design: Text, backend: Text }
+
+pub fn start_book() -> Book {
+  rita = signed_in("rita")
+  screening = add_assessment(rita, "Screening", 30)
+  coding = add_assessment(rita, "Coding", 90)
+  design = add_assessment(rita, "Design", 60)
+  backend = add_opening(rita, "Backend", [screening, coding, design])
+  Book { rita, screening, coding, design, backend }
+}
+
+pub fn add_assessment(rita: TestClient, name: Name, minutes: Minutes) -> Text {
+  rita.send(Server.assessments.add(AssessmentDetails { name, minutes }))
+}
+
+pub fn add_opening(rita: TestClient, title: Name, assessment_ids: [Text]) -> Text {
+  rita.send(Server.openings.add(OpeningDetails { title, assessment_ids }))
+}

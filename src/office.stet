@@ -1,0 +1,13 @@
+// The book goes by the date in São Paulo, wherever the server or the reader is.
+import time { Date }
+import tzdata
+
+const sao_paulo = tzdata.load("America/Sao_Paulo") else panic("tzdata has São Paulo")
+
+pub fn today(now: Moment) -> Date { sao_paulo.to_local(now).date }
+
+test "the day changes at midnight in São Paulo, three hours after it does in UTC" {
+  midnight = time.parse("2027-03-02T03:00:00Z") else never
+  expect "{today(midnight - 1s)}" == "2027-03-01"
+  expect "{today(midnight)}" == "2027-03-02"
+}

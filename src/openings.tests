@@ -1,0 +1,68 @@
+import test_tabs { css, role }
+import server/scenarios
+import ./fixtures { add_opening, start_book }
+import ./main { play }
+import ./people { invited }
+import ./assessments
+
+with scenarios
+
+test "the recruiter adds an opening, and changes which assessments it needs" with test_tabs {
+  play(() => {
+    tab = start_book().rita.open_tab("/")
+    tab.click("New opening")
+    tab.type("Job title", "Mobile")
+    tab.click("Save")
+    expect tab.has_text(css("dialog"), "Pick at least one assessment, and none twice.")
+    for name in ["Screening", "Design", "Coding"] {
+      tab.type("Pick an assessment", name[..3])
+      tab.click(role(:option, name: name))
+    }
+
+    tab.click("Save")
+    expect tab.texts(css(".needs li")) == ["Screening", "Design", "Coding"]
+    expect tab.is_visible("Opened Mar 1, 2027 · 3 assessments · 3 h from start to finish")
+
+    tab.click("Edit opening")
+    tab.click("Remove Design")
+    tab.click("Save")
+    expect tab.texts(css(".needs li")) == ["Screening", "Coding"]
+    expect tab.is_visible("Opened Mar 1, 2027 · 2 assessments · 2 h from start to finish")
+  })
+}
+
+test "a closed opening is listed apart, until it's reopened" with test_tabs {
+  play(() => {
+    tab = start_book().rita.open_tab("/")
+    tab.click("Backend")
+    tab.click("Close opening")
+    tab.click("Openings")
+    expect tab.is_visible("Nothing is open right now.")
+    expect tab.texts(css(".closed-openings a")) == ["Backend"]
+    tab.click("Backend")
+    tab.click("Reopen")
+    tab.click("Openings")
+    expect tab.texts(css(".opening-cards h2")) == ["Backend"] and not tab.is_visible("Closed")
+  })
+}
+
+test "an opening's assessments have to exist, and can't be deleted from under it" {
+  play(() => {
+    rita = start_book().rita
+    expect add_opening(rita, "Mobile", ["made-up"]) fails e and e.message.contains("been deleted")
+    coding = copy rita.send(Server.assessments.list())[0]
+    expect rita.send(Server.assessments.delete(Seen.of(coding))) fails e
+      and e.message == "The opening “Backend” needs this assessment."
+  })
+}
+
+test "an interviewer reads an opening, but can't change it" with test_tabs {
+  play(() => {
+    (book, (ivo, _)) = (start_book(), invited("ivo"))
+    tab = ivo.open_tab("/openings/{book.backend}")
+    expect tab.is_visible("Backend") and tab.count(css("main button")) == 0
+    seen = Seen.of(ivo.send(Server.openings.one(book.backend)))
+    expect ivo.send(Server.openings.set_open(seen, false)) fails e and e.kind is :forbidden
+    expect add_opening(ivo, "Mobile", [book.coding]) fails e and e.kind is :forbidden
+  })
+}
