@@ -35,3 +35,4 @@ The brief leaves these open. Each says what the app does until the owner decides
 
 ## Other rules
 - "Today" is the date in São Paulo, wherever the reader is.
+- Two assessments can't share a name, and two candidates can't share an email address.

@@ -22,6 +22,7 @@
 /* Forms and what's typed in them */
 .form-dialog { width: 32rem }
 .form-dialog > h2 { margin-block-end: 1rem }
+.field-pair { display: grid; gap: 1rem; grid-template-columns: repeat(auto-fit, minmax(11rem, 1fr)) }
 .notes { white-space: pre-line; overflow-wrap: anywhere }
 
 /* Openings */
@@ -32,3 +33,17 @@
 .needs { display: flex; flex-wrap: wrap; gap: 0.25rem 0.6rem; padding: 0; list-style: none; font-weight: 500 }
 .needs li { margin: 0 }
 .needs li:not(:last-child)::after { content: "→" / ""; margin-inline-start: 0.6rem; color: var(--muted-foreground) }
+
+/* Candidates */
+.who { display: flex; align-items: center; gap: 0.65rem; min-width: 0 }
+.who > div { min-width: 0; overflow-wrap: anywhere }
+.who a { color: inherit; font-weight: 600; text-decoration: none }
+.who a:hover { text-decoration: underline }
+.who small { display: block; color: var(--muted-foreground); font-weight: 400 }
+.with-aside { display: flex; flex-wrap: wrap; align-items: start; gap: 2rem }
+.with-aside > div { flex: 999 1 28rem; min-width: 0 }
+.with-aside > aside { flex: 1 1 18rem; min-width: 0 }
+.eyebrow { display: flex; align-items: center; gap: 0.4rem; color: var(--muted-foreground); font-size: 0.72rem; font-weight: 600; letter-spacing: 0.05em; text-transform: uppercase }
+.private-card dl { display: block }
+.private-card dt { color: var(--muted-foreground); font-size: 0.8rem }
+.private-card dd { margin: 0 0 0.6rem; overflow-wrap: anywhere }

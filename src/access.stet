@@ -2,19 +2,24 @@
 // test the user themselves.
 import calls
 import server/backend { User }
+import server/private_rows { Private, Reader }
 import ./roles { Role }
-import ./rows { Assessment, Opening }
+import ./rows { Assessment, Candidate, Contact, Opening }
 import ./state { State }
 
 // ## The recruiter
 
 // Only this module can make one, so a function that takes one can't be called for anyone else.
-pub check Recruiter { id: Text }
+pub check Recruiter { reader: Reader }
+
+// Private rows belong to the role and not to a person, so a new recruiter inherits them.
+const private_owner = "recruiter"
 
 pub fn as_recruiter(user: User) -> Recruiter? {
   claim (result is not none) == (user.role >= Role.recruiter.rank)
 
-  if user.role >= Role.recruiter.rank { Recruiter { id: user.id } } else { none }
+  if user.role < Role.recruiter.rank { return none }
+  Recruiter { reader: private_rows.read_as(private_owner) }
 }
 
 pub fn recruiter(user: User) -> Recruiter {
@@ -22,6 +27,18 @@ pub fn recruiter(user: User) -> Recruiter {
 }
 
 pub fn check_recruiter(user: User) { _ = recruiter(user) }
+
+// ## What only the recruiter may read
+
+pub fn for_recruiter<T>(take row: T) -> Private<T> { Private(private_owner, row) }
+
+fn Recruiter.open<T: Copy + Owned>(self, stored: Private<T>) -> T {
+  stored.read(@reader) else panic("every private row is the recruiter's")
+}
+
+pub fn Recruiter.contact(self, db: State, candidate_id: Str) -> Contact {
+  @open(db.contacts.get(candidate_id) else return Contact {})
+}
 
 // ## What the whole team may read
 
@@ -31,4 +48,8 @@ pub fn assessment(db: State, id: Str) -> Assessment {
 
 pub fn opening(db: State, id: Str) -> Opening {
   db.openings.get(id) else fail calls.not_found("That opening isn't in the book.")
+}
+
+pub fn candidate(db: State, id: Str) -> Candidate {
+  db.candidates.get(id) else fail calls.not_found("That candidate isn't in the book.")
 }

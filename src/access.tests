@@ -2,6 +2,8 @@ import server/access_test { Customer }
 import server/scenarios { anonymous }
 import server/two_worlds
 import ./account { signed_in }
+import ./candidates { CandidateDetails, reachable }
+import ./fixtures { start_book }
 import ./main { play }
 import ./people { invited }
 
@@ -16,6 +18,7 @@ test "each route refuses those whom it isn't for" with scenarios {
 const only_for_the_recruiter = """
   /_calls/* except /_calls/account/* /_calls/reset/* /_calls/session /_calls/sign_out
   /_calls/assessments/list /_calls/openings/list /_calls/openings/one
+  /_calls/candidates/list /_calls/candidates/profile /_calls/candidates/private_file
   """
 
 // This is called for each of two users, on one server.
@@ -43,6 +46,20 @@ test "only the recruiter can tell what a colleague's email address is" with scen
       outsiders: [bo, anonymous()],
       () => rita.post_call(Server.people.invite("Ann", "ann@example.com", :interviewer)),
       () => rita.post_call(Server.people.invite("Ann", "amy@example.com", :interviewer)),
+    )
+  })
+}
+
+test "only the recruiter can tell how to reach a candidate, or what was noted about them"
+    with scenarios {
+  set_time_limit(5m)
+  two_worlds.run(play, worlds => {
+    (rita, (ivo, _)) = (start_book().rita, invited("ivo"))
+    _ = worlds.secretly_either(
+      owner: rita,
+      outsiders: [ivo, anonymous()],
+      () => rita.post_call(Server.candidates.add(reachable("Ana", "ana@example.com"))),
+      () => rita.post_call(Server.candidates.add(CandidateDetails { name: "Ana" })),
     )
   })
 }

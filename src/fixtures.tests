@@ -2,6 +2,7 @@
 import server/scenarios { TestClient }
 import ./account { signed_in }
 import ./assessments
+import ./candidates { CandidateDetails }
 import ./openings
 import ./rows { AssessmentDetails, Minutes, Name, OpeningDetails }
 
@@ -24,4 +25,8 @@ pub fn add_assessment(rita: TestClient, name: Name, minutes: Minutes) -> Text {
 
 pub fn add_opening(rita: TestClient, title: Name, assessment_ids: [Text]) -> Text {
   rita.send(Server.openings.add(OpeningDetails { title, assessment_ids }))
+}
+
+pub fn add_candidate(book: Book, name: Name) -> Text {
+  book.rita.send(Server.candidates.add(CandidateDetails { name }))
 }

@@ -10,10 +10,15 @@ import server/compression
 import server/config
 import server/earlier_pages
 import server/http
+import server/private_rows
 import server/saved_state
+import ./access
 import ./people
 import ./routes
 import ./state { database }
+
+// A private row can only be opened for the recruiter. This doesn't cover a copy of what's in it.
+claim never uses private_rows.read_as except [access.as_recruiter]
 
 fn main() {
   system.private_file_modes()  // so that this machine's other users can't read what it saves

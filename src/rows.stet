@@ -1,10 +1,12 @@
 // The rows of the book. A row's `details` are what its form may set, and the server sets the rest.
 // A form shows the message that follows each `where`.
+import email { Email }
 import time { Date }
 
 pub type Name = Text
   where not it.is_blank() and it.char_count() <= 100, "Enter a name of up to 100 characters."
 
+pub type Line = Text where it.char_count() <= 120, "Keep this to 120 characters."
 pub type Notes = Text where it.char_count() <= 4_000, "Keep this to 4,000 characters."
 
 // ## Assessments
@@ -21,3 +23,8 @@ pub data OpeningDetails { title: Name, assessment_ids: List<Text> }
     "Pick at least one assessment, and none twice."
 
 pub data Opening { details: OpeningDetails, opened_on: Date, is_open: Bool = true }
+
+// ## Candidates
+
+pub data Candidate { name: Name, headline: Line = "" }
+pub data Contact { email: Email? = none, phone: Line = "", notes: Notes = "" }

@@ -1,14 +1,19 @@
 // What the server saves, and the rules that every change has to follow.
 import server/members
+import server/private_rows { Private }
 import server/saved_state
 import server/store
 import ./roles { Role }
-import ./rows { Assessment, Name, Opening }
+import ./rows { Assessment, Candidate, Contact, Name, Opening }
 
 pub type State {
   pub names: store.Table<Text, Name> = store.Table(),  // the team's, by account id
   pub assessments: store.Table<Text, Assessment> = store.Table(),
   pub openings: store.Table<Text, Opening> = store.Table(),
+  pub candidates: store.Table<Text, Candidate> = store.Table(),
+
+  // Only the recruiter can look inside these rows. Their keys begin with a candidate's id.
+  pub contacts: store.Table<Text, Private<Contact>> = store.Table(),
 }
 
 pub State is store.Tables
@@ -53,9 +58,11 @@ pub State is saved_state.Stored {
 
 fn is_same_book(before: State, after: State) -> Bool {
   // A new table won't compile until it's listed here.
-  State { names: _, assessments, openings } = after
+  State { names: _, assessments, openings, candidates, contacts } = after
   assessments.all_changes(before.assessments, (_, _, _) => false)
     and openings.all_changes(before.openings, (_, _, _) => false)
+    and candidates.all_changes(before.candidates, (_, _, _) => false)
+    and contacts.all_changes(before.contacts, (_, _, _) => false)
 }
 
 fn has_what_rows_name(before: State, after: State) -> Bool {

@@ -1,5 +1,6 @@
 // These tests break each rule on purpose. The mutations never do, so nothing else would notice if a
 // rule were weakened.
+import ./access { for_recruiter }
 import ./office
 import ./rows { OpeningDetails }
 
@@ -12,6 +13,7 @@ fn sample() -> State {
   })
 
   book.openings.insert("backend", opening_for("coding"))
+  book.candidates.insert("ana", Candidate { name: "Ana" })
   book
 }
 
@@ -36,6 +38,8 @@ fn expect_only_recruiter(make_edit: fn(edit State)) {
 }
 
 test "only the recruiter keeps the book" {
+  expect_only_recruiter(book => book.candidates.put("ana", Candidate { name: "Anna" }))
+  expect_only_recruiter(book => book.contacts.put("ana", for_recruiter(Contact { phone: "11" })))
   expect_only_recruiter(book => book.openings.put("mobile", opening_for("coding")))
   expect_only_recruiter(book => book.assessments.put("coding", Assessment {
     details: rows.AssessmentDetails { name: "Pairing" },

@@ -5,6 +5,8 @@ import site
 import ./layout { Lobby }
 import ./account_screen
 import ./assessments_screen
+import ./candidate_screen
+import ./candidates_screen
 import ./opening_screen
 import ./openings_screen
 import ./people_screen

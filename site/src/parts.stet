@@ -1,4 +1,5 @@
 // Small parts that several screens draw.
+import avatar { Avatar }
 
 // A screen's title and what it's for, with its buttons as the children.
 pub view ScreenHeader(title: Str, about: Str, children: view()) {
@@ -17,4 +18,12 @@ pub view IconButton(verb: Str, subject: Str, children: view(), ...button) {
   <button class="ghost icon small" aria-label="{verb} {subject}" data-tip="{verb}" ...>
     children()
   </button>
+}
+
+// A candidate's name, which leads to their page, and a line about them.
+pub view Who(id: Str, name: Str, about: Str) {
+  <div class="who">
+    <Avatar name={name}/>
+    <div><a href="/candidates/{id}">{name}</a><small>{about}</small></div>
+  </div>
 }
