@@ -1,5 +1,6 @@
+import calls { Edit }
 import server/access_test { Customer }
-import server/scenarios { anonymous }
+import server/scenarios { TestClient, anonymous }
 import server/two_worlds
 import ./account { signed_in }
 import ./candidates { CandidateDetails, reachable }
@@ -26,6 +27,7 @@ fn set_up_users(name: Str) -> Customer {
   (user, signed_out, rita) = (invited(name).0, invited("old-{name}").0, signed_in("rita"))
   expect signed_out.post("/_calls/sign_out", "").status() == 204
   (leaver, leaver_id) = invited("left-{name}", :recruiter)
+  add_examples(rita, name)
   Customer {
     people: [user],
     staff: [copy rita],
@@ -33,6 +35,13 @@ fn set_up_users(name: Str) -> Customer {
     refused: [(signed_out, "/_calls/account/me")],
     leavers: [(leaver, rita.new_call(Server.people.set_disabled(leaver_id, true)))],
   }
+}
+
+// These calls show the test how to make each route work.
+fn add_examples(rita: TestClient, name: Str) {
+  details = reachable(name, "candidate-{name}@example.com")
+  candidate = rita.send(Server.candidates.add(details))
+  _ = rita.send(Server.candidates.update(candidate, Edit.of(details, details)))
 }
 
 // This plays a scene twice, changing only a secret, and fails if any route then sends an outsider
@@ -61,5 +70,10 @@ test "only the recruiter can tell how to reach a candidate, or what was noted ab
       () => rita.post_call(Server.candidates.add(reachable("Ana", "ana@example.com"))),
       () => rita.post_call(Server.candidates.add(CandidateDetails { name: "Ana" })),
     )
+
+    // An Edit holds a guess at what's saved, so its refusal mustn't depend on that.
+    (ana, guess) =
+      (ivo.send(Server.candidates.list())[0].profile.id, CandidateDetails { name: "Ana" })
+    _ = ivo.post_call(Server.candidates.update(ana, Edit.of(guess, guess)))
   })
 }

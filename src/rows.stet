@@ -28,3 +28,12 @@ pub data Opening { details: OpeningDetails, opened_on: Date, is_open: Bool = tru
 
 pub data Candidate { name: Name, headline: Line = "" }
 pub data Contact { email: Email? = none, phone: Line = "", notes: Notes = "" }
+
+// ## Results
+
+pub type Outcome = passed | failed
+
+pub data ResultDetails { assessment_id: Text, outcome: Outcome, held_on: Date, notes: Notes = "" }
+
+// How many months a result counts for.
+pub type AgeLimit = Int where 1 <= it <= 120, "Enter from 1 to 120 months."

@@ -11,9 +11,9 @@ import ./forms { Field, FormButtons, FormDialog }
 import ./parts { IconButton }
 
 // Edits `saved`, or adds an opening if that's none.
-pub view OpeningDialog(saved: ShownOpening?, on.close) {
+pub view OpeningDialog(saved: read ShownOpening?, on.close) {
   live catalog = Server.assessments.list()
-  var draft = Draft.of(saved?.details)
+  var draft = Draft.of(copy saved?.details)
 
   <FormDialog
     title={if saved is none { "Add an opening" } else { "Edit the opening" }}

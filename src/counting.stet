@@ -1,0 +1,117 @@
+// Which results count. A `history` is all of one candidate's results, in the order that they were
+// entered.
+import time { Date }
+import ./rows { AgeLimit, ResultDetails }
+
+// ## The age limit
+
+pub data Cutoff { today: Date, months: AgeLimit }
+
+const end_of_time = Date { year: 9999, month: 12, day: 31 }
+
+pub fn Cutoff.last_day(self, held_on: Date) -> Date {
+  held_on.plus_months(@months) else end_of_time
+}
+
+pub fn Cutoff.admits(self, held_on: Date) -> Bool {
+  claim result == is_within_limit(held_on, self)
+
+  held_on <= @today <= @last_day(held_on)
+}
+
+// This counts calendar months forward from the result, and shares no arithmetic with the code.
+spec fn is_within_limit(held_on: Date, cutoff: Cutoff) -> Bool {
+  today = cutoff.today
+  age = (today.year - held_on.year) * 12 + today.month - held_on.month
+  held_on <= today and (age < cutoff.months or (age == cutoff.months and today.day <= held_on.day))
+}
+
+// ## The latest result
+
+// Returns its position. Of two results on one day, the latest is the one that was entered last.
+pub fn latest(history: [ResultDetails], assessment_id: Str) -> Size? {
+  claim if result is some(at) {
+    is_latest(history, assessment_id, at)
+  } else {
+    every other in history { other.assessment_id != assessment_id }
+  }
+
+  var found: Size? = none
+  for at, entry in history {
+    if entry.assessment_id != assessment_id { continue }
+    if found is some(best) and entry.held_on < history[best].held_on { continue }
+    found = at
+  }
+
+  found
+}
+
+spec fn is_latest(history: [ResultDetails], assessment_id: Str, at: Int) -> Bool {
+  0 <= at < history.size
+    and history[at].assessment_id == assessment_id
+    and every other in 0..history.size {
+      if history[other].assessment_id == assessment_id {
+        history[other].held_on < history[at].held_on
+          or (history[other].held_on == history[at].held_on and other <= at)
+      }
+    }
+}
+
+// ## Where a candidate stands on an assessment
+
+pub type Standing =
+  | passed(held_on: Date, days_left: Int)
+  | failed(held_on: Date)
+  | out_of_date(held_on: Date)
+  | untaken
+
+pub fn Standing.can_skip(self) -> Bool { self is :passed(_, _) }
+
+// This is the brief's rule, which the ranking's claims use too.
+pub spec fn has_pass_that_counts(
+  history: [ResultDetails],
+  assessment_id: Str,
+  cutoff: Cutoff,
+) -> Bool {
+  any at in 0..history.size {
+    is_latest(history, assessment_id, at)
+      and history[at].outcome is :passed
+      and is_within_limit(history[at].held_on, cutoff)
+  }
+}
+
+pub fn standing(history: [ResultDetails], assessment_id: Str, cutoff: Cutoff) -> Standing {
+  claim (result is :passed(_, _)) == has_pass_that_counts(history, assessment_id, cutoff)
+
+  // Nobody skips an assessment that they've failed since, or on a pass that hasn't happened yet.
+  claim if result is :passed(passed_on, _) {
+    passed_on <= cutoff.today and every other in history {
+      if other.assessment_id == assessment_id and other.outcome is :failed {
+        other.held_on <= passed_on
+      }
+    }
+  }
+
+  ResultDetails { outcome, held_on, .. } =
+    history[latest(history, assessment_id) else return :untaken]
+  if not cutoff.admits(held_on) { return :out_of_date(held_on) }
+  match outcome {
+    :passed => :passed(held_on, cutoff.last_day(held_on).day_number() - cutoff.today.day_number())
+    :failed => :failed(held_on)
+  }
+}
+
+// ## What one result is worth
+
+pub type Weight = counts_until(Date) | replaced | out_of_date
+
+pub fn weight(history: [ResultDetails], at: Size, cutoff: Cutoff) -> Weight {
+  require at < history.size
+  claim (result is :counts_until(_))
+    == (is_latest(history, history[at].assessment_id, at)
+      and is_within_limit(history[at].held_on, cutoff))
+
+  ResultDetails { assessment_id, held_on, .. } = history[at]
+  if latest(history, assessment_id) != at { return :replaced }
+  if cutoff.admits(held_on) { :counts_until(cutoff.last_day(held_on)) } else { :out_of_date }
+}
