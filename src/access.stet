@@ -4,7 +4,7 @@ import calls
 import server/backend { User }
 import server/private_rows { Private, Reader }
 import ./roles { Role }
-import ./rows { Assessment, Candidate, Contact, Opening }
+import ./rows { Assessment, Candidate, Contact, Opening, Result }
 import ./state { State }
 
 // ## The recruiter
@@ -52,4 +52,34 @@ pub fn opening(db: State, id: Str) -> Opening {
 
 pub fn candidate(db: State, id: Str) -> Candidate {
   db.candidates.get(id) else fail calls.not_found("That candidate isn't in the book.")
+}
+
+// ## Changing a result
+
+pub type ResultAction = update | delete
+
+// Returns why `user` may not, or none if they may. Lists ask this too, so the page offers just what
+// the server allows.
+pub fn result_refusal(user: User, saved: Result, action: ResultAction) -> Str? {
+  result_rules(action, roles.with_rank(user.role), is_author: saved.author_id == user.id)
+}
+
+table result_rules(action: ResultAction, role: Role, is_author: Bool) -> Str? {
+  _       | _            | true  => none
+  :update | _            | false => "Only the person who entered a result can change it."
+  :delete | :recruiter   | false => none
+  :delete | :interviewer | false => "Only its author or the recruiter can delete a result."
+}
+
+pub fn result_to(
+  action: ResultAction,
+  db: State,
+  user: User,
+  candidate_id: Str,
+  id: Str,
+) -> Result {
+  saved =
+    db.results.get((candidate_id, id)) else fail calls.not_found("That result has been deleted.")
+  if result_refusal(user, saved, action) is some(reason) { fail calls.forbidden(reason) }
+  saved
 }

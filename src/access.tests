@@ -7,6 +7,7 @@ import ./candidates { CandidateDetails, reachable }
 import ./fixtures { start_book }
 import ./main { play }
 import ./people { invited }
+import ./results { latest_result }
 
 // The whole team works on one book, so this checks the roles, visitors and people who have left. It
 // finds each export by itself.
@@ -18,7 +19,7 @@ test "each route refuses those whom it isn't for" with scenarios {
 // What an interviewer may use follows `except`, so a route that's added later has to refuse them.
 const only_for_the_recruiter = """
   /_calls/* except /_calls/account/* /_calls/reset/* /_calls/session /_calls/sign_out
-  /_calls/assessments/list /_calls/openings/list /_calls/openings/one
+  /_calls/assessments/list /_calls/openings/list /_calls/openings/one /_calls/results/*
   /_calls/candidates/list /_calls/candidates/profile /_calls/candidates/private_file
   """
 
@@ -27,7 +28,7 @@ fn set_up_users(name: Str) -> Customer {
   (user, signed_out, rita) = (invited(name).0, invited("old-{name}").0, signed_in("rita"))
   expect signed_out.post("/_calls/sign_out", "").status() == 204
   (leaver, leaver_id) = invited("left-{name}", :recruiter)
-  add_examples(rita, name)
+  add_examples(rita, leaver, name)
   Customer {
     people: [user],
     staff: [copy rita],
@@ -38,10 +39,15 @@ fn set_up_users(name: Str) -> Customer {
 }
 
 // These calls show the test how to make each route work.
-fn add_examples(rita: TestClient, name: Str) {
+fn add_examples(rita: TestClient, colleague: TestClient, name: Str) {
   details = reachable(name, "candidate-{name}@example.com")
   candidate = rita.send(Server.candidates.add(details))
   _ = rita.send(Server.candidates.update(candidate, Edit.of(details, details)))
+  coding = fixtures.add_assessment(rita, name, 60)
+  fixtures.record_result(colleague, candidate, coding, :passed, "2027-02-01")
+  fixtures.record_result(rita, candidate, coding, :passed, "2027-02-02")
+  saved = latest_result(rita, candidate)
+  _ = rita.send(Server.results.update(candidate, saved.id, Edit.of(saved.details, saved.details)))
 }
 
 // This plays a scene twice, changing only a secret, and fails if any route then sends an outsider

@@ -46,6 +46,10 @@ export mutation delete(user: User, edit db: State, seen: Seen<ListedAssessment>)
     fail calls.invalid("The opening “{opening.details.title}” needs this assessment.")
   }
 
+  if db.has_results_for(id) {
+    fail calls.invalid("This assessment has results, so it has to stay.")
+  }
+
   db.assessments.remove(id)
 }
 

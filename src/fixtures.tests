@@ -3,8 +3,10 @@ import server/scenarios { TestClient }
 import ./account { signed_in }
 import ./assessments
 import ./candidates { CandidateDetails }
+import ./counting { taken }
 import ./openings
-import ./rows { AssessmentDetails, Minutes, Name, OpeningDetails }
+import ./results
+import ./rows { AssessmentDetails, Minutes, Name, OpeningDetails, Outcome }
 
 // Rita is the recruiter. The rest are the ids of three assessments, and of an opening that needs
 // all three.
@@ -29,4 +31,14 @@ pub fn add_opening(rita: TestClient, title: Name, assessment_ids: [Text]) -> Tex
 
 pub fn add_candidate(book: Book, name: Name) -> Text {
   book.rita.send(Server.candidates.add(CandidateDetails { name }))
+}
+
+pub fn record_result(
+  author: TestClient,
+  candidate_id: Str,
+  assessment_id: Str,
+  outcome: Outcome,
+  held_on: Str,
+) {
+  author.send(Server.results.record(candidate_id, taken(assessment_id, outcome, held_on)))
 }

@@ -34,6 +34,7 @@ pub data Contact { email: Email? = none, phone: Line = "", notes: Notes = "" }
 pub type Outcome = passed | failed
 
 pub data ResultDetails { assessment_id: Text, outcome: Outcome, held_on: Date, notes: Notes = "" }
+pub data Result { author_id: Text, details: ResultDetails }
 
 // How many months a result counts for.
 pub type AgeLimit = Int where 1 <= it <= 120, "Enter from 1 to 120 months."

@@ -3,20 +3,30 @@ import server/members
 import server/private_rows { Private }
 import server/saved_state
 import server/store
+import ./counting { Cutoff }
+import ./office
 import ./roles { Role }
-import ./rows { Assessment, Candidate, Contact, Name, Opening }
+import ./rows { AgeLimit, Assessment, Candidate, Contact, Name, Opening, Result }
 
 pub type State {
+  pub age_limit: AgeLimit = 12,
   pub names: store.Table<Text, Name> = store.Table(),  // the team's, by account id
   pub assessments: store.Table<Text, Assessment> = store.Table(),
   pub openings: store.Table<Text, Opening> = store.Table(),
   pub candidates: store.Table<Text, Candidate> = store.Table(),
+
+  // By candidate and id, so each candidate's are together, in the order that they were entered.
+  pub results: store.Table<(Text, Text), Result> = store.Table(),
 
   // Only the recruiter can look inside these rows. Their keys begin with a candidate's id.
   pub contacts: store.Table<Text, Private<Contact>> = store.Table(),
 }
 
 pub State is store.Tables
+
+pub fn State.cutoff(self, now: Moment) -> Cutoff {
+  Cutoff { today: office.today(now), months: @age_limit }
+}
 
 pub const database = saved_state.Database<State>.new()
 
@@ -45,6 +55,30 @@ pub State is saved_state.Stored {
 
     only_own_name = after.names.all_changes(before.names, (id, _, _) => id == tx.user_id)
     tx.guard_rule("only the recruiter names someone else", by_recruiter or only_own_name)
+
+    only_own_edits = after.results.all_changes(before.results, (_, previous, current) => {
+      saved = current else return true
+      saved.author_id == tx.user_id and (previous is none or previous?.author_id == tx.user_id)
+    })
+
+    kept_authors = tx.keeps_rule("only its author enters or edits a result", only_own_edits)
+    proved require kept_authors
+
+    only_own_deletes = after.results.all_changes(before.results, (_, previous, current) => {
+      current is not none or by_recruiter or previous?.author_id == tx.user_id
+    })
+
+    kept_results =
+      tx.keeps_rule("only its author or the recruiter deletes a result", only_own_deletes)
+    proved require kept_results
+
+    none_ahead = after.results.all_new_values(
+      before.results,
+      saved => saved.details.held_on,
+      held_on => held_on <= office.today(tx.now),
+    )
+    kept_dates = tx.keeps_rule("no result is dated in the future", none_ahead)
+    proved require kept_dates
   }
 
   fn invariants(before: State, after: State, edit checks: saved_state.Checks) {
@@ -57,30 +91,40 @@ pub State is saved_state.Stored {
 }
 
 fn is_same_book(before: State, after: State) -> Bool {
-  // A new table won't compile until it's listed here.
-  State { names: _, assessments, openings, candidates, contacts } = after
-  assessments.all_changes(before.assessments, (_, _, _) => false)
+  // A new table won't compile until it's listed here. Names and results have rules of their own.
+  State { names: _, results: _, age_limit, assessments, openings, candidates, contacts } = after
+  age_limit == before.age_limit
+    and assessments.all_changes(before.assessments, (_, _, _) => false)
     and openings.all_changes(before.openings, (_, _, _) => false)
     and candidates.all_changes(before.candidates, (_, _, _) => false)
     and contacts.all_changes(before.contacts, (_, _, _) => false)
 }
 
 fn has_what_rows_name(before: State, after: State) -> Bool {
-  State { assessments, openings, .. } = after
-  openings.all_new_values(
-    before.openings,
-    opening => opening.details.assessment_ids,
-    ids => ids.all(id => assessments.has(id)),
-  )
+  State { assessments, openings, candidates, results, .. } = after
+  results.all_changes(before.results, ((candidate_id, _), _, current) => {
+    saved = current else return true
+    candidates.has(candidate_id) and assessments.has(saved.details.assessment_id)
+  })
+    and openings.all_new_values(
+      before.openings,
+      opening => opening.details.assessment_ids,
+      ids => ids.all(id => assessments.has(id)),
+    )
 }
 
 fn removes_only_unused(before: State, after: State) -> Bool {
   after.assessments.all_changes(
     before.assessments,
-    (id, _, kept) => kept is not none or after.opening_that_needs(id) is none,
+    (id, _, kept) => kept is not none
+      or (after.opening_that_needs(id) is none and not after.has_results_for(id)),
   )
 }
 
 pub fn State.opening_that_needs(self, assessment_id: Str) -> Opening? {
   @openings.all().values().first_where(opening => opening.details.assessment_ids.has(assessment_id))
+}
+
+pub fn State.has_results_for(self, assessment_id: Str) -> Bool {
+  @results.all().values().any(saved => saved.details.assessment_id == assessment_id)
 }

@@ -1,8 +1,9 @@
 // These tests break each rule on purpose. The mutations never do, so nothing else would notice if a
 // rule were weakened.
+import time { Date }
 import ./access { for_recruiter }
 import ./office
-import ./rows { OpeningDetails }
+import ./rows { OpeningDetails, Outcome, ResultDetails }
 
 const today = office.today(Moment.epoch())
 
@@ -14,7 +15,17 @@ fn sample() -> State {
 
   book.openings.insert("backend", opening_for("coding"))
   book.candidates.insert("ana", Candidate { name: "Ana" })
+  book.results.insert(("ana", "1"), result_by("ivo", :failed))
   book
+}
+
+fn result_by(
+  author_id: Str,
+  outcome: Outcome,
+  assessment_id: Str = "coding",
+  held_on: Date = today,
+) -> Result {
+  Result { author_id, details: ResultDetails { assessment_id, outcome, held_on } }
 }
 
 fn opening_for(assessment_id: Str) -> Opening {
@@ -38,6 +49,7 @@ fn expect_only_recruiter(make_edit: fn(edit State)) {
 }
 
 test "only the recruiter keeps the book" {
+  expect_only_recruiter(book => { book.age_limit = 24 })
   expect_only_recruiter(book => book.candidates.put("ana", Candidate { name: "Anna" }))
   expect_only_recruiter(book => book.contacts.put("ana", for_recruiter(Contact { phone: "11" })))
   expect_only_recruiter(book => book.openings.put("mobile", opening_for("coding")))
@@ -55,9 +67,35 @@ test "only the recruiter names someone else" {
 test "a row only refers to what's in the book" {
   rule = "a row only refers to what's in the book"
   expect broken_rule("rita", book => book.openings.put("backend", opening_for("chess"))) == rule
+  expect broken_rule("ivo", book => book.results.put(("bo", "2"), result_by("ivo", :passed)))
+    == rule
+  chess = result_by("ivo", :passed, assessment_id: "chess")
+  expect broken_rule("ivo", book => book.results.put(("ana", "1"), chess)) == rule
 }
 
 test "nothing is removed while a row refers to it" {
   rule = "nothing is removed while a row refers to it"
   expect broken_rule("rita", book => book.assessments.remove("coding")) == rule
+}
+
+test "only its author enters or edits a result" {
+  rule = "only its author enters or edits a result"
+  (other, ivos_pass) = (each("bia", "rita"), result_by("ivo", :passed))
+  key: (Text, Text) = ("ana", each("1", "2"))
+  expect broken_rule("ivo", book => book.results.put(key, ivos_pass)) is none
+  expect broken_rule(other, book => book.results.put(key, ivos_pass)) == rule
+  expect broken_rule(other, book => book.results.put(("ana", "1"), result_by(other, :failed)))
+    == rule
+}
+
+test "only its author or the recruiter deletes a result" {
+  expect broken_rule(each("ivo", "rita"), book => book.results.remove(("ana", "1"))) is none
+  expect broken_rule("bia", book => book.results.remove(("ana", "1")))
+    == "only its author or the recruiter deletes a result"
+}
+
+test "no result is dated in the future" {
+  early = result_by("ivo", :passed, held_on: today.plus_days(1) else never)
+  expect broken_rule("ivo", book => book.results.put(("ana", each("1", "2")), early))
+    == "no result is dated in the future"
 }

@@ -1,0 +1,88 @@
+// Passes and failures. Anyone on the team records them, and access.stet says who may change one.
+import calls { Edit, Seen }
+import time { Date }
+import server/backend { Now, Tx, User }
+import ./access
+import ./account
+import ./counting { Weight }
+import ./office
+import ./rows { Result, ResultDetails }
+import ./state { State }
+
+pub data ShownResult { candidate_id: Text, key id: Text, details: ResultDetails }
+
+pub data ListedResult {
+  shown: ShownResult,
+  assessment: Text,
+  author: Text,
+  weight: Weight,
+  may_edit: Bool,
+  may_delete: Bool,
+}
+
+// Gives the latest first.
+export query of_candidate(
+  user: User,
+  db: State,
+  now: Now,
+  candidate_id: Text,
+) -> List<ListedResult> {
+  entries = db.results.all().under(candidate_id).to_list()
+  history = entries.map(((_, saved)) => copy saved.details)
+  var listed = List<ListedResult>()
+  for at, ((_, id), saved) in entries {
+    listed.push(ListedResult {
+      shown: ShownResult { candidate_id, id, details: saved.details },
+      assessment: access.assessment(db, saved.details.assessment_id).details.name,
+      author: account.name_of(db, saved.author_id),
+      weight: counting.weight(history, at, db.cutoff(now)),
+      may_edit: access.result_refusal(user, saved, :update) is none,
+      may_delete: access.result_refusal(user, saved, :delete) is none,
+    })
+  }
+
+  listed.sorted_by(entry => entry.shown.details.held_on).reversed()
+}
+
+export query today(_: User, now: Now) -> Date { office.today(now) }
+
+export mutation record(
+  user: User,
+  edit db: State,
+  edit tx: Tx,
+  candidate_id: Text,
+  details: ResultDetails,
+) {
+  _ = access.candidate(db, candidate_id)
+  check_details(db, details, tx.now)
+  db.results.insert((candidate_id, tx.new_id()), Result { author_id: user.id, details })
+}
+
+export mutation update(
+  user: User,
+  edit db: State,
+  edit tx: Tx,
+  candidate_id: Text,
+  id: Text,
+  change: Edit<ResultDetails>,
+) -> ResultDetails {
+  saved = access.result_to(:update, db, user, candidate_id, id)
+  details = change.over(saved.details)
+  check_details(db, details, tx.now)
+  db.results.put((candidate_id, id), Result { ..saved, details })
+  details
+}
+
+export mutation delete(user: User, edit db: State, seen: Seen<ShownResult>) {
+  ShownResult { candidate_id, id, .. } = seen.value
+  saved = access.result_to(:delete, db, user, candidate_id, id)
+  seen.check_unchanged(ShownResult { candidate_id, id, details: saved.details })
+  db.results.remove((candidate_id, id))
+}
+
+fn check_details(db: State, details: ResultDetails, now: Moment) {
+  _ = access.assessment(db, details.assessment_id)
+  if details.held_on > office.today(now) {
+    fail calls.invalid("That day hasn't come yet in São Paulo.", field: "held_on")
+  }
+}

@@ -1,0 +1,129 @@
+import tasks
+import server/scenarios { TestClient, anonymous, kill, start, wait }
+import ./counting { day, taken }
+import ./fixtures { add_candidate, record_result, start_book }
+import ./main { play }
+import ./people { invited }
+import ./assessments
+
+with scenarios
+
+pub fn latest_result(viewer: TestClient, candidate_id: Str) -> ShownResult {
+  copy viewer.send(Server.results.of_candidate(candidate_id))[0].shown
+}
+
+fn turn_into_pass(editor: TestClient, shown: ShownResult) {
+  change = Edit.of(shown.details, ResultDetails { ..shown.details, outcome: :passed })
+  _ = editor.send(Server.results.update(shown.candidate_id, shown.id, change))
+}
+
+test "only its author can edit a result" {
+  play(() => {
+    (book, (ivo, _), (bia, _)) = (start_book(), invited("ivo"), invited("bia"))
+    ana = add_candidate(book, "Ana")
+    record_result(ivo, ana, book.coding, :failed, "2027-02-01")
+    failure = latest_result(ivo, ana)
+    for other in [bia, copy book.rita] {
+      expect turn_into_pass(other, failure) fails e
+        and e.message == "Only the person who entered a result can change it."
+    }
+
+    expect turn_into_pass(anonymous(), failure) fails e and e.kind is :signed_out
+    expect latest_result(ivo, ana) == failure
+    turn_into_pass(ivo, failure)
+    expect latest_result(ivo, ana).details.outcome is :passed
+  })
+}
+
+test "only its author or the recruiter can delete a result" {
+  play(() => {
+    (book, (ivo, _), (bia, _)) = (start_book(), invited("ivo"), invited("bia"))
+    ana = add_candidate(book, "Ana")
+    for allowed in [copy ivo, copy book.rita] {
+      record_result(ivo, ana, book.coding, :failed, "2027-02-01")
+      deleting = Server.results.delete(Seen.of(latest_result(ivo, ana)))
+      expect bia.send(deleting) fails e and e.kind is :forbidden
+      allowed.send(deleting)
+      expect ivo.send(Server.results.of_candidate(ana)).is_empty()
+    }
+  })
+}
+
+test "a result isn't deleted if it has changed since it was seen" {
+  play(() => {
+    (book, (ivo, _)) = (start_book(), invited("ivo"))
+    ana = add_candidate(book, "Ana")
+    record_result(ivo, ana, book.coding, :failed, "2027-02-01")
+    seen = latest_result(book.rita, ana)
+    turn_into_pass(ivo, seen)
+    expect book.rita.send(Server.results.delete(Seen.of(seen))) fails e
+      and e.code == "changed_elsewhere"
+  })
+}
+
+test "a result can't be dated after today in São Paulo" {
+  play(() => {
+    book = start_book()
+    ana = add_candidate(book, "Ana")
+    wait(17h)  // It's now 2 March in UTC, and 23:00 on the 1st in São Paulo.
+    expect record_result(book.rita, ana, book.coding, :passed, "2027-03-02") fails e
+      and e.message == "That day hasn't come yet in São Paulo."
+
+    record_result(book.rita, ana, book.coding, :passed, "2027-03-01")
+    saved = latest_result(book.rita, ana)
+    postdating = Server.results.update(
+      ana,
+      saved.id,
+      Edit.of(saved.details, taken(book.coding, :passed, "2027-03-02")),
+    )
+    expect book.rita.send(postdating) fails e and e.kind is :invalid
+    wait(1h)
+    expect book.rita.send(postdating).held_on == day("2027-03-02")
+  })
+}
+
+test "a result's candidate and assessment have to be in the book, and stay there" {
+  play(() => {
+    book = start_book()
+    (ana, chess) = (add_candidate(book, "Ana"), fixtures.add_assessment(book.rita, "Chess", 5))
+    expect record_result(book.rita, "nobody", chess, :passed, "2027-02-01") fails e
+      and e.kind is :not_found
+    expect record_result(book.rita, ana, "nothing", :passed, "2027-02-01") fails e
+      and e.kind is :not_found
+
+    record_result(book.rita, ana, chess, :passed, "2027-02-01")
+    seen = Seen.of(book.rita.send(Server.assessments.list())[0])
+    expect book.rita.send(Server.assessments.delete(seen)) fails e
+      and e.message.contains("has results")
+  })
+}
+
+test "interviewers who record at the same time all keep their results, and just one counts" {
+  play(() => {
+    book = start_book()
+    ana = add_candidate(book, "Ana")
+    team = ["ivo", "bia", "caio"].map(name => invited(name).0)
+    recording = Server.results.record(ana, taken(book.coding, :passed, "2027-03-01"))
+    simulate(only: [], () => {
+      _ = tasks.map_index(team.size, i => team[i].post_call(recording))
+    })
+
+    listed = book.rita.send(Server.results.of_candidate(ana))
+    expect listed.map(entry => copy entry.author).sorted() == ["bia", "caio", "ivo"]
+    expect listed.map(entry => entry.weight is :replaced) == [false, true, true]
+  })
+}
+
+test "a result is saved once, even if the server crashes or its disk fails" {
+  play(() => {
+    book = start_book()
+    ana = add_candidate(book, "Ana")
+    same_call = book.rita.with_header("idempotency-key", "first-result")
+    recording = Server.results.record(ana, taken(book.coding, :passed, "2027-03-01"))
+    _ = simulate(() => same_call.post_call(recording))
+    same_call.send(recording)
+    kill()
+    start([])
+    expect book.rita.send(Server.results.of_candidate(ana)).size == 1
+  })
+}
