@@ -47,3 +47,13 @@
 .private-card dl { display: block }
 .private-card dt { color: var(--muted-foreground); font-size: 0.8rem }
 .private-card dd { margin: 0 0 0.6rem; overflow-wrap: anywhere }
+
+/* Results */
+.results > li { align-items: start }
+.results .badge { justify-content: center; width: 4rem }
+.results .notes { margin-block-start: 0.3rem }
+.spent > div { color: var(--muted-foreground) }
+.outcomes { display: grid; grid-template-columns: 1fr 1fr; gap: 0.5rem }
+.outcomes > label { margin: 0; padding: 0.6rem 0.75rem; width: auto; border: 1px solid var(--border); border-radius: var(--radius) }
+.outcomes > label:has(:checked) { border-color: var(--primary); background: var(--accent) }
+.outcomes > .field-error { grid-column: 1 / -1; order: 1 }

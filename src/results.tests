@@ -1,4 +1,5 @@
 import tasks
+import test_tabs { css }
 import server/scenarios { TestClient, anonymous, kill, start, wait }
 import ./counting { day, taken }
 import ./fixtures { add_candidate, record_result, start_book }
@@ -125,5 +126,62 @@ test "a result is saved once, even if the server crashes or its disk fails" {
     kill()
     start([])
     expect book.rita.send(Server.results.of_candidate(ana)).size == 1
+  })
+}
+
+// ## Through the page
+
+test "an interviewer records a result, corrects it and deletes it" with test_tabs {
+  play(() => {
+    ana = add_candidate(start_book(), "Ana")
+    tab = invited("ivo").0.open_tab("/candidates/{ana}")
+    tab.click("Record a result")
+    tab.type("Assessment", "Coding")
+    expect tab.value("Day it was held") == "2027-03-01"
+    tab.click("Save")
+    expect tab.count(css(".field-error")) == 1  // Neither outcome is assumed.
+    tab.click("Fail")
+    tab.type("Day it was held", "2027-03-09")
+    tab.click("Save")
+    expect tab.texts(css(".field-error")) == ["That day hasn't come yet in São Paulo."]
+    tab.type("Day it was held", "2027-02-09")
+    tab.set_network(each(:ok, :lost_reply(1)))
+    tab.click("Save")
+    wait(45s)
+    expect tab.texts(css(".results .badge")) == ["Failed"]
+
+    tab.click("Edit the Coding result of Feb 9, 2027")
+    tab.click("Pass")
+    tab.type("Notes for the team", "I ticked the wrong box")
+    tab.click("Save")
+    expect tab.texts(css(".results .badge")) == ["Passed"]
+      and tab.is_visible("I ticked the wrong box")
+
+    tab.click("Delete the Coding result of Feb 9, 2027")
+    tab.click("Delete")
+    expect tab.is_visible("No results yet.")
+  })
+}
+
+test "a candidate's page says which results count, and offers only one's own to change"
+    with test_tabs {
+  play(() => {
+    (book, (ivo, _), (bia, _)) = (start_book(), invited("ivo"), invited("bia"))
+    ana = add_candidate(book, "Ana")
+    record_result(ivo, ana, book.coding, :failed, "2027-02-10")
+    record_result(bia, ana, book.design, :passed, "2026-02-28")
+    record_result(bia, ana, book.coding, :passed, "2027-01-10")
+    record_result(bia, add_candidate(book, "Bo"), book.coding, :passed, "2027-02-20")
+
+    tab = ivo.open_tab("/candidates/{ana}")
+    expect tab.texts(css(".results strong")) == ["Coding", "Coding", "Design"]
+    expect tab.texts(css(".results .badge")) == ["Failed", "Passed", "Passed"]
+    expect tab.texts(css(".results small")) == [
+      "Feb 10, 2027 · ivo · Counts through Feb 10, 2028",
+      "Jan 10, 2027 · bia · Replaced by a later result",
+      "Feb 28, 2026 · bia · Outside the age limit",
+    ]
+    expect tab.count(css(".results button")) == 2
+    expect tab.is_visible("Edit the Coding result of Feb 10, 2027")
   })
 }

@@ -4,15 +4,31 @@ import ../../src/candidates { PrivateFile }
 import ./candidate_form { CandidateDialog }
 import ./layout { Shell }
 import ./parts { ScreenHeader }
+import ./result_form { NewResultDialog }
+import ./result_list { ResultList }
+import ../../src/results
 
 view CandidateScreen(id: Text) at "/candidates/{id}" in Shell {
   live profile = await Server.candidates.profile(id)
   live file = await Server.candidates.private_file(id)
+  live history = await Server.results.of_candidate(id)
+  var is_recording = false
 
-  <ScreenHeader title={@profile.name} about={@profile.headline}/>
+  <ScreenHeader title={@profile.name} about={@profile.headline}>
+    <button class="primary" on.click={@is_recording = true}>
+      <Icon name={icons.plus}/>"Record a result"
+    </button>
+  </ScreenHeader>
   <div class="with-aside">
+    <div class="stack">
+      <h2>"Results"</h2>
+      <ResultList listed={@history}/>
+    </div>
     if @file is some(file) { <PrivateCard file={file}/> }
   </div>
+  if @is_recording {
+    <NewResultDialog candidate={@profile} on.close={@is_recording = false}/>
+  }
 }
 
 view PrivateCard(file: PrivateFile) {

@@ -1,0 +1,101 @@
+// The form for a pass or a failure.
+import editing { Draft }
+import time { Date }
+import widgets/toasts
+import ../../src/assessments { ListedAssessment }
+import ../../src/candidates { Profile }
+import ../../src/results { ShownResult }
+import ../../src/rows { ResultDetails }
+import ./forms { Field, FormButtons, FormDialog, LongField }
+
+// `assessment_id` is the one that starts out chosen, or "" for none.
+pub view NewResultDialog(candidate: Profile, assessment_id: Str = "", on.close) {
+  live today = Server.results.today()
+
+  <FormDialog title="A result for {candidate.name}" on.close={on.close()}>
+    if @today is some(today) {
+      <NewResultForm
+        candidate={candidate}
+        assessment_id={assessment_id}
+        today={today}
+        on.close={on.close()}
+      />
+    }
+  </FormDialog>
+}
+
+view NewResultForm(candidate: Profile, assessment_id: Str, today: Date, on.close) {
+  var draft = Draft<ResultDetails>.blank().preset((edit new) => {
+    new.assessment_id.set(assessment_id)
+    new.held_on.set(today)
+  })
+
+  <form
+    edits={edit @draft}
+    key={(candidate.id, assessment_id)}
+    on.submit={
+      await Server.results.record(candidate.id, form)
+      toasts.show("{candidate.name}'s result is in the book.", kind: :success)
+      on.close()
+    }
+  >
+    <ResultFields details={edit @draft}/>
+    <FormButtons on.cancel={on.close()}/>
+  </form>
+}
+
+pub view EditResultDialog(saved: ShownResult, on.close) {
+  var draft = Draft.of(saved.details)
+
+  <FormDialog title="Correct your result" on.close={on.close()}>
+    <form
+      edits={edit @draft}
+      key={saved.id}
+      on.submit={
+        await Server.results.update(saved.candidate_id, saved.id, form)
+        on.close()
+      }
+    >
+      <ResultFields details={edit @draft}/>
+      <FormButtons on.cancel={on.close()}/>
+    </form>
+  </FormDialog>
+}
+
+view ResultFields(edit details: Draft<ResultDetails>) {
+  live catalog = Server.assessments.list()
+
+  if @catalog is some(catalog) {
+    <AssessmentSelect catalog={catalog} chosen={edit @details.assessment_id}/>
+  }
+  <fieldset class="outcomes">
+    <legend>"Outcome"</legend>
+    <label>
+      <input type="radio" name="outcome" value="passed" checked={edit @details.outcome} required/>
+      "Pass"
+    </label>
+    <label>
+      <input type="radio" name="outcome" value="failed" checked={edit @details.outcome} required/>
+      "Fail"
+    </label>
+  </fieldset>
+  <Field label="Day it was held" type="date" value={edit @details.held_on} required/>
+  <LongField label="Notes for the team" value={edit @details.notes}/>
+}
+
+view AssessmentSelect(catalog: [ListedAssessment], edit chosen: Draft<Text>) {
+  <div>
+    <label>
+      "Assessment"
+      <select value={edit @chosen} required>
+        <option value="">"Choose one…"</option>
+        for assessment in catalog {
+          <option value={assessment.id}>{assessment.details.name}</option>
+        }
+      </select>
+    </label>
+    if catalog.first_where(assessment => assessment.id == @chosen.text()) is some(assessment) {
+      <small class="muted notes">{assessment.details.description}</small>
+    }
+  </div>
+}

@@ -1,0 +1,73 @@
+// A candidate's results, each with whether it counts.
+import calls
+import icons { Icon }
+import locale
+import widgets/dialog
+import ../../src/results { ListedResult }
+import ./parts { IconButton }
+import ./result_form { EditResultDialog }
+
+pub view ResultList(listed: [ListedResult]) {
+  if listed.is_empty() { <p class="empty">"No results yet."</p> }
+  <ul class="list results">
+    for entry in listed key entry.shown.id { <ResultRow entry={entry}/> }
+  </ul>
+}
+
+view ResultRow(entry: ListedResult) {
+  live details = entry.shown.details
+  live counts = entry.weight is :counts_until(_)
+
+  <li class.spent={not @counts}>
+    match @details.outcome {
+      :passed => <span class="badge" class.success={@counts}>"Passed"</span>
+      :failed => <span class="badge" class.danger={@counts}>"Failed"</span>
+    }
+    <div>
+      <strong>{entry.assessment}</strong>
+      <small>"{locale.date(@details.held_on)} · {entry.author} · {weight_of(entry)}"</small>
+      if not @details.notes.is_blank() { <p class="notes">{@details.notes}</p> }
+    </div>
+    <ResultButtons entry={entry}/>
+  </li>
+}
+
+fn weight_of(entry: ListedResult) -> Text {
+  match entry.weight {
+    :counts_until(last_day) => "Counts through {locale.date(last_day)}"
+    :replaced => "Replaced by a later result"
+    :out_of_date => "Outside the age limit"
+  }
+}
+
+view ResultButtons(entry: ListedResult) {
+  live decision = calls.deciding_on(entry.shown)
+  live subject = "the {entry.assessment} result of {locale.date(entry.shown.details.held_on)}"
+  var is_editing = false
+
+  fn delete() {
+    detail = "An earlier result for this assessment may count in its place."
+    if await dialog.confirm(
+      "Delete {@subject}?",
+      detail: detail,
+      accept: "Delete",
+      is_destructive: true,
+    ) {
+      await Server.results.delete(@decision.seen)
+    }
+  }
+
+  if entry.may_edit {
+    <IconButton verb="Edit" subject={@subject} on.click={@is_editing = true}>
+      <Icon name={icons.pencil}/>
+    </IconButton>
+  }
+  if entry.may_delete {
+    <IconButton verb="Delete" subject={@subject} on.click={await delete()}>
+      <Icon name={icons.trash}/>
+    </IconButton>
+  }
+  if @is_editing {
+    <EditResultDialog saved={entry.shown} on.close={@is_editing = false}/>
+  }
+}
