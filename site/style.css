@@ -57,3 +57,7 @@
 .outcomes > label { margin: 0; padding: 0.6rem 0.75rem; width: auto; border: 1px solid var(--border); border-radius: var(--radius) }
 .outcomes > label:has(:checked) { border-color: var(--primary); background: var(--accent) }
 .outcomes > .field-error { grid-column: 1 / -1; order: 1 }
+
+/* The age limit */
+.age-limit { justify-content: space-between }
+.age-limit .input { width: 8rem }

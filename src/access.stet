@@ -4,7 +4,7 @@ import calls
 import server/backend { User }
 import server/private_rows { Private, Reader }
 import ./roles { Role }
-import ./rows { Assessment, Candidate, Contact, Opening, Result }
+import ./rows { Assessment, Candidate, Contact, Opening, Result, ResultDetails }
 import ./state { State }
 
 // ## The recruiter
@@ -52,6 +52,11 @@ pub fn opening(db: State, id: Str) -> Opening {
 
 pub fn candidate(db: State, id: Str) -> Candidate {
   db.candidates.get(id) else fail calls.not_found("That candidate isn't in the book.")
+}
+
+// Gives a candidate's results in the order that they were entered.
+pub fn history(db: State, candidate_id: Str) -> List<ResultDetails> {
+  db.results.all().under(candidate_id).values().map(saved => copy saved.details)
 }
 
 // ## Changing a result

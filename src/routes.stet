@@ -3,6 +3,7 @@ import server/backend
 import server/http
 import ./account
 import ./account_mail
+import ./age_limit
 import ./assessments
 import ./candidates
 import ./openings
@@ -21,6 +22,7 @@ pub fn config() -> http.Config {
 // A file's add_routes serves its queries and mutations.
 pub fn add(edit router: backend.Router) {
   account.add_routes(edit router)
+  age_limit.add_routes(edit router)
   assessments.add_routes(edit router)
   candidates.add_routes(edit router)
   openings.add_routes(edit router)

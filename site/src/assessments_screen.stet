@@ -4,15 +4,18 @@ import editing { Draft }
 import icons { Icon }
 import widgets/dialog
 import ../../src/assessments { ListedAssessment }
+import ./age_limit_card { AgeLimitCard }
 import ./forms { Field, FormButtons, FormDialog, LongField }
 import ./layout { Shell }
 import ./parts { IconButton, ScreenHeader }
 import ./wording
 import ../../src/account
+import ../../src/age_limit
 
 view AssessmentsScreen() at "/assessments" in Shell {
   live is_recruiter = await Server.account.is_recruiter()
   live listed = await Server.assessments.list()
+  live limit = await Server.age_limit.in_force()
   var is_adding = false
 
   <ScreenHeader
@@ -25,6 +28,7 @@ view AssessmentsScreen() at "/assessments" in Shell {
       </button>
     }
   </ScreenHeader>
+  <AgeLimitCard limit={@limit} may_change={@is_recruiter}/>
   if @listed.is_empty() {
     <p class="empty">
       "No assessments yet. Each is one step of hiring, such as a screening call or a coding exercise."
