@@ -44,6 +44,8 @@
 .with-aside > div { flex: 999 1 28rem; min-width: 0 }
 .with-aside > aside { flex: 1 1 18rem; min-width: 0 }
 .eyebrow { display: flex; align-items: center; gap: 0.4rem; color: var(--muted-foreground); font-size: 0.72rem; font-weight: 600; letter-spacing: 0.05em; text-transform: uppercase }
+.badges { display: flex; flex-wrap: wrap; gap: 0.3rem }
+.consent { --gap: 0.4rem }
 .private-card dl { display: block }
 .private-card dt { color: var(--muted-foreground); font-size: 0.8rem }
 .private-card dd { margin: 0 0 0.6rem; overflow-wrap: anywhere }

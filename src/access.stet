@@ -4,7 +4,7 @@ import calls
 import server/backend { User }
 import server/private_rows { Private, Reader }
 import ./roles { Role }
-import ./rows { Assessment, Candidate, Contact, Opening, Result, ResultDetails }
+import ./rows { Answer, Assessment, Candidate, Contact, Opening, Result, ResultDetails }
 import ./state { State }
 
 // ## The recruiter
@@ -38,6 +38,10 @@ fn Recruiter.open<T: Copy + Owned>(self, stored: Private<T>) -> T {
 
 pub fn Recruiter.contact(self, db: State, candidate_id: Str) -> Contact {
   @open(db.contacts.get(candidate_id) else return Contact {})
+}
+
+pub fn Recruiter.answer(self, db: State, candidate_id: Str) -> Answer {
+  @open(db.answers.get(candidate_id) else return Answer { consent: :unasked })
 }
 
 // ## What the whole team may read

@@ -1,9 +1,12 @@
 // The people in the book. The team sees who they are, and only the recruiter how to reach them.
 import calls { Edit }
 import email { Email }
-import server/backend { Tx, User }
+import time { Date }
+import server/backend { Now, Tx, User }
 import ./access { Recruiter }
-import ./rows { Candidate, Contact, Line, Name, Notes }
+import ./consent { ShownAnswer }
+import ./counting
+import ./rows { Candidate, Consent, Contact, Line, Name, Notes }
 import ./state { State }
 
 pub data CandidateDetails {
@@ -18,17 +21,32 @@ pub data CandidateDetails {
 pub data Profile { key id: Text, name: Text, headline: Text }
 
 // What only the recruiter may know.
-pub data PrivateFile { key id: Text, details: CandidateDetails }
+pub data PrivateFile { key id: Text, details: CandidateDetails, answer: ShownAnswer }
 
-pub data ListedCandidate { profile: Profile }
+pub data ListedCandidate {
+  profile: Profile,
+  can_skip: List<Text>,  // the assessments' names
+  last_assessed: Date?,
+  consent: Consent?,  // none for an interviewer
+}
 
 pub fn profile_of(db: State, id: Str) -> Profile {
   Candidate { name, headline } = access.candidate(db, id)
   Profile { id, name, headline }
 }
 
-export query list(_: User, db: State) -> List<ListedCandidate> {
-  db.candidates.all().keys().map(id => ListedCandidate { profile: profile_of(db, id) })
+export query list(user: User, db: State, now: Now) -> List<ListedCandidate> {
+  (catalog, cutoff) = (db.assessments.all().to_list(), db.cutoff(now))
+  db.candidates.all().keys().map(id => {
+    history = access.history(db, id)
+    passed = catalog.filter(entry => counting.standing(history, entry.0, cutoff).can_skip())
+    ListedCandidate {
+      profile: profile_of(db, id),
+      can_skip: passed.map(((_, assessment)) => Text(assessment.details.name)),
+      last_assessed: history.map(entry => entry.held_on).max(),
+      consent: access.as_recruiter(user).map(recruiter => recruiter.answer(db, id).consent),
+    }
+  })
 }
 
 export query profile(_: User, db: State, id: Text) -> Profile { profile_of(db, id) }
@@ -36,7 +54,11 @@ export query profile(_: User, db: State, id: Text) -> Profile { profile_of(db, i
 // Gives none to an interviewer.
 export query private_file(user: User, db: State, id: Text) -> PrivateFile? {
   recruiter = try access.as_recruiter(user)
-  PrivateFile { id, details: details_of(db, recruiter, id) }
+  PrivateFile {
+    id,
+    details: details_of(db, recruiter, id),
+    answer: consent.shown(db, recruiter, id),
+  }
 }
 
 export mutation add(user: User, edit db: State, edit tx: Tx, details: CandidateDetails) -> Text {

@@ -1,6 +1,6 @@
 import test_tabs { css }
 import server/scenarios
-import ./fixtures { add_candidate, start_book }
+import ./fixtures { add_candidate, record_result, start_book }
 import ./main { play }
 import ./people { invited }
 
@@ -57,5 +57,19 @@ test "an interviewer sees who a candidate is, but not how to reach them" with te
     expect ivo.send(Server.candidates.private_file(ana)) is none
     expect ivo.send(Server.candidates.update(ana, Edit.of(details, details))) fails e
       and e.kind is :forbidden
+  })
+}
+
+test "the list shows which of a candidate's passes count, and when they were last assessed"
+    with test_tabs {
+  play(() => {
+    book = start_book()
+    ana = add_candidate(book, "Ana")
+    record_result(book.rita, ana, book.coding, :passed, "2026-12-01")
+    record_result(book.rita, ana, book.design, :failed, "2027-01-05")
+    record_result(book.rita, ana, book.screening, :passed, "2025-12-01")
+    tab = book.rita.open_tab("/candidates")
+    expect tab.texts(css("tbody .badge")) == ["Coding"]
+      and tab.has_text(css("tbody"), "Jan 5, 2027")
   })
 }

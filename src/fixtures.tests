@@ -1,12 +1,14 @@
 // What scenes start from. A scene's first day is 2027-03-01.
+import calls { Seen }
 import server/scenarios { TestClient }
 import ./account { signed_in }
 import ./assessments
-import ./candidates { CandidateDetails }
+import ./candidates { CandidateDetails, PrivateFile }
+import ./consent
 import ./counting { taken }
 import ./openings
 import ./results
-import ./rows { AssessmentDetails, Minutes, Name, OpeningDetails, Outcome }
+import ./rows { AssessmentDetails, Consent, Minutes, Name, OpeningDetails, Outcome }
 
 // Rita is the recruiter. The rest are the ids of three assessments, and of an opening that needs
 // all three.
@@ -41,4 +43,12 @@ pub fn record_result(
   held_on: Str,
 ) {
   author.send(Server.results.record(candidate_id, taken(assessment_id, outcome, held_on)))
+}
+
+pub fn private_file(book: Book, candidate_id: Str) -> PrivateFile {
+  book.rita.send(Server.candidates.private_file(candidate_id)) else panic("Rita is the recruiter")
+}
+
+pub fn note_answer(book: Book, candidate_id: Str, said: Consent) {
+  book.rita.send(Server.consent.note(Seen.of(private_file(book, candidate_id).answer), said))
 }

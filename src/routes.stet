@@ -6,6 +6,7 @@ import ./account_mail
 import ./age_limit
 import ./assessments
 import ./candidates
+import ./consent
 import ./openings
 import ./people
 import ./reset
@@ -25,6 +26,7 @@ pub fn add(edit router: backend.Router) {
   age_limit.add_routes(edit router)
   assessments.add_routes(edit router)
   candidates.add_routes(edit router)
+  consent.add_routes(edit router)
   openings.add_routes(edit router)
   people.add_routes(edit router)
   reset.add_routes(edit router)

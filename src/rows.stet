@@ -29,6 +29,12 @@ pub data Opening { details: OpeningDetails, opened_on: Date, is_open: Bool = tru
 pub data Candidate { name: Name, headline: Line = "" }
 pub data Contact { email: Email? = none, phone: Line = "", notes: Notes = "" }
 
+// The ranking breaks ties in this order.
+pub type Consent = agreed | unasked | declined
+
+// `revision` is new each time that an answer is noted.
+pub data Answer { consent: Consent, noted_on: Date? = none, revision: Text = "" }
+
 // ## Results
 
 pub type Outcome = passed | failed

@@ -6,7 +6,7 @@ import server/store
 import ./counting { Cutoff }
 import ./office
 import ./roles { Role }
-import ./rows { AgeLimit, Assessment, Candidate, Contact, Name, Opening, Result }
+import ./rows { AgeLimit, Answer, Assessment, Candidate, Contact, Name, Opening, Result }
 
 pub type State {
   pub age_limit: AgeLimit = 12,
@@ -20,6 +20,7 @@ pub type State {
 
   // Only the recruiter can look inside these rows. Their keys begin with a candidate's id.
   pub contacts: store.Table<Text, Private<Contact>> = store.Table(),
+  pub answers: store.Table<Text, Private<Answer>> = store.Table(),
 }
 
 pub State is store.Tables
@@ -92,20 +93,24 @@ pub State is saved_state.Stored {
 
 fn is_same_book(before: State, after: State) -> Bool {
   // A new table won't compile until it's listed here. Names and results have rules of their own.
-  State { names: _, results: _, age_limit, assessments, openings, candidates, contacts } = after
+  State { names: _, results: _, age_limit, assessments, openings, candidates, contacts, answers } =
+    after
   age_limit == before.age_limit
     and assessments.all_changes(before.assessments, (_, _, _) => false)
     and openings.all_changes(before.openings, (_, _, _) => false)
     and candidates.all_changes(before.candidates, (_, _, _) => false)
     and contacts.all_changes(before.contacts, (_, _, _) => false)
+    and answers.all_changes(before.answers, (_, _, _) => false)
 }
 
 fn has_what_rows_name(before: State, after: State) -> Bool {
-  State { assessments, openings, candidates, results, .. } = after
+  State { assessments, openings, candidates, results, contacts, answers, .. } = after
   results.all_changes(before.results, ((candidate_id, _), _, current) => {
     saved = current else return true
     candidates.has(candidate_id) and assessments.has(saved.details.assessment_id)
   })
+    and contacts.all_changes(before.contacts, (id, _, row) => row is none or candidates.has(id))
+    and answers.all_changes(before.answers, (id, _, row) => row is none or candidates.has(id))
     and openings.all_new_values(
       before.openings,
       opening => opening.details.assessment_ids,

@@ -49,6 +49,7 @@ fn expect_only_recruiter(make_edit: fn(edit State)) {
 }
 
 test "only the recruiter keeps the book" {
+  expect_only_recruiter(book => book.answers.put("ana", for_recruiter(Answer { consent: :agreed })))
   expect_only_recruiter(book => { book.age_limit = 24 })
   expect_only_recruiter(book => book.candidates.put("ana", Candidate { name: "Anna" }))
   expect_only_recruiter(book => book.contacts.put("ana", for_recruiter(Contact { phone: "11" })))
@@ -69,6 +70,9 @@ test "a row only refers to what's in the book" {
   expect broken_rule("rita", book => book.openings.put("backend", opening_for("chess"))) == rule
   expect broken_rule("ivo", book => book.results.put(("bo", "2"), result_by("ivo", :passed)))
     == rule
+  expect broken_rule("rita", book => book.contacts.put("bo", for_recruiter(Contact {}))) == rule
+  answer = for_recruiter(Answer { consent: :agreed })
+  expect broken_rule("rita", book => book.answers.put("bo", answer)) == rule
   chess = result_by("ivo", :passed, assessment_id: "chess")
   expect broken_rule("ivo", book => book.results.put(("ana", "1"), chess)) == rule
 }

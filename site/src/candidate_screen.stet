@@ -2,6 +2,7 @@
 import icons { Icon }
 import ../../src/candidates { PrivateFile }
 import ./candidate_form { CandidateDialog }
+import ./consent_parts { ConsentButtons }
 import ./layout { Shell }
 import ./parts { ScreenHeader }
 import ./result_form { NewResultDialog }
@@ -37,6 +38,7 @@ view PrivateCard(file: PrivateFile) {
 
   <aside class="card stack private-card">
     <p class="eyebrow"><Icon name={icons.lock}/>"Hidden from interviewers"</p>
+    <ConsentButtons answer={file.answer}/>
     <dl>
       <dt>"Email"</dt>
       <dd>

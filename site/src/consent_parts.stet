@@ -1,0 +1,45 @@
+// A candidate's answer about further contact.
+import calls
+import locale
+import ../../src/consent { ShownAnswer }
+import ../../src/rows { Consent }
+
+pub table consent_label(said: Consent) -> Str {
+  :agreed   => "Agreed"
+  :unasked  => "Not asked"
+  :declined => "Declined"
+}
+
+table consequence(said: Consent) -> Str {
+  :agreed   => "They can be suggested."
+  :unasked  => "They can be suggested, with a reminder to ask first."
+  :declined => "They're never suggested."
+}
+
+pub view ConsentStatus(said: Consent) {
+  <span class="status" class.success={said is :agreed} class.danger={said is :declined}>
+    {consent_label(said)}
+  </span>
+}
+
+pub view ConsentButtons(answer: ShownAnswer) {
+  live decision = calls.deciding_on(answer)
+
+  <div class="stack consent">
+    <strong>"May we contact them again?"</strong>
+    <div class="segmented" role="group" aria-label="Their answer">
+      for said in Consent.all {
+        <button
+          aria-pressed={said == answer.consent}
+          on.click={if said != answer.consent { await Server.consent.note(@decision.seen, said) }}
+        >
+          {consent_label(said)}
+        </button>
+      }
+    </div>
+    <small class="muted">
+      if answer.noted_on is some(day) { "Noted {locale.date(day)}. " }
+      {consequence(answer.consent)}
+    </small>
+  </div>
+}

@@ -1,0 +1,31 @@
+// What each candidate has said about being contacted again.
+import calls { Seen }
+import time { Date }
+import server/backend { Tx, User }
+import ./access { Recruiter }
+import ./office
+import ./rows { Answer, Consent }
+import ./state { State }
+
+pub data ShownAnswer { candidate_id: Text, consent: Consent, noted_on: Date?, revision: Text }
+
+pub fn shown(db: State, recruiter: Recruiter, candidate_id: Str) -> ShownAnswer {
+  Answer { consent, noted_on, revision } = recruiter.answer(db, candidate_id)
+  ShownAnswer { candidate_id, consent, noted_on, revision }
+}
+
+// This takes the answer that was on the screen, so a late "agreed" can't undo a newer "declined".
+export mutation note(
+  user: User,
+  edit db: State,
+  edit tx: Tx,
+  seen: Seen<ShownAnswer>,
+  consent: Consent,
+) {
+  recruiter = access.recruiter(user)
+  id = seen.value.candidate_id
+  _ = access.candidate(db, id)
+  seen.check_unchanged(shown(db, recruiter, id))
+  answer = Answer { consent, noted_on: office.today(tx.now), revision: tx.new_id() }
+  db.answers.put(id, access.for_recruiter(answer))
+}

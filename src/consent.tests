@@ -1,0 +1,40 @@
+import test_tabs { css }
+import server/scenarios
+import ./fixtures { add_candidate, note_answer, private_file, start_book }
+import ./main { play }
+import ./people { invited }
+
+with scenarios
+
+test "the recruiter notes an answer, and only they see it in the list" with test_tabs {
+  play(() => {
+    book = start_book()
+    (ana, bo, _) =
+      (add_candidate(book, "Ana"), add_candidate(book, "Bo"), add_candidate(book, "Cy"))
+    note_answer(book, ana, :agreed)
+    tab = book.rita.open_tab("/candidates/{bo}")
+    expect tab.texts(css("[aria-pressed=true]")) == ["Not asked"]
+    tab.click("Declined")
+    expect tab.is_visible("Noted Mar 1, 2027. They're never suggested.")
+    tab.click("Candidates")
+    expect tab.texts(css("tbody .status")) == ["Agreed", "Declined", "Not asked"]
+
+    ivos_tab = invited("ivo").0.open_tab("/candidates")
+    expect ivos_tab.is_visible("Bo") and not ivos_tab.has_text(css("main"), "Further contact")
+  })
+}
+
+test "an old screen can't undo a refusal, even one that was taken back and repeated" {
+  play(() => {
+    book = start_book()
+    ana = add_candidate(book, "Ana")
+    note_answer(book, ana, :declined)
+    agreeing = Server.consent.note(Seen.of(private_file(book, ana).answer), :agreed)
+    expect invited("ivo").0.send(agreeing) fails e and e.kind is :forbidden
+
+    note_answer(book, ana, :agreed)
+    note_answer(book, ana, :declined)
+    expect book.rita.send(agreeing) fails e and e.code == "changed_elsewhere"
+    expect private_file(book, ana).answer.consent is :declined
+  })
+}
