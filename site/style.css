@@ -63,3 +63,33 @@
 /* The age limit */
 .age-limit { justify-content: space-between }
 .age-limit .input { width: 8rem }
+
+/* People's progress through an opening */
+:root {
+  --pass: light-dark(#166534, #86efac);
+  --fail: light-dark(#b91c1c, #fca5a5);
+  --lapse: light-dark(#92400e, #fcd34d);
+}
+.people-rows, .track, .preview { display: grid; margin: 0; padding: 0; list-style: none }
+:is(.people-rows, .track, .preview) > li { margin: 0; min-width: 0 }
+.people-rows { gap: 0.75rem }
+.people-rows:empty, .preview:empty { display: none }
+.people-rows > li { display: grid; gap: 0.75rem; padding: 1rem; border: 1px solid var(--border); border-radius: calc(var(--radius) * 1.5); background: var(--card) }
+.place { min-width: 1.25rem; color: var(--muted-foreground); font: 600 1.2rem var(--font-heading); text-align: center }
+.distance { display: grid; margin-inline-start: auto; text-align: end }
+.distance small { color: var(--muted-foreground) }
+.track { gap: 0.4rem; grid-template-columns: repeat(auto-fit, minmax(9.5rem, 1fr)) }
+.tile { display: flex; gap: 0.4rem; padding: 0.5rem; border: 1px dashed var(--input); border-radius: var(--radius) }
+.tile > svg { flex: none; margin-block-start: 0.15rem; color: var(--tile-color, var(--muted-foreground)) }
+.tile > div { display: grid; align-content: start; justify-items: start; min-width: 0; overflow-wrap: anywhere }
+.tile small { color: var(--tile-color, var(--muted-foreground)); font-size: 0.75rem }
+.tile.passed { --tile-color: var(--pass); border: 1px solid transparent; background: light-dark(#dcf5e3, #14301f) }
+.tile.failed { --tile-color: var(--fail) }
+.tile.out-of-date { --tile-color: var(--lapse) }
+.lapsing { color: var(--lapse); font-size: 0.75rem; font-style: normal; font-weight: 600 }
+.preview { gap: 0.5rem }
+.preview > li { display: flex; align-items: center; gap: 0.75rem }
+.preview .left { font-weight: 600; white-space: nowrap }
+.pips { display: flex; gap: 3px; margin-inline-start: auto }
+.pips i { width: 1rem; height: 0.45rem; border-radius: 1rem; background: var(--border) }
+.pips .passed { background: light-dark(#22a355, #4ade80) }

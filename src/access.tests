@@ -22,6 +22,7 @@ const only_for_the_recruiter = """
   /_calls/age_limit/in_force /_calls/assessments/list
   /_calls/openings/list /_calls/openings/one /_calls/results/*
   /_calls/candidates/list /_calls/candidates/profile /_calls/candidates/private_file
+  /_calls/suggestions/for_opening /_calls/suggestions/previews
   """
 
 // This is called for each of two users, on one server.

@@ -5,11 +5,14 @@ import ../../src/openings { ShownOpening }
 import ./layout { Shell }
 import ./opening_form { OpeningDialog }
 import ./parts { ScreenHeader }
+import ./suggestion_list { SuggestionList }
 import ./wording
+import ../../src/suggestions
 
-view OpeningScreen(id: Text) at "/openings/{id}" in Shell {
+view OpeningScreen(id: Text, edit page: Int = 1) at "/openings/{id}" in Shell {
   live is_recruiter = await Server.account.is_recruiter()
   live opening = await Server.openings.one(id)
+  live shortlist = await Server.suggestions.for_opening(id, @page)
 
   <ScreenHeader title={@opening.details.title} about={wording.opening_facts(@opening)}>
     if @is_recruiter { <OpeningButtons opening={@opening}/> }
@@ -18,6 +21,9 @@ view OpeningScreen(id: Text) at "/openings/{id}" in Shell {
     for name in @opening.assessment_names { <li>{name}</li> }
   </ol>
   if not @opening.is_open { <p class="alert">"This opening is closed."</p> }
+  if @shortlist is some(shortlist) {
+    <SuggestionList shortlist={shortlist} on.turn={@page = value}/>
+  }
 }
 
 view OpeningButtons(opening: ShownOpening) {

@@ -5,11 +5,14 @@ import ../../src/openings { ShownOpening }
 import ./layout { Shell }
 import ./opening_form { OpeningDialog }
 import ./parts { ScreenHeader }
+import ./suggestion_list { SuggestionPreview }
 import ./wording
+import ../../src/suggestions
 
 view OpeningsScreen() at "/" in Shell {
   live is_recruiter = await Server.account.is_recruiter()
   live listed = await Server.openings.list()
+  live previews = await Server.suggestions.previews()
   live open = @listed.filter(opening => opening.is_open)
   live closed = @listed.filter(opening => not opening.is_open)
   var is_adding = false
@@ -25,7 +28,13 @@ view OpeningsScreen() at "/" in Shell {
     <p class="empty">"Nothing is open right now."</p>
   } else {
     <div class="opening-cards">
-      for opening in @open { <OpeningCard opening={opening}/> }
+      for opening in @open {
+        <OpeningCard opening={opening}>
+          if @previews.get(opening.id) is some(shortlist) {
+            <SuggestionPreview shortlist={shortlist}/>
+          }
+        </OpeningCard>
+      }
     </div>
   }
   if not @closed.is_empty() { <ClosedOpenings closed={@closed}/> }
@@ -34,12 +43,13 @@ view OpeningsScreen() at "/" in Shell {
   }
 }
 
-view OpeningCard(opening: ShownOpening) {
+view OpeningCard(opening: ShownOpening, children: view()) {
   <article class="card stack">
     <hgroup>
       <h2><a href="/openings/{opening.id}">{opening.details.title}</a></h2>
       <p>{opening.assessment_names.join(" → ")}</p>
     </hgroup>
+    children()
   </article>
 }
 

@@ -1,0 +1,68 @@
+// The ranking of earlier candidates for an opening.
+import extra/data_table/pagination { Pagination }
+import ../../src/suggestions { Shortlist, Suggestion }
+import ./parts { Who }
+import ./track { Distance, Track }
+import ./wording
+
+pub view SuggestionList(shortlist: Shortlist, on.turn: Int) {
+  <section class="suggestions">
+    <hgroup>
+      <h2>"Closest in the book"</h2>
+      <p>"{wording.head_starts(shortlist)} Green assessments can be skipped."</p>
+    </hgroup>
+    if shortlist.total == 0 {
+      <p class="empty">
+        "There's nobody to suggest. People who declined further contact never appear here."
+      </p>
+    }
+    <ol class="people-rows">
+      for suggestion in shortlist.suggestions key suggestion.progress.candidate.id {
+        <SuggestionRow suggestion={suggestion}/>
+      }
+    </ol>
+    if shortlist.page_count > 1 {
+      <Pagination
+        page={shortlist.page}
+        page_count={shortlist.page_count}
+        on.change={on.turn(value)}
+      />
+    }
+  </section>
+}
+
+view SuggestionRow(suggestion: Suggestion) {
+  live candidate = suggestion.progress.candidate
+
+  <li>
+    <div class="row">
+      <span class="place">"{suggestion.place}"</span>
+      <Who id={@candidate.id} name={@candidate.name} about={@candidate.headline}/>
+      if not suggestion.has_agreed {
+        <span class="badge warning" data-tip="They haven't said whether you may contact them again">
+          "Ask first"
+        </span>
+      }
+      <Distance progress={suggestion.progress}/>
+    </div>
+    <Track steps={suggestion.progress.steps}/>
+  </li>
+}
+
+// The top of the ranking, small enough for an opening's card.
+pub view SuggestionPreview(shortlist: Shortlist) {
+  <ol class="preview">
+    for suggestion in shortlist.suggestions key suggestion.place {
+      progress = suggestion.progress
+      if progress.left == progress.steps.size { continue }
+      <li>
+        <Who id={progress.candidate.id} name={progress.candidate.name} about=""/>
+        <span class="pips" aria-hidden="true">
+          for step in progress.steps { <i class.passed={step.standing is :passed(_, _)}></i> }
+        </span>
+        <span class="left">"{progress.left} left"</span>
+      </li>
+    }
+  </ol>
+  <small class="muted">{wording.head_starts(shortlist)}</small>
+}

@@ -1,0 +1,75 @@
+// Who in the book is closest to an opening. Interviewers get none of this, since who is missing
+// from a ranking would tell them who declined.
+import server/backend { Now, User }
+import ./access { Recruiter }
+import ./progress { Progress }
+import ./ranking { Prospect, Ranked }
+import ./state { State }
+
+pub data Suggestion { place: Int, progress: Progress, has_agreed: Bool }
+
+// One page of a ranking. `head_starts` is how many of the `total` can skip something.
+pub data Shortlist {
+  suggestions: List<Suggestion>,
+  total: Size,
+  head_starts: Size,
+  page: Size,
+  page_count: Size,
+}
+
+const page_size = 10
+const preview_size = 3
+
+// Gives none to an interviewer, and for a closed opening.
+export query for_opening(user: User, db: State, now: Now, id: Text, page: Int) -> Shortlist? {
+  recruiter = try access.as_recruiter(user)
+  if not access.opening(db, id).is_open { return none }
+  shortlist(db, id, ranked_for(db, recruiter, id, now), page, page_size)
+}
+
+// The first few for each open opening, by its id.
+export query previews(user: User, db: State, now: Now) -> Map<Text, Shortlist> {
+  var found = Map<Text, Shortlist>()
+  recruiter = access.as_recruiter(user) else return found
+  for (id, opening) in db.openings.all().to_list() {
+    if not opening.is_open { continue }
+    found[id] = shortlist(db, id, ranked_for(db, recruiter, id, now), 1, preview_size)
+  }
+
+  found
+}
+
+fn ranked_for(db: State, recruiter: Recruiter, opening_id: Str, now: Moment) -> List<Ranked> {
+  prospects = db.candidates.all().keys().map(id => Prospect {
+    id,
+    consent: recruiter.answer(db, id).consent,
+    history: access.history(db, id),
+  })
+
+  ranking.rank(prospects, access.opening(db, opening_id).details.assessment_ids, db.cutoff(now))
+}
+
+// A page that's past the end gives the last one, since a ranking can shrink while it's being read.
+fn shortlist(
+  db: State,
+  opening_id: Str,
+  ranked: [Ranked],
+  wanted_page: Int,
+  size: Size,
+) -> Shortlist {
+  needed = access.opening(db, opening_id).details.assessment_ids
+  page_count = max(1, ranked.size.ceil_div(size))
+  page = wanted_page.clamp(1, page_count)
+  var suggestions = List<Suggestion>()
+  for at in (page - 1) * size..min(page * size, ranked.size) {
+    Ranked { id, consent, standings } = ranked[at]
+    suggestions.push(Suggestion {
+      place: at + 1,
+      progress: progress.describe(db, id, needed, standings),
+      has_agreed: consent is :agreed,
+    })
+  }
+
+  head_starts = ranked.count(entry => entry.standings.any(standing => standing.can_skip()))
+  Shortlist { suggestions, total: ranked.size, head_starts, page, page_count }
+}
