@@ -38,3 +38,5 @@ The brief leaves these open. Each says what the app does until the owner decides
 - Two assessments can't share a name, and two candidates can't share an email address.
 - The age limit is in calendar months, from 1 to 120, and starts at 12. With 12, a result from 1 March counts through the next 1 March. If the month is too short, it counts through that month's last day.
 - Among people with as many assessments left, those with fewer failures that count come first, then those who agreed to contact, and then those whose passes will last longest.
+- Someone who is in an opening, or was stopped there, isn't suggested for it again. A closed opening has no suggestions, and takes nobody new.
+- Declining further contact doesn't stop interviews that are under way. The recruiter is shown a warning there, and decides.

@@ -1,12 +1,14 @@
-import calls { Edit }
+import calls { Edit, Seen }
 import server/access_test { Customer }
 import server/scenarios { TestClient, anonymous }
 import server/two_worlds
 import ./account { signed_in }
 import ./candidates { CandidateDetails, reachable }
-import ./fixtures { start_book }
+import ./consent
+import ./fixtures { add_candidate, private_file, start_book }
 import ./main { play }
 import ./people { invited }
+import ./pipeline
 import ./results { latest_result }
 
 // The whole team works on one book, so this checks the roles, visitors and people who have left. It
@@ -23,6 +25,7 @@ const only_for_the_recruiter = """
   /_calls/openings/list /_calls/openings/one /_calls/results/*
   /_calls/candidates/list /_calls/candidates/profile /_calls/candidates/private_file
   /_calls/suggestions/for_opening /_calls/suggestions/previews
+  /_calls/pipeline/of_opening /_calls/pipeline/of_candidate
   """
 
 // This is called for each of two users, on one server.
@@ -48,6 +51,8 @@ fn add_examples(rita: TestClient, colleague: TestClient, name: Str) {
   coding = fixtures.add_assessment(rita, name, 60)
   fixtures.record_result(colleague, candidate, coding, :passed, "2027-02-01")
   fixtures.record_result(rita, candidate, coding, :passed, "2027-02-02")
+  opening = fixtures.add_opening(rita, name, [coding])
+  rita.send(Server.pipeline.pick_up(candidate, opening))
   saved = latest_result(rita, candidate)
   _ = rita.send(Server.results.update(candidate, saved.id, Edit.of(saved.details, saved.details)))
 }
@@ -83,5 +88,21 @@ test "only the recruiter can tell how to reach a candidate, or what was noted ab
     (ana, guess) =
       (ivo.send(Server.candidates.list())[0].profile.id, CandidateDetails { name: "Ana" })
     _ = ivo.post_call(Server.candidates.update(ana, Edit.of(guess, guess)))
+  })
+}
+
+test "only the recruiter can tell who declined further contact" with scenarios {
+  set_time_limit(5m)
+  two_worlds.run(play, worlds => {
+    (book, (ivo, _)) = (start_book(), invited("ivo"))
+    (rita, ana) = (copy book.rita, add_candidate(book, "Ana"))
+    rita.send(Server.pipeline.pick_up(ana, book.backend))
+    unasked = Seen.of(private_file(book, ana).answer)
+    _ = worlds.secretly_either(
+      owner: rita,
+      outsiders: [ivo, anonymous()],
+      () => rita.post_call(Server.consent.note(unasked, :declined)),
+      () => rita.post_call(Server.consent.note(unasked, :agreed)),
+    )
   })
 }

@@ -17,8 +17,9 @@ import ./people
 import ./routes
 import ./state { database }
 
-// A private row can only be opened for the recruiter. This doesn't cover a copy of what's in it.
-claim never uses private_rows.read_as except [access.as_recruiter]
+// A private row can only be opened for the recruiter, or by a rule. This doesn't cover a copy of
+// it.
+claim never uses private_rows.read_as except [access.as_recruiter, state.State.rules]
 
 fn main() {
   system.private_file_modes()  // so that this machine's other users can't read what it saves

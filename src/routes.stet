@@ -9,6 +9,7 @@ import ./candidates
 import ./consent
 import ./openings
 import ./people
+import ./pipeline
 import ./reset
 import ./results
 import ./state { database }
@@ -30,6 +31,7 @@ pub fn add(edit router: backend.Router) {
   consent.add_routes(edit router)
   openings.add_routes(edit router)
   people.add_routes(edit router)
+  pipeline.add_routes(edit router)
   reset.add_routes(edit router)
   results.add_routes(edit router)
   suggestions.add_routes(edit router)

@@ -24,6 +24,9 @@ pub data OpeningDetails { title: Name, assessment_ids: List<Text> }
 
 pub data Opening { details: OpeningDetails, opened_on: Date, is_open: Bool = true }
 
+// A candidate's place in an opening. It's inactive once the recruiter has stopped their interviews.
+pub data Application { is_active: Bool }
+
 // ## Candidates
 
 pub data Candidate { name: Name, headline: Line = "" }

@@ -6,7 +6,9 @@ import server/store
 import ./counting { Cutoff }
 import ./office
 import ./roles { Role }
-import ./rows { AgeLimit, Answer, Assessment, Candidate, Contact, Name, Opening, Result }
+import ./rows {
+  AgeLimit, Answer, Application, Assessment, Candidate, Contact, Name, Opening, Result,
+}
 
 pub type State {
   pub age_limit: AgeLimit = 12,
@@ -17,6 +19,8 @@ pub type State {
 
   // By candidate and id, so each candidate's are together, in the order that they were entered.
   pub results: store.Table<(Text, Text), Result> = store.Table(),
+  // by candidate and opening
+  pub applications: store.Table<(Text, Text), Application> = store.Table(),
 
   // Only the recruiter can look inside these rows. Their keys begin with a candidate's id.
   pub contacts: store.Table<Text, Private<Contact>> = store.Table(),
@@ -80,6 +84,15 @@ pub State is saved_state.Stored {
     )
     kept_dates = tx.keeps_rule("no result is dated in the future", none_ahead)
     proved require kept_dates
+
+    none_declined = after.applications.all_changes(before.applications, (key, _, current) => {
+      if current?.is_active != true { return true }
+      stored = after.answers.get(key.0) else return true
+      stored.read(private_rows.read_as(stored.owner))?.consent != :declined
+    })
+
+    kept_wishes = tx.keeps_rule("nobody who declined is brought into an opening", none_declined)
+    proved require kept_wishes
   }
 
   fn invariants(before: State, after: State, edit checks: saved_state.Checks) {
@@ -93,24 +106,39 @@ pub State is saved_state.Stored {
 
 fn is_same_book(before: State, after: State) -> Bool {
   // A new table won't compile until it's listed here. Names and results have rules of their own.
-  State { names: _, results: _, age_limit, assessments, openings, candidates, contacts, answers } =
-    after
+  State {
+    names: _,
+    results: _,
+    age_limit,
+    applications,
+    assessments,
+    openings,
+    candidates,
+    contacts,
+    answers,
+  } = after
+
   age_limit == before.age_limit
     and assessments.all_changes(before.assessments, (_, _, _) => false)
     and openings.all_changes(before.openings, (_, _, _) => false)
     and candidates.all_changes(before.candidates, (_, _, _) => false)
     and contacts.all_changes(before.contacts, (_, _, _) => false)
     and answers.all_changes(before.answers, (_, _, _) => false)
+    and applications.all_changes(before.applications, (_, _, _) => false)
 }
 
 fn has_what_rows_name(before: State, after: State) -> Bool {
-  State { assessments, openings, candidates, results, contacts, answers, .. } = after
+  State { assessments, openings, candidates, results, contacts, answers, applications, .. } = after
   results.all_changes(before.results, ((candidate_id, _), _, current) => {
     saved = current else return true
     candidates.has(candidate_id) and assessments.has(saved.details.assessment_id)
   })
     and contacts.all_changes(before.contacts, (id, _, row) => row is none or candidates.has(id))
     and answers.all_changes(before.answers, (id, _, row) => row is none or candidates.has(id))
+    and applications.all_changes(
+      before.applications,
+      (key, _, row) => row is none or (candidates.has(key.0) and openings.has(key.1)),
+    )
     and openings.all_new_values(
       before.openings,
       opening => opening.details.assessment_ids,

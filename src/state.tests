@@ -6,6 +6,7 @@ import ./office
 import ./rows { OpeningDetails, Outcome, ResultDetails }
 
 const today = office.today(Moment.epoch())
+const active = Application { is_active: true }
 
 fn sample() -> State {
   var book = State {}
@@ -49,6 +50,7 @@ fn expect_only_recruiter(make_edit: fn(edit State)) {
 }
 
 test "only the recruiter keeps the book" {
+  expect_only_recruiter(book => book.applications.put(("ana", "backend"), active))
   expect_only_recruiter(book => book.answers.put("ana", for_recruiter(Answer { consent: :agreed })))
   expect_only_recruiter(book => { book.age_limit = 24 })
   expect_only_recruiter(book => book.candidates.put("ana", Candidate { name: "Anna" }))
@@ -73,6 +75,8 @@ test "a row only refers to what's in the book" {
   expect broken_rule("rita", book => book.contacts.put("bo", for_recruiter(Contact {}))) == rule
   answer = for_recruiter(Answer { consent: :agreed })
   expect broken_rule("rita", book => book.answers.put("bo", answer)) == rule
+  expect broken_rule("rita", book => book.applications.put(("bo", "backend"), active)) == rule
+  expect broken_rule("rita", book => book.applications.put(("ana", "mobile"), active)) == rule
   chess = result_by("ivo", :passed, assessment_id: "chess")
   expect broken_rule("ivo", book => book.results.put(("ana", "1"), chess)) == rule
 }
@@ -102,4 +106,13 @@ test "no result is dated in the future" {
   early = result_by("ivo", :passed, held_on: today.plus_days(1) else never)
   expect broken_rule("ivo", book => book.results.put(("ana", each("1", "2")), early))
     == "no result is dated in the future"
+}
+
+test "nobody who declined is brought into an opening" {
+  rule = broken_rule("rita", book => {
+    book.answers.put("ana", for_recruiter(Answer { consent: :declined }))
+    book.applications.put(("ana", "backend"), active)
+  })
+
+  expect rule == "nobody who declined is brought into an opening"
 }

@@ -40,7 +40,8 @@ export query previews(user: User, db: State, now: Now) -> Map<Text, Shortlist> {
 }
 
 fn ranked_for(db: State, recruiter: Recruiter, opening_id: Str, now: Moment) -> List<Ranked> {
-  prospects = db.candidates.all().keys().map(id => Prospect {
+  outside = db.candidates.all().keys().filter(id => not db.applications.has((id, opening_id)))
+  prospects = outside.map(id => Prospect {
     id,
     consent: recruiter.answer(db, id).consent,
     history: access.history(db, id),

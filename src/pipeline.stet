@@ -1,0 +1,73 @@
+// Who is being interviewed for which opening.
+import calls
+import server/backend { Now, User }
+import ./access
+import ./progress { Progress }
+import ./ranking
+import ./rows { Application }
+import ./state { State }
+
+pub type Stage = interviewing | stopped | opening_closed
+
+pub data Applicant {
+  opening_id: Text,
+  opening: Text,
+  stage: Stage,
+  progress: Progress,
+  has_declined: Bool,  // always false for an interviewer
+}
+
+// Gives the closest first.
+export query of_opening(user: User, db: State, now: Now, id: Text) -> List<Applicant> {
+  keys = db.applications.all().keys().filter(((_, opening_id)) => opening_id == id)
+  keys.map(key => applicant(db, user, now, key)).sorted_by(it => it.progress.left)
+}
+
+// Gives the newest opening first.
+export query of_candidate(user: User, db: State, now: Now, id: Text) -> List<Applicant> {
+  db.applications.all().under(id).reversed().keys().map(key => applicant(db, user, now, key))
+}
+
+// Brings a candidate into an opening, or resumes their interviews if those were stopped.
+export mutation pick_up(user: User, edit db: State, candidate_id: Text, opening_id: Text) {
+  recruiter = access.recruiter(user)
+  name = access.candidate(db, candidate_id).name
+  if not access.opening(db, opening_id).is_open {
+    fail calls.invalid("That opening has been closed.")
+  }
+
+  if recruiter.answer(db, candidate_id).consent is :declined {
+    fail calls.invalid("{name} has declined further contact.")
+  }
+
+  db.applications.put((candidate_id, opening_id), Application { is_active: true })
+}
+
+// The application stays, so that they aren't suggested for the same opening again.
+export mutation stop(user: User, edit db: State, candidate_id: Text, opening_id: Text) {
+  access.check_recruiter(user)
+  is_found =
+    db.applications.update((candidate_id, opening_id), saved => { saved.is_active = false })
+  if not is_found { fail calls.not_found("They aren't in that opening.") }
+}
+
+fn applicant(db: State, user: User, now: Moment, key: (Text, Text)) -> Applicant {
+  (candidate_id, opening_id) = key
+  opening = access.opening(db, opening_id)
+  needed = opening.details.assessment_ids
+  standings = ranking.standings_of(access.history(db, candidate_id), needed, db.cutoff(now))
+  Applicant {
+    opening_id,
+    opening: opening.details.title,
+    stage: stage_of(db.applications.get(key)?.is_active == true, opening.is_open),
+    progress: progress.describe(db, candidate_id, needed, standings),
+    has_declined: access.as_recruiter(user) is some(recruiter)
+      and recruiter.answer(db, candidate_id).consent is :declined,
+  }
+}
+
+table stage_of(is_active: Bool, is_open: Bool) -> Stage {
+  _     | false => :opening_closed
+  true  | true  => :interviewing
+  false | true  => :stopped
+}
