@@ -41,7 +41,7 @@
 .who a:hover { text-decoration: underline }
 .who small { display: block; color: var(--muted-foreground); font-weight: 400 }
 .with-aside { display: flex; flex-wrap: wrap; align-items: start; gap: 2rem }
-.with-aside > div { flex: 999 1 28rem; min-width: 0 }
+.with-aside > div { flex: 999 1 28rem; min-width: 0; gap: 2rem }
 .with-aside > aside { flex: 1 1 18rem; min-width: 0 }
 .eyebrow { display: flex; align-items: center; gap: 0.4rem; color: var(--muted-foreground); font-size: 0.72rem; font-weight: 600; letter-spacing: 0.05em; text-transform: uppercase }
 .badges { display: flex; flex-wrap: wrap; gap: 0.3rem }
@@ -86,6 +86,7 @@
 .tile.passed { --tile-color: var(--pass); border: 1px solid transparent; background: light-dark(#dcf5e3, #14301f) }
 .tile.failed { --tile-color: var(--fail) }
 .tile.out-of-date { --tile-color: var(--lapse) }
+.tile button { font-size: 0.8rem }
 .lapsing { color: var(--lapse); font-size: 0.75rem; font-style: normal; font-weight: 600 }
 .preview { gap: 0.5rem }
 .preview > li { display: flex; align-items: center; gap: 0.75rem }

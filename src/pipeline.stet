@@ -17,10 +17,12 @@ pub data Applicant {
   has_declined: Bool,  // always false for an interviewer
 }
 
-// Gives the closest first.
+// Gives the closest first, and those who were stopped last.
 export query of_opening(user: User, db: State, now: Now, id: Text) -> List<Applicant> {
   keys = db.applications.all().keys().filter(((_, opening_id)) => opening_id == id)
-  keys.map(key => applicant(db, user, now, key)).sorted_by(it => it.progress.left)
+  keys
+    .map(key => applicant(db, user, now, key))
+    .sorted_by(it => (it.stage is :stopped, it.progress.left))
 }
 
 // Gives the newest opening first.

@@ -1,6 +1,7 @@
 import calls { Seen }
-import server/scenarios
-import ./fixtures { add_candidate, add_opening, note_answer, start_book }
+import test_tabs { css }
+import server/scenarios { becomes_true }
+import ./fixtures { add_candidate, add_opening, note_answer, record_result, start_book }
 import ./main { play }
 import ./openings
 import ./people { invited }
@@ -49,5 +50,59 @@ test "only the recruiter picks someone up, and only for an opening that's open" 
     book.rita.send(Server.openings.set_open(seen, false))
     expect book.rita.send(picking_up) fails e and e.message == "That opening has been closed."
     expect suggested(book, book.backend).is_empty()
+  })
+}
+
+// ## Through the page
+
+test "the recruiter picks someone up, and watches an interviewer finish what was left"
+    with test_tabs {
+  play(() => {
+    book = start_book()
+    (ana, address) = (add_candidate(book, "Ana"), "/openings/{book.backend}")
+    for id in [book.screening, book.design] {
+      record_result(book.rita, ana, id, :passed, "2026-12-01")
+    }
+
+    office = book.rita.open_tab(address)
+    office.click("Pick up with Ana")
+    expect office.is_visible("Ana is now in this opening.")
+    expect office.texts(css(".applicants .distance")) == ["1 left"]
+    expect office.count(css(".suggestions .who")) == 0
+
+    tab = invited("ivo").0.open_tab(address)
+    expect tab.texts(css("main button")) == ["Record result"]
+    tab.click("Record Coding for Ana")
+    tab.click("Pass")
+    tab.click("Save")
+    expect becomes_true(15s, () => office.texts(css(".applicants .distance")) == ["Nothing left"])
+  })
+}
+
+test "a refusal of contact that overtakes Pick up stops it, and the page says why" with test_tabs {
+  play(() => {
+    book = start_book()
+    ana = add_candidate(book, "Ana")
+    tab = book.rita.open_tab("/openings/{book.backend}")
+    tab.set_network(:late_request(2s))
+    tab.click("Pick up with Ana")
+    note_answer(book, ana, :declined)
+    expect becomes_true(10s, () => tab.has_text(css("body"), "Ana has declined further contact."))
+    expect book.rita.send(Server.pipeline.of_opening(book.backend)).is_empty()
+  })
+}
+
+test "a candidate is added to an opening from their page, stopped and resumed" with test_tabs {
+  play(() => {
+    book = start_book()
+    tab = book.rita.open_tab("/candidates/{add_candidate(book, "Ana")}")
+    tab.click("Add to an opening")
+    tab.click("Backend")
+    expect tab.texts(css(".distance")) == ["3 left"] and not tab.is_visible("Add to an opening")
+    tab.click("Stop Ana for Backend")
+    expect tab.texts(css(".distance")) == ["Stopped"] and tab.count(css(".tile")) == 0
+    tab.click("Resume Ana for Backend")
+    tab.click("Declined")
+    expect tab.texts(css(".distance")) == ["3 left"] and tab.is_visible("Declined further contact")
   })
 }

@@ -2,17 +2,22 @@
 import icons { Icon }
 import ../../src/candidates { PrivateFile }
 import ./candidate_form { CandidateDialog }
+import ./candidate_openings { AddToOpeningMenu, CandidateOpenings }
 import ./consent_parts { ConsentButtons }
 import ./layout { Shell }
 import ./parts { ScreenHeader }
 import ./result_form { NewResultDialog }
 import ./result_list { ResultList }
 import ../../src/results
+import ../../src/pipeline
+import ../../src/openings
 
 view CandidateScreen(id: Text) at "/candidates/{id}" in Shell {
   live profile = await Server.candidates.profile(id)
   live file = await Server.candidates.private_file(id)
   live history = await Server.results.of_candidate(id)
+  live applications = await Server.pipeline.of_candidate(id)
+  live all_openings = await Server.openings.list()
   var is_recording = false
 
   <ScreenHeader title={@profile.name} about={@profile.headline}>
@@ -22,8 +27,23 @@ view CandidateScreen(id: Text) at "/candidates/{id}" in Shell {
   </ScreenHeader>
   <div class="with-aside">
     <div class="stack">
-      <h2>"Results"</h2>
-      <ResultList listed={@history}/>
+      <section class="stack">
+        <header class="row">
+          <h2>"Openings"</h2>
+          if @file is some(file) and file.answer.consent is not :declined {
+            <AddToOpeningMenu
+              candidate_id={id}
+              listed={@all_openings}
+              applications={@applications}
+            />
+          }
+        </header>
+        <CandidateOpenings applications={@applications} is_recruiter={@file is not none}/>
+      </section>
+      <section class="stack">
+        <h2>"Results"</h2>
+        <ResultList listed={@history}/>
+      </section>
     </div>
     if @file is some(file) { <PrivateCard file={file}/> }
   </div>

@@ -2,16 +2,19 @@
 import calls
 import ../../src/account
 import ../../src/openings { ShownOpening }
+import ./applicant_card { ApplicantCard }
 import ./layout { Shell }
 import ./opening_form { OpeningDialog }
-import ./parts { ScreenHeader }
+import ./parts { ScreenHeader, Who }
 import ./suggestion_list { SuggestionList }
 import ./wording
+import ../../src/pipeline { Applicant }
 import ../../src/suggestions
 
 view OpeningScreen(id: Text, edit page: Int = 1) at "/openings/{id}" in Shell {
   live is_recruiter = await Server.account.is_recruiter()
   live opening = await Server.openings.one(id)
+  live applicants = await Server.pipeline.of_opening(id)
   live shortlist = await Server.suggestions.for_opening(id, @page)
 
   <ScreenHeader title={@opening.details.title} about={wording.opening_facts(@opening)}>
@@ -21,8 +24,9 @@ view OpeningScreen(id: Text, edit page: Int = 1) at "/openings/{id}" in Shell {
     for name in @opening.assessment_names { <li>{name}</li> }
   </ol>
   if not @opening.is_open { <p class="alert">"This opening is closed."</p> }
+  <Applicants applicants={@applicants} is_recruiter={@is_recruiter}/>
   if @shortlist is some(shortlist) {
-    <SuggestionList shortlist={shortlist} on.turn={@page = value}/>
+    <SuggestionList opening_id={id} shortlist={shortlist} on.turn={@page = value}/>
   }
 }
 
@@ -37,4 +41,19 @@ view OpeningButtons(opening: ShownOpening) {
   if @is_editing {
     <OpeningDialog saved={opening} on.close={@is_editing = false}/>
   }
+}
+
+view Applicants(applicants: [Applicant], is_recruiter: Bool) {
+  <section class="applicants">
+    <h2>"In this opening"</h2>
+    if applicants.is_empty() { <p class="muted">"Nobody has been picked up for it."</p> }
+    <ul class="people-rows">
+      for applicant in applicants key applicant.progress.candidate.id {
+        candidate = applicant.progress.candidate
+        <ApplicantCard applicant={applicant} is_recruiter={is_recruiter}>
+          <Who id={candidate.id} name={candidate.name} about={candidate.headline}/>
+        </ApplicantCard>
+      }
+    </ul>
+  </section>
 }

@@ -1,15 +1,17 @@
 // The ranking of earlier candidates for an opening.
 import extra/data_table/pagination { Pagination }
+import widgets/toasts
+import ../../src/pipeline
 import ../../src/suggestions { Shortlist, Suggestion }
 import ./parts { Who }
 import ./track { Distance, Track }
 import ./wording
 
-pub view SuggestionList(shortlist: Shortlist, on.turn: Int) {
+pub view SuggestionList(opening_id: Str, shortlist: Shortlist, on.turn: Int) {
   <section class="suggestions">
     <hgroup>
       <h2>"Closest in the book"</h2>
-      <p>"{wording.head_starts(shortlist)} Green assessments can be skipped."</p>
+      <p>"{wording.head_starts(shortlist)} Ticked assessments can be skipped."</p>
     </hgroup>
     if shortlist.total == 0 {
       <p class="empty">
@@ -18,7 +20,7 @@ pub view SuggestionList(shortlist: Shortlist, on.turn: Int) {
     }
     <ol class="people-rows">
       for suggestion in shortlist.suggestions key suggestion.progress.candidate.id {
-        <SuggestionRow suggestion={suggestion}/>
+        <SuggestionRow opening_id={opening_id} suggestion={suggestion}/>
       }
     </ol>
     if shortlist.page_count > 1 {
@@ -31,7 +33,7 @@ pub view SuggestionList(shortlist: Shortlist, on.turn: Int) {
   </section>
 }
 
-view SuggestionRow(suggestion: Suggestion) {
+view SuggestionRow(opening_id: Str, suggestion: Suggestion) {
   live candidate = suggestion.progress.candidate
 
   <li>
@@ -44,6 +46,16 @@ view SuggestionRow(suggestion: Suggestion) {
         </span>
       }
       <Distance progress={suggestion.progress}/>
+      <button
+        aria-label="Pick up with {@candidate.name}"
+        on.click={
+          notice = "{@candidate.name} is now in this opening."
+          await Server.pipeline.pick_up(@candidate.id, opening_id)
+          toasts.show(notice, kind: :success)
+        }
+      >
+        "Pick up"
+      </button>
     </div>
     <Track steps={suggestion.progress.steps}/>
   </li>

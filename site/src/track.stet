@@ -8,13 +8,18 @@ import ./wording
 // A pass with no more days than this left gets a warning.
 const days_of_warning = 30
 
-pub view Track(steps: [Step]) {
+// `to_do` is drawn in the tile of each assessment that's left.
+pub view Track(steps: [Step], to_do: view(Step)) {
   <ol class="track">
-    for step in steps { <Tile step={step}/> }
+    for step in steps {
+      <Tile step={step}>
+        if step.standing is not :passed(_, _) { to_do(step) }
+      </Tile>
+    }
   </ol>
 }
 
-view Tile(step: Step) {
+view Tile(step: Step, children: view()) {
   <li class="tile {tone(step.standing)}">
     match step.standing {
       :passed(_, _) => <Icon name={icons.circle_check}/>
@@ -34,6 +39,7 @@ view Tile(step: Step) {
           }
         </em>
       }
+      children()
     </div>
   </li>
 }
@@ -58,9 +64,7 @@ pub view Distance(progress: Progress) {
   live skipped = progress.steps.size - progress.left
 
   <div class="distance">
-    <strong>
-      if progress.left == 0 { "Nothing left" } else { "{progress.left} left" }
-    </strong>
+    <strong>{wording.left(progress.left)}</strong>
     <small>
       if @skipped == 0 {
         "Starts from the beginning"

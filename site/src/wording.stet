@@ -24,3 +24,7 @@ pub fn head_starts(shortlist: Shortlist) -> Text {
   everyone = shortlist.total.with_noun("person", "people")
   "{shortlist.head_starts} of {everyone} you can approach {verb} a head start."
 }
+
+pub fn left(count: Int) -> Text {
+  if count == 0 { "Nothing left" } else { "{count} left" }
+}
