@@ -25,7 +25,7 @@ const only_for_the_recruiter = """
   /_calls/openings/list /_calls/openings/one /_calls/results/*
   /_calls/candidates/list /_calls/candidates/profile /_calls/candidates/private_file
   /_calls/suggestions/for_opening /_calls/suggestions/previews
-  /_calls/pipeline/of_opening /_calls/pipeline/of_candidate
+  /_calls/pipeline/of_opening /_calls/pipeline/of_candidate /_calls/pipeline/under_way
   """
 
 // This is called for each of two users, on one server.

@@ -30,6 +30,13 @@ export query of_candidate(user: User, db: State, now: Now, id: Text) -> List<App
   db.applications.all().under(id).reversed().keys().map(key => applicant(db, user, now, key))
 }
 
+// Gives everyone who is being interviewed, for any opening, with those who have finished last.
+export query under_way(user: User, db: State, now: Now) -> List<Applicant> {
+  keys = db.applications.all().keys().filter(key => stage_of(db, key) is :interviewing)
+  applicants = keys.map(key => applicant(db, user, now, key))
+  applicants.sorted_by(it => (it.progress.left == 0, it.progress.left))
+}
+
 // Brings a candidate into an opening, or resumes their interviews if those were stopped.
 export mutation pick_up(user: User, edit db: State, candidate_id: Text, opening_id: Text) {
   recruiter = access.recruiter(user)
@@ -61,15 +68,14 @@ fn applicant(db: State, user: User, now: Moment, key: (Text, Text)) -> Applicant
   Applicant {
     opening_id,
     opening: opening.details.title,
-    stage: stage_of(db.applications.get(key)?.is_active == true, opening.is_open),
+    stage: stage_of(db, key),
     progress: progress.describe(db, candidate_id, needed, standings),
     has_declined: access.as_recruiter(user) is some(recruiter)
       and recruiter.answer(db, candidate_id).consent is :declined,
   }
 }
 
-table stage_of(is_active: Bool, is_open: Bool) -> Stage {
-  _     | false => :opening_closed
-  true  | true  => :interviewing
-  false | true  => :stopped
+fn stage_of(db: State, key: (Text, Text)) -> Stage {
+  if not access.opening(db, key.1).is_open { return :opening_closed }
+  if db.applications.get(key)?.is_active == true { :interviewing } else { :stopped }
 }

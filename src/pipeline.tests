@@ -106,3 +106,24 @@ test "a candidate is added to an opening from their page, stopped and resumed" w
     expect tab.texts(css(".distance")) == ["3 left"] and tab.is_visible("Declined further contact")
   })
 }
+
+test "an interviewer's screen has who is being interviewed, and their own results" with test_tabs {
+  play(() => {
+    (book, (ivo, _)) = (start_book(), invited("ivo"))
+    [ana, bo, cy] = ["Ana", "Bo", "Cy"].map(name => add_candidate(book, name)) else never
+    for id in [ana, bo, cy] { book.rita.send(Server.pipeline.pick_up(id, book.backend)) }
+    book.rita.send(Server.pipeline.stop(cy, book.backend))
+    record_result(ivo, bo, book.coding, :passed, "2027-02-20")
+    record_result(ivo, ana, book.design, :failed, "2027-02-10")
+    record_result(book.rita, bo, book.screening, :passed, "2027-02-01")
+    _ = add_opening(book.rita, "Support", [book.screening])
+
+    tab = ivo.open_tab("/")
+    expect tab.texts(css(".opening-cards .badge")) == ["2 being interviewed"]
+    tab.click("Interviews")
+    expect tab.texts(css(".who a")) == ["Bo", "Ana"]
+    expect tab.texts(css(".distance")) == ["1 left", "3 left"]
+    expect tab.texts(css(".results a")) == ["Ana", "Bo"]
+    expect tab.texts(css(".results strong")) == ["Design", "Coding"]
+  })
+}

@@ -13,6 +13,7 @@ pub data ShownResult { candidate_id: Text, key id: Text, details: ResultDetails 
 
 pub data ListedResult {
   shown: ShownResult,
+  candidate: Text,
   assessment: Text,
   author: Text,
   weight: Weight,
@@ -20,28 +21,35 @@ pub data ListedResult {
   may_delete: Bool,
 }
 
-// Gives the latest first.
-export query of_candidate(
-  user: User,
-  db: State,
-  now: Now,
-  candidate_id: Text,
-) -> List<ListedResult> {
-  entries = db.results.all().under(candidate_id).to_list()
-  history = entries.map(((_, saved)) => copy saved.details)
-  var listed = List<ListedResult>()
-  for at, ((_, id), saved) in entries {
-    listed.push(ListedResult {
-      shown: ShownResult { candidate_id, id, details: saved.details },
-      assessment: access.assessment(db, saved.details.assessment_id).details.name,
-      author: account.name_of(db, saved.author_id),
-      weight: counting.weight(history, at, db.cutoff(now)),
-      may_edit: access.result_refusal(user, saved, :update) is none,
-      may_delete: access.result_refusal(user, saved, :delete) is none,
-    })
-  }
+const newest_count = 10
 
-  listed.sorted_by(entry => entry.shown.details.held_on).reversed()
+// Gives the latest first.
+export query of_candidate(user: User, db: State, now: Now, id: Text) -> List<ListedResult> {
+  as_entered = db.results.all().under(id).keys().map(key => describe(db, user, now, key))
+  as_entered.sorted_by(entry => entry.shown.details.held_on).reversed()
+}
+
+// Gives the last few that the user entered. Ids sort in the order that they were made.
+export query my_newest(user: User, db: State, now: Now) -> List<ListedResult> {
+  mine = db.results.all_with_key(it => it.author, user.id).keys()
+  newest_first = mine.sorted_by(key => key.1[..]).reversed()
+  newest_first[..min(newest_count, newest_first.size)].map(key => describe(db, user, now, key))
+}
+
+fn describe(db: State, user: User, now: Moment, key: (Text, Text)) -> ListedResult {
+  (candidate_id, id) = key
+  entries = db.results.all().under(candidate_id).to_list()
+  at = entries.find_where(entry => entry.0 == key) else panic("the key came from this table")
+  saved = entries[at].1
+  ListedResult {
+    shown: ShownResult { candidate_id, id, details: saved.details },
+    candidate: access.candidate(db, candidate_id).name,
+    assessment: access.assessment(db, saved.details.assessment_id).details.name,
+    author: account.name_of(db, saved.author_id),
+    weight: counting.weight(access.history(db, candidate_id), at, db.cutoff(now)),
+    may_edit: access.result_refusal(user, saved, :update) is none,
+    may_delete: access.result_refusal(user, saved, :delete) is none,
+  }
 }
 
 export query today(_: User, now: Now) -> Date { office.today(now) }

@@ -18,7 +18,7 @@ pub type State {
   pub candidates: store.Table<Text, Candidate> = store.Table(),
 
   // By candidate and id, so each candidate's are together, in the order that they were entered.
-  pub results: store.Table<(Text, Text), Result> = store.Table(),
+  pub results: store.Table<(Text, Text), Result, store.InMemory, ResultIndexes> = store.Table(),
   // by candidate and opening
   pub applications: store.Table<(Text, Text), Application> = store.Table(),
 
@@ -28,6 +28,15 @@ pub type State {
 }
 
 pub State is store.Tables
+
+pub data ResultIndexes { author: store.Index<Text>, assessment: store.Index<Text> }
+
+pub ResultIndexes is store.Indexes<(Text, Text), Result> {
+  fn add_keys(edit self, _key: (Text, Text), saved: Result) {
+    @author.add(saved.author_id)
+    @assessment.add(saved.details.assessment_id)
+  }
+}
 
 pub fn State.cutoff(self, now: Moment) -> Cutoff {
   Cutoff { today: office.today(now), months: @age_limit }
@@ -159,5 +168,5 @@ pub fn State.opening_that_needs(self, assessment_id: Str) -> Opening? {
 }
 
 pub fn State.has_results_for(self, assessment_id: Str) -> Bool {
-  @results.all().values().any(saved => saved.details.assessment_id == assessment_id)
+  @results.count_by(it => it.assessment, assessment_id) > 0
 }

@@ -7,6 +7,7 @@ import ./account_screen
 import ./assessments_screen
 import ./candidate_screen
 import ./candidates_screen
+import ./interviews_screen
 import ./opening_screen
 import ./openings_screen
 import ./people_screen

@@ -1,4 +1,4 @@
-// One candidate in one opening. It's drawn on the opening's screen, and on the candidate's.
+// One candidate in one opening, with a way to record each assessment that they have left.
 import ../../src/candidates { Profile }
 import ../../src/pipeline { Applicant }
 import ./result_form { NewResultDialog }
@@ -6,7 +6,7 @@ import ./track { Track }
 import ./wording
 
 // The children are its heading.
-pub view ApplicantCard(applicant: Applicant, is_recruiter: Bool, children: view()) {
+pub view ApplicantCard(applicant: Applicant, may_stop: Bool, children: view()) {
   live candidate = applicant.progress.candidate
   var recording: Text? = none  // an assessment's id
 
@@ -15,7 +15,7 @@ pub view ApplicantCard(applicant: Applicant, is_recruiter: Bool, children: view(
       children()
       if applicant.has_declined { <span class="badge danger">"Declined further contact"</span> }
       <strong class="distance">{stage_of(applicant)}</strong>
-      if is_recruiter { <StageButton applicant={applicant}/> }
+      if may_stop { <StageButton applicant={applicant}/> }
     </div>
     if applicant.stage is :interviewing {
       <Track steps={applicant.progress.steps}>

@@ -38,7 +38,7 @@ view CandidateScreen(id: Text) at "/candidates/{id}" in Shell {
             />
           }
         </header>
-        <CandidateOpenings applications={@applications} is_recruiter={@file is not none}/>
+        <CandidateOpenings applications={@applications} may_stop={@file is not none}/>
       </section>
       <section class="stack">
         <h2>"Results"</h2>

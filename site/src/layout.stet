@@ -46,6 +46,7 @@ pub view Shell(children: view()) in Layout {
       <a class="brand" href="/"><Icon name={icons.book_marked}/>{app_name}</a>
       <nav>
         <NavLink section="openings"><Icon name={icons.briefcase}/>"Openings"</NavLink>
+        <NavLink section="interviews"><Icon name={icons.messages_square}/>"Interviews"</NavLink>
         <NavLink section="candidates"><Icon name={icons.users}/>"Candidates"</NavLink>
         <NavLink section="assessments"><Icon name={icons.list_checks}/>"Assessments"</NavLink>
       </nav>

@@ -8,11 +8,13 @@ import ./parts { ScreenHeader }
 import ./suggestion_list { SuggestionPreview }
 import ./wording
 import ../../src/suggestions
+import ../../src/pipeline
 
 view OpeningsScreen() at "/" in Shell {
   live is_recruiter = await Server.account.is_recruiter()
   live listed = await Server.openings.list()
   live previews = await Server.suggestions.previews()
+  live under_way = await Server.pipeline.under_way()
   live open = @listed.filter(opening => opening.is_open)
   live closed = @listed.filter(opening => not opening.is_open)
   var is_adding = false
@@ -29,7 +31,10 @@ view OpeningsScreen() at "/" in Shell {
   } else {
     <div class="opening-cards">
       for opening in @open {
-        <OpeningCard opening={opening}>
+        <OpeningCard
+          opening={opening}
+          interviewing={@under_way.count(it => it.opening_id == opening.id)}
+        >
           if @previews.get(opening.id) is some(shortlist) {
             <SuggestionPreview shortlist={shortlist}/>
           }
@@ -43,12 +48,15 @@ view OpeningsScreen() at "/" in Shell {
   }
 }
 
-view OpeningCard(opening: ShownOpening, children: view()) {
+view OpeningCard(opening: ShownOpening, interviewing: Int, children: view()) {
   <article class="card stack">
     <hgroup>
       <h2><a href="/openings/{opening.id}">{opening.details.title}</a></h2>
       <p>{opening.assessment_names.join(" → ")}</p>
     </hgroup>
+    if interviewing > 0 {
+      <p><span class="badge primary">"{interviewing} being interviewed"</span></p>
+    }
     children()
   </article>
 }

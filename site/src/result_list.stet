@@ -1,4 +1,4 @@
-// A candidate's results, each with whether it counts.
+// Results, each with whether it counts.
 import calls
 import icons { Icon }
 import locale
@@ -7,14 +7,16 @@ import ../../src/results { ListedResult }
 import ./parts { IconButton }
 import ./result_form { EditResultDialog }
 
-pub view ResultList(listed: [ListedResult]) {
+pub view ResultList(listed: [ListedResult], names_candidates: Bool = false) {
   if listed.is_empty() { <p class="empty">"No results yet."</p> }
   <ul class="list results">
-    for entry in listed key entry.shown.id { <ResultRow entry={entry}/> }
+    for entry in listed key entry.shown.id {
+      <ResultRow entry={entry} names_candidate={names_candidates}/>
+    }
   </ul>
 }
 
-view ResultRow(entry: ListedResult) {
+view ResultRow(entry: ListedResult, names_candidate: Bool) {
   live details = entry.shown.details
   live counts = entry.weight is :counts_until(_)
 
@@ -25,6 +27,9 @@ view ResultRow(entry: ListedResult) {
     }
     <div>
       <strong>{entry.assessment}</strong>
+      if names_candidate {
+        " for " <a href="/candidates/{entry.shown.candidate_id}">{entry.candidate}</a>
+      }
       <small>"{locale.date(@details.held_on)} · {entry.author} · {weight_of(entry)}"</small>
       if not @details.notes.is_blank() { <p class="notes">{@details.notes}</p> }
     </div>
