@@ -4,7 +4,7 @@ import calls
 import server/backend { User }
 import server/private_rows { Private, Reader }
 import ./roles { Role }
-import ./rows { Answer, Assessment, Candidate, Contact, Opening, Result, ResultDetails }
+import ./rows { Answer, Assessment, Candidate, Contact, Offer, Opening, Result, ResultDetails }
 import ./state { State }
 
 // ## The recruiter
@@ -42,6 +42,17 @@ pub fn Recruiter.contact(self, db: State, candidate_id: Str) -> Contact {
 
 pub fn Recruiter.answer(self, db: State, candidate_id: Str) -> Answer {
   @open(db.answers.get(candidate_id) else return Answer { consent: :unasked })
+}
+
+pub fn Recruiter.offer(self, db: State, key: (Text, Text)) -> Offer {
+  @open(db.offers.get(key) else fail calls.not_found("That offer has been deleted."))
+}
+
+pub fn Recruiter.has_hired(self, db: State, candidate_id: Str) -> Bool {
+  db.offers.all()
+    .under(candidate_id)
+    .values()
+    .any(stored => @open(stored).details.status is :accepted)
 }
 
 // ## What the whole team may read

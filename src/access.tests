@@ -7,6 +7,7 @@ import ./candidates { CandidateDetails, reachable }
 import ./consent
 import ./fixtures { add_candidate, private_file, start_book }
 import ./main { play }
+import ./offers { terms }
 import ./people { invited }
 import ./pipeline
 import ./results { latest_result }
@@ -53,6 +54,8 @@ fn add_examples(rita: TestClient, colleague: TestClient, name: Str) {
   fixtures.record_result(rita, candidate, coding, :passed, "2027-02-02")
   opening = fixtures.add_opening(rita, name, [coding])
   rita.send(Server.pipeline.pick_up(candidate, opening))
+  rita.send(Server.offers.record(candidate, opening, terms(:pending)))
+  _ = rita.send(Server.offers.update(candidate, opening, Edit.of(terms(:pending), terms(:pending))))
   saved = latest_result(rita, candidate)
   _ = rita.send(Server.results.update(candidate, saved.id, Edit.of(saved.details, saved.details)))
 }
@@ -103,6 +106,20 @@ test "only the recruiter can tell who declined further contact" with scenarios {
       outsiders: [ivo, anonymous()],
       () => rita.post_call(Server.consent.note(unasked, :declined)),
       () => rita.post_call(Server.consent.note(unasked, :agreed)),
+    )
+  })
+}
+
+test "only the recruiter can tell that an offer was made" with scenarios {
+  set_time_limit(5m)
+  two_worlds.run(play, worlds => {
+    (book, (ivo, _)) = (start_book(), invited("ivo"))
+    (rita, ana) = (copy book.rita, add_candidate(book, "Ana"))
+    rita.send(Server.pipeline.pick_up(ana, book.backend))
+    _ = worlds.secretly(
+      owner: rita,
+      outsiders: [ivo, anonymous()],
+      () => rita.post_call(Server.offers.record(ana, book.backend, terms(:accepted))),
     )
   })
 }

@@ -6,6 +6,7 @@ import server/backend { Now, Tx, User }
 import ./access { Recruiter }
 import ./consent { ShownAnswer }
 import ./counting
+import ./offers { ShownOffer }
 import ./rows { Candidate, Consent, Contact, Line, Name, Notes }
 import ./state { State }
 
@@ -21,7 +22,12 @@ pub data CandidateDetails {
 pub data Profile { key id: Text, name: Text, headline: Text }
 
 // What only the recruiter may know.
-pub data PrivateFile { key id: Text, details: CandidateDetails, answer: ShownAnswer }
+pub data PrivateFile {
+  key id: Text,
+  details: CandidateDetails,
+  answer: ShownAnswer,
+  offers: List<ShownOffer>,
+}
 
 pub data ListedCandidate {
   profile: Profile,
@@ -58,6 +64,7 @@ export query private_file(user: User, db: State, id: Text) -> PrivateFile? {
     id,
     details: details_of(db, recruiter, id),
     answer: consent.shown(db, recruiter, id),
+    offers: offers.made_to(db, recruiter, id),
   }
 }
 

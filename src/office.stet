@@ -1,10 +1,18 @@
 // The book goes by the date in São Paulo, wherever the server or the reader is.
+import calls
 import time { Date }
 import tzdata
 
 const sao_paulo = tzdata.load("America/Sao_Paulo") else panic("tzdata has São Paulo")
 
 pub fn today(now: Moment) -> Date { sao_paulo.to_local(now).date }
+
+// `field` is the form's field that the refusal is shown at.
+pub fn check_has_come(day: Date, now: Moment, field: Str) {
+  if day > today(now) {
+    fail calls.invalid("That day hasn't come yet in São Paulo.", field: field)
+  }
+}
 
 test "the day changes at midnight in São Paulo, three hours after it does in UTC" {
   midnight = time.parse("2027-03-02T03:00:00Z") else never

@@ -2,6 +2,7 @@
 import calls
 import server/backend { Now, User }
 import ./access
+import ./offers { ShownOffer }
 import ./progress { Progress }
 import ./ranking
 import ./rows { Application }
@@ -14,8 +15,10 @@ pub data Applicant {
   opening: Text,
   stage: Stage,
   progress: Progress,
-  has_declined: Bool,  // always false for an interviewer
+  private_facts: PrivateFacts?,  // none for an interviewer
 }
+
+pub data PrivateFacts { has_declined: Bool, offers: List<ShownOffer> }
 
 // Gives the closest first, and those who were stopped last.
 export query of_opening(user: User, db: State, now: Now, id: Text) -> List<Applicant> {
@@ -70,8 +73,10 @@ fn applicant(db: State, user: User, now: Moment, key: (Text, Text)) -> Applicant
     opening: opening.details.title,
     stage: stage_of(db, key),
     progress: progress.describe(db, candidate_id, needed, standings),
-    has_declined: access.as_recruiter(user) is some(recruiter)
-      and recruiter.answer(db, candidate_id).consent is :declined,
+    private_facts: access.as_recruiter(user).map(recruiter => PrivateFacts {
+      has_declined: recruiter.answer(db, candidate_id).consent is :declined,
+      offers: offers.made_to(db, recruiter, candidate_id),
+    }),
   }
 }
 

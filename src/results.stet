@@ -90,7 +90,5 @@ export mutation delete(user: User, edit db: State, seen: Seen<ShownResult>) {
 
 fn check_details(db: State, details: ResultDetails, now: Moment) {
   _ = access.assessment(db, details.assessment_id)
-  if details.held_on > office.today(now) {
-    fail calls.invalid("That day hasn't come yet in São Paulo.", field: "held_on")
-  }
+  office.check_has_come(details.held_on, now, field: "held_on")
 }

@@ -7,6 +7,7 @@ import ./age_limit
 import ./assessments
 import ./candidates
 import ./consent
+import ./offers
 import ./openings
 import ./people
 import ./pipeline
@@ -29,6 +30,7 @@ pub fn add(edit router: backend.Router) {
   assessments.add_routes(edit router)
   candidates.add_routes(edit router)
   consent.add_routes(edit router)
+  offers.add_routes(edit router)
   openings.add_routes(edit router)
   people.add_routes(edit router)
   pipeline.add_routes(edit router)

@@ -47,3 +47,19 @@ pub data Result { author_id: Text, details: ResultDetails }
 
 // How many months a result counts for.
 pub type AgeLimit = Int where 1 <= it <= 120, "Enter from 1 to 120 months."
+
+// ## Offers
+
+// `since_left` is for someone who accepted, and no longer works here.
+pub type OfferStatus = pending | accepted | turned_down | withdrawn | since_left
+
+pub type Reais = Int where it > 0, "Enter a whole number of reais, above zero."
+
+pub data OfferDetails {
+  made_on: Date,
+  status: OfferStatus = :pending,
+  monthly_salary: Reais? = none,
+  notes: Notes = "",
+}
+
+pub data Offer { details: OfferDetails }

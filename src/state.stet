@@ -7,7 +7,7 @@ import ./counting { Cutoff }
 import ./office
 import ./roles { Role }
 import ./rows {
-  AgeLimit, Answer, Application, Assessment, Candidate, Contact, Name, Opening, Result,
+  AgeLimit, Answer, Application, Assessment, Candidate, Contact, Name, Offer, Opening, Result,
 }
 
 pub type State {
@@ -25,6 +25,8 @@ pub type State {
   // Only the recruiter can look inside these rows. Their keys begin with a candidate's id.
   pub contacts: store.Table<Text, Private<Contact>> = store.Table(),
   pub answers: store.Table<Text, Private<Answer>> = store.Table(),
+  // by candidate and opening
+  pub offers: store.Table<(Text, Text), Private<Offer>> = store.Table(),
 }
 
 pub State is store.Tables
@@ -120,6 +122,7 @@ fn is_same_book(before: State, after: State) -> Bool {
     results: _,
     age_limit,
     applications,
+    offers,
     assessments,
     openings,
     candidates,
@@ -134,10 +137,22 @@ fn is_same_book(before: State, after: State) -> Bool {
     and contacts.all_changes(before.contacts, (_, _, _) => false)
     and answers.all_changes(before.answers, (_, _, _) => false)
     and applications.all_changes(before.applications, (_, _, _) => false)
+    and offers.all_changes(before.offers, (_, _, _) => false)
 }
 
 fn has_what_rows_name(before: State, after: State) -> Bool {
-  State { assessments, openings, candidates, results, contacts, answers, applications, .. } = after
+  State {
+    assessments,
+    openings,
+    candidates,
+    results,
+    contacts,
+    answers,
+    applications,
+    offers,
+    ..,
+  } = after
+
   results.all_changes(before.results, ((candidate_id, _), _, current) => {
     saved = current else return true
     candidates.has(candidate_id) and assessments.has(saved.details.assessment_id)
@@ -146,6 +161,10 @@ fn has_what_rows_name(before: State, after: State) -> Bool {
     and answers.all_changes(before.answers, (id, _, row) => row is none or candidates.has(id))
     and applications.all_changes(
       before.applications,
+      (key, _, row) => row is none or (candidates.has(key.0) and openings.has(key.1)),
+    )
+    and offers.all_changes(
+      before.offers,
       (key, _, row) => row is none or (candidates.has(key.0) and openings.has(key.1)),
     )
     and openings.all_new_values(

@@ -7,6 +7,7 @@ import ./rows { OpeningDetails, Outcome, ResultDetails }
 
 const today = office.today(Moment.epoch())
 const active = Application { is_active: true }
+const offer = Offer { details: rows.OfferDetails { made_on: today } }
 
 fn sample() -> State {
   var book = State {}
@@ -50,6 +51,7 @@ fn expect_only_recruiter(make_edit: fn(edit State)) {
 }
 
 test "only the recruiter keeps the book" {
+  expect_only_recruiter(book => book.offers.put(("ana", "backend"), for_recruiter(offer)))
   expect_only_recruiter(book => book.applications.put(("ana", "backend"), active))
   expect_only_recruiter(book => book.answers.put("ana", for_recruiter(Answer { consent: :agreed })))
   expect_only_recruiter(book => { book.age_limit = 24 })
@@ -77,6 +79,10 @@ test "a row only refers to what's in the book" {
   expect broken_rule("rita", book => book.answers.put("bo", answer)) == rule
   expect broken_rule("rita", book => book.applications.put(("bo", "backend"), active)) == rule
   expect broken_rule("rita", book => book.applications.put(("ana", "mobile"), active)) == rule
+  expect broken_rule("rita", book => book.offers.put(("bo", "backend"), for_recruiter(offer)))
+    == rule
+  expect broken_rule("rita", book => book.offers.put(("ana", "mobile"), for_recruiter(offer)))
+    == rule
   chess = result_by("ivo", :passed, assessment_id: "chess")
   expect broken_rule("ivo", book => book.results.put(("ana", "1"), chess)) == rule
 }

@@ -2,11 +2,12 @@
 // from a ranking would tell them who declined.
 import server/backend { Now, User }
 import ./access { Recruiter }
+import ./offers { ShownOffer }
 import ./progress { Progress }
 import ./ranking { Prospect, Ranked }
 import ./state { State }
 
-pub data Suggestion { place: Int, progress: Progress, has_agreed: Bool }
+pub data Suggestion { place: Int, progress: Progress, has_agreed: Bool, offers: List<ShownOffer> }
 
 // One page of a ranking. `head_starts` is how many of the `total` can skip something.
 pub data Shortlist {
@@ -24,7 +25,7 @@ const preview_size = 3
 export query for_opening(user: User, db: State, now: Now, id: Text, page: Int) -> Shortlist? {
   recruiter = try access.as_recruiter(user)
   if not access.opening(db, id).is_open { return none }
-  shortlist(db, id, ranked_for(db, recruiter, id, now), page, page_size)
+  shortlist(db, recruiter, now, id, page, page_size)
 }
 
 // The first few for each open opening, by its id.
@@ -33,32 +34,35 @@ export query previews(user: User, db: State, now: Now) -> Map<Text, Shortlist> {
   recruiter = access.as_recruiter(user) else return found
   for (id, opening) in db.openings.all().to_list() {
     if not opening.is_open { continue }
-    found[id] = shortlist(db, id, ranked_for(db, recruiter, id, now), 1, preview_size)
+    found[id] = shortlist(db, recruiter, now, id, 1, preview_size)
   }
 
   found
 }
 
-fn ranked_for(db: State, recruiter: Recruiter, opening_id: Str, now: Moment) -> List<Ranked> {
-  outside = db.candidates.all().keys().filter(id => not db.applications.has((id, opening_id)))
-  prospects = outside.map(id => Prospect {
+// Everyone who isn't in the opening already, and doesn't work here.
+fn prospects_for(db: State, recruiter: Recruiter, opening_id: Str) -> List<Prospect> {
+  outside = db.candidates.all()
+    .keys()
+    .filter(id => not db.applications.has((id, opening_id)) and not recruiter.has_hired(db, id))
+  outside.map(id => Prospect {
     id,
     consent: recruiter.answer(db, id).consent,
     history: access.history(db, id),
   })
-
-  ranking.rank(prospects, access.opening(db, opening_id).details.assessment_ids, db.cutoff(now))
 }
 
 // A page that's past the end gives the last one, since a ranking can shrink while it's being read.
 fn shortlist(
   db: State,
+  recruiter: Recruiter,
+  now: Moment,
   opening_id: Str,
-  ranked: [Ranked],
   wanted_page: Int,
   size: Size,
 ) -> Shortlist {
   needed = access.opening(db, opening_id).details.assessment_ids
+  ranked = ranking.rank(prospects_for(db, recruiter, opening_id), needed, db.cutoff(now))
   page_count = max(1, ranked.size.ceil_div(size))
   page = wanted_page.clamp(1, page_count)
   var suggestions = List<Suggestion>()
@@ -68,6 +72,7 @@ fn shortlist(
       place: at + 1,
       progress: progress.describe(db, id, needed, standings),
       has_agreed: consent is :agreed,
+      offers: offers.made_to(db, recruiter, id),
     })
   }
 

@@ -13,7 +13,9 @@ pub view ApplicantCard(applicant: Applicant, may_stop: Bool, children: view()) {
   <li>
     <div class="row">
       children()
-      if applicant.has_declined { <span class="badge danger">"Declined further contact"</span> }
+      if applicant.private_facts?.has_declined == true {
+        <span class="badge danger">"Declined further contact"</span>
+      }
       <strong class="distance">{stage_of(applicant)}</strong>
       if may_stop { <StageButton applicant={applicant}/> }
     </div>
@@ -58,7 +60,7 @@ view StageButton(applicant: Applicant) {
     :stopped => <button
       class="small"
       aria-label="Resume {name} for {applicant.opening}"
-      disabled={applicant.has_declined}
+      disabled={applicant.private_facts?.has_declined == true}
       on.click={await Server.pipeline.pick_up(id, applicant.opening_id)}
     >
       "Resume"

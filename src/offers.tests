@@ -1,0 +1,60 @@
+import server/scenarios
+import ./counting { day }
+import ./fixtures { add_candidate, add_opening, start_book }
+import ./main { play }
+import ./people { invited }
+import ./rows { OfferStatus }
+import ./suggestions { suggested }
+
+with scenarios
+
+pub fn terms(status: OfferStatus, made_on: Str = "2027-02-01") -> OfferDetails {
+  OfferDetails { made_on: day(made_on), status, monthly_salary: 18_000 }
+}
+
+test "only an offer that was accepted keeps someone out of the suggestions" {
+  play(() => {
+    book = start_book()
+    support = add_opening(book.rita, "Support", [book.screening])
+    for status in OfferStatus.all {
+      id = add_candidate(book, status.name)
+      book.rita.send(Server.offers.record(id, book.backend, terms(status)))
+    }
+
+    expect suggested(book, support) == ["pending 1", "turned_down 1", "withdrawn 1", "since_left 1"]
+  })
+}
+
+test "an offer can't be dated in the future, or replace another" {
+  play(() => {
+    book = start_book()
+    (rita, ana, ahead) =
+      (copy book.rita, add_candidate(book, "Ana"), terms(:pending, made_on: "2027-03-02"))
+    expect rita.send(Server.offers.record(ana, book.backend, ahead)) fails e
+      and e.message.contains("hasn't come yet")
+
+    rita.send(Server.offers.record(ana, book.backend, terms(:accepted)))
+    expect rita.send(Server.offers.record(ana, book.backend, terms(:pending))) fails e
+      and e.message.contains("already has an offer")
+    expect rita.send(
+      Server.offers.update(ana, book.backend, Edit.of(terms(:accepted), ahead))
+    ) fails e and e.message.contains("hasn't come yet")
+  })
+}
+
+test "an interviewer can't read, record, edit or delete an offer" {
+  play(() => {
+    (book, (ivo, _)) = (start_book(), invited("ivo"))
+    ana = add_candidate(book, "Ana")
+    recording = Server.offers.record(ana, book.backend, terms(:pending))
+    expect ivo.send(recording) fails e and e.kind is :forbidden
+
+    book.rita.send(recording)
+    seen = Seen.of(book.rita.send(Server.offers.list())[0])
+    change = Edit.of(terms(:pending), terms(:accepted))
+    expect ivo.send(Server.offers.list()) fails e and e.kind is :forbidden
+    expect ivo.send(Server.offers.update(ana, book.backend, change)) fails e
+      and e.kind is :forbidden
+    expect ivo.send(Server.offers.delete(seen)) fails e and e.kind is :forbidden
+  })
+}
