@@ -20,7 +20,7 @@
 .sign-in-again::backdrop { background: var(--background) }
 
 /* Forms and what's typed in them */
-.form-dialog { width: 32rem }
+.form-dialog { width: 32rem; text-align: start; white-space: normal }
 .form-dialog > h2 { margin-block-end: 1rem }
 .field-pair { display: grid; gap: 1rem; grid-template-columns: repeat(auto-fit, minmax(11rem, 1fr)) }
 .notes { white-space: pre-line; overflow-wrap: anywhere }
@@ -88,6 +88,7 @@
 .tile.out-of-date { --tile-color: var(--lapse) }
 .tile button { font-size: 0.8rem }
 .lapsing { color: var(--lapse); font-size: 0.75rem; font-style: normal; font-weight: 600 }
+.offer-mention { display: flex; align-items: center; gap: 0.4rem; color: var(--muted-foreground); font-size: 0.85rem }
 .preview { gap: 0.5rem }
 .preview > li { display: flex; align-items: center; gap: 0.75rem }
 .preview .left { font-weight: 600; white-space: nowrap }

@@ -11,6 +11,7 @@ import ./offers { terms }
 import ./people { invited }
 import ./pipeline
 import ./results { latest_result }
+import ./openings
 
 // The whole team works on one book, so this checks the roles, visitors and people who have left. It
 // finds each export by itself.
@@ -87,10 +88,7 @@ test "only the recruiter can tell how to reach a candidate, or what was noted ab
       () => rita.post_call(Server.candidates.add(CandidateDetails { name: "Ana" })),
     )
 
-    // An Edit holds a guess at what's saved, so its refusal mustn't depend on that.
-    (ana, guess) =
-      (ivo.send(Server.candidates.list())[0].profile.id, CandidateDetails { name: "Ana" })
-    _ = ivo.post_call(Server.candidates.update(ana, Edit.of(guess, guess)))
+    guess_by_editing(ivo)
   })
 }
 
@@ -107,6 +105,8 @@ test "only the recruiter can tell who declined further contact" with scenarios {
       () => rita.post_call(Server.consent.note(unasked, :declined)),
       () => rita.post_call(Server.consent.note(unasked, :agreed)),
     )
+
+    guess_by_editing(ivo)
   })
 }
 
@@ -121,5 +121,16 @@ test "only the recruiter can tell that an offer was made" with scenarios {
       outsiders: [ivo, anonymous()],
       () => rita.post_call(Server.offers.record(ana, book.backend, terms(:accepted))),
     )
+
+    guess_by_editing(ivo)
   })
+}
+
+// An Edit holds a guess at what's saved, so its refusal mustn't depend on whether that was right.
+fn guess_by_editing(outsider: TestClient) {
+  ana = copy outsider.send(Server.candidates.list())[0].profile.id
+  backend = copy outsider.send(Server.openings.list())[0].id
+  (details, offer) = (CandidateDetails { name: "Ana" }, terms(:accepted))
+  _ = outsider.post_call(Server.candidates.update(ana, Edit.of(details, details)))
+  _ = outsider.post_call(Server.offers.update(ana, backend, Edit.of(offer, offer)))
 }

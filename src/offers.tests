@@ -1,3 +1,4 @@
+import test_tabs { css }
 import server/scenarios
 import ./counting { day }
 import ./fixtures { add_candidate, add_opening, start_book }
@@ -56,5 +57,50 @@ test "an interviewer can't read, record, edit or delete an offer" {
     expect ivo.send(Server.offers.update(ana, book.backend, change)) fails e
       and e.kind is :forbidden
     expect ivo.send(Server.offers.delete(seen)) fails e and e.kind is :forbidden
+  })
+}
+
+// ## Through the page
+
+test "an offer that was turned down is mentioned when its candidate is next suggested"
+    with test_tabs {
+  play(() => {
+    book = start_book()
+    (_, support) = (add_candidate(book, "Ana"), add_opening(book.rita, "Support", [book.screening]))
+    tab = book.rita.open_tab("/openings/{book.backend}")
+    tab.click("Pick up with Ana")
+    tab.click("Record offer to Ana for Backend")
+    tab.type("Monthly salary (R$)", "18.000")  // This must never be taken for 18 reais.
+    tab.click("Save")
+    expect tab.count(css(".field-error")) == 1
+    tab.type("Monthly salary (R$)", "18000")
+    tab.click("Save")
+    expect tab.texts(css(".offer-mention .badge")) == ["Awaiting answer"]
+
+    tab.click("Offers")
+    tab.click("Edit Ana's offer for Backend")
+    tab.type("Where it stands", "Turned down")
+    tab.click("Save")
+    expect tab.texts(css("tbody td"))[1..4] == ["Mar 1, 2027", "Turned down", "R$18,000"]
+
+    tab.visit("/openings/{support}")
+    expect tab.texts(css(".suggestions .offer-mention span"))
+      == ["Offered Backend on Mar 1, 2027", "Turned down"]
+  })
+}
+
+test "an earlier offer is recorded on a candidate's page, and deleted" with test_tabs {
+  play(() => {
+    book = start_book()
+    tab = book.rita.open_tab("/candidates/{add_candidate(book, "Ana")}")
+    tab.click("Record an offer")
+    tab.type("Opening", "Backend")
+    tab.type("Day it was made", "2026-08-14")
+    tab.type("Monthly salary (R$)", "9500")
+    tab.click("Save")
+    expect tab.texts(css(".offers small")) == ["Aug 14, 2026 · R$9,500 a month"]
+    tab.click("Delete Ana's offer for Backend")
+    tab.click("Delete")
+    expect tab.is_visible("They haven't had an offer.")
   })
 }

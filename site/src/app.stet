@@ -8,6 +8,7 @@ import ./assessments_screen
 import ./candidate_screen
 import ./candidates_screen
 import ./interviews_screen
+import ./offers_screen
 import ./opening_screen
 import ./openings_screen
 import ./people_screen

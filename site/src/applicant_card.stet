@@ -1,12 +1,14 @@
 // One candidate in one opening, with a way to record each assessment that they have left.
 import ../../src/candidates { Profile }
 import ../../src/pipeline { Applicant }
+import ./offer_form { NewOfferDialog }
+import ./offer_parts { OfferMentions }
 import ./result_form { NewResultDialog }
 import ./track { Track }
 import ./wording
 
 // The children are its heading.
-pub view ApplicantCard(applicant: Applicant, may_stop: Bool, children: view()) {
+pub view ApplicantCard(applicant: Applicant, mentions_offers: Bool = true, children: view()) {
   live candidate = applicant.progress.candidate
   var recording: Text? = none  // an assessment's id
 
@@ -17,7 +19,13 @@ pub view ApplicantCard(applicant: Applicant, may_stop: Bool, children: view()) {
         <span class="badge danger">"Declined further contact"</span>
       }
       <strong class="distance">{stage_of(applicant)}</strong>
-      if may_stop { <StageButton applicant={applicant}/> }
+      if applicant.private_facts is some(facts) {
+        has_offer = facts.offers.any(offer => offer.opening_id == applicant.opening_id)
+        if applicant.stage is :interviewing and not has_offer {
+          <OfferButton applicant={applicant}/>
+        }
+        <StageButton applicant={applicant}/>
+      }
     </div>
     if applicant.stage is :interviewing {
       <Track steps={applicant.progress.steps}>
@@ -31,6 +39,9 @@ pub view ApplicantCard(applicant: Applicant, may_stop: Bool, children: view()) {
           </button>
         }
       </Track>
+    }
+    if mentions_offers and applicant.private_facts is some(facts) {
+      <OfferMentions made={facts.offers}/>
     }
     if @recording is some(id) {
       <NewResultDialog candidate={@candidate} assessment_id={id} on.close={@recording = none}/>
@@ -66,5 +77,26 @@ view StageButton(applicant: Applicant) {
       "Resume"
     </button>
     :opening_closed => {}
+  }
+}
+
+view OfferButton(applicant: Applicant) {
+  live candidate = applicant.progress.candidate
+  var is_offering = false
+
+  <button
+    class="small"
+    class.primary={applicant.progress.left == 0}
+    aria-label="Record offer to {@candidate.name} for {applicant.opening}"
+    on.click={@is_offering = true}
+  >
+    "Record offer"
+  </button>
+  if @is_offering {
+    <NewOfferDialog
+      candidate={@candidate}
+      opening_id={applicant.opening_id}
+      on.close={@is_offering = false}
+    />
   }
 }

@@ -4,11 +4,11 @@ import ../../src/openings { ShownOpening }
 import ../../src/pipeline { Applicant }
 import ./applicant_card { ApplicantCard }
 
-pub view CandidateOpenings(applications: [Applicant], may_stop: Bool) {
+pub view CandidateOpenings(applications: [Applicant]) {
   if applications.is_empty() { <p class="muted">"They haven't been in any opening yet."</p> }
   <ul class="people-rows">
     for applicant in applications key applicant.opening_id {
-      <ApplicantCard applicant={applicant} may_stop={may_stop}>
+      <ApplicantCard applicant={applicant} mentions_offers={false}>
         <div class="who"><a href="/openings/{applicant.opening_id}">{applicant.opening}</a></div>
       </ApplicantCard>
     }

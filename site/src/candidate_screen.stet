@@ -1,16 +1,18 @@
 // One candidate's page of the book.
 import icons { Icon }
-import ../../src/candidates { PrivateFile }
-import ./candidate_form { CandidateDialog }
+import ../../src/candidates { Profile }
+import ../../src/offers { ShownOffer }
+import ../../src/openings
+import ../../src/pipeline
+import ../../src/results
 import ./candidate_openings { AddToOpeningMenu, CandidateOpenings }
-import ./consent_parts { ConsentButtons }
 import ./layout { Shell }
+import ./offer_form { NewOfferDialog }
+import ./offer_parts { OfferList }
 import ./parts { ScreenHeader }
+import ./private_card { PrivateCard }
 import ./result_form { NewResultDialog }
 import ./result_list { ResultList }
-import ../../src/results
-import ../../src/pipeline
-import ../../src/openings
 
 view CandidateScreen(id: Text) at "/candidates/{id}" in Shell {
   live profile = await Server.candidates.profile(id)
@@ -38,12 +40,13 @@ view CandidateScreen(id: Text) at "/candidates/{id}" in Shell {
             />
           }
         </header>
-        <CandidateOpenings applications={@applications} may_stop={@file is not none}/>
+        <CandidateOpenings applications={@applications}/>
       </section>
       <section class="stack">
         <h2>"Results"</h2>
         <ResultList listed={@history}/>
       </section>
+      if @file is some(file) { <OfferSection candidate={@profile} made={file.offers}/> }
     </div>
     if @file is some(file) { <PrivateCard file={file}/> }
   </div>
@@ -52,36 +55,17 @@ view CandidateScreen(id: Text) at "/candidates/{id}" in Shell {
   }
 }
 
-view PrivateCard(file: PrivateFile) {
-  live details = file.details
-  var is_editing = false
+view OfferSection(candidate: Profile, made: [ShownOffer]) {
+  var is_offering = false
 
-  <aside class="card stack private-card">
-    <p class="eyebrow"><Icon name={icons.lock}/>"Hidden from interviewers"</p>
-    <ConsentButtons answer={file.answer}/>
-    <dl>
-      <dt>"Email"</dt>
-      <dd>
-        if @details.email is some(address) {
-          <a href="mailto:{address.text()}">"{address}"</a>
-        } else {
-          "None"
-        }
-      </dd>
-      <dt>"Phone"</dt>
-      <dd>
-        if @details.phone.is_blank() { "None" } else { {@details.phone} }
-      </dd>
-      if not @details.notes.is_blank() {
-        <dt>"Notes"</dt>
-        <dd class="notes">{@details.notes}</dd>
-      }
-    </dl>
-    <div class="row">
-      <button class="small" on.click={@is_editing = true}>"Edit details"</button>
-    </div>
-    if @is_editing {
-      <CandidateDialog saved={file} on.close={@is_editing = false}/>
+  <section class="stack">
+    <header class="row">
+      <h2>"Offers"</h2>
+      <button class="small end" on.click={@is_offering = true}>"Record an offer"</button>
+    </header>
+    <OfferList made={made}/>
+    if @is_offering {
+      <NewOfferDialog candidate={candidate} on.close={@is_offering = false}/>
     }
-  </aside>
+  </section>
 }

@@ -25,7 +25,7 @@ view InterviewsScreen() at "/interviews" in Shell {
   <ul class="people-rows">
     for applicant in @under_way key (applicant.progress.candidate.id, applicant.opening_id) {
       candidate = applicant.progress.candidate
-      <ApplicantCard applicant={applicant} may_stop={false}>
+      <ApplicantCard applicant={applicant}>
         <Who id={candidate.id} name={candidate.name} about="For {applicant.opening}"/>
       </ApplicantCard>
     }

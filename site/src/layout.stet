@@ -48,6 +48,9 @@ pub view Shell(children: view()) in Layout {
         <NavLink section="openings"><Icon name={icons.briefcase}/>"Openings"</NavLink>
         <NavLink section="interviews"><Icon name={icons.messages_square}/>"Interviews"</NavLink>
         <NavLink section="candidates"><Icon name={icons.users}/>"Candidates"</NavLink>
+        if @me.role is :recruiter {
+          <NavLink section="offers"><Icon name={icons.handshake}/>"Offers"</NavLink>
+        }
         <NavLink section="assessments"><Icon name={icons.list_checks}/>"Assessments"</NavLink>
       </nav>
       <AccountMenu me={@me}/>

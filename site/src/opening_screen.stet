@@ -24,7 +24,7 @@ view OpeningScreen(id: Text, edit page: Int = 1) at "/openings/{id}" in Shell {
     for name in @opening.assessment_names { <li>{name}</li> }
   </ol>
   if not @opening.is_open { <p class="alert">"This opening is closed."</p> }
-  <Applicants applicants={@applicants} may_stop={@is_recruiter}/>
+  <Applicants applicants={@applicants}/>
   if @shortlist is some(shortlist) {
     <SuggestionList opening_id={id} shortlist={shortlist} on.turn={@page = value}/>
   }
@@ -43,14 +43,14 @@ view OpeningButtons(opening: ShownOpening) {
   }
 }
 
-view Applicants(applicants: [Applicant], may_stop: Bool) {
+view Applicants(applicants: [Applicant]) {
   <section class="applicants">
     <h2>"In this opening"</h2>
     if applicants.is_empty() { <p class="muted">"Nobody has been picked up for it."</p> }
     <ul class="people-rows">
       for applicant in applicants key applicant.progress.candidate.id {
         candidate = applicant.progress.candidate
-        <ApplicantCard applicant={applicant} may_stop={may_stop}>
+        <ApplicantCard applicant={applicant}>
           <Who id={candidate.id} name={candidate.name} about={candidate.headline}/>
         </ApplicantCard>
       }

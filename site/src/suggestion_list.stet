@@ -3,6 +3,7 @@ import extra/data_table/pagination { Pagination }
 import widgets/toasts
 import ../../src/pipeline
 import ../../src/suggestions { Shortlist, Suggestion }
+import ./offer_parts { OfferMentions }
 import ./parts { Who }
 import ./track { Distance, Track }
 import ./wording
@@ -58,6 +59,7 @@ view SuggestionRow(opening_id: Str, suggestion: Suggestion) {
       </button>
     </div>
     <Track steps={suggestion.progress.steps}/>
+    <OfferMentions made={suggestion.offers}/>
   </li>
 }
 

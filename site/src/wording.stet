@@ -1,6 +1,7 @@
 // How the page words its figures.
 import locale
 import ../../src/openings { ShownOpening }
+import ../../src/rows { OfferStatus }
 import ../../src/suggestions { Shortlist }
 
 pub fn length(minutes: Int) -> Text {
@@ -27,4 +28,14 @@ pub fn head_starts(shortlist: Shortlist) -> Text {
 
 pub fn left(count: Int) -> Text {
   if count == 0 { "Nothing left" } else { "{count} left" }
+}
+
+pub fn reais(amount: Int) -> Text { locale.money(amount, "BRL", decimals: 0) }
+
+pub table offer_status(status: OfferStatus) -> Str {
+  :pending     => "Awaiting answer"
+  :accepted    => "Accepted"
+  :turned_down => "Turned down"
+  :withdrawn   => "Withdrawn"
+  :since_left  => "Accepted, has since left"
 }

@@ -1,0 +1,97 @@
+// The form for an offer.
+import editing { Draft }
+import time { Date }
+import ../../src/candidates { Profile }
+import ../../src/offers { ShownOffer }
+import ../../src/openings { ShownOpening }
+import ../../src/results
+import ../../src/rows { OfferDetails, OfferStatus }
+import ./forms { Field, FormButtons, FormDialog, LongField }
+import ./wording
+
+// `opening_id` is the one that starts out chosen, or "" for none.
+pub view NewOfferDialog(candidate: Profile, opening_id: Str = "", on.close) {
+  live today = Server.results.today()
+  live listed = Server.openings.list()
+
+  <FormDialog title="An offer to {candidate.name}" on.close={on.close()}>
+    if @today is some(today) and @listed is some(listed) {
+      <NewOfferForm
+        candidate_id={candidate.id}
+        opening_id={opening_id}
+        listed={listed}
+        today={today}
+        on.close={on.close()}
+      />
+    }
+  </FormDialog>
+}
+
+view NewOfferForm(
+  candidate_id: Str,
+  opening_id: Str,
+  listed: [ShownOpening],
+  today: Date,
+  on.close,
+) {
+  var draft = Draft<OfferDetails>.blank().preset((edit new) => new.made_on.set(today))
+
+  <form
+    edits={edit @draft}
+    key={(candidate_id, opening_id)}
+    on.submit={
+      await Server.offers.record(candidate_id, form)
+      on.close()
+    }
+  >
+    <div>
+      <label>
+        "Opening"
+        <select name="opening_id" value={opening_id} required>
+          <option value="">"Choose one…"</option>
+          for opening in listed {
+            <option value={opening.id}>
+              "{opening.details.title}{if opening.is_open { "" } else { " (closed)" }}"
+            </option>
+          }
+        </select>
+      </label>
+    </div>
+    <OfferFields details={edit @draft}/>
+    <FormButtons on.cancel={on.close()}/>
+  </form>
+}
+
+pub view EditOfferDialog(saved: ShownOffer, on.close) {
+  var draft = Draft.of(saved.details)
+
+  <FormDialog title="{saved.candidate}'s offer for {saved.opening}" on.close={on.close()}>
+    <form
+      edits={edit @draft}
+      key={(saved.candidate_id, saved.opening_id)}
+      on.submit={
+        await Server.offers.update(saved.candidate_id, saved.opening_id, form)
+        on.close()
+      }
+    >
+      <OfferFields details={edit @draft}/>
+      <FormButtons on.cancel={on.close()}/>
+    </form>
+  </FormDialog>
+}
+
+view OfferFields(edit details: Draft<OfferDetails>) {
+  <div class="field-pair">
+    <Field label="Day it was made" type="date" value={edit @details.made_on} required/>
+    <Field label="Monthly salary (R$)" inputmode="numeric" value={edit @details.monthly_salary}/>
+  </div>
+  <label>
+    "Where it stands"
+    <select value={edit @details.status}>
+      for status in OfferStatus.all {
+        <option value={status.name}>{wording.offer_status(status)}</option>
+      }
+    </select>
+  </label>
+  <LongField label="Terms, or their reasons" value={edit @details.notes}/>
+}
