@@ -41,3 +41,4 @@ The brief leaves these open. Each says what the app does until the owner decides
 - Someone who is in an opening, or was stopped there, isn't suggested for it again. A closed opening has no suggestions, and takes nobody new.
 - Declining further contact doesn't stop interviews that are under way. The recruiter is shown a warning there, and decides.
 - An offer is a record of what happened, so it can be for a closed opening, or for someone with assessments left. A candidate has at most one for each opening, and it can't be dated in the future.
+- Erasing a candidate also forgets that they declined contact. Backups, and the store's log on disk, aren't rewritten.

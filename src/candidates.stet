@@ -1,5 +1,5 @@
 // The people in the book. The team sees who they are, and only the recruiter how to reach them.
-import calls { Edit }
+import calls { Edit, Seen }
 import email { Email }
 import time { Date }
 import server/backend { Now, Tx, User }
@@ -59,13 +59,7 @@ export query profile(_: User, db: State, id: Text) -> Profile { profile_of(db, i
 
 // Gives none to an interviewer.
 export query private_file(user: User, db: State, id: Text) -> PrivateFile? {
-  recruiter = try access.as_recruiter(user)
-  PrivateFile {
-    id,
-    details: details_of(db, recruiter, id),
-    answer: consent.shown(db, recruiter, id),
-    offers: offers.made_to(db, recruiter, id),
-  }
+  file_of(db, try access.as_recruiter(user), id)
 }
 
 export mutation add(user: User, edit db: State, edit tx: Tx, details: CandidateDetails) -> Text {
@@ -84,6 +78,27 @@ export mutation update(
   details = change.over(details_of(db, recruiter, id))
   save(edit db, recruiter, id, details)
   details
+}
+
+// This is for someone who asks to be forgotten.
+export mutation erase(user: User, edit db: State, seen: Seen<PrivateFile>) {
+  id = seen.value.id
+  seen.check_unchanged(file_of(db, access.recruiter(user), id))
+  for key in db.results.all().under(id).keys() { db.results.remove(key) }
+  for key in db.applications.all().under(id).keys() { db.applications.remove(key) }
+  for key in db.offers.all().under(id).keys() { db.offers.remove(key) }
+  db.answers.remove(id)
+  db.contacts.remove(id)
+  db.candidates.remove(id)
+}
+
+fn file_of(db: State, recruiter: Recruiter, id: Str) -> PrivateFile {
+  PrivateFile {
+    id,
+    details: details_of(db, recruiter, id),
+    answer: consent.shown(db, recruiter, id),
+    offers: offers.made_to(db, recruiter, id),
+  }
 }
 
 fn details_of(db: State, recruiter: Recruiter, id: Str) -> CandidateDetails {

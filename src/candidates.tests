@@ -1,8 +1,11 @@
 import test_tabs { css }
 import server/scenarios
-import ./fixtures { add_candidate, record_result, start_book }
+import ./fixtures { add_candidate, note_answer, private_file, record_result, start_book }
 import ./main { play }
+import ./offers { terms }
 import ./people { invited }
+import ./pipeline
+import ./results
 
 with scenarios
 
@@ -71,5 +74,31 @@ test "the list shows which of a candidate's passes count, and when they were las
     tab = book.rita.open_tab("/candidates")
     expect tab.texts(css("tbody .badge")) == ["Coding"]
       and tab.has_text(css("tbody"), "Jan 5, 2027")
+  })
+}
+
+test "erasing a candidate takes all that's about them, and nothing about anyone else"
+    with test_tabs {
+  play(() => {
+    (book, (ivo, _)) = (start_book(), invited("ivo"))
+    (rita, ana, bo) = (copy book.rita, add_candidate(book, "Ana"), add_candidate(book, "Bo"))
+    for id in [ana, bo] {
+      record_result(ivo, id, book.coding, :passed, "2027-02-01")
+      note_answer(book, id, :agreed)
+      rita.send(Server.pipeline.pick_up(id, book.backend))
+      rita.send(Server.offers.record(id, book.backend, terms(:pending)))
+    }
+
+    expect ivo.send(Server.candidates.erase(Seen.of(private_file(book, ana)))) fails e
+      and e.kind is :forbidden
+    tab = rita.open_tab("/candidates/{ana}")
+    tab.click("Erase…")
+    tab.click("Erase")
+    expect tab.address() == "/candidates" and tab.texts(css(".who a")) == ["Bo"]
+    expect ivo.send(Server.results.my_newest()).map(it => copy it.candidate) == ["Bo"]
+    expect rita.send(Server.offers.list()).map(it => copy it.candidate) == ["Bo"]
+    expect rita.send(Server.pipeline.under_way()).size == 1
+    expect record_result(ivo, ana, book.design, :passed, "2027-02-02") fails e
+      and e.message == "That candidate isn't in the book."
   })
 }

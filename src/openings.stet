@@ -65,6 +65,18 @@ export mutation set_open(user: User, edit db: State, seen: Seen<ShownOpening>, i
   db.openings.put(id, Opening { ..access.opening(db, id), is_open })
 }
 
+// This is for one that was added by mistake.
+export mutation delete(user: User, edit db: State, seen: Seen<ShownOpening>) {
+  access.check_recruiter(user)
+  id = seen.value.id
+  seen.check_unchanged(shown(db, id))
+  if db.has_had_anyone_in(id) {
+    fail calls.invalid("This opening is part of a candidate's history, so it has to stay.")
+  }
+
+  db.openings.remove(id)
+}
+
 fn check_assessments_exist(db: State, details: OpeningDetails) {
   if not details.assessment_ids.all(id => db.assessments.has(id)) {
     fail calls.invalid("One of those assessments has just been deleted.")

@@ -1,8 +1,10 @@
 import test_tabs { css, role }
 import server/scenarios
-import ./fixtures { add_opening, start_book }
+import ./fixtures { add_candidate, add_opening, start_book }
 import ./main { play }
+import ./offers { terms }
 import ./people { invited }
+import ./pipeline
 import ./assessments
 
 with scenarios
@@ -64,5 +66,25 @@ test "an interviewer reads an opening, but can't change it" with test_tabs {
     seen = Seen.of(ivo.send(Server.openings.one(book.backend)))
     expect ivo.send(Server.openings.set_open(seen, false)) fails e and e.kind is :forbidden
     expect add_opening(ivo, "Mobile", [book.coding]) fails e and e.kind is :forbidden
+  })
+}
+
+test "an opening can be deleted until someone is in it, or has an offer for it" with test_tabs {
+  play(() => {
+    book = start_book()
+    (rita, ana) = (copy book.rita, add_candidate(book, "Ana"))
+    if each(false, true) {
+      rita.send(Server.pipeline.pick_up(ana, book.backend))
+    } else {
+      rita.send(Server.offers.record(ana, book.backend, terms(:pending)))
+    }
+
+    seen = Seen.of(rita.send(Server.openings.one(book.backend)))
+    expect rita.send(Server.openings.delete(seen)) fails e and e.message.contains("has to stay")
+
+    tab = rita.open_tab("/openings/{add_opening(rita, "Mistake", [book.coding])}")
+    tab.click("Delete…")
+    tab.click("Delete")
+    expect tab.texts(css(".opening-cards h2")) == ["Backend"]
   })
 }

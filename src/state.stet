@@ -1,4 +1,6 @@
 // What the server saves, and the rules that every change has to follow.
+part references
+
 import server/members
 import server/private_rows { Private }
 import server/saved_state
@@ -138,54 +140,4 @@ fn is_same_book(before: State, after: State) -> Bool {
     and answers.all_changes(before.answers, (_, _, _) => false)
     and applications.all_changes(before.applications, (_, _, _) => false)
     and offers.all_changes(before.offers, (_, _, _) => false)
-}
-
-fn has_what_rows_name(before: State, after: State) -> Bool {
-  State {
-    assessments,
-    openings,
-    candidates,
-    results,
-    contacts,
-    answers,
-    applications,
-    offers,
-    ..,
-  } = after
-
-  results.all_changes(before.results, ((candidate_id, _), _, current) => {
-    saved = current else return true
-    candidates.has(candidate_id) and assessments.has(saved.details.assessment_id)
-  })
-    and contacts.all_changes(before.contacts, (id, _, row) => row is none or candidates.has(id))
-    and answers.all_changes(before.answers, (id, _, row) => row is none or candidates.has(id))
-    and applications.all_changes(
-      before.applications,
-      (key, _, row) => row is none or (candidates.has(key.0) and openings.has(key.1)),
-    )
-    and offers.all_changes(
-      before.offers,
-      (key, _, row) => row is none or (candidates.has(key.0) and openings.has(key.1)),
-    )
-    and openings.all_new_values(
-      before.openings,
-      opening => opening.details.assessment_ids,
-      ids => ids.all(id => assessments.has(id)),
-    )
-}
-
-fn removes_only_unused(before: State, after: State) -> Bool {
-  after.assessments.all_changes(
-    before.assessments,
-    (id, _, kept) => kept is not none
-      or (after.opening_that_needs(id) is none and not after.has_results_for(id)),
-  )
-}
-
-pub fn State.opening_that_needs(self, assessment_id: Str) -> Opening? {
-  @openings.all().values().first_where(opening => opening.details.assessment_ids.has(assessment_id))
-}
-
-pub fn State.has_results_for(self, assessment_id: Str) -> Bool {
-  @results.count_by(it => it.assessment, assessment_id) > 0
 }

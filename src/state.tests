@@ -90,6 +90,7 @@ test "a row only refers to what's in the book" {
 test "nothing is removed while a row refers to it" {
   rule = "nothing is removed while a row refers to it"
   expect broken_rule("rita", book => book.assessments.remove("coding")) == rule
+  expect broken_rule("rita", book => book.candidates.remove("ana")) == rule
 }
 
 test "only its author enters or edits a result" {

@@ -1,5 +1,7 @@
 // One opening.
 import calls
+import router
+import widgets/dialog
 import ../../src/account
 import ../../src/openings { ShownOpening }
 import ./applicant_card { ApplicantCard }
@@ -18,7 +20,9 @@ view OpeningScreen(id: Text, edit page: Int = 1) at "/openings/{id}" in Shell {
   live shortlist = await Server.suggestions.for_opening(id, @page)
 
   <ScreenHeader title={@opening.details.title} about={wording.opening_facts(@opening)}>
-    if @is_recruiter { <OpeningButtons opening={@opening}/> }
+    if @is_recruiter {
+      <OpeningButtons opening={@opening} is_unused={@applicants.is_empty()}/>
+    }
   </ScreenHeader>
   <ol class="needs" aria-label="Assessments it needs">
     for name in @opening.assessment_names { <li>{name}</li> }
@@ -30,10 +34,24 @@ view OpeningScreen(id: Text, edit page: Int = 1) at "/openings/{id}" in Shell {
   }
 }
 
-view OpeningButtons(opening: ShownOpening) {
+view OpeningButtons(opening: ShownOpening, is_unused: Bool) {
   live decision = calls.deciding_on(opening)
   var is_editing = false
 
+  fn delete() {
+    if await dialog.confirm(
+      "Delete {opening.details.title}?",
+      accept: "Delete",
+      is_destructive: true,
+    ) {
+      await Server.openings.delete(@decision.seen)
+      router.replace("/")
+    }
+  }
+
+  if is_unused {
+    <button class="ghost" on.click={await delete()}>"Delete…"</button>
+  }
   <button on.click={@is_editing = true}>"Edit opening"</button>
   <button on.click={await Server.openings.set_open(@decision.seen, not opening.is_open)}>
     if opening.is_open { "Close opening" } else { "Reopen" }

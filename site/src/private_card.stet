@@ -1,12 +1,29 @@
 // What only the recruiter knows about a candidate.
+import calls
 import icons { Icon }
+import router
+import widgets/dialog
 import ../../src/candidates { PrivateFile }
 import ./candidate_form { CandidateDialog }
 import ./consent_parts { ConsentButtons }
 
 pub view PrivateCard(file: PrivateFile) {
   live details = file.details
+  live decision = calls.deciding_on(file)
   var is_editing = false
+
+  fn erase() {
+    detail = "Their results, offers and answer about further contact go too. This can't be undone."
+    if await dialog.confirm(
+      "Erase {@details.name} from the book?",
+      detail: detail,
+      accept: "Erase",
+      is_destructive: true,
+    ) {
+      await Server.candidates.erase(@decision.seen)
+      router.replace("/candidates")
+    }
+  }
 
   <aside class="card stack private-card">
     <p class="eyebrow"><Icon name={icons.lock}/>"Hidden from interviewers"</p>
@@ -31,6 +48,7 @@ pub view PrivateCard(file: PrivateFile) {
     </dl>
     <div class="row">
       <button class="small" on.click={@is_editing = true}>"Edit details"</button>
+      <button class="small ghost end" on.click={await erase()}>"Erase…"</button>
     </div>
     if @is_editing {
       <CandidateDialog saved={file} on.close={@is_editing = false}/>
