@@ -9,6 +9,7 @@
 .wordmark svg { flex: none; width: 1.5em; height: 1.5em; color: var(--primary-text) }
 .account-menu { max-width: 100%; height: auto; padding: 0.25rem }
 .account-menu .wide-only { overflow: hidden; text-overflow: ellipsis }
+.account-forms { max-width: 28rem }
 
 /* Signing in */
 .lobby { max-width: 28rem; padding-block-start: 10vh }
@@ -30,6 +31,7 @@
 .opening-cards h2 { font-family: var(--font-heading); font-size: 1.3rem }
 .opening-cards h2 a { color: inherit; text-decoration: none }
 .opening-cards h2 a:hover { text-decoration: underline }
+.first-steps li { margin-block: 0.5rem }
 .needs { display: flex; flex-wrap: wrap; gap: 0.25rem 0.6rem; padding: 0; list-style: none; font-weight: 500 }
 .needs li { margin: 0 }
 .needs li:not(:last-child)::after { content: "→" / ""; margin-inline-start: 0.6rem; color: var(--muted-foreground) }

@@ -66,13 +66,16 @@ fn add_examples(rita: TestClient, colleague: TestClient, name: Str) {
 test "only the recruiter can tell what a colleague's email address is" with scenarios {
   set_time_limit(5m)
   two_worlds.run(play, worlds => {
-    (rita, (bo, _)) = (signed_in("rita"), invited("bo"))
+    (book, (bo, _)) = (start_book(), invited("bo"))
+    (rita, _) = (copy book.rita, add_candidate(book, "Ana"))
     _ = worlds.secretly_either(
       owner: rita,
       outsiders: [bo, anonymous()],
       () => rita.post_call(Server.people.invite("Ann", "ann@example.com", :interviewer)),
       () => rita.post_call(Server.people.invite("Ann", "amy@example.com", :interviewer)),
     )
+
+    guess_by_editing(bo)
   })
 }
 

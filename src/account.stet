@@ -1,18 +1,26 @@
 // Signing in, and a user's own account. People join by an invitation, in people.stet.
+import calls { Edit }
 import server/backend { Password, Session, User }
 import ./access
 import ./roles { Role }
+import ./rows { Name }
 import ./state { database, State }
 
-pub fn name_of(db: State, user_id: Str) -> Text { db.names.get(user_id) else "" }
+pub fn name_of(db: State, user_id: Str) -> Name { db.names.get(user_id) else "Someone" }
 
-pub data Me { name: Text, role: Role }
+pub data Me { name: Name, role: Role }
 
 export query me(user: User, db: State) -> Me {
   Me { name: name_of(db, user.id), role: roles.with_rank(user.role) }
 }
 
 export query is_recruiter(user: User) -> Bool { access.as_recruiter(user) is not none }
+
+export mutation rename(user: User, edit db: State, change: Edit<Name>) -> Name {
+  name = change.over(name_of(db, user.id))
+  db.names.put(user.id, name)
+  name
+}
 
 export mutation sign_in(edit session: Session, email: Text, password: Password) by anyone {
   safe to repeat

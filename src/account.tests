@@ -38,3 +38,20 @@ test "signing in takes the right password, which its owner can change" with scen
     expect tab.is_visible("Your password has been changed.")
   })
 }
+
+test "the recruiter of an empty book is told how to begin, and gives their name"
+    with scenarios, test_tabs {
+  play(() => {
+    tab = signed_in("rita").open_tab("/")
+    expect tab.is_visible("Start your book")
+    for address in ["/interviews", "/candidates", "/offers", "/assessments"] {
+      tab.visit(address)
+      expect tab.title().lower_ascii() == address[1..]
+    }
+
+    tab.visit("/account")
+    tab.type("Your name", "Rita Azevedo")
+    tab.click("Change name")
+    expect tab.has_text("Account menu", "Rita Azevedo")
+  })
+}

@@ -1,13 +1,41 @@
 // A user's own account.
-import ../../src/account
+import editing { Draft }
+import widgets/toasts
+import ../../src/account { Me }
 import ./forms { Field }
 import ./layout { Shell }
+import ./parts { ScreenHeader }
 
 view AccountScreen() at "/account" in Shell {
+  live me = await Server.account.me()
+
+  <ScreenHeader title="Your account" about="Your name is shown beside each result that you enter."/>
+  <div class="stack account-forms">
+    <NameForm me={@me}/>
+    <PasswordForm/>
+  </div>
+}
+
+view NameForm(me: Me) {
+  var draft = Draft.of(me.name)
+
+  <form
+    class="card"
+    edits={edit @draft}
+    key={1}
+    on.submit={
+      await Server.account.rename(form)
+      toasts.show("Your name has been changed.", kind: :success)
+    }
+  >
+    <Field label="Your name" value={edit @draft} required autocomplete="name"/>
+    <button>"Change name"</button>
+  </form>
+}
+
+view PasswordForm() {
   var is_changed = false
 
-  <title>"Your account"</title>
-  <h1>"Your account"</h1>
   <form
     class="card"
     on.submit={
@@ -31,7 +59,7 @@ view AccountScreen() at "/account" in Shell {
       required
       autocomplete="new-password"
     />
-    <button class="primary">"Change password"</button>
+    <button>"Change password"</button>
     <p role="status">
       if @is_changed { "Your password has been changed." }
     </p>

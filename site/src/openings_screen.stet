@@ -2,6 +2,7 @@
 import icons { Icon }
 import ../../src/account
 import ../../src/openings { ShownOpening }
+import ./first_steps { FirstSteps }
 import ./layout { Shell }
 import ./opening_form { OpeningDialog }
 import ./parts { ScreenHeader }
@@ -26,7 +27,9 @@ view OpeningsScreen() at "/" in Shell {
       </button>
     }
   </ScreenHeader>
-  if @open.is_empty() {
+  if @is_recruiter and @listed.is_empty() {
+    <FirstSteps/>
+  } else if @open.is_empty() {
     <p class="empty">"Nothing is open right now."</p>
   } else {
     <div class="opening-cards">
