@@ -9,11 +9,13 @@
 .wordmark svg { flex: none; width: 1.5em; height: 1.5em; color: var(--primary-text) }
 .account-menu { max-width: 100%; height: auto; padding: 0.25rem }
 .account-menu .wide-only { overflow: hidden; text-overflow: ellipsis }
+.list > li > div, .list small:not(.notes) { white-space: normal }
 .account-forms { max-width: 28rem }
 
 /* Signing in */
 .lobby { max-width: 28rem; padding-block-start: 10vh }
 .wordmark { display: flex; align-items: center; gap: 0.5rem; font-size: 1.25rem; font-weight: 600 }
+.refusal { margin: 10vh auto; border: 0 }
 .signed-out { visibility: hidden }
 .sign-in-again { width: 26rem; border: 0; background: none; box-shadow: none }
 .sign-in-again[open] { display: grid; gap: 1rem }
@@ -32,6 +34,9 @@
 .opening-cards h2 a { color: inherit; text-decoration: none }
 .opening-cards h2 a:hover { text-decoration: underline }
 .first-steps li { margin-block: 0.5rem }
+.opening-cards > .card { display: flex; flex-direction: column; gap: 0.75rem }
+.opening-cards footer { margin-block-start: auto }
+.head-starts { padding-block-start: 0.75rem; border-top: 1px solid var(--border); color: var(--muted-foreground); font-size: 0.8rem }
 .needs { display: flex; flex-wrap: wrap; gap: 0.25rem 0.6rem; padding: 0; list-style: none; font-weight: 500 }
 .needs li { margin: 0 }
 .needs li:not(:last-child)::after { content: "→" / ""; margin-inline-start: 0.6rem; color: var(--muted-foreground) }
@@ -44,6 +49,8 @@
 .who small { display: block; color: var(--muted-foreground); font-weight: 400 }
 .with-aside { display: flex; flex-wrap: wrap; align-items: start; gap: 2rem }
 .with-aside > div { flex: 999 1 28rem; min-width: 0; gap: 2rem }
+.with-aside section { gap: 0.5rem }
+.with-aside section > * { margin-block: 0 }
 .with-aside > aside { flex: 1 1 18rem; min-width: 0 }
 .eyebrow { display: flex; align-items: center; gap: 0.4rem; color: var(--muted-foreground); font-size: 0.72rem; font-weight: 600; letter-spacing: 0.05em; text-transform: uppercase }
 .badges { display: flex; flex-wrap: wrap; gap: 0.3rem }
@@ -97,3 +104,10 @@
 .pips { display: flex; gap: 3px; margin-inline-start: auto }
 .pips i { width: 1rem; height: 0.45rem; border-radius: 1rem; background: var(--border) }
 .pips .passed { background: light-dark(#22a355, #4ade80) }
+
+/* On a phone, a person's name has a line to itself, with their figures and buttons under it. */
+@media (width < 40rem) {
+  .people-rows .who { flex: 1 1 85% }
+  .distance { margin-inline: 0 auto; text-align: start }
+  .with-aside > aside { order: -1 }
+}

@@ -16,6 +16,7 @@ pub data Shortlist {
   head_starts: Size,
   page: Size,
   page_count: Size,
+  age_limit: Int,
 }
 
 const page_size = 10
@@ -77,5 +78,12 @@ fn shortlist(
   }
 
   head_starts = ranked.count(entry => entry.standings.any(standing => standing.can_skip()))
-  Shortlist { suggestions, total: ranked.size, head_starts, page, page_count }
+  Shortlist {
+    suggestions,
+    total: ranked.size,
+    head_starts,
+    page,
+    page_count,
+    age_limit: db.age_limit,
+  }
 }

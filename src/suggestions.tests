@@ -52,6 +52,7 @@ test "an opening ranks earlier candidates, and shows what each can skip" with te
       "Passed Mar 11, 2026 | Failed Jan 20, 2027 | Not taken",
       "Not taken | Too old: Feb 28, 2026 | Not taken",
     ]
+    expect tab.has_text(css(".suggestions"), "passed in the last 12 months")
     expect tab.texts(css(".lapsing")) == ["Counts 10 more days"]
     expect tab.count(css(".suggestions .badge")) == 1
     expect tab.has_text(css(".people-rows > li:nth-child(2)"), "Ask first")

@@ -22,7 +22,7 @@ pub view AgeLimitCard(limit: LimitInForce, may_change: Bool) {
               value={edit @draft}
               required
             />
-            "months"
+            <span>"months"</span>
           </div>
         </div>
         <button>"Set limit"</button>

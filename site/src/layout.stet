@@ -11,7 +11,7 @@ import ./sign_in { SignInAgain }
 
 const app_name = "Pick Up Where We Stopped"
 
-view Layout(children: view()) {
+pub view Layout(children: view()) {
   <title>{app_name}</title>
   if Server.session_ended { <SignInAgain/> }
 
@@ -28,12 +28,14 @@ view Layout(children: view()) {
 }
 
 // Goes around the screens that need no account.
-pub view Lobby(children: view()) in Layout {
+pub view Lobby(children: view()) {
   <main class="flow narrow lobby">
     <p class="wordmark"><Icon name={icons.book_marked}/>{app_name}</p>
     children()
   </main>
 }
+
+pub view LobbyLayout(children: view()) in Layout { <Lobby>children()</Lobby> }
 
 // Goes around the screens of the book.
 pub view Shell(children: view()) in Layout {

@@ -18,11 +18,12 @@ pub view OfferBadge(status: OfferStatus) {
 // A line for each offer, to go under a candidate's progress.
 pub view OfferMentions(made: [ShownOffer]) {
   for offer in made key offer.opening_id {
-    <p class="offer-mention">
+    <div class="offer-mention">
       <Icon name={icons.handshake}/>
       <span>"Offered {offer.opening} on {locale.date(offer.details.made_on)}"</span>
       <OfferBadge status={offer.details.status}/>
-    </p>
+      if offer.details.status is :pending { <OfferButtons offer={offer}/> }
+    </div>
   }
 }
 

@@ -56,13 +56,14 @@ view AssessmentPicker(catalog: [ListedAssessment], chosen: [Text], on.change: Li
     catalog.first_where(assessment => assessment.id == id)?.details.name else "A deleted assessment"
   }
 
-  <fieldset class="picker">
+  <fieldset>
     <legend>"Assessments it needs, in order"</legend>
     <Sortable
       items={chosen}
       id={id => id}
       name={id => name_of(id)}
       label="Chosen assessments"
+      hidden={chosen.is_empty()}
       on.move={
         var ids: List<Text> = chosen
         value.apply(edit ids, id => id)

@@ -57,10 +57,19 @@ view OpeningCard(opening: ShownOpening, interviewing: Int, children: view()) {
       <h2><a href="/openings/{opening.id}">{opening.details.title}</a></h2>
       <p>{opening.assessment_names.join(" → ")}</p>
     </hgroup>
-    if interviewing > 0 {
-      <p><span class="badge primary">"{interviewing} being interviewed"</span></p>
-    }
     children()
+    <footer class="row">
+      if interviewing > 0 {
+        <span class="badge primary">"{interviewing} being interviewed"</span>
+      }
+      <a
+        class="button small end"
+        href="/openings/{opening.id}"
+        aria-label="Open {opening.details.title}"
+      >
+        "Open" <Icon name={icons.arrow_right}/>
+      </a>
+    </footer>
   </article>
 }
 

@@ -12,7 +12,10 @@ pub view SuggestionList(opening_id: Str, shortlist: Shortlist, on.turn: Int) {
   <section class="suggestions">
     <hgroup>
       <h2>"Closest in the book"</h2>
-      <p>"{wording.head_starts(shortlist)} Ticked assessments can be skipped."</p>
+      <p>
+        "{wording.head_starts(shortlist)} They can skip the ticked assessments, which they passed in the last "
+        <a href="/assessments">{shortlist.age_limit.with_noun("month", "months")}</a> "."
+      </p>
     </hgroup>
     if shortlist.total == 0 {
       <p class="empty">
@@ -65,12 +68,17 @@ view SuggestionRow(opening_id: Str, suggestion: Suggestion) {
 
 // The top of the ranking, small enough for an opening's card.
 pub view SuggestionPreview(shortlist: Shortlist) {
+  <p class="head-starts">{wording.head_starts(shortlist)}</p>
   <ol class="preview">
     for suggestion in shortlist.suggestions key suggestion.place {
       progress = suggestion.progress
       if progress.left == progress.steps.size { continue }
       <li>
-        <Who id={progress.candidate.id} name={progress.candidate.name} about=""/>
+        <Who
+          id={progress.candidate.id}
+          name={progress.candidate.name}
+          about={if suggestion.has_agreed { "" } else { "Ask first" }}
+        />
         <span class="pips" aria-hidden="true">
           for step in progress.steps { <i class.passed={step.standing is :passed(_, _)}></i> }
         </span>
@@ -78,5 +86,4 @@ pub view SuggestionPreview(shortlist: Shortlist) {
       </li>
     }
   </ol>
-  <small class="muted">{wording.head_starts(shortlist)}</small>
 }
