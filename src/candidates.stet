@@ -34,6 +34,7 @@ pub data ListedCandidate {
   can_skip: List<Text>,  // the assessments' names
   last_assessed: Date?,
   consent: Consent?,  // none for an interviewer
+  is_hired: Bool?,    // the same
 }
 
 pub fn profile_of(db: State, id: Str) -> Profile {
@@ -51,6 +52,7 @@ export query list(user: User, db: State, now: Now) -> List<ListedCandidate> {
       can_skip: passed.map(((_, assessment)) => Text(assessment.details.name)),
       last_assessed: history.map(entry => entry.held_on).max(),
       consent: access.as_recruiter(user).map(recruiter => recruiter.answer(db, id).consent),
+      is_hired: access.as_recruiter(user).map(recruiter => recruiter.has_hired(db, id)),
     }
   })
 }

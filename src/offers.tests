@@ -104,3 +104,17 @@ test "an earlier offer is recorded on a candidate's page, and deleted" with test
     expect tab.is_visible("They haven't had an offer.")
   })
 }
+
+test "the page says who was hired, and that they aren't suggested" with test_tabs {
+  play(() => {
+    book = start_book()
+    for (name, status) in [("Ana"[..], OfferStatus.accepted), ("Bo", :pending)] {
+      book.rita.send(Server.offers.record(add_candidate(book, name), book.backend, terms(status)))
+    }
+
+    tab = book.rita.open_tab("/candidates")
+    expect tab.texts(css("tbody tr")).map(row => row.contains("Hired")) == [true, false]
+    tab.click("Ana")
+    expect tab.is_visible("They were hired, so they aren't suggested.")
+  })
+}

@@ -19,14 +19,21 @@ data CandidateRow {
   can_skip: List<Text>,
   last_assessed: Date?,
   consent: Consent?,
+  is_hired: Bool?,
 }
 
 CandidateRow is fields.Fields
 
 fn row_of(listed: ListedCandidate) -> CandidateRow {
-  ListedCandidate { profile: Profile { id, name, headline }, can_skip, last_assessed, consent } =
-    listed
-  CandidateRow { id, name, headline, can_skip, last_assessed, consent }
+  ListedCandidate {
+    profile: Profile { id, name, headline },
+    can_skip,
+    last_assessed,
+    consent,
+    is_hired,
+  } = listed
+
+  CandidateRow { id, name, headline, can_skip, last_assessed, consent, is_hired }
 }
 
 fn columns_for(is_recruiter: Bool) -> List<Column> {
@@ -70,7 +77,10 @@ view CandidatesScreen() at "/candidates" in Shell {
           for name in row.can_skip { <span class="badge success">{name}</span> }
         </div>
         "last_assessed" => "{row.last_assessed.map(day => locale.date(day)) else "Never"}"
-        "consent" => if row.consent is some(said) { <ConsentStatus said={said}/> }
+        "consent" => <div class="badges">
+          if row.consent is some(said) { <ConsentStatus said={said}/> }
+          if row.is_hired == true { <span class="badge primary">"Hired"</span> }
+        </div>
         else => "{@table.cell_text(row, field)}"
       }
     }

@@ -10,10 +10,11 @@ pub table consent_label(said: Consent) -> Str {
   :declined => "Declined"
 }
 
-table consequence(said: Consent) -> Str {
-  :agreed   => "They can be suggested."
-  :unasked  => "They can be suggested, with a reminder to ask first."
-  :declined => "They're never suggested."
+table consequence(said: Consent, is_hired: Bool) -> Str {
+  :declined | _     => "They're never suggested."
+  _         | true  => "They were hired, so they aren't suggested."
+  :agreed   | false => "They can be suggested."
+  :unasked  | false => "They can be suggested, with a reminder to ask first."
 }
 
 pub view ConsentStatus(said: Consent) {
@@ -22,7 +23,7 @@ pub view ConsentStatus(said: Consent) {
   </span>
 }
 
-pub view ConsentButtons(answer: ShownAnswer) {
+pub view ConsentButtons(answer: ShownAnswer, is_hired: Bool) {
   live decision = calls.deciding_on(answer)
 
   <div class="stack consent">
@@ -39,7 +40,7 @@ pub view ConsentButtons(answer: ShownAnswer) {
     </div>
     <small class="muted">
       if answer.noted_on is some(day) { "Noted {locale.date(day)}. " }
-      {consequence(answer.consent)}
+      {consequence(answer.consent, is_hired)}
     </small>
   </div>
 }

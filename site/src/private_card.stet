@@ -27,7 +27,10 @@ pub view PrivateCard(file: PrivateFile) {
 
   <aside class="card stack private-card">
     <p class="eyebrow"><Icon name={icons.lock}/>"Hidden from interviewers"</p>
-    <ConsentButtons answer={file.answer}/>
+    <ConsentButtons
+      answer={file.answer}
+      is_hired={file.offers.any(offer => offer.details.status is :accepted)}
+    />
     <dl>
       <dt>"Email"</dt>
       <dd>
