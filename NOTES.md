@@ -42,3 +42,5 @@ The brief leaves these open. Each says what the app does until the owner decides
 - Declining further contact doesn't stop interviews that are under way. The recruiter is shown a warning there, and decides.
 - An offer is a record of what happened, so it can be for a closed opening, or for someone with assessments left. A candidate has at most one for each opening, and it can't be dated in the future.
 - Erasing a candidate also forgets that they declined contact. Backups, and the store's log on disk, aren't rewritten.
+- Closing an opening stops everyone's interviews for it, and reopening it resumes none.
+- An assessment can't be deleted while an opening needs it or it has results, nor an opening once anyone has been in it or had an offer for it.

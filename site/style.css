@@ -35,7 +35,8 @@
 .opening-cards h2 a:hover { text-decoration: underline }
 .first-steps li { margin-block: 0.5rem }
 .opening-cards > .card { display: flex; flex-direction: column; gap: 0.75rem }
-.opening-cards footer { margin-block-start: auto }
+.opening-cards > .card > * { margin: 0 }
+.opening-cards > .card > footer { margin-block-start: auto }
 .head-starts { padding-block-start: 0.75rem; border-top: 1px solid var(--border); color: var(--muted-foreground); font-size: 0.8rem }
 .needs { display: flex; flex-wrap: wrap; gap: 0.25rem 0.6rem; padding: 0; list-style: none; font-weight: 500 }
 .needs li { margin: 0 }

@@ -4,7 +4,7 @@ import time { Date }
 import server/backend { Tx, User }
 import ./access
 import ./office
-import ./rows { Opening, OpeningDetails }
+import ./rows { Application, Opening, OpeningDetails }
 import ./state { State }
 
 pub data ShownOpening {
@@ -63,6 +63,12 @@ export mutation set_open(user: User, edit db: State, seen: Seen<ShownOpening>, i
   id = seen.value.id
   seen.check_unchanged(shown(db, id))
   db.openings.put(id, Opening { ..access.opening(db, id), is_open })
+  if is_open { return }
+
+  // Otherwise reopening it would resume the interviews of someone who has declined contact since.
+  for key in db.applications.all().keys() {
+    if key.1 == id { db.applications.put(key, Application { is_active: false }) }
+  }
 }
 
 // This is for one that was added by mistake.

@@ -100,7 +100,7 @@ test "a candidate is added to an opening from their page, stopped and resumed" w
     tab.click("Backend")
     expect tab.texts(css(".distance")) == ["3 left"] and not tab.is_visible("Add to an opening")
     tab.click("Stop Ana for Backend")
-    expect tab.texts(css(".distance")) == ["Stopped"] and tab.count(css(".tile")) == 0
+    expect tab.texts(css(".distance")) == ["Stopped with 3 left"] and tab.count(css(".tile")) == 0
     tab.click("Resume Ana for Backend")
     tab.click("Declined")
     expect tab.texts(css(".distance")) == ["3 left"] and tab.is_visible("Declined further contact")
@@ -125,5 +125,22 @@ test "an interviewer's screen has who is being interviewed, and their own result
     expect tab.texts(css(".distance")) == ["1 left", "3 left"]
     expect tab.texts(css(".results a")) == ["Ana", "Bo"]
     expect tab.texts(css(".results strong")) == ["Design", "Coding"]
+  })
+}
+
+test "reopening an opening doesn't bring back someone who has declined since" with test_tabs {
+  play(() => {
+    book = start_book()
+    (ana, support) =
+      (add_candidate(book, "Ana"), add_opening(book.rita, "Support", [book.screening]))
+    book.rita.send(Server.pipeline.pick_up(ana, book.backend))
+    book.rita.send(Server.pipeline.pick_up(add_candidate(book, "Bo"), support))
+    tab = book.rita.open_tab("/openings/{book.backend}")
+    tab.click("Close opening")
+    tab.click("Close it")
+    note_answer(book, ana, :declined)
+    tab.click("Reopen")
+    expect tab.is_disabled("Resume Ana for Backend")
+    expect book.rita.send(Server.pipeline.under_way()).map(it => copy it.opening) == ["Support"]
   })
 }

@@ -52,7 +52,7 @@ pub view ApplicantCard(applicant: Applicant, mentions_offers: Bool = true, child
 fn stage_of(applicant: Applicant) -> Text {
   match applicant.stage {
     :interviewing => wording.left(applicant.progress.left)
-    :stopped => "Stopped"
+    :stopped => "Stopped with {applicant.progress.left} left"
     :opening_closed => "Opening closed"
   }
 }

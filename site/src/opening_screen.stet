@@ -21,7 +21,7 @@ view OpeningScreen(id: Text, edit page: Int = 1) at "/openings/{id}" in Shell {
 
   <ScreenHeader title={@opening.details.title} about={wording.opening_facts(@opening)}>
     if @is_recruiter {
-      <OpeningButtons opening={@opening} is_unused={@applicants.is_empty()}/>
+      <OpeningButtons opening={@opening} applicants={@applicants}/>
     }
   </ScreenHeader>
   <ol class="needs" aria-label="Assessments it needs">
@@ -34,9 +34,24 @@ view OpeningScreen(id: Text, edit page: Int = 1) at "/openings/{id}" in Shell {
   }
 }
 
-view OpeningButtons(opening: ShownOpening, is_unused: Bool) {
+view OpeningButtons(opening: ShownOpening, applicants: [Applicant]) {
   live decision = calls.deciding_on(opening)
   var is_editing = false
+
+  fn close_or_reopen() {
+    if applicants.any(applicant => applicant.stage is :interviewing) {
+      detail = "That stops the interviews that are under way. Their results still count elsewhere."
+      if not await dialog.confirm(
+        "Close {opening.details.title}?",
+        detail: detail,
+        accept: "Close it",
+      ) {
+        return
+      }
+    }
+
+    await Server.openings.set_open(@decision.seen, not opening.is_open)
+  }
 
   fn delete() {
     if await dialog.confirm(
@@ -49,11 +64,11 @@ view OpeningButtons(opening: ShownOpening, is_unused: Bool) {
     }
   }
 
-  if is_unused {
+  if applicants.is_empty() {
     <button class="ghost" on.click={await delete()}>"Delete…"</button>
   }
   <button on.click={@is_editing = true}>"Edit opening"</button>
-  <button on.click={await Server.openings.set_open(@decision.seen, not opening.is_open)}>
+  <button on.click={await close_or_reopen()}>
     if opening.is_open { "Close opening" } else { "Reopen" }
   </button>
   if @is_editing {
