@@ -41,6 +41,8 @@ pub fn Recruiter.contact(self, db: State, candidate_id: Str) -> Contact {
 }
 
 pub fn Recruiter.answer(self, db: State, candidate_id: Str) -> Answer {
+  claim if db.answers.row(candidate_id) is some(stored) { stored.read(@reader) == result }
+
   @open(db.answers.get(candidate_id) else return Answer { consent: :unasked })
 }
 

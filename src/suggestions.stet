@@ -62,6 +62,13 @@ fn shortlist(
   wanted_page: Int,
   size: Size,
 ) -> Shortlist {
+  // Nobody whose saved answer is "declined" is ever sent to the page as a suggestion.
+  claim if succeeds {
+    every suggestion in result.suggestions {
+      recruiter.answer(db, suggestion.progress.candidate.id).consent is not :declined
+    }
+  }
+
   needed = access.opening(db, opening_id).details.assessment_ids
   ranked = ranking.rank(prospects_for(db, recruiter, opening_id), needed, db.cutoff(now))
   page_count = max(1, ranked.size.ceil_div(size))
