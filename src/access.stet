@@ -5,7 +5,7 @@ import server/backend { User }
 import server/private_rows { Private, Reader }
 import ./roles { Role }
 import ./rows { Answer, Assessment, Candidate, Contact, Offer, Opening, Result, ResultDetails }
-import ./state { State }
+import ./state { CandidateAndOpening, State }
 
 // ## The recruiter
 
@@ -46,7 +46,7 @@ pub fn Recruiter.answer(self, db: State, candidate_id: Str) -> Answer {
   @open(db.answers.get(candidate_id) else return Answer { consent: :unasked })
 }
 
-pub fn Recruiter.offer(self, db: State, key: (Text, Text)) -> Offer {
+pub fn Recruiter.offer(self, db: State, key: CandidateAndOpening) -> Offer {
   @open(db.offers.get(key) else fail calls.not_found("That offer has been deleted."))
 }
 

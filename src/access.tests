@@ -23,7 +23,7 @@ test "each route refuses those whom it isn't for" with scenarios {
 // What an interviewer may use follows `except`, so a route that's added later has to refuse them.
 const only_for_the_recruiter = """
   /_calls/* except /_calls/account/* /_calls/reset/* /_calls/session /_calls/sign_out
-  /_calls/age_limit/in_force /_calls/assessments/list
+  /_calls/age_limit/in_force /_calls/assessments/list /_calls/office/date
   /_calls/openings/list /_calls/openings/one /_calls/results/*
   /_calls/candidates/list /_calls/candidates/profile /_calls/candidates/private_file
   /_calls/suggestions/for_opening /_calls/suggestions/previews

@@ -5,7 +5,7 @@ import server/backend { Tx, User }
 import ./access { Recruiter }
 import ./office
 import ./rows { Offer, OfferDetails }
-import ./state { State }
+import ./state { CandidateAndOpening, State }
 
 pub data ShownOffer {
   candidate_id: Text,
@@ -59,12 +59,12 @@ export mutation update(
 }
 
 export mutation delete(user: User, edit db: State, seen: Seen<ShownOffer>) {
-  key: (Text, Text) = (seen.value.candidate_id, seen.value.opening_id)
+  key: CandidateAndOpening = (seen.value.candidate_id, seen.value.opening_id)
   seen.check_unchanged(shown(db, access.recruiter(user), key))
   db.offers.remove(key)
 }
 
-fn shown(db: State, recruiter: Recruiter, key: (Text, Text)) -> ShownOffer {
+fn shown(db: State, recruiter: Recruiter, key: CandidateAndOpening) -> ShownOffer {
   (candidate_id, opening_id) = key
   ShownOffer {
     candidate_id,

@@ -2,10 +2,14 @@
 import calls
 import time { Date }
 import tzdata
+import server/backend { Now, User }
 
 const sao_paulo = tzdata.load("America/Sao_Paulo") else panic("tzdata has São Paulo")
 
 pub fn today(now: Moment) -> Date { sao_paulo.to_local(now).date }
+
+// A form's date starts as this.
+export query date(_: User, now: Now) -> Date { today(now) }
 
 // `field` is the form's field that the refusal is shown at.
 pub fn check_has_come(day: Date, now: Moment, field: Str) {

@@ -6,7 +6,7 @@ import ./offers { ShownOffer }
 import ./progress { Progress }
 import ./ranking
 import ./rows { Application }
-import ./state { State }
+import ./state { CandidateAndOpening, State }
 
 pub type Stage = interviewing | stopped | opening_closed
 
@@ -63,7 +63,7 @@ export mutation stop(user: User, edit db: State, candidate_id: Text, opening_id:
   if not is_found { fail calls.not_found("They aren't in that opening.") }
 }
 
-fn applicant(db: State, user: User, now: Moment, key: (Text, Text)) -> Applicant {
+fn applicant(db: State, user: User, now: Moment, key: CandidateAndOpening) -> Applicant {
   (candidate_id, opening_id) = key
   opening = access.opening(db, opening_id)
   needed = opening.details.assessment_ids
@@ -80,7 +80,7 @@ fn applicant(db: State, user: User, now: Moment, key: (Text, Text)) -> Applicant
   }
 }
 
-fn stage_of(db: State, key: (Text, Text)) -> Stage {
+fn stage_of(db: State, key: CandidateAndOpening) -> Stage {
   if not access.opening(db, key.1).is_open { return :opening_closed }
   if db.applications.get(key)?.is_active == true { :interviewing } else { :stopped }
 }

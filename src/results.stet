@@ -1,6 +1,5 @@
 // Passes and failures. Anyone on the team records them, and access.stet says who may change one.
 import calls { Edit, Seen }
-import time { Date }
 import server/backend { Now, Tx, User }
 import ./access
 import ./account
@@ -51,8 +50,6 @@ fn describe(db: State, user: User, now: Moment, key: (Text, Text)) -> ListedResu
     may_delete: access.result_refusal(user, saved, :delete) is none,
   }
 }
-
-export query today(_: User, now: Now) -> Date { office.today(now) }
 
 export mutation record(
   user: User,

@@ -8,6 +8,7 @@ import ./assessments
 import ./candidates
 import ./consent
 import ./offers
+import ./office
 import ./openings
 import ./people
 import ./pipeline
@@ -16,7 +17,6 @@ import ./results
 import ./state { database }
 import ./suggestions
 
-// To keep one user from filling the server, add `calls_per_tenant` (`stet doc OVERLOAD`).
 pub fn config() -> http.Config {
   http.Config {
     logged_params: ["id"],  // The log shows each mutation's id, so it mustn't be a secret.
@@ -31,6 +31,7 @@ pub fn add(edit router: backend.Router) {
   candidates.add_routes(edit router)
   consent.add_routes(edit router)
   offers.add_routes(edit router)
+  office.add_routes(edit router)
   openings.add_routes(edit router)
   people.add_routes(edit router)
   pipeline.add_routes(edit router)

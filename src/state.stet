@@ -1,4 +1,5 @@
 // What the server saves, and the rules that every change has to follow.
+part changes
 part references
 
 import server/members
@@ -12,6 +13,8 @@ import ./rows {
   AgeLimit, Answer, Application, Assessment, Candidate, Contact, Name, Offer, Opening, Result,
 }
 
+pub type CandidateAndOpening = (Text, Text)  // their ids
+
 pub type State {
   pub age_limit: AgeLimit = 12,
   pub names: store.Table<Text, Name> = store.Table(),  // the team's, by account id
@@ -21,14 +24,12 @@ pub type State {
 
   // By candidate and id, so each candidate's are together, in the order that they were entered.
   pub results: store.Table<(Text, Text), Result, store.InMemory, ResultIndexes> = store.Table(),
-  // by candidate and opening
-  pub applications: store.Table<(Text, Text), Application> = store.Table(),
+  pub applications: store.Table<CandidateAndOpening, Application> = store.Table(),
 
   // Only the recruiter can look inside these rows. Their keys begin with a candidate's id.
   pub contacts: store.Table<Text, Private<Contact>> = store.Table(),
   pub answers: store.Table<Text, Private<Answer>> = store.Table(),
-  // by candidate and opening
-  pub offers: store.Table<(Text, Text), Private<Offer>> = store.Table(),
+  pub offers: store.Table<CandidateAndOpening, Private<Offer>> = store.Table(),
 }
 
 pub State is store.Tables
@@ -74,27 +75,15 @@ pub State is saved_state.Stored {
     only_own_name = after.names.all_changes(before.names, (id, _, _) => id == tx.user_id)
     tx.guard_rule("only the recruiter names someone else", by_recruiter or only_own_name)
 
-    only_own_edits = after.results.all_changes(before.results, (_, previous, current) => {
-      saved = current else return true
-      saved.author_id == tx.user_id and (previous is none or previous?.author_id == tx.user_id)
-    })
-
+    only_own_edits = writes_only_own_results(before, after, tx.user_id)
     kept_authors = tx.keeps_rule("only its author enters or edits a result", only_own_edits)
     proved require kept_authors
 
-    only_own_deletes = after.results.all_changes(before.results, (_, previous, current) => {
-      current is not none or by_recruiter or previous?.author_id == tx.user_id
-    })
-
-    kept_results =
-      tx.keeps_rule("only its author or the recruiter deletes a result", only_own_deletes)
+    may_delete = by_recruiter or deletes_only_own_results(before, after, tx.user_id)
+    kept_results = tx.keeps_rule("only its author or the recruiter deletes a result", may_delete)
     proved require kept_results
 
-    none_ahead = after.results.all_new_values(
-      before.results,
-      saved => saved.details.held_on,
-      held_on => held_on <= office.today(tx.now),
-    )
+    none_ahead = postdates_no_result(before, after, tx.now)
     kept_dates = tx.keeps_rule("no result is dated in the future", none_ahead)
     proved require kept_dates
 
@@ -115,29 +104,4 @@ pub State is saved_state.Stored {
       removes_only_unused(before, after),
     )
   }
-}
-
-fn is_same_book(before: State, after: State) -> Bool {
-  // A new table won't compile until it's listed here. Names and results have rules of their own.
-  State {
-    names: _,
-    results: _,
-    age_limit,
-    applications,
-    offers,
-    assessments,
-    openings,
-    candidates,
-    contacts,
-    answers,
-  } = after
-
-  age_limit == before.age_limit
-    and assessments.all_changes(before.assessments, (_, _, _) => false)
-    and openings.all_changes(before.openings, (_, _, _) => false)
-    and candidates.all_changes(before.candidates, (_, _, _) => false)
-    and contacts.all_changes(before.contacts, (_, _, _) => false)
-    and answers.all_changes(before.answers, (_, _, _) => false)
-    and applications.all_changes(before.applications, (_, _, _) => false)
-    and offers.all_changes(before.offers, (_, _, _) => false)
 }

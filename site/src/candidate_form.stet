@@ -5,8 +5,8 @@ import ../../src/candidates { PrivateFile }
 import ./forms { Field, FormButtons, FormDialog, LongField }
 
 // Edits `saved`, or adds a candidate if that's none.
-pub view CandidateDialog(saved: PrivateFile?, on.close) {
-  var draft = Draft.of(saved?.details)
+pub view CandidateDialog(saved: read PrivateFile?, on.close) {
+  var draft = Draft.of(copy saved?.details)
 
   <FormDialog
     title={if saved is none { "Add a candidate" } else { "Edit the candidate" }}

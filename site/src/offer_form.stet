@@ -3,15 +3,15 @@ import editing { Draft }
 import time { Date }
 import ../../src/candidates { Profile }
 import ../../src/offers { ShownOffer }
+import ../../src/office
 import ../../src/openings { ShownOpening }
-import ../../src/results
 import ../../src/rows { OfferDetails, OfferStatus }
 import ./forms { Field, FormButtons, FormDialog, LongField }
 import ./wording
 
 // `opening_id` is the one that starts out chosen, or "" for none.
 pub view NewOfferDialog(candidate: Profile, opening_id: Str = "", on.close) {
-  live today = Server.results.today()
+  live today = Server.office.date()
   live listed = Server.openings.list()
 
   <FormDialog title="An offer to {candidate.name}" on.close={on.close()}>

@@ -4,13 +4,14 @@ import time { Date }
 import widgets/toasts
 import ../../src/assessments { ListedAssessment }
 import ../../src/candidates { Profile }
+import ../../src/office
 import ../../src/results { ShownResult }
 import ../../src/rows { ResultDetails }
 import ./forms { Field, FormButtons, FormDialog, LongField }
 
 // `assessment_id` is the one that starts out chosen, or "" for none.
 pub view NewResultDialog(candidate: Profile, assessment_id: Str = "", on.close) {
-  live today = Server.results.today()
+  live today = Server.office.date()
 
   <FormDialog title="A result for {candidate.name}" on.close={on.close()}>
     if @today is some(today) {
