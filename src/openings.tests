@@ -88,3 +88,15 @@ test "an opening can be deleted until someone is in it, or has an offer for it" 
     expect tab.texts(css(".opening-cards h2")) == ["Backend"]
   })
 }
+
+test "the recruiter puts an opening's assessments in another order" with test_tabs {
+  play(() => {
+    book = start_book()
+    tab = book.rita.open_tab("/openings/{book.backend}")
+    tab.click("Edit opening")
+    tab.focus(css("dialog li:first-child button:not([data-tip])"))
+    for key in ["space", "down", "space"] { tab.press(key) }
+    tab.click("Save")
+    expect tab.texts(css(".needs li")) == ["Coding", "Screening", "Design"]
+  })
+}

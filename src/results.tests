@@ -185,3 +185,21 @@ test "a candidate's page says which results count, and offers only one's own to 
     expect tab.is_visible("Edit the Coding result of Feb 10, 2027")
   })
 }
+
+test "a correction doesn't overwrite one from another device unnoticed" with test_tabs {
+  play(() => {
+    book = start_book()
+    ana = add_candidate(book, "Ana")
+    record_result(book.rita, ana, book.coding, :failed, "2027-02-10")
+    tab = book.rita.open_tab("/candidates/{ana}")
+    tab.click("Edit the Coding result of Feb 10, 2027")
+    tab.type("Notes for the team", "From the laptop")
+
+    saved = latest_result(book.rita, ana)
+    change = Edit.of(saved.details, ResultDetails { ..saved.details, notes: "From the phone" })
+    _ = book.rita.send(Server.results.update(ana, saved.id, change))
+    tab.click("Save")
+    expect tab.has_text(css("dialog"), "“From the phone”")
+    expect latest_result(book.rita, ana).details.notes == "From the phone"
+  })
+}

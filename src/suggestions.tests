@@ -68,6 +68,9 @@ test "the first screen has the closest people for each opening" with test_tabs {
     expect tab.texts(css(".opening-cards h2")) == ["Support", "Backend"]
     expect tab.texts(css(".preview a")) == ["Bo", "Cy", "Bo"]
     expect tab.texts(css(".preview .left")) == ["0 left", "1 left", "2 left"]
+    expect tab.count(css(".pips i")) == 7 and tab.count(css(".pips .passed")) == 4
+    expect tab.texts(css(".preview li")).map(row => row.contains("Ask first"))
+      == [true, false, true]
     expect tab.is_visible("1 of 3 people you can approach has a head start.")
   })
 }
