@@ -118,3 +118,17 @@ test "the page says who was hired, and that they aren't suggested" with test_tab
     expect tab.is_visible("They were hired, so they aren't suggested.")
   })
 }
+
+test "the newest offer is listed first" with test_tabs {
+  play(() => {
+    book = start_book()
+    for month in [7, 9, 8] {
+      offer = terms(:pending, made_on: "2026-0{month}-01")
+      book.rita.send(
+        Server.offers.record(add_candidate(book, "Month {month}"), book.backend, offer)
+      )
+    }
+
+    expect book.rita.open_tab("/offers").texts(css(".who a")) == ["Month 9", "Month 8", "Month 7"]
+  })
+}

@@ -144,3 +144,18 @@ test "reopening an opening doesn't bring back someone who has declined since" wi
     expect book.rita.send(Server.pipeline.under_way()).map(it => copy it.opening) == ["Support"]
   })
 }
+
+test "an opening lists its closest people first, and those who were stopped last" with test_tabs {
+  play(() => {
+    book = start_book()
+    [ana, bo, cy] = ["Ana", "Bo", "Cy"].map(name => add_candidate(book, name)) else never
+    for id in [ana, bo, cy] { book.rita.send(Server.pipeline.pick_up(id, book.backend)) }
+    for id in [ana, cy] {
+      record_result(book.rita, id, book.coding, :passed, "2027-02-20")
+    }
+
+    book.rita.send(Server.pipeline.stop(ana, book.backend))
+    tab = book.rita.open_tab("/openings/{book.backend}")
+    expect tab.texts(css(".applicants .who a")) == ["Cy", "Bo", "Ana"]
+  })
+}
