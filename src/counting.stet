@@ -1,7 +1,7 @@
 // Which results count. A `history` is all of one candidate's results, in the order that they were
 // entered.
 import time { Date }
-import ./rows { AgeLimit, ResultDetails }
+import ./rows { AgeLimit, Outcome, ResultDetails }
 
 // ## The age limit
 
@@ -10,6 +10,8 @@ pub data Cutoff { today: Date, months: AgeLimit }
 const end_of_time = Date { year: 9999, month: 12, day: 31 }
 
 pub fn Cutoff.last_day(self, held_on: Date) -> Date {
+  claim is_last_day(result, held_on, @months)
+
   held_on.plus_months(@months) else end_of_time
 }
 
@@ -24,6 +26,13 @@ spec fn is_within_limit(held_on: Date, cutoff: Cutoff) -> Bool {
   today = cutoff.today
   age = (today.year - held_on.year) * 12 + today.month - held_on.month
   held_on <= today and (age < cutoff.months or (age == cutoff.months and today.day <= held_on.day))
+}
+
+// A result is within the limit on every day from `held_on` through `last`, and on no other.
+spec fn is_last_day(last: Date, held_on: Date, months: AgeLimit) -> Bool {
+  every today: Date {
+    is_within_limit(held_on, Cutoff { today, months }) == (held_on <= today <= last)
+  }
 }
 
 // ## The latest result
@@ -68,20 +77,37 @@ pub type Standing =
 pub fn Standing.can_skip(self) -> Bool { self is :passed(_, _) }
 
 // This is the brief's rule, which the ranking's claims use too.
-pub spec fn has_pass_that_counts(
+pub spec fn counts_as(
+  outcome: Outcome,
   history: [ResultDetails],
   assessment_id: Str,
   cutoff: Cutoff,
 ) -> Bool {
   any at in 0..history.size {
     is_latest(history, assessment_id, at)
-      and history[at].outcome is :passed
+      and history[at].outcome == outcome
       and is_within_limit(history[at].held_on, cutoff)
   }
 }
 
 pub fn standing(history: [ResultDetails], assessment_id: Str, cutoff: Cutoff) -> Standing {
-  claim (result is :passed(_, _)) == has_pass_that_counts(history, assessment_id, cutoff)
+  claim (result is :passed(_, _)) == counts_as(:passed, history, assessment_id, cutoff)
+  claim (result is :failed(_)) == counts_as(:failed, history, assessment_id, cutoff)
+  claim (result is :untaken) == every other in history { other.assessment_id != assessment_id }
+
+  // The day that's shown is the latest result's.
+  claim if result is :passed(day, _) | :failed(day) | :out_of_date(day) {
+    any at in 0..history.size {
+      is_latest(history, assessment_id, at) and history[at].held_on == day
+    }
+  }
+
+  // A pass stays within the limit for exactly `days_left` more days.
+  claim if result is :passed(passed_on, days_left) {
+    days_left >= 0
+      and cutoff.today.plus_days(days_left) is some(last)
+      and is_last_day(last, passed_on, cutoff.months)
+  }
 
   // Nobody skips an assessment that they've failed since, or on a pass that hasn't happened yet.
   claim if result is :passed(passed_on, _) {
@@ -110,6 +136,8 @@ pub fn weight(history: [ResultDetails], at: Size, cutoff: Cutoff) -> Weight {
   claim (result is :counts_until(_))
     == (is_latest(history, history[at].assessment_id, at)
       and is_within_limit(history[at].held_on, cutoff))
+  claim (result is :replaced) == not is_latest(history, history[at].assessment_id, at)
+  claim if result is :counts_until(last) { is_last_day(last, history[at].held_on, cutoff.months) }
 
   ResultDetails { assessment_id, held_on, .. } = history[at]
   if latest(history, assessment_id) != at { return :replaced }

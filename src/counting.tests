@@ -1,5 +1,3 @@
-import ./rows { Outcome }
-
 pub fn day(text: Str) -> Date { Date.parse(text) else panic("not a date") }
 
 pub fn taken(assessment_id: Str, outcome: Outcome, held_on: Str) -> ResultDetails {
@@ -40,6 +38,12 @@ test "a result counts on the last day of the limit, and not after" {
 test "a limit that ends in a shorter month ends on its last day" {
   expect Cutoff { today: day("2027-02-28"), months: 6 }.admits(day("2026-08-31"))
   expect not Cutoff { today: day("2027-03-01"), months: 6 }.admits(day("2026-08-31"))
+}
+
+test "the days left include a leap day, and stop where the calendar does" {
+  expect coding_standing([(:passed, "2027-03-01")]) == :passed(day("2027-03-01"), 366)
+  expect a_year.last_day(day("2028-02-29")) == day("2029-02-28")
+  expect a_year.last_day(day("9999-06-01")) == day("9999-12-31")
 }
 
 // The server refuses such a date, but its clock may have been ahead when it was saved.

@@ -1,5 +1,5 @@
 // Puts candidates in order of how close they are to an opening.
-import ./counting { Cutoff, Standing, has_pass_that_counts }
+import ./counting { Cutoff, Standing, counts_as }
 import ./rows { Consent, ResultDetails }
 
 pub data Prospect { id: Text, consent: Consent, history: List<ResultDetails> }
@@ -45,8 +45,7 @@ pub fn rank(prospects: [Prospect], needed: [Text], cutoff: Cutoff) -> List<Ranke
 
 spec fn describes(entry: Ranked, prospect: Prospect, needed: [Text], cutoff: Cutoff) -> Bool {
   entry.id == prospect.id and entry.standings.size == needed.size and every i in 0..needed.size {
-    (entry.standings[i] is :passed(_, _))
-      == has_pass_that_counts(prospect.history, needed[i], cutoff)
+    (entry.standings[i] is :passed(_, _)) == counts_as(:passed, prospect.history, needed[i], cutoff)
   }
 }
 
