@@ -76,8 +76,8 @@ pub type Standing =
 
 pub fn Standing.can_skip(self) -> Bool { self is :passed(_, _) }
 
-// This is the brief's rule, which the ranking's claims use too.
-pub spec fn counts_as(
+// This is the brief's rule.
+spec fn counts_as(
   outcome: Outcome,
   history: [ResultDetails],
   assessment_id: Str,
@@ -90,24 +90,48 @@ pub spec fn counts_as(
   }
 }
 
-pub fn standing(history: [ResultDetails], assessment_id: Str, cutoff: Cutoff) -> Standing {
-  claim (result is :passed(_, _)) == counts_as(:passed, history, assessment_id, cutoff)
-  claim (result is :failed(_)) == counts_as(:failed, history, assessment_id, cutoff)
-  claim (result is :untaken) == every other in history { other.assessment_id != assessment_id }
+// All that a standing tells the reader. The claims about rankings and openings use this too.
+pub spec fn Standing.fits(
+  self,
+  history: [ResultDetails],
+  assessment_id: Str,
+  cutoff: Cutoff,
+) -> Bool {
+  opaque
 
-  // The day that's shown is the latest result's.
-  claim if result is :passed(day, _) | :failed(day) | :out_of_date(day) {
+  has_right_case = (self is :passed(_, _)) == counts_as(:passed, history, assessment_id, cutoff)
+    and (self is :failed(_)) == counts_as(:failed, history, assessment_id, cutoff)
+    and (self is :untaken) == every other in history { other.assessment_id != assessment_id }
+
+  has_latest_day = if self is :passed(day, _) | :failed(day) | :out_of_date(day) {
     any at in 0..history.size {
       is_latest(history, assessment_id, at) and history[at].held_on == day
     }
   }
 
-  // A pass stays within the limit for exactly `days_left` more days.
-  claim if result is :passed(passed_on, days_left) {
+  has_days_left = if self is :passed(passed_on, days_left) {
     days_left >= 0
       and cutoff.today.plus_days(days_left) is some(last)
       and is_last_day(last, passed_on, cutoff.months)
   }
+
+  has_right_case and has_latest_day and has_days_left
+}
+
+// This shows that `fits` leaves nothing about a standing open.
+pub proof fn only_one_standing_fits(
+  a: Standing,
+  b: Standing,
+  history: [ResultDetails],
+  assessment_id: Str,
+  cutoff: Cutoff,
+) {
+  require a.fits(history, assessment_id, cutoff) and b.fits(history, assessment_id, cutoff)
+  claim a == b
+}
+
+pub fn standing(history: [ResultDetails], assessment_id: Str, cutoff: Cutoff) -> Standing {
+  claim result.fits(history, assessment_id, cutoff)
 
   // Nobody skips an assessment that they've failed since, or on a pass that hasn't happened yet.
   claim if result is :passed(passed_on, _) {

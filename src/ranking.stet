@@ -1,5 +1,5 @@
 // Puts candidates in order of how close they are to an opening.
-import ./counting { Cutoff, Standing, counts_as }
+import ./counting { Cutoff, Standing }
 import ./rows { Consent, ResultDetails }
 
 pub data Prospect { id: Text, consent: Consent, history: List<ResultDetails> }
@@ -18,6 +18,14 @@ pub fn rank(prospects: [Prospect], needed: [Text], cutoff: Cutoff) -> List<Ranke
   claim every prospect in prospects {
     prospect.consent is :declined or any entry in result { entry.id == prospect.id }
   }
+
+  // Nobody is listed twice.
+  claim result.size == prospects.count(prospect => prospect.consent is not :declined)
+  claim if prospects.all_distinct(prospect => prospect.id) {
+    result.all_distinct(entry => entry.id)
+  }
+
+  claim is_in_order(result)
 
   // Nobody is below a person who has more left to do.
   claim every i in 1..result.size {
@@ -44,12 +52,38 @@ pub fn rank(prospects: [Prospect], needed: [Text], cutoff: Cutoff) -> List<Ranke
 }
 
 spec fn describes(entry: Ranked, prospect: Prospect, needed: [Text], cutoff: Cutoff) -> Bool {
-  entry.id == prospect.id and entry.standings.size == needed.size and every i in 0..needed.size {
-    (entry.standings[i] is :passed(_, _)) == counts_as(:passed, prospect.history, needed[i], cutoff)
+  entry.id == prospect.id
+    and entry.consent == prospect.consent
+    and all_fit(entry.standings, prospect.history, needed, cutoff)
+}
+
+pub spec fn is_in_order(ranked: [Ranked]) -> Bool {
+  every below in 0..ranked.size {
+    every above in 0..below { may_come_before(ranked[above], ranked[below]) }
   }
 }
 
+spec fn may_come_before(first: Ranked, second: Ranked) -> Bool {
+  (ours, theirs) = (first.standings, second.standings)
+  if count_left(ours) != count_left(theirs) { return count_left(ours) < count_left(theirs) }
+  if count_failed(ours) != count_failed(theirs) { return count_failed(ours) < count_failed(theirs) }
+  if first.consent != second.consent { return first.consent is :agreed }
+  days_until_a_pass_lapses(ours) >= days_until_a_pass_lapses(theirs)
+}
+
+pub spec fn all_fit(
+  standings: [Standing],
+  history: [ResultDetails],
+  needed: [Text],
+  cutoff: Cutoff,
+) -> Bool {
+  standings.size == needed.size
+    and every i in 0..needed.size { standings[i].fits(history, needed[i], cutoff) }
+}
+
 pub fn standings_of(history: [ResultDetails], needed: [Text], cutoff: Cutoff) -> List<Standing> {
+  claim all_fit(result, history, needed, cutoff)
+
   needed.map(id => counting.standing(history, id, cutoff))
 }
 
@@ -59,7 +93,21 @@ pub fn count_left(standings: [Standing]) -> Int {
   standings.count(standing => not standing.can_skip())
 }
 
+spec fn count_failed(standings: [Standing]) -> Int {
+  standings.count(standing => standing is :failed(_))
+}
+
 fn days_until_a_pass_lapses(standings: [Standing]) -> Int {
+  claim every standing in standings {
+    if standing is :passed(_, days) { result <= days }
+  }
+
+  claim if standings.any(standing => standing is :passed(_, _)) {
+    any standing in standings { standing is :passed(_, days) and result == days }
+  } else {
+    result == 0
+  }
+
   standings
       .filter_map(standing => if standing is :passed(_, days) { some(days) } else { none })
       .min()
