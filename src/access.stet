@@ -3,6 +3,7 @@
 import calls
 import server/backend { User }
 import server/private_rows { Private, Reader }
+import ./on_record
 import ./roles { Role }
 import ./rows { Answer, Assessment, Candidate, Contact, Offer, Opening, Result, ResultDetails }
 import ./state { CandidateAndOpening, State }
@@ -72,8 +73,27 @@ pub fn candidate(db: State, id: Str) -> Candidate {
 }
 
 // Gives a candidate's results in the order that they were entered.
+pub fn results(db: State, candidate_id: Str) -> List<((Text, Text), Result)> {
+  claim identical(result, on_record.results(db, candidate_id))
+
+  walked = db.results.all().under(candidate_id).to_list()
+  spec saved = on_record.results(db, candidate_id)
+  prove every i in 1..walked.size { walked[i - 1].0 < walked[i].0 }
+  prove every i in 1..saved.size { saved[i - 1].0 < saved[i].0 }
+  prove every row in walked { row.0.0 == candidate_id }
+  prove every row in walked { any other in db.results.entries() { identical(other, row) } }
+  prove every row in walked { any other in saved { identical(other, row) } }
+  prove every row in saved { row.0.0 == candidate_id and identical(db.results.row(row.0), some(row.1)) }
+  prove every row in saved { any other in walked { other.0 == row.0 } }
+  prove every row in saved { any other in walked { identical(other, row) } }
+  proof same_members_sorted(walked, saved, (a, b) => a.0 < b.0)
+  walked
+}
+
 pub fn history(db: State, candidate_id: Str) -> List<ResultDetails> {
-  db.results.all().under(candidate_id).values().map(saved => copy saved.details)
+  claim identical(result, on_record.history(db, candidate_id))
+
+  results(db, candidate_id).map(((_, saved)) => copy saved.details)
 }
 
 // ## Changing a result

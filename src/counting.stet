@@ -155,13 +155,18 @@ pub fn standing(history: [ResultDetails], assessment_id: Str, cutoff: Cutoff) ->
 
 pub type Weight = counts_until(Date) | replaced | out_of_date
 
+pub spec fn Weight.fits(self, history: [ResultDetails], at: Int, cutoff: Cutoff) -> Bool {
+  opaque
+
+  entry = history.get(at) else return false
+  if not is_latest(history, entry.assessment_id, at) { return self is :replaced }
+  if not is_within_limit(entry.held_on, cutoff) { return self is :out_of_date }
+  self is :counts_until(last) and is_last_day(last, entry.held_on, cutoff.months)
+}
+
 pub fn weight(history: [ResultDetails], at: Size, cutoff: Cutoff) -> Weight {
   require at < history.size
-  claim (result is :counts_until(_))
-    == (is_latest(history, history[at].assessment_id, at)
-      and is_within_limit(history[at].held_on, cutoff))
-  claim (result is :replaced) == not is_latest(history, history[at].assessment_id, at)
-  claim if result is :counts_until(last) { is_last_day(last, history[at].held_on, cutoff.months) }
+  claim result.fits(history, at, cutoff)
 
   ResultDetails { assessment_id, held_on, .. } = history[at]
   if latest(history, assessment_id) != at { return :replaced }

@@ -5,6 +5,7 @@ import ./access
 import ./account
 import ./counting { Weight }
 import ./office
+import ./on_record
 import ./rows { Result, ResultDetails }
 import ./state { State }
 
@@ -20,24 +21,52 @@ pub data ListedResult {
   may_delete: Bool,
 }
 
+// It shows a saved result, and what that's worth today under the saved age limit.
+spec fn ListedResult.is_accurate(self, db: State, now: Moment) -> Bool {
+  opaque
+
+  theirs = on_record.results(db, @shown.candidate_id)
+  any at in 0..theirs.size {
+    theirs[at].0.1 == @shown.id
+      and theirs[at].1.details == @shown.details
+      and @weight.fits(on_record.history(db, @shown.candidate_id), at, on_record.cutoff(db, now))
+  }
+}
+
 const newest_count = 10
 
 // Gives the latest first.
 export query of_candidate(user: User, db: State, now: Now, id: Text) -> List<ListedResult> {
-  as_entered = db.results.all().under(id).keys().map(key => describe(db, user, now, key))
+  claim if succeeds {
+    every entry in result {
+      entry.shown.candidate_id == id and entry.is_accurate(db, now)
+    }
+  }
+
+  claim if succeeds { result.size == on_record.results(db, id).size }
+
+  as_entered = access.results(db, id).map(((key, _)) => describe(db, user, now, key))
   as_entered.sorted_by(entry => entry.shown.details.held_on).reversed()
 }
 
 // Gives the last few that the user entered. Ids sort in the order that they were made.
 export query my_newest(user: User, db: State, now: Now) -> List<ListedResult> {
+  claim if succeeds {
+    every entry in result { entry.is_accurate(db, now) }
+  }
+
   mine = db.results.all_with_key(it => it.author, user.id).keys()
   newest_first = mine.sorted_by(key => key.1[..]).reversed()
   newest_first[..min(newest_count, newest_first.size)].map(key => describe(db, user, now, key))
 }
 
 fn describe(db: State, user: User, now: Moment, key: (Text, Text)) -> ListedResult {
+  claim if succeeds {
+    result.shown.candidate_id == key.0 and result.is_accurate(db, now)
+  }
+
   (candidate_id, id) = key
-  entries = db.results.all().under(candidate_id).to_list()
+  entries = access.results(db, candidate_id)
   at = entries.find_where(entry => entry.0 == key) else panic("the key came from this table")
   saved = entries[at].1
   ListedResult {
