@@ -43,6 +43,7 @@ pub fn Recruiter.contact(self, db: State, candidate_id: Str) -> Contact {
 
 pub fn Recruiter.answer(self, db: State, candidate_id: Str) -> Answer {
   claim if db.answers.row(candidate_id) is some(stored) { stored.read(@reader) == result }
+  claim result.consent == on_record.consent(db, candidate_id)
 
   @open(db.answers.get(candidate_id) else return Answer { consent: :unasked })
 }

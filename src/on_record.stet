@@ -1,9 +1,10 @@
 // What the saved book says, for the claims about replies. This reads the tables themselves, and
 // shares nothing with the code that fetches from them.
+import server/private_rows
 import ./counting { Cutoff }
 import ./office
-import ./rows { Result, ResultDetails }
-import ./state { State }
+import ./rows { Consent, Result, ResultDetails }
+import ./state { CandidateAndOpening, State }
 
 // A candidate's rows, in the order of their ids.
 pub spec fn results(db: State, candidate_id: Str) -> [((Text, Text), Result)] {
@@ -18,4 +19,20 @@ pub spec fn history(db: State, candidate_id: Str) -> [ResultDetails] {
 
 pub spec fn cutoff(db: State, now: Moment) -> Cutoff {
   Cutoff { today: office.today(now), months: db.age_limit }
+}
+
+pub spec fn needed(db: State, opening_id: Str) -> [Text] {
+  opening = db.openings.row(opening_id) else return []
+  opening.details.assessment_ids
+}
+
+pub spec fn applications(db: State) -> [CandidateAndOpening] {
+  db.applications.entries().map(((key, _)) => key)
+}
+
+pub spec fn consent(db: State, candidate_id: Str) -> Consent? {
+  opaque
+
+  stored = db.answers.row(candidate_id) else return :unasked
+  stored.read(private_rows.read_as(stored.owner))?.consent
 }

@@ -3,6 +3,7 @@ import calls
 import server/backend { Now, User }
 import ./access
 import ./offers { ShownOffer }
+import ./on_record
 import ./progress { Progress }
 import ./ranking
 import ./rows { Application }
@@ -20,23 +21,92 @@ pub data Applicant {
 
 pub data PrivateFacts { has_declined: Bool, offers: List<ShownOffer> }
 
+// They're in that opening, and their stage, their progress and the warning are as the book has
+// them.
+spec fn Applicant.is_accurate(self, db: State, now: Moment) -> Bool {
+  opaque
+
+  id = @progress.candidate.id
+  @stage == saved_stage(db, (id, @opening_id))
+    and @progress.is_accurate(db, now, @opening_id)
+    and if @private_facts is some(facts) {
+      facts.has_declined == (on_record.consent(db, id) == :declined)
+    }
+}
+
+spec fn saved_stage(db: State, key: CandidateAndOpening) -> Stage? {
+  (application, opening) = (try db.applications.row(key), try db.openings.row(key.1))
+  if not opening.is_open { return :opening_closed }
+  if application.is_active { :interviewing } else { :stopped }
+}
+
+// There's one applicant for each of these applications, and no others.
+spec fn are_just(applicants: [Applicant], keys: [CandidateAndOpening]) -> Bool {
+  is_permutation(applicants.map(key_of), keys)
+}
+
+spec fn key_of(shown: Applicant) -> CandidateAndOpening {
+  (shown.progress.candidate.id, shown.opening_id)
+}
+
 // Gives the closest first, and those who were stopped last.
 export query of_opening(user: User, db: State, now: Now, id: Text) -> List<Applicant> {
+  claim if succeeds {
+    every it in result { it.is_accurate(db, now) }
+  }
+
+  claim if succeeds {
+    are_just(result, on_record.applications(db).filter(key => key.1 == id))
+  }
+
+  claim if succeeds {
+    every i in 1..result.size {
+      (result[i - 1].stage is :stopped, result[i - 1].progress.left)
+        <= (result[i].stage is :stopped, result[i].progress.left)
+    }
+  }
+
   keys = db.applications.all().keys().filter(((_, opening_id)) => opening_id == id)
-  keys
-    .map(key => applicant(db, user, now, key))
-    .sorted_by(it => (it.stage is :stopped, it.progress.left))
+  prove identical(keys, on_record.applications(db).filter(key => key.1 == id))
+  applicants = keys.map(key => applicant(db, user, now, key))
+  prove identical(applicants.map(key_of), keys)
+  spec unsorted = applicants
+  in_order = applicants.sorted_by(it => (it.stage is :stopped, it.progress.left))
+  proof permutation_map(in_order, unsorted, key_of)
+  in_order
 }
 
 // Gives the newest opening first.
 export query of_candidate(user: User, db: State, now: Now, id: Text) -> List<Applicant> {
+  claim if succeeds {
+    every it in result { it.progress.candidate.id == id and it.is_accurate(db, now) }
+  }
+
+  claim if succeeds { result.size == db.applications.count_in(:under(id)) }
+
   db.applications.all().under(id).reversed().keys().map(key => applicant(db, user, now, key))
 }
 
 // Gives everyone who is being interviewed, for any opening, with those who have finished last.
 export query under_way(user: User, db: State, now: Now) -> List<Applicant> {
+  claim if succeeds {
+    every it in result { it.is_accurate(db, now) }
+  }
+
+  claim if succeeds {
+    are_just(
+      result,
+      on_record.applications(db).filter(key => saved_stage(db, key) == :interviewing),
+    )
+  }
+
   keys = db.applications.all().keys().filter(key => stage_of(db, key) is :interviewing)
+  prove identical(
+    keys,
+    on_record.applications(db).filter(key => saved_stage(db, key) == :interviewing),
+  )
   applicants = keys.map(key => applicant(db, user, now, key))
+  prove identical(applicants.map(key_of), keys)
   applicants.sorted_by(it => (it.progress.left == 0, it.progress.left))
 }
 
@@ -64,6 +134,12 @@ export mutation stop(user: User, edit db: State, candidate_id: Text, opening_id:
 }
 
 fn applicant(db: State, user: User, now: Moment, key: CandidateAndOpening) -> Applicant {
+  claim if succeeds {
+    result.progress.candidate.id == key.0 and result.opening_id == key.1
+  }
+
+  claim if succeeds and db.applications.row(key) is not none { result.is_accurate(db, now) }
+
   (candidate_id, opening_id) = key
   opening = access.opening(db, opening_id)
   needed = opening.details.assessment_ids
@@ -81,6 +157,8 @@ fn applicant(db: State, user: User, now: Moment, key: CandidateAndOpening) -> Ap
 }
 
 fn stage_of(db: State, key: CandidateAndOpening) -> Stage {
+  claim if succeeds and db.applications.row(key) is not none { result == saved_stage(db, key) }
+
   if not access.opening(db, key.1).is_open { return :opening_closed }
   if db.applications.get(key)?.is_active == true { :interviewing } else { :stopped }
 }

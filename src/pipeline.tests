@@ -1,10 +1,12 @@
-import calls { Seen }
+import calls { Edit, Seen }
 import test_tabs { css }
 import server/scenarios { becomes_true }
-import ./fixtures { add_candidate, add_opening, note_answer, record_result, start_book }
+import ./age_limit
+import ./fixtures { Book, add_candidate, add_opening, note_answer, record_result, start_book }
 import ./main { play }
 import ./openings
 import ./people { invited }
+import ./rows { OpeningDetails }
 import ./suggestions { suggested }
 
 with scenarios
@@ -51,6 +53,30 @@ test "only the recruiter picks someone up, and only for an opening that's open" 
     expect book.rita.send(picking_up) fails e and e.message == "That opening has been closed."
     expect suggested(book, book.backend).is_empty()
   })
+}
+
+test "the people in an opening follow the age limit, and the assessments that it needs now" {
+  play(() => {
+    book = start_book()
+    (rita, ana) = (copy book.rita, add_candidate(book, "Ana"))
+    record_result(rita, ana, book.coding, :passed, "2026-08-31")
+    record_result(rita, ana, book.design, :passed, "2026-09-01")
+    rita.send(Server.pipeline.pick_up(ana, book.backend))
+    expect left_and_saved(book) == [(1, 150)]
+
+    _ = rita.send(Server.age_limit.set(Edit.of(12, 6)))
+    expect left_and_saved(book) == [(2, 60)]
+
+    details = rita.send(Server.openings.one(book.backend)).details
+    shorter = OpeningDetails { ..details, assessment_ids: [book.coding] }
+    _ = rita.send(Server.openings.update(book.backend, Edit.of(details, shorter)))
+    expect left_and_saved(book) == [(1, 0)]
+  })
+}
+
+fn left_and_saved(book: Book) -> List<(Int, Int)> {
+  applicants = book.rita.send(Server.pipeline.of_opening(book.backend))
+  applicants.map(it => (it.progress.left, it.progress.minutes_saved))
 }
 
 // ## Through the page
