@@ -53,6 +53,8 @@ pub fn Recruiter.offer(self, db: State, key: CandidateAndOpening) -> Offer {
 }
 
 pub fn Recruiter.has_hired(self, db: State, candidate_id: Str) -> Bool {
+  claim result == on_record.is_hired(db, candidate_id)
+
   db.offers.all()
     .under(candidate_id)
     .values()

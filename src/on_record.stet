@@ -36,3 +36,13 @@ pub spec fn consent(db: State, candidate_id: Str) -> Consent? {
   stored = db.answers.row(candidate_id) else return :unasked
   stored.read(private_rows.read_as(stored.owner))?.consent
 }
+
+pub spec fn is_hired(db: State, candidate_id: Str) -> Bool {
+  opaque
+
+  any key: CandidateAndOpening {
+    key.0 == candidate_id
+      and db.offers.row(key) is some(stored)
+      and stored.read(private_rows.read_as(stored.owner))?.details.status == :accepted
+  }
+}

@@ -3,6 +3,7 @@
 import server/backend { Now, User }
 import ./access { Recruiter }
 import ./offers { ShownOffer }
+import ./on_record
 import ./progress { Progress }
 import ./ranking { Prospect, Ranked }
 import ./state { State }
@@ -41,8 +42,70 @@ export query previews(user: User, db: State, now: Now) -> Map<Text, Shortlist> {
   found
 }
 
+// ## The whole ranking
+
+spec fn may_be_suggested(db: State, candidate_id: Str, opening_id: Str) -> Bool {
+  is_outside(db, candidate_id, opening_id) and on_record.consent(db, candidate_id) != :declined
+}
+
+spec fn is_outside(db: State, candidate_id: Str, opening_id: Str) -> Bool {
+  db.candidates.row(candidate_id) is not none
+    and db.applications.row((candidate_id, opening_id)) is none
+    and not on_record.is_hired(db, candidate_id)
+}
+
+fn ranking_for(db: State, recruiter: Recruiter, now: Moment, opening_id: Str) -> List<Ranked> {
+  claim succeeds == (db.openings.row(opening_id) is not none)
+
+  // It has everyone who may be suggested, once, and nobody else.
+  claim if succeeds {
+    every entry in result { may_be_suggested(db, entry.id, opening_id) }
+  }
+
+  claim if succeeds {
+    every id: Text {
+      if may_be_suggested(db, id, opening_id) {
+        any entry in result { entry.id == id }
+      }
+    }
+  }
+
+  claim if succeeds {
+    result.all_distinct(entry => entry.id) and ranking.is_in_order(result)
+  }
+
+  // They're judged by the saved answers, results and age limit.
+  claim if succeeds {
+    every entry in result {
+      entry.consent == on_record.consent(db, entry.id)
+        and ranking.all_fit(
+          entry.standings,
+          on_record.history(db, entry.id),
+          on_record.needed(db, opening_id),
+          on_record.cutoff(db, now),
+        )
+    }
+  }
+
+  needed = access.opening(db, opening_id).details.assessment_ids
+  ranking.rank(prospects_for(db, recruiter, opening_id), needed, db.cutoff(now))
+}
+
 // Everyone who isn't in the opening already, and doesn't work here.
 fn prospects_for(db: State, recruiter: Recruiter, opening_id: Str) -> List<Prospect> {
+  claim result.all_distinct(prospect => prospect.id)
+  claim every id: Text {
+    if is_outside(db, id, opening_id) {
+      any prospect in result { prospect.id == id }
+    }
+  }
+
+  claim every prospect in result {
+    is_outside(db, prospect.id, opening_id)
+      and prospect.consent == on_record.consent(db, prospect.id)
+      and identical(prospect.history, on_record.history(db, prospect.id))
+  }
+
   outside = db.candidates.all()
     .keys()
     .filter(id => not db.applications.has((id, opening_id)) and not recruiter.has_hired(db, id))
@@ -52,6 +115,8 @@ fn prospects_for(db: State, recruiter: Recruiter, opening_id: Str) -> List<Prosp
     history: access.history(db, id),
   })
 }
+
+// ## One page of it
 
 // A page that's past the end gives the last one, since a ranking can shrink while it's being read.
 fn shortlist(
@@ -70,7 +135,7 @@ fn shortlist(
   }
 
   needed = access.opening(db, opening_id).details.assessment_ids
-  ranked = ranking.rank(prospects_for(db, recruiter, opening_id), needed, db.cutoff(now))
+  ranked = ranking_for(db, recruiter, now, opening_id)
   page_count = max(1, ranked.size.ceil_div(size))
   page = wanted_page.clamp(1, page_count)
   var suggestions = List<Suggestion>()
