@@ -37,6 +37,7 @@ pub fn describe(db: State, candidate_id: Str, needed: [Text], standings: [Standi
   require standings.size == needed.size
   claim if succeeds { result.candidate.id == candidate_id and result.lays_out(db, needed) }
   claim if succeeds { result.steps.map(step => step.standing) == standings }
+  claim if succeeds { result.left == ranking.count_left(standings) }
 
   var steps = List<Step>()
   for i, assessment_id in needed {

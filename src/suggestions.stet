@@ -6,6 +6,7 @@ import ./offers { ShownOffer }
 import ./on_record
 import ./progress { Progress }
 import ./ranking { Prospect, Ranked }
+import ./roles { Role }
 import ./state { State }
 
 pub data Suggestion { place: Int, progress: Progress, has_agreed: Bool, offers: List<ShownOffer> }
@@ -25,6 +26,13 @@ const preview_size = 3
 
 // Gives none to an interviewer, and for a closed opening.
 export query for_opening(user: User, db: State, now: Now, id: Text, page: Int) -> Shortlist? {
+  claim if succeeds { (result is not none) == gets_suggestions(user, db, id) }
+  claim if succeeds and result is some(found) {
+    found.is_accurate(user, db, now, id, page, page_size)
+  }
+
+  claim if succeeds and result is some(found) { found.respects_answers(db) }
+
   recruiter = try access.as_recruiter(user)
   if not access.opening(db, id).is_open { return none }
   shortlist(db, recruiter, now, id, page, page_size)
@@ -32,6 +40,18 @@ export query for_opening(user: User, db: State, now: Now, id: Text, page: Int) -
 
 // The first few for each open opening, by its id.
 export query previews(user: User, db: State, now: Now) -> Map<Text, Shortlist> {
+  claim if succeeds {
+    every id: Text { result.has(id) == gets_suggestions(user, db, id) }
+  }
+
+  claim if succeeds {
+    every id, preview in result { preview.is_accurate(user, db, now, id, 1, preview_size) }
+  }
+
+  claim if succeeds {
+    every _, preview in result { preview.respects_answers(db) }
+  }
+
   var found = Map<Text, Shortlist>()
   recruiter = access.as_recruiter(user) else return found
   for (id, opening) in db.openings.all().to_list() {
@@ -40,6 +60,39 @@ export query previews(user: User, db: State, now: Now) -> Map<Text, Shortlist> {
   }
 
   found
+}
+
+spec fn gets_suggestions(user: User, db: State, opening_id: Str) -> Bool {
+  user.role >= Role.recruiter.rank and db.openings.row(opening_id)?.is_open == true
+}
+
+// Nobody who declined is suggested, and "Ask first" is left off only for those who agreed.
+spec fn Shortlist.respects_answers(self, db: State) -> Bool {
+  opaque
+
+  every suggestion in @suggestions {
+    said = on_record.consent(db, suggestion.progress.candidate.id)
+    said != :declined and suggestion.has_agreed == (said == :agreed)
+  }
+}
+
+// Every page and preview is cut from the same ranking, so nobody falls between two pages.
+spec fn Shortlist.is_accurate(
+  self,
+  user: User,
+  db: State,
+  now: Moment,
+  opening_id: Str,
+  wanted_page: Int,
+  size: Size,
+) -> Bool {
+  opaque
+
+  access.as_recruiter(user) is some(recruiter)
+    and ranking_for(db, recruiter, now, opening_id) returns ranked
+    and @is_page_of(ranked, wanted_page, size)
+    and @age_limit == db.age_limit
+    and every suggestion in @suggestions { suggestion.progress.is_accurate(db, now, opening_id) }
 }
 
 // ## The whole ranking
@@ -118,6 +171,27 @@ fn prospects_for(db: State, recruiter: Recruiter, opening_id: Str) -> List<Prosp
 
 // ## One page of it
 
+spec fn Shortlist.is_page_of(self, ranked: [Ranked], wanted_page: Int, size: Size) -> Bool {
+  skipped = (@page - 1) * size
+  has_right_counts = @total == ranked.size
+    and @head_starts
+      == ranked.count(entry => entry.standings.any(standing => standing is :passed(_, _)))
+    and (@page_count - 1) * size < max(1, @total) <= @page_count * size
+
+  has_right_rows = @page == max(1, min(wanted_page, @page_count))
+    and @suggestions.size == min(size, ranked.size - skipped)
+    and every i, suggestion in @suggestions {
+      suggestion.place == skipped + i + 1 and suggestion.has_its_place_in(ranked)
+    }
+
+  has_right_counts and has_right_rows
+}
+
+spec fn Suggestion.has_its_place_in(self, ranked: [Ranked]) -> Bool {
+  entry = ranked.get(@place - 1) else return false
+  @progress.candidate.id == entry.id and @progress.left == ranking.count_left(entry.standings)
+}
+
 // A page that's past the end gives the last one, since a ranking can shrink while it's being read.
 fn shortlist(
   db: State,
@@ -127,11 +201,17 @@ fn shortlist(
   wanted_page: Int,
   size: Size,
 ) -> Shortlist {
-  // Nobody whose saved answer is "declined" is ever sent to the page as a suggestion.
   claim if succeeds {
-    every suggestion in result.suggestions {
-      recruiter.answer(db, suggestion.progress.candidate.id).consent is not :declined
-    }
+    result.respects_answers(db) and result.age_limit == db.age_limit
+  }
+
+  claim if succeeds {
+    every suggestion in result.suggestions { suggestion.progress.is_accurate(db, now, opening_id) }
+  }
+
+  claim if succeeds {
+    ranking_for(db, recruiter, now, opening_id) returns whole
+      and result.is_page_of(whole, wanted_page, size)
   }
 
   needed = access.opening(db, opening_id).details.assessment_ids
@@ -140,6 +220,11 @@ fn shortlist(
   page = wanted_page.clamp(1, page_count)
   var suggestions = List<Suggestion>()
   for at in (page - 1) * size..min(page * size, ranked.size) {
+    invariant suggestions.size == at - (page - 1) * size
+    invariant every i, done in suggestions { done.place == (page - 1) * size + i + 1 }
+    invariant every done in suggestions { done.has_its_place_in(ranked) }
+    invariant every done in suggestions { done.progress.is_accurate(db, now, opening_id) }
+
     Ranked { id, consent, standings } = ranked[at]
     suggestions.push(Suggestion {
       place: at + 1,

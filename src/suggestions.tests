@@ -125,6 +125,17 @@ test "the second page goes on from the first" with test_tabs {
   })
 }
 
+test "ten people fill just one page, and a preview has the first three" {
+  play(() => {
+    book = start_book()
+    for number in 1..=10 { _ = add_candidate(book, "Person {number}") }
+    only_page = book.rita.send(Server.suggestions.for_opening(book.backend, 2)) else never
+    expect (only_page.page, only_page.page_count, only_page.suggestions.size) == (1, 1, 10)
+    preview = copy book.rita.send(Server.suggestions.previews())[book.backend]
+    expect preview.suggestions == only_page.suggestions[..3] and preview.total == 10
+  })
+}
+
 test "an interviewer gets no suggestions" {
   play(() => {
     (book, (ivo, _)) = (start_book(), invited("ivo"))
