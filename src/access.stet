@@ -84,11 +84,26 @@ pub fn results(db: State, candidate_id: Str) -> List<((Text, Text), Result)> {
   prove every i in 1..walked.size { walked[i - 1].0 < walked[i].0 }
   prove every i in 1..saved.size { saved[i - 1].0 < saved[i].0 }
   prove every row in walked { row.0.0 == candidate_id }
-  prove every row in walked { any other in db.results.entries() { identical(other, row) } }
-  prove every row in walked { any other in saved { identical(other, row) } }
-  prove every row in saved { row.0.0 == candidate_id and identical(db.results.row(row.0), some(row.1)) }
-  prove every row in saved { any other in walked { other.0 == row.0 } }
-  prove every row in saved { any other in walked { identical(other, row) } }
+  prove every row in walked {
+    any other in db.results.entries() { identical(other, row) }
+  }
+
+  prove every row in walked {
+    any other in saved { identical(other, row) }
+  }
+
+  prove every row in saved {
+    row.0.0 == candidate_id and identical(db.results.row(row.0), some(row.1))
+  }
+
+  prove every row in saved {
+    any other in walked { other.0 == row.0 }
+  }
+
+  prove every row in saved {
+    any other in walked { identical(other, row) }
+  }
+
   proof same_members_sorted(walked, saved, (a, b) => a.0 < b.0)
   walked
 }

@@ -2,10 +2,16 @@
 part of state
 
 fn is_same_book(before: State, after: State) -> Bool {
+  is_same_but_for_answers(before, after)
+    and after.answers.all_changes(before.answers, (_, _, _) => false)
+}
+
+fn is_same_but_for_answers(before: State, after: State) -> Bool {
   // A new table won't compile until it's listed here. Names and results have rules of their own.
   State {
     names: _,
     results: _,
+    answers: _,
     age_limit,
     applications,
     offers,
@@ -13,7 +19,6 @@ fn is_same_book(before: State, after: State) -> Bool {
     openings,
     candidates,
     contacts,
-    answers,
   } = after
 
   age_limit == before.age_limit
@@ -21,7 +26,6 @@ fn is_same_book(before: State, after: State) -> Bool {
     and openings.all_changes(before.openings, (_, _, _) => false)
     and candidates.all_changes(before.candidates, (_, _, _) => false)
     and contacts.all_changes(before.contacts, (_, _, _) => false)
-    and answers.all_changes(before.answers, (_, _, _) => false)
     and applications.all_changes(before.applications, (_, _, _) => false)
     and offers.all_changes(before.offers, (_, _, _) => false)
 }
@@ -45,4 +49,25 @@ fn postdates_no_result(before: State, after: State, now: Moment) -> Bool {
     saved => saved.details.held_on,
     held_on => held_on <= office.today(now),
   )
+}
+
+fn is_refusal(answer: Private<Answer>?) -> Bool {
+  stored = answer else return false
+  stored.read(private_rows.read_as(stored.owner))?.consent == :declined
+}
+
+fn deletes_no_refusal(before: State, after: State) -> Bool {
+  after.answers.all_changes(before.answers, (id, previous, current) => {
+    current is not none or not is_refusal(previous) or not after.candidates.has(id)
+  })
+}
+
+// A change that replaces a refusal may do nothing else, so it can't be the side effect of another.
+fn replaces_refusal_only_by_itself(before: State, after: State) -> Bool {
+  after.answers.all_changes(before.answers, (id, previous, current) => {
+    if current is none or is_refusal(current) or not is_refusal(previous) { return true }
+    is_same_but_for_answers(before, after)
+      and after.results.all_changes(before.results, (_, _, _) => false)
+      and after.answers.all_changes(before.answers, (other_id, _, _) => other_id == id)
+  })
 }

@@ -4,6 +4,7 @@ import time { Date }
 import server/backend { Tx, User }
 import ./access { Recruiter }
 import ./office
+import ./on_record
 import ./rows { Answer, Consent }
 import ./state { State }
 
@@ -22,6 +23,10 @@ export mutation note(
   seen: Seen<ShownAnswer>,
   consent: Consent,
 ) {
+  // It saves the answer that was given, and touches nobody else's.
+  claim if succeeds { on_record.consent(db, seen.value.candidate_id) == consent }
+  claim db.answers.differs_only_at(old db.answers, seen.value.candidate_id)
+
   recruiter = access.recruiter(user)
   id = seen.value.candidate_id
   _ = access.candidate(db, id)

@@ -15,7 +15,8 @@ pub spec fn Progress.is_accurate(self, db: State, now: Moment, opening_id: Str) 
 
   needed = on_record.needed(db, opening_id)
   (history, cutoff) = (on_record.history(db, @candidate.id), on_record.cutoff(db, now))
-  @lays_out(db, needed) and every step in @steps { step.standing.fits(history, step.assessment_id, cutoff) }
+  @lays_out(db, needed)
+    and every step in @steps { step.standing.fits(history, step.assessment_id, cutoff) }
 }
 
 // It has the saved names and a step for each assessment, and its figures add up those steps.
@@ -29,13 +30,17 @@ pub spec fn Progress.lays_out(self, db: State, needed: [Text]) -> Bool {
         and step.minutes == saved.details.minutes
     })
     and @left == @steps.count(step => step.standing is not :passed(_, _))
-    and @minutes_saved == @steps.sum(step => if step.standing is :passed(_, _) { step.minutes } else { 0 })
+    and @minutes_saved
+      == @steps.sum(step => if step.standing is :passed(_, _) { step.minutes } else { 0 })
 }
 
 // `standings` has one for each assessment that's `needed`.
 pub fn describe(db: State, candidate_id: Str, needed: [Text], standings: [Standing]) -> Progress {
   require standings.size == needed.size
-  claim if succeeds { result.candidate.id == candidate_id and result.lays_out(db, needed) }
+  claim if succeeds {
+    result.candidate.id == candidate_id and result.lays_out(db, needed)
+  }
+
   claim if succeeds { result.steps.map(step => step.standing) == standings }
   claim if succeeds { result.left == ranking.count_left(standings) }
 

@@ -88,13 +88,19 @@ pub State is saved_state.Stored {
     proved require kept_dates
 
     none_declined = after.applications.all_changes(before.applications, (key, _, current) => {
-      if current?.is_active != true { return true }
-      stored = after.answers.get(key.0) else return true
-      stored.read(private_rows.read_as(stored.owner))?.consent != :declined
+      current?.is_active != true or not is_refusal(after.answers.get(key.0))
     })
 
     kept_wishes = tx.keeps_rule("nobody who declined is brought into an opening", none_declined)
     proved require kept_wishes
+
+    none_deleted = deletes_no_refusal(before, after)
+    kept_refusals = tx.keeps_rule("a refusal is only deleted with its candidate", none_deleted)
+    proved require kept_refusals
+
+    by_itself = replaces_refusal_only_by_itself(before, after)
+    kept_apart = tx.keeps_rule("a refusal is only replaced by a change of its own", by_itself)
+    proved require kept_apart
   }
 
   fn invariants(before: State, after: State, edit checks: saved_state.Checks) {

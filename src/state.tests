@@ -3,7 +3,7 @@
 import time { Date }
 import ./access { for_recruiter }
 import ./office
-import ./rows { OpeningDetails, Outcome, ResultDetails }
+import ./rows { Consent, OpeningDetails, Outcome, ResultDetails }
 
 const today = office.today(Moment.epoch())
 const active = Application { is_active: true }
@@ -18,7 +18,16 @@ fn sample() -> State {
   book.openings.insert("backend", opening_for("coding"))
   book.candidates.insert("ana", Candidate { name: "Ana" })
   book.results.insert(("ana", "1"), result_by("ivo", :failed))
+  for id in ["di", "edu"] {
+    book.candidates.insert(id, Candidate { name: "Someone who declined" })
+    note(edit book, id, :declined)
+  }
+
   book
+}
+
+fn note(edit book: State, candidate_id: Str, consent: Consent) {
+  book.answers.put(candidate_id, for_recruiter(Answer { consent }))
 }
 
 fn result_by(
@@ -122,4 +131,38 @@ test "nobody who declined is brought into an opening" {
   })
 
   expect rule == "nobody who declined is brought into an opening"
+}
+
+test "a refusal is only deleted with its candidate" {
+  expect broken_rule("rita", book => book.answers.remove("di"))
+    == "a refusal is only deleted with its candidate"
+
+  on_erasing = broken_rule("rita", book => {
+    book.answers.remove("di")
+    book.candidates.remove("di")
+  })
+
+  expect on_erasing is none
+}
+
+test "a refusal is only replaced by a change of its own" {
+  expect broken_rule("rita", book => note(edit book, "di", each(:agreed, :unasked))) is none
+  expect_keeps_refusal(book => book.candidates.put("di", Candidate { name: "Diana" }))
+  expect_keeps_refusal(book => book.contacts.put("di", for_recruiter(Contact { phone: "11" })))
+  expect_keeps_refusal(book => book.offers.put(("di", "backend"), for_recruiter(offer)))
+  expect_keeps_refusal(book => book.applications.put(("di", "backend"), active))
+  expect_keeps_refusal(book => book.results.put(("di", "2"), result_by("rita", :passed)))
+  expect_keeps_refusal(book => note(edit book, "edu", :agreed))
+}
+
+// Expects that this edit can't also replace Di's refusal.
+fn expect_keeps_refusal(make_edit: fn(edit State)) {
+  for consent in [Consent.agreed, :unasked] {
+    rule = broken_rule("rita", book => {
+      make_edit(edit book)
+      note(edit book, "di", consent)
+    })
+
+    expect rule == "a refusal is only replaced by a change of its own"
+  }
 }
