@@ -86,7 +86,14 @@ export mutation update(
 export mutation erase(user: User, edit db: State, seen: Seen<PrivateFile>) {
   id = seen.value.id
   seen.check_unchanged(file_of(db, access.recruiter(user), id))
-  for key in db.results.all().under(id).keys() { db.results.remove(key) }
+  for key in db.results.all().under(id).keys() {
+    invariant every other: (Text, Text) {
+      db.results.row(other) is none or identical(db.results.row(other), (old db.results).row(other))
+    }
+
+    db.results.remove(key)
+  }
+
   for key in db.applications.all().under(id).keys() { db.applications.remove(key) }
   for key in db.offers.all().under(id).keys() { db.offers.remove(key) }
   db.answers.remove(id)

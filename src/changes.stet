@@ -51,6 +51,18 @@ fn postdates_no_result(before: State, after: State, now: Moment) -> Bool {
   )
 }
 
+fn adds_results_at_the_end(before: State, after: State) -> Bool {
+  after.results.all_changes(before.results, ((candidate_id, id), previous, current) => {
+    previous is not none or current is none or is_after_the_others(before, candidate_id, id)
+  })
+}
+
+fn is_after_the_others(db: State, candidate_id: Str, id: Str) -> Bool {
+  claim result == on_record.sorts_last(db, candidate_id, id)
+
+  db.results.all().under(candidate_id).keys().all(key => key.1 < id)
+}
+
 fn is_refusal(answer: Private<Answer>?) -> Bool {
   stored = answer else return false
   stored.read(private_rows.read_as(stored.owner))?.consent == :declined

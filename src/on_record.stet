@@ -17,6 +17,13 @@ pub spec fn history(db: State, candidate_id: Str) -> [ResultDetails] {
   results(db, candidate_id).map(((_, saved)) => saved.details)
 }
 
+// A result with this id would come after all that the candidate has.
+pub spec fn sorts_last(db: State, candidate_id: Str, id: Str) -> Bool {
+  every key: (Text, Text) {
+    if key.0 == candidate_id and db.results.row(key) is not none { key.1 < id }
+  }
+}
+
 pub spec fn cutoff(db: State, now: Moment) -> Cutoff {
   Cutoff { today: office.today(now), months: db.age_limit }
 }

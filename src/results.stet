@@ -87,9 +87,34 @@ export mutation record(
   candidate_id: Text,
   details: ResultDetails,
 ) {
+  claim succeeds
+    == (db.candidates.row(candidate_id) is not none
+      and db.assessments.row(details.assessment_id) is not none
+      and details.held_on <= office.today(old tx.now))
+
+  // It's saved as it was given, after all of the candidate's other results.
+  claim if succeeds {
+    any id: Text {
+      db.results.row((candidate_id, id)) == Result { author_id: user.id, details }
+        and db.results.differs_only_at(old db.results, (candidate_id, id))
+        and on_record.sorts_last(old db, candidate_id, id)
+    }
+  }
+
   _ = access.candidate(db, candidate_id)
   check_details(db, details, tx.now)
-  db.results.insert((candidate_id, tx.new_id()), Result { author_id: user.id, details })
+  id = next_id(db, candidate_id, tx.new_id())
+  db.results.insert((candidate_id, id), Result { author_id: user.id, details })
+}
+
+// Ids decide between two results on one day. The store's should always sort last already, but it
+// has no claim that says so.
+fn next_id(db: State, candidate_id: Str, proposed: Str) -> Text {
+  claim on_record.sorts_last(db, candidate_id, result)
+
+  keys = db.results.all().under(candidate_id).keys()
+  (_, newest) = keys.last() else return proposed
+  if newest < proposed { proposed } else { "{newest}-{proposed}" }
 }
 
 export mutation update(

@@ -1,11 +1,12 @@
 import tasks
 import test_tabs { css }
-import server/scenarios { TestClient, anonymous, kill, start, wait }
+import server/scenarios { TestClient, anonymous, kill, move_clock, power_loss, start, wait }
 import ./counting { day, taken }
 import ./fixtures { add_candidate, record_result, start_book }
 import ./main { play }
 import ./people { invited }
 import ./assessments
+import ./rows { Outcome }
 
 with scenarios
 
@@ -126,6 +127,36 @@ test "a result is saved once, even if the server crashes or its disk fails" {
     kill()
     start([])
     expect book.rita.send(Server.results.of_candidate(ana)).size == 1
+  })
+}
+
+test "a result keeps the store's id, unless that wouldn't sort last" {
+  var db = State {}
+  saved = Result { author_id: "ivo", details: taken("coding", :passed, "2027-02-01") }
+  for id in ["3", "5"] { db.results.insert(("ana", id), saved) }
+  expect next_id(db, "ana", "6") == "6" and next_id(db, "bo", "4") == "4"
+  expect next_id(db, "ana", each("4", "5")) > "5"
+}
+
+type Interruption = nothing | crash | power_cut
+
+test "of two results on one day the later entry counts, even if the clock is set back between them" {
+  play(() => {
+    book = start_book()
+    (ana, interruption) =
+      (add_candidate(book, "Ana"), each(Interruption.nothing, :crash, :power_cut))
+    for outcome in [Outcome.passed, :failed, :passed, :failed] {
+      record_result(book.rita, ana, book.coding, outcome, "2027-02-01")
+      counted =
+        book.rita.send(Server.results.of_candidate(ana)).filter(it => it.weight is :counts_until(_))
+      expect counted.map(it => it.shown.details.outcome) == [outcome]
+      expect book.rita.send(Server.results.my_newest())[0] == counted[0]
+
+      if interruption is :crash { kill() }
+      if interruption is :power_cut { power_loss() }
+      move_clock(-25h)
+      if interruption is not :nothing { start([]) }
+    }
   })
 }
 

@@ -8,6 +8,7 @@ import server/saved_state
 import server/store
 import ./counting { Cutoff }
 import ./office
+import ./on_record
 import ./roles { Role }
 import ./rows {
   AgeLimit, Answer, Application, Assessment, Candidate, Contact, Name, Offer, Opening, Result,
@@ -86,6 +87,10 @@ pub State is saved_state.Stored {
     none_ahead = postdates_no_result(before, after, tx.now)
     kept_dates = tx.keeps_rule("no result is dated in the future", none_ahead)
     proved require kept_dates
+
+    at_the_end = adds_results_at_the_end(before, after)
+    kept_order = tx.keeps_rule("a new result comes after its candidate's others", at_the_end)
+    proved require kept_order
 
     none_declined = after.applications.all_changes(before.applications, (key, _, current) => {
       current?.is_active != true or not is_refusal(after.answers.get(key.0))

@@ -124,6 +124,14 @@ test "no result is dated in the future" {
     == "no result is dated in the future"
 }
 
+test "a new result comes after its candidate's others" {
+  pass = result_by("ivo", :passed)
+  expect broken_rule("ivo", book => book.results.put(("ana", "2"), pass)) is none
+  expect broken_rule("ivo", book => book.results.put(("di", "0"), pass)) is none
+  expect broken_rule("ivo", book => book.results.put(("ana", "0"), pass))
+    == "a new result comes after its candidate's others"
+}
+
 test "nobody who declined is brought into an opening" {
   rule = broken_rule("rita", book => {
     book.answers.put("ana", for_recruiter(Answer { consent: :declined }))
