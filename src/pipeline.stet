@@ -1,7 +1,7 @@
 // Who is being interviewed for which opening.
 import calls
 import server/backend { Now, User }
-import ./access
+import ./access { Recruiter }
 import ./offers { ShownOffer }
 import ./on_record
 import ./progress { Progress }
@@ -45,6 +45,10 @@ spec fn are_just(applicants: [Applicant], keys: [CandidateAndOpening]) -> Bool {
   is_permutation(applicants.map(key_of), keys)
 }
 
+spec fn are_saved(db: State, keys: [CandidateAndOpening]) -> Bool {
+  every key in keys { db.applications.row(key) is not none }
+}
+
 spec fn key_of(shown: Applicant) -> CandidateAndOpening {
   (shown.progress.candidate.id, shown.opening_id)
 }
@@ -68,8 +72,7 @@ export query of_opening(user: User, db: State, now: Now, id: Text) -> List<Appli
 
   keys = db.applications.all().keys().filter(((_, opening_id)) => opening_id == id)
   prove identical(keys, on_record.applications(db).filter(key => key.1 == id))
-  applicants = keys.map(key => applicant(db, user, now, key))
-  prove identical(applicants.map(key_of), keys)
+  applicants = shown_to(user, db, now, keys)
   spec unsorted = applicants
   in_order = applicants.sorted_by(it => (it.stage is :stopped, it.progress.left))
   proof permutation_map(in_order, unsorted, key_of)
@@ -84,7 +87,7 @@ export query of_candidate(user: User, db: State, now: Now, id: Text) -> List<App
 
   claim if succeeds { result.size == db.applications.count_in(:under(id)) }
 
-  db.applications.all().under(id).reversed().keys().map(key => applicant(db, user, now, key))
+  shown_to(user, db, now, db.applications.all().under(id).reversed().keys())
 }
 
 // Gives everyone who is being interviewed, for any opening, with those who have finished last.
@@ -100,14 +103,11 @@ export query under_way(user: User, db: State, now: Now) -> List<Applicant> {
     )
   }
 
-  keys = db.applications.all().keys().filter(key => stage_of(db, key) is :interviewing)
-  prove identical(
-    keys,
-    on_record.applications(db).filter(key => saved_stage(db, key) == :interviewing),
-  )
-  applicants = keys.map(key => applicant(db, user, now, key))
-  prove identical(applicants.map(key_of), keys)
-  applicants.sorted_by(it => (it.progress.left == 0, it.progress.left))
+  applicants = shown_to(user, db, now, keys_under_way(db))
+  spec unsorted = applicants
+  in_order = applicants.sorted_by(it => (it.progress.left == 0, it.progress.left))
+  proof permutation_map(in_order, unsorted, key_of)
+  in_order
 }
 
 // Brings a candidate into an opening, or resumes their interviews if those were stopped.
@@ -133,7 +133,46 @@ export mutation stop(user: User, edit db: State, candidate_id: Text, opening_id:
   if not is_found { fail calls.not_found("They aren't in that opening.") }
 }
 
-fn applicant(db: State, user: User, now: Moment, key: CandidateAndOpening) -> Applicant {
+// The team's view is made first, from no private row, which lets privacy.stet prove that it has
+// none.
+fn shown_to(user: User, db: State, now: Moment, keys: [CandidateAndOpening]) -> List<Applicant> {
+  claim if succeeds { identical(result.map(key_of), keys) }
+  claim if succeeds and are_saved(db, keys) {
+    every it in result { it.is_accurate(db, now) }
+  }
+
+  for_team = shown_to_team(db, now, keys)
+  recruiter = access.as_recruiter(user) else return for_team
+  for_team.map(shown => with_private_facts(db, recruiter, shown))
+}
+
+fn with_private_facts(db: State, recruiter: Recruiter, shown: Applicant) -> Applicant {
+  claim if succeeds { identical(key_of(result), key_of(shown)) }
+  claim if succeeds {
+    every now: Moment {
+      if shown.is_accurate(db, now) { result.is_accurate(db, now) }
+    }
+  }
+
+  id = shown.progress.candidate.id
+  facts = PrivateFacts {
+    has_declined: recruiter.answer(db, id).consent is :declined,
+    offers: offers.made_to(db, recruiter, id),
+  }
+
+  Applicant { ..shown, private_facts: facts }
+}
+
+fn shown_to_team(db: State, now: Moment, keys: [CandidateAndOpening]) -> List<Applicant> {
+  claim if succeeds { identical(result.map(key_of), keys) }
+  claim if succeeds and are_saved(db, keys) {
+    every it in result { it.is_accurate(db, now) }
+  }
+
+  keys.map(key => applicant(db, now, key))
+}
+
+fn applicant(db: State, now: Moment, key: CandidateAndOpening) -> Applicant {
   claim if succeeds {
     result.progress.candidate.id == key.0 and result.opening_id == key.1
   }
@@ -149,11 +188,15 @@ fn applicant(db: State, user: User, now: Moment, key: CandidateAndOpening) -> Ap
     opening: opening.details.title,
     stage: stage_of(db, key),
     progress: progress.describe(db, candidate_id, needed, standings),
-    private_facts: access.as_recruiter(user).map(recruiter => PrivateFacts {
-      has_declined: recruiter.answer(db, candidate_id).consent is :declined,
-      offers: offers.made_to(db, recruiter, candidate_id),
-    }),
+    private_facts: none,
   }
+}
+
+fn keys_under_way(db: State) -> List<CandidateAndOpening> {
+  spec saved = on_record.applications(db).filter(key => saved_stage(db, key) == :interviewing)
+  claim if succeeds { identical(result, saved) }
+
+  db.applications.all().keys().filter(key => stage_of(db, key) is :interviewing)
 }
 
 fn stage_of(db: State, key: CandidateAndOpening) -> Stage {
