@@ -123,6 +123,11 @@ fn details_of(db: State, recruiter: Recruiter, id: Str) -> CandidateDetails {
 }
 
 fn save(edit db: State, recruiter: Recruiter, id: Str, details: CandidateDetails) {
+  // The row that the team reads gets none of the contact details.
+  claim if succeeds {
+    db.candidates.row(id) == Candidate { name: details.name, headline: details.headline }
+  }
+
   if details.email is some(address) { check_address_is_free(db, recruiter, id, address) }
   contact = Contact { email: details.email, phone: details.phone, notes: details.notes }
   db.candidates.put(id, Candidate { name: details.name, headline: details.headline })

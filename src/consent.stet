@@ -23,9 +23,10 @@ export mutation note(
   seen: Seen<ShownAnswer>,
   consent: Consent,
 ) {
-  // It saves the answer that was given, and touches nobody else's.
+  // It saves the answer that was given, and touches nothing else.
   claim if succeeds { on_record.consent(db, seen.value.candidate_id) == consent }
   claim db.answers.differs_only_at(old db.answers, seen.value.candidate_id)
+  claim on_record.differ_only_in_secrets(old db, db)
 
   recruiter = access.recruiter(user)
   id = seen.value.candidate_id

@@ -4,6 +4,7 @@ import calls { Edit, Seen }
 import server/backend { Tx, User }
 import ./access { Recruiter }
 import ./office
+import ./on_record
 import ./rows { Offer, OfferDetails }
 import ./state { CandidateAndOpening, State }
 
@@ -33,6 +34,8 @@ export mutation record(
   opening_id: Text,
   details: OfferDetails,
 ) {
+  claim on_record.differ_only_in_secrets(old db, db)
+
   access.check_recruiter(user)
   name = access.candidate(db, candidate_id).name
   _ = access.opening(db, opening_id)
@@ -52,6 +55,8 @@ export mutation update(
   opening_id: Text,
   change: Edit<OfferDetails>,
 ) -> OfferDetails {
+  claim on_record.differ_only_in_secrets(old db, db)
+
   details = change.over(access.recruiter(user).offer(db, (candidate_id, opening_id)).details)
   office.check_has_come(details.made_on, tx.now, field: "made_on")
   db.offers.put((candidate_id, opening_id), access.for_recruiter(Offer { details }))
@@ -59,6 +64,8 @@ export mutation update(
 }
 
 export mutation delete(user: User, edit db: State, seen: Seen<ShownOffer>) {
+  claim on_record.differ_only_in_secrets(old db, db)
+
   key: CandidateAndOpening = (seen.value.candidate_id, seen.value.opening_id)
   seen.check_unchanged(shown(db, access.recruiter(user), key))
   db.offers.remove(key)

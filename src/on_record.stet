@@ -53,3 +53,12 @@ pub spec fn is_hired(db: State, candidate_id: Str) -> Bool {
       and stored.read(private_rows.read_as(stored.owner))?.details.status == :accepted
   }
 }
+
+pub spec fn differ_only_in_secrets(db: State, other: State) -> Bool {
+  identical(other, State {
+    ..db,
+    contacts: other.contacts,
+    answers: other.answers,
+    offers: other.offers,
+  })
+}

@@ -1,15 +1,21 @@
 // Proves that nothing an interviewer is sent depends on contact details, answers or offers. Each
 // export is run on two books that differ in any way in those tables. Nothing calls this code.
-import server/backend { Now, User }
+import calls { CallError, Edit, Seen }
+import server/backend { Now, Tx, User }
 import ./account
 import ./age_limit
-import ./assessments
-import ./candidates
-import ./offers
-import ./openings
+import ./assessments { ListedAssessment }
+import ./candidates { CandidateDetails, PrivateFile }
+import ./consent { ShownAnswer }
+import ./offers { ShownOffer }
+import ./on_record
+import ./openings { ShownOpening }
 import ./pipeline
-import ./results
+import ./results { ShownResult }
 import ./roles { Role }
+import ./rows {
+  AgeLimit, AssessmentDetails, Consent, Name, OfferDetails, OpeningDetails, ResultDetails,
+}
 import ./state { State }
 import ./suggestions
 
@@ -136,4 +142,129 @@ pub fn suggestions_previews(trial: Trial, now: Now) -> ProofOnly<Bool> fails not
   claim result
 
   trial.reads_alike((user, db) => suggestions.previews(user, db, now))
+}
+
+// ## The recruiter's mutations
+// Every mutation that edits the book and doesn't take `Staff` is here or in the next section.
+
+pub type Bookkeeping =
+  | set_age_limit(change: Edit<AgeLimit>)
+  | add_assessment(details: AssessmentDetails)
+  | update_assessment(id: Text, change: Edit<AssessmentDetails>)
+  | delete_assessment(seen: Seen<ListedAssessment>)
+  | add_candidate(details: CandidateDetails)
+  | update_candidate(id: Text, change: Edit<CandidateDetails>)
+  | erase_candidate(seen: Seen<PrivateFile>)
+  | note_answer(seen: Seen<ShownAnswer>, said: Consent)
+  | record_offer(who: Text, opening: Text, details: OfferDetails)
+  | update_offer(who: Text, opening: Text, change: Edit<OfferDetails>)
+  | delete_offer(seen: Seen<ShownOffer>)
+  | add_opening(details: OpeningDetails)
+  | update_opening(id: Text, change: Edit<OpeningDetails>)
+  | set_open(seen: Seen<ShownOpening>, is_open: Bool)
+  | delete_opening(seen: Seen<ShownOpening>)
+  | pick_up(who: Text, opening: Text)
+  | stop(who: Text, opening: Text)
+
+fn Bookkeeping.run(self, user: User, edit db: State, edit tx: Tx) {
+  match self {
+    :set_age_limit(change) => _ = age_limit.set(user, edit db, change)
+    :add_assessment(details) => _ = assessments.add(user, edit db, edit tx, details)
+    :update_assessment(id, change) => _ = assessments.update(user, edit db, id, change)
+    :delete_assessment(seen) => assessments.delete(user, edit db, seen)
+    :add_candidate(details) => _ = candidates.add(user, edit db, edit tx, details)
+    :update_candidate(id, change) => _ = candidates.update(user, edit db, id, change)
+    :erase_candidate(seen) => candidates.erase(user, edit db, seen)
+    :note_answer(seen, said) => consent.note(user, edit db, edit tx, seen, said)
+    :record_offer(who, opening, details) =>
+      offers.record(user, edit db, edit tx, who, opening, details)
+    :update_offer(who, opening, change) =>
+      _ = offers.update(user, edit db, edit tx, who, opening, change)
+    :delete_offer(seen) => offers.delete(user, edit db, seen)
+    :add_opening(details) => _ = openings.add(user, edit db, edit tx, details)
+    :update_opening(id, change) => _ = openings.update(user, edit db, id, change)
+    :set_open(seen, is_open) => openings.set_open(user, edit db, seen, is_open)
+    :delete_opening(seen) => openings.delete(user, edit db, seen)
+    :pick_up(who, opening) => pipeline.pick_up(user, edit db, who, opening)
+    :stop(who, opening) => pipeline.stop(user, edit db, who, opening)
+  }
+}
+
+// An interviewer gets the same refusal whatever the book holds, so they can't test a guess.
+pub fn bookkeeping_is_refused(
+  user: User,
+  edit db: State,
+  edit tx: Tx,
+  change: Bookkeeping,
+) -> ProofOnly<Bool> fails nothing {
+  claim result
+
+  if user.role >= Role.recruiter.rank { return proof_only(true) }
+  change.run(user, edit db, edit tx) catch refusal {
+    expected = calls.forbidden("Only the recruiter can do that.")
+    return proof_only(refusal is CallError(sent) and identical(sent, expected))
+  }
+
+  proof_only(false)
+}
+
+// ## An interviewer's mutations
+
+// Both books give the same reply, and no secret is copied to where the team could read it.
+fn Trial.writes_alike<T: Owned, E>(
+  self,
+  tx: Tx,
+  change: fn(User, edit State, edit Tx) -> T fails E,
+) -> ProofOnly<Bool> {
+  if @user.role >= Role.recruiter.rank { return proof_only(true) }
+  (first, db) = after_change(@user, copy @db, copy tx, change)
+  (second, twin) = after_change(@user, @twin(), copy tx, change)
+  proof_only(identical(first, second) and on_record.differ_only_in_secrets(db, twin))
+}
+
+fn after_change<T: Owned, E>(
+  user: User,
+  take db: State,
+  take tx: Tx,
+  change: fn(User, edit State, edit Tx) -> T fails E,
+) -> (Reply<T, E>, State) {
+  // allow(lost-edit): this run is only compared, and never saved.
+  reply = change(user, edit db, edit tx) catch refusal { return (:refused(refusal), db) }
+  (:sent(reply), db)
+}
+
+pub fn account_rename(trial: Trial, start: Tx, change: Edit<Name>) -> ProofOnly<Bool>
+    fails nothing {
+  claim result
+
+  trial.writes_alike(start, (user, db, _) => account.rename(user, edit db, change))
+}
+
+pub fn results_record(trial: Trial, start: Tx, who: Text, details: ResultDetails) -> ProofOnly<Bool>
+    fails nothing {
+  claim result
+
+  trial.writes_alike(start, (user, db, tx) => results.record(user, edit db, edit tx, who, details))
+}
+
+pub fn results_update(
+  trial: Trial,
+  start: Tx,
+  who: Text,
+  id: Text,
+  change: Edit<ResultDetails>,
+) -> ProofOnly<Bool> fails nothing {
+  claim result
+
+  trial.writes_alike(
+    start,
+    (user, db, tx) => results.update(user, edit db, edit tx, who, id, change),
+  )
+}
+
+pub fn results_delete(trial: Trial, start: Tx, seen: Seen<ShownResult>) -> ProofOnly<Bool>
+    fails nothing {
+  claim result
+
+  trial.writes_alike(start, (user, db, _) => results.delete(user, edit db, seen))
 }
