@@ -17,41 +17,63 @@ import ./openings
 // finds each export by itself.
 test "each route refuses those whom it isn't for" with scenarios {
   set_time_limit(5m)
-  access_test.run(play, set_up_users, [:shared("/*")])
+  access_test.run(play, set_up_users, [:shared(for_the_team)])
 }
 
-// What an interviewer may use follows `except`, so a route that's added later has to refuse them.
-const only_for_the_recruiter = """
-  /_calls/* except /_calls/account/* /_calls/reset/* /_calls/session /_calls/sign_out
+const for_anyone = "/_calls/account/sign_in /_calls/reset/* /_calls/session /_calls/sign_out"
+
+// What an interviewer may use, so a route that's added later has to refuse them. If you add one
+// here that uses the book, prove in privacy.stet that it tells no secret.
+const for_the_team = """
+  /_calls/account/me /_calls/account/is_recruiter
+  /_calls/account/rename /_calls/account/change_password
   /_calls/age_limit/in_force /_calls/assessments/list /_calls/office/date
-  /_calls/openings/list /_calls/openings/one /_calls/results/*
+  /_calls/openings/list /_calls/openings/one
+  /_calls/results/of_candidate /_calls/results/my_newest
+  /_calls/results/record /_calls/results/update /_calls/results/delete
   /_calls/candidates/list /_calls/candidates/profile /_calls/candidates/private_file
   /_calls/suggestions/for_opening /_calls/suggestions/previews
   /_calls/pipeline/of_opening /_calls/pipeline/of_candidate /_calls/pipeline/under_way
   """
+
+const only_for_the_team = "/_calls/* except {for_anyone}"
+const only_for_the_recruiter = "/_calls/* except {for_anyone} {for_the_team}"
 
 // This is called for each of two users, on one server.
 fn set_up_users(name: Str) -> Customer {
   (user, signed_out, rita) = (invited(name).0, invited("old-{name}").0, signed_in("rita"))
   expect signed_out.post("/_calls/sign_out", "").status() == 204
   (leaver, leaver_id) = invited("left-{name}", :recruiter)
-  add_examples(rita, leaver, name)
+  (disabled, disabled_id) = invited("disabled-{name}", :recruiter)
+  (demoted, demoted_id) = invited("demoted-{name}", :recruiter)
+  add_examples(rita, [copy leaver, copy disabled, copy demoted], name)
+  rita.send(Server.people.set_disabled(disabled_id, true))
+  rita.send(Server.people.set_role(demoted_id, :interviewer))
   Customer {
     people: [user],
     staff: [copy rita],
     staff_only: [only_for_the_recruiter],
-    refused: [(signed_out, "/_calls/account/me")],
+
+    // `leavers` aren't tried on what's shared, so these try their old ids there too.
+    refused: [
+      (signed_out, only_for_the_team),
+      (disabled, only_for_the_team),
+      (demoted, only_for_the_recruiter),
+    ],
     leavers: [(leaver, rita.new_call(Server.people.set_disabled(leaver_id, true)))],
   }
 }
 
 // These calls show the test how to make each route work.
-fn add_examples(rita: TestClient, colleague: TestClient, name: Str) {
+fn add_examples(rita: TestClient, colleagues: [TestClient], name: Str) {
   details = reachable(name, "candidate-{name}@example.com")
   candidate = rita.send(Server.candidates.add(details))
   _ = rita.send(Server.candidates.update(candidate, Edit.of(details, details)))
   coding = fixtures.add_assessment(rita, name, 60)
-  fixtures.record_result(colleague, candidate, coding, :passed, "2027-02-01")
+  for colleague in colleagues {
+    fixtures.record_result(colleague, candidate, coding, :passed, "2027-02-01")
+  }
+
   fixtures.record_result(rita, candidate, coding, :passed, "2027-02-02")
   opening = fixtures.add_opening(rita, name, [coding])
   rita.send(Server.pipeline.pick_up(candidate, opening))
@@ -109,6 +131,19 @@ test "only the recruiter can tell who declined further contact" with scenarios {
       () => rita.post_call(Server.consent.note(unasked, :agreed)),
     )
 
+    guess_by_editing(ivo)
+  })
+}
+
+// Noting an answer uses up an id, so this would see a gap in the ids that an interviewer gets.
+test "only the recruiter can tell that an answer was noted at all" with scenarios {
+  set_time_limit(5m)
+  two_worlds.run(play, worlds => {
+    (book, (ivo, _)) = (start_book(), invited("ivo"))
+    (rita, ana) = (copy book.rita, add_candidate(book, "Ana"))
+    noting = Server.consent.note(Seen.of(private_file(book, ana).answer), :declined)
+    _ = worlds.secretly(owner: rita, outsiders: [ivo, anonymous()], () => rita.post_call(noting))
+    fixtures.record_result(ivo, ana, book.coding, :passed, "2027-02-01")
     guess_by_editing(ivo)
   })
 }

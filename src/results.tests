@@ -51,6 +51,29 @@ test "only its author or the recruiter can delete a result" {
   })
 }
 
+test "someone who has left can't read or change their own results, which still count" {
+  play(() => {
+    (book, (ivo, ivo_id)) = (start_book(), invited("ivo"))
+    ana = add_candidate(book, "Ana")
+    record_result(ivo, ana, book.coding, :failed, "2027-02-01")
+    failure = latest_result(ivo, ana)
+    book.rita.send(Server.people.set_disabled(ivo_id, true))
+    if each(false, true) {
+      kill()
+      start([])
+    }
+
+    expect turn_into_pass(ivo, failure) fails e and e.kind is :signed_out
+    expect ivo.send(Server.results.delete(Seen.of(failure))) fails e and e.kind is :signed_out
+    expect ivo.send(Server.results.my_newest()) fails e and e.kind is :signed_out
+    expect anonymous().send(Server.account.sign_in("ivo@example.com", "a-password")) fails e
+      and e.message == "That account has been disabled."
+
+    [kept] = book.rita.send(Server.results.of_candidate(ana)) else never
+    expect kept.shown == failure and kept.weight is :counts_until(_)
+  })
+}
+
 test "a result isn't deleted if it has changed since it was seen" {
   play(() => {
     (book, (ivo, _)) = (start_book(), invited("ivo"))
