@@ -46,8 +46,11 @@ fn opening_for(assessment_id: Str) -> Opening {
 
 // Returns the name of the rule that stops `user_id` from making this edit. Rita is the recruiter.
 fn broken_rule(user_id: Str, make_edit: fn(edit State)) -> Text? {
+  broken_rule_in(sample(), user_id, make_edit)
+}
+
+fn broken_rule_in(before: State, user_id: Str, make_edit: fn(edit State)) -> Text? {
   role: Role = if user_id == "rita" { :recruiter } else { :interviewer }
-  before = sample()
   var after = copy before, tx = saved_state.fake_tx(user_id, Moment.epoch(), role.rank)
   make_edit(edit after)
   saved_state.run_rules(before, after, edit tx)
@@ -100,6 +103,48 @@ test "nothing is removed while a row refers to it" {
   rule = "nothing is removed while a row refers to it"
   expect broken_rule("rita", book => book.assessments.remove("coding")) == rule
   expect broken_rule("rita", book => book.candidates.remove("ana")) == rule
+}
+
+test "each kind of reference is enough by itself to keep a row" {
+  chess = result_by("rita", :passed, assessment_id: "chess")
+  key: CandidateAndOpening = ("bo", "backend")
+  expect_is_kept(book => book.candidates.remove("bo"), book => note(edit book, "bo", :agreed))
+  expect_is_kept(
+    book => book.candidates.remove("bo"),
+    book => book.contacts.put("bo", for_recruiter(Contact {})),
+  )
+  expect_is_kept(book => book.candidates.remove("bo"), book => book.results.put(("bo", "1"), chess))
+  expect_is_kept(book => book.candidates.remove("bo"), book => book.applications.put(key, active))
+  expect_is_kept(
+    book => book.candidates.remove("bo"),
+    book => book.offers.put(key, for_recruiter(offer)),
+  )
+  expect_is_kept(
+    book => book.openings.remove("backend"),
+    book => book.applications.put(key, active),
+  )
+  expect_is_kept(
+    book => book.openings.remove("backend"),
+    book => book.offers.put(key, for_recruiter(offer)),
+  )
+  expect_is_kept(
+    book => book.assessments.remove("chess"),
+    book => book.results.put(("bo", "1"), chess),
+  )
+  expect_is_kept(
+    book => book.assessments.remove("chess"),
+    book => book.openings.put("mobile", opening_for("chess")),
+  )
+}
+
+// Expects that `remove` is allowed until `refer` has added a row.
+fn expect_is_kept(remove: fn(edit State), refer: fn(edit State)) {
+  var book = sample()
+  book.candidates.insert("bo", Candidate { name: "Bo" })
+  book.assessments.insert("chess", Assessment { details: rows.AssessmentDetails { name: "Chess" } })
+  expect broken_rule_in(book, "rita", remove) is none
+  refer(edit book)
+  expect broken_rule_in(book, "rita", remove) == "nothing is removed while a row refers to it"
 }
 
 test "only its author enters or edits a result" {
