@@ -20,6 +20,10 @@ export query in_force(_: User, db: State, now: Now) -> LimitInForce {
 }
 
 export mutation set(user: User, edit db: State, months: Edit<AgeLimit>) -> AgeLimit {
+  claim if succeeds {
+    months.over(old db.age_limit) returns typed and db.age_limit == typed
+  }
+
   access.check_recruiter(user)
   db.age_limit = months.over(db.age_limit)
   db.age_limit

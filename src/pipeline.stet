@@ -6,6 +6,7 @@ import ./offers { ShownOffer }
 import ./on_record
 import ./progress { Progress }
 import ./ranking
+import ./roles { Role }
 import ./rows { Application }
 import ./state { CandidateAndOpening, State }
 
@@ -112,6 +113,13 @@ export query under_way(user: User, db: State, now: Now) -> List<Applicant> {
 
 // Brings a candidate into an opening, or resumes their interviews if those were stopped.
 export mutation pick_up(user: User, edit db: State, candidate_id: Text, opening_id: Text) {
+  claim succeeds
+    == (user.role >= Role.recruiter.rank
+      and db.candidates.row(candidate_id) is not none
+      and db.openings.row(opening_id)?.is_open == true
+      and on_record.consent(old db, candidate_id) != :declined)
+  claim if succeeds { saved_stage(db, (candidate_id, opening_id)) == :interviewing }
+
   recruiter = access.recruiter(user)
   name = access.candidate(db, candidate_id).name
   if not access.opening(db, opening_id).is_open {

@@ -125,6 +125,15 @@ export mutation update(
   id: Text,
   change: Edit<ResultDetails>,
 ) -> ResultDetails {
+  // A correction is saved whole, and keeps its place in the order of entry.
+  claim if succeeds {
+    (old db.results).row((candidate_id, id)) is some(previous)
+      and change.over(previous.details) returns typed
+      and db.results.row((candidate_id, id))?.details == typed
+  }
+
+  claim db.results.differs_only_at(old db.results, (candidate_id, id))
+
   saved = access.result_to(:update, db, user, candidate_id, id)
   details = change.over(saved.details)
   check_details(db, details, tx.now)
@@ -133,6 +142,10 @@ export mutation update(
 }
 
 export mutation delete(user: User, edit db: State, seen: Seen<ShownResult>) {
+  spec key = (seen.value.candidate_id, seen.value.id)
+  claim if succeeds { db.results.row(key) is none }
+  claim db.results.differs_only_at(old db.results, key)
+
   ShownResult { candidate_id, id, .. } = seen.value
   saved = access.result_to(:delete, db, user, candidate_id, id)
   seen.check_unchanged(ShownResult { candidate_id, id, details: saved.details })

@@ -74,7 +74,9 @@ pub State is saved_state.Stored {
     proved require kept_book
 
     only_own_name = after.names.all_changes(before.names, (id, _, _) => id == tx.user_id)
-    tx.guard_rule("only the recruiter names someone else", by_recruiter or only_own_name)
+    kept_names =
+      tx.keeps_rule("only the recruiter names someone else", by_recruiter or only_own_name)
+    proved require kept_names
 
     only_own_edits = writes_only_own_results(before, after, tx.user_id)
     kept_authors = tx.keeps_rule("only its author enters or edits a result", only_own_edits)
