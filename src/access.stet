@@ -80,14 +80,11 @@ pub fn results(db: State, candidate_id: Str) -> List<((Text, Text), Result)> {
   claim identical(result, on_record.results(db, candidate_id))
 
   walked = db.results.all().under(candidate_id).to_list()
+
+  // Both lists are in the order of their keys, and each has all of the other's rows.
   spec saved = on_record.results(db, candidate_id)
   prove every i in 1..walked.size { walked[i - 1].0 < walked[i].0 }
   prove every i in 1..saved.size { saved[i - 1].0 < saved[i].0 }
-  prove every row in walked { row.0.0 == candidate_id }
-  prove every row in walked {
-    any other in db.results.entries() { identical(other, row) }
-  }
-
   prove every row in walked {
     any other in saved { identical(other, row) }
   }
@@ -111,7 +108,10 @@ pub fn results(db: State, candidate_id: Str) -> List<((Text, Text), Result)> {
 pub fn history(db: State, candidate_id: Str) -> List<ResultDetails> {
   claim identical(result, on_record.history(db, candidate_id))
 
-  results(db, candidate_id).map(((_, saved)) => copy saved.details)
+  var found = List<ResultDetails>()
+  for (_, Result { details, .. }) in take results(db, candidate_id) { found.push(details) }
+
+  found
 }
 
 // ## Changing a result

@@ -1,5 +1,5 @@
 // What the saved book says, for the claims about replies. This reads the tables themselves, and
-// shares nothing with the code that fetches from them.
+// shares only `office.today` with the code that it judges.
 import server/private_rows
 import ./counting { Cutoff }
 import ./office
