@@ -4,7 +4,7 @@
 The brief leaves these open. Each says what the app does until the owner decides otherwise.
 
 1. **May someone who was never asked about further contact be suggested?** The brief bars only those who declined. So they're suggested, marked "Ask first".
-2. **Which of two results on the same day is the latest?** The one that was entered last, so a retake in the afternoon replaces the morning's result. If two interviewers disagree about one interview, the second to type it in decides.
+2. **Which of two results on the same day is the latest?** The one that was entered last, so a retake in the afternoon replaces the morning's result. If two interviewers disagree about one interview, the second to type it in decides. Correcting a result doesn't count as entering it again.
 3. **Does a recent failure rule someone out?** No. That assessment is left for them to take again, and the failure is shown.
 4. **Who is a "past finalist"?** Anyone in the book, however far they got, unless they've accepted an offer and still work here.
 5. **May the recruiter change an interviewer's result?** The recruiter may delete one, since its author may have left, but can't rewrite it.
@@ -13,6 +13,7 @@ The brief leaves these open. Each says what the app does until the owner decides
 
 ### Who sees and does what
 - A visitor sees nothing but the sign-in form. Nobody joins without the recruiter's invitation.
+- Someone who has been disabled can do no more than a visitor. Their results still count.
 - An interviewer sees the assessments, the openings and who is in them, and each candidate's name, headline and results, with their notes.
 - Only the recruiter sees contact details, private notes, answers about further contact, offers and suggestions.
 - Only the recruiter changes assessments, openings, candidates, who is in an opening, offers, the age limit and the team.
@@ -27,6 +28,8 @@ The brief leaves these open. Each says what the app does until the owner decides
 
 ### Who is suggested
 - Someone who declined further contact is never suggested, and can't be brought into an opening.
+- A refusal stays until the recruiter notes another answer for that person, or erases them.
+- Nobody is suggested twice, or shown as having agreed unless they did.
 - Nobody is ranked below a person who has more assessments left.
 
 ### The book stays whole

@@ -14,27 +14,51 @@ Sign in at http://127.0.0.1:8081 with those, and you're the recruiter. Invite in
 To check a change, run `stet prove --thorough` and `stet test --thorough --scripts`.
 
 ## What's proved
-For any list of results (src/counting.stet, src/ranking.stet):
-- An assessment can be skipped exactly when its latest result is a pass within the age limit. Nobody skips one that they failed on a later day, or on a pass that's dated in the future.
-- Of the people given to the ranking, everyone who hasn't declined is in it, and nobody is below a person who has more left.
+**What counts** (src/counting.stet, src/results.stet)
+- A pass or a failure counts exactly when it's the candidate's latest result for that assessment, and is within the age limit. Nobody skips one that they failed on a later day, or on a pass that's dated in the future.
+- "Counts through" is the last day that a result is within the limit, and a pass's days left run to that day.
+- A new result is saved after all of the candidate's others, whatever the clock says, and a correction keeps its place. So of two on one day, the one that was entered last counts.
 
-For the saved book (src/suggestions.stet, src/state.stet):
-- A list of suggestions never has someone whose saved answer is "declined", and no change brings such a person into an opening.
-- A result is entered or edited only by its author, and deleted only by its author or the recruiter.
-- No result is given a date after today.
-- Only the recruiter changes assessments, openings, candidates, who is in an opening, answers about contact, offers or the age limit.
+**Who is suggested, and who is in an opening** (src/suggestions.stet, src/pipeline.stet, src/ranking.stet)
+- An opening's ranking has everyone who hasn't declined, wasn't hired and hasn't been in that opening, once each, and nobody else. Nobody is below a person who has more left, and ties are broken as NOTES.md says.
+- Each page and preview is the right part of that ranking, with the right places and totals. It marks someone as having agreed exactly when that's their saved answer.
+- An opening lists just the people who were brought into it, closest first, with those who were stopped last.
+- In both lists, what each person can skip, how many they have left and the time that's saved follow from the saved results, assessments and age limit.
 
-The compiler also checks that contact details, answers and offers are opened only for the recruiter, or by the store's own rules.
+**What every change keeps to** (src/state.stet)
+- A result is entered or edited only by its author, and deleted only by its author or the recruiter. None is given a date after today.
+- Only the recruiter changes assessments, openings, candidates, who is in an opening, answers about contact, offers, the age limit or a colleague's name.
+- Nobody whose saved answer is "declined" is brought into an opening.
+- A saved "declined" is deleted only with its candidate, and replaced only by a change that alters no other answer, and nothing else about any candidate. Noting an answer saves the one that was given.
+
+**What's accepted** (src/results.stet, src/pipeline.stet, src/age_limit.stet)
+- A result is accepted exactly when its candidate and assessment are in the book and its day has come. The recruiter can pick up anyone who hasn't declined, for any open opening.
+- A result, a correction or an age limit that's accepted is saved as it was given.
+
+**What an interviewer can learn** (src/privacy.stet)
+- No reply or refusal from a query or a mutation that's listed there depends on contact details, answers or offers. That's every one that's given the book, apart from those for managing the team. A new one has to be added by hand.
+- Noting an answer, or recording, editing or deleting an offer, changes nothing in the book that the team reads.
+- The compiler also checks that those rows are opened only for the recruiter, or by the store's own rules.
+
+### Where the proofs stop
+- They end at what the server's exports return, and say nothing of a call that panics. The claims about lists cover the replies that are sent, so that the recruiter isn't refused is only tested.
+- They trust Stet's store and its sign-in, and take today's date from `office.today`, which is only tested.
+- The rules about changes don't cover rows that an earlier release saved. Nor can they tell who meant what: a new route that did nothing but replace one refusal would pass.
+- Privacy doesn't cover timing, or what the recruiter chooses to do. An interviewer who sees someone picked up knows that they hadn't declined.
+
+## What's checked at run time
+- That no row refers to something that's gone, and so that erasing a candidate leaves nothing about them. A change that would break this isn't saved.
+- That each value from a form is within its limits, as that an opening has at least one assessment, and none twice.
 
 ## What's only tested
-- Fetching the results and the limit for a ranking, finding today's date in São Paulo, leaving out people who were hired or are in the opening already, breaking ties, and paging. The ranking is also compared with a plain model, and run on 2,000 candidates.
-- That the changes which should be allowed are saved, and just once, through lost replies, races and crashes.
-- That no reply tells an interviewer or a visitor anything about contact details, answers or offers, and that only the recruiter manages the team.
-- That no row refers to something that's gone. This is checked on every change too.
+- That the other changes which should be allowed are saved, and that each is saved just once, through lost replies, races and crashes. src/model.tests compares the whole server with a plain model, and a script runs the ranking on 2,000 candidates.
+- The passes in the list of candidates, the count of passes beside the age limit, the offers and warnings beside a person, and the order of the other lists.
+- That a visitor, or someone who has signed out or left, is refused even with their old ids, that a demoted recruiter loses that role's routes, and that only the recruiter manages the team.
+- That names and addresses are unique, that an offer isn't dated in the future, and that closing an opening stops its interviews.
 - Everything on the page.
 
 ## Reading the code
-In src/, start with rows.stet and state.stet for what's saved, access.stet for who may see it, and counting.stet and ranking.stet for the idea. Most other files there export what the screens in site/src/ call.
+In src/, start with rows.stet and state.stet for what's saved, access.stet for who may see it, and counting.stet and ranking.stet for the idea. on_record.stet and privacy.stet are only for proofs. Most other files there export what the screens in site/src/ call.
 
 The page uses Stet's look, data table, pagination, sortable list, combobox, dialogs, menus, toasts, tooltips, avatars and icons. It leaves out these parts:
 - The data table, for the ranking, whose order is fixed and whose tiles have to wrap for any number of assessments.
