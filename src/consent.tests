@@ -1,8 +1,9 @@
 import test_tabs { css }
-import server/scenarios
+import server/scenarios { wait }
 import ./fixtures { add_candidate, note_answer, private_file, start_book }
 import ./main { play }
 import ./people { invited }
+import ./suggestions { suggested }
 
 with scenarios
 
@@ -36,5 +37,19 @@ test "an old screen can't undo a refusal, even one that was taken back and repea
     note_answer(book, ana, :declined)
     expect book.rita.send(agreeing) fails e and e.code == "changed_elsewhere"
     expect private_file(book, ana).answer.consent is :declined
+  })
+}
+
+test "a slip onto Agreed is taken back by Declined, before the slip has been saved" with test_tabs {
+  play(() => {
+    book = start_book()
+    ana = add_candidate(book, "Ana")
+    note_answer(book, ana, :declined)
+    tab = book.rita.open_tab("/candidates/{ana}")
+    tab.set_network(:late_request(2s))
+    tab.click("Agreed")
+    tab.click("Declined")
+    wait(20s)
+    expect suggested(book, book.backend).is_empty()
   })
 }
