@@ -5,6 +5,7 @@ import server/backend { Tx, User }
 import ./access { Recruiter }
 import ./office
 import ./on_record
+import ./roles { Role }
 import ./rows { Answer, Consent }
 import ./state { State }
 
@@ -27,6 +28,14 @@ export mutation note(
   claim if succeeds { on_record.consent(db, seen.value.candidate_id) == consent }
   claim db.answers.differs_only_at(old db.answers, seen.value.candidate_id)
   claim on_record.differ_only_in_secrets(old db, db)
+
+  // The recruiter can always note a refusal, and can only replace the one that was on the screen.
+  spec candidate_id = seen.value.candidate_id
+  claim if consent is :declined {
+    succeeds == (user.role >= Role.recruiter.rank and db.candidates.row(candidate_id) is not none)
+  } else if succeeds {
+    seen.value.consent == on_record.consent(old db, candidate_id)
+  }
 
   recruiter = access.recruiter(user)
   id = seen.value.candidate_id

@@ -53,3 +53,26 @@ test "a slip onto Agreed is taken back by Declined, before the slip has been sav
     expect suggested(book, book.backend).is_empty()
   })
 }
+
+table button_for(said: Consent) -> Str {
+  :agreed   => "Agreed"
+  :unasked  => "Not asked"
+  :declined => "Declined"
+}
+
+test "of two quick presses, a last Declined is saved, and no other is dropped without a word"
+    with test_tabs {
+  set_time_limit(2m)
+  play(() => {
+    book = start_book()
+    (ana, last) = (add_candidate(book, "Ana"), each(Consent.all))
+    note_answer(book, ana, each(Consent.all))
+    tab = book.rita.open_tab("/candidates/{ana}")
+    tab.set_network(each(:late_request(2s), :lost_reply(1)), optional: true)
+    tab.click(button_for(each(Consent.all)))
+    tab.click(button_for(last))
+    wait(5s)
+    is_told = tab.has_text(css("body"), "That didn't go through")
+    expect private_file(book, ana).answer.consent == last or (is_told and last is not :declined)
+  })
+}
