@@ -28,6 +28,7 @@ The brief leaves these open. Each says what the app does until the owner decides
 
 ### Who is suggested
 - Someone who declined further contact is never suggested, and can't be brought into an opening.
+- A refusal is always saved, however out of date the recruiter's screen is.
 - A refusal stays until the recruiter notes another answer for that person, or erases them.
 - Nobody is suggested twice, or shown as having agreed unless they did.
 - Nobody is ranked below a person who has more assessments left.
@@ -42,6 +43,7 @@ The brief leaves these open. Each says what the app does until the owner decides
 - The age limit is in calendar months, from 1 to 120, and starts at 12. With 12, a result from 1 March counts through the next 1 March. If the month is too short, it counts through that month's last day.
 - Among people with as many assessments left, those with fewer failures that count come first, then those who agreed to contact, and then those whose passes will last longest.
 - Someone who is in an opening, or was stopped there, isn't suggested for it again. A closed opening has no suggestions, and takes nobody new.
+- "Agreed" and "Not asked" are turned away, with a message, if the answer has changed since the screen was drawn. Noting the same answer again keeps its date.
 - Declining further contact doesn't stop interviews that are under way. The recruiter is shown a warning there, and decides.
 - An offer is a record of what happened, so it can be for a closed opening, or for someone with assessments left. A candidate has at most one for each opening, and it can't be dated in the future.
 - Erasing a candidate also forgets that they declined contact. Backups, and the store's log on disk, aren't rewritten.

@@ -31,8 +31,9 @@ To check a change, run `stet prove --thorough` and `stet test --thorough --scrip
 - Nobody whose saved answer is "declined" is brought into an opening.
 - A saved "declined" is deleted only with its candidate, and replaced only by a change that alters no other answer, and nothing else about any candidate. Noting an answer saves the one that was given.
 
-**What's accepted** (src/results.stet, src/pipeline.stet, src/age_limit.stet)
+**What's accepted** (src/results.stet, src/pipeline.stet, src/consent.stet, src/age_limit.stet)
 - A result is accepted exactly when its candidate and assessment are in the book and its day has come. The recruiter can pick up anyone who hasn't declined, for any open opening.
+- The recruiter can note that any candidate declined, whatever their screen showed. Another answer is only saved over the one that it showed.
 - A result, a correction or an age limit that's accepted is saved as it was given.
 
 **What an interviewer can learn** (src/privacy.stet)

@@ -17,6 +17,7 @@ pub fn shown(db: State, recruiter: Recruiter, candidate_id: Str) -> ShownAnswer 
 }
 
 // This takes the answer that was on the screen, so a late "agreed" can't undo a newer "declined".
+// A refusal is saved whatever was on the screen, since it's the safe answer to be left with.
 export mutation note(
   user: User,
   edit db: State,
@@ -25,12 +26,12 @@ export mutation note(
   consent: Consent,
 ) {
   // It saves the answer that was given, and touches nothing else.
-  claim if succeeds { on_record.consent(db, seen.value.candidate_id) == consent }
-  claim db.answers.differs_only_at(old db.answers, seen.value.candidate_id)
+  spec candidate_id = seen.value.candidate_id
+  claim if succeeds { on_record.consent(db, candidate_id) == consent }
+  claim db.answers.differs_only_at(old db.answers, candidate_id)
   claim on_record.differ_only_in_secrets(old db, db)
 
-  // The recruiter can always note a refusal, and can only replace the one that was on the screen.
-  spec candidate_id = seen.value.candidate_id
+  // The recruiter can always note a refusal, and any other answer only over the one that they saw.
   claim if consent is :declined {
     succeeds == (user.role >= Role.recruiter.rank and db.candidates.row(candidate_id) is not none)
   } else if succeeds {
@@ -40,7 +41,8 @@ export mutation note(
   recruiter = access.recruiter(user)
   id = seen.value.candidate_id
   _ = access.candidate(db, id)
-  seen.check_unchanged(shown(db, recruiter, id))
-  answer = Answer { consent, noted_on: office.today(tx.now), revision: tx.new_id() }
-  db.answers.put(id, access.for_recruiter(answer))
+  saved = shown(db, recruiter, id)
+  if consent is not :declined { seen.check_unchanged(saved) }
+  noted_on = if consent == saved.consent { saved.noted_on } else { office.today(tx.now) }
+  db.answers.put(id, access.for_recruiter(Answer { consent, noted_on, revision: tx.new_id() }))
 }

@@ -1,5 +1,7 @@
+import tasks
 import test_tabs { css }
-import server/scenarios { wait }
+import server/scenarios { becomes_true, wait }
+import ./counting { day }
 import ./fixtures { add_candidate, note_answer, private_file, start_book }
 import ./main { play }
 import ./people { invited }
@@ -74,5 +76,46 @@ test "of two quick presses, a last Declined is saved, and no other is dropped wi
     wait(5s)
     is_told = tab.has_text(css("body"), "That didn't go through")
     expect private_file(book, ana).answer.consent == last or (is_told and last is not :declined)
+  })
+}
+
+test "Declined is saved at the first press, even if the answer has just changed elsewhere"
+    with test_tabs {
+  play(() => {
+    book = start_book()
+    ana = add_candidate(book, "Ana")
+    tab = book.rita.open_tab("/candidates/{ana}")
+    note_answer(book, ana, :agreed)
+    expect becomes_true(15s, () => tab.texts(css("[aria-pressed=true]")) == ["Agreed"])
+    tab.click("Declined")
+    expect private_file(book, ana).answer.consent is :declined
+  })
+}
+
+test "noting the same answer again keeps its date" {
+  play(() => {
+    book = start_book()
+    ana = add_candidate(book, "Ana")
+    note_answer(book, ana, :agreed)
+    wait(24h)
+    note_answer(book, ana, :agreed)
+    expect private_file(book, ana).answer.noted_on == day("2027-03-01")
+    note_answer(book, ana, :declined)
+    expect private_file(book, ana).answer.noted_on == day("2027-03-02")
+  })
+}
+
+test "a refusal that races an agreement is the answer that's left" {
+  play(() => {
+    book = start_book()
+    ana = add_candidate(book, "Ana")
+    seen = Seen.of(private_file(book, ana).answer)
+    simulate(only: [], () => {
+      _ = tasks.map_index(2, i => {
+        book.rita.post_call(Server.consent.note(seen, [Consent.agreed, :declined][i]))
+      })
+    })
+
+    expect private_file(book, ana).answer.consent is :declined
   })
 }

@@ -1,5 +1,5 @@
 // A candidate's answer about further contact.
-import calls
+import calls { Seen }
 import locale
 import ../../src/consent { ShownAnswer }
 import ../../src/rows { Consent }
@@ -26,13 +26,19 @@ pub view ConsentStatus(said: Consent) {
 pub view ConsentButtons(answer: ShownAnswer, is_hired: Bool) {
   live decision = calls.deciding_on(answer)
 
+  // Even the answer that's showing is sent, since another may be on its way to replace it. No
+  // change on the screen holds a refusal back.
+  fn note(said: Consent) {
+    await Server.consent.note(if said is :declined { Seen.of(answer) } else { @decision.seen }, said)
+  }
+
   <div class="stack consent">
     <strong>"May we contact them again?"</strong>
     <div class="segmented" role="group" aria-label="Their answer">
       for said in Consent.all {
         <button
           aria-pressed={said == answer.consent}
-          on.click={if said != answer.consent { await Server.consent.note(@decision.seen, said) }}
+          on.click={await note(said)}
         >
           {consent_label(said)}
         </button>
