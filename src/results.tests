@@ -257,3 +257,15 @@ test "a correction doesn't overwrite one from another device unnoticed" with tes
     expect latest_result(book.rita, ana).details.notes == "From the phone"
   })
 }
+
+test "an interviewer's notes outlast a stray Escape" with test_tabs {
+  play(() => {
+    ana = add_candidate(start_book(), "Ana")
+    tab = invited("ivo").0.open_tab("/candidates/{ana}")
+    tab.click("Record a result")
+    tab.type("Notes for the team", "An hour's notes")
+    tab.press("escape")
+    expect tab.is_visible("Notes for the team")
+    expect tab.value("Notes for the team") == "An hour's notes"
+  })
+}
