@@ -49,3 +49,4 @@ The brief leaves these open. Each says what the app does until the owner decides
 - Erasing a candidate also forgets that they declined contact. Backups, and the store's log on disk, aren't rewritten.
 - Closing an opening stops everyone's interviews for it, and reopening it resumes none.
 - An assessment can't be deleted while an opening needs it or it has results, nor an opening once anyone has been in it or had an offer for it.
+- Escape, or a click outside a dialog, asks before it drops what was typed there. Cancel doesn't ask.

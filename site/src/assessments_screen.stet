@@ -87,6 +87,7 @@ view AssessmentDialog(saved: ListedAssessment?, on.close) {
     on.close={on.close()}
   >
     <form
+      id="dialog-form"
       edits={edit @draft}
       key={saved?.id}
       on.submit={

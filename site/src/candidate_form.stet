@@ -13,6 +13,7 @@ pub view CandidateDialog(saved: read PrivateFile?, on.close) {
     on.close={on.close()}
   >
     <form
+      id="dialog-form"
       edits={edit @draft}
       key={saved?.id}
       on.submit={

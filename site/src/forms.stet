@@ -1,4 +1,5 @@
 // The parts that forms share.
+import form_state
 import widgets/dialog
 
 // An input and its label. If what's typed is refused, Stet puts the reason after the label, inside
@@ -9,8 +10,22 @@ pub view LongField(label: Str, ...textarea) {
   <div><label>{label} <textarea ...></textarea></label></div>
 }
 
+// Its form has to say `id="dialog-form"`, or the button in FormButtons won't send it.
 pub view FormDialog(title: Str, on.close, children: view()) {
-  <dialog.Dialog class="form-dialog" aria-label="{title}" on.close={on.close()}>
+  // Escape or a click outside may be a slip, and the page keeps nothing from a form that's hidden.
+  fn dismiss() {
+    may_close = not form_state.is_dirty("dialog-form")
+      or await dialog.confirm(
+        "Discard your changes?",
+        accept: "Discard",
+        decline: "Keep editing",
+        is_destructive: true,
+      )
+
+    if may_close { await on.close() }
+  }
+
+  <dialog.Dialog class="form-dialog" aria-label="{title}" on.close={await dismiss()}>
     <h2>{title}</h2>
     children()
   </dialog.Dialog>
@@ -19,6 +34,6 @@ pub view FormDialog(title: Str, on.close, children: view()) {
 pub view FormButtons(submit: Str = "Save", on.cancel) {
   <footer>
     <button type="button" on.click={on.cancel()}>"Cancel"</button>
-    <button class="primary">{submit}</button>
+    <button class="primary" form="dialog-form">{submit}</button>
   </footer>
 }

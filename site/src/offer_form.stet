@@ -37,6 +37,7 @@ view NewOfferForm(
   var draft = Draft<OfferDetails>.blank().preset((edit new) => new.made_on.set(today))
 
   <form
+    id="dialog-form"
     edits={edit @draft}
     key={(candidate_id, opening_id)}
     on.submit={
@@ -67,6 +68,7 @@ pub view EditOfferDialog(saved: ShownOffer, on.close) {
 
   <FormDialog title="{saved.candidate}'s offer for {saved.opening}" on.close={on.close()}>
     <form
+      id="dialog-form"
       edits={edit @draft}
       key={(saved.candidate_id, saved.opening_id)}
       on.submit={

@@ -20,6 +20,7 @@ pub view OpeningDialog(saved: read ShownOpening?, on.close) {
     on.close={on.close()}
   >
     <form
+      id="dialog-form"
       edits={edit @draft}
       key={saved?.id}
       on.submit={

@@ -29,6 +29,7 @@ view PeopleScreen() at "/people" in Shell {
 view InvitationDialog(on.close) {
   <FormDialog title="Send an invitation" on.close={on.close()}>
     <form
+      id="dialog-form"
       on.submit={
         await Server.people.invite(form)
         toasts.show("The invitation is on its way.", kind: :success)

@@ -32,6 +32,7 @@ view NewResultForm(candidate: Profile, assessment_id: Str, today: Date, on.close
   })
 
   <form
+    id="dialog-form"
     edits={edit @draft}
     key={(candidate.id, assessment_id)}
     on.submit={
@@ -50,6 +51,7 @@ pub view EditResultDialog(saved: ShownResult, on.close) {
 
   <FormDialog title="Correct your result" on.close={on.close()}>
     <form
+      id="dialog-form"
       edits={edit @draft}
       key={saved.id}
       on.submit={
