@@ -26,20 +26,19 @@ pub view ConsentStatus(said: Consent) {
 pub view ConsentButtons(answer: ShownAnswer, is_hired: Bool) {
   live decision = calls.deciding_on(answer)
 
-  // Even the answer that's showing is sent, since another may be on its way to replace it. No
-  // change on the screen holds a refusal back.
+  // Even the answer that's showing is sent, since another may be on its way to replace it.
   fn note(said: Consent) {
-    await Server.consent.note(if said is :declined { Seen.of(answer) } else { @decision.seen }, said)
+    if said is not :declined { return await Server.consent.note(@decision.seen, said) }
+
+    // allow(unchecked-edit): a refusal is saved whatever has changed.
+    await Server.consent.note(Seen.of(answer), said)
   }
 
   <div class="stack consent">
     <strong>"May we contact them again?"</strong>
     <div class="segmented" role="group" aria-label="Their answer">
       for said in Consent.all {
-        <button
-          aria-pressed={said == answer.consent}
-          on.click={await note(said)}
-        >
+        <button aria-pressed={said == answer.consent} on.click={await note(said)}>
           {consent_label(said)}
         </button>
       }
