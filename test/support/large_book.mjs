@@ -9,6 +9,7 @@ import { join } from "node:path";
 import { setTimeout as sleep } from "node:timers/promises";
 
 const candidateCount = 2000;
+const crowdedCount = 4000;
 const batchSize = 20;
 const login = { email: "rita@example.com", password: "a-long-test-password" };
 
@@ -88,6 +89,24 @@ async function checkLargeBook() {
   assert.equal((await timed("candidates/list")).length, candidateCount);
 }
 
+// Anyone on the team can give one candidate this many results in a few seconds.
+async function checkCrowdedCandidate() {
+  const [opening] = await call("openings/list");
+  const id = await call("candidates/add", { details: { name: "Crowded" } });
+  const held_on = await call("office/date");
+  for (let first = 0; first < crowdedCount; first += batchSize) {
+    const batch = Array.from({ length: batchSize }, (_, i) => {
+      const assessment_id = opening.details.assessment_ids[i % 4];
+      return { assessment_id, outcome: "passed", held_on, notes: "n".repeat(4000) };
+    });
+    await Promise.all(batch.map((details) => call("results/record", { candidate_id: id, details })));
+  }
+
+  const listed = await timed("results/of_candidate", { id });
+  assert.equal(listed.length, crowdedCount);
+  assert.equal(listed.filter((entry) => entry.weight !== "replaced").length, 4);
+}
+
 const folder = mkdtempSync(join(tmpdir(), "large-book-"));
 const server = spawn(process.argv[2], {
   env: { PORT: port, DATA: join(folder, "data"), ADMIN_EMAIL: login.email, ADMIN_PASSWORD: login.password },
@@ -97,6 +116,7 @@ const server = spawn(process.argv[2], {
 const stopped = once(server, "exit");
 try {
   await checkLargeBook();
+  await checkCrowdedCandidate();
 } finally {
   server.kill();
   await stopped;
