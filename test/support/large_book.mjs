@@ -10,6 +10,8 @@ import { setTimeout as sleep } from "node:timers/promises";
 
 const candidateCount = 2000;
 const crowdedCount = 4000;
+// Each call takes a small part of this, unless its work grows faster than the book does.
+const limitMs = 10_000;
 const batchSize = 20;
 const login = { email: "rita@example.com", password: "a-long-test-password" };
 
@@ -61,9 +63,11 @@ async function addCandidate(n, assessmentIds) {
 }
 
 async function timed(name, body) {
-  console.time(name);
+  const start = performance.now();
   const result = await call(name, body);
-  console.timeEnd(name);
+  const ms = Math.round(performance.now() - start);
+  console.log(`${name}: ${ms} ms`);
+  assert.ok(ms < limitMs, `${name} took ${ms} ms`);
   return result;
 }
 
@@ -102,9 +106,22 @@ async function checkCrowdedCandidate() {
     await Promise.all(batch.map((details) => call("results/record", { candidate_id: id, details })));
   }
 
+  // These are all the calls that read a candidate's results, or walk through them.
+  await timed("suggestions/for_opening", { id: opening.id, page: 1 });
+  await timed("suggestions/previews");
+  await call("pipeline/pick_up", { candidate_id: id, opening_id: opening.id });
+  await timed("pipeline/of_opening", { id: opening.id });
+  await timed("pipeline/of_candidate", { id });
+  await timed("pipeline/under_way");
+  await timed("candidates/list");
+  await timed("age_limit/in_force");
+  const [newest] = await timed("results/my_newest");
+  await timed("results/delete", { seen: newest.shown });
+  await timed("results/record", { candidate_id: id, details: newest.shown.details });
   const listed = await timed("results/of_candidate", { id });
   assert.equal(listed.length, crowdedCount);
   assert.equal(listed.filter((entry) => entry.weight !== "replaced").length, 4);
+  await timed("candidates/erase", { seen: await call("candidates/private_file", { id }) });
 }
 
 const folder = mkdtempSync(join(tmpdir(), "large-book-"));
