@@ -164,11 +164,25 @@ pub spec fn Weight.fits(self, history: [ResultDetails], at: Int, cutoff: Cutoff)
   self is :counts_until(last) and is_last_day(last, entry.held_on, cutoff.months)
 }
 
-pub fn weight(history: [ResultDetails], at: Size, cutoff: Cutoff) -> Weight {
-  require at < history.size
-  claim result.fits(history, at, cutoff)
+// Gives one for each result. Anyone on the team can make a history long, so this looks for each
+// assessment's latest only once.
+pub fn weights(history: [ResultDetails], cutoff: Cutoff) -> List<Weight> {
+  claim result.size == history.size
+  claim every at in 0..history.size { result[at].fits(history, at, cutoff) }
 
-  ResultDetails { assessment_id, held_on, .. } = history[at]
-  if latest(history, assessment_id) != at { return :replaced }
-  if cutoff.admits(held_on) { :counts_until(cutoff.last_day(held_on)) } else { :out_of_date }
+  var latest_of = Map<Text, Size?>(), found = List<Weight>()
+  for at, entry in history {
+    invariant every known, position in latest_of { position == latest(history, known) }
+    invariant found.size == at and every done in 0..at { found[done].fits(history, done, cutoff) }
+
+    id = entry.assessment_id
+    if not latest_of.has(id) { latest_of[id] = latest(history, id) }
+    found.push(if latest_of[id] == at { cutoff.weight_of_latest(entry.held_on) } else { :replaced })
+  }
+
+  found
+}
+
+fn Cutoff.weight_of_latest(self, held_on: Date) -> Weight {
+  if @admits(held_on) { :counts_until(@last_day(held_on)) } else { :out_of_date }
 }

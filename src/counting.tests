@@ -57,7 +57,5 @@ test "each result says whether it counts" {
     taken("coding", :passed, "2027-01-10"),
     taken("design", :passed, "2025-01-10"),
   ]
-  expect weight(history, 0, a_year) == :counts_until(day("2028-02-10"))
-  expect weight(history, 1, a_year) is :replaced
-  expect weight(history, 2, a_year) is :out_of_date
+  expect weights(history, a_year) == [:counts_until(day("2028-02-10")), :replaced, :out_of_date]
 }

@@ -45,8 +45,7 @@ export query of_candidate(user: User, db: State, now: Now, id: Text) -> List<Lis
 
   claim if succeeds { result.size == on_record.results(db, id).size }
 
-  as_entered = access.results(db, id).map(((key, _)) => describe(db, user, now, key))
-  as_entered.sorted_by(entry => entry.shown.details.held_on).reversed()
+  as_entered(db, user, now, id).sorted_by(entry => entry.shown.details.held_on).reversed()
 }
 
 // Gives the last few that the user entered. Ids sort in the order that they were made.
@@ -57,27 +56,36 @@ export query my_newest(user: User, db: State, now: Now) -> List<ListedResult> {
 
   mine = db.results.all_with_key(it => it.author, user.id).keys()
   newest_first = mine.sorted_by(key => key.1[..]).reversed()
-  newest_first[..min(newest_count, newest_first.size)].map(key => describe(db, user, now, key))
+  newest_first[..min(newest_count, newest_first.size)].map(((candidate_id, id)) => {
+    as_entered(db, user, now, candidate_id).first_where(entry => entry.shown.id == id)
+      else panic("the key came from this table")
+  })
 }
 
-fn describe(db: State, user: User, now: Moment, key: (Text, Text)) -> ListedResult {
+fn as_entered(db: State, user: User, now: Moment, candidate_id: Str) -> List<ListedResult> {
   claim if succeeds {
-    result.shown.candidate_id == key.0 and result.is_accurate(db, now)
+    every entry in result {
+      entry.shown.candidate_id == candidate_id and entry.is_accurate(db, now)
+    }
   }
 
-  (candidate_id, id) = key
-  entries = access.results(db, candidate_id)
-  at = entries.find_where(entry => entry.0 == key) else panic("the key came from this table")
-  saved = entries[at].1
-  ListedResult {
-    shown: ShownResult { candidate_id, id, details: saved.details },
-    candidate: access.candidate(db, candidate_id).name,
-    assessment: access.assessment(db, saved.details.assessment_id).details.name,
-    author: account.name_of(db, saved.author_id),
-    weight: counting.weight(access.history(db, candidate_id), at, db.cutoff(now)),
-    may_edit: access.result_refusal(user, saved, :update) is none,
-    may_delete: access.result_refusal(user, saved, :delete) is none,
+  claim if succeeds { result.size == on_record.results(db, candidate_id).size }
+
+  weights = counting.weights(access.history(db, candidate_id), db.cutoff(now))
+  var listed = List<ListedResult>()
+  for at, ((_, id), saved) in access.results(db, candidate_id) {
+    listed.push(ListedResult {
+      shown: ShownResult { candidate_id, id, details: saved.details },
+      candidate: access.candidate(db, candidate_id).name,
+      assessment: access.assessment(db, saved.details.assessment_id).details.name,
+      author: account.name_of(db, saved.author_id),
+      weight: weights[at],
+      may_edit: access.result_refusal(user, saved, :update) is none,
+      may_delete: access.result_refusal(user, saved, :delete) is none,
+    })
   }
+
+  listed
 }
 
 export mutation record(
