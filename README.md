@@ -17,6 +17,7 @@ To check a change, run `stet prove --thorough` and `stet test --thorough --scrip
 **What counts** (src/counting.stet, src/results.stet)
 - A pass or a failure counts exactly when it's the candidate's latest result for that assessment, and is within the age limit. Nobody skips one that they failed on a later day, or on a pass that's dated in the future.
 - "Counts through" is the last day that a result is within the limit, and a pass's days left run to that day.
+- A candidate's list has each of their saved results once, under its author's name, with what it's worth today.
 - A new result is saved after all of the candidate's others, whatever the clock says, and a correction keeps its place. So of two on one day, the one that was entered last counts.
 
 **Who is suggested, and who is in an opening** (src/suggestions.stet, src/pipeline.stet, src/ranking.stet)
@@ -52,8 +53,8 @@ To check a change, run `stet prove --thorough` and `stet test --thorough --scrip
 - That each value from a form is within its limits, as that an opening has at least one assessment, and none twice.
 
 ## What's only tested
-- That the other changes which should be allowed are saved, and that each is saved just once, through lost replies, races and crashes. src/model.tests compares the whole server with a plain model, and a script runs the ranking on 2,000 candidates.
-- The passes in the list of candidates, the count of passes beside the age limit, the offers and warnings beside a person, and the order of the other lists.
+- That the other changes which should be allowed are saved, and that each is saved just once, through lost replies, races and crashes. src/model.tests compares the whole server with a plain model, and a script times the reads on 2,000 candidates, and on one who has 4,000 results.
+- Which results are listed as the ones you entered last, the passes in the list of candidates, the count of passes beside the age limit, the offers and warnings beside a person, and the order of the other lists.
 - That a visitor, or someone who has signed out or left, is refused even with their old ids, that a demoted recruiter loses that role's routes, and that only the recruiter manages the team.
 - That names and addresses are unique, that an offer isn't dated in the future, and that closing an opening stops its interviews.
 - Everything on the page.

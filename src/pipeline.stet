@@ -86,7 +86,9 @@ export query of_candidate(user: User, db: State, now: Now, id: Text) -> List<App
     every it in result { it.progress.candidate.id == id and it.is_accurate(db, now) }
   }
 
-  claim if succeeds { result.size == db.applications.count_in(:under(id)) }
+  claim if succeeds {
+    result.size == db.applications.count_in(:under(id)) and result.all_distinct(it => it.opening_id)
+  }
 
   shown_to(user, db, now, db.applications.all().under(id).reversed().keys())
 }

@@ -21,7 +21,8 @@ pub data ListedResult {
   may_delete: Bool,
 }
 
-// It shows a saved result, and what that's worth today under the saved age limit.
+// It shows a saved result under its author's name, and what that's worth today under the saved age
+// limit.
 spec fn ListedResult.is_accurate(self, db: State, now: Moment) -> Bool {
   opaque
 
@@ -29,9 +30,16 @@ spec fn ListedResult.is_accurate(self, db: State, now: Moment) -> Bool {
   any at in 0..theirs.size {
     theirs[at].0.1 == @shown.id
       and theirs[at].1.details == @shown.details
+      and @author == (db.names.row(theirs[at].1.author_id) else "Someone")
       and @weight.fits(on_record.history(db, @shown.candidate_id), at, on_record.cutoff(db, now))
   }
 }
+
+spec fn has_each_once(listed: [ListedResult], db: State, candidate_id: Str) -> Bool {
+  is_permutation(listed.map(id_of), on_record.results(db, candidate_id).map(((key, _)) => key.1))
+}
+
+spec fn id_of(entry: ListedResult) -> Text { entry.shown.id }
 
 const newest_count = 10
 
@@ -43,9 +51,13 @@ export query of_candidate(user: User, db: State, now: Now, id: Text) -> List<Lis
     }
   }
 
-  claim if succeeds { result.size == on_record.results(db, id).size }
+  claim if succeeds { has_each_once(result, db, id) }
 
-  as_entered(db, user, now, id).sorted_by(entry => entry.shown.details.held_on).reversed()
+  listed = as_entered(db, user, now, id)
+  spec unsorted = listed
+  latest_first = listed.sorted_by(entry => entry.shown.details.held_on).reversed()
+  proof permutation_map(latest_first, unsorted, id_of)
+  latest_first
 }
 
 // Gives the last few that the user entered. Ids sort in the order that they were made.
@@ -69,7 +81,7 @@ fn as_entered(db: State, user: User, now: Moment, candidate_id: Str) -> List<Lis
     }
   }
 
-  claim if succeeds { result.size == on_record.results(db, candidate_id).size }
+  claim if succeeds { has_each_once(result, db, candidate_id) }
 
   weights = counting.weights(access.history(db, candidate_id), db.cutoff(now))
   var listed = List<ListedResult>()
