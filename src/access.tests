@@ -12,6 +12,7 @@ import ./people { invited }
 import ./pipeline
 import ./results { latest_result }
 import ./openings
+import ./rows { Consent }
 
 // The whole team works on one book, so this checks the roles, visitors and people who have left. It
 // finds each export by itself.
@@ -49,6 +50,7 @@ fn set_up_users(name: Str) -> Customer {
   add_examples(rita, [copy leaver, copy disabled, copy demoted], name)
   rita.send(Server.people.set_disabled(disabled_id, true))
   rita.send(Server.people.set_role(demoted_id, :interviewer))
+  note_each_answer(rita, name)
   Customer {
     people: [user],
     staff: [copy rita],
@@ -81,6 +83,15 @@ fn add_examples(rita: TestClient, colleagues: [TestClient], name: Str) {
   _ = rita.send(Server.offers.update(candidate, opening, Edit.of(terms(:pending), terms(:pending))))
   saved = latest_result(rita, candidate)
   _ = rita.send(Server.results.update(candidate, saved.id, Edit.of(saved.details, saved.details)))
+}
+
+// An answer can only be sent once, so this comes after the changes to the team.
+fn note_each_answer(rita: TestClient, name: Str) {
+  candidate = rita.send(Server.candidates.add(CandidateDetails { name }))
+  for said in [Consent.declined, :unasked, :agreed] {
+    file = rita.send(Server.candidates.private_file(candidate)) else panic("Rita is the recruiter")
+    rita.send(Server.consent.note(Seen.of(file.answer), said))
+  }
 }
 
 // This plays a scene twice, changing only a secret, and fails if any route then sends an outsider
