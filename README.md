@@ -46,6 +46,7 @@ To check a change, run `stet prove --thorough` and `stet test --thorough --scrip
 - They end at what the server's exports return, and say nothing of a call that panics. The claims about lists cover the replies that are sent, so that the recruiter isn't refused is only tested.
 - They trust Stet's store and its sign-in, and take today's date from `office.today`, which is only tested.
 - The rules about changes don't cover rows that an earlier release saved. Nor can they tell who meant what: a new route that did nothing but replace one refusal would pass.
+- They go by entries and accounts, and not by people. A second entry for someone who declined is suggested, and two colleagues can share a name (NOTES.md, questions 6 and 10).
 - Privacy doesn't cover timing, or what the recruiter chooses to do. An interviewer who sees someone picked up knows that they hadn't declined.
 
 ## What's checked at run time
@@ -56,7 +57,7 @@ To check a change, run `stet prove --thorough` and `stet test --thorough --scrip
 - That the other changes which should be allowed are saved, and that each is saved just once, through lost replies, races and crashes. src/model.tests compares the whole server with a plain model, and a script times the reads on 2,000 candidates, and on one who has 4,000 results.
 - Which results are listed as the ones you entered last, the passes in the list of candidates, the count of passes beside the age limit, the offers and warnings beside a person, and the order of the other lists.
 - That a visitor, or someone who has signed out or left, is refused even with their old ids, that a demoted recruiter loses that role's routes, and that only the recruiter manages the team.
-- That names and addresses are unique, that an offer isn't dated in the future, and that closing an opening stops its interviews.
+- That assessments' names and candidates' addresses are unique, that a repeated answer keeps its date, that an offer isn't dated in the future, and that closing an opening stops its interviews.
 - Everything on the page.
 
 ## Reading the code
