@@ -1,17 +1,11 @@
 # Notes
 
 ## Open questions
-The brief leaves these open. Each says what the app does until the owner decides otherwise.
+The owner has answered these in TICKET.md. Each says what the app does until it's mended.
 
-1. **May someone who was never asked about further contact be suggested?** The brief bars only those who declined. So they're suggested, marked "Ask first".
 2. **Which of two results on the same day is the latest?** The one that was entered last, so a retake in the afternoon replaces the morning's result. If two interviewers disagree about one interview, the second to type it in decides. Correcting a result doesn't count as entering it again. So any interviewer can outweigh a colleague's failure by entering a pass for the same day, and the candidate then skips that assessment. The alternative is that a failure wins a tie.
-3. **Does a recent failure rule someone out?** No. That assessment is left for them to take again, and the failure is shown.
-4. **Who is a "past finalist"?** Anyone in the book, however far they got, unless they've accepted an offer and still work here.
-5. **May the recruiter change an interviewer's result?** The recruiter may delete one, since its author may have left, but can't rewrite it.
 6. **Should a refusal follow the person, and not just their entry?** It's kept on the entry. So someone who declined is suggested again, marked "Ask first", if they're erased and then added back, or added a second time without the same email address. The alternative is a list of addresses and phones never to contact, which would keep something about a person who asked to be forgotten.
 7. **May a refusal be put back to "Not asked"?** Yes, at one press, so that a slip can be undone. They're then suggested without having agreed, and no trace of the refusal is shown. The alternatives are to ask first, or to let only "Agreed" replace it.
-8. **Does declining further contact end interviews that are under way?** No. The recruiter is shown a warning there, and decides. Interviewers aren't told, and still see the person on their list. The alternative is to stop those interviews at once.
-9. **How completely is someone erased?** They leave the book at once. Their details stay in backups, in the store's log on disk, and for a day in the replies that are kept for repeated requests. The alternative is to set a time by which those go too.
 10. **May an interviewer choose any name?** Yes, even a colleague's, and their results are then shown under it. That gives them no power over the colleague's results, but a reader can't tell whose is whose. The alternative is that only the recruiter names people.
 11. **Should there be a limit on the results that one person enters?** There's none. With a script, an interviewer can give one candidate 10,000 results with the longest notes, and that candidate's page then fails to load. At 20,000 the suggestions fail too. The alternative is a daily limit for each account.
 12. **Does disabling a recruiter end the invitations that they sent?** No. Those work for their week, with the role that they gave, unless they're deleted from Team. The alternative is to withdraw them all.
@@ -25,7 +19,7 @@ The brief leaves these open. Each says what the app does until the owner decides
 - Only the recruiter sees contact details, private notes, answers about further contact, offers and suggestions.
 - Only the recruiter changes assessments, openings, candidates, who is in an opening, offers, the age limit and the team.
 - Anyone on the team can record a result, and only under their own account.
-- Nobody edits a result that someone else entered. Only its author or the recruiter deletes it.
+- Nobody edits a result that someone else entered. Only its author or the recruiter deletes it, since its author may have left.
 
 ### What counts
 - Only a candidate's latest result for an assessment counts. An older pass never makes up for a newer failure.
@@ -34,6 +28,9 @@ The brief leaves these open. Each says what the app does until the owner decides
 - No result is dated in the future.
 
 ### Who is suggested
+- Anyone in the book is a past finalist, however far they got, unless they've accepted an offer and still work here.
+- Someone who was never asked about further contact is suggested, marked "Ask first".
+- A failure rules nobody out. It's shown, and that assessment is left for them to take again.
 - Someone who declined further contact is never suggested, and can't be brought into an opening.
 - A refusal is always saved, however out of date the recruiter's screen is.
 - A refusal stays until the recruiter notes another answer for that person, or erases them.
@@ -51,6 +48,8 @@ The brief leaves these open. Each says what the app does until the owner decides
 - Among people with as many assessments left, those with fewer failures that count come first, then those who agreed to contact, and then those whose passes will last longest.
 - Someone who is in an opening, or was stopped there, isn't suggested for it again. A closed opening has no suggestions, and takes nobody new.
 - "Agreed" and "Not asked" are turned away, with a message, if the answer has changed since the screen was drawn. Noting the same answer again keeps its date.
+- Declining doesn't stop interviews that are under way. The recruiter is shown a warning there, and decides. Interviewers aren't told, and still see the person on their list.
+- Someone who is erased leaves the book at once. Their details stay in backups, in the store's log on disk, and for a day in the replies that are kept for repeated requests.
 - An offer is a record of what happened, so it can be for a closed opening, or for someone with assessments left. A candidate has at most one for each opening, and it can't be dated in the future.
 - Closing an opening stops everyone's interviews for it, even those of someone who was picked up since the screen was drawn, and reopening it resumes none.
 - An assessment can't be deleted while an opening needs it or it has results, nor an opening once anyone has been in it or had an offer for it.

@@ -171,6 +171,19 @@ test "reopening an opening doesn't bring back someone who has declined since" wi
   })
 }
 
+test "a late Close also stops someone who was picked up meanwhile" {
+  play(() => {
+    book = start_book()
+    seen = Seen.of(book.rita.send(Server.openings.one(book.backend)))
+    book.rita.send(Server.pipeline.pick_up(add_candidate(book, "Ana"), book.backend))
+    book.rita.send(Server.openings.set_open(seen, false))
+    closed = Seen.of(book.rita.send(Server.openings.one(book.backend)))
+    book.rita.send(Server.openings.set_open(closed, true))
+    expect book.rita.send(Server.pipeline.of_opening(book.backend)).map(it => it.stage)
+      == [:stopped]
+  })
+}
+
 test "an opening lists its closest people first, and those who were stopped last" with test_tabs {
   play(() => {
     book = start_book()
