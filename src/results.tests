@@ -2,11 +2,12 @@ import tasks
 import test_tabs { css }
 import server/scenarios { TestClient, anonymous, kill, move_clock, power_loss, start, wait }
 import ./counting { day, taken }
-import ./fixtures { add_candidate, record_result, start_book }
+import ./fixtures { Book, add_candidate, add_opening, record_result, start_book }
 import ./main { play }
 import ./people { invited }
 import ./assessments
 import ./rows { Outcome }
+import ./suggestions { suggested }
 
 with scenarios
 
@@ -180,6 +181,69 @@ test "of two results on one day the later entry counts, even if the clock is set
       move_clock(-25h)
       if interruption is not :nothing { start([]) }
     }
+  })
+}
+
+// ## Colleagues who disagree
+
+// Maria is the only candidate, and `opening` needs only Coding.
+data Panel { book: Book, opening: Text, maria: Text, ann: TestClient, bo: TestClient }
+
+fn start_panel() -> Panel {
+  book = start_book()
+  (opening, maria) =
+    (add_opening(book.rita, "Platform", [book.coding]), add_candidate(book, "Maria"))
+  Panel { book, opening, maria, ann: invited("ann").0, bo: invited("bo").0 }
+}
+
+fn Panel.enter(self, author: TestClient, outcome: Outcome, held_on: Str = "2027-03-01") {
+  record_result(author, @maria, @book.coding, outcome, held_on)
+}
+
+// What Maria's page says under each result, the latest first.
+fn Panel.captions(self) -> List<Text> {
+  @book.rita.open_tab("/candidates/{@maria}").texts(css(".results small"))
+}
+
+test "a colleague's pass doesn't hide a failure that day, whoever types first" with test_tabs {
+  play(() => {
+    (panel, is_pass_first) = (start_panel(), each(false, true))
+    if is_pass_first { panel.enter(panel.bo, :passed) }
+    panel.enter(panel.ann, :failed)
+    if not is_pass_first { panel.enter(panel.bo, :passed) }
+    expect suggested(panel.book, panel.opening) == ["Maria 1"]
+    expect panel.captions().sorted() == [
+      "Mar 1, 2027 · ann · Counts through Mar 1, 2028",
+      "Mar 1, 2027 · bo · Outweighed by a failure that day",
+    ]
+
+    failure = panel.ann.send(Server.results.my_newest())[0].shown
+    panel.book.rita.send(Server.results.delete(Seen.of(failure)))
+    expect suggested(panel.book, panel.opening) == ["Maria 0"]
+  })
+}
+
+test "a failure gives way to its own author's later pass that day" with test_tabs {
+  play(() => {
+    panel = start_panel()
+    panel.enter(panel.ann, :failed)
+    panel.enter(panel.bo, :passed)
+    panel.enter(panel.ann, :passed)
+    expect suggested(panel.book, panel.opening) == ["Maria 0"]
+    expect panel.captions() == [
+      "Mar 1, 2027 · ann · Counts through Mar 1, 2028",
+      "Mar 1, 2027 · bo · Replaced by a later result",
+      "Mar 1, 2027 · ann · Replaced by a later result",
+    ]
+  })
+}
+
+test "a failure gives way to a colleague's pass on a later day" {
+  play(() => {
+    panel = start_panel()
+    panel.enter(panel.ann, :failed, held_on: "2027-02-28")
+    panel.enter(panel.bo, :passed)
+    expect suggested(panel.book, panel.opening) == ["Maria 0"]
   })
 }
 
