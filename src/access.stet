@@ -5,7 +5,7 @@ import server/backend { User }
 import server/private_rows { Private, Reader }
 import ./on_record
 import ./roles { Role }
-import ./rows { Answer, Assessment, Candidate, Contact, Offer, Opening, Result, ResultDetails }
+import ./rows { Answer, Assessment, Candidate, Contact, Offer, Opening, Result }
 import ./state { CandidateAndOpening, State }
 
 // ## The recruiter
@@ -105,11 +105,11 @@ pub fn results(db: State, candidate_id: Str) -> List<((Text, Text), Result)> {
   walked
 }
 
-pub fn history(db: State, candidate_id: Str) -> List<ResultDetails> {
+pub fn history(db: State, candidate_id: Str) -> List<Result> {
   claim identical(result, on_record.history(db, candidate_id))
 
-  var found = List<ResultDetails>()
-  for (_, Result { details, .. }) in take results(db, candidate_id) { found.push(details) }
+  var found = List<Result>()
+  for (_, saved) in take results(db, candidate_id) { found.push(saved) }
 
   found
 }

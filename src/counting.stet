@@ -1,7 +1,7 @@
 // Which results count. A `history` is all of one candidate's results, in the order that they were
 // entered.
 import time { Date }
-import ./rows { AgeLimit, Outcome, ResultDetails }
+import ./rows { AgeLimit, Outcome, Result, ResultDetails }
 
 // ## The age limit
 
@@ -35,35 +35,48 @@ spec fn is_last_day(last: Date, held_on: Date, months: AgeLimit) -> Bool {
   }
 }
 
-// ## The latest result
+// ## The result that decides
 
-// Returns its position. Of two results on one day, the latest is the one that was entered last.
-pub fn latest(history: [ResultDetails], assessment_id: Str) -> Size? {
+// It's its author's last entry for the assessment's latest day.
+spec fn stands(history: [Result], assessment_id: Str, at: Int) -> Bool {
+  0 <= at < history.size
+    and history[at].details.assessment_id == assessment_id
+    and every other in 0..history.size {
+      (ours, theirs) = (history[at], history[other])
+      if theirs.details.assessment_id == assessment_id {
+        theirs.details.held_on < ours.details.held_on
+          or (theirs.details.held_on == ours.details.held_on
+            and (other <= at or theirs.author_id != ours.author_id))
+      }
+    }
+}
+
+// Of the entries that stand, it's the last failure, or the last pass if none is a failure.
+spec fn decides(history: [Result], assessment_id: Str, at: Int) -> Bool {
+  stands(history, assessment_id, at) and every other in 0..history.size {
+    if stands(history, assessment_id, other) {
+      outcome = history[at].details.outcome
+      if history[other].details.outcome == outcome { other <= at } else { outcome is :failed }
+    }
+  }
+}
+
+// Returns its position.
+fn deciding(history: [Result], assessment_id: Str) -> Size? {
   claim if result is some(at) {
-    is_latest(history, assessment_id, at)
+    decides(history, assessment_id, at)
   } else {
-    every other in history { other.assessment_id != assessment_id }
+    every other in history { other.details.assessment_id != assessment_id }
   }
 
   var found: Size? = none
   for at, entry in history {
-    if entry.assessment_id != assessment_id { continue }
-    if found is some(best) and entry.held_on < history[best].held_on { continue }
+    if entry.details.assessment_id != assessment_id { continue }
+    if found is some(best) and entry.details.held_on < history[best].details.held_on { continue }
     found = at
   }
 
   found
-}
-
-spec fn is_latest(history: [ResultDetails], assessment_id: Str, at: Int) -> Bool {
-  0 <= at < history.size
-    and history[at].assessment_id == assessment_id
-    and every other in 0..history.size {
-      if history[other].assessment_id == assessment_id {
-        history[other].held_on < history[at].held_on
-          or (history[other].held_on == history[at].held_on and other <= at)
-      }
-    }
 }
 
 // ## Where a candidate stands on an assessment
@@ -77,35 +90,26 @@ pub type Standing =
 pub fn Standing.can_skip(self) -> Bool { self is :passed(_, _) }
 
 // This is the brief's rule.
-spec fn counts_as(
-  outcome: Outcome,
-  history: [ResultDetails],
-  assessment_id: Str,
-  cutoff: Cutoff,
-) -> Bool {
+spec fn counts_as(outcome: Outcome, history: [Result], assessment_id: Str, cutoff: Cutoff) -> Bool {
   any at in 0..history.size {
-    is_latest(history, assessment_id, at)
-      and history[at].outcome == outcome
-      and is_within_limit(history[at].held_on, cutoff)
+    decides(history, assessment_id, at)
+      and history[at].details.outcome == outcome
+      and is_within_limit(history[at].details.held_on, cutoff)
   }
 }
 
 // All that a standing tells the reader. The claims about rankings and openings use this too.
-pub spec fn Standing.fits(
-  self,
-  history: [ResultDetails],
-  assessment_id: Str,
-  cutoff: Cutoff,
-) -> Bool {
+pub spec fn Standing.fits(self, history: [Result], assessment_id: Str, cutoff: Cutoff) -> Bool {
   opaque
 
   has_right_case = (self is :passed(_, _)) == counts_as(:passed, history, assessment_id, cutoff)
     and (self is :failed(_)) == counts_as(:failed, history, assessment_id, cutoff)
-    and (self is :untaken) == every other in history { other.assessment_id != assessment_id }
+    and (self is :untaken)
+      == every other in history { other.details.assessment_id != assessment_id }
 
   has_latest_day = if self is :passed(day, _) | :failed(day) | :out_of_date(day) {
     any at in 0..history.size {
-      is_latest(history, assessment_id, at) and history[at].held_on == day
+      decides(history, assessment_id, at) and history[at].details.held_on == day
     }
   }
 
@@ -122,7 +126,7 @@ pub spec fn Standing.fits(
 pub proof fn only_one_standing_fits(
   a: Standing,
   b: Standing,
-  history: [ResultDetails],
+  history: [Result],
   assessment_id: Str,
   cutoff: Cutoff,
 ) {
@@ -130,20 +134,32 @@ pub proof fn only_one_standing_fits(
   claim a == b
 }
 
-pub fn standing(history: [ResultDetails], assessment_id: Str, cutoff: Cutoff) -> Standing {
+pub fn standing(history: [Result], assessment_id: Str, cutoff: Cutoff) -> Standing {
   claim result.fits(history, assessment_id, cutoff)
 
   // Nobody skips an assessment that they've failed since, or on a pass that hasn't happened yet.
   claim if result is :passed(passed_on, _) {
     passed_on <= cutoff.today and every other in history {
-      if other.assessment_id == assessment_id and other.outcome is :failed {
-        other.held_on <= passed_on
+      if other.details.assessment_id == assessment_id and other.details.outcome is :failed {
+        other.details.held_on <= passed_on
+      }
+    }
+  }
+
+  // Nor while anyone's last entry for that day is a failure, whoever typed first.
+  claim if result is :passed(passed_on, _) {
+    every at, entry in history {
+      if is_for(entry, assessment_id, passed_on) and entry.details.outcome is :failed {
+        any later in at + 1..history.size {
+          history[later].author_id == entry.author_id
+            and is_for(history[later], assessment_id, passed_on)
+        }
       }
     }
   }
 
   ResultDetails { outcome, held_on, .. } =
-    history[latest(history, assessment_id) else return :untaken]
+    history[deciding(history, assessment_id) else return :untaken].details
   if not cutoff.admits(held_on) { return :out_of_date(held_on) }
   match outcome {
     :passed => :passed(held_on, cutoff.last_day(held_on).day_number() - cutoff.today.day_number())
@@ -151,33 +167,49 @@ pub fn standing(history: [ResultDetails], assessment_id: Str, cutoff: Cutoff) ->
   }
 }
 
+spec fn is_for(entry: Result, assessment_id: Str, day: Date) -> Bool {
+  entry.details.assessment_id == assessment_id and entry.details.held_on == day
+}
+
 // ## What one result is worth
 
-pub type Weight = counts_until(Date) | replaced | out_of_date
+pub type Weight = counts_until(Date) | outweighed | replaced | out_of_date
 
-pub spec fn Weight.fits(self, history: [ResultDetails], at: Int, cutoff: Cutoff) -> Bool {
+pub spec fn Weight.fits(self, history: [Result], at: Int, cutoff: Cutoff) -> Bool {
   opaque
 
-  entry = history.get(at) else return false
-  if not is_latest(history, entry.assessment_id, at) { return self is :replaced }
+  entry = history.get(at)?.details else return false
+  if is_outweighed(history, entry.assessment_id, at) { return self is :outweighed }
+  if not decides(history, entry.assessment_id, at) { return self is :replaced }
   if not is_within_limit(entry.held_on, cutoff) { return self is :out_of_date }
   self is :counts_until(last) and is_last_day(last, entry.held_on, cutoff.months)
 }
 
+// It's a pass that stands, and so does a failure.
+spec fn is_outweighed(history: [Result], assessment_id: Str, at: Int) -> Bool {
+  stands(history, assessment_id, at)
+    and history[at].details.outcome is :passed
+    and any other in 0..history.size {
+      stands(history, assessment_id, other) and history[other].details.outcome is :failed
+    }
+}
+
 // Gives one for each result. Anyone on the team can make a history long, so this looks for each
 // assessment's latest only once.
-pub fn weights(history: [ResultDetails], cutoff: Cutoff) -> List<Weight> {
+pub fn weights(history: [Result], cutoff: Cutoff) -> List<Weight> {
   claim result.size == history.size
   claim every at in 0..history.size { result[at].fits(history, at, cutoff) }
 
   var latest_of = Map<Text, Size?>(), found = List<Weight>()
   for at, entry in history {
-    invariant every known, position in latest_of { position == latest(history, known) }
+    invariant every known, position in latest_of { position == deciding(history, known) }
     invariant found.size == at and every done in 0..at { found[done].fits(history, done, cutoff) }
 
-    id = entry.assessment_id
-    if not latest_of.has(id) { latest_of[id] = latest(history, id) }
-    found.push(if latest_of[id] == at { cutoff.weight_of_latest(entry.held_on) } else { :replaced })
+    id = entry.details.assessment_id
+    if not latest_of.has(id) { latest_of[id] = deciding(history, id) }
+    found.push(
+      if latest_of[id] == at { cutoff.weight_of_latest(entry.details.held_on) } else { :replaced }
+    )
   }
 
   found

@@ -4,15 +4,28 @@ pub fn taken(assessment_id: Str, outcome: Outcome, held_on: Str) -> ResultDetail
   ResultDetails { assessment_id, outcome, held_on: day(held_on) }
 }
 
+pub fn entered(
+  assessment_id: Str,
+  outcome: Outcome,
+  held_on: Str,
+  author_id: Str = "ann",
+) -> Result {
+  Result { author_id, details: taken(assessment_id, outcome, held_on) }
+}
+
 const a_year = Cutoff { today: day("2027-03-01"), months: 12 }
 
 fn coding_standing(results: [(Outcome, Str)]) -> Standing {
-  standing(results.map(((outcome, held_on)) => taken("coding", outcome, held_on)), "coding", a_year)
+  standing(
+    results.map(((outcome, held_on)) => entered("coding", outcome, held_on)),
+    "coding",
+    a_year,
+  )
 }
 
 test "an assessment with no result of its own is untaken" {
   expect coding_standing([]) is :untaken
-  expect standing([taken("design", :passed, "2027-02-01")], "coding", a_year) is :untaken
+  expect standing([entered("design", :passed, "2027-02-01")], "coding", a_year) is :untaken
 }
 
 test "the later date decides, whichever result was entered first" {
@@ -23,7 +36,7 @@ test "the later date decides, whichever result was entered first" {
   expect coding_standing([(:passed, "2027-02-11"), failure]).can_skip()
 }
 
-test "on the same day, the result that was entered last decides" {
+test "of one author's results on the same day, the one that was entered last decides" {
   expect coding_standing([(:failed, "2027-02-10"), (:passed, "2027-02-10")]).can_skip()
   expect not coding_standing([(:passed, "2027-02-10"), (:failed, "2027-02-10")]).can_skip()
 }
@@ -53,9 +66,31 @@ test "a pass that's dated in the future doesn't count" {
 
 test "each result says whether it counts" {
   history = [
-    taken("coding", :failed, "2027-02-10"),
-    taken("coding", :passed, "2027-01-10"),
-    taken("design", :passed, "2025-01-10"),
+    entered("coding", :failed, "2027-02-10"),
+    entered("coding", :passed, "2027-01-10"),
+    entered("design", :passed, "2025-01-10"),
   ]
   expect weights(history, a_year) == [:counts_until(day("2028-02-10")), :replaced, :out_of_date]
+}
+
+// ## A plain model of one day
+
+type Author = ann | bo | cy
+
+test "each result of one day is worth what a plain model says" (entries: List<(Author, Outcome)>) {
+  still_stand = Author.all.filter_map(author => entries.find_last_where(it => it.0 == author))
+  last_failure = still_stand.filter(at => entries[at].1 is :failed).max()
+  var expected = List.filled(entries.size, Weight.replaced)
+  for at in still_stand {
+    if last_failure is not none and entries[at].1 is :passed { expected[at] = :outweighed }
+  }
+
+  if (last_failure else still_stand.max()) is some(at) {
+    expected[at] = :counts_until(day("2028-02-10"))
+  }
+
+  history = entries.map(
+    ((author, outcome)) => entered("coding", outcome, "2027-02-10", author_id: author.name)
+  )
+  expect weights(history, a_year) == expected
 }

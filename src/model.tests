@@ -89,9 +89,18 @@ fn Model.apply(edit self, action: Action) -> Bool {
 
 // The sittings that count, and had this outcome.
 fn Model.counted(self, person: Person, outcome: Outcome) -> List<Sitting> {
-  oldest_first = @files[Int(person)].sittings.map(it => it.1).sorted_by(it => it.held.date)
-  latest = Subject.all.filter_map(subject => oldest_first.last_where(it => it.subject == subject))
-  latest.filter(it => it.outcome == outcome and it.held.date >= @limit.first_day)
+  deciding = Subject.all.filter_map(subject => @files[Int(person)].deciding(subject))
+  deciding.filter(it => it.outcome == outcome and it.held.date >= @limit.first_day)
+}
+
+fn File.deciding(self, subject: Subject) -> Sitting? {
+  theirs = @sittings.filter(it => it.1.subject == subject)
+  latest = (try theirs.max_by(it => it.1.held.date)).1.held
+  last_words = Member.all.filter_map(member => {
+    theirs.last_where(it => it.0 == member and it.1.held == latest)?.1
+  })
+
+  last_words.first_where(it => it.outcome is :failed) else last_words[0]
 }
 
 fn Model.skips(self, person: Person) -> Text {

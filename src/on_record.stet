@@ -3,7 +3,7 @@
 import server/private_rows
 import ./counting { Cutoff }
 import ./office
-import ./rows { Consent, Result, ResultDetails }
+import ./rows { Consent, Result }
 import ./state { CandidateAndOpening, State }
 
 // A candidate's rows, in the order of their ids.
@@ -11,10 +11,10 @@ pub spec fn results(db: State, candidate_id: Str) -> [((Text, Text), Result)] {
   db.results.entries().filter(((key, _)) => key.0 == candidate_id)
 }
 
-pub spec fn history(db: State, candidate_id: Str) -> [ResultDetails] {
+pub spec fn history(db: State, candidate_id: Str) -> [Result] {
   opaque
 
-  results(db, candidate_id).map(((_, saved)) => saved.details)
+  results(db, candidate_id).map(((_, saved)) => saved)
 }
 
 // A result with this id would come after all that the candidate has.

@@ -1,5 +1,5 @@
-import ./counting { day, taken }
-import ./rows { Outcome }
+import ./counting { day, entered }
+import ./rows { Outcome, ResultDetails }
 
 const a_year = Cutoff { today: day("2027-03-01"), months: 12 }
 const needed_ids: List<Text> = ["coding", "design"]
@@ -14,7 +14,7 @@ fn who_passed(
   consent: Consent = :agreed,
   held_on: Str = "2027-01-01",
 ) -> Prospect {
-  Prospect { id, consent, history: passed.map(name => taken(name, :passed, held_on)) }
+  Prospect { id, consent, history: passed.map(name => entered(name, :passed, held_on)) }
 }
 
 test "those with the fewest left come first, whatever else they've passed" {
@@ -32,7 +32,7 @@ test "someone who declined is left out, even with nothing left to do" {
 
 test "ties go to fewer failures, then to those who agreed, then to the fresher pass" {
   var failed = who_passed("failed", ["coding"], held_on: "2027-02-20")
-  failed.history.push(taken("design", :failed, "2027-02-21"))
+  failed.history.push(entered("design", :failed, "2027-02-21"))
   expect order_of([
     failed,
     who_passed("unasked", ["coding"], consent: :unasked, held_on: "2027-02-10"),
@@ -44,6 +44,7 @@ test "ties go to fewer failures, then to those who agreed, then to the fresher p
 // ## A plain model
 
 type Subject = coding | design | chess
+type Author = ann | bo
 
 // These ages make ties likely, and lie on both sides of the limit.
 table Age  | days: Int {
@@ -54,16 +55,20 @@ table Age  | days: Int {
   ancient  | 900
 }
 
-data Sitting { subject: Subject, outcome: Outcome, age: Age }
+data Sitting { subject: Subject, outcome: Outcome, age: Age, author: Author }
 
 fn model_can_skip(sittings: [Sitting], subject: Subject) -> Bool {
-  oldest_first = sittings.filter(it => it.subject == subject).sorted_by(it => -it.age.days)
-  oldest_first.last() is some(last) and last.outcome is :passed and last.age.days <= 365
+  theirs = sittings.filter(it => it.subject == subject)
+  days = theirs.map(it => it.age.days).min() else return false
+  days <= 365 and Author.all.all(author => {
+    theirs.last_where(it => it.age.days == days and it.author == author)?.outcome != :failed
+  })
 }
 
-fn as_result(sitting: Sitting) -> ResultDetails {
+fn as_result(sitting: Sitting) -> Result {
   held_on = a_year.today.plus_days(-sitting.age.days) else never
-  ResultDetails { assessment_id: sitting.subject.name, outcome: sitting.outcome, held_on }
+  details = ResultDetails { assessment_id: sitting.subject.name, outcome: sitting.outcome, held_on }
+  Result { author_id: sitting.author.name, details }
 }
 
 test "the ranking agrees with a plain model" (people: List<(Consent, List<Sitting>)>) {

@@ -40,6 +40,7 @@ view ResultRow(entry: ListedResult, names_candidate: Bool) {
 fn weight_of(entry: ListedResult) -> Text {
   match entry.weight {
     :counts_until(last_day) => "Counts through {locale.date(last_day)}"
+    :outweighed => "Outweighed by a failure that day"
     :replaced => "Replaced by a later result"
     :out_of_date => "Outside the age limit"
   }
