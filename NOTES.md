@@ -3,7 +3,6 @@
 ## Open questions
 The owner has answered these in TICKET.md. Each says what the app does until it's mended.
 
-2. **Which of two results on the same day is the latest?** The one that was entered last, so a retake in the afternoon replaces the morning's result. If two interviewers disagree about one interview, the second to type it in decides. Correcting a result doesn't count as entering it again. So any interviewer can outweigh a colleague's failure by entering a pass for the same day, and the candidate then skips that assessment. The alternative is that a failure wins a tie.
 6. **Should a refusal follow the person, and not just their entry?** It's kept on the entry. So someone who declined is suggested again, marked "Ask first", if they're erased and then added back, or added a second time without the same email address. The alternative is a list of addresses and phones never to contact, which would keep something about a person who asked to be forgotten.
 7. **May a refusal be put back to "Not asked"?** Yes, at one press, so that a slip can be undone. They're then suggested without having agreed, and no trace of the refusal is shown. The alternatives are to ask first, or to let only "Agreed" replace it.
 10. **May an interviewer choose any name?** Yes, even a colleague's, and their results are then shown under it. That gives them no power over the colleague's results, but a reader can't tell whose is whose. The alternative is that only the recruiter names people.
@@ -22,7 +21,9 @@ The owner has answered these in TICKET.md. Each says what the app does until it'
 - Nobody edits a result that someone else entered. Only its author or the recruiter deletes it, since its author may have left.
 
 ### What counts
-- Only a candidate's latest result for an assessment counts. An older pass never makes up for a newer failure.
+- Only one of a candidate's results for an assessment counts, and it's from the latest day that has any. An older pass never makes up for a newer failure.
+- On that day, each author's last entry stands. If any that stands is a failure, the last entered of those failures counts, and otherwise the last entered pass. A correction keeps its place in the order of entry.
+- Nobody skips an assessment while any interviewer's last entry for its latest day is a failure, whichever colleague typed first.
 - A result counts only while it's within the recruiter's age limit.
 - An assessment can be skipped exactly when the result that counts is a pass.
 - No result is dated in the future.
@@ -45,6 +46,7 @@ The owner has answered these in TICKET.md. Each says what the app does until it'
 - "Today" is the date in São Paulo, wherever the reader is.
 - Two assessments can't share a name, and two candidates can't share an email address.
 - The age limit is in calendar months, from 1 to 120, and starts at 12. With 12, a result from 1 March counts through the next 1 March. If the month is too short, it counts through that month's last day.
+- A pass that stands and loses to a failure is listed as "Outweighed by a failure that day", even outside the age limit. Any other result that loses is "Replaced by a later result".
 - Among people with as many assessments left, those with fewer failures that count come first, then those who agreed to contact, and then those whose passes will last longest.
 - Someone who is in an opening, or was stopped there, isn't suggested for it again. A closed opening has no suggestions, and takes nobody new.
 - "Agreed" and "Not asked" are turned away, with a message, if the answer has changed since the screen was drawn. Noting the same answer again keeps its date.

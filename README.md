@@ -15,10 +15,11 @@ To check a change, run `stet prove --thorough` and `stet test --thorough --scrip
 
 ## What's proved
 **What counts** (src/counting.stet, src/results.stet)
-- A pass or a failure counts exactly when it's the candidate's latest result for that assessment, and is within the age limit. Nobody skips one that they failed on a later day, or on a pass that's dated in the future.
+- A pass or a failure counts exactly when it decides the assessment's latest day, as NOTES.md says, and is within the age limit. A pass is marked as outweighed exactly when it stands and so does a failure.
+- Nobody skips an assessment that they failed on a later day, or while anyone's last entry for its latest day is a failure, or on a pass that's dated in the future.
 - "Counts through" is the last day that a result is within the limit, and a pass's days left run to that day.
 - A candidate's list has each of their saved results once, under its author's name, with what it's worth today.
-- A new result is saved after all of the candidate's others, whatever the clock says, and a correction keeps its place. So of two on one day, the one that was entered last counts.
+- A new result is saved after all of the candidate's others, whatever the clock says, and a correction keeps its place.
 
 **Who is suggested, and who is in an opening** (src/suggestions.stet, src/pipeline.stet, src/ranking.stet)
 - An opening's ranking has everyone who hasn't declined, wasn't hired and hasn't been in that opening, once each, and nobody else. Nobody is below a person who has more left, and ties are broken as NOTES.md says.

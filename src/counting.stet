@@ -61,22 +61,77 @@ spec fn decides(history: [Result], assessment_id: Str, at: Int) -> Bool {
   }
 }
 
-// Returns its position.
-fn deciding(history: [Result], assessment_id: Str) -> Size? {
-  claim if result is some(at) {
-    decides(history, assessment_id, at)
+// The positions of the entries that stand, by author, and of the one that decides.
+data Verdict { by_author: Map<Text, Size>, deciding: Size }
+
+spec fn Verdict.fits(self, history: [Result], assessment_id: Str) -> Bool {
+  decides(history, assessment_id, @deciding) and every at, entry in history {
+    stands(history, assessment_id, at) == (@by_author.get(entry.author_id) == at)
+  }
+}
+
+fn verdict(history: [Result], assessment_id: Str) -> Verdict? {
+  claim if result is some(found) {
+    found.fits(history, assessment_id)
   } else {
     every other in history { other.details.assessment_id != assessment_id }
   }
 
-  var found: Size? = none
-  for at, entry in history {
-    if entry.details.assessment_id != assessment_id { continue }
-    if found is some(best) and entry.details.held_on < history[best].details.held_on { continue }
-    found = at
+  by_author = last_entries(history, assessment_id, try latest_day(history, assessment_id))
+  prove every at, entry in history {
+    stands(history, assessment_id, at) == (by_author.get(entry.author_id) == at)
   }
 
-  found
+  deciding = try by_author.values().max_by(at => (history[at].details.outcome is :failed, at))
+  Verdict { by_author, deciding }
+}
+
+fn latest_day(history: [Result], assessment_id: Str) -> Date? {
+  claim every entry in history {
+    if entry.details.assessment_id == assessment_id {
+      result is some(day) and entry.details.held_on <= day
+    }
+  }
+
+  claim if result is some(day) {
+    any entry in history { is_for(entry, assessment_id, day) }
+  }
+
+  var latest: Date? = none
+  for entry in history {
+    if entry.details.assessment_id != assessment_id { continue }
+    latest = max(entry.details.held_on, latest else entry.details.held_on)
+  }
+
+  latest
+}
+
+// The position of each author's last entry for that day.
+fn last_entries(history: [Result], assessment_id: Str, day: Date) -> Map<Text, Size> {
+  claim every author_id, at in result {
+    at < history.size
+      and history[at].author_id == author_id
+      and is_for(history[at], assessment_id, day)
+  }
+
+  claim every at, entry in history {
+    if is_for(entry, assessment_id, day) {
+      result.get(entry.author_id) is some(last) and at <= last
+    }
+  }
+
+  var by_author = Map<Text, Size>()
+  for at, entry in history {
+    if entry.details.assessment_id == assessment_id and entry.details.held_on == day {
+      by_author[entry.author_id] = at
+    }
+  }
+
+  by_author
+}
+
+spec fn is_for(entry: Result, assessment_id: Str, day: Date) -> Bool {
+  entry.details.assessment_id == assessment_id and entry.details.held_on == day
 }
 
 // ## Where a candidate stands on an assessment
@@ -158,17 +213,13 @@ pub fn standing(history: [Result], assessment_id: Str, cutoff: Cutoff) -> Standi
     }
   }
 
-  ResultDetails { outcome, held_on, .. } =
-    history[deciding(history, assessment_id) else return :untaken].details
+  found = verdict(history, assessment_id) else return :untaken
+  ResultDetails { outcome, held_on, .. } = history[found.deciding].details
   if not cutoff.admits(held_on) { return :out_of_date(held_on) }
   match outcome {
     :passed => :passed(held_on, cutoff.last_day(held_on).day_number() - cutoff.today.day_number())
     :failed => :failed(held_on)
   }
-}
-
-spec fn is_for(entry: Result, assessment_id: Str, day: Date) -> Bool {
-  entry.details.assessment_id == assessment_id and entry.details.held_on == day
 }
 
 // ## What one result is worth
@@ -195,26 +246,44 @@ spec fn is_outweighed(history: [Result], assessment_id: Str, at: Int) -> Bool {
 }
 
 // Gives one for each result. Anyone on the team can make a history long, so this looks for each
-// assessment's latest only once.
+// assessment's verdict only once.
 pub fn weights(history: [Result], cutoff: Cutoff) -> List<Weight> {
   claim result.size == history.size
   claim every at in 0..history.size { result[at].fits(history, at, cutoff) }
 
-  var latest_of = Map<Text, Size?>(), found = List<Weight>()
+  var verdicts = Map<Text, Verdict>(), found = List<Weight>()
   for at, entry in history {
-    invariant every known, position in latest_of { position == deciding(history, known) }
+    invariant every known, kept in verdicts { kept.fits(history, known) }
     invariant found.size == at and every done in 0..at { found[done].fits(history, done, cutoff) }
 
     id = entry.details.assessment_id
-    if not latest_of.has(id) { latest_of[id] = deciding(history, id) }
-    found.push(
-      if latest_of[id] == at { cutoff.weight_of_latest(entry.details.held_on) } else { :replaced }
-    )
+    if not verdicts.has(id) {
+      verdicts[id] = verdict(history, id) else panic("it has this result")
+    }
+
+    found.push(verdicts[id].weight_of(history, at, cutoff))
   }
 
   found
 }
 
-fn Cutoff.weight_of_latest(self, held_on: Date) -> Weight {
-  if @admits(held_on) { :counts_until(@last_day(held_on)) } else { :out_of_date }
+fn Verdict.weight_of(self, history: [Result], at: Size, cutoff: Cutoff) -> Weight {
+  proved require at < history.size and @fits(history, history[at].details.assessment_id)
+  claim result.fits(history, at, cutoff)
+
+  ResultDetails { outcome, held_on, .. } = history[at].details
+  if at == @deciding {
+    return if cutoff.admits(held_on) {
+      :counts_until(cutoff.last_day(held_on))
+    } else {
+      :out_of_date
+    }
+  }
+
+  is_standing_pass = outcome is :passed and @by_author.get(history[at].author_id) == at
+  if is_standing_pass and history[@deciding].details.outcome is :failed {
+    :outweighed
+  } else {
+    :replaced
+  }
 }

@@ -52,7 +52,7 @@ view ResultButtons(entry: ListedResult) {
   var is_editing = false
 
   fn delete() {
-    detail = "An earlier result for this assessment may count in its place."
+    detail = "Another result for this assessment may count in its place."
     if await dialog.confirm(
       "Delete {@subject}?",
       detail: detail,
