@@ -1,11 +1,12 @@
 import test_tabs { css }
-import server/scenarios
-import ./fixtures { add_candidate, note_answer, private_file, record_result, start_book }
+import server/scenarios { kill, start }
+import ./fixtures { Book, add_candidate, note_answer, private_file, record_result, start_book }
 import ./main { play }
 import ./offers { terms }
 import ./people { invited }
 import ./pipeline
 import ./results
+import ./suggestions { suggested }
 
 with scenarios
 
@@ -100,5 +101,64 @@ test "erasing a candidate takes all that's about them, and nothing about anyone 
     expect rita.send(Server.pipeline.under_way()).size == 1
     expect record_result(ivo, ana, book.design, :passed, "2027-02-02") fails e
       and e.message == "That candidate isn't in the book."
+  })
+}
+
+// ## Refusals that outlast an entry
+
+pub fn add_reachable(book: Book, name: Name, address: Str) -> Text {
+  book.rita.send(Server.candidates.add(reachable(name, address)))
+}
+
+pub fn set_address(book: Book, id: Str, address: Str) {
+  saved = private_file(book, id).details
+  changed = CandidateDetails { ..saved, email: Email.read(address) }
+  _ = book.rita.send(Server.candidates.update(id, Edit.of(saved, changed)))
+}
+
+pub fn erase_entry(book: Book, id: Str) {
+  book.rita.send(Server.candidates.erase(Seen.of(private_file(book, id))))
+}
+
+pub fn erase_after_declining(book: Book, address: Str) {
+  joao = add_reachable(book, "João", address)
+  note_answer(book, joao, :declined)
+  erase_entry(book, joao)
+}
+
+fn answer_of(book: Book, id: Str) -> Consent { private_file(book, id).answer.consent }
+
+test "someone who declined and was erased comes back as declined, until they agree" {
+  play(() => {
+    book = start_book()
+    erase_after_declining(book, "joao@example.com")
+    kill()
+    start([])
+    silva = add_reachable(book, "J. Silva", "JOAO@Example.com")
+    expect answer_of(book, silva) is :declined and suggested(book, book.backend).is_empty()
+    expect book.rita.send(Server.pipeline.pick_up(silva, book.backend)) fails e
+      and e.message == "J. Silva has declined further contact."
+
+    note_answer(book, silva, :agreed)
+    expect suggested(book, book.backend) == ["J. Silva 3"]
+    erase_entry(book, silva)
+    expect answer_of(book, add_reachable(book, "João", "joao@example.com")) is :unasked
+    expect suggested(book, book.backend) == ["João 3"]
+  })
+}
+
+test "an address that was given to someone else by mistake is still remembered afterwards" {
+  play(() => {
+    book = start_book()
+    erase_after_declining(book, "joao@example.com")
+    pedro = add_candidate(book, "Pedro")
+    note_answer(book, pedro, :agreed)
+    set_address(book, pedro, "joao@example.com")
+    expect answer_of(book, pedro) is :declined
+    set_address(book, pedro, "pedro@example.com")
+    expect answer_of(book, pedro) is :declined
+    note_answer(book, pedro, :agreed)
+    expect answer_of(book, add_reachable(book, "João", "joao@example.com")) is :declined
+    expect suggested(book, book.backend) == ["Pedro 3"]
   })
 }
