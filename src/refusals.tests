@@ -1,0 +1,108 @@
+// Draws what the recruiter might do to two entries, and compares who is then declined and suggested
+// with a plain model of NOTES.md.
+import server/scenarios { kill, start }
+import ./candidates { add_reachable, erase_entry, set_address }
+import ./fixtures { Book, note_answer, private_file, start_book }
+import ./main { play }
+import ./rows { Consent }
+import ./suggestions
+
+type Slot = first | second
+
+table Address | text: Str {
+  joao        | "joao@example.com"
+  maria       | "maria@example.com"
+  blank       | ""
+}
+
+// `replace` erases an entry, and adds another in its place with no answer.
+type Step = change_address(Slot, Address) | note(Slot, Consent) | replace(Slot, Address) | restart
+
+// ## The model
+
+data Entry { address: Address, consent: Consent = :unasked }
+
+data Model {
+  entries: List<Entry> = [Entry { address: :joao }, Entry { address: :maria }],
+  remembered: Set<Address> = Set(),
+}
+
+fn Model.apply(edit self, step: Step) {
+  match step {
+    :change_address(slot, address) => @give(slot, address)
+    :note(slot, consent) => {
+      @entries[Int(slot)].consent = consent
+      if consent is not :declined { @remembered.swap_remove(@entries[Int(slot)].address) }
+    }
+    :replace(slot, address) => {
+      erased = replace(edit @entries[Int(slot)], Entry { address: :blank })
+      if erased.consent is :declined and erased.address is not :blank {
+        @remembered.add(erased.address)
+      }
+
+      @give(slot, address)
+    }
+    :restart => {}
+  }
+}
+
+fn Model.give(edit self, slot: Slot, address: Address) {
+  @entries[Int(slot)].address = address
+  if @remembered.has(address) { @entries[Int(slot)].consent = :declined }
+}
+
+// An address that the other entry has would be refused, so a blank one is given instead.
+fn Model.without_duplicate(self, step: Step) -> Step {
+  match step {
+    :change_address(slot, address) if @entries[1 - Int(slot)].address == address =>
+      :change_address(slot, :blank)
+    :replace(slot, address) if @entries[1 - Int(slot)].address == address => :replace(slot, :blank)
+    else => step
+  }
+}
+
+// ## The server
+
+fn take_step(book: Book, edit ids: List<Text>, step: Step) {
+  match step {
+    :change_address(slot, address) => set_address(book, ids[Int(slot)], address.text.upper_ascii())
+    :note(slot, consent) => note_answer(book, ids[Int(slot)], consent)
+    :replace(slot, address) => {
+      erase_entry(book, ids[Int(slot)])
+      ids[Int(slot)] = add_reachable(book, "Someone", address.text)
+    }
+    :restart => {
+      kill()
+      start([])
+    }
+  }
+}
+
+fn expect_matches(book: Book, ids: [Text], model: Model) {
+  shortlist = book.rita.send(Server.suggestions.for_opening(book.backend, 1)) else never
+  for i, entry in model.entries {
+    expect private_file(book, ids[i]).answer.consent == entry.consent
+    expect shortlist.suggestions.any(it => it.progress.candidate.id == ids[i])
+      == (entry.consent is not :declined)
+  }
+}
+
+type Steps = List<Step> where it.size <= 16
+
+test "a refusal follows its address as a plain model says" (
+  first_answers: (Consent, Consent),
+  steps: Steps,
+) with scenarios {
+  set_time_limit(2m)
+  play(() => {
+    book = start_book()
+    var model = Model {}
+    var ids = model.entries.map(entry => add_reachable(book, "Someone", entry.address.text))
+    for drawn in [Step.note(:first, first_answers.0), :note(:second, first_answers.1)] + steps {
+      step = model.without_duplicate(drawn)
+      model.apply(step)
+      take_step(book, edit ids, step)
+      expect_matches(book, ids, model)
+    }
+  })
+}
