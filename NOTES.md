@@ -3,7 +3,6 @@
 ## Open questions
 The owner has answered these in TICKET.md. Each says what the app does until it's mended.
 
-6. **Should a refusal follow the person, and not just their entry?** It's kept on the entry. So someone who declined is suggested again, marked "Ask first", if they're erased and then added back, or added a second time without the same email address. The alternative is a list of addresses and phones never to contact, which would keep something about a person who asked to be forgotten.
 7. **May a refusal be put back to "Not asked"?** Yes, at one press, so that a slip can be undone. They're then suggested without having agreed, and no trace of the refusal is shown. The alternatives are to ask first, or to let only "Agreed" replace it.
 10. **May an interviewer choose any name?** Yes, even a colleague's, and their results are then shown under it. That gives them no power over the colleague's results, but a reader can't tell whose is whose. The alternative is that only the recruiter names people.
 11. **Should there be a limit on the results that one person enters?** There's none. With a script, an interviewer can give one candidate 10,000 results with the longest notes, and that candidate's page then fails to load. At 20,000 the suggestions fail too. The alternative is a daily limit for each account.
@@ -15,7 +14,7 @@ The owner has answered these in TICKET.md. Each says what the app does until it'
 - A visitor sees nothing but the sign-in form. Nobody joins without the recruiter's invitation.
 - Someone who has been disabled can do no more than a visitor. Their results still count.
 - An interviewer sees the assessments, the openings and who is in them, and each candidate's name, headline and results, with their notes.
-- Only the recruiter sees contact details, private notes, answers about further contact, offers and suggestions.
+- Only the recruiter sees contact details, private notes, answers about further contact, offers and suggestions. An interviewer learns nothing about refusals, including remembered ones.
 - Only the recruiter changes assessments, openings, candidates, who is in an opening, offers, the age limit and the team.
 - Anyone on the team can record a result, and only under their own account.
 - Nobody edits a result that someone else entered. Only its author or the recruiter deletes it, since its author may have left.
@@ -34,13 +33,15 @@ The owner has answered these in TICKET.md. Each says what the app does until it'
 - A failure rules nobody out. It's shown, and that assessment is left for them to take again.
 - Someone who declined further contact is never suggested, and can't be brought into an opening.
 - A refusal is always saved, however out of date the recruiter's screen is.
-- A refusal stays until the recruiter notes another answer for that person, or erases them.
+- A refusal stays until the recruiter notes another answer. Someone who declined is never suggested under the same address meanwhile, even after being erased.
+- When someone is erased while Declined, the book remembers their address, in a form that can be matched but not read back. An entry that's given that address becomes Declined in the same change.
+- That address is forgotten only when the recruiter notes another answer for an entry that has it.
 - Nobody is suggested twice, or shown as having agreed unless they did.
 - Nobody is ranked below a person who has more assessments left.
 
 ### The book stays whole
 - An opening needs at least one assessment, and lists none twice.
-- Nothing refers to a candidate, an assessment or an opening that's gone. So erasing a candidate leaves nothing about them in the book.
+- Nothing refers to a candidate, an assessment or an opening that's gone. So erasing a candidate leaves nothing about them in the book, but for a remembered address.
 
 ## Other rules
 - "Today" is the date in São Paulo, wherever the reader is.
@@ -50,6 +51,7 @@ The owner has answered these in TICKET.md. Each says what the app does until it'
 - Among people with as many assessments left, those with fewer failures that count come first, then those who agreed to contact, and then those whose passes will last longest.
 - Someone who is in an opening, or was stopped there, isn't suggested for it again. A closed opening has no suggestions, and takes nobody new.
 - "Agreed" and "Not asked" are turned away, with a message, if the answer has changed since the screen was drawn. Noting the same answer again keeps its date.
+- An entry's page says that its address declined before while that address is remembered. Its refusal is dated the day that it was given the address, and stays if the address is changed again.
 - Declining doesn't stop interviews that are under way. The recruiter is shown a warning there, and decides. Interviewers aren't told, and still see the person on their list.
 - Someone who is erased leaves the book at once. Their details stay in backups, in the store's log on disk, and for a day in the replies that are kept for repeated requests.
 - An offer is a record of what happened, so it can be for a closed opening, or for someone with assessments left. A candidate has at most one for each opening, and it can't be dated in the future.

@@ -4,6 +4,8 @@ A lone recruiter's book of past finalists. Each opening lists the assessments th
 
 [NOTES.md](NOTES.md) has the rules, and the questions that the brief left open.
 
+Someone who declined is recognized by their email address, even after being erased. **With no address, or a different one, they can't be recognized,** and a new entry for them is suggested. The address is kept as a SHA-256 hash, which can't be read back, though the recruiter or anyone with the data folder can test a guess.
+
 ## Starting it
 It's written in Stet. `stet run` and the tests need Node 22.15 or later, and some tests need Chromium.
 
@@ -39,7 +41,7 @@ To check a change, run `stet prove --thorough` and `stet test --thorough --scrip
 - A result, a correction or an age limit that's accepted is saved as it was given.
 
 **What an interviewer can learn** (src/privacy.stet)
-- No reply or refusal from a query or a mutation that's listed there depends on contact details, answers or offers. That's every one that's given the book, apart from those for managing the team. A new one has to be added by hand.
+- No reply or refusal from a query or a mutation that's listed there depends on contact details, answers, remembered addresses or offers. That's every one that's given the book, apart from those for managing the team. A new one has to be added by hand.
 - Noting an answer, or recording, editing or deleting an offer, changes nothing in the book that the team reads.
 - The compiler also checks that those rows are opened only for the recruiter, or by the store's own rules.
 
@@ -47,11 +49,11 @@ To check a change, run `stet prove --thorough` and `stet test --thorough --scrip
 - They end at what the server's exports return, and say nothing of a call that panics. The claims about lists cover the replies that are sent, so that the recruiter isn't refused is only tested.
 - They trust Stet's store and its sign-in, and take today's date from `office.today`, which is only tested.
 - The rules about changes don't cover rows that an earlier release saved. Nor can they tell who meant what: a new route that did nothing but replace one refusal would pass.
-- They go by entries and accounts, and not by people. A second entry for someone who declined is suggested, and two colleagues can share a name (NOTES.md, questions 6 and 10).
+- They go by entries, addresses and accounts, and not by people. Two colleagues can share a name (NOTES.md, question 10).
 - Privacy doesn't cover timing, or what the recruiter chooses to do. An interviewer who sees someone picked up knows that they hadn't declined.
 
 ## What's checked at run time
-- That no row refers to something that's gone, and so that erasing a candidate leaves nothing about them. A change that would break this isn't saved.
+- That no row refers to something that's gone, and so that erasing a candidate leaves no row under their id. A change that would break this isn't saved.
 - That each value from a form is within its limits, as that an opening has at least one assessment, and none twice.
 
 ## What's only tested

@@ -3,6 +3,7 @@
 import calls
 import server/backend { User }
 import server/private_rows { Private, Reader }
+import ./fingerprints
 import ./on_record
 import ./roles { Role }
 import ./rows { Answer, Assessment, Candidate, Contact, Offer, Opening, Result }
@@ -46,6 +47,11 @@ pub fn Recruiter.answer(self, db: State, candidate_id: Str) -> Answer {
   claim result.consent == on_record.consent(db, candidate_id)
 
   @open(db.answers.get(candidate_id) else return Answer { consent: :unasked })
+}
+
+pub fn Recruiter.remembers_address_of(self, db: State, candidate_id: Str) -> Bool {
+  address = @contact(db, candidate_id).email else return false
+  db.erased_refusals.has(fingerprints.of(address))
 }
 
 pub fn Recruiter.offer(self, db: State, key: CandidateAndOpening) -> Offer {

@@ -3,7 +3,7 @@ import server/access_test { Customer }
 import server/scenarios { TestClient, anonymous }
 import server/two_worlds
 import ./account { signed_in }
-import ./candidates { CandidateDetails, reachable }
+import ./candidates { CandidateDetails, erase_after_declining, reachable }
 import ./consent
 import ./fixtures { add_candidate, private_file, start_book }
 import ./main { play }
@@ -142,6 +142,24 @@ test "only the recruiter can tell who declined further contact" with scenarios {
       () => rita.post_call(Server.consent.note(unasked, :agreed)),
     )
 
+    guess_by_editing(ivo)
+  })
+}
+
+test "only the recruiter can tell that an address is remembered" with scenarios {
+  set_time_limit(5m)
+  two_worlds.run(play, worlds => {
+    (book, (ivo, _)) = (start_book(), invited("ivo"))
+    rita = copy book.rita
+    erase_after_declining(book, "ana@example.com")
+    _ = worlds.secretly_either(
+      owner: rita,
+      outsiders: [ivo, anonymous()],
+      () => rita.post_call(Server.candidates.add(reachable("Ana", "ana@example.com"))),
+      () => rita.post_call(Server.candidates.add(reachable("Ana", "amy@example.com"))),
+    )
+
+    _ = ivo.post_call(Server.candidates.add(reachable("Ana", "ana@example.com")))
     guess_by_editing(ivo)
   })
 }

@@ -66,26 +66,29 @@ export query private_file(user: User, db: State, id: Text) -> PrivateFile? {
 
 export mutation add(user: User, edit db: State, edit tx: Tx, details: CandidateDetails) -> Text {
   id = tx.new_id()
-  save(edit db, access.recruiter(user), id, details)
+  save(edit db, edit tx, access.recruiter(user), id, details)
   id
 }
 
 export mutation update(
   user: User,
   edit db: State,
+  edit tx: Tx,
   id: Text,
   change: Edit<CandidateDetails>,
 ) -> CandidateDetails {
   recruiter = access.recruiter(user)
   details = change.over(details_of(db, recruiter, id))
-  save(edit db, recruiter, id, details)
+  save(edit db, edit tx, recruiter, id, details)
   details
 }
 
 // This is for someone who asks to be forgotten.
 export mutation erase(user: User, edit db: State, seen: Seen<PrivateFile>) {
   id = seen.value.id
-  seen.check_unchanged(file_of(db, access.recruiter(user), id))
+  recruiter = access.recruiter(user)
+  seen.check_unchanged(file_of(db, recruiter, id))
+  consent.remember_any_refusal(edit db, recruiter, id)
   for key in db.results.all().under(id).keys() {
     invariant every other: (Text, Text) {
       db.results.row(other) is none or identical(db.results.row(other), (old db.results).row(other))
@@ -122,7 +125,7 @@ fn details_of(db: State, recruiter: Recruiter, id: Str) -> CandidateDetails {
   }
 }
 
-fn save(edit db: State, recruiter: Recruiter, id: Str, details: CandidateDetails) {
+fn save(edit db: State, edit tx: Tx, recruiter: Recruiter, id: Str, details: CandidateDetails) {
   // The row that the team reads gets none of the contact details.
   claim if succeeds {
     db.candidates.row(id) == Candidate { name: details.name, headline: details.headline }
@@ -132,6 +135,7 @@ fn save(edit db: State, recruiter: Recruiter, id: Str, details: CandidateDetails
   contact = Contact { email: details.email, phone: details.phone, notes: details.notes }
   db.candidates.put(id, Candidate { name: details.name, headline: details.headline })
   db.contacts.put(id, access.for_recruiter(contact))
+  consent.restore_any_refusal(edit db, edit tx, recruiter, id)
 }
 
 // A second entry for one person would have none of their history.

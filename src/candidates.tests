@@ -1,5 +1,6 @@
+import tasks
 import test_tabs { css }
-import server/scenarios { kill, start }
+import server/scenarios { kill, start, stored_rows, wait }
 import ./fixtures { Book, add_candidate, note_answer, private_file, record_result, start_book }
 import ./main { play }
 import ./offers { terms }
@@ -160,5 +161,76 @@ test "an address that was given to someone else by mistake is still remembered a
     note_answer(book, pedro, :agreed)
     expect answer_of(book, add_reachable(book, "João", "joao@example.com")) is :declined
     expect suggested(book, book.backend) == ["Pedro 3"]
+  })
+}
+
+test "erasing says what will be remembered, and a later entry says why it's declined"
+    with test_tabs {
+  play(() => {
+    book = start_book()
+    joao = add_reachable(book, "João", "joao@example.com")
+    tab = book.rita.open_tab("/candidates/{joao}")
+    tab.click("Erase…")
+    expect not tab.has_text(css("dialog"), "remembers")
+    tab.click("Cancel")
+    tab.click("Declined")
+    expect not tab.has_text(css("aside"), "declined before")
+    tab.click("Erase…")
+    expect tab.has_text(css("dialog"), "the book remembers their email address")
+    tab.click("Erase")
+    tab.close()
+
+    wait(24h)
+    later = book.rita.open_tab("/candidates")
+    later.click("New candidate")
+    later.type("Full name", "J. Silva")
+    later.type("Email", "JOAO@Example.com")
+    later.click("Save")
+    expect later.texts(css("[aria-pressed=true]")) == ["Declined"]
+    expect later.texts(css(".consent small"))
+      == ["This address declined before. Noted Mar 2, 2027. They're never suggested."]
+  })
+}
+
+test "erasing warns that someone who declined without an address won't be recognized"
+    with test_tabs {
+  play(() => {
+    book = start_book()
+    tab = book.rita.open_tab("/candidates/{add_candidate(book, "João")}")
+    tab.click("Declined")
+    tab.click("Erase…")
+    expect tab.has_text(css("dialog"), "no email address by which to recognize them")
+  })
+}
+
+test "erasing leaves one fingerprint of someone who declined, and nothing of anyone else" {
+  play(() => {
+    book = start_book()
+    (joao, said) = (add_reachable(book, "João", "joao@example.com"), each(Consent.all))
+    note_answer(book, joao, :declined)
+    note_answer(book, joao, said)
+    erase_entry(book, joao)
+    expect ["candidates", "contacts", "answers"].all(name => stored_rows(name).is_empty())
+    expect stored_rows("erased_refusals").size == if said is :declined { 1 } else { 0 }
+  })
+}
+
+test "an entry that races the erasing of someone who declined doesn't get their address unmarked" {
+  play(() => {
+    book = start_book()
+    joao = add_reachable(book, "João", "joao@example.com")
+    note_answer(book, joao, :declined)
+    erasing = Server.candidates.erase(Seen.of(private_file(book, joao)))
+    adding = Server.candidates.add(reachable("J. Silva", "joao@example.com"))
+    simulate(only: [], () => {
+      _ = tasks.map_index(2, i => if i == 0 {
+        book.rita.post_call(erasing)
+      } else {
+        book.rita.post_call(adding)
+      })
+    })
+
+    expect not book.rita.send(Server.candidates.list()).any(it => it.profile.id == joao)
+    expect suggested(book, book.backend).is_empty()
   })
 }

@@ -4,6 +4,7 @@ part of state
 fn is_same_book(before: State, after: State) -> Bool {
   is_same_but_for_answers(before, after)
     and after.answers.all_changes(before.answers, (_, _, _) => false)
+    and after.erased_refusals.all_changes(before.erased_refusals, (_, _, _) => false)
 }
 
 fn is_same_but_for_answers(before: State, after: State) -> Bool {
@@ -12,6 +13,7 @@ fn is_same_but_for_answers(before: State, after: State) -> Bool {
     names: _,
     results: _,
     answers: _,
+    erased_refusals: _,
     age_limit,
     applications,
     offers,

@@ -3,17 +3,25 @@ import calls { Seen }
 import time { Date }
 import server/backend { Tx, User }
 import ./access { Recruiter }
+import ./fingerprints
 import ./office
 import ./on_record
 import ./roles { Role }
 import ./rows { Answer, Consent }
 import ./state { State }
 
-pub data ShownAnswer { candidate_id: Text, consent: Consent, noted_on: Date?, revision: Text }
+pub data ShownAnswer {
+  candidate_id: Text,
+  consent: Consent,
+  noted_on: Date?,
+  revision: Text,
+  address_declined_before: Bool,
+}
 
 pub fn shown(db: State, recruiter: Recruiter, candidate_id: Str) -> ShownAnswer {
   Answer { consent, noted_on, revision } = recruiter.answer(db, candidate_id)
-  ShownAnswer { candidate_id, consent, noted_on, revision }
+  address_declined_before = recruiter.remembers_address_of(db, candidate_id)
+  ShownAnswer { candidate_id, consent, noted_on, revision, address_declined_before }
 }
 
 // This takes the answer that was on the screen, so a late "agreed" can't undo a newer "declined".
@@ -25,7 +33,8 @@ export mutation note(
   seen: Seen<ShownAnswer>,
   consent: Consent,
 ) {
-  // It saves the answer that was given, and touches nothing else.
+  // It saves the answer that was given, and touches no other answer, and nothing that the team
+  // reads.
   spec candidate_id = seen.value.candidate_id
   claim if succeeds { on_record.consent(db, candidate_id) == consent }
   claim db.answers.differs_only_at(old db.answers, candidate_id)
@@ -45,4 +54,29 @@ export mutation note(
   if consent is not :declined { seen.check_unchanged(saved) }
   noted_on = if consent == saved.consent { saved.noted_on } else { office.today(tx.now) }
   db.answers.put(id, access.for_recruiter(Answer { consent, noted_on, revision: tx.new_id() }))
+  if saved.consent is :declined and consent is not :declined {
+    forget_address(edit db, recruiter, id)
+  }
+}
+
+// ## Refusals that outlast an entry
+
+// This is for an entry that's about to be erased.
+pub fn remember_any_refusal(edit db: State, recruiter: Recruiter, id: Str) {
+  if recruiter.answer(db, id).consent is not :declined { return }
+  address = recruiter.contact(db, id).email else return
+  db.erased_refusals.put(fingerprints.of(address), ())
+}
+
+// This is for an entry whose address has just been saved. The day of the first refusal isn't kept.
+pub fn restore_any_refusal(edit db: State, edit tx: Tx, recruiter: Recruiter, id: Str) {
+  if recruiter.answer(db, id).consent is :declined { return }
+  if not recruiter.remembers_address_of(db, id) { return }
+  refusal = Answer { consent: :declined, noted_on: office.today(tx.now), revision: tx.new_id() }
+  db.answers.put(id, access.for_recruiter(refusal))
+}
+
+fn forget_address(edit db: State, recruiter: Recruiter, id: Str) {
+  address = recruiter.contact(db, id).email else return
+  db.erased_refusals.remove(fingerprints.of(address))
 }

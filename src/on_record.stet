@@ -60,5 +60,6 @@ pub spec fn differ_only_in_secrets(db: State, other: State) -> Bool {
     contacts: other.contacts,
     answers: other.answers,
     offers: other.offers,
+    erased_refusals: other.erased_refusals,
   })
 }

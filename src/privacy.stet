@@ -1,5 +1,6 @@
-// Proves that nothing an interviewer is sent depends on contact details, answers or offers. Each
-// export is run on two books that differ in any way in those tables. Nothing calls this code.
+// Proves that nothing an interviewer is sent depends on contact details, answers, remembered
+// addresses or offers. Each export is run on two books that differ in any way in those tables.
+// Nothing calls this code.
 import calls { CallError, Edit, Seen }
 import server/backend { Now, Tx, User }
 import ./account
@@ -34,6 +35,7 @@ fn Trial.twin(self) -> State {
   twin.contacts = copy @other.contacts
   twin.answers = copy @other.answers
   twin.offers = copy @other.offers
+  twin.erased_refusals = copy @other.erased_refusals
   twin
 }
 
@@ -173,7 +175,7 @@ fn Bookkeeping.run(self, user: User, edit db: State, edit tx: Tx) {
     :update_assessment(id, change) => _ = assessments.update(user, edit db, id, change)
     :delete_assessment(seen) => assessments.delete(user, edit db, seen)
     :add_candidate(details) => _ = candidates.add(user, edit db, edit tx, details)
-    :update_candidate(id, change) => _ = candidates.update(user, edit db, id, change)
+    :update_candidate(id, change) => _ = candidates.update(user, edit db, edit tx, id, change)
     :erase_candidate(seen) => candidates.erase(user, edit db, seen)
     :note_answer(seen, said) => consent.note(user, edit db, edit tx, seen, said)
     :record_offer(who, opening, details) =>

@@ -81,7 +81,9 @@ fn take_step(book: Book, edit ids: List<Text>, step: Step) {
 fn expect_matches(book: Book, ids: [Text], model: Model) {
   shortlist = book.rita.send(Server.suggestions.for_opening(book.backend, 1)) else never
   for i, entry in model.entries {
-    expect private_file(book, ids[i]).answer.consent == entry.consent
+    answer = private_file(book, ids[i]).answer
+    expect answer.consent == entry.consent
+    expect answer.address_declined_before == model.remembered.has(entry.address)
     expect shortlist.suggestions.any(it => it.progress.candidate.id == ids[i])
       == (entry.consent is not :declined)
   }

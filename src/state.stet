@@ -7,6 +7,7 @@ import server/private_rows { Private }
 import server/saved_state
 import server/store
 import ./counting { Cutoff }
+import ./fingerprints { Fingerprint }
 import ./office
 import ./on_record
 import ./roles { Role }
@@ -31,6 +32,9 @@ pub type State {
   pub contacts: store.Table<Text, Private<Contact>> = store.Table(),
   pub answers: store.Table<Text, Private<Answer>> = store.Table(),
   pub offers: store.Table<CandidateAndOpening, Private<Offer>> = store.Table(),
+
+  // The addresses of those who were erased while declined. They're for the recruiter alone too.
+  pub erased_refusals: store.Table<Fingerprint, ()> = store.Table(),
 }
 
 pub State is store.Tables

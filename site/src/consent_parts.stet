@@ -44,6 +44,7 @@ pub view ConsentButtons(answer: ShownAnswer, is_hired: Bool) {
       }
     </div>
     <small class="muted">
+      if answer.address_declined_before { "This address declined before. " }
       if answer.noted_on is some(day) { "Noted {locale.date(day)}. " }
       {consequence(answer.consent, is_hired)}
     </small>

@@ -7,16 +7,27 @@ import ../../src/candidates { PrivateFile }
 import ./candidate_form { CandidateDialog }
 import ./consent_parts { ConsentButtons }
 
+fn what_erasing_does(file: PrivateFile) -> Str {
+  if file.answer.consent is not :declined {
+    return "Their results, offers and answer about further contact go too."
+  }
+
+  if file.details.email is none {
+    return "Their results and offers go too. They declined further contact, but have no email address by which to recognize them if they're added again."
+  }
+
+  "Their results and offers go too. They declined further contact, so the book remembers their email address, in a form that can be matched but not read back, and nothing else about them."
+}
+
 pub view PrivateCard(file: PrivateFile) {
   live details = file.details
   live decision = calls.deciding_on(file)
   var is_editing = false
 
   fn erase() {
-    detail = "Their results, offers and answer about further contact go too. This can't be undone."
     if await dialog.confirm(
       "Erase {@details.name} from the book?",
-      detail: detail,
+      detail: "{what_erasing_does(file)} This can't be undone.",
       accept: "Erase",
       is_destructive: true,
     ) {
