@@ -164,6 +164,18 @@ test "an address that was given to someone else by mistake is still remembered a
   })
 }
 
+test "a refusal isn't undone by taking its address off the entry, whether or not that's then erased" {
+  play(() => {
+    book = start_book()
+    joao = add_reachable(book, "João", "joao@example.com")
+    note_answer(book, joao, :declined)
+    set_address(book, joao, each("", "silva@example.com"))
+    if each(false, true) { erase_entry(book, joao) }
+    _ = add_reachable(book, "J. Silva", "joao@example.com")
+    expect suggested(book, book.backend).is_empty()
+  })
+}
+
 test "erasing says what will be remembered, and a later entry says why it's declined"
     with test_tabs {
   play(() => {
