@@ -3,7 +3,6 @@
 import calls
 import server/backend { User }
 import server/private_rows { Private, Reader }
-import ./fingerprints
 import ./on_record
 import ./roles { Role }
 import ./rows { Answer, Assessment, Candidate, Contact, Offer, Opening, Result }
@@ -51,7 +50,7 @@ pub fn Recruiter.answer(self, db: State, candidate_id: Str) -> Answer {
 
 pub fn Recruiter.remembers_address_of(self, db: State, candidate_id: Str) -> Bool {
   address = @contact(db, candidate_id).email else return false
-  db.erased_refusals.has(fingerprints.of(address))
+  db.remembers(address)
 }
 
 pub fn Recruiter.offer(self, db: State, key: CandidateAndOpening) -> Offer {

@@ -85,3 +85,17 @@ fn replaces_refusal_only_by_itself(before: State, after: State) -> Bool {
       and after.answers.all_changes(before.answers, (other_id, _, _) => other_id == id)
   })
 }
+
+fn address_in(contact: Private<Contact>?) -> Email? {
+  stored = try contact
+  stored.read(private_rows.read_as(stored.owner))?.email
+}
+
+fn remembers_declined_addresses(before: State, after: State) -> Bool {
+  after.contacts.all_changes(before.contacts, (id, previous, current) => {
+    address = address_in(previous) else return true
+    address_in(current) == address
+      or not is_refusal(before.answers.get(id))
+      or after.remembers(address)
+  })
+}

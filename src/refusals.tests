@@ -20,26 +20,31 @@ type Step = change_address(Slot, Address) | note(Slot, Consent) | replace(Slot, 
 
 // ## The model
 
-data Entry { address: Address, consent: Consent = :unasked }
+// `former` has the addresses that were taken off it since it was declined.
+data Entry { address: Address, consent: Consent = :unasked, former: List<Address> = [] }
 
 data Model {
   entries: List<Entry> = [Entry { address: :joao }, Entry { address: :maria }],
-  remembered: Set<Address> = Set(),
+  erased: List<Address> = [],
+}
+
+fn Model.remembers(self, address: Address) -> Bool {
+  address is not :blank and (@erased + @entries.flat_map(entry => entry.former)).has(address)
 }
 
 fn Model.apply(edit self, step: Step) {
   match step {
     :change_address(slot, address) => @give(slot, address)
+    :note(slot, :declined) => @entries[Int(slot)].consent = :declined
     :note(slot, consent) => {
-      @entries[Int(slot)].consent = consent
-      if consent is not :declined { @remembered.swap_remove(@entries[Int(slot)].address) }
+      address = copy @entries[Int(slot)].address
+      @entries[Int(slot)] = Entry { address, consent }
+      @erased.retain(it => it != address)
+      for edit entry in @entries { entry.former.retain(it => it != address) }
     }
     :replace(slot, address) => {
-      erased = replace(edit @entries[Int(slot)], Entry { address: :blank })
-      if erased.consent is :declined and erased.address is not :blank {
-        @remembered.add(erased.address)
-      }
-
+      gone = replace(edit @entries[Int(slot)], Entry { address: :blank })
+      if gone.consent is :declined { @erased += gone.former + [gone.address] }
       @give(slot, address)
     }
     :restart => {}
@@ -47,8 +52,11 @@ fn Model.apply(edit self, step: Step) {
 }
 
 fn Model.give(edit self, slot: Slot, address: Address) {
-  @entries[Int(slot)].address = address
-  if @remembered.has(address) { @entries[Int(slot)].consent = :declined }
+  is_remembered = @remembers(address)
+  edit entry = @entries[Int(slot)]
+  if entry.consent is :declined and entry.address != address { entry.former.push(entry.address) }
+  entry.address = address
+  if is_remembered { entry.consent = :declined }
 }
 
 // An address that the other entry has would be refused, so a blank one is given instead.
@@ -83,7 +91,7 @@ fn expect_matches(book: Book, ids: [Text], model: Model) {
   for i, entry in model.entries {
     answer = private_file(book, ids[i]).answer
     expect answer.consent == entry.consent
-    expect answer.address_declined_before == model.remembered.has(entry.address)
+    expect answer.address_declined_before == model.remembers(entry.address)
     expect shortlist.suggestions.any(it => it.progress.candidate.id == ids[i])
       == (entry.consent is not :declined)
   }

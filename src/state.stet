@@ -2,6 +2,7 @@
 part changes
 part references
 
+import email { Email }
 import server/members
 import server/private_rows { Private }
 import server/saved_state
@@ -50,6 +51,10 @@ pub ResultIndexes is store.Indexes<(Text, Text), Result> {
 
 pub fn State.cutoff(self, now: Moment) -> Cutoff {
   Cutoff { today: office.today(now), months: @age_limit }
+}
+
+pub fn State.remembers(self, address: Email) -> Bool {
+  @erased_refusals.has(fingerprints.of(address))
 }
 
 pub const database = saved_state.Database<State>.new()
@@ -112,6 +117,11 @@ pub State is saved_state.Stored {
     by_itself = replaces_refusal_only_by_itself(before, after)
     kept_apart = tx.keeps_rule("a refusal is only replaced by a change of its own", by_itself)
     proved require kept_apart
+
+    none_lost = remembers_declined_addresses(before, after)
+    kept_addresses =
+      tx.keeps_rule("an address that leaves a declined entry is remembered", none_lost)
+    proved require kept_addresses
   }
 
   fn invariants(before: State, after: State, edit checks: saved_state.Checks) {

@@ -1,5 +1,6 @@
 // These tests break each rule on purpose. The mutations never do, so nothing else would notice if a
 // rule were weakened.
+import email { Email }
 import time { Date }
 import ./access { for_recruiter }
 import ./office
@@ -217,5 +218,30 @@ fn expect_keeps_refusal(make_edit: fn(edit State)) {
     })
 
     expect rule == "a refusal is only replaced by a change of its own"
+  }
+}
+
+// ## Remembered addresses
+
+const dis_address = Email.read("di@example.com") else never
+
+fn give_address(edit book: State, candidate_id: Str, address: Email?) {
+  book.contacts.put(candidate_id, for_recruiter(Contact { email: address }))
+}
+
+test "an address that leaves a declined entry is remembered" {
+  var before = sample()
+  (id, is_remembered) = (each("di", "ana"), each(false, true))
+  give_address(edit before, id, dis_address)
+  rule = broken_rule_in(before, "rita", book => {
+    give_address(edit book, id, each(none, Email.read("other@example.com")))
+    if each(false, true) { book.contacts.remove(id) }
+    if is_remembered { book.erased_refusals.put(fingerprints.of(dis_address), ()) }
+  })
+
+  if id == "di" and not is_remembered {
+    expect rule == "an address that leaves a declined entry is remembered"
+  } else {
+    expect rule is none
   }
 }
