@@ -36,12 +36,13 @@ The owner has answered these in TICKET.md. Each says what the app does until it'
 - A refusal stays until the recruiter notes another answer. Someone who declined is never suggested under the same address meanwhile, even after being erased.
 - When someone is erased while Declined, the book remembers their address, in a form that can be matched but not read back. An entry that's given that address becomes Declined in the same change.
 - That address is forgotten only when the recruiter notes another answer for an entry that has it.
+- An address that's edited off a Declined entry is remembered in the same way. It's also forgotten when that entry gets another answer, so erasing someone who isn't Declined leaves nothing.
 - Nobody is suggested twice, or shown as having agreed unless they did.
 - Nobody is ranked below a person who has more assessments left.
 
 ### The book stays whole
 - An opening needs at least one assessment, and lists none twice.
-- Nothing refers to a candidate, an assessment or an opening that's gone. So erasing a candidate leaves nothing about them in the book, but for a remembered address.
+- Nothing refers to a candidate, an assessment or an opening that's gone. So erasing a candidate leaves nothing about them in the book, but for the addresses of one who is Declined.
 
 ## Other rules
 - "Today" is the date in São Paulo, wherever the reader is.

@@ -4,7 +4,7 @@ A lone recruiter's book of past finalists. Each opening lists the assessments th
 
 [NOTES.md](NOTES.md) has the rules, and the questions that the brief left open.
 
-Someone who declined is recognized by their email address, even after being erased. **With no address, or a different one, they can't be recognized,** and a new entry for them is suggested. The address is kept as a SHA-256 hash, which can't be read back, though the recruiter or anyone with the data folder can test a guess.
+Someone who declined is recognized by their email address, even after they're erased or it's edited off their entry. **With no address, or a different one, they can't be recognized,** and a new entry for them is suggested. The address is kept as a SHA-256 hash, which can't be read back, though the recruiter or anyone with the data folder can test a guess.
 
 ## Starting it
 It's written in Stet. `stet run` and the tests need Node 22.15 or later, and some tests need Chromium.

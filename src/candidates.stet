@@ -132,6 +132,7 @@ fn save(edit db: State, edit tx: Tx, recruiter: Recruiter, id: Str, details: Can
   }
 
   if details.email is some(address) { check_address_is_free(db, recruiter, id, address) }
+  consent.remember_any_former_address(edit db, recruiter, id, details.email)
   contact = Contact { email: details.email, phone: details.phone, notes: details.notes }
   db.candidates.put(id, Candidate { name: details.name, headline: details.headline })
   db.contacts.put(id, access.for_recruiter(contact))

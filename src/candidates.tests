@@ -188,7 +188,7 @@ test "erasing says what will be remembered, and a later entry says why it's decl
     tab.click("Declined")
     expect not tab.has_text(css("aside"), "declined before")
     tab.click("Erase…")
-    expect tab.has_text(css("dialog"), "the book remembers their email address")
+    expect tab.has_text(css("dialog"), "the book remembers each email address")
     tab.click("Erase")
     tab.close()
 
@@ -211,19 +211,25 @@ test "erasing warns that someone who declined without an address won't be recogn
     tab = book.rita.open_tab("/candidates/{add_candidate(book, "João")}")
     tab.click("Declined")
     tab.click("Erase…")
-    expect tab.has_text(css("dialog"), "no email address by which to recognize them")
+    expect tab.has_text(css("dialog"), "they may not be recognized")
   })
 }
 
-test "erasing leaves one fingerprint of someone who declined, and nothing of anyone else" {
+test "erasing leaves just the fingerprints of someone who declined, and nothing of anyone else" {
   play(() => {
     book = start_book()
     (joao, said) = (add_reachable(book, "João", "joao@example.com"), each(Consent.all))
     note_answer(book, joao, :declined)
+    has_moved = each(false, true)
+    set_address(book, joao, if has_moved { "silva@example.com" } else { "joao@example.com" })
     note_answer(book, joao, said)
     erase_entry(book, joao)
-    expect ["candidates", "contacts", "answers"].all(name => stored_rows(name).is_empty())
-    expect stored_rows("erased_refusals").size == if said is :declined { 1 } else { 0 }
+    for name in ["candidates", "contacts", "answers", "former_addresses"] {
+      expect stored_rows(name).is_empty()
+    }
+
+    address_count = if has_moved { 2 } else { 1 }
+    expect stored_rows("erased_refusals").size == if said is :declined { address_count } else { 0 }
   })
 }
 

@@ -5,6 +5,7 @@ fn is_same_book(before: State, after: State) -> Bool {
   is_same_but_for_answers(before, after)
     and after.answers.all_changes(before.answers, (_, _, _) => false)
     and after.erased_refusals.all_changes(before.erased_refusals, (_, _, _) => false)
+    and after.former_addresses.all_changes(before.former_addresses, (_, _, _) => false)
 }
 
 fn is_same_but_for_answers(before: State, after: State) -> Bool {
@@ -14,6 +15,7 @@ fn is_same_but_for_answers(before: State, after: State) -> Bool {
     results: _,
     answers: _,
     erased_refusals: _,
+    former_addresses: _,
     age_limit,
     applications,
     offers,

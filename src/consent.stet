@@ -1,5 +1,6 @@
 // What each candidate has said about being contacted again.
 import calls { Seen }
+import email { Email }
 import time { Date }
 import server/backend { Tx, User }
 import ./access { Recruiter }
@@ -55,17 +56,39 @@ export mutation note(
   noted_on = if consent == saved.consent { saved.noted_on } else { office.today(tx.now) }
   db.answers.put(id, access.for_recruiter(Answer { consent, noted_on, revision: tx.new_id() }))
   if saved.consent is :declined and consent is not :declined {
-    forget_address(edit db, recruiter, id)
+    forget_addresses(edit db, recruiter, id)
   }
 }
 
-// ## Refusals that outlast an entry
+// ## Refusals that outlast an entry, or its address
 
 // This is for an entry that's about to be erased.
 pub fn remember_any_refusal(edit db: State, recruiter: Recruiter, id: Str) {
-  if recruiter.answer(db, id).consent is not :declined { return }
-  address = recruiter.contact(db, id).email else return
-  db.erased_refusals.put(fingerprints.of(address), ())
+  for key in db.former_addresses.all().under(id).keys() {
+    db.former_addresses.remove(key)
+    db.erased_refusals.put(key.1, ())
+  }
+
+  if declined_address(db, recruiter, id) is some(address) {
+    db.erased_refusals.put(fingerprints.of(address), ())
+  }
+}
+
+// This is for an entry that's about to be given `new_address`.
+pub fn remember_any_former_address(
+  edit db: State,
+  recruiter: Recruiter,
+  id: Str,
+  new_address: Email?,
+) {
+  if declined_address(db, recruiter, id) is some(address) and new_address != address {
+    db.former_addresses.put((id, fingerprints.of(address)), ())
+  }
+}
+
+fn declined_address(db: State, recruiter: Recruiter, id: Str) -> Email? {
+  if recruiter.answer(db, id).consent is not :declined { return none }
+  recruiter.contact(db, id).email
 }
 
 // This is for an entry whose address has just been saved. The day of the first refusal isn't kept.
@@ -76,7 +99,11 @@ pub fn restore_any_refusal(edit db: State, edit tx: Tx, recruiter: Recruiter, id
   db.answers.put(id, access.for_recruiter(refusal))
 }
 
-fn forget_address(edit db: State, recruiter: Recruiter, id: Str) {
-  address = recruiter.contact(db, id).email else return
-  db.erased_refusals.remove(fingerprints.of(address))
+// Forgets the address that an entry has, whoever left it, and the former ones that this entry left.
+fn forget_addresses(edit db: State, recruiter: Recruiter, id: Str) {
+  current = recruiter.contact(db, id).email.map(address => fingerprints.of(address))
+  if current is some(fingerprint) { db.erased_refusals.remove(fingerprint) }
+  for key in db.former_addresses.all().keys() {
+    if key.0 == id or key.1 == current { db.former_addresses.remove(key) }
+  }
 }

@@ -2,6 +2,7 @@
 // shares only `office.today` with the code that it judges.
 import server/private_rows
 import ./counting { Cutoff }
+import ./fingerprints { Fingerprint }
 import ./office
 import ./rows { Consent, Result }
 import ./state { CandidateAndOpening, State }
@@ -44,6 +45,12 @@ pub spec fn consent(db: State, candidate_id: Str) -> Consent? {
   stored.read(private_rows.read_as(stored.owner))?.consent
 }
 
+pub spec fn remembers(db: State, address: Fingerprint) -> Bool {
+  db.erased_refusals.row(address) is not none or any key: (Text, Fingerprint) {
+    key.1 == address and db.former_addresses.row(key) is not none
+  }
+}
+
 pub spec fn is_hired(db: State, candidate_id: Str) -> Bool {
   opaque
 
@@ -61,5 +68,6 @@ pub spec fn differ_only_in_secrets(db: State, other: State) -> Bool {
     answers: other.answers,
     offers: other.offers,
     erased_refusals: other.erased_refusals,
+    former_addresses: other.former_addresses,
   })
 }

@@ -36,6 +36,7 @@ fn Trial.twin(self) -> State {
   twin.answers = copy @other.answers
   twin.offers = copy @other.offers
   twin.erased_refusals = copy @other.erased_refusals
+  twin.former_addresses = copy @other.former_addresses
   twin
 }
 

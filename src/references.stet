@@ -11,6 +11,7 @@ fn has_what_rows_name(before: State, after: State) -> Bool {
     answers,
     applications,
     offers,
+    former_addresses,
     ..,
   } = after
 
@@ -20,6 +21,10 @@ fn has_what_rows_name(before: State, after: State) -> Bool {
   })
     and contacts.all_changes(before.contacts, (id, _, row) => row is none or candidates.has(id))
     and answers.all_changes(before.answers, (id, _, row) => row is none or candidates.has(id))
+    and former_addresses.all_changes(
+      before.former_addresses,
+      (key, _, row) => row is none or candidates.has(key.0),
+    )
     and applications.all_changes(
       before.applications,
       (key, _, row) => row is none or (candidates.has(key.0) and openings.has(key.1)),
@@ -69,4 +74,5 @@ fn State.has_anything_about(self, candidate_id: Str) -> Bool {
     or @results.count_under(candidate_id) > 0
     or @applications.count_under(candidate_id) > 0
     or @offers.count_under(candidate_id) > 0
+    or @former_addresses.count_under(candidate_id) > 0
 }

@@ -34,8 +34,10 @@ pub type State {
   pub answers: store.Table<Text, Private<Answer>> = store.Table(),
   pub offers: store.Table<CandidateAndOpening, Private<Offer>> = store.Table(),
 
-  // The addresses of those who were erased while declined. They're for the recruiter alone too.
+  // The addresses that are remembered as having declined, which are for the recruiter alone too.
+  // A former address is one that was taken off a declined entry, and is under that entry's id.
   pub erased_refusals: store.Table<Fingerprint, ()> = store.Table(),
+  pub former_addresses: store.Table<(Text, Fingerprint), ()> = store.Table(),
 }
 
 pub State is store.Tables
@@ -54,7 +56,10 @@ pub fn State.cutoff(self, now: Moment) -> Cutoff {
 }
 
 pub fn State.remembers(self, address: Email) -> Bool {
-  @erased_refusals.has(fingerprints.of(address))
+  claim result == on_record.remembers(self, fingerprints.of(address))
+
+  wanted = fingerprints.of(address)
+  @erased_refusals.has(wanted) or @former_addresses.all().keys().any(key => key.1 == wanted)
 }
 
 pub const database = saved_state.Database<State>.new()

@@ -68,6 +68,8 @@ test "only the recruiter keeps the book" {
   expect_only_recruiter(book => book.applications.put(("ana", "backend"), active))
   expect_only_recruiter(book => book.answers.put("ana", for_recruiter(Answer { consent: :agreed })))
   expect_only_recruiter(book => { book.age_limit = 24 })
+  expect_only_recruiter(book => book.erased_refusals.put(dis_fingerprint, ()))
+  expect_only_recruiter(book => book.former_addresses.put(("di", dis_fingerprint), ()))
   expect_only_recruiter(book => book.candidates.put("ana", Candidate { name: "Anna" }))
   expect_only_recruiter(book => book.contacts.put("ana", for_recruiter(Contact { phone: "11" })))
   expect_only_recruiter(book => book.openings.put("mobile", opening_for("coding")))
@@ -96,6 +98,7 @@ test "a row only refers to what's in the book" {
     == rule
   expect broken_rule("rita", book => book.offers.put(("ana", "mobile"), for_recruiter(offer)))
     == rule
+  expect broken_rule("rita", book => book.former_addresses.put(("bo", dis_fingerprint), ())) == rule
   chess = result_by("ivo", :passed, assessment_id: "chess")
   expect broken_rule("ivo", book => book.results.put(("ana", "1"), chess)) == rule
 }
@@ -119,6 +122,10 @@ test "each kind of reference is enough by itself to keep a row" {
   expect_is_kept(
     book => book.candidates.remove("bo"),
     book => book.offers.put(key, for_recruiter(offer)),
+  )
+  expect_is_kept(
+    book => book.candidates.remove("bo"),
+    book => book.former_addresses.put(("bo", dis_fingerprint), ()),
   )
   expect_is_kept(
     book => book.openings.remove("backend"),
@@ -224,6 +231,7 @@ fn expect_keeps_refusal(make_edit: fn(edit State)) {
 // ## Remembered addresses
 
 const dis_address = Email.read("di@example.com") else never
+const dis_fingerprint = fingerprints.of(dis_address)
 
 fn give_address(edit book: State, candidate_id: Str, address: Email?) {
   book.contacts.put(candidate_id, for_recruiter(Contact { email: address }))
@@ -236,7 +244,7 @@ test "an address that leaves a declined entry is remembered" {
   rule = broken_rule_in(before, "rita", book => {
     give_address(edit book, id, each(none, Email.read("other@example.com")))
     if each(false, true) { book.contacts.remove(id) }
-    if is_remembered { book.erased_refusals.put(fingerprints.of(dis_address), ()) }
+    if is_remembered { book.erased_refusals.put(dis_fingerprint, ()) }
   })
 
   if id == "di" and not is_remembered {

@@ -4,19 +4,17 @@ import icons { Icon }
 import router
 import widgets/dialog
 import ../../src/candidates { PrivateFile }
+import ../../src/rows { Consent }
 import ./candidate_form { CandidateDialog }
 import ./consent_parts { ConsentButtons }
 
-fn what_erasing_does(file: PrivateFile) -> Str {
-  if file.answer.consent is not :declined {
-    return "Their results, offers and answer about further contact go too."
-  }
+const what_goes = "Their results, offers and answer about further contact go too."
+const what_stays = "Their results and offers go too. They declined further contact, so the book remembers each email address that they've had since, in a form that can be matched but not read back, and nothing else about them."
 
-  if file.details.email is none {
-    return "Their results and offers go too. They declined further contact, but have no email address by which to recognize them if they're added again."
-  }
-
-  "Their results and offers go too. They declined further contact, so the book remembers their email address, in a form that can be matched but not read back, and nothing else about them."
+table what_erasing_does(said: Consent, has_address: Bool) -> Text {
+  :declined | true  => what_stays
+  :declined | false => "{what_stays} They have none now, so they may not be recognized if they're added again."
+  _         | _     => what_goes
 }
 
 pub view PrivateCard(file: PrivateFile) {
@@ -25,9 +23,10 @@ pub view PrivateCard(file: PrivateFile) {
   var is_editing = false
 
   fn erase() {
+    effect = what_erasing_does(file.answer.consent, has_address: @details.email is not none)
     if await dialog.confirm(
       "Erase {@details.name} from the book?",
-      detail: "{what_erasing_does(file)} This can't be undone.",
+      detail: "{effect} This can't be undone.",
       accept: "Erase",
       is_destructive: true,
     ) {
