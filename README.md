@@ -34,6 +34,8 @@ To check a change, run `stet prove --thorough` and `stet test --thorough --scrip
 - Only the recruiter changes assessments, openings, candidates, who is in an opening, answers about contact, offers, the age limit or a colleague's name.
 - Nobody whose saved answer is "declined" is brought into an opening.
 - A saved "declined" is deleted only with its candidate, and replaced only by a change that alters no other answer, and nothing else about any candidate. Noting an answer saves the one that was given.
+- When a declined entry loses its address, by an edit or by being erased, that address is remembered. Erasing anyone else adds none.
+- An entry that's given a remembered address is declined in the same change, and stays so until the address is changed or forgotten. An address is forgotten only when another answer replaces the refusal of an entry that has it, or of the entry that it was edited off.
 
 **What's accepted** (src/results.stet, src/pipeline.stet, src/consent.stet, src/age_limit.stet)
 - A result is accepted exactly when its candidate and assessment are in the book and its day has come. The recruiter can pick up anyone who hasn't declined, for any open opening.
@@ -50,6 +52,7 @@ To check a change, run `stet prove --thorough` and `stet test --thorough --scrip
 - They trust Stet's store and its sign-in, and take today's date from `office.today`, which is only tested.
 - The rules about changes don't cover rows that an earlier release saved. Nor can they tell who meant what: a new route that did nothing but replace one refusal would pass.
 - They go by entries, addresses and accounts, and not by people. Two colleagues can share a name (NOTES.md, question 10).
+- That no other entry already has an address when it's first remembered rests on addresses being unique, which is only tested. So is the hash of an address.
 - Privacy doesn't cover timing, or what the recruiter chooses to do. An interviewer who sees someone picked up knows that they hadn't declined.
 
 ## What's checked at run time
@@ -57,7 +60,7 @@ To check a change, run `stet prove --thorough` and `stet test --thorough --scrip
 - That each value from a form is within its limits, as that an opening has at least one assessment, and none twice.
 
 ## What's only tested
-- That the other changes which should be allowed are saved, and that each is saved just once, through lost replies, races and crashes. src/model.tests compares the whole server with a plain model, and a script times the reads on 2,000 candidates, and on one who has 4,000 results.
+- That the other changes which should be allowed are saved, and that each is saved just once, through lost replies, races and crashes. src/model.tests and src/refusals.tests compare the server with plain models, and a script times the reads on 2,000 candidates, and on one who has 4,000 results.
 - Which results are listed as the ones you entered last, the passes in the list of candidates, the count of passes beside the age limit, the offers and warnings beside a person, and the order of the other lists.
 - That a visitor, or someone who has signed out or left, is refused even with their old ids, that a demoted recruiter loses that role's routes, and that only the recruiter manages the team.
 - That assessments' names and candidates' addresses are unique, that a repeated answer keeps its date, that an offer isn't dated in the future, and that closing an opening stops its interviews.

@@ -6,7 +6,9 @@ import server/backend { Now, Tx, User }
 import ./access { Recruiter }
 import ./consent { ShownAnswer }
 import ./counting
+import ./fingerprints { Fingerprint }
 import ./offers { ShownOffer }
+import ./on_record
 import ./rows { Candidate, Consent, Contact, Line, Name, Notes }
 import ./state { State }
 
@@ -85,6 +87,13 @@ export mutation update(
 
 // This is for someone who asks to be forgotten.
 export mutation erase(user: User, edit db: State, seen: Seen<PrivateFile>) {
+  // Unless they're declined, it leaves no address remembered that wasn't already.
+  claim if on_record.consent(old db, seen.value.id) != :declined {
+    every address: Fingerprint {
+      if on_record.remembers(db, address) { on_record.remembers(old db, address) }
+    }
+  }
+
   id = seen.value.id
   recruiter = access.recruiter(user)
   seen.check_unchanged(file_of(db, recruiter, id))

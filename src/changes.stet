@@ -101,3 +101,50 @@ fn remembers_declined_addresses(before: State, after: State) -> Bool {
       or after.remembers(address)
   })
 }
+
+// An entry isn't given a remembered address without a refusal, and doesn't lose that refusal while
+// its address is still remembered.
+fn declines_remembered_addresses(before: State, after: State) -> Bool {
+  after.contacts.all_changes(before.contacts, (id, _, _) => is_declined_if_remembered(after, id))
+    and after.answers.all_changes(before.answers, (id, previous, _) => {
+      not is_refusal(previous) or is_declined_if_remembered(after, id)
+    })
+}
+
+fn is_declined_if_remembered(db: State, candidate_id: Str) -> Bool {
+  address = address_in(db.contacts.get(candidate_id)) else return true
+  is_refusal(db.answers.get(candidate_id)) or not db.remembers(address)
+}
+
+fn forgets_only_for_an_answer(before: State, after: State) -> Bool {
+  keeps_erased = after.erased_refusals.all_changes(before.erased_refusals, (address, _, kept) => {
+    kept is not none or lifts_refusal_at(before, after, address)
+  })
+
+  keeps_former = after.former_addresses.all_changes(
+    before.former_addresses,
+    ((left_by, address), _, kept) => {
+      kept is not none
+        or after.erased_refusals.has(address)
+        or lifts_refusal_of(before, after, left_by)
+        or lifts_refusal_at(before, after, address)
+    },
+  )
+
+  keeps_erased and keeps_former
+}
+
+fn lifts_refusal_of(before: State, after: State, candidate_id: Str) -> Bool {
+  answer = after.answers.get(candidate_id)
+  is_refusal(before.answers.get(candidate_id)) and answer is not none and not is_refusal(answer)
+}
+
+fn lifts_refusal_at(before: State, after: State, address: Fingerprint) -> Bool {
+  after.contacts.all()
+    .keys()
+    .any(id => lifts_refusal_of(before, after, id) and has_address(after, id, address))
+}
+
+fn has_address(db: State, candidate_id: Str, wanted: Fingerprint) -> Bool {
+  address_in(db.contacts.get(candidate_id)) is some(address) and fingerprints.of(address) == wanted
+}

@@ -4,7 +4,7 @@ import email { Email }
 import time { Date }
 import server/backend { Tx, User }
 import ./access { Recruiter }
-import ./fingerprints
+import ./fingerprints { Fingerprint }
 import ./office
 import ./on_record
 import ./roles { Role }
@@ -64,7 +64,37 @@ export mutation note(
 
 // This is for an entry that's about to be erased.
 pub fn remember_any_refusal(edit db: State, recruiter: Recruiter, id: Str) {
-  for key in db.former_addresses.all().under(id).keys() {
+  spec declined_under = if on_record.consent(old db, id) == :declined {
+    on_record.address(old db, id)
+  } else {
+    none
+  }
+
+  claim changes_only_addresses(old db, db)
+  claim every key: (Text, Fingerprint) {
+    (db.former_addresses.row(key) is not none)
+      == (key.0 != id and (old db.former_addresses).row(key) is not none)
+  }
+
+  claim every address: Fingerprint {
+    (db.erased_refusals.row(address) is not none)
+      == ((old db.erased_refusals).row(address) is not none
+        or (old db.former_addresses).row((id, address)) is not none
+        or declined_under == address)
+  }
+
+  keys = db.former_addresses.all().under(id).keys()
+  for done, key in keys {
+    invariant every other: (Text, Fingerprint) {
+      (db.former_addresses.row(other) is not none)
+        == (not keys[..done].has(other) and (old db.former_addresses).row(other) is not none)
+    }
+
+    invariant every address: Fingerprint {
+      (db.erased_refusals.row(address) is not none)
+        == (keys[..done].has((id, address)) or (old db.erased_refusals).row(address) is not none)
+    }
+
     db.former_addresses.remove(key)
     db.erased_refusals.put(key.1, ())
   }
@@ -101,9 +131,29 @@ pub fn restore_any_refusal(edit db: State, edit tx: Tx, recruiter: Recruiter, id
 
 // Forgets the address that an entry has, whoever left it, and the former ones that this entry left.
 fn forget_addresses(edit db: State, recruiter: Recruiter, id: Str) {
+  spec theirs = on_record.address(old db, id)
+  claim changes_only_addresses(old db, db)
+  claim every address: Fingerprint {
+    (db.erased_refusals.row(address) is not none)
+      == (theirs != address and (old db.erased_refusals).row(address) is not none)
+  }
+
+  claim every key: (Text, Fingerprint) {
+    (db.former_addresses.row(key) is not none)
+      == (key.0 != id and theirs != key.1 and (old db.former_addresses).row(key) is not none)
+  }
+
   current = recruiter.contact(db, id).email.map(address => fingerprints.of(address))
   if current is some(fingerprint) { db.erased_refusals.remove(fingerprint) }
   for key in db.former_addresses.all().keys() {
     if key.0 == id or key.1 == current { db.former_addresses.remove(key) }
   }
+}
+
+spec fn changes_only_addresses(before: State, after: State) -> Bool {
+  identical(after, State {
+    ..before,
+    erased_refusals: after.erased_refusals,
+    former_addresses: after.former_addresses,
+  })
 }

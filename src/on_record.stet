@@ -1,5 +1,5 @@
 // What the saved book says, for the claims about replies. This reads the tables themselves, and
-// shares only `office.today` with the code that it judges.
+// shares only `office.today` and `fingerprints.of` with the code that it judges.
 import server/private_rows
 import ./counting { Cutoff }
 import ./fingerprints { Fingerprint }
@@ -45,10 +45,14 @@ pub spec fn consent(db: State, candidate_id: Str) -> Consent? {
   stored.read(private_rows.read_as(stored.owner))?.consent
 }
 
-pub spec fn remembers(db: State, address: Fingerprint) -> Bool {
-  db.erased_refusals.row(address) is not none or any key: (Text, Fingerprint) {
-    key.1 == address and db.former_addresses.row(key) is not none
-  }
+pub spec fn address(db: State, candidate_id: Str) -> Fingerprint? {
+  stored = try db.contacts.row(candidate_id)
+  fingerprints.of(try stored.read(private_rows.read_as(stored.owner))?.email)
+}
+
+pub spec fn remembers(db: State, wanted: Fingerprint) -> Bool {
+  db.erased_refusals.row(wanted) is not none
+    or any key: (Text, Fingerprint) { key.1 == wanted and db.former_addresses.row(key) is not none }
 }
 
 pub spec fn is_hired(db: State, candidate_id: Str) -> Bool {

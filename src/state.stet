@@ -127,6 +127,14 @@ pub State is saved_state.Stored {
     kept_addresses =
       tx.keeps_rule("an address that leaves a declined entry is remembered", none_lost)
     proved require kept_addresses
+
+    all_declined = declines_remembered_addresses(before, after)
+    kept_declined = tx.keeps_rule("an entry with a remembered address is declined", all_declined)
+    proved require kept_declined
+
+    none_forgotten = forgets_only_for_an_answer(before, after)
+    kept_memory = tx.keeps_rule("an address is only forgotten for another answer", none_forgotten)
+    proved require kept_memory
   }
 
   fn invariants(before: State, after: State, edit checks: saved_state.Checks) {

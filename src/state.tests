@@ -253,3 +253,47 @@ test "an address that leaves a declined entry is remembered" {
     expect rule is none
   }
 }
+
+// Di's address is remembered, as someone's who was erased, or as one that Edu used to have.
+fn remembering(is_former: Bool) -> State {
+  var book = sample()
+  if is_former {
+    book.former_addresses.put(("edu", dis_fingerprint), ())
+  } else {
+    book.erased_refusals.put(dis_fingerprint, ())
+  }
+
+  book
+}
+
+fn forget(edit book: State) {
+  book.erased_refusals.remove(dis_fingerprint)
+  book.former_addresses.remove(("edu", dis_fingerprint))
+}
+
+test "an entry with a remembered address is declined" {
+  rule = "an entry with a remembered address is declined"
+  var before = remembering(is_former: each(false, true))
+  expect broken_rule_in(before, "rita", book => give_address(edit book, "ana", dis_address)) == rule
+  expect broken_rule_in(before, "rita", book => give_address(edit book, "di", dis_address)) is none
+  give_address(edit before, "di", dis_address)
+  expect broken_rule_in(before, "rita", book => note(edit book, "di", each(:agreed, :unasked)))
+    == rule
+}
+
+test "an address is only forgotten for another answer" {
+  rule = "an address is only forgotten for another answer"
+  is_former = each(false, true)
+  var before = remembering(is_former)
+  give_address(edit before, "di", dis_address)
+  expect broken_rule_in(before, "rita", forget) == rule
+
+  answered = each("ana", "di", "edu")
+  broken = broken_rule_in(before, "rita", book => {
+    note(edit book, answered, :agreed)
+    forget(edit book)
+  })
+
+  may_forget = answered == "di" or (answered == "edu" and is_former)
+  expect if may_forget { broken is none } else { broken == rule }
+}
