@@ -42,6 +42,28 @@ test "an old screen can't undo a refusal, even one that was taken back and repea
   })
 }
 
+test "the page asks before it replaces a refusal, and never before it saves one" with test_tabs {
+  play(() => {
+    book = start_book()
+    maria = add_candidate(book, "Maria")
+    note_answer(book, maria, :declined)
+    refusal = private_file(book, maria).answer
+    wait(24h)
+    tab = book.rita.open_tab("/candidates/{maria}")
+    tab.click("Not asked")
+    expect suggested(book, book.backend).is_empty()
+    expect tab.has_text(css("dialog"), "Maria") and tab.has_text(css("dialog"), "Mar 1, 2027")
+    if each(false, true) { tab.click("Cancel") } else { tab.press("escape") }
+    expect private_file(book, maria).answer == refusal
+
+    tab.click("Agreed")
+    tab.click("Replace it")
+    expect suggested(book, book.backend) == ["Maria 3"]
+    tab.click("Declined")
+    expect tab.count(css("dialog")) == 0 and private_file(book, maria).answer.consent is :declined
+  })
+}
+
 test "a slip onto Agreed is taken back by Declined, before the slip has been saved" with test_tabs {
   play(() => {
     book = start_book()
