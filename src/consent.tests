@@ -101,6 +101,30 @@ test "of two quick presses, a last Declined is saved, and no other is dropped wi
   })
 }
 
+type RefusalNoted = before_opening | just_now | elsewhere
+
+test "however a refusal was noted, no presses replace it unless that's confirmed" with test_tabs {
+  set_time_limit(2m)
+  play(() => {
+    book = start_book()
+    (ana, noted) = (add_candidate(book, "Ana"), each(RefusalNoted.all))
+    if noted is :before_opening { note_answer(book, ana, :declined) }
+    tab = book.rita.open_tab("/candidates/{ana}")
+    tab.set_network(each(:ok, :late_request(2s), :lost_reply(1)), optional: true)
+    if noted is :just_now { tab.click("Declined") }
+    if noted is :elsewhere { note_answer(book, ana, :declined) }
+
+    // The presses come before the screen has caught up, and after.
+    button = each("Agreed", "Not asked")
+    for _ in 0..3 {
+      tab.click(button)
+      if tab.is_visible("Cancel") { tab.click("Cancel") }
+      wait(10s)
+      expect private_file(book, ana).answer.consent is :declined
+    }
+  })
+}
+
 test "Declined is saved at the first press, even if the answer has just changed elsewhere"
     with test_tabs {
   play(() => {
