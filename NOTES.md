@@ -3,7 +3,6 @@
 ## Open questions
 The owner has answered these in TICKET.md. Each says what the app does until it's mended.
 
-7. **May a refusal be put back to "Not asked"?** Yes, at one press, so that a slip can be undone. They're then suggested without having agreed, and no trace of the refusal is shown. The alternatives are to ask first, or to let only "Agreed" replace it.
 10. **May an interviewer choose any name?** Yes, even a colleague's, and their results are then shown under it. That gives them no power over the colleague's results, but a reader can't tell whose is whose. The alternative is that only the recruiter names people.
 11. **Should there be a limit on the results that one person enters?** There's none. With a script, an interviewer can give one candidate 10,000 results with the longest notes, and that candidate's page then fails to load. At 20,000 the suggestions fail too. The alternative is a daily limit for each account.
 12. **Does disabling a recruiter end the invitations that they sent?** No. Those work for their week, with the role that they gave, unless they're deleted from Team. The alternative is to withdraw them all.
@@ -33,6 +32,7 @@ The owner has answered these in TICKET.md. Each says what the app does until it'
 - A failure rules nobody out. It's shown, and that assessment is left for them to take again.
 - Someone who declined further contact is never suggested, and can't be brought into an opening.
 - A refusal is always saved, however out of date the recruiter's screen is.
+- Before either other answer replaces Declined, the page asks the recruiter to confirm, naming the person and the day that the refusal was noted. Pressing Declined never asks.
 - A refusal stays until the recruiter notes another answer. Someone who declined is never suggested under the same address meanwhile, even after being erased.
 - When someone is erased while Declined, the book remembers their address, in a form that can be matched but not read back. An entry that's given that address becomes Declined in the same change.
 - That address is forgotten only when the recruiter notes another answer for an entry that has it.

@@ -64,7 +64,7 @@ To check a change, run `stet prove --thorough` and `stet test --thorough --scrip
 - Which results are listed as the ones you entered last, the passes in the list of candidates, the count of passes beside the age limit, the offers and warnings beside a person, and the order of the other lists.
 - That a visitor, or someone who has signed out or left, is refused even with their old ids, that a demoted recruiter loses that role's routes, and that only the recruiter manages the team.
 - That assessments' names and candidates' addresses are unique, that a repeated answer keeps its date, that an offer isn't dated in the future, and that closing an opening stops its interviews.
-- Everything on the page.
+- Everything on the page, including the question that it asks before a refusal is replaced.
 
 ## Reading the code
 In src/, start with rows.stet and state.stet for what's saved, access.stet for who may see it, and counting.stet and ranking.stet for the idea. on_record.stet and privacy.stet are only for proofs. Most other files there export what the screens in site/src/ call.

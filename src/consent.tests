@@ -1,5 +1,5 @@
 import tasks
-import test_tabs { css }
+import test_tabs { BrowserTab, css }
 import server/scenarios { becomes_true, wait }
 import ./counting { day }
 import ./fixtures { add_candidate, note_answer, private_file, start_book }
@@ -72,6 +72,7 @@ test "a slip onto Agreed is taken back by Declined, before the slip has been sav
     tab = book.rita.open_tab("/candidates/{ana}")
     tab.set_network(:late_request(2s))
     tab.click("Agreed")
+    tab.click("Replace it")
     tab.click("Declined")
     wait(20s)
     expect suggested(book, book.backend).is_empty()
@@ -84,6 +85,11 @@ table button_for(said: Consent) -> Str {
   :declined => "Declined"
 }
 
+fn press_and_confirm(tab: BrowserTab, said: Consent) {
+  tab.click(button_for(said))
+  if said is not :declined and tab.is_visible("Replace it") { tab.click("Replace it") }
+}
+
 test "of two quick presses, a last Declined is saved, and no other is dropped without a word"
     with test_tabs {
   set_time_limit(2m)
@@ -93,8 +99,8 @@ test "of two quick presses, a last Declined is saved, and no other is dropped wi
     note_answer(book, ana, each(Consent.all))
     tab = book.rita.open_tab("/candidates/{ana}")
     tab.set_network(each(:late_request(2s), :lost_reply(1)), optional: true)
-    tab.click(button_for(each(Consent.all)))
-    tab.click(button_for(last))
+    press_and_confirm(tab, each(Consent.all))
+    press_and_confirm(tab, last)
     wait(5s)
     is_told = tab.has_text(css("body"), "That didn't go through")
     expect private_file(book, ana).answer.consent == last or (is_told and last is not :declined)
@@ -122,6 +128,21 @@ test "however a refusal was noted, no presses replace it unless that's confirmed
       wait(10s)
       expect private_file(book, ana).answer.consent is :declined
     }
+  })
+}
+
+test "a confirmation doesn't cover a refusal that was noted while its question was open"
+    with test_tabs {
+  play(() => {
+    book = start_book()
+    ana = add_candidate(book, "Ana")
+    note_answer(book, ana, :declined)
+    tab = book.rita.open_tab("/candidates/{ana}")
+    tab.click("Agreed")
+    note_answer(book, ana, :declined)
+    wait(each(0s, 15s))
+    tab.click("Replace it")
+    expect private_file(book, ana).answer.consent is :declined
   })
 }
 

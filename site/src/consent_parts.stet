@@ -1,6 +1,7 @@
 // A candidate's answer about further contact.
 import calls { Seen }
 import locale
+import widgets/dialog
 import ../../src/consent { ShownAnswer }
 import ../../src/rows { Consent }
 
@@ -23,15 +24,30 @@ pub view ConsentStatus(said: Consent) {
   </span>
 }
 
-pub view ConsentButtons(answer: ShownAnswer, is_hired: Bool) {
+pub view ConsentButtons(name: Str, answer: ShownAnswer, is_hired: Bool) {
   live decision = calls.deciding_on(answer)
 
   // Even the answer that's showing is sent, since another may be on its way to replace it.
   fn note(said: Consent) {
-    if said is not :declined { return await Server.consent.note(@decision.seen, said) }
+    if said is :declined {
+      // allow(unchecked-edit): a refusal is saved whatever has changed.
+      return await Server.consent.note(Seen.of(answer), said)
+    }
 
-    // allow(unchecked-edit): a refusal is saved whatever has changed.
-    await Server.consent.note(Seen.of(answer), said)
+    // The server turns this away if it has a refusal that the screen didn't show.
+    if answer.consent is not :declined or await confirm_replacing(said) {
+      await Server.consent.note(@decision.seen, said)
+    }
+  }
+
+  fn confirm_replacing(said: Consent) -> Bool {
+    noted = if answer.noted_on is some(day) { "It was noted on {locale.date(day)}. " } else { "" }
+    await dialog.confirm(
+      "Replace {name}'s refusal with “{consent_label(said)}”?",
+      detail: "{noted}{consequence(said, is_hired)}",
+      accept: "Replace it",
+      is_destructive: true,
+    )
   }
 
   <div class="stack consent">

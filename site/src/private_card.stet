@@ -38,6 +38,7 @@ pub view PrivateCard(file: PrivateFile) {
   <aside class="card stack private-card">
     <p class="eyebrow"><Icon name={icons.lock}/>"Hidden from interviewers"</p>
     <ConsentButtons
+      name={@details.name}
       answer={file.answer}
       is_hired={file.offers.any(offer => offer.details.status is :accepted)}
     />
