@@ -7,13 +7,27 @@ import ./roles { Role }
 
 // Returns someone whom the recruiter has invited, and their account's id.
 pub fn invited(name: Str, role: Role = :interviewer) -> (TestClient, Text) {
-  (rita, since) = (signed_in("rita"), checkpoint())
-  rita.send(Server.people.invite(name, "{name}@example.com", role))
-  anonymous().send(Server.reset.set_password(mailed_code(name, since), "a-password"))
+  rita = signed_in("rita")
+  accept(send_invitation(rita, name, role))
   (signed_in(name), id_of(rita, name))
 }
 
-fn id_of(recruiter: TestClient, name: Str) -> Text {
+// Returns the code in their link.
+pub fn send_invitation(sender: TestClient, name: Str, role: Role = :interviewer) -> Text {
+  since = checkpoint()
+  sender.send(Server.people.invite(name, "{name}@example.com", role))
+  mailed_code(name, since)
+}
+
+pub fn accept(code: Str) {
+  anonymous().send(Server.reset.set_password(code, "a-password"))
+}
+
+pub fn team_names(recruiter: TestClient) -> List<Text> {
+  recruiter.send(Server.people.list()).map(person => copy person.name).sorted()
+}
+
+pub fn id_of(recruiter: TestClient, name: Str) -> Text {
   everyone = recruiter.send(Server.people.list())
   copy (everyone.first_where(it => it.email == "{name}@example.com") else panic("not listed")).id
 }
@@ -58,5 +72,33 @@ test "a recruiter can disable another, even the first, but not themselves" with 
     ann.send(Server.people.set_disabled(id_of(ann, "rita"), true))
     expect first.send(Server.people.list()) fails e and e.kind is :signed_out
     expect ann.send(Server.people.set_disabled(ann_id, true)) fails e and e.kind is :forbidden
+  })
+}
+
+test "disabling or demoting a recruiter withdraws their invitations, for good" with scenarios {
+  play(() => {
+    (rita, (sol, sol_id)) = (signed_in("rita"), invited("sol", :recruiter))
+    toms_code = send_invitation(sol, "tom", each(Role.all))
+    accept(send_invitation(sol, "uma"))
+    vics_code = send_invitation(rita, "vic")
+
+    is_demoted = each(false, true)
+    for is_restored in [false, true] {
+      if is_demoted {
+        rita.send(
+          Server.people.set_role(sol_id, if is_restored { :recruiter } else { :interviewer })
+        )
+      } else {
+        rita.send(Server.people.set_disabled(sol_id, not is_restored))
+      }
+
+      expect accept(toms_code) fails e and e.code == "bad-link"
+      expect team_names(rita) == ["Recruiter", "sol", "uma", "vic"]
+    }
+
+    accept(vics_code)
+    for name in ["uma", "vic"] {
+      expect signed_in(name).send(Server.account.me()).name == name
+    }
   })
 }
