@@ -5,13 +5,13 @@ The owner has answered these in TICKET.md. Each says what the app does until it'
 
 10. **May an interviewer choose any name?** Yes, even a colleague's, and their results are then shown under it. That gives them no power over the colleague's results, but a reader can't tell whose is whose. The alternative is that only the recruiter names people.
 11. **Should there be a limit on the results that one person enters?** There's none. With a script, an interviewer can give one candidate 10,000 results with the longest notes, and that candidate's page then fails to load. At 20,000 the suggestions fail too. The alternative is a daily limit for each account.
-12. **Does disabling a recruiter end the invitations that they sent?** No. Those work for their week, with the role that they gave, unless they're deleted from Team. The alternative is to withdraw them all.
 
 ## Rules that always hold
 
 ### Who sees and does what
 - A visitor sees nothing but the sign-in form. Nobody joins without the recruiter's invitation.
 - Someone who has been disabled can do no more than a visitor. Their results still count.
+- Disabling or demoting a recruiter withdraws each unaccepted invitation that they were the last to send, and restoring them brings none back. People who have joined stay, and so do invitations from before senders were recorded.
 - An interviewer sees the assessments, the openings and who is in them, and each candidate's name, headline and results, with their notes.
 - Only the recruiter sees contact details, private notes, answers about further contact, offers and suggestions. An interviewer learns nothing about refusals, including remembered ones.
 - Only the recruiter changes assessments, openings, candidates, who is in an opening, offers, the age limit and the team.

@@ -63,6 +63,7 @@ To check a change, run `stet prove --thorough` and `stet test --thorough --scrip
 - That the other changes which should be allowed are saved, and that each is saved just once, through lost replies, races and crashes. src/model.tests and src/refusals.tests compare the server with plain models, and a script times the reads on 2,000 candidates, and on one who has 4,000 results.
 - Which results are listed as the ones you entered last, the passes in the list of candidates, the count of passes beside the age limit, the offers and warnings beside a person, and the order of the other lists.
 - That a visitor, or someone who has signed out or left, is refused even with their old ids, that a demoted recruiter loses that role's routes, and that only the recruiter manages the team.
+- That disabling or demoting a recruiter withdraws their invitations, and no others. src/team.tests compares that with a plain model.
 - That assessments' names and candidates' addresses are unique, that a repeated answer keeps its date, that an offer isn't dated in the future, and that closing an opening stops its interviews.
 - Everything on the page, including the question that it asks before a refusal is replaced.
 

@@ -16,6 +16,7 @@ fn is_same_but_for_answers(before: State, after: State) -> Bool {
     answers: _,
     erased_refusals: _,
     former_addresses: _,
+    invited_by,
     age_limit,
     applications,
     offers,
@@ -26,6 +27,7 @@ fn is_same_but_for_answers(before: State, after: State) -> Bool {
   } = after
 
   age_limit == before.age_limit
+    and invited_by.all_changes(before.invited_by, (_, _, _) => false)
     and assessments.all_changes(before.assessments, (_, _, _) => false)
     and openings.all_changes(before.openings, (_, _, _) => false)
     and candidates.all_changes(before.candidates, (_, _, _) => false)

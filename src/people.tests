@@ -1,5 +1,6 @@
+import tasks
 import test_tabs { open_tab }
-import server/scenarios { TestClient, anonymous, checkpoint }
+import server/scenarios { TestClient, anonymous, checkpoint, wait }
 import ./account { mailed_code, signed_in }
 import ./main { play }
 import ./reset
@@ -100,5 +101,40 @@ test "disabling or demoting a recruiter withdraws their invitations, for good" w
     for name in ["uma", "vic"] {
       expect signed_in(name).send(Server.account.me()).name == name
     }
+  })
+}
+
+// Either could otherwise be brought back to life, by enabling them or by asking for a new link.
+test "an invitation is withdrawn even if it has expired, or its invitee is disabled"
+    with scenarios {
+  play(() => {
+    (sol, sol_id) = invited("sol", :recruiter)
+    _ = send_invitation(sol, "tom", :recruiter)
+    if each(false, true) {
+      wait(200h)
+    } else {
+      sol.send(Server.people.set_disabled(id_of(sol, "tom"), true))
+    }
+
+    rita = signed_in("rita")
+    rita.send(Server.people.set_disabled(sol_id, true))
+    expect team_names(rita) == ["Recruiter", "sol"]
+  })
+}
+
+test "an invitation that races its sender's disabling or demotion doesn't outlast it"
+    with scenarios {
+  play(() => {
+    (rita, (sol, sol_id), is_demoted) =
+      (signed_in("rita"), invited("sol", :recruiter), each(false, true))
+    simulate(only: [], () => {
+      _ = tasks.map_index(2, i => match (i, is_demoted) {
+        (0, _) => sol.post_call(Server.people.invite("tom", "tom@example.com", :recruiter))
+        (_, true) => rita.post_call(Server.people.set_role(sol_id, :interviewer))
+        (_, false) => rita.post_call(Server.people.set_disabled(sol_id, true))
+      })
+    })
+
+    expect team_names(rita) == ["Recruiter", "sol"]
   })
 }

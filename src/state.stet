@@ -20,7 +20,8 @@ pub type CandidateAndOpening = (Text, Text)  // their ids
 
 pub type State {
   pub age_limit: AgeLimit = 12,
-  pub names: store.Table<Text, Name> = store.Table(),  // the team's, by account id
+  pub names: store.Table<Text, Name> = store.Table(),       // the team's, by account id
+  pub invited_by: store.Table<Text, Text> = store.Table(),  // who last invited each account
   pub assessments: store.Table<Text, Assessment> = store.Table(),
   pub openings: store.Table<Text, Opening> = store.Table(),
   pub candidates: store.Table<Text, Candidate> = store.Table(),

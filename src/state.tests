@@ -68,6 +68,7 @@ test "only the recruiter keeps the book" {
   expect_only_recruiter(book => book.applications.put(("ana", "backend"), active))
   expect_only_recruiter(book => book.answers.put("ana", for_recruiter(Answer { consent: :agreed })))
   expect_only_recruiter(book => { book.age_limit = 24 })
+  expect_only_recruiter(book => book.invited_by.put("bia", "ivo"))
   expect_only_recruiter(book => book.erased_refusals.put(dis_fingerprint, ()))
   expect_only_recruiter(book => book.former_addresses.put(("di", dis_fingerprint), ()))
   expect_only_recruiter(book => book.candidates.put("ana", Candidate { name: "Anna" }))
