@@ -1,8 +1,9 @@
 // Scenes get their users from `signed_in`, and from `invited` in people.tests.
-import test_tabs { BrowserTab, open_tab }
+import calls { Edit }
+import test_tabs { BrowserTab, css, open_tab }
 import server/scenarios { Checkpoint, TestClient, anonymous, as_user, becomes_true, last_as_reply }
 import ./main { play }
-import ./people { invited }
+import ./people { invited, send_invitation, team_names }
 
 // Returns the code in the newest mail to them, which starts with that or with a link that ends in
 // it.
@@ -53,5 +54,39 @@ test "the recruiter of an empty book is told how to begin, and gives their name"
     tab.type("Your name", "Rita Azevedo")
     tab.click("Change name")
     expect tab.has_text("Account menu", "Rita Azevedo")
+  })
+}
+
+// ## Names
+
+pub fn set_name(person: TestClient, name: Name) {
+  _ = person.send(Server.account.rename(Edit.of(person.send(Server.account.me()).name, name)))
+}
+
+const name_is_taken = "Someone else on the team has that name."
+
+test "nobody takes a colleague's name, or is invited under it" with scenarios, test_tabs {
+  play(() => {
+    (rita, ann, bo) = (signed_in("rita"), invited("ann").0, invited("bo").0)
+    set_name(ann, "Ann")
+    tab = bo.open_tab("/account")
+    tab.type("Your name", "ann")
+    tab.click("Change name")
+    expect team_names(rita) == ["Ann", "Recruiter", "bo"]
+    expect tab.texts(css(".field-error")) == [name_is_taken]
+    expect tab.attribute("Your name", "aria-invalid") == "true"
+
+    office = rita.open_tab("/people")
+    office.click("Invite an interviewer")
+    office.type("Their name", "Ann")
+    office.type("Their email", "another-ann@example.com")
+    office.click("Invite")
+    expect office.texts(css(".field-error")) == [name_is_taken]
+    expect office.attribute("Their name", "aria-invalid") == "true"
+
+    set_name(bo, "Ann Lima")
+    set_name(ann, "ANN")
+    for _ in 0..2 { _ = send_invitation(rita, "vic") }
+    expect team_names(rita) == ["ANN", "Ann Lima", "Recruiter", "vic"]
   })
 }
