@@ -1,5 +1,6 @@
 // What the saved book says, for the claims about replies. This reads the tables themselves, and
 // shares only `office.today` and `fingerprints.of` with the code that it judges.
+import unicode
 import server/private_rows
 import ./counting { Cutoff }
 import ./fingerprints { Fingerprint }
@@ -22,6 +23,14 @@ pub spec fn history(db: State, candidate_id: Str) -> [Result] {
 pub spec fn sorts_last(db: State, candidate_id: Str, id: Str) -> Bool {
   every key: (Text, Text) {
     if key.0 == candidate_id and db.results.row(key) is not none { key.1 < id }
+  }
+}
+
+pub spec fn has_namesake(db: State, user_id: Str, name: Str) -> Bool {
+  any id: Text {
+    id != user_id
+      and db.names.row(id) is some(theirs)
+      and unicode.name_key(theirs) == unicode.name_key(name)
   }
 }
 

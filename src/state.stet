@@ -3,6 +3,7 @@ part changes
 part references
 
 import email { Email }
+import unicode
 import server/members
 import server/private_rows { Private }
 import server/saved_state
@@ -56,6 +57,18 @@ pub fn State.cutoff(self, now: Moment) -> Cutoff {
   Cutoff { today: office.today(now), months: @age_limit }
 }
 
+// Whether anyone on the team but `user_id` has that name, even someone invited or disabled.
+pub fn State.has_namesake(self, user_id: Str, name: Str) -> Bool {
+  claim result == on_record.has_namesake(self, user_id, name)
+
+  wanted = unicode.name_key(name)
+  @names.all()
+    .keys()
+    .any(
+      id => id != user_id and @names.get(id) is some(theirs) and unicode.name_key(theirs) == wanted
+    )
+}
+
 pub fn State.remembers(self, address: Email) -> Bool {
   claim result == on_record.remembers(self, fingerprints.of(address))
 
@@ -92,6 +105,14 @@ pub State is saved_state.Stored {
     kept_names =
       tx.keeps_rule("only the recruiter names someone else", by_recruiter or only_own_name)
     proved require kept_names
+
+    none_taken = after.names.all_changes(before.names, (id, _, current) => {
+      name = current else return true
+      not after.has_namesake(id, name)
+    })
+
+    kept_distinct = tx.keeps_rule("nobody is given a name that someone else has", none_taken)
+    proved require kept_distinct
 
     only_own_edits = writes_only_own_results(before, after, tx.user_id)
     kept_authors = tx.keeps_rule("only its author enters or edits a result", only_own_edits)

@@ -85,6 +85,18 @@ test "only the recruiter names someone else" {
     == "only the recruiter names someone else"
 }
 
+test "nobody is given a name that someone else has, though names that are shared already stay" {
+  var before = sample()
+  for id in ["ann", "another-ann"] { before.names.put(id, "Ann") }
+  before.names.put("bo", "Bo")
+  taken: Name = each("Ann", " ANN ")
+  expect broken_rule_in(before, "rita", book => book.names.put(each("bo", "cy"), taken))
+    == "nobody is given a name that someone else has"
+
+  expect broken_rule_in(before, "bo", book => book.names.put("bo", each("BO", "Ann Lima"))) is none
+  expect broken_rule_in(before, "ann", book => book.names.put("ann", "Ann")) is none
+}
+
 test "a row only refers to what's in the book" {
   rule = "a row only refers to what's in the book"
   expect broken_rule("rita", book => book.openings.put("backend", opening_for("chess"))) == rule
