@@ -3,7 +3,6 @@
 ## Open questions
 The owner has answered these in TICKET.md. Each says what the app does until it's mended.
 
-10. **May an interviewer choose any name?** Yes, even a colleague's, and their results are then shown under it. That gives them no power over the colleague's results, but a reader can't tell whose is whose. The alternative is that only the recruiter names people.
 11. **Should there be a limit on the results that one person enters?** There's none. With a script, an interviewer can give one candidate 10,000 results with the longest notes, and that candidate's page then fails to load. At 20,000 the suggestions fail too. The alternative is a daily limit for each account.
 
 ## Rules that always hold
@@ -16,6 +15,7 @@ The owner has answered these in TICKET.md. Each says what the app does until it'
 - Only the recruiter sees contact details, private notes, answers about further contact, offers and suggestions. An interviewer learns nothing about refusals, including remembered ones.
 - Only the recruiter changes assessments, openings, candidates, who is in an opening, offers, the age limit and the team.
 - Anyone on the team can record a result, and only under their own account.
+- Nobody is renamed or invited with a name that someone else on the team has, even someone invited or disabled. Names that were already shared stay.
 - Nobody edits a result that someone else entered. Only its author or the recruiter deletes it, since its author may have left.
 
 ### What counts
@@ -46,7 +46,8 @@ The owner has answered these in TICKET.md. Each says what the app does until it'
 
 ## Other rules
 - "Today" is the date in São Paulo, wherever the reader is.
-- Two assessments can't share a name, and two candidates can't share an email address.
+- Two assessments can't share a name, and two candidates can't share an email address. Names, including the team's, are compared without case or the spaces around them, and addresses without case.
+- Someone whom ADMIN_EMAIL adds starts as "Recruiter", or if that's taken, as "Recruiter 2", "Recruiter 3" and so on.
 - The age limit is in calendar months, from 1 to 120, and starts at 12. With 12, a result from 1 March counts through the next 1 March. If the month is too short, it counts through that month's last day.
 - A pass that stands and loses to a failure is listed as "Outweighed by a failure that day", even outside the age limit. Any other result that loses is "Replaced by a later result".
 - Among people with as many assessments left, those with fewer failures that count come first, then those who agreed to contact, and then those whose passes will last longest.

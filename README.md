@@ -32,6 +32,7 @@ To check a change, run `stet prove --thorough` and `stet test --thorough --scrip
 **What every change keeps to** (src/state.stet)
 - A result is entered or edited only by its author, and deleted only by its author or the recruiter. None is given a date after today.
 - Only the recruiter changes assessments, openings, candidates, who is in an opening, answers about contact, offers, the age limit or a colleague's name.
+- Nobody is given a name that someone else on the team has.
 - Nobody whose saved answer is "declined" is brought into an opening.
 - A saved "declined" is deleted only with its candidate, and replaced only by a change that alters no other answer, and nothing else about any candidate. Noting an answer saves the one that was given.
 - When a declined entry loses its address, by an edit or by being erased, that address is remembered. Erasing anyone else adds none.
@@ -51,7 +52,7 @@ To check a change, run `stet prove --thorough` and `stet test --thorough --scrip
 - They end at what the server's exports return, and say nothing of a call that panics. The claims about lists cover the replies that are sent, so that the recruiter isn't refused is only tested.
 - They trust Stet's store and its sign-in, and take today's date from `office.today`, which is only tested.
 - The rules about changes don't cover rows that an earlier release saved. Nor can they tell who meant what: a new route that did nothing but replace one refusal would pass.
-- They go by entries, addresses and accounts, and not by people. Two colleagues can share a name (NOTES.md, question 10).
+- They go by entries, addresses and accounts, and not by people. Two names that only look alike, such as Ana and Aná, count as different.
 - That no other entry already has an address when it's first remembered rests on addresses being unique, which is only tested. So is the hash of an address.
 - Privacy doesn't cover timing, or what the recruiter chooses to do. An interviewer who sees someone picked up knows that they hadn't declined.
 

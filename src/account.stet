@@ -18,8 +18,18 @@ export query is_recruiter(user: User) -> Bool { access.as_recruiter(user) is not
 
 export mutation rename(user: User, edit db: State, change: Edit<Name>) -> Name {
   name = change.over(name_of(db, user.id))
-  db.names.put(user.id, name)
+  save_name(edit db, user.id, name)
   name
+}
+
+// Results are shown under their author's name, so a namesake would seem to have entered them.
+pub fn save_name(edit db: State, user_id: Str, name: Name) {
+  if db.names.get(user_id) == name { return }  // A name that's shared already may be kept.
+  if db.has_namesake(user_id, name) {
+    fail calls.invalid("Someone else on the team has that name.", field: "name")
+  }
+
+  db.names.put(user_id, name)
 }
 
 export mutation sign_in(edit session: Session, email: Text, password: Password) by anyone {

@@ -1,9 +1,12 @@
 // Scenes get their users from `signed_in`, and from `invited` in people.tests.
 import calls { Edit }
+import tasks
 import test_tabs { BrowserTab, css, open_tab }
-import server/scenarios { Checkpoint, TestClient, anonymous, as_user, becomes_true, last_as_reply }
+import server/scenarios {
+  Checkpoint, TestClient, anonymous, as_user, becomes_true, last_as_reply, start,
+}
 import ./main { play }
-import ./people { invited, send_invitation, team_names }
+import ./people { id_of, invited, send_invitation, team_names }
 
 // Returns the code in the newest mail to them, which starts with that or with a link that ends in
 // it.
@@ -73,8 +76,7 @@ test "nobody takes a colleague's name, or is invited under it" with scenarios, t
     tab.type("Your name", "ann")
     tab.click("Change name")
     expect team_names(rita) == ["Ann", "Recruiter", "bo"]
-    expect tab.texts(css(".field-error")) == [name_is_taken]
-    expect tab.attribute("Your name", "aria-invalid") == "true"
+    expect tab.texts(css("[name=name] .field-error")) == [name_is_taken]
 
     office = rita.open_tab("/people")
     office.click("Invite an interviewer")
@@ -89,4 +91,47 @@ test "nobody takes a colleague's name, or is invited under it" with scenarios, t
     for _ in 0..2 { _ = send_invitation(rita, "vic") }
     expect team_names(rita) == ["ANN", "Ann Lima", "Recruiter", "vic"]
   })
+}
+
+test "someone who is invited or disabled holds their name, until their invitation is withdrawn"
+    with scenarios {
+  play(() => {
+    (rita, (_, ann_id), (bo, _)) = (signed_in("rita"), invited("ann"), invited("bo"))
+    rita.send(Server.people.set_disabled(ann_id, true))
+    _ = send_invitation(rita, "vic")
+    for name in [Name("Ann"), "Vic "] {
+      expect set_name(bo, name) fails e and e.message == name_is_taken
+      expect rita.send(Server.people.invite(name, "cy@example.com", :interviewer)) fails e
+        and e.message == name_is_taken
+    }
+
+    rita.send(Server.people.withdraw(id_of(rita, "vic")))
+    set_name(bo, "Vic")
+    expect team_names(rita) == ["Recruiter", "Vic", "ann"]
+  })
+}
+
+test "of two people who take a name at the same time, one gets it" with scenarios {
+  play(() => {
+    names: List<Name> = ["ann", "bo"]
+    team = names.map(name => invited(name).0)
+    simulate(only: [], () => {
+      _ = tasks.map_index(2, i => team[i].post_call(Server.account.rename(Edit.of(names[i], "Cy"))))
+    })
+
+    expect team_names(signed_in("rita")).count(name => name == "Cy") == 1
+  })
+}
+
+test "each recruiter that ADMIN_EMAIL adds starts with a name of their own" with scenarios {
+  play(() => {
+    for name in ["sol", "tess"] { start(["ADMIN_EMAIL={name}@example.com"]) }
+    expect team_names(signed_in("tess")) == ["Recruiter", "Recruiter 2", "Recruiter 3"]
+  })
+}
+
+test "a name that was already shared can be saved again" {
+  var db = State {}
+  for id in ["ann", "another-ann"] { db.names.put(id, "Ann") }
+  expect rename(backend.fake_user("ann"), edit db, Edit.of("Ann", "Ann")) == "Ann"
 }

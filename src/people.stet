@@ -20,8 +20,20 @@ pub fn add_first_recruiter() {
     "ADMIN_PASSWORD",
     database,
     Role.recruiter.rank,
-    (draft, admin) => { draft.state.names.insert(admin.id, "Recruiter") },
+    (draft, admin) => {
+      draft.state.names.insert(admin.id, starting_name(draft.state, admin.id))
+    },
   )
+}
+
+fn starting_name(db: State, recruiter_id: Str) -> Name {
+  var name: Name = "Recruiter", number = 1
+  while db.has_namesake(recruiter_id, name) {
+    number += 1
+    name = Name.of("Recruiter {number}") else panic("that's short enough")
+  }
+
+  name
 }
 
 pub data Person {
@@ -60,7 +72,7 @@ Invitation is backend.Change {
   fn save(self, staff: Staff, edit db: State, edit tx: Tx) {
     member = password_reset.invite(edit tx, @email, members.as_staff(staff), database)
     members.set_role(edit tx, member.id, @role.rank, members.as_staff(staff), database)
-    db.names.put(member.id, @name)
+    account.save_name(edit db, member.id, @name)
     db.invited_by.put(member.id, staff.id)
   }
 }

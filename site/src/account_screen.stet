@@ -28,7 +28,10 @@ view NameForm(me: Me) {
       toasts.show("Your name has been changed.", kind: :success)
     }
   >
-    <Field label="Your name" value={edit @draft} required autocomplete="name"/>
+    // A field that's tied to a whole draft has no name, so this gives its refusal a place.
+    <fieldset name="name">
+      <Field label="Your name" value={edit @draft} required autocomplete="name"/>
+    </fieldset>
     <button>"Change name"</button>
   </form>
 }
