@@ -247,6 +247,38 @@ test "a failure gives way to a colleague's pass on a later day" {
   })
 }
 
+// ## How many one account may enter
+
+const has_too_many =
+  "You can have at most 100 results for one candidate. Correct one of yours instead."
+
+test "an account with 100 results for a candidate is refused another for them, and nothing else"
+    with test_tabs {
+  play(() => {
+    panel = start_panel()
+    Panel { book, maria, ann, bo, .. } = panel
+    for i in 0..100 {
+      record_result(ann, maria, [book.coding, book.design][i % 2], :failed, "2027-02-01")
+    }
+
+    tab = ann.open_tab("/candidates/{maria}")
+    tab.click("Record a result")
+    tab.type("Assessment", "Screening")
+    tab.click("Pass")
+    tab.click("Save")
+    expect ann.send(Server.results.of_candidate(maria)).size == 100
+    expect tab.texts(css(".form-error")) == [has_too_many]
+
+    turn_into_pass(ann, latest_result(ann, maria))
+    corrected = latest_result(ann, maria)
+    record_result(ann, add_candidate(book, "João"), book.coding, :passed, "2027-03-01")
+    panel.enter(bo, :passed)
+    ann.send(Server.results.delete(Seen.of(corrected)))
+    panel.enter(ann, :passed)
+    expect panel.enter(ann, :passed) fails e and e.message == has_too_many
+  })
+}
+
 // ## Through the page
 
 test "an interviewer records a result, corrects it and deletes it" with test_tabs {
