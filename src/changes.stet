@@ -69,6 +69,14 @@ fn is_after_the_others(db: State, candidate_id: Str, id: Str) -> Bool {
   db.results.all().under(candidate_id).keys().all(key => key.1 < id)
 }
 
+// This passes an edit, since an earlier release may have saved more.
+fn adds_no_result_over_the_limit(before: State, after: State) -> Bool {
+  after.results.all_changes(before.results, ((candidate_id, _), previous, current) => {
+    saved = current else return true
+    previous is not none or after.count_results(candidate_id, saved.author_id) <= max_results
+  })
+}
+
 fn is_refusal(answer: Private<Answer>?) -> Bool {
   stored = answer else return false
   stored.read(private_rows.read_as(stored.owner))?.consent == :declined

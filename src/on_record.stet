@@ -19,6 +19,10 @@ pub spec fn history(db: State, candidate_id: Str) -> [Result] {
   results(db, candidate_id).map(((_, saved)) => saved)
 }
 
+pub spec fn count_by_author(db: State, candidate_id: Str, author_id: Str) -> Int {
+  db.results.rows_with(it => it.candidate_and_author, (candidate_id, author_id)).size()
+}
+
 // A result with this id would come after all that the candidate has.
 pub spec fn sorts_last(db: State, candidate_id: Str, id: Str) -> Bool {
   every key: (Text, Text) {

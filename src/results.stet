@@ -110,7 +110,8 @@ export mutation record(
   claim succeeds
     == (db.candidates.row(candidate_id) is not none
       and db.assessments.row(details.assessment_id) is not none
-      and details.held_on <= office.today(old tx.now))
+      and details.held_on <= office.today(old tx.now)
+      and on_record.count_by_author(old db, candidate_id, user.id) < 100)
 
   // It's saved as it was given, after all of the candidate's other results.
   claim if succeeds {

@@ -44,13 +44,25 @@ pub type State {
 
 pub State is store.Tables
 
-pub data ResultIndexes { author: store.Index<Text>, assessment: store.Index<Text> }
+pub data ResultIndexes {
+  author: store.Index<Text>,
+  assessment: store.Index<Text>,
+  candidate_and_author: store.Index<(Text, Text)>,
+}
 
 pub ResultIndexes is store.Indexes<(Text, Text), Result> {
-  fn add_keys(edit self, _key: (Text, Text), saved: Result) {
+  fn add_keys(edit self, key: (Text, Text), saved: Result) {
     @author.add(saved.author_id)
     @assessment.add(saved.details.assessment_id)
+    @candidate_and_author.add((key.0, saved.author_id))
   }
+}
+
+// The most that one account may enter for one candidate.
+pub const max_results = 100
+
+pub fn State.count_results(self, candidate_id: Str, author_id: Str) -> Int {
+  @results.count_by(it => it.candidate_and_author, (candidate_id, author_id))
 }
 
 pub fn State.cutoff(self, now: Moment) -> Cutoff {
@@ -129,6 +141,11 @@ pub State is saved_state.Stored {
     at_the_end = adds_results_at_the_end(before, after)
     kept_order = tx.keeps_rule("a new result comes after its candidate's others", at_the_end)
     proved require kept_order
+
+    within_limit = adds_no_result_over_the_limit(before, after)
+    kept_limit =
+      tx.keeps_rule("no result is added to an author's 100 for a candidate", within_limit)
+    proved require kept_limit
 
     none_declined = after.applications.all_changes(before.applications, (key, _, current) => {
       current?.is_active != true or not is_refusal(after.answers.get(key.0))

@@ -198,6 +198,30 @@ test "a new result comes after its candidate's others" {
     == "a new result comes after its candidate's others"
 }
 
+test "no result is added to an author's 100 for a candidate, though any can be edited or deleted" {
+  var before = sample()
+  (count, pass) = (each(99, 100, 150), result_by("ivo", :passed))
+  for number in 2..=count {
+    before.results.insert(("ana", "1-{number}"), result_by("ivo", :failed))
+  }
+
+  on_adding = broken_rule_in(before, "ivo", book => book.results.put(("ana", "2"), pass))
+  expect if count < 100 {
+    on_adding is none
+  } else {
+    on_adding == "no result is added to an author's 100 for a candidate"
+  }
+
+  expect broken_rule_in(before, "ivo", book => book.results.put(("ana", "1"), pass)) is none
+  expect broken_rule_in(before, "ivo", book => book.results.remove(("ana", "1"))) is none
+  expect broken_rule_in(before, "ivo", book => book.results.put(("di", "2"), pass)) is none
+  expect broken_rule_in(
+    before,
+    "bia",
+    book => book.results.put(("ana", "2"), result_by("bia", :passed)),
+  ) is none
+}
+
 test "nobody who declined is brought into an opening" {
   rule = broken_rule("rita", book => {
     book.answers.put("ana", for_recruiter(Answer { consent: :declined }))
