@@ -1,9 +1,7 @@
 # Notes
 
 ## Open questions
-The owner has answered these in TICKET.md. Each says what the app does until it's mended.
-
-11. **Should there be a limit on the results that one person enters?** There's none. With a script, an interviewer can give one candidate 10,000 results with the longest notes, and that candidate's page then fails to load. At 20,000 the suggestions fail too. The alternative is a daily limit for each account.
+None.
 
 ## Rules that always hold
 
@@ -15,6 +13,7 @@ The owner has answered these in TICKET.md. Each says what the app does until it'
 - Only the recruiter sees contact details, private notes, answers about further contact, offers and suggestions. An interviewer learns nothing about refusals, including remembered ones.
 - Only the recruiter changes assessments, openings, candidates, who is in an opening, offers, the age limit and the team.
 - Anyone on the team can record a result, and only under their own account.
+- An account that has 100 or more results for a candidate is refused another for them. It can still correct and delete its own.
 - Nobody is renamed or invited with a name that someone else on the team has, even someone invited or disabled. Names that were already shared stay.
 - Nobody edits a result that someone else entered. Only its author or the recruiter deletes it, since its author may have left.
 

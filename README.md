@@ -2,7 +2,7 @@
 
 A lone recruiter's book of past finalists. Each opening lists the assessments that it needs, and interviewers record passes and failures. For a new opening, the book ranks earlier candidates by what they have left, and shows which assessments each can skip and how much time that saves. The recruiter also keeps contact details, offers, and who has agreed to be contacted again.
 
-[NOTES.md](NOTES.md) has the rules, and the questions that the brief left open.
+[NOTES.md](NOTES.md) has the rules.
 
 Someone who declined is recognized by their email address, even after they're erased or it's edited off their entry. **With no address, or a different one, they can't be recognized,** and a new entry for them is suggested. The address is kept as a SHA-256 hash, which can't be read back, though the recruiter or anyone with the data folder can test a guess.
 
@@ -30,7 +30,7 @@ To check a change, run `stet prove --thorough` and `stet test --thorough --scrip
 - In both lists, what each person can skip, how many they have left and the time that's saved follow from the saved results, assessments and age limit.
 
 **What every change keeps to** (src/state.stet)
-- A result is entered or edited only by its author, and deleted only by its author or the recruiter. None is given a date after today.
+- A result is entered or edited only by its author, and deleted only by its author or the recruiter. None is given a date after today, or added to 100 that its author has for that candidate.
 - Only the recruiter changes assessments, openings, candidates, who is in an opening, answers about contact, offers, the age limit or a colleague's name.
 - Nobody is given a name that someone else on the team has.
 - Nobody whose saved answer is "declined" is brought into an opening.
@@ -39,7 +39,7 @@ To check a change, run `stet prove --thorough` and `stet test --thorough --scrip
 - An entry that's given a remembered address is declined in the same change, and stays so until the address is changed or forgotten. An address is forgotten only when another answer replaces the refusal of an entry that has it, or of the entry that it was edited off.
 
 **What's accepted** (src/results.stet, src/pipeline.stet, src/consent.stet, src/age_limit.stet)
-- A result is accepted exactly when its candidate and assessment are in the book and its day has come. The recruiter can pick up anyone who hasn't declined, for any open opening.
+- A result is accepted exactly when its candidate and assessment are in the book, its day has come, and its author has fewer than 100 for that candidate. The recruiter can pick up anyone who hasn't declined, for any open opening.
 - The recruiter can note that any candidate declined, whatever their screen showed. Another answer is only saved over the one that it showed.
 - A result, a correction or an age limit that's accepted is saved as it was given.
 
@@ -61,7 +61,7 @@ To check a change, run `stet prove --thorough` and `stet test --thorough --scrip
 - That each value from a form is within its limits, as that an opening has at least one assessment, and none twice.
 
 ## What's only tested
-- That the other changes which should be allowed are saved, and that each is saved just once, through lost replies, races and crashes. src/model.tests and src/refusals.tests compare the server with plain models, and a script times the reads on 2,000 candidates, and on one who has 4,000 results.
+- That the other changes which should be allowed are saved, and that each is saved just once, through lost replies, races and crashes. src/model.tests and src/refusals.tests compare the server with plain models, and a script times the reads on 2,000 candidates, and on one who has 100 results from each of 40 interviewers.
 - Which results are listed as the ones you entered last, the passes in the list of candidates, the count of passes beside the age limit, the offers and warnings beside a person, and the order of the other lists.
 - That a visitor, or someone who has signed out or left, is refused even with their old ids, that a demoted recruiter loses that role's routes, and that only the recruiter manages the team.
 - That disabling or demoting a recruiter withdraws their invitations, and no others. src/team.tests compares that with a plain model.

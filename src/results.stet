@@ -7,7 +7,7 @@ import ./counting { Weight }
 import ./office
 import ./on_record
 import ./rows { Result, ResultDetails }
-import ./state { State }
+import ./state { max_results, State }
 
 pub data ShownResult { candidate_id: Text, key id: Text, details: ResultDetails }
 
@@ -124,6 +124,12 @@ export mutation record(
 
   _ = access.candidate(db, candidate_id)
   check_details(db, details, tx.now)
+  if db.count_results(candidate_id, user.id) >= max_results {
+    fail calls.invalid(
+      "You can have at most {max_results} results for one candidate. Correct one of yours instead."
+    )
+  }
+
   id = next_id(db, candidate_id, tx.new_id())
   db.results.insert((candidate_id, id), Result { author_id: user.id, details })
 }

@@ -279,6 +279,17 @@ test "an account with 100 results for a candidate is refused another for them, a
   })
 }
 
+test "of several results that race for an account's last place, one is saved" {
+  play(() => {
+    panel = start_panel()
+    for _ in 0..99 { panel.enter(panel.ann, :failed) }
+    recording = Server.results.record(panel.maria, taken(panel.book.coding, :passed, "2027-03-01"))
+    statuses = tasks.map_index(3, _ => panel.ann.post_call(recording).status())
+    expect statuses.sorted() == [200, 400, 400]
+    expect panel.ann.send(Server.results.of_candidate(panel.maria)).size == 100
+  })
+}
+
 // ## Through the page
 
 test "an interviewer records a result, corrects it and deletes it" with test_tabs {

@@ -9,7 +9,8 @@ import { join } from "node:path";
 import { setTimeout as sleep } from "node:timers/promises";
 
 const candidateCount = 2000;
-const crowdedCount = 4000;
+const teamSize = 40;
+const resultsEach = 100;
 // Each call takes a small part of this, unless its work grows faster than the book does.
 const limitMs = 10_000;
 const batchSize = 20;
@@ -25,9 +26,11 @@ async function freePort() {
 
 const port = await freePort();
 const origin = `http://127.0.0.1:${port}`;
-let cookie = "";
+const recruiter = { cookie: "" };
+let log = "";
 
-async function call(name, body = {}) {
+async function call(name, body = {}, caller = recruiter) {
+  const { cookie } = caller;
   const reply = await fetch(`${origin}/_calls/${name}`, {
     method: "POST",
     headers: { "content-type": "application/json", "idempotency-key": randomUUID(), origin, cookie },
@@ -35,16 +38,17 @@ async function call(name, body = {}) {
   });
   const text = await reply.text();
   assert.equal(reply.status, 200, `${name}: ${text}`);
-  cookie = reply.headers.getSetCookie().map((line) => line.split(";")[0]).join("; ") || cookie;
+  caller.cookie = reply.headers.getSetCookie().map((line) => line.split(";")[0]).join("; ") || cookie;
   return JSON.parse(text);
 }
 
-async function waitForServer() {
-  for (let tries = 0; tries < 300; tries++) {
-    if (await fetch(`${origin}/healthz`).then((reply) => reply.ok, () => false)) return;
-    await sleep(100);
+async function eventually(what, find) {
+  for (let tries = 0; tries < 1500; tries++) {
+    const found = await find();
+    if (found) return found;
+    await sleep(20);
   }
-  assert.fail("the server didn't start");
+  assert.fail(`gave up waiting for ${what}`);
 }
 
 // Candidate n has passed n % 5 of the four assessments, and every tenth has declined contact.
@@ -62,9 +66,9 @@ async function addCandidate(n, assessmentIds) {
   }
 }
 
-async function timed(name, body) {
+async function timed(name, body, caller) {
   const start = performance.now();
-  const result = await call(name, body);
+  const result = await call(name, body, caller);
   const ms = Math.round(performance.now() - start);
   console.log(`${name}: ${ms} ms`);
   assert.ok(ms < limitMs, `${name} took ${ms} ms`);
@@ -72,7 +76,7 @@ async function timed(name, body) {
 }
 
 async function checkLargeBook() {
-  await waitForServer();
+  await eventually("the server", () => fetch(`${origin}/healthz`).then((reply) => reply.ok, () => false));
   await call("account/sign_in", login);
   const assessment_ids = [];
   for (const name of ["Screening", "Coding", "Design", "Values"]) {
@@ -93,17 +97,31 @@ async function checkLargeBook() {
   assert.equal((await timed("candidates/list")).length, candidateCount);
 }
 
-// Anyone on the team can give one candidate this many results in a few seconds.
+// The server prints its mail, so the nth link in its log is the nth invitation's.
+async function addInterviewer(n) {
+  const account = { email: `interviewer${n}@example.com`, password: login.password };
+  await call("people/invite", { name: `Interviewer ${n}`, email: account.email, role: "interviewer" });
+  const code = await eventually("a link", () => [...log.matchAll(/\/reset#([\w-]+)\W/g)][n]?.[1]);
+  const interviewer = { cookie: "" };
+  await call("reset/set_password", { code, password: account.password }, interviewer);
+  await call("account/sign_in", account, interviewer);
+  return interviewer;
+}
+
+// Everyone on a large team gives one candidate all the results that they may, with the longest notes.
 async function checkCrowdedCandidate() {
   const [opening] = await call("openings/list");
   const id = await call("candidates/add", { details: { name: "Crowded" } });
   const held_on = await call("office/date");
-  for (let first = 0; first < crowdedCount; first += batchSize) {
+  const team = [];
+  for (let n = 0; n < teamSize; n++) team.push(await addInterviewer(n));
+  for (let first = 0; first < teamSize * resultsEach; first += batchSize) {
+    const author = team[Math.floor(first / resultsEach)];
     const batch = Array.from({ length: batchSize }, (_, i) => {
       const assessment_id = opening.details.assessment_ids[i % 4];
       return { assessment_id, outcome: "passed", held_on, notes: "n".repeat(4000) };
     });
-    await Promise.all(batch.map((details) => call("results/record", { candidate_id: id, details })));
+    await Promise.all(batch.map((details) => call("results/record", { candidate_id: id, details }, author)));
   }
 
   // These are all the calls that read a candidate's results, or walk through them.
@@ -115,21 +133,27 @@ async function checkCrowdedCandidate() {
   await timed("pipeline/under_way");
   await timed("candidates/list");
   await timed("age_limit/in_force");
-  const [newest] = await timed("results/my_newest");
-  await timed("results/delete", { seen: newest.shown });
-  await timed("results/record", { candidate_id: id, details: newest.shown.details });
+  const [newest] = await timed("results/my_newest", {}, team[0]);
+  await timed("results/delete", { seen: newest.shown }, team[0]);
+  await timed("results/record", { candidate_id: id, details: newest.shown.details }, team[0]);
   const listed = await timed("results/of_candidate", { id });
-  assert.equal(listed.length, crowdedCount);
+  assert.equal(listed.length, teamSize * resultsEach);
   assert.equal(listed.filter((entry) => entry.weight !== "replaced").length, 4);
   await timed("candidates/erase", { seen: await call("candidates/private_file", { id }) });
 }
 
 const folder = mkdtempSync(join(tmpdir(), "large-book-"));
 const server = spawn(process.argv[2], {
-  env: { PORT: port, DATA: join(folder, "data"), ADMIN_EMAIL: login.email, ADMIN_PASSWORD: login.password },
-  stdio: "ignore",
+  env: {
+    PORT: port,
+    DATA: join(folder, "data"),
+    SMTP: "log",
+    ADMIN_EMAIL: login.email,
+    ADMIN_PASSWORD: login.password,
+  },
   timeout: 300_000,
 });
+for (const output of [server.stdout, server.stderr]) output.on("data", (text) => (log += text));
 const stopped = once(server, "exit");
 try {
   await checkLargeBook();
