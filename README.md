@@ -34,7 +34,7 @@ To check a change, run `stet prove --thorough` and `stet test --thorough --scrip
 - Only the recruiter changes assessments, openings, candidates, who is in an opening, answers about contact, offers, the age limit or a colleague's name.
 - Nobody is given a name that someone else on the team has.
 - Nobody whose saved answer is "declined" is brought into an opening.
-- A saved "declined" is deleted only with its candidate, and replaced only by a change that alters no other answer, and nothing else about any candidate. Noting an answer saves the one that was given.
+- A saved "declined" is deleted only with its candidate, and replaced only by a change that alters no other answer, and nothing else about any candidate but which addresses are remembered. Noting an answer saves the one that was given.
 - When a declined entry loses its address, by an edit or by being erased, that address is remembered. Erasing anyone else adds none.
 - An entry that's given a remembered address is declined in the same change, and stays so until the address is changed or forgotten. An address is forgotten only when another answer replaces the refusal of an entry that has it, or of the entry that it was edited off.
 
@@ -46,14 +46,14 @@ To check a change, run `stet prove --thorough` and `stet test --thorough --scrip
 **What an interviewer can learn** (src/privacy.stet)
 - No reply or refusal from a query or a mutation that's listed there depends on contact details, answers, remembered addresses or offers. That's every one that's given the book, apart from those for managing the team. A new one has to be added by hand.
 - Noting an answer, or recording, editing or deleting an offer, changes nothing in the book that the team reads.
-- The compiler also checks that those rows are opened only for the recruiter, or by the store's own rules.
+- The compiler also checks that contact details, answers and offers are opened only for the recruiter, or by the store's own rules.
 
 ### Where the proofs stop
 - They end at what the server's exports return, and say nothing of a call that panics. The claims about lists cover the replies that are sent, so that the recruiter isn't refused is only tested.
 - They trust Stet's store and its sign-in, and take today's date from `office.today`, which is only tested.
 - The rules about changes don't cover rows that an earlier release saved. Nor can they tell who meant what: a new route that did nothing but replace one refusal would pass.
 - They go by entries, addresses and accounts, and not by people. Two names that only look alike, such as Ana and Aná, count as different.
-- That no other entry already has an address when it's first remembered rests on addresses being unique, which is only tested. So is the hash of an address.
+- That no other entry already has an address when it's first remembered rests on addresses being unique, which is only tested. So are the hash of an address, and the index that counts an author's results for a candidate.
 - Privacy doesn't cover timing, or what the recruiter chooses to do. An interviewer who sees someone picked up knows that they hadn't declined.
 
 ## What's checked at run time
@@ -64,6 +64,7 @@ To check a change, run `stet prove --thorough` and `stet test --thorough --scrip
 - That the other changes which should be allowed are saved, and that each is saved just once, through lost replies, races and crashes. src/model.tests and src/refusals.tests compare the server with plain models, and a script times the reads on 2,000 candidates, and on one who has 100 results from each of 40 interviewers.
 - Which results are listed as the ones you entered last, the passes in the list of candidates, the count of passes beside the age limit, the offers and warnings beside a person, and the order of the other lists.
 - That a visitor, or someone who has signed out or left, is refused even with their old ids, that a demoted recruiter loses that role's routes, and that only the recruiter manages the team.
+- That an address isn't remembered by mistake, and that adding or editing a candidate declines them only for one that's remembered.
 - That disabling or demoting a recruiter withdraws their invitations, and no others. src/team.tests compares that with a plain model.
 - That assessments' names and candidates' addresses are unique, that a repeated answer keeps its date, that an offer isn't dated in the future, and that closing an opening stops its interviews.
 - Everything on the page, including the question that it asks before a refusal is replaced.

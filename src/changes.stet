@@ -9,7 +9,7 @@ fn is_same_book(before: State, after: State) -> Bool {
 }
 
 fn is_same_but_for_answers(before: State, after: State) -> Bool {
-  // A new table won't compile until it's listed here. Names and results have rules of their own.
+  // A new table won't compile until it's listed here. Those marked _ have rules of their own.
   State {
     names: _,
     results: _,
@@ -88,7 +88,8 @@ fn deletes_no_refusal(before: State, after: State) -> Bool {
   })
 }
 
-// A change that replaces a refusal may do nothing else, so it can't be the side effect of another.
+// A change that replaces a refusal may do nothing else but forget its addresses, so it can't be the
+// side effect of another.
 fn replaces_refusal_only_by_itself(before: State, after: State) -> Bool {
   after.answers.all_changes(before.answers, (id, previous, current) => {
     if current is none or is_refusal(current) or not is_refusal(previous) { return true }
