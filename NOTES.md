@@ -39,6 +39,13 @@ None.
 - Nobody is suggested twice, or shown as having agreed unless they did.
 - Nobody is ranked below a person who has more assessments left.
 
+### Importing a spreadsheet
+- Only the recruiter can preview or import, and an interviewer learns nothing by trying.
+- A preview saves nothing. An import saves exactly what its preview showed, or nothing, and a file with any problem can't be imported.
+- Importing the same file straight afterwards changes nothing.
+- No import undoes a refusal, edits or deletes a saved result, or lets a pass hide a failure of the same day.
+- Someone whose address is already in the book keeps their details. Rows for a remembered address that no entry has are skipped.
+
 ### The book stays whole
 - An opening needs at least one assessment, and lists none twice.
 - Nothing refers to a candidate, an assessment or an opening that's gone. So erasing a candidate leaves nothing about them in the book, but for the addresses of one who is Declined.
@@ -59,3 +66,16 @@ None.
 - Closing an opening stops everyone's interviews for it, even those of someone who was picked up since the screen was drawn, and reopening it resumes none.
 - An assessment can't be deleted while an opening needs it or it has results, nor an opening once anyone has been in it or had an offer for it.
 - Escape, or a click outside a dialog, asks before it drops what was typed there. Cancel doesn't ask.
+
+### An import's file
+- It's CSV with commas or semicolons, in UTF-8 or else Windows-1252. It has at most 5 MB, which is 5,000,000 bytes, and 20,000 rows after its header.
+- Empty rows and the spaces around a cell are ignored. Empty rows don't count towards the limit, but rows keep the numbers that the spreadsheet gives them.
+- The header names the columns, in any order and case. `name` and `email` are required, and the others are `headline`, `phone`, `private notes`, `answer`, `assessment`, `outcome`, `date` and `result notes`. Any other column, or a repeated one, is a problem. So is a cell that's filled in under no heading.
+- Every row needs a name and an address. Rows with one address are one person, and must have one name. A new person gets the first nonblank cell for each detail.
+- An answer is `agreed`, `declined` or blank. Any `declined` row makes that person Declined, and otherwise `agreed` replaces only Not asked. An answer that changes is dated the day of the import, and any other isn't touched.
+- A row has a result if any of its four cells for one is filled in, even just the notes. It then needs an assessment that's in the book, `passed` or `failed`, and a date. Names and words are matched without case.
+- A date is 2026-03-31 or 31/03/2026, with all of its digits. So 3/2/2026, which is how a month-first spreadsheet writes it, is a problem.
+- Results are saved as the recruiter's, in the file's order. One is skipped if the book or an earlier row has that person, assessment, day and outcome, whoever entered it, or if it's a pass and the book or any row has a failure for that person, assessment and day.
+- Whatever a form would refuse is a problem, even in a row that would be skipped or a detail that wouldn't be used. So is each result that would go over the recruiter's 100 for a candidate, towards which skipped results don't count.
+- Problems are listed by row, each with its column. After 100, the page only says how many more there are. Rows aren't checked without a `name` and an `email` column, or past a broken quote.
+- The preview shows who is new, who is in the book and under what name, whose answer will change, how many results will be added, and what's skipped and why. If it would differ by the time it's confirmed, nothing is saved, and the page says so and shows the new one. Other changes don't stop an import.
