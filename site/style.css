@@ -56,6 +56,8 @@
 .eyebrow { display: flex; align-items: center; gap: 0.4rem; color: var(--muted-foreground); font-size: 0.72rem; font-weight: 600; letter-spacing: 0.05em; text-transform: uppercase }
 .badges { display: flex; flex-wrap: wrap; gap: 0.3rem }
 .consent { --gap: 0.4rem }
+/* The look gives a button that's waiting a spinner, for which this group has no room. */
+.consent button[aria-busy="true"]::before { display: none }
 .private-card dl { display: block }
 .private-card dt { color: var(--muted-foreground); font-size: 0.8rem }
 .private-card dd { margin: 0 0 0.6rem; overflow-wrap: anywhere }

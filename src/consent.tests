@@ -64,6 +64,21 @@ test "the page asks before it replaces a refusal, and never before it saves one"
   })
 }
 
+test "the answers stay where they were in their group while the page asks" with test_tabs {
+  set_time_limit(2m)
+  play(() => {
+    book = start_book()
+    maria = add_candidate(book, "Maria")
+    note_answer(book, maria, :declined)
+    tab = book.rita.open_tab("/candidates/{maria}")
+    buttons = tab.bounding_boxes(css(".segmented > button"))
+    tab.click(each("Agreed", "Not asked"))
+    wait(2s)
+    expect tab.is_visible("Replace it") and not tab.overflows_horizontally(css(".segmented"))
+    expect tab.bounding_boxes(css(".segmented > button")) == buttons
+  })
+}
+
 test "a slip onto Agreed is taken back by Declined, before the slip has been saved" with test_tabs {
   play(() => {
     book = start_book()
