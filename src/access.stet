@@ -1,6 +1,7 @@
 // Who may see and do what. Queries and mutations get their rows from these functions, and don't
 // test the user themselves.
 import calls
+import email { Email }
 import server/backend { User }
 import server/private_rows { Private, Reader }
 import ./on_record
@@ -47,6 +48,8 @@ pub fn Recruiter.answer(self, db: State, candidate_id: Str) -> Answer {
 
   @open(db.answers.get(candidate_id) else return Answer { consent: :unasked })
 }
+
+pub fn Recruiter.remembers(self, db: State, address: Email) -> Bool { db.remembers(address) }
 
 pub fn Recruiter.remembers_address_of(self, db: State, candidate_id: Str) -> Bool {
   address = @contact(db, candidate_id).email else return false

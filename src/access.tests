@@ -6,6 +6,7 @@ import ./account { signed_in }
 import ./candidates { CandidateDetails, erase_after_declining, reachable }
 import ./consent
 import ./fixtures { add_candidate, private_file, start_book }
+import ./imports { csv_file }
 import ./main { play }
 import ./offers { terms }
 import ./people { invited }
@@ -83,6 +84,7 @@ fn add_examples(rita: TestClient, colleagues: [TestClient], name: Str) {
   _ = rita.send(Server.offers.update(candidate, opening, Edit.of(terms(:pending), terms(:pending))))
   saved = latest_result(rita, candidate)
   _ = rita.send(Server.results.update(candidate, saved.id, Edit.of(saved.details, saved.details)))
+  _ = rita.send(Server.imports.preview(csv_file("name,email\n{name},sheet-{name}@example.com")))
 }
 
 // An answer can only be sent once, so this comes after the changes to the team.
@@ -108,7 +110,7 @@ test "only the recruiter can tell what a colleague's email address is" with scen
       () => rita.post_call(Server.people.invite("Ann", "amy@example.com", :interviewer)),
     )
 
-    guess_by_editing(bo)
+    guess_at_secrets(bo)
   })
 }
 
@@ -124,7 +126,7 @@ test "only the recruiter can tell how to reach a candidate, or what was noted ab
       () => rita.post_call(Server.candidates.add(CandidateDetails { name: "Ana" })),
     )
 
-    guess_by_editing(ivo)
+    guess_at_secrets(ivo)
   })
 }
 
@@ -142,7 +144,7 @@ test "only the recruiter can tell who declined further contact" with scenarios {
       () => rita.post_call(Server.consent.note(unasked, :agreed)),
     )
 
-    guess_by_editing(ivo)
+    guess_at_secrets(ivo)
   })
 }
 
@@ -160,7 +162,7 @@ test "only the recruiter can tell that an address is remembered" with scenarios 
     )
 
     _ = ivo.post_call(Server.candidates.add(reachable("Ana", "ana@example.com")))
-    guess_by_editing(ivo)
+    guess_at_secrets(ivo)
   })
 }
 
@@ -173,7 +175,7 @@ test "only the recruiter can tell that an answer was noted at all" with scenario
     noting = Server.consent.note(Seen.of(private_file(book, ana).answer), :declined)
     _ = worlds.secretly(owner: rita, outsiders: [ivo, anonymous()], () => rita.post_call(noting))
     fixtures.record_result(ivo, ana, book.coding, :passed, "2027-02-01")
-    guess_by_editing(ivo)
+    guess_at_secrets(ivo)
   })
 }
 
@@ -189,15 +191,18 @@ test "only the recruiter can tell that an offer was made" with scenarios {
       () => rita.post_call(Server.offers.record(ana, book.backend, terms(:accepted))),
     )
 
-    guess_by_editing(ivo)
+    guess_at_secrets(ivo)
   })
 }
 
-// An Edit holds a guess at what's saved, so its refusal mustn't depend on whether that was right.
-fn guess_by_editing(outsider: TestClient) {
+// An Edit or a file holds a guess at what's saved, so its refusal mustn't depend on whether that
+// was right.
+fn guess_at_secrets(outsider: TestClient) {
   ana = copy outsider.send(Server.candidates.list())[0].profile.id
   backend = copy outsider.send(Server.openings.list())[0].id
   (details, offer) = (CandidateDetails { name: "Ana" }, terms(:accepted))
   _ = outsider.post_call(Server.candidates.update(ana, Edit.of(details, details)))
   _ = outsider.post_call(Server.offers.update(ana, backend, Edit.of(offer, offer)))
+  file = csv_file("name,email,answer\nAna,ana@example.com,declined")
+  _ = outsider.post_call(Server.imports.preview(file))
 }

@@ -7,6 +7,7 @@ import ./age_limit
 import ./assessments
 import ./candidates
 import ./consent
+import ./imports
 import ./offers
 import ./office
 import ./openings
@@ -30,6 +31,7 @@ pub fn add(edit router: backend.Router) {
   assessments.add_routes(edit router)
   candidates.add_routes(edit router)
   consent.add_routes(edit router)
+  imports.add_routes(edit router)
   offers.add_routes(edit router)
   office.add_routes(edit router)
   openings.add_routes(edit router)

@@ -164,6 +164,8 @@ fn Header.label(self, at: Size) -> Text {
 
 // A spreadsheet's name for a column: A to Z, and then AA.
 fn letters(at: Size) -> Text {
+  claim terminates
+
   last = "{Char(u8(at % 26) + 'A')}"
   if at < 26 { last } else { letters(at / 26 - 1) + last }
 }
