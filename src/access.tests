@@ -6,7 +6,7 @@ import ./account { signed_in }
 import ./candidates { CandidateDetails, erase_after_declining, reachable }
 import ./consent
 import ./fixtures { add_candidate, private_file, start_book }
-import ./imports { csv_file }
+import ./imports { csv_file, import_file }
 import ./main { play }
 import ./offers { terms }
 import ./people { invited }
@@ -84,7 +84,11 @@ fn add_examples(rita: TestClient, colleagues: [TestClient], name: Str) {
   _ = rita.send(Server.offers.update(candidate, opening, Edit.of(terms(:pending), terms(:pending))))
   saved = latest_result(rita, candidate)
   _ = rita.send(Server.results.update(candidate, saved.id, Edit.of(saved.details, saved.details)))
-  _ = rita.send(Server.imports.preview(csv_file("name,email\n{name},sheet-{name}@example.com")))
+
+  // The second import changes nothing, so the test can repeat it.
+  for _ in 0..2 {
+    _ = import_file(rita, "name,email\n{name},sheet-{name}@example.com")
+  }
 }
 
 // An answer can only be sent once, so this comes after the changes to the team.
@@ -205,4 +209,5 @@ fn guess_at_secrets(outsider: TestClient) {
   _ = outsider.post_call(Server.offers.update(ana, backend, Edit.of(offer, offer)))
   file = csv_file("name,email,answer\nAna,ana@example.com,declined")
   _ = outsider.post_call(Server.imports.preview(file))
+  _ = outsider.post_call(Server.imports.save(file, "a guess"))
 }

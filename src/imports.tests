@@ -1,10 +1,15 @@
-import server/scenarios { TestClient }
+import calls { Seen }
+import tasks
+import server/scenarios { StoredRow, TestClient, kill, start, stored_rows, wait }
 import ./account { signed_in }
 import ./candidates { add_reachable, erase_after_declining, set_address }
-import ./fixtures { Book, add_assessment, add_opening, note_answer, record_result }
+import ./fixtures { Book, add_assessment, add_opening, note_answer, private_file, record_result }
+import ./counting { day }
 import ./main { play }
 import ./people { invited }
 import ./sheet { described }
+import ./suggestions { suggested }
+import ./consent
 
 with scenarios
 
@@ -27,7 +32,7 @@ pub fn small_book() -> Book {
   Book { rita, screening, coding, design: "", backend }
 }
 
-pub fn csv_file(bytes: [u8]) -> Upload<5_000_000> {
+pub fn csv_file(bytes: [u8]) -> Upload<max_bytes> {
   Upload { client_file_name: "finalists.csv", client_content_type: "text/csv", bytes }
 }
 
@@ -133,5 +138,237 @@ test "the first 100 problems are listed in the order of their rows, and the rest
     listed = previewed(book, fifty_pairs)
     expect listed.map(it => it.cut(' ').0.to_int()) == List.filled_by(100, i => some(i + 2))
     expect previewed(book, fifty_pairs + "\nCy,\n,di@example.com") == listed + ["2 more"]
+  })
+}
+
+// ## Saving
+
+pub fn seal_of(rita: TestClient, file: [u8]) -> Text {
+  :ready(_, seal) = rita.send(Server.imports.preview(csv_file(file))) else panic("it has problems")
+  seal
+}
+
+pub fn import_file(rita: TestClient, file: [u8]) -> Imported {
+  rita.send(Server.imports.save(csv_file(file), seal_of(rita, file)))
+}
+
+pub fn names_in(book: Book) -> List<Text> {
+  book.rita.send(Server.candidates.list()).map(it => copy it.profile.name)
+}
+
+pub fn id_of(book: Book, name: Str) -> Text {
+  listed = book.rita.send(Server.candidates.list()).first_where(it => it.profile.name == name)
+  listed?.profile.id else panic("they aren't in the book")
+}
+
+// Each of their results, the latest first.
+fn results_of(book: Book, name: Str) -> List<Text> {
+  book.rita.send(Server.results.of_candidate(id_of(book, name))).map(it => {
+    "{it.assessment} {it.shown.details.outcome.name} {it.shown.details.held_on}"
+  })
+}
+
+pub fn saved_rows() -> List<List<StoredRow>> {
+  tables = ["candidates", "contacts", "answers", "results", "erased_refusals", "former_addresses"]
+  tables.map(name => stored_rows(name))
+}
+
+fn expect_a_is_imported(book: Book) {
+  shortlist = book.rita.send(Server.suggestions.for_opening(book.backend, 1)) else never
+  expect suggested(book, book.backend) == ["Maria Souza 0", "Bia Reis 2"]
+  expect shortlist.suggestions.map(it => it.has_agreed) == [true, false]
+  expect results_of(book, "Maria Souza")
+    == ["Coding passed 2027-02-03", "Screening passed 2026-11-05"]
+  answer = private_file(book, id_of(book, "João Lima")).answer
+  expect answer.consent is :declined and answer.noted_on == day("2027-03-01")
+}
+
+test "a file is saved as the recruiter's, in its order, and importing it again changes nothing" {
+  play(() => {
+    (book, (ann, _)) = (small_book(), invited("ann"))
+    file = each("", "\u{feff}") + file_a
+    expect import_file(book.rita, file) == Imported { people: 3, answers: 2, results: 4 }
+    kill()
+    start([])
+    expect_a_is_imported(book)
+    newest = book.rita.send(Server.results.my_newest())
+    expect newest.map(it => "{it.shown.details.held_on}")
+      == ["2026-02-28", "2027-01-10", "2027-02-03", "2026-11-05"]
+    for listed in newest {
+      shown = listed.shown
+      change = calls.Edit.of(shown.details, shown.details)
+      expect ann.send(Server.results.update(shown.candidate_id, shown.id, change)) fails e
+        and e.kind is :forbidden
+    }
+
+    known = ["Maria Souza", "João Lima", "Bia Reis"].map(name => "{name}: {name}")
+    expect previewed(book, file)
+      == known + ["0 to add"] + [2, 3, 4, 6].map(row => "{row} in_the_book")
+    before = saved_rows()
+    expect import_file(book.rita, file) == Imported { people: 0, answers: 0, results: 0 }
+    expect saved_rows() == before
+  })
+}
+
+test "a file from Excel in Brazil is imported with its accents and its notes whole" {
+  play(() => {
+    book = small_book()
+    text = [
+      "Email;name;answer;assessment;outcome;date;result notes",
+      "maria@example.com;Maria Souza;agreed;Screening;passed;2026-11-05;\"Calm; quick\nHire\"",
+      "MARIA@example.com;Maria Souza;;coding;Passed;03/02/2027;",
+      "joao@example.com;João Lima;agreed;Coding;passed;2027-01-10;",
+      "joao@example.com;João Lima;declined;;;;",
+      "bia@example.com;Bia Reis;;Screening;passed;28/02/2026;",
+      ";;;;;;\r\n",
+    ].join("\r\n")
+
+    file = text.bytes.replace("ã", [0xe3])
+    expect previewed(book, file.replace("passed;28", "maybe;28"))
+      == ["6 outcome: “maybe” isn't an outcome. Write passed or failed."]
+    expect import_file(book.rita, file) == Imported { people: 3, answers: 2, results: 4 }
+    expect_a_is_imported(book)
+    expect book.rita.send(Server.results.my_newest())[3].shown.details.notes == "Calm; quick\nHire"
+  })
+}
+
+test "someone new gets the file's details, and someone in the book keeps their own" {
+  play(() => {
+    book = small_book()
+    ana = add_reachable(book, "Ana", "ana@example.com")
+    before = private_file(book, ana)
+    _ = import_file(book.rita, """
+      name,email,headline,phone,private notes
+      Ana Lima,ana@example.com,Designer,11,Moved
+      Bo,bo@example.com,Engineer,22,Call late
+      """)
+
+    expect private_file(book, ana) == before
+    bo = private_file(book, id_of(book, "Bo")).details
+    expect [bo.headline[..], bo.phone, bo.notes] == ["Engineer", "22", "Call late"]
+    expect bo.email == Email.read("bo@example.com")
+  })
+}
+
+test "an old sheet undoes no refusal, and doesn't bring back someone who declined and was erased" {
+  play(() => {
+    book = small_book()
+    maria = add_reachable(book, "Maria S.", "maria@example.com")
+    note_answer(book, maria, :declined)
+    erase_after_declining(book, "joao@example.com")
+    before = private_file(book, maria)
+    wait(24h)
+    expect previewed(book, file_a) == [
+      "Maria Souza: Maria S.",
+      "Bia Reis: new",
+      "3 to add",
+      "4 remembered_address",
+      "5 remembered_address",
+    ]
+
+    expect import_file(book.rita, file_a) == Imported { people: 1, answers: 0, results: 3 }
+    expect private_file(book, maria) == before and results_of(book, "Maria S.").size == 2
+    expect names_in(book) == ["Maria S.", "Bia Reis"]
+    expect suggested(book, book.backend) == ["Bia Reis 2"]
+    joao = add_reachable(book, "João", "joao@example.com")
+    expect private_file(book, joao).answer.consent is :declined
+  })
+}
+
+test "of a pass and a failure on one day, only the failure is saved, in either order" {
+  play(() => {
+    book = small_book()
+    lines = ["passed", "failed"].map(it => "\nMaria,maria@example.com,,Coding,{it},2027-02-03")
+    _ = import_file(book.rita, header + each(lines[0] + lines[1], lines[1] + lines[0]))
+    expect results_of(book, "Maria") == ["Coding failed 2027-02-03"]
+    expect suggested(book, book.backend) == ["Maria 2"]
+  })
+}
+
+test "a pass doesn't replace a failure that was recorded by hand for its day" {
+  play(() => {
+    book = small_book()
+    maria = add_reachable(book, "Maria", "maria@example.com")
+    record_result(book.rita, maria, book.screening, :failed, "2026-11-05")
+    expect previewed(book, file_a).last() == "2 failure_that_day"
+    _ = import_file(book.rita, file_a)
+    expect private_file(book, maria).answer.consent is :agreed
+    expect suggested(book, book.backend)[0] == "Maria 1"
+    _ = import_file(book.rita, "{header}\nMaria,maria@example.com,,Screening,passed,2026-11-06")
+    expect suggested(book, book.backend)[0] == "Maria 0"
+  })
+}
+
+test "going over the recruiter's 100 results is a problem, and skipped ones don't count" {
+  set_time_limit(2m)
+  play(() => {
+    (book, (ann, _)) = (small_book(), invited("ann"))
+    maria = add_reachable(book, "Maria", "maria@example.com")
+    record_result(ann, maria, book.coding, :passed, "2026-06-01")
+    for _ in 0..98 {
+      record_result(book.rita, maria, book.coding, :passed, "2026-06-01")
+    }
+
+    seal = seal_of(book.rita, file_a)
+    if each(false, true) {
+      expect import_file(book.rita, file_a).results == 4
+      expect previewed(book, file_a).has("0 to add")
+      return
+    }
+
+    record_result(book.rita, maria, book.coding, :passed, "2026-06-01")
+    expect previewed(book, file_a) == [
+      "3 assessment: You can have at most 100 results for one candidate, and this is over that.",
+    ]
+    expect book.rita.send(Server.imports.save(csv_file(file_a), seal)) fails e
+      and e.code == "preview_changed"
+    expect names_in(book) == ["Maria"]
+  })
+}
+
+test "a preview's seal saves no other file, even one with the same preview" {
+  play(() => {
+    book = small_book()
+    other = csv_file(each(file_a.replace("2026-11-05", "2026-11-06"), Text(faulty_file)))
+    expect book.rita.send(Server.imports.save(other, seal_of(book.rita, file_a))) fails e
+      and e.code == "preview_changed"
+    expect names_in(book).is_empty()
+  })
+}
+
+test "an interviewer gets the same refusal for any file, whoever is in the book" {
+  play(() => {
+    (book, (ann, _)) = (small_book(), invited("ann"))
+    if each(false, true) { _ = import_file(book.rita, file_a) }
+    (file, seal) = (csv_file(each(file_a, faulty_file, "")), seal_of(book.rita, file_a))
+    refusal = "Only the recruiter can do that."
+    expect ann.send(Server.imports.preview(file)) fails e and e.message == refusal
+    expect ann.send(Server.imports.save(file, seal)) fails e and e.message == refusal
+  })
+}
+
+test "an import that races another, a failure and a refusal is saved at most once, and hides neither" {
+  set_time_limit(2m)
+  play(() => {
+    (book, (ann, _)) = (small_book(), invited("ann"))
+    maria = add_reachable(book, "Maria", "maria@example.com")
+    saving = Server.imports.save(csv_file(file_a), seal_of(book.rita, file_a))
+    failing = Server.results.record(maria, counting.taken(book.screening, :failed, "2026-11-05"))
+    declining = Server.consent.note(Seen.of(private_file(book, maria).answer), :declined)
+    simulate(only: [], () => {
+      replies = tasks.map_index(4, i => match i {
+        0 => book.rita.post_call(failing)
+        1 => book.rita.post_call(declining)
+        else => book.rita.post_call(saving)
+      })
+
+      saves = replies[2..].count(reply => reply.status() == 200)
+      expect saves <= 1 and replies[..2].all(reply => reply.status() == 200)
+      expect names_in(book).size == 1 + 2 * saves and stored_rows("results").size == 1 + 4 * saves
+    })
+
+    expect private_file(book, maria).answer.consent is :declined
+    listed = ann.send(Server.candidates.list())
+    expect not listed[0].can_skip.has("Screening")
   })
 }

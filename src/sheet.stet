@@ -3,7 +3,6 @@ import calls
 import csv
 import unicode
 
-pub const max_bytes = 5_000_000
 pub const max_rows = 20_000
 
 // No spreadsheet is this wide, and a row of millions of empty cells wouldn't fit in memory.
