@@ -72,6 +72,10 @@
 .outcomes > label:has(:checked) { border-color: var(--primary); background: var(--accent) }
 .outcomes > .field-error { grid-column: 1 / -1; order: 1 }
 
+/* Importing */
+.import-figures { grid-template-columns: repeat(auto-fit, minmax(8.5rem, 1fr)) }
+.file-name, .problems > li > div { min-width: 0; overflow-wrap: anywhere }
+
 /* The age limit */
 .age-limit { justify-content: space-between }
 .age-limit .input { width: 8rem }

@@ -6,6 +6,7 @@ import email { Email }
 import json { Json }
 import sha256
 import server/backend { Now, Request, Tx, User }
+import ../share/import_limits { max_bytes }
 import ./access { Recruiter }
 import ./finalists { Finalist }
 import ./import_plan { Person, Plan, Skip }
@@ -25,7 +26,6 @@ pub Preview is Json
 // `seal` stands for the file and all that its preview shows, which may be too much to send back.
 pub type Reading = ready(preview: Preview, seal: Text) | faulty(first: List<Problem>, more: Int)
 
-pub const max_bytes = 5_000_000
 const max_listed_problems = 100
 
 // Only a mutation can take a file. This one isn't a transaction, so it can't edit the book, and its

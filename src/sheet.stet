@@ -2,8 +2,7 @@
 import calls
 import csv
 import unicode
-
-pub const max_rows = 20_000
+import ../share/import_limits { max_rows }
 
 // No spreadsheet is this wide, and a row of millions of empty cells wouldn't fit in memory.
 const max_cells = 20_000

@@ -7,6 +7,7 @@ import ./account_screen
 import ./assessments_screen
 import ./candidate_screen
 import ./candidates_screen
+import ./import_screen
 import ./interviews_screen
 import ./offers_screen
 import ./opening_screen

@@ -64,6 +64,7 @@ view CandidatesScreen() at "/candidates" in Shell {
     about="Everyone in the book, from this search and every earlier one."
   >
     if @is_recruiter {
+      <a class="button" href="/candidates/import"><Icon name={icons.upload}/>"Import"</a>
       <button class="primary" on.click={@is_adding = true}>
         <Icon name={icons.plus}/>"New candidate"
       </button>

@@ -9,7 +9,8 @@ pub view FirstSteps() {
       </li>
       <li>
         <a href="/candidates">"Add your past finalists"</a>
-        ", with their results and whether you may contact them again."
+        ", with their results and whether you may contact them again, or "
+        <a href="/candidates/import">"import them from a spreadsheet"</a> "."
       </li>
       <li>
         <a href="/people">"Invite your interviewers"</a>
