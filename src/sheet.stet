@@ -162,10 +162,13 @@ fn Header.label(self, at: Size) -> Text {
 
 // A spreadsheet's name for a column: A to Z, and then AA.
 fn letters(at: Size) -> Text {
-  claim terminates
+  var name = "", rest = at + 1
+  while rest > 0 {
+    name = "{Char(u8((rest - 1) % 26) + 'A')}{name}"
+    rest = (rest - 1) / 26
+  }
 
-  last = "{Char(u8(at % 26) + 'A')}"
-  if at < 26 { last } else { letters(at / 26 - 1) + last }
+  name
 }
 
 fn Header.read_row(self, number: Int, cells: [Text], edit problems: List<Problem>) -> Row {

@@ -60,9 +60,11 @@ pub view PreviewLists(preview: Preview) {
   live skipped = preview.skips.map(it => {
     Line { id: "{it.row}", row: "{it.row}", name: it.name, why: explanation(it.reason) }
   })
+
   live rows_skipped = preview.skips.count(it => it.reason is :remembered_address)
 
   (name, email) = (column("name", "Name in the file"), column("email", "Email"))
+
   <dl class="stats import-figures">
     <Figure label="New people" count={@newcomers.size}/>
     <Figure label="Already in the book" count={@known.size}/>
@@ -89,7 +91,9 @@ pub view PreviewLists(preview: Preview) {
   />
 }
 
-view Figure(label: Str, count: Int) {<div><dt>{label}</dt><dd>{count.with_commas()}</dd></div>}
+view Figure(label: Str, count: Int) {
+  <div><dt>{label}</dt><dd>{count.with_commas()}</dd></div>
+}
 
 view Listing(title: Str, lines: List<Line>, columns: [Column]) {
   live table = data_table.table(lines, line => line.id, columns)
@@ -98,7 +102,9 @@ view Listing(title: Str, lines: List<Line>, columns: [Column]) {
     <section aria-label={title}>
       <h3>{title}</h3>
       <data_table.Table table={@table} label={title}/>
-      if lines.size > data_table.Query {}.page_size { <data_table.Footer table={@table} label={title}/> }
+      if lines.size > data_table.Query {}.page_size {
+        <data_table.Footer table={@table} label={title}/>
+      }
     </section>
   }
 }

@@ -97,7 +97,10 @@ view Importer() {
 
 // The file is sent again to import it, and by then the spreadsheet may have saved over it.
 fn snapshot(chosen: File) -> File {
-  if Files.size(chosen) > max_bytes { fail calls.invalid("A file can have at most {max_megabytes} MB.") }
+  if Files.size(chosen) > max_bytes {
+    fail calls.invalid("A file can have at most {max_megabytes} MB.")
+  }
+
   bytes = await Files.read_bytes(chosen) else fail calls.invalid("That file can't be read.")
   Files.from_bytes(Files.name(chosen), "text/csv", bytes)
 }
