@@ -66,7 +66,7 @@ fn adds_results_at_the_end(before: State, after: State) -> Bool {
 fn is_after_the_others(db: State, candidate_id: Str, id: Str) -> Bool {
   claim result == on_record.sorts_last(db, candidate_id, id)
 
-  db.results.all().under(candidate_id).keys().all(key => key.1 < id)
+  db.results.all().under(candidate_id).from((candidate_id, id)).keys().is_empty()
 }
 
 // This passes an edit, since an earlier release may have saved more.

@@ -139,9 +139,9 @@ export mutation record(
 fn next_id(db: State, candidate_id: Str, proposed: Str) -> Text {
   claim on_record.sorts_last(db, candidate_id, result)
 
-  keys = db.results.all().under(candidate_id).keys()
-  (_, newest) = keys.last() else return proposed
-  if newest < proposed { proposed } else { "{newest}-{proposed}" }
+  later = db.results.all().under(candidate_id).from((candidate_id, proposed)).keys()
+  (_, newest) = later.last() else return proposed
+  "{newest}-{proposed}"
 }
 
 export mutation update(

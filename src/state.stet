@@ -39,7 +39,8 @@ pub type State {
   // The addresses that are remembered as having declined, which are for the recruiter alone too.
   // A former address is one that was taken off a declined entry, and is under that entry's id.
   pub erased_refusals: store.Table<Fingerprint, ()> = store.Table(),
-  pub former_addresses: store.Table<(Text, Fingerprint), ()> = store.Table(),
+  pub former_addresses: store.Table<(Text, Fingerprint), (), store.InMemory, AddressIndexes> =
+    store.Table(),
 }
 
 pub State is store.Tables
@@ -56,6 +57,12 @@ pub ResultIndexes is store.Indexes<(Text, Text), Result> {
     @assessment.add(saved.details.assessment_id)
     @candidate_and_author.add((key.0, saved.author_id))
   }
+}
+
+pub data AddressIndexes { address: store.Index<Fingerprint> }
+
+pub AddressIndexes is store.Indexes<(Text, Fingerprint), ()> {
+  fn add_keys(edit self, key: (Text, Fingerprint), _row: ()) { @address.add(key.1) }
 }
 
 // The most that one account may enter for one candidate.
@@ -85,7 +92,8 @@ pub fn State.remembers(self, address: Email) -> Bool {
   claim result == on_record.remembers(self, fingerprints.of(address))
 
   wanted = fingerprints.of(address)
-  @erased_refusals.has(wanted) or @former_addresses.all().keys().any(key => key.1 == wanted)
+  @erased_refusals.has(wanted)
+    or not @former_addresses.all_with_key(it => it.address, wanted).keys().is_empty()
 }
 
 pub const database = saved_state.Database<State>.new()

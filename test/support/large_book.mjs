@@ -13,6 +13,8 @@ const teamSize = 40;
 const resultsEach = 100;
 // Each call takes a small part of this, unless its work grows faster than the book does.
 const limitMs = 10_000;
+const importLimitMs = 5_000;
+const [maxFileBytes, maxFileRows] = [5_000_000, 20_000];
 const batchSize = 20;
 const login = { email: "rita@example.com", password: "a-long-test-password" };
 
@@ -142,6 +144,76 @@ async function checkCrowdedCandidate() {
   await timed("candidates/erase", { seen: await call("candidates/private_file", { id }) });
 }
 
+// Gives the reply's status and body.
+async function sendFile(name, text, others = {}) {
+  const body = new FormData();
+  body.set("arguments", JSON.stringify({ file: 1, ...others }));
+  body.set("file", new Blob([text]), "finalists.csv");
+  const headers = { "idempotency-key": randomUUID(), origin, cookie: recruiter.cookie };
+  const start = performance.now();
+  const reply = await fetch(`${origin}/_calls/${name}`, { method: "POST", headers, body });
+  const result = await reply.json();
+  const ms = Math.round(performance.now() - start);
+  console.log(`${name}: ${ms} ms`);
+  assert.ok(ms < importLimitMs, `${name} took ${ms} ms`);
+  return [reply.status, result];
+}
+
+async function importFile(text) {
+  const [status, reading] = await sendFile("imports/preview", text);
+  assert.ok(status === 200 && reading.ready, JSON.stringify(reading).slice(0, 500));
+  return (await sendFile("imports/save", text, { seal: reading.ready[1] }))[1];
+}
+
+// It has the most rows, each with a different result, and notes that bring it to the most bytes.
+function largestFile(group, peopleCount) {
+  const lines = Array.from({ length: maxFileRows }, (_, i) => {
+    const [person, turn] = [i % peopleCount, Math.floor(i / peopleCount)];
+    const assessment = ["Screening", "Coding", "Design", "Values"][turn % 4];
+    const day = `${String(1 + Math.floor(turn / 4)).padStart(2, "0")}/01/2026`;
+    return `João ${person},${group}${person}@example.com,agreed,${assessment},passed,${day},`;
+  });
+  const header = "name,email,answer,assessment,outcome,date,result notes";
+  const spare = maxFileBytes - Buffer.byteLength([header, ...lines].join("\n"));
+  const notes = (i) => "n".repeat(Math.floor((spare + i) / maxFileRows));
+  return [header, ...lines.map((line, i) => line + notes(i))].join("\n");
+}
+
+// Every new address is looked for among the remembered ones, so the book gets many of those first.
+async function rememberAddresses(count) {
+  let details = { name: "Moving", headline: "", email: "moving@example.com", phone: "", notes: "" };
+  const id = await call("candidates/add", { details });
+  await call("consent/note", { seen: (await call("candidates/private_file", { id })).answer, consent: "declined" });
+  for (let n = 0; n < count; n++) {
+    const change = { was: details, now: { ...details, email: `moving${n}@example.com` } };
+    details = await call("candidates/update", { id, change });
+  }
+}
+
+async function checkLargestImports() {
+  await rememberAddresses(1000);
+  for (const [group, people] of [["few", 200], ["usual", 5000], ["many", maxFileRows]]) {
+    const file = largestFile(group, people);
+    assert.equal(Buffer.byteLength(file), maxFileBytes);
+    assert.deepEqual(await importFile(file), { people, answers: people, results: maxFileRows });
+    assert.deepEqual(await importFile(file), { people: 0, answers: 0, results: 0 });
+  }
+  assert.equal((await timed("candidates/list")).length, candidateCount + 1 + 25_200);
+  await timed("suggestions/previews");
+
+  const [, tooLong] = await sendFile("imports/preview", "name,email" + "\nAna,a@example.com".repeat(maxFileRows + 1));
+  assert.equal(tooLong.message, "A file can have at most 20,000 rows after its header.");
+  const [status, tooLarge] = await sendFile("imports/preview", largestFile("usual", 5000) + "n");
+  assert.deepEqual([status, tooLarge.message], [400, "That file is too large."]);
+
+  // These take the most memory for their size.
+  const header = "name,email,answer,assessment,outcome,date";
+  const [, allWrong] = await sendFile("imports/preview", header + `\n,${Array(6).fill("é".repeat(19))}`.repeat(maxFileRows));
+  assert.equal(allWrong.faulty[1], 7 * maxFileRows - 100);
+  const [, tooWide] = await sendFile("imports/preview", `${header}\n`.padEnd(maxFileBytes, ","));
+  assert.equal(tooWide.faulty[0].length, 1);
+}
+
 const folder = mkdtempSync(join(tmpdir(), "large-book-"));
 const server = spawn(process.argv[2], {
   env: {
@@ -158,6 +230,7 @@ const stopped = once(server, "exit");
 try {
   await checkLargeBook();
   await checkCrowdedCandidate();
+  await checkLargestImports();
 } finally {
   server.kill();
   await stopped;
