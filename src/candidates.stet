@@ -140,6 +140,14 @@ fn save(edit db: State, edit tx: Tx, recruiter: Recruiter, id: Str, details: Can
     db.candidates.row(id) == Candidate { name: details.name, headline: details.headline }
   }
 
+  // An address that it takes off a declined entry is remembered.
+  claim if succeeds
+      and on_record.consent(old db, id) == :declined
+      and on_record.email(old db, id) is some(former)
+      and details.email != former {
+    on_record.remembers(db, fingerprints.of(former))
+  }
+
   if details.email is some(address) { check_address_is_free(db, recruiter, id, address) }
   consent.remember_any_former_address(edit db, recruiter, id, details.email)
   contact = Contact { email: details.email, phone: details.phone, notes: details.notes }

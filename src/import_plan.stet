@@ -4,6 +4,8 @@ import time { Date }
 import unicode
 import ./access { Recruiter }
 import ./finalists { Finalist, RowResult }
+import ./fingerprints
+import ./on_record
 import ./rows { Consent, Outcome, ResultDetails }
 import ./sheet { Problem }
 import ./state { max_results, State }
@@ -24,21 +26,46 @@ pub data Plan {
   problems: List<Problem> = [],
 }
 
+// Someone new has an address that's neither in the book nor remembered, and no refusal is replaced.
+pub spec fn Person.fits(self, db: State, address: Email) -> Bool {
+  if @entry_id is some(id) {
+    on_record.email(db, id) == address
+      and (@new_answer is none or on_record.consent(db, id) != :declined)
+  } else {
+    not on_record.remembers(db, fingerprints.of(address))
+      and every id: Text { on_record.email(db, id) != address }
+  }
+}
+
+// Neither the book nor the plan has a failure for the day of a pass that it adds.
+pub spec fn Plan.hides_no_failure(self, db: State) -> Bool {
+  every added in @results {
+    if added.details.outcome is :passed {
+      (every other in @results {
+        not (other.address == added.address
+          and on_record.fails_that_day(other.details, added.details))
+      })
+        and every key: (Text, Text) {
+          if db.results.row(key) is some(saved) and on_record.email(db, key.0) == added.address {
+            not on_record.fails_that_day(saved.details, added.details)
+          }
+        }
+    }
+  }
+}
+
 pub fn for_file(db: State, recruiter: Recruiter, author_id: Str, today: Date, file: [u8]) -> Plan {
+  claim if succeeds {
+    every address, person in result.people { person.fits(db, address) }
+  }
+
+  claim if succeeds { result.hides_no_failure(db) }
+
   var plan = Plan {}
   rows = sheet.read(file, edit plan.problems)
   found = finalists.read(rows, assessments_by_name(db), today, edit plan.problems)
   plan.match_people(db, recruiter, found.people)
-  offered = found.results.filter(it => plan.people.has(it.address))
-  for at, reason in reasons_to_skip(offered, saved_outcomes(db, recruiter, plan.people)) {
-    if reason is some(why) {
-      name = plan.people[offered[at].address].finalist.name
-      plan.skips.push(Skip { row: offered[at].row, name, reason: why })
-    } else {
-      plan.results.push(offered[at])
-    }
-  }
-
+  plan.pick_results(db, recruiter, found.results.filter(it => plan.people.has(it.address)))
   plan.problems.append(plan.results_over_the_limit(db, author_id))
   plan.skips.sort_by(skip => skip.row)
   plan.problems.sort_by(problem => problem.row)
@@ -52,6 +79,11 @@ fn assessments_by_name(db: State) -> Map<Text, Text> {
 // ## People
 
 pub fn entries_by_address(db: State, recruiter: Recruiter) -> Map<Email, Text> {
+  claim every address, id in result { on_record.email(db, id) == address }
+  claim every id: Text {
+    if on_record.email(db, id) is some(address) { result.has(address) }
+  }
+
   var ids = Map<Email, Text>()
   for id in db.contacts.all().keys() {
     if recruiter.contact(db, id).email is some(address) { ids[address] = id }
@@ -61,6 +93,10 @@ pub fn entries_by_address(db: State, recruiter: Recruiter) -> Map<Email, Text> {
 }
 
 fn Plan.match_people(edit self, db: State, recruiter: Recruiter, found: Map<Email, Finalist>) {
+  proved require @people.is_empty()
+  claim every address, person in @people { person.fits(db, address) }
+  claim identical(@results, old @results)
+
   ids = entries_by_address(db, recruiter)
   for address, finalist in found {
     entry_id = copy ids.get(address)
@@ -88,17 +124,54 @@ fn sitting_of(address: Email, details: ResultDetails) -> Sitting {
   Sitting { address, assessment_id: details.assessment_id, held_on: details.held_on }
 }
 
+fn Plan.pick_results(edit self, db: State, recruiter: Recruiter, offered: [RowResult]) {
+  proved require @results.is_empty() and every it in offered { @people.has(it.address) }
+  claim @hides_no_failure(db) and identical(@people, old @people)
+
+  saved = saved_outcomes(db, recruiter, @people)
+  reasons = reasons_to_skip(offered, saved)
+  for at, it in offered {
+    invariant every added in @results {
+      any i in 0..at { identical(offered[i], added) and reasons[i] is none }
+    }
+
+    if reasons[at] is some(reason) {
+      @skips.push(Skip { row: it.row, name: @people[it.address].finalist.name, reason })
+    } else {
+      @results.push(it)
+    }
+  }
+}
+
 // What the book has for these people, whoever entered it.
 fn saved_outcomes(
   db: State,
   recruiter: Recruiter,
   people: Map<Email, Person>,
 ) -> Set<(Sitting, Outcome)> {
+  claim every key: (Text, Text) {
+    if db.results.row(key) is some(entry)
+        and on_record.email(db, key.0) is some(address)
+        and people.has(address) {
+      result.has((sitting_of(address, entry.details), entry.details.outcome))
+    }
+  }
+
   var saved = Set<(Sitting, Outcome)>()
-  for id in db.contacts.all().keys() {
+  ids = db.contacts.all().keys()
+  for done, id in ids {
+    invariant every key: (Text, Text) {
+      if ids[..done].has(key.0)
+          and db.results.row(key) is some(entry)
+          and on_record.email(db, key.0) is some(theirs)
+          and people.has(theirs) {
+        saved.has((sitting_of(theirs, entry.details), entry.details.outcome))
+      }
+    }
+
     address = recruiter.contact(db, id).email else continue
     if not people.has(address) { continue }
-    for entry in access.history(db, id) {
+    for (_, entry) in access.results(db, id) {
       saved.add((sitting_of(address, entry.details), entry.details.outcome))
     }
   }
@@ -106,15 +179,43 @@ fn saved_outcomes(
   saved
 }
 
+// This is the rule in NOTES.md.
+spec fn is_skipped(offered: [RowResult], at: Int, saved: Set<(Sitting, Outcome)>) -> Bool {
+  it = offered.get(at) else return false
+  (sitting, outcome) = (sitting_of(it.address, it.details), it.details.outcome)
+  saved.has((sitting, outcome))
+    or is_in_first(at, offered, sitting, outcome)
+    or (outcome is :passed
+      and (saved.has((sitting, :failed)) or is_in_first(offered.size, offered, sitting, :failed)))
+}
+
+spec fn is_in_first(count: Int, offered: [RowResult], sitting: Sitting, outcome: Outcome) -> Bool {
+  any at, it in offered {
+    at < count and sitting_of(it.address, it.details) == sitting and it.details.outcome == outcome
+  }
+}
+
 // Gives one for each result, which is none if it's to be added.
 fn reasons_to_skip(offered: [RowResult], saved: Set<(Sitting, Outcome)>) -> List<Reason?> {
+  claim result.size == offered.size
+  claim every at in 0..offered.size { (result[at] is not none) == is_skipped(offered, at, saved) }
+
   var failures = Set<Sitting>()
-  for it in offered {
+  for at, it in offered {
+    invariant every day: Sitting { failures.has(day) == is_in_first(at, offered, day, :failed) }
+
     if it.details.outcome is :failed { failures.add(sitting_of(it.address, it.details)) }
   }
 
   var earlier = Set<(Sitting, Outcome)>(), reasons = List<Reason?>()
-  for it in offered {
+  for at, it in offered {
+    invariant every seen: (Sitting, Outcome) {
+      earlier.has(seen) == is_in_first(at, offered, seen.0, seen.1)
+    }
+
+    invariant reasons.size == at
+    invariant every i in 0..at { (reasons[i] is not none) == is_skipped(offered, i, saved) }
+
     (sitting, outcome) = (sitting_of(it.address, it.details), it.details.outcome)
     reasons.push(
       if saved.has((sitting, outcome)) {

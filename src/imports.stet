@@ -8,10 +8,13 @@ import sha256
 import server/backend { Now, Request, Tx, User }
 import ../share/import_limits { max_bytes }
 import ./access { Recruiter }
-import ./finalists { Finalist }
+import ./finalists { Finalist, RowResult }
+import ./fingerprints
 import ./import_plan { Person, Plan, Skip }
 import ./office
 import ./results
+import ./on_record
+import ./roles { Role }
 import ./rows { Answer, Candidate, Consent, Contact }
 import ./sheet { Problem }
 import ./state { database, State }
@@ -42,6 +45,8 @@ export mutation preview(
 }
 
 pub fn read_file(user: User, db: State, now: Moment, file: [u8]) -> Reading {
+  claim if user.role < Role.recruiter.rank { fails }
+
   plan = import_plan.for_file(db, access.recruiter(user), user.id, office.today(now), file)
   reading_of(db, plan, file)
 }
@@ -76,6 +81,39 @@ export mutation save(
   file: Upload<max_bytes>,
   seal: Text,
 ) -> Imported {
+  // It only adds to the book, but for answers, and no refusal is so much as given a new date.
+  claim if succeeds { keeps_people(old db, db) and keeps_results(old db, db) }
+  claim if succeeds { adds_no_remembered_address(old db, db) }
+
+  // No pass that it adds has a failure on its day, whether that was in the book or came with it.
+  // The last condition leaves out a saved result with no candidate, which `State.invariants`
+  // forbids.
+  claim if succeeds {
+    every key: (Text, Text), other: (Text, Text) {
+      if (old db.results).row(key) is none
+          and db.results.row(key) is some(added)
+          and added.details.outcome is :passed
+          and other.0 == key.0
+          and db.results.row(other) is some(rival)
+          and ((old db.candidates).row(key.0) is not none or (old db.results).row(other) is none) {
+        not on_record.fails_that_day(rival.details, added.details)
+      }
+    }
+  }
+
+  // The file's preview still has that seal, and as many results are added as it shows.
+  claim if succeeds {
+    read_file(user, old db, old tx.now, file.bytes) returns reading
+      and reading is :ready(shown, its_seal)
+      and its_seal == seal
+      and shown.result_count == result.results
+  }
+
+  claim if succeeds {
+    db.candidates.size() == (old db.candidates).size() + result.people
+      and db.results.size() == (old db.results).size() + result.results
+  }
+
   recruiter = access.recruiter(user)
   plan = import_plan.for_file(db, recruiter, user.id, office.today(tx.now), file.bytes)
   is_as_previewed = reading_of(db, plan, file.bytes) is :ready(_, current) and current == seal
@@ -84,24 +122,68 @@ export mutation save(
     fail calls.invalid(message).with_code("preview_changed")
   }
 
-  for address, person in plan.people { save_person(edit db, edit tx, address, person) }
-  ids = import_plan.entries_by_address(db, recruiter)
-  for added in plan.results {
-    results.record(user, edit db, edit tx, ids[added.address], added.details)
-  }
+  people = save_people(edit db, edit tx, plan.people)
+  save_results(user, edit db, edit tx, import_plan.entries_by_address(db, recruiter), plan.results)
+  answers = plan.people.count((_, person) => person.new_answer is not none)
+  Imported { people, answers, results: plan.results.size }
+}
 
-  Imported {
-    people: plan.people.count((_, person) => person.entry_id is none),
-    answers: plan.people.count((_, person) => person.new_answer is not none),
-    results: plan.results.size,
+spec fn keeps_people(before: State, after: State) -> Bool {
+  every id: Text {
+    (before.candidates.row(id) is none
+        or identical(after.candidates.row(id), before.candidates.row(id)))
+      and (before.contacts.row(id) is none
+        or identical(after.contacts.row(id), before.contacts.row(id)))
+      and (on_record.consent(before, id) != :declined
+        or identical(after.answers.row(id), before.answers.row(id)))
   }
 }
 
-fn save_person(edit db: State, edit tx: Tx, address: Email, person: Person) {
-  id = person.entry_id else add_entry(edit db, edit tx, address, person.finalist)
-  consent = person.new_answer else return
-  answer = Answer { consent, noted_on: office.today(tx.now), revision: tx.new_id() }
-  db.answers.put(id, access.for_recruiter(answer))
+spec fn keeps_results(before: State, after: State) -> Bool {
+  every key: (Text, Text) {
+    before.results.row(key) is none or identical(after.results.row(key), before.results.row(key))
+  }
+}
+
+// An address only comes with a new entry, and isn't one that was remembered.
+spec fn adds_no_remembered_address(before: State, after: State) -> Bool {
+  every id: Text {
+    if before.contacts.row(id) is none and on_record.email(after, id) is some(address) {
+      before.candidates.row(id) is none
+        and not on_record.remembers(before, fingerprints.of(address))
+    }
+  }
+}
+
+// Returns how many are new.
+fn save_people(edit db: State, edit tx: Tx, people: Map<Email, Person>) -> Int {
+  proved require every address, person in people { person.fits(db, address) }
+  claim keeps_people(old db, db)
+  claim db.candidates.size() == (old db.candidates).size() + result
+  claim adds_no_remembered_address(old db, db)
+
+  var added = 0
+  for address, person in people {
+    invariant keeps_people(old db, db) and adds_no_remembered_address(old db, db)
+
+    answer = person.new_answer.map(consent => {
+      access.for_recruiter(Answer {
+        consent,
+        noted_on: office.today(tx.now),
+        revision: tx.new_id(),
+      })
+    })
+
+    if person.entry_id is some(id) {
+      if answer is some(given) { db.answers.put(id, given) }
+    } else {
+      id = add_entry(edit db, edit tx, address, person.finalist)
+      if answer is some(given) { db.answers.insert(id, given) }
+      added += 1
+    }
+  }
+
+  added
 }
 
 // The plan has found that this address is free. `candidates.add` would search the whole book again
@@ -112,4 +194,45 @@ fn add_entry(edit db: State, edit tx: Tx, address: Email, finalist: Finalist) ->
   db.candidates.insert(id, Candidate { name, headline })
   db.contacts.insert(id, access.for_recruiter(Contact { email: address, phone, notes }))
   id
+}
+
+fn save_results(
+  user: User,
+  edit db: State,
+  edit tx: Tx,
+  ids: Map<Email, Text>,
+  added: [RowResult],
+) {
+  claim if succeeds { keeps_results(old db, db) }
+  claim if succeeds { db.results.size() == (old db.results).size() + added.size }
+  claim if succeeds { adds_only(old db, db, user.id, ids, added) }
+  claim if succeeds {
+    every it in added { it.details.held_on <= office.today(old tx.now) }
+  }
+
+  claim tx.now == old tx.now
+
+  for it in added {
+    invariant keeps_results(old db, db) and adds_only(old db, db, user.id, ids, added)
+
+    results.record(user, edit db, edit tx, ids[it.address], it.details)
+  }
+}
+
+// Each new result is one of `added`, and was entered as it would have been by a form.
+spec fn adds_only(
+  before: State,
+  after: State,
+  author_id: Str,
+  ids: Map<Email, Text>,
+  added: [RowResult],
+) -> Bool {
+  every key: (Text, Text) {
+    if before.results.row(key) is none and after.results.row(key) is some(saved) {
+      saved.author_id == author_id
+        and on_record.sorts_last(before, key.0, key.1)
+        and on_record.count_by_author(after, key.0, author_id) <= 100
+        and any it in added { ids.get(it.address) == key.0 and it.details == saved.details }
+    }
+  }
 }

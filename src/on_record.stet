@@ -1,11 +1,12 @@
 // What the saved book says, for the claims about replies. This reads the tables themselves, and
 // shares only `office.today` and `fingerprints.of` with the code that it judges.
+import email { Email }
 import unicode
 import server/private_rows
 import ./counting { Cutoff }
 import ./fingerprints { Fingerprint }
 import ./office
-import ./rows { Consent, Result }
+import ./rows { Consent, Result, ResultDetails }
 import ./state { CandidateAndOpening, State }
 
 // A candidate's rows, in the order of their ids.
@@ -21,6 +22,13 @@ pub spec fn history(db: State, candidate_id: Str) -> [Result] {
 
 pub spec fn count_by_author(db: State, candidate_id: Str, author_id: Str) -> Int {
   db.results.rows_with(it => it.candidate_and_author, (candidate_id, author_id)).size()
+}
+
+// `failure` is one, for the same assessment and day as `other`.
+pub spec fn fails_that_day(failure: ResultDetails, other: ResultDetails) -> Bool {
+  failure.outcome is :failed
+    and failure.assessment_id == other.assessment_id
+    and failure.held_on == other.held_on
 }
 
 // A result with this id would come after all that the candidate has.
@@ -56,6 +64,11 @@ pub spec fn consent(db: State, candidate_id: Str) -> Consent? {
 
   stored = db.answers.row(candidate_id) else return :unasked
   stored.read(private_rows.read_as(stored.owner))?.consent
+}
+
+pub spec fn email(db: State, candidate_id: Str) -> Email? {
+  stored = try db.contacts.row(candidate_id)
+  stored.read(private_rows.read_as(stored.owner))?.email
 }
 
 pub spec fn address(db: State, candidate_id: Str) -> Fingerprint? {

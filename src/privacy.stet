@@ -1,13 +1,15 @@
 // Proves that nothing an interviewer is sent depends on contact details, answers, remembered
 // addresses or offers. Each export is run on two books that differ in any way in those tables.
 // Nothing calls this code.
-import calls { CallError, Edit, Seen }
+import calls { CallError, Edit, Seen, Upload }
 import server/backend { Now, Tx, User }
+import ../share/import_limits { max_bytes }
 import ./account
 import ./age_limit
 import ./assessments { ListedAssessment }
 import ./candidates { CandidateDetails, PrivateFile }
 import ./consent { ShownAnswer }
+import ./imports
 import ./offers { ShownOffer }
 import ./on_record
 import ./openings { ShownOpening }
@@ -86,6 +88,13 @@ pub fn candidates_private_file(trial: Trial, id: Text) -> ProofOnly<Bool> fails 
   trial.reads_alike((user, db) => candidates.private_file(user, db, id))
 }
 
+// `imports.preview` only passes the saved book to this.
+pub fn imports_read_file(trial: Trial, now: Now, file: [u8]) -> ProofOnly<Bool> fails nothing {
+  claim result
+
+  trial.reads_alike((user, db) => imports.read_file(user, db, now, file))
+}
+
 pub fn offers_list(trial: Trial) -> ProofOnly<Bool> fails nothing {
   claim result
 
@@ -158,6 +167,7 @@ pub type Bookkeeping =
   | add_candidate(details: CandidateDetails)
   | update_candidate(id: Text, change: Edit<CandidateDetails>)
   | erase_candidate(seen: Seen<PrivateFile>)
+  | import_file(file: Upload<max_bytes>, seal: Text)
   | note_answer(seen: Seen<ShownAnswer>, said: Consent)
   | record_offer(who: Text, opening: Text, details: OfferDetails)
   | update_offer(who: Text, opening: Text, change: Edit<OfferDetails>)
@@ -178,6 +188,7 @@ fn Bookkeeping.run(self, user: User, edit db: State, edit tx: Tx) {
     :add_candidate(details) => _ = candidates.add(user, edit db, edit tx, details)
     :update_candidate(id, change) => _ = candidates.update(user, edit db, edit tx, id, change)
     :erase_candidate(seen) => candidates.erase(user, edit db, seen)
+    :import_file(file, seal) => _ = imports.save(user, edit db, edit tx, file, seal)
     :note_answer(seen, said) => consent.note(user, edit db, edit tx, seen, said)
     :record_offer(who, opening, details) =>
       offers.record(user, edit db, edit tx, who, opening, details)

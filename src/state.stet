@@ -92,8 +92,7 @@ pub fn State.remembers(self, address: Email) -> Bool {
   claim result == on_record.remembers(self, fingerprints.of(address))
 
   wanted = fingerprints.of(address)
-  @erased_refusals.has(wanted)
-    or not @former_addresses.all_with_key(it => it.address, wanted).keys().is_empty()
+  @erased_refusals.has(wanted) or @former_addresses.count_by(it => it.address, wanted) > 0
 }
 
 pub const database = saved_state.Database<State>.new()
