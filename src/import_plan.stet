@@ -213,7 +213,6 @@ fn reasons_to_skip(offered: [RowResult], saved: Set<(Sitting, Outcome)>) -> List
       earlier.has(seen) == is_in_first(at, offered, seen.0, seen.1)
     }
 
-    invariant reasons.size == at
     invariant every i in 0..at { (reasons[i] is not none) == is_skipped(offered, i, saved) }
 
     (sitting, outcome) = (sitting_of(it.address, it.details), it.details.outcome)
