@@ -73,7 +73,7 @@
 .outcomes > .field-error { grid-column: 1 / -1; order: 1 }
 
 /* Importing */
-.import-figures { grid-template-columns: repeat(auto-fit, minmax(8.5rem, 1fr)) }
+.import-figures { grid-template-columns: repeat(auto-fit, minmax(7.5rem, 1fr)) }
 .file-name, .problems > li > div { min-width: 0; overflow-wrap: anywhere }
 
 /* The age limit */

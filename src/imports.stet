@@ -7,13 +7,13 @@ import json { Json }
 import sha256
 import server/backend { Now, Request, Tx, User }
 import ../share/import_limits { max_bytes }
-import ./access { Recruiter }
+import ./access
 import ./finalists { Finalist, RowResult }
 import ./fingerprints
 import ./import_plan { Person, Plan, Skip }
 import ./office
-import ./results
 import ./on_record
+import ./results
 import ./roles { Role }
 import ./rows { Answer, Candidate, Consent, Contact }
 import ./sheet { Problem }
