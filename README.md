@@ -6,6 +6,13 @@ A lone recruiter's book of past finalists. Each opening lists the assessments th
 
 Someone who declined is recognized by their email address, even after they're erased or it's edited off their entry. **With no address, or a different one, they can't be recognized,** and a new entry for them is suggested. The address is kept as a SHA-256 hash, which can't be read back, though the recruiter or anyone with the data folder can test a guess.
 
+## Importing a spreadsheet
+The recruiter can import past finalists and their results from a CSV file of up to 5 MB and 20,000 rows, by Import on Candidates. That screen explains the columns, and previews the file before anything is saved. An import has these limits:
+- **People are matched by address alone.** Someone who is in the book with another address, or none, is added again.
+- **Offers aren't imported,** so someone who was hired is suggested until the recruiter records theirs.
+- **An old file brings back an erased person who hadn't declined,** since the book keeps nothing about them.
+- **A date is never read month first,** so 03/02/2027 is 3 February, whatever the spreadsheet meant.
+
 ## Starting it
 It's written in Stet. `stet run` and the tests need Node 22.15 or later, and some tests need Chromium.
 
@@ -43,8 +50,15 @@ To check a change, run `stet prove --thorough` and `stet test --thorough --scrip
 - The recruiter can note that any candidate declined, whatever their screen showed. Another answer is only saved over the one that it showed.
 - A result, a correction or an age limit that's accepted is saved as it was given.
 
+**What an import does** (src/imports.stet, src/import_plan.stet)
+- It leaves every saved result, every saved refusal and the details of everyone in the book as they were, and adds nobody under a remembered address.
+- It adds no pass for which that candidate has a failure on the same assessment and day, whether that was in the book or is added with it.
+- It's only saved if the file still has no problem, and its preview still has the seal that was confirmed, which is a hash of the file and the preview. It then adds as many results as that preview shows, and as many people and results as it reports.
+- Given the file's results and the book's, it picks the ones to skip exactly as NOTES.md says. Reading them from the file, and which reason is shown, are only tested.
+
 **What an interviewer can learn** (src/privacy.stet)
 - No reply or refusal from a query or a mutation that's listed there depends on contact details, answers, remembered addresses or offers. That's every one that's given the book, apart from those for managing the team. A new one has to be added by hand.
+- An interviewer is refused a preview or an import, and the refusal doesn't depend on those either. For a preview, that's proved of the function that the export passes the book to.
 - Noting an answer, or recording, editing or deleting an offer, changes nothing in the book that the team reads.
 - The compiler also checks that contact details, answers and offers are opened only for the recruiter, or by the store's own rules.
 
@@ -53,7 +67,7 @@ To check a change, run `stet prove --thorough` and `stet test --thorough --scrip
 - They trust Stet's store and its sign-in, and take today's date from `office.today`, which is only tested.
 - The rules about changes don't cover rows that an earlier release saved. Nor can they tell who meant what: a new route that did nothing but replace one refusal would pass.
 - They go by entries, addresses and accounts, and not by people. Two names that only look alike, such as Ana and Aná, count as different.
-- That no other entry already has an address when it's first remembered rests on addresses being unique, which is only tested. So are the hash of an address, and the index that counts an author's results for a candidate.
+- That no other entry already has an address when it's first remembered rests on addresses being unique, which is only tested. So are the hash of an address, and the indexes that count an author's results for a candidate and find a former address.
 - Privacy doesn't cover timing, or what the recruiter chooses to do. An interviewer who sees someone picked up knows that they hadn't declined.
 
 ## What's checked at run time
@@ -62,6 +76,7 @@ To check a change, run `stet prove --thorough` and `stet test --thorough --scrip
 
 ## What's only tested
 - That the other changes which should be allowed are saved, and that each is saved just once, through lost replies, races and crashes. src/model.tests and src/refusals.tests compare the server with plain models, and a script times the reads on 2,000 candidates, and on one who has 100 results from each of 40 interviewers.
+- That a file is read as NOTES.md says, with each of its problems. That a preview saves nothing, that an import saves just the people, answers and results that it showed, and that importing the file again changes nothing. src/import_model.tests compares those with a plain model, and the script checks that the largest files take under five seconds.
 - Which results are listed as the ones you entered last, the passes in the list of candidates, the count of passes beside the age limit, the offers and warnings beside a person, and the order of the other lists.
 - That a visitor, or someone who has signed out or left, is refused even with their old ids, that a demoted recruiter loses that role's routes, and that only the recruiter manages the team.
 - That an address isn't remembered by mistake, and that adding or editing a candidate declines them only for one that's remembered.
@@ -70,12 +85,12 @@ To check a change, run `stet prove --thorough` and `stet test --thorough --scrip
 - Everything on the page, including the question that it asks before a refusal is replaced.
 
 ## Reading the code
-In src/, start with rows.stet and state.stet for what's saved, access.stet for who may see it, and counting.stet and ranking.stet for the idea. on_record.stet and privacy.stet are only for proofs. Most other files there export what the screens in site/src/ call.
+In src/, start with rows.stet and state.stet for what's saved, access.stet for who may see it, and counting.stet and ranking.stet for the idea. An import goes through sheet.stet, finalists.stet, import_plan.stet and imports.stet, in that order. on_record.stet and privacy.stet are only for proofs. Most other files there export what the screens in site/src/ call.
 
-The page uses Stet's look, data table, pagination, sortable list, combobox, dialogs, menus, toasts, tooltips, avatars and icons. It leaves out these parts:
-- The data table, for the ranking, whose order is fixed and whose tiles have to wrap for any number of assessments.
+The page uses Stet's look, data table, pagination, sortable list, combobox, uploads, dialogs, menus, toasts, tooltips, avatars and icons. It leaves out these parts:
+- The data table, for the ranking, whose order is fixed and whose tiles have to wrap for any number of assessments, and for an import's problems and columns, which are sentences to read in order.
 - MultiSelect, for an opening's assessments, since its chips can't be reordered.
-- Tabs, since the recruiter compares the people in an opening with the suggestions, and shortcuts, since there are only five main screens.
+- Tabs, since the recruiter compares the people in an opening with the suggestions, and should see all of a preview before confirming it, and shortcuts, since there are only five main screens.
 
 ## Putting it online
 Stet's pages are experimental.
