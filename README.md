@@ -53,8 +53,8 @@ To check a change, run `stet prove --thorough` and `stet test --thorough --scrip
 **What an import does** (src/imports.stet, src/import_plan.stet)
 - It leaves every saved result, every saved refusal and the details of everyone in the book as they were, and adds nobody under a remembered address.
 - It adds no pass for which that candidate has a failure on the same assessment and day, whether that was in the book or is added with it.
-- It's only saved if the file still has no problem, and its preview still has the seal that was confirmed, which is a hash of the file and the preview. It then adds as many results as that preview shows, and as many people and results as it reports.
-- Given the file's results and the book's, it picks the ones to skip exactly as NOTES.md says. Reading them from the file, and which reason is shown, are only tested.
+- It's only saved if the file still has no problem, and its preview still has the seal that was confirmed. It then adds as many results as that preview shows, and as many people and results as it reports. That the seal, a hash, changes with the file or the preview is only tested.
+- The function that marks results to skip follows NOTES.md exactly, for the ones that it's given. Gathering those, saving all the rest, and which reason is shown are only tested.
 
 **What an interviewer can learn** (src/privacy.stet)
 - No reply or refusal from a query or a mutation that's listed there depends on contact details, answers, remembered addresses or offers. That's every one that's given the book, apart from those for managing the team. A new one has to be added by hand.
@@ -76,7 +76,7 @@ To check a change, run `stet prove --thorough` and `stet test --thorough --scrip
 
 ## What's only tested
 - That the other changes which should be allowed are saved, and that each is saved just once, through lost replies, races and crashes. src/model.tests and src/refusals.tests compare the server with plain models, and a script times the reads on 2,000 candidates, and on one who has 100 results from each of 40 interviewers.
-- That a file is read as NOTES.md says, with each of its problems. That a preview saves nothing, that an import saves just the people, answers and results that it showed, and that importing the file again changes nothing. src/import_model.tests compares those with a plain model, and the script checks that the largest files take under five seconds.
+- That a file is read as NOTES.md says, with each of its problems, and that a sound one is accepted. That a preview saves nothing, that an import saves just the people, answers and results that it showed, and that importing the file again changes nothing. src/import_model.tests compares those with a plain model, and the script checks that the largest files take under five seconds.
 - Which results are listed as the ones you entered last, the passes in the list of candidates, the count of passes beside the age limit, the offers and warnings beside a person, and the order of the other lists.
 - That a visitor, or someone who has signed out or left, is refused even with their old ids, that a demoted recruiter loses that role's routes, and that only the recruiter manages the team.
 - That an address isn't remembered by mistake, and that adding or editing a candidate declines them only for one that's remembered.
