@@ -1,7 +1,7 @@
 # Notes
 
 ## Open questions
-None.
+- **Should an interviewer's download have contact details, answers or suggestions?** Everyone on the team gets the Download button, but only the recruiter may see those. That rule was kept, so an interviewer's file has just the people in the opening, with `email`, `phone` and `answer` blank.
 
 ## Rules that always hold
 
@@ -46,6 +46,11 @@ None.
 - No import undoes a refusal, edits or deletes a saved result, or lets a pass hide a failure of the same day.
 - Someone whose address is already in the book keeps their details. Rows for a remembered address that no entry has are skipped.
 
+### Downloading an opening's list
+- The file agrees with the opening's page, as it is at that moment for the person who downloads it: the same people, once each, in the same order, with the same assessments left.
+- Downloading changes nothing in the book.
+- Nothing that was typed into the book runs as a formula when the file is opened.
+
 ### The book stays whole
 - An opening needs at least one assessment, and lists none twice.
 - Nothing refers to a candidate, an assessment or an opening that's gone. So erasing a candidate leaves nothing about them in the book, but for the addresses of one who is Declined.
@@ -79,3 +84,14 @@ None.
 - Whatever a form would refuse is a problem, even in a row that would be skipped or a detail that wouldn't be used. So is each result that would go over the recruiter's 100 for a candidate, towards which skipped results don't count.
 - Problems are listed by row, each with its column. After 100, the page only says how many more there are. Rows aren't checked without a `name` and an `email` column, or past a broken quote or a row that's wider than any spreadsheet.
 - The preview shows who is new, who is in the book and under what name, whose answer will change, how many results will be added, and what's skipped and why. If it would differ by the time it's confirmed, nothing is saved, and the page says so and shows the new one. Other changes don't stop an import.
+
+### An opening's file
+- Everyone on the team can download it, whether the opening is open or closed. It's named for the opening and today, as in `Backend 2027-03-01.csv`, and the browser replaces what a file's name can't have.
+- It's CSV with semicolons and CR LF, in UTF-8 with a byte-order mark.
+- After the header come the people in the opening, and then the suggestions from all of their pages.
+- The columns are `name`, `email`, `phone`, `answer`, `status` and `left`, and then the opening's assessments, in its order and under their names. An interviewer's file has the same columns, with `email`, `phone` and `answer` always blank.
+- `answer` is Agreed, Not asked or Declined, and `status` is Interviewing, Stopped, Opening closed or Suggested.
+- An assessment's cell is `Passed 05/11/2026`, `Failed 20/01/2027`, `Too old 28/02/2026` or `Not taken`, with the day first. Every row has them, even where the page draws no tiles.
+- A cell that a spreadsheet would run as a formula gets an apostrophe in front. So does a formula after a comma, a semicolon, a tab or a line break inside a cell, in case the spreadsheet splits it there.
+- A phone number or a name that a spreadsheet might read as some other number or a date gets one too, as `011912345678` and `(11) 91234-5678` do. Up to 11 plain digits with no zero in front don't.
+- With 20,000 people, a download takes under five seconds.
