@@ -30,7 +30,7 @@ const for_the_team = """
   /_calls/account/me /_calls/account/is_recruiter
   /_calls/account/rename /_calls/account/change_password
   /_calls/age_limit/in_force /_calls/assessments/list /_calls/office/date
-  /_calls/openings/list /_calls/openings/one
+  /_calls/openings/list /_calls/openings/one /_calls/downloads/of_opening
   /_calls/results/of_candidate /_calls/results/my_newest
   /_calls/results/record /_calls/results/update /_calls/results/delete
   /_calls/candidates/list /_calls/candidates/profile /_calls/candidates/private_file

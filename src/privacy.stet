@@ -9,6 +9,7 @@ import ./age_limit
 import ./assessments { ListedAssessment }
 import ./candidates { CandidateDetails, PrivateFile }
 import ./consent { ShownAnswer }
+import ./downloads
 import ./imports
 import ./offers { ShownOffer }
 import ./on_record
@@ -86,6 +87,12 @@ pub fn candidates_private_file(trial: Trial, id: Text) -> ProofOnly<Bool> fails 
   claim result
 
   trial.reads_alike((user, db) => candidates.private_file(user, db, id))
+}
+
+pub fn downloads_of_opening(trial: Trial, now: Now, id: Text) -> ProofOnly<Bool> fails nothing {
+  claim result
+
+  trial.reads_alike((user, db) => downloads.of_opening(user, db, now, id))
 }
 
 // `imports.preview` only passes the saved book to this.

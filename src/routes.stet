@@ -7,6 +7,7 @@ import ./age_limit
 import ./assessments
 import ./candidates
 import ./consent
+import ./downloads
 import ./imports
 import ./offers
 import ./office
@@ -31,6 +32,7 @@ pub fn add(edit router: backend.Router) {
   assessments.add_routes(edit router)
   candidates.add_routes(edit router)
   consent.add_routes(edit router)
+  downloads.add_routes(edit router)
   imports.add_routes(edit router)
   offers.add_routes(edit router)
   office.add_routes(edit router)

@@ -1,0 +1,224 @@
+import calls { Edit, Seen }
+import email { Email }
+import server/scenarios { TestClient, anonymous, stored_rows, wait }
+import ./age_limit
+import ./assessments
+import ./candidates { CandidateDetails }
+import ./fixtures { Book, add_candidate, note_answer, private_file, record_result }
+import ./imports { id_of, previewed, small_book }
+import ./main { play }
+import ./offers { terms }
+import ./people { invited }
+import ./rows { AssessmentDetails, Line, Name, OpeningDetails }
+
+with scenarios
+
+// Maria passed both, João failed what he once passed, Bia's pass is too old, and Davi declined.
+pub fn book_of_four() -> Book {
+  book = small_book()
+  Book { rita, screening, coding, .. } = book
+  maria = add_person(book, "Maria Souza", "maria@example.com")
+  joao = add_person(book, "João Lima", "joao@example.com")
+  bia = add_candidate(book, "Bia Reis")
+  davi = add_person(book, "Davi Rocha", "davi@example.com")
+  record_result(rita, maria, screening, :passed, "2026-11-05")
+  record_result(rita, maria, coding, :passed, "2027-02-03")
+  record_result(rita, joao, screening, :passed, "2027-01-10")
+  record_result(rita, joao, coding, :passed, "2026-10-01")
+  record_result(rita, joao, coding, :failed, "2027-01-20")
+  record_result(rita, bia, screening, :passed, "2026-02-28")
+  for id in [screening, coding] { record_result(rita, davi, id, :passed, "2027-02-01") }
+  note_answer(book, maria, :agreed)
+  note_answer(book, davi, :declined)
+  book
+}
+
+fn add_person(book: Book, name: Name, address: Str) -> Text {
+  book.rita.send(Server.candidates.add(CandidateDetails { name, email: Email.read(address) }))
+}
+
+fn edit_person(book: Book, old_name: Str, name: Name, phone: Line) {
+  saved = private_file(book, id_of(book, old_name))
+  change = Edit.of(saved.details, CandidateDetails { ..saved.details, name, phone })
+  _ = book.rita.send(Server.candidates.update(saved.id, change))
+}
+
+fn rename_coding(book: Book, name: Name) {
+  saved = AssessmentDetails { name: "Coding", minutes: 90 }
+  change = Edit.of(saved, AssessmentDetails { ..saved, name })
+  _ = book.rita.send(Server.assessments.update(book.coding, change))
+}
+
+fn pick_up(book: Book, name: Str) {
+  book.rita.send(Server.pipeline.pick_up(id_of(book, name), book.backend))
+}
+
+fn close_backend(book: Book) {
+  seen = Seen.of(book.rita.send(Server.openings.one(book.backend)))
+  book.rita.send(Server.openings.set_open(seen, false))
+}
+
+pub fn downloaded(reader: TestClient, book: Book) -> Download {
+  reader.send(Server.downloads.of_opening(book.backend))
+}
+
+// Each line as it reads without its quotes.
+pub fn lines_of(text: Str) -> List<Text> { csv.rows(text, ';').map(cells => cells.join(";")) }
+
+fn lines_for(reader: TestClient, book: Book) -> List<Text> {
+  lines_of(downloaded(reader, book).text)
+}
+
+pub const header = "name;email;phone;answer;status;left;Screening;Coding"
+
+pub const first_file: List<Text> = [
+  header,
+  "Maria Souza;maria@example.com;;Agreed;Suggested;0;Passed 05/11/2026;Passed 03/02/2027",
+  "João Lima;joao@example.com;;Not asked;Suggested;1;Passed 10/01/2027;Failed 20/01/2027",
+  "Bia Reis;;;Not asked;Suggested;2;Too old 28/02/2026;Not taken",
+]
+
+test "the file has the suggestions, for Excel in Brazil, and the book is as it was" {
+  play(() => {
+    book = book_of_four()
+    before = stored_rows()
+    file = downloaded(book.rita, book)
+    expect file.file_name == "Backend 2027-03-01.csv"
+    expect file.text.replace("\"", "") == "\u{feff}{first_file.join("\r\n")}\r\n"
+    expect stored_rows() == before
+  })
+}
+
+test "those in the opening come first, and are all that a closed one has" {
+  play(() => {
+    book = book_of_four()
+    for name in ["João Lima", "Bia Reis"] { pick_up(book, name) }
+    book.rita.send(Server.pipeline.stop(id_of(book, "João Lima"), book.backend))
+    note_answer(book, id_of(book, "João Lima"), :declined)
+    expect lines_for(book.rita, book) == [
+      header,
+      "Bia Reis;;;Not asked;Interviewing;2;Too old 28/02/2026;Not taken",
+      "João Lima;joao@example.com;;Declined;Stopped;1;Passed 10/01/2027;Failed 20/01/2027",
+      first_file[1],
+    ]
+
+    close_backend(book)
+    expect lines_for(book.rita, book) == [
+      header,
+      "João Lima;joao@example.com;;Declined;Opening closed;1;Passed 10/01/2027;Failed 20/01/2027",
+      "Bia Reis;;;Not asked;Opening closed;2;Too old 28/02/2026;Not taken",
+    ]
+  })
+}
+
+test "the file follows the age limit, and the order of the opening's assessments" {
+  play(() => {
+    book = book_of_four()
+    _ = book.rita.send(Server.age_limit.set(Edit.of(12, 13)))
+    saved = book.rita.send(Server.openings.one(book.backend)).details
+    swapped = OpeningDetails { title: "Backend", assessment_ids: [book.coding, book.screening] }
+    _ = book.rita.send(Server.openings.update(book.backend, Edit.of(saved, swapped)))
+    expect lines_for(book.rita, book) == [
+      "name;email;phone;answer;status;left;Coding;Screening",
+      "Maria Souza;maria@example.com;;Agreed;Suggested;0;Passed 03/02/2027;Passed 05/11/2026",
+      "Bia Reis;;;Not asked;Suggested;1;Not taken;Passed 28/02/2026",
+      "João Lima;joao@example.com;;Not asked;Suggested;1;Failed 20/01/2027;Passed 10/01/2027",
+    ]
+  })
+}
+
+test "someone who was hired isn't suggested in the file" {
+  play(() => {
+    book = book_of_four()
+    book.rita.send(Server.offers.record(id_of(book, "Maria Souza"), book.backend, terms(:accepted)))
+    expect lines_for(book.rita, book) == [header, first_file[2], first_file[3]]
+  })
+}
+
+test "formulas and phone numbers get an apostrophe, and a name can't add a cell" {
+  play(() => {
+    book = book_of_four()
+    edit_person(book, "Maria Souza", `Souza; "Mari"`, "+55 11 91234-5678")
+    edit_person(book, "João Lima", "=1+1", "011912345678")
+    rename_coding(book, "@Coding")
+    table_read = csv.rows(downloaded(book.rita, book).text, ';')
+    expect table_read.map(cells => cells.size) == [8, 8, 8, 8]
+    expect table_read[0][7] == "'@Coding"
+    expect table_read[1][..3] == [`Souza; "Mari"`, "maria@example.com", "'+55 11 91234-5678"]
+    expect table_read[2][..3] == ["'=1+1", "joao@example.com", "'011912345678"]
+  })
+}
+
+test "a sign gets an apostrophe in each kind of cell that's typed" {
+  play(() => {
+    book = small_book()
+    typed = each("=A1", "@A1", "+1", "-1", "+55-11-91234-5678", "-2+3")
+    _ = add_person(book, "Ana", "+ana@example.com")
+    edit_person(book, "Ana", typed, typed)
+    rename_coding(book, typed)
+    [headed, ana] = csv.rows(downloaded(book.rita, book).text, ';') else never
+    expect headed[7] == "'{typed}" and ana[..3] == ["'{typed}", "'+ana@example.com", "'{typed}"]
+  })
+}
+
+test "a phone number is marked unless a spreadsheet would leave it alone" {
+  play(() => {
+    book = small_book()
+    (typed, cell) = each(
+      ("5511912345678", "'5511912345678"),
+      ("3456-12", "'3456-12"),
+      ("(11) 91234-5678", "'(11) 91234-5678"),
+      ("11912345678", "11912345678"),
+      ("ramal 12", "ramal 12"),
+    )
+    _ = add_candidate(book, "Ana")
+    edit_person(book, "Ana", "Ana", typed)
+    expect lines_for(book.rita, book)[1] == "Ana;;{cell};Not asked;Suggested;2;Not taken;Not taken"
+  })
+}
+
+test "with no candidates the file is its header, and a visitor gets none" {
+  play(() => {
+    (book, (ann, _)) = (small_book(), invited("ann"))
+    for reader in [copy book.rita, ann] {
+      expect downloaded(reader, book).text == "\u{feff}{header}\r\n"
+    }
+
+    expect anonymous().post_call(Server.downloads.of_opening(book.backend)).status() == 401
+    expect book.rita.post_call(Server.downloads.of_opening("gone")).status() == 404
+  })
+}
+
+test "an interviewer's file has no suggestions, contact details or answers" {
+  play(() => {
+    (book, (ann, _)) = (book_of_four(), invited("ann"))
+    expect lines_for(ann, book) == [header]
+
+    edit_person(book, "João Lima", "João Lima", "11912345678")
+    for name in ["João Lima", "Bia Reis"] { pick_up(book, name) }
+    note_answer(book, id_of(book, "João Lima"), :declined)
+    expect lines_for(ann, book) == [
+      header,
+      "João Lima;;;;Interviewing;1;Passed 10/01/2027;Failed 20/01/2027",
+      "Bia Reis;;;;Interviewing;2;Too old 28/02/2026;Not taken",
+    ]
+  })
+}
+
+test "the file is named for the day in São Paulo" {
+  play(() => {
+    book = small_book()
+    wait(17h)
+    expect downloaded(book.rita, book).file_name == "Backend 2027-03-01.csv"
+    wait(1h)
+    expect downloaded(book.rita, book).file_name == "Backend 2027-03-02.csv"
+  })
+}
+
+test "Import doesn't take the file" {
+  play(() => {
+    book = book_of_four()
+    problems = previewed(book, downloaded(book.rita, book).text)
+    expect problems[0] == "1 status: An import has no such column."
+  })
+}
