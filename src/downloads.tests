@@ -49,16 +49,16 @@ fn rename_coding(book: Book, name: Name) {
   _ = book.rita.send(Server.assessments.update(book.coding, change))
 }
 
-fn pick_up(book: Book, name: Str) {
+pub fn pick_up(book: Book, name: Str) {
   book.rita.send(Server.pipeline.pick_up(id_of(book, name), book.backend))
 }
 
-fn close_backend(book: Book) {
+pub fn close_backend(book: Book) {
   seen = Seen.of(book.rita.send(Server.openings.one(book.backend)))
   book.rita.send(Server.openings.set_open(seen, false))
 }
 
-pub fn downloaded(reader: TestClient, book: Book) -> Download {
+fn downloaded(reader: TestClient, book: Book) -> Download {
   reader.send(Server.downloads.of_opening(book.backend))
 }
 

@@ -1,8 +1,11 @@
 // One opening.
+import browser
 import calls
+import page { Files }
 import router
 import widgets/dialog
 import ../../src/account
+import ../../src/downloads
 import ../../src/openings { ShownOpening }
 import ./applicant_card { ApplicantCard }
 import ./layout { Shell }
@@ -23,6 +26,7 @@ view OpeningScreen(id: Text, edit page: Int = 1) at "/openings/{id}" in Shell {
     if @is_recruiter {
       <OpeningButtons opening={@opening} applicants={@applicants}/>
     }
+    <DownloadButton opening_id={id}/>
   </ScreenHeader>
   <ol class="needs" aria-label="Assessments it needs">
     for name in @opening.assessment_names { <li>{name}</li> }
@@ -74,6 +78,15 @@ view OpeningButtons(opening: ShownOpening, applicants: [Applicant]) {
   if @is_editing {
     <OpeningDialog saved={opening} on.close={@is_editing = false}/>
   }
+}
+
+view DownloadButton(opening_id: Str) {
+  fn download() {
+    list = await Server.downloads.of_opening(opening_id)
+    Files.download(File([list.text], list.file_name, type: "text/csv"))
+  }
+
+  <button on.click={await download()}>"Download"</button>
 }
 
 view Applicants(applicants: [Applicant]) {
