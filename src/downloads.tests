@@ -3,12 +3,13 @@ import email { Email }
 import server/scenarios { TestClient, anonymous, stored_rows, wait }
 import ./age_limit
 import ./assessments
-import ./candidates { CandidateDetails }
+import ./candidates { CandidateDetails, Profile }
 import ./fixtures { Book, add_candidate, note_answer, private_file, record_result }
 import ./imports { id_of, previewed, small_book }
 import ./main { play }
 import ./offers { terms }
 import ./people { invited }
+import ./progress { Step }
 import ./rows { AssessmentDetails, Line, Name, OpeningDetails }
 
 with scenarios
@@ -175,6 +176,33 @@ test "a phone number is marked unless a spreadsheet would leave it alone" {
     edit_person(book, "Ana", "Ana", typed)
     expect lines_for(book.rita, book)[1] == "Ana;;{cell};Not asked;Suggested;2;Not taken;Not taken"
   })
+}
+
+// What could start a formula or end a cell, and some text.
+const pieces: List<Text> = [
+  "=", "+", "-", "@", ";", ",", "\"", "'", "\t", "\r", "\n", " ", "1", "é",
+]
+
+type Typing = List<u8> where it.size <= 8
+
+fn typed_as(typing: Typing) -> Text { typing.map(n => pieces[n % pieces.size]).join("") }
+
+test "whatever is typed stays in its own cell, with only apostrophes added" (a: Typing, b: Typing) {
+  (name, phone) = (typed_as(a), typed_as(b))
+  candidate = Profile { id: "1", name, headline: "" }
+  steps = [Step { assessment_id: "2", name, minutes: 1, standing: :untaken }]
+  person = Person {
+    progress: Progress { candidate, steps, left: 1, minutes_saved: 0 },
+    status: :suggested,
+    reach: Reach { email: "", phone, consent: :agreed },
+  }
+
+  [headed, row] = csv.rows(spreadsheet([name], [person]), ';') else panic("it has two rows")
+  expect headed.size == 7 and row.size == 7
+  for (cell, typed) in [(headed[6], name), (row[0], name), (row[2], phone)] {
+    expect csv.unescape_formula(cell) == typed
+    expect cell.bytes.first() is not some('=' | '+' | '-' | '@' | '\t' | '\r' | '\n')
+  }
 }
 
 test "with no candidates the file is its header, and a visitor gets none" {

@@ -6,6 +6,7 @@ import server/scenarios { TestClient, kill, move_clock, start }
 import ./age_limit
 import ./candidates
 import ./counting { day }
+import ./downloads { lines_of }
 import ./fixtures { Book, add_candidate, note_answer, start_book }
 import ./main { play }
 import ./offers { terms }
@@ -26,11 +27,11 @@ table Limit | months: AgeLimit | first_day: Str {
   month     | 1                | "2027-02-01"
 }
 
-table Held     | date: Str {
-  within_month | "2027-02-01"
-  over_month   | "2027-01-31"
-  within_year  | "2026-03-01"
-  over_year    | "2026-02-28"
+table Held     | date: Str    | day_first: Str {
+  within_month | "2027-02-01" | "01/02/2027"
+  over_month   | "2027-01-31" | "31/01/2027"
+  within_year  | "2026-03-01" | "01/03/2026"
+  over_year    | "2026-02-28" | "28/02/2026"
 }
 
 data Sitting { subject: Subject, outcome: Outcome, held: Held }
@@ -125,6 +126,26 @@ fn Model.ranking(self) -> List<Person> {
   })
 }
 
+// A person's line in the opening's file. Nobody here has contact details, or has taken Screening.
+fn Model.downloaded_line(self, person: Person, status: Str, reader: Member) -> Text {
+  file = @files[Int(person)]
+  answer = match (reader, file.consent) {
+    (:ivo, _) => ""
+    (_, :agreed) => "agreed"
+    (_, :unasked) => "not asked"
+    (_, :declined) => "declined"
+  }
+
+  cells = Subject.all.map(subject => {
+    sitting = file.deciding(subject) else return Text("not taken")
+    word = if sitting.held.date < @limit.first_day { "too old" } else { sitting.outcome.name }
+    "{word} {sitting.held.day_first}"
+  })
+
+  left = 3 - @counted(person, :passed).size
+  "{person.name};;;{answer};{status};{left};not taken;{cells.join(";")}"
+}
+
 fn line(name: Str, skipped: [Text]) -> Text { "{name} skips {skipped.join(", ")}".lower_ascii() }
 
 // ## The server
@@ -197,6 +218,14 @@ fn Office.expect_matches(self, model: Model) {
       == closest_first.map(person => model.skips(person))
     expect member.send(Server.candidates.list()).map(it => line(it.profile.name, it.can_skip))
       == Person.all.map(person => model.skips(person))
+  }
+
+  for reader in Member.all {
+    text = @team[Int(reader)].send(Server.downloads.of_opening(backend)).text
+    ranked = model.ranking().filter(_ => reader is :rita)
+    expect lines_of(text.lower_ascii())[1..]
+      == closest_first.map(person => model.downloaded_line(person, "interviewing", reader))
+        + ranked.map(person => model.downloaded_line(person, "suggested", reader))
   }
 
   expect rita.send(Server.age_limit.in_force()).passes_that_count
