@@ -7,8 +7,8 @@ import ./access { Recruiter }
 import ./counting { Standing }
 import ./office
 import ./openings
-import ./pipeline { Stage }
-import ./progress { Progress }
+import ./pipeline { Applicant, Stage }
+import ./ranking { Ranked }
 import ./rows { Consent }
 import ./state { State }
 import ./suggestions
@@ -27,30 +27,47 @@ export query of_opening(user: User, db: State, now: Now, id: Text) -> Download {
 
 type Status = in_opening(Stage) | suggested
 
-data Person { progress: Progress, status: Status, reach: Reach? = none }
+// Unlike a Progress, it doesn't repeat the assessments' details, which a large book has no room
+// for.
+data Person {
+  id: Text,
+  name: Text,
+  status: Status,
+  standings: List<Standing>,
+  reach: Reach? = none,
+}
 
 // What only the recruiter may know. A detail that isn't in the book is blank.
 data Reach { email: Text, phone: Text, consent: Consent }
 
 fn listed(user: User, db: State, now: Now, opening_id: Text) -> List<Person> {
-  applicants = pipeline.of_opening(user, db, now, opening_id)
-    .map(it => Person { progress: it.progress, status: :in_opening(it.stage) })
+  applicants = pipeline.of_opening(user, db, now, opening_id).map(from_applicant)
   recruiter = access.as_recruiter(user) else return applicants
-  suggested = suggestions.all_pages(db, recruiter, now, opening_id)
-    .map(progress => Person { progress, status: :suggested })
-  (applicants + suggested).map(person => with_reach(db, recruiter, person))
+  suggested = suggestions.all_pages(db, recruiter, now, opening_id).map(it => from_ranked(db, it))
+  (applicants + suggested).map(it => Person { ..it, reach: reach_of(db, recruiter, it.id) })
 }
 
-fn with_reach(db: State, recruiter: Recruiter, person: Person) -> Person {
-  id = person.progress.candidate.id
+fn from_applicant(applicant: Applicant) -> Person {
+  Person {
+    id: applicant.progress.candidate.id,
+    name: applicant.progress.candidate.name,
+    status: :in_opening(applicant.stage),
+    standings: applicant.progress.steps.map(step => step.standing),
+  }
+}
+
+fn from_ranked(db: State, entry: Ranked) -> Person {
+  name = access.candidate(db, entry.id).name
+  Person { id: entry.id, name, status: :suggested, standings: entry.standings }
+}
+
+fn reach_of(db: State, recruiter: Recruiter, id: Str) -> Reach {
   contact = recruiter.contact(db, id)
-  reach = Reach {
+  Reach {
     email: contact.email.map(address => "{address}") else "",
     phone: contact.phone,
     consent: recruiter.answer(db, id).consent,
   }
-
-  Person { ..person, reach }
 }
 
 // ## How it's written
@@ -73,15 +90,15 @@ fn spreadsheet(assessment_names: [Text], people: [Person]) -> Text {
 
 fn Person.cells(self) -> List<Text> {
   var cells: List<Text> = [
-    @progress.candidate.name,
+    @name,
     @reach?.email else "",
     @reach?.phone else "",
     @reach.map(reach => answer_cell(reach.consent)) else "",
     status_cell(@status),
-    "{@progress.left}",
+    "{ranking.count_left(@standings)}",
   ]
 
-  for step in @progress.steps { cells.push(standing_cell(step.standing)) }
+  for standing in @standings { cells.push(standing_cell(standing)) }
 
   cells
 }

@@ -3,13 +3,12 @@ import email { Email }
 import server/scenarios { TestClient, anonymous, stored_rows, wait }
 import ./age_limit
 import ./assessments
-import ./candidates { CandidateDetails, Profile }
+import ./candidates { CandidateDetails }
 import ./fixtures { Book, add_candidate, note_answer, private_file, record_result }
 import ./imports { id_of, previewed, small_book }
 import ./main { play }
 import ./offers { terms }
 import ./people { invited }
-import ./progress { Step }
 import ./rows { AssessmentDetails, Line, Name, OpeningDetails }
 
 with scenarios
@@ -189,14 +188,8 @@ fn typed_as(typing: Typing) -> Text { typing.map(n => pieces[n % pieces.size]).j
 
 test "whatever is typed stays in its own cell, with only apostrophes added" (a: Typing, b: Typing) {
   (name, phone) = (typed_as(a), typed_as(b))
-  candidate = Profile { id: "1", name, headline: "" }
-  steps = [Step { assessment_id: "2", name, minutes: 1, standing: :untaken }]
-  person = Person {
-    progress: Progress { candidate, steps, left: 1, minutes_saved: 0 },
-    status: :suggested,
-    reach: Reach { email: "", phone, consent: :agreed },
-  }
-
+  reach = Reach { email: "", phone, consent: :agreed }
+  person = Person { id: "1", name, status: :suggested, standings: [:untaken], reach }
   [headed, row] = csv.rows(spreadsheet([name], [person]), ';') else panic("it has two rows")
   expect headed.size == 7 and row.size == 7
   for (cell, typed) in [(headed[6], name), (row[0], name), (row[2], phone)] {

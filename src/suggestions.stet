@@ -63,11 +63,9 @@ export query previews(user: User, db: State, now: Now) -> Map<Text, Shortlist> {
 }
 
 // Everyone on all of `for_opening`'s pages, in their order.
-pub fn all_pages(db: State, recruiter: Recruiter, now: Moment, opening_id: Str) -> List<Progress> {
-  opening = access.opening(db, opening_id)
-  if not opening.is_open { return [] }
+pub fn all_pages(db: State, recruiter: Recruiter, now: Moment, opening_id: Str) -> List<Ranked> {
+  if not access.opening(db, opening_id).is_open { return [] }
   ranking_for(db, recruiter, now, opening_id)
-    .map(entry => progress.describe(db, entry.id, opening.details.assessment_ids, entry.standings))
 }
 
 spec fn gets_suggestions(user: User, db: State, opening_id: Str) -> Bool {

@@ -14,6 +14,7 @@ const resultsEach = 100;
 // Each call takes a small part of this, unless its work grows faster than the book does.
 const limitMs = 10_000;
 const importLimitMs = 5_000;
+const downloadLimitMs = 5_000;
 const [maxFileBytes, maxFileRows] = [5_000_000, 20_000];
 const batchSize = 20;
 const login = { email: "rita@example.com", password: "a-long-test-password" };
@@ -68,18 +69,16 @@ async function addCandidate(n, assessmentIds) {
   }
 }
 
-async function timed(name, body, caller) {
+async function timed(name, body, caller, mostMs = limitMs) {
   const start = performance.now();
   const result = await call(name, body, caller);
   const ms = Math.round(performance.now() - start);
   console.log(`${name}: ${ms} ms`);
-  assert.ok(ms < limitMs, `${name} took ${ms} ms`);
+  assert.ok(ms < mostMs, `${name} took ${ms} ms`);
   return result;
 }
 
 async function checkLargeBook() {
-  await eventually("the server", () => fetch(`${origin}/healthz`).then((reply) => reply.ok, () => false));
-  await call("account/sign_in", login);
   const assessment_ids = [];
   for (const name of ["Screening", "Coding", "Design", "Values"]) {
     assessment_ids.push(await call("assessments/add", { details: { name } }));
@@ -133,6 +132,7 @@ async function checkCrowdedCandidate() {
   await timed("pipeline/of_opening", { id: opening.id });
   await timed("pipeline/of_candidate", { id });
   await timed("pipeline/under_way");
+  await timed("downloads/of_opening", { id: opening.id });
   await timed("candidates/list");
   await timed("age_limit/in_force");
   const [newest] = await timed("results/my_newest", {}, team[0]);
@@ -214,25 +214,76 @@ async function checkLargestImports() {
   assert.equal(tooWide.faulty[0].length, 1);
 }
 
-const folder = mkdtempSync(join(tmpdir(), "large-book-"));
-const server = spawn(process.argv[2], {
-  env: {
-    PORT: port,
-    DATA: join(folder, "data"),
-    SMTP: "log",
-    ADMIN_EMAIL: login.email,
-    ADMIN_PASSWORD: login.password,
-  },
-  timeout: 300_000,
-});
-for (const output of [server.stdout, server.stderr]) output.on("data", (text) => (log += text));
-const stopped = once(server, "exit");
-try {
-  await checkLargeBook();
-  await checkCrowdedCandidate();
-  await checkLargestImports();
-} finally {
-  server.kill();
-  await stopped;
-  rmSync(folder, { recursive: true });
+// Gives the cells of each row after the header. None of them here has a quote or a semicolon.
+async function download(id) {
+  const { text } = await timed("downloads/of_opening", { id }, recruiter, downloadLimitMs);
+  return text.replaceAll('"', "").split("\r\n").slice(1, -1).map((line) => line.split(";"));
 }
+
+// Davi declined, and the other three are joined by 20,000 people who have one pass each.
+async function checkLargeDownload() {
+  const assessment_ids = [];
+  for (const name of ["Screening", "Coding"]) {
+    assessment_ids.push(await call("assessments/add", { details: { name } }));
+  }
+  const id = await call("openings/add", { details: { title: "Backend", assessment_ids } });
+  const today = await call("office/date");
+  const header = "name,email,answer,assessment,outcome,date";
+  await call("candidates/add", { details: { name: "Bia Reis" } });
+  await importFile(`${header}
+    Maria Souza,maria@example.com,agreed,Screening,passed,${today}
+    Maria Souza,maria@example.com,agreed,Coding,passed,${today}
+    João Lima,joao@example.com,,Screening,passed,${today}
+    João Lima,joao@example.com,,Coding,failed,${today}
+    Davi Rocha,davi@example.com,declined,Coding,passed,${today}`);
+  const names = Array.from({ length: 20_000 }, (_, n) => `Person ${n}`);
+  const lines = names.map((name, n) => `${name},person${n}@example.com,,Screening,passed,${today}`);
+  await importFile([header, ...lines].join("\n"));
+
+  const rows = await download(id);
+  assert.equal(rows.length, 20_003);
+  assert.deepEqual(rows.map(([name]) => name), ["Maria Souza", ...names, "João Lima", "Bia Reis"]);
+
+  // People who move into the opening during a download are still in it once.
+  const { suggestions } = await call("suggestions/for_opening", { id, page: 2 });
+  const moves = suggestions.map((it) => call("pipeline/pick_up", { candidate_id: it.progress.candidate.id, opening_id: id }));
+  const [first, second] = await Promise.all([download(id), download(id), ...moves]);
+  for (const raced of [first, second]) {
+    assert.deepEqual(raced.map(([name]) => name).sort(), rows.map(([name]) => name).sort());
+  }
+
+  // No real opening needs this many assessments.
+  while (assessment_ids.length < 50) {
+    assessment_ids.push(await call("assessments/add", { details: { name: `Round ${assessment_ids.length}` } }));
+  }
+  const wide = await download(await call("openings/add", { details: { title: "Wide", assessment_ids } }));
+  assert.deepEqual([wide.length, wide.at(-1).length], [20_003, 56]);
+}
+
+async function inNewBook(...checks) {
+  const folder = mkdtempSync(join(tmpdir(), "large-book-"));
+  const server = spawn(process.argv[2], {
+    env: {
+      PORT: port,
+      DATA: join(folder, "data"),
+      SMTP: "log",
+      ADMIN_EMAIL: login.email,
+      ADMIN_PASSWORD: login.password,
+    },
+    timeout: 300_000,
+  });
+  for (const output of [server.stdout, server.stderr]) output.on("data", (text) => (log += text));
+  const stopped = once(server, "exit");
+  try {
+    await eventually("the server", () => fetch(`${origin}/healthz`).then((reply) => reply.ok, () => false));
+    await call("account/sign_in", login);
+    for (const check of checks) await check();
+  } finally {
+    server.kill();
+    await stopped;
+    rmSync(folder, { recursive: true });
+  }
+}
+
+await inNewBook(checkLargeBook, checkCrowdedCandidate, checkLargestImports);
+await inNewBook(checkLargeDownload);
