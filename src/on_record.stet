@@ -71,6 +71,11 @@ pub spec fn email(db: State, candidate_id: Str) -> Email? {
   stored.read(private_rows.read_as(stored.owner))?.email
 }
 
+pub spec fn phone(db: State, candidate_id: Str) -> Str? {
+  stored = db.contacts.row(candidate_id) else return ""
+  stored.read(private_rows.read_as(stored.owner))?.phone
+}
+
 pub spec fn address(db: State, candidate_id: Str) -> Fingerprint? {
   stored = try db.contacts.row(candidate_id)
   fingerprints.of(try stored.read(private_rows.read_as(stored.owner))?.email)

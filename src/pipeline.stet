@@ -24,7 +24,7 @@ pub data PrivateFacts { has_declined: Bool, offers: List<ShownOffer> }
 
 // They're in that opening, and their stage, their progress and the warning are as the book has
 // them.
-spec fn Applicant.is_accurate(self, db: State, now: Moment) -> Bool {
+pub spec fn Applicant.is_accurate(self, db: State, now: Moment) -> Bool {
   opaque
 
   id = @progress.candidate.id
@@ -64,6 +64,7 @@ export query of_opening(user: User, db: State, now: Now, id: Text) -> List<Appli
     are_just(result, on_record.applications(db).filter(key => key.1 == id))
   }
 
+  claim if succeeds { result.all_distinct(it => it.progress.candidate.id) }
   claim if succeeds {
     every i in 1..result.size {
       (result[i - 1].stage is :stopped, result[i - 1].progress.left)

@@ -103,7 +103,7 @@ spec fn Shortlist.is_accurate(
 
 // ## The whole ranking
 
-spec fn may_be_suggested(db: State, candidate_id: Str, opening_id: Str) -> Bool {
+pub spec fn may_be_suggested(db: State, candidate_id: Str, opening_id: Str) -> Bool {
   is_outside(db, candidate_id, opening_id) and on_record.consent(db, candidate_id) != :declined
 }
 
