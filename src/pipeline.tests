@@ -97,7 +97,7 @@ test "the recruiter picks someone up, and watches an interviewer finish what was
     expect office.count(css(".suggestions .who")) == 0
 
     tab = invited("ivo").0.open_tab(address)
-    expect tab.texts(css("main button")) == ["Record result"]
+    expect tab.texts(css("main button")) == ["Download", "Record result"]
     tab.click("Record Coding for Ana")
     tab.click("Pass")
     tab.click("Save")
