@@ -13,6 +13,11 @@ The recruiter can import past finalists and their results from a CSV file of up 
 - **An old file brings back an erased person who hadn't declined,** since the book keeps nothing about them.
 - **A date is never read month first,** so 03/02/2027 is 3 February, whatever the spreadsheet meant.
 
+## Downloading an opening's list
+Download, on an opening's page, saves everyone that the page lists as a CSV file for Excel in Brazil. The recruiter's has the suggestions from all of their pages, and each person's address, phone and answer. An interviewer's has just the people in the opening, with those three columns blank.
+
+**This file is for reading. It isn't a backup, and Import doesn't take it.** It doesn't follow the book either, so someone who declines or is erased afterwards is still in it. Excel shows the apostrophe that keeps a phone number or a formula as text.
+
 ## Starting it
 It's written in Stet. `stet run` and the tests need Node 22.15 or later, and some tests need Chromium.
 
@@ -56,6 +61,12 @@ To check a change, run `stet prove --thorough` and `stet test --thorough --scrip
 - It's only saved if the file still has no problem, and its preview still has the seal that was confirmed. It then adds as many results as that preview shows, and as many people and results as it reports. That the seal, a hash, changes with the file or the preview is only tested.
 - The function that marks results to skip follows NOTES.md exactly, for the ones that it's given. Gathering those, saving all the rest, and which reason is shown are only tested.
 
+**What a download has** (src/downloads.stet)
+- The list that it's written from has the people on that user's page for the opening, and then the suggestions from every page. Each is there once, in the page's order, with the same name, status and number left.
+- In that list, each person's standing on each assessment follows from the saved results. The recruiter's has each person's own saved address, phone and answer, and suggests nobody who declined. Turning the list into rows and cells is only tested.
+- No cell of the file starts a formula, whatever was typed, and whether it's split at semicolons, commas or tabs. That goes by what Stet's CSV library counts as a formula, and no test opens the file in a spreadsheet.
+- The compiler checks that a download can't change the book, since it's only given it to read.
+
 **What an interviewer can learn** (src/privacy.stet)
 - No reply or refusal from a query or a mutation that's listed there depends on contact details, answers, remembered addresses or offers. That's every one that's given the book, apart from those for managing the team. A new one has to be added by hand.
 - An interviewer is refused a preview or an import, and the refusal doesn't depend on those either. For a preview, that's proved of the function that the export passes the book to.
@@ -77,6 +88,7 @@ To check a change, run `stet prove --thorough` and `stet test --thorough --scrip
 ## What's only tested
 - That the other changes which should be allowed are saved, and that each is saved just once, through lost replies, races and crashes. src/model.tests and src/refusals.tests compare the server with plain models, and a script times the reads on 2,000 candidates, and on one who has 100 results from each of 40 interviewers.
 - That a file is read as NOTES.md says, with each of its problems, and that a sound one is accepted. That a preview saves nothing, that an import saves just the people, answers and results that it showed, and that importing the file again changes nothing. src/import_model.tests compares those with a plain model, and the script checks that the largest files take under five seconds.
+- That a download's name, columns, wording and apostrophes on phone numbers are as NOTES.md says, and that everyone on the team gets one. src/model.tests compares its rows with the plain model, and the script checks that 20,000 people take under five seconds.
 - Which results are listed as the ones you entered last, the passes in the list of candidates, the count of passes beside the age limit, the offers and warnings beside a person, and the order of the other lists.
 - That a visitor, or someone who has signed out or left, is refused even with their old ids, that a demoted recruiter loses that role's routes, and that only the recruiter manages the team.
 - That an address isn't remembered by mistake, and that adding or editing a candidate declines them only for one that's remembered.
@@ -85,7 +97,7 @@ To check a change, run `stet prove --thorough` and `stet test --thorough --scrip
 - Everything on the page, including the question that it asks before a refusal is replaced.
 
 ## Reading the code
-In src/, start with rows.stet and state.stet for what's saved, access.stet for who may see it, and counting.stet and ranking.stet for the idea. An import goes through sheet.stet, finalists.stet, import_plan.stet and imports.stet, in that order. on_record.stet and privacy.stet are only for proofs. Most other files there export what the screens in site/src/ call.
+In src/, start with rows.stet and state.stet for what's saved, access.stet for who may see it, and counting.stet and ranking.stet for the idea. An import goes through sheet.stet, finalists.stet, import_plan.stet and imports.stet, in that order, and downloads.stet writes an opening's file. on_record.stet and privacy.stet are only for proofs. Most other files there export what the screens in site/src/ call.
 
 The page uses Stet's look, data table, pagination, sortable list, combobox, uploads, dialogs, menus, toasts, tooltips, avatars and icons. It leaves out these parts:
 - The data table, for the ranking, whose order is fixed and whose tiles have to wrap for any number of assessments, and for an import's problems and columns, which are sentences to read in order.
