@@ -62,7 +62,7 @@ test "an interviewer reads an opening, but can't change it" with test_tabs {
   play(() => {
     (book, (ivo, _)) = (start_book(), invited("ivo"))
     tab = ivo.open_tab("/openings/{book.backend}")
-    expect tab.is_visible("Backend") and tab.count(css("main button")) == 0
+    expect tab.is_visible("Backend") and tab.texts(css("main button")) == ["Download"]
     seen = Seen.of(ivo.send(Server.openings.one(book.backend)))
     expect ivo.send(Server.openings.set_open(seen, false)) fails e and e.kind is :forbidden
     expect add_opening(ivo, "Mobile", [book.coding]) fails e and e.kind is :forbidden
