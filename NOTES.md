@@ -92,6 +92,6 @@
 - The columns are `name`, `email`, `phone`, `answer`, `status` and `left`, and then the opening's assessments, in its order and under their names. An interviewer's file has the same columns, with `email`, `phone` and `answer` always blank.
 - `answer` is Agreed, Not asked or Declined, and `status` is Interviewing, Stopped, Opening closed or Suggested.
 - An assessment's cell is `Passed 05/11/2026`, `Failed 20/01/2027`, `Too old 28/02/2026` or `Not taken`, with the day first. Every row has them, even where the page draws no tiles.
-- A cell that a spreadsheet would run as a formula gets an apostrophe in front. So does a formula after a comma, a semicolon, a tab or a line break inside a cell, in case the spreadsheet splits it there.
+- A cell that starts with `=`, `+`, `-`, `@`, a tab or a line break could run as a formula, and gets an apostrophe in front. So does a formula after a comma, a semicolon, a tab or a line break inside a cell, in case the spreadsheet splits it there.
 - A phone number or a name that a spreadsheet might read as some other number or a date gets one too, as `011912345678` and `(11) 91234-5678` do. Up to 11 plain digits with no zero in front don't.
 - With 20,000 people, a download takes under five seconds.

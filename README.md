@@ -64,7 +64,7 @@ To check a change, run `stet prove --thorough` and `stet test --thorough --scrip
 **What a download has** (src/downloads.stet)
 - The list that it's written from has the people on that user's page for the opening, and then the suggestions from every page. Each is there once, in the page's order, with the same name, status and number left.
 - In that list, each person's standing on each assessment follows from the saved results. The recruiter's has each person's own saved address, phone and answer, and suggests nobody who declined. Turning the list into rows and cells is only tested.
-- No cell of the file starts a formula, whatever was typed, and whether it's split at semicolons, commas or tabs. That goes by what Stet's CSV library counts as a formula, and no test opens the file in a spreadsheet.
+- No cell of the file starts a formula, whatever was typed, and whether it's split at semicolons, commas or tabs. That goes by what Stet's CSV library counts as a formula, which leaves out a sign before something like an amount. That those are marked too is only tested, and no test opens the file in a spreadsheet.
 - The compiler checks that a download can't change the book, since it's only given it to read.
 
 **What an interviewer can learn** (src/privacy.stet)

@@ -201,10 +201,21 @@ fn spreadsheet(assessment_names: [Text], people: [Person]) -> Text {
 
   // The default format wouldn't mark a phone number, or a name or a heading such as +55-11-9123.
   var writer = csv.Writer.for_people(';', List.filled(header.size, csv.ColumnFormat.words))
-  writer.write_row(header)
-  for person in people { writer.write_row(person.cells()) }
+  writer.write_row(header.map(cell => with_sign_marked(cell)))
+  for person in people {
+    writer.write_row(person.cells().map(cell => with_sign_marked(cell)))
+  }
 
   byte_order_mark + writer.take_text()
+}
+
+// The writer takes a few cells such as +€ for amounts, and leaves their sign bare. Nothing here is
+// an amount. The rest are left for it to mark, since it would double their apostrophe.
+fn with_sign_marked(cell: Str) -> Text {
+  if cell.bytes.first() is not some('+' | '-') { return cell }
+  var trial = csv.Writer.for_people(';', [:words])
+  trial.write_cell(cell)
+  if trial.take_text().starts_with(`"'`) { cell } else { "'{cell}" }
 }
 
 fn Person.cells(self) -> List<Text> {

@@ -152,7 +152,7 @@ test "formulas and phone numbers get an apostrophe, and a name can't add a cell"
 test "a sign gets an apostrophe in each kind of cell that's typed" {
   play(() => {
     book = small_book()
-    typed = each("=A1", "@A1", "+1", "-1", "+55-11-91234-5678", "-2+3")
+    typed = each("=A1", "@A1", "+1", "-1", "+55-11-91234-5678", "-2+3", "+,", "-€")
     _ = add_person(book, "Ana", "+ana@example.com")
     edit_person(book, "Ana", typed, typed)
     rename_coding(book, typed)
@@ -193,7 +193,10 @@ test "whatever is typed stays in its own cell, with only apostrophes added" (a: 
   [headed, row] = csv.rows(spreadsheet([name], [person]), ';') else panic("it has two rows")
   expect headed.size == 7 and row.size == 7
   for (cell, typed) in [(headed[6], name), (row[0], name), (row[2], phone)] {
-    expect csv.unescape_formula(cell) == typed
+    // The library only takes off its own apostrophes, and not one from `with_sign_marked`.
+    is_signed = typed.starts_with("+") or typed.starts_with("-")
+    read_back = csv.unescape_formula(cell)
+    expect read_back == typed or (is_signed and read_back == "'{typed}")
     expect cell.bytes.first() is not some('=' | '+' | '-' | '@' | '\t' | '\r' | '\n')
   }
 }
