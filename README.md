@@ -28,16 +28,18 @@ Sign in at http://127.0.0.1:8081 with those, and you're the recruiter. Invite in
 To check a change, run `stet prove --thorough` and `stet test --thorough --scripts`.
 
 ## What's proved
+These are proved of the server. What the page draws is only tested.
+
 **What counts** (src/counting.stet, src/results.stet)
-- A pass or a failure counts exactly when it decides the assessment's latest day, as NOTES.md says, and is within the age limit. A pass is marked as outweighed exactly when it stands and so does a failure.
+- Only an assessment's latest day counts, and only within the age limit. Each author's last entry for that day stands. If one of those is a failure, it counts, and the passes among them are marked as outweighed. Otherwise the last pass counts.
 - Nobody skips an assessment that they failed on a later day, or while anyone's last entry for its latest day is a failure, or on a pass that's dated in the future.
 - "Counts through" is the last day that a result is within the limit, and a pass's days left run to that day.
-- A candidate's list has each of their saved results once, under its author's name, with what it's worth today.
+- A candidate's list has each of their saved results once, under its author's name, with whether it counts today. The assessment's name beside it is only tested.
 - A new result is saved after all of the candidate's others, whatever the clock says, and a correction keeps its place.
 
 **Who is suggested, and who is in an opening** (src/suggestions.stet, src/pipeline.stet, src/ranking.stet)
 - An opening's ranking has everyone who hasn't declined, wasn't hired and hasn't been in that opening, once each, and nobody else. Nobody is below a person who has more left, and ties are broken as NOTES.md says.
-- Each page and preview is the right part of that ranking, with the right places and totals. It marks someone as having agreed exactly when that's their saved answer.
+- Each page of suggestions, and the top three on an opening's card, is the right part of that ranking, with the right places and totals. It marks someone as having agreed exactly when that's their saved answer.
 - An opening lists just the people who were brought into it, closest first, with those who were stopped last.
 - In both lists, what each person can skip, how many they have left and the time that's saved follow from the saved results, assessments and age limit.
 
@@ -46,39 +48,44 @@ To check a change, run `stet prove --thorough` and `stet test --thorough --scrip
 - Only the recruiter changes assessments, openings, candidates, who is in an opening, answers about contact, offers, the age limit or a colleague's name.
 - Nobody is given a name that someone else on the team has.
 - Nobody whose saved answer is "declined" is brought into an opening.
-- A saved "declined" is deleted only with its candidate, and replaced only by a change that alters no other answer, and nothing else about any candidate but which addresses are remembered. Noting an answer saves the one that was given.
+- A refusal is deleted only with its candidate, and is never replaced as a side effect of another change. Noting an answer saves the one that was given.
 - When a declined entry loses its address, by an edit or by being erased, that address is remembered. Erasing anyone else adds none.
 - An entry that's given a remembered address is declined in the same change, and stays so until the address is changed or forgotten. An address is forgotten only when another answer replaces the refusal of an entry that has it, or of the entry that it was edited off.
 
 **What's accepted** (src/results.stet, src/pipeline.stet, src/consent.stet, src/age_limit.stet)
 - A result is accepted exactly when its candidate and assessment are in the book, its day has come, and its author has fewer than 100 for that candidate. The recruiter can pick up anyone who hasn't declined, for any open opening.
-- The recruiter can note that any candidate declined, whatever their screen showed. Another answer is only saved over the one that it showed.
+- The recruiter can note that any candidate declined, whatever their screen showed. Agreed or Not asked is saved only if the screen showed the current answer.
 - A result, a correction or an age limit that's accepted is saved as it was given.
 
 **What an import does** (src/imports.stet, src/import_plan.stet)
 - It leaves every saved result, every saved refusal and the details of everyone in the book as they were, and adds nobody under a remembered address.
 - It adds no pass for which that candidate has a failure on the same assessment and day, whether that was in the book or is added with it.
-- It's only saved if the file still has no problem, and its preview still has the seal that was confirmed. It then adds as many results as that preview shows, and as many people and results as it reports. That the seal, a hash, changes with the file or the preview is only tested.
-- The function that marks results to skip follows NOTES.md exactly, for the ones that it's given. Gathering those, saving all the rest, and which reason is shown are only tested.
+- It's saved only if a fresh preview finds no problem, and has the same hash as the one that was confirmed. It then adds as many results as that preview shows, and as many people and results as it reports. That a different file or preview has a different hash is only tested.
+- The rule for skipping a result is the one in NOTES.md. Applying it to the right rows, saving all the others, and the reason that's shown are only tested.
+
+Reading the file and saving its answers are only tested. That includes that a `declined` row makes its person Declined, and that nobody becomes Agreed unless the file says so.
 
 **What a download has** (src/downloads.stet)
-- The list that it's written from has the people on that user's page for the opening, and then the suggestions from every page. Each is there once, in the page's order, with the same name, status and number left.
-- In that list, each person's standing on each assessment follows from the saved results. The recruiter's has each person's own saved address, phone and answer, and suggests nobody who declined. Turning the list into rows and cells is only tested.
-- No cell of the file starts a formula, whatever was typed, and whether it's split at semicolons, commas or tabs. That goes by what Stet's CSV library counts as a formula, which leaves out a sign before something like an amount. That those are marked too is only tested, and no test opens the file in a spreadsheet.
+
+The first three are proved of the list that the file is written from. Turning that list into rows and cells is only tested.
+- It has the people that the user's page shows in the opening, and then the suggestions from every page. Each is there once, in the page's order, with the same name, status and number left.
+- What each person has passed, failed or not taken follows from the saved results.
+- The recruiter's has each person's own address, phone and answer, and suggests nobody who declined. Someone who declined but is in the opening is still listed, with their address.
+- No cell of the file starts a formula, whatever was typed, and whether it's split at semicolons, commas or tabs. That goes by what Stet's CSV library counts as a formula, which leaves some cells out. A sign before an amount, as in `+1`, gets an apostrophe, but that's only tested. A formula after a space gets none. No test opens the file in a spreadsheet.
 - The compiler checks that a download can't change the book, since it's only given it to read.
 
 **What an interviewer can learn** (src/privacy.stet)
-- No reply or refusal from a query or a mutation that's listed there depends on contact details, answers, remembered addresses or offers. That's every one that's given the book, apart from those for managing the team. A new one has to be added by hand.
-- An interviewer is refused a preview or an import, and the refusal doesn't depend on those either. For a preview, that's proved of the function that the export passes the book to.
+- Nothing that the server answers an interviewer, even an error, depends on contact details, private notes, answers, remembered addresses or offers. That covers every call that reads the book, apart from those for managing the team. A new call has to be added to the proof by hand.
+- An interviewer can't preview or import a file, and learns none of those by trying. For a preview, the one line that passes the book to the proved code is only tested.
 - Noting an answer, or recording, editing or deleting an offer, changes nothing in the book that the team reads.
 - The compiler also checks that contact details, answers and offers are opened only for the recruiter, or by the store's own rules.
 
 ### Where the proofs stop
-- They end at what the server's exports return, and say nothing of a call that panics. The claims about lists cover the replies that are sent, so that the recruiter isn't refused is only tested.
+- They say that a list or a file is right if it's sent, and not that it will be sent. A call can still be refused, panic or run out of memory. The ranking and the download do run out once the notes on results come to about 256 MB ([REVIEWS.md](REVIEWS.md)).
 - They trust Stet's store and its sign-in, and take today's date from `office.today`, which is only tested.
 - The rules about changes don't cover rows that an earlier release saved. Nor can they tell who meant what: a new route that did nothing but replace one refusal would pass.
-- They go by entries, addresses and accounts, and not by people. Two names that only look alike, such as Ana and Aná, count as different.
-- That no other entry already has an address when it's first remembered rests on addresses being unique, which is only tested. So are the hash of an address, and the indexes that count an author's results for a candidate and find a former address.
+- They go by entries, addresses and accounts, and not by people. Two names can look the same and count as different, as when one has a doubled space or an invisible character.
+- The rules about remembered addresses rely on no two entries sharing an address, which is only tested. So are hashing an address, looking up a former one, and counting an author's results towards their 100.
 - Privacy doesn't cover timing, or what the recruiter chooses to do. An interviewer who sees someone picked up knows that they hadn't declined.
 
 ## What's checked at run time
