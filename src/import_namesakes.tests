@@ -1,0 +1,82 @@
+// Importing someone new who has the name of someone in the book.
+import server/scenarios
+import ./candidates { add_reachable, set_address }
+import ./fixtures { add_candidate, note_answer, private_file }
+import ./imports { csv_file, header, id_of, import_file, names_in, previewed, seal_of, small_book }
+import ./main { play }
+import ./suggestions { suggested }
+
+with scenarios
+
+const advice = "Make the addresses agree, or add this person by hand first if they're someone else."
+
+fn declined_in_book(row: Int, name: Str) -> Text {
+  "{row} name: The book has a “{name}” who declined further contact, and this one hasn't. {advice}"
+}
+
+fn declined_in_file(row: Int, name: Str) -> Text {
+  "{row} name: The book has a “{name}” who hasn't declined further contact, and this one has. {advice}"
+}
+
+const marias_file = "{header}\nMaria Souza,maria@example.com,agreed,,,"
+
+test "an old sheet doesn't bring back someone who declined after their address was changed" {
+  play(() => {
+    book = small_book()
+    _ = import_file(book.rita, marias_file)
+    maria = id_of(book, "Maria Souza")
+    set_address(book, maria, "maria2@example.com")
+    name = each("Maria Souza", "MARIA SOUZA")
+    file = marias_file.replace("Maria Souza", name)
+    earlier_seal = seal_of(book.rita, file)
+    note_answer(book, maria, :declined)
+    expect previewed(book, file) == [declined_in_book(2, name)]
+    expect book.rita.send(Server.imports.save(csv_file(file), earlier_seal)) fails e
+      and e.code == "preview_changed"
+
+    _ = import_file(book.rita, file.replace("maria@", "maria2@"))
+    expect private_file(book, maria).answer.consent is :declined
+    expect names_in(book) == ["Maria Souza"] and suggested(book, book.backend).is_empty()
+  })
+}
+
+test "a row for a remembered address is only skipped, whoever has its name" {
+  play(() => {
+    book = small_book()
+    _ = import_file(book.rita, marias_file)
+    maria = id_of(book, "Maria Souza")
+    note_answer(book, maria, :declined)
+    set_address(book, maria, "maria2@example.com")
+    expect previewed(book, marias_file) == ["0 to add", "2 remembered_address"]
+  })
+}
+
+test "an imported refusal doesn't miss someone who is in the book with no address" {
+  play(() => {
+    book = small_book()
+    (bia, file) = (add_candidate(book, "Bia"), "{header}\nBia,bia@example.com,declined,,,")
+    expect previewed(book, file) == [declined_in_file(2, "Bia")]
+    set_address(book, bia, "bia@example.com")
+    _ = import_file(book.rita, file)
+    expect names_in(book) == ["Bia"] and private_file(book, bia).answer.consent is :declined
+  })
+}
+
+test "a namesake of someone who declined is one problem, until they're added by hand" {
+  play(() => {
+    book = small_book()
+    first = add_reachable(book, "José Silva", "jose1@example.com")
+    note_answer(book, first, :declined)
+    file = """
+      {header}
+      José Silva,jose2@example.com,,Coding,passed,05/11/2026
+      José Silva,jose2@example.com,agreed,,,
+      """
+
+    expect previewed(book, file) == [declined_in_book(2, "José Silva")]
+    second = add_reachable(book, "José Silva", "jose2@example.com")
+    _ = import_file(book.rita, file)
+    expect [first, second].map(id => private_file(book, id).answer.consent) == [:declined, :agreed]
+    expect suggested(book, book.backend) == ["José Silva 1"]  // He has only Screening left.
+  })
+}
