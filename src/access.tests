@@ -15,6 +15,9 @@ import ./results { latest_result }
 import ./openings
 import ./rows { Consent }
 
+// For a test that reads a plain State, with no server.
+pub fn fake_recruiter() -> Recruiter { Recruiter { reader: private_rows.read_as(private_owner) } }
+
 // The whole team works on one book, so this checks the roles, visitors and people who have left. It
 // finds each export by itself.
 test "each route refuses those whom it isn't for" with scenarios {

@@ -1,12 +1,17 @@
 // Importing someone new who has the name of someone in the book.
+import email { Email }
 import server/scenarios
+import ./access { fake_recruiter, for_recruiter }
 import ./candidates { add_reachable, set_address }
+import ./counting { day }
 import ./fixtures { add_candidate, note_answer, private_file }
+import ./import_plan
 import ./imports { csv_file, header, id_of, import_file, names_in, previewed, seal_of, small_book }
 import ./main { play }
+import ./rows { Answer, Candidate, Consent, Contact, Name }
+import ./sheet { described }
+import ./state { State }
 import ./suggestions { suggested }
-
-with scenarios
 
 const advice = "Make the addresses agree, or add this person by hand first if they're someone else."
 
@@ -20,7 +25,8 @@ fn declined_in_file(row: Int, name: Str) -> Text {
 
 const marias_file = "{header}\nMaria Souza,maria@example.com,agreed,,,"
 
-test "an old sheet doesn't bring back someone who declined after their address was changed" {
+test "an old sheet doesn't bring back someone who declined after their address was changed"
+    with scenarios {
   play(() => {
     book = small_book()
     _ = import_file(book.rita, marias_file)
@@ -40,7 +46,7 @@ test "an old sheet doesn't bring back someone who declined after their address w
   })
 }
 
-test "a row for a remembered address is only skipped, whoever has its name" {
+test "a row for a remembered address is only skipped, whoever has its name" with scenarios {
   play(() => {
     book = small_book()
     _ = import_file(book.rita, marias_file)
@@ -51,7 +57,7 @@ test "a row for a remembered address is only skipped, whoever has its name" {
   })
 }
 
-test "an imported refusal doesn't miss someone who is in the book with no address" {
+test "an imported refusal doesn't miss someone who is in the book with no address" with scenarios {
   play(() => {
     book = small_book()
     (bia, file) = (add_candidate(book, "Bia"), "{header}\nBia,bia@example.com,declined,,,")
@@ -62,7 +68,8 @@ test "an imported refusal doesn't miss someone who is in the book with no addres
   })
 }
 
-test "a namesake of someone who declined is one problem, until they're added by hand" {
+test "a namesake of someone who declined is one problem, until they're added by hand"
+    with scenarios {
   play(() => {
     book = small_book()
     first = add_reachable(book, "José Silva", "jose1@example.com")
@@ -79,4 +86,49 @@ test "a namesake of someone who declined is one problem, until they're added by 
     expect [first, second].map(id => private_file(book, id).answer.consent) == [:declined, :agreed]
     expect suggested(book, book.backend) == ["José Silva 1"]  // He has only Screening left.
   })
+}
+
+// ## A plain model
+
+// The first two are one name, and the last is another, since accents count.
+table Spelling | name: Name    | is_jose: Bool {
+  usual        | "José Silva"  | true
+  shouted      | " JOSÉ SILVA" | true
+  unaccented   | "Jose Silva"  | false
+}
+
+// An entry and a row have the same address when they have the same number.
+type Number = Int where 0 <= it <= 3
+type Entries = List<(Spelling, Consent)> where it.size <= 3
+type Lines = List<(Number, Consent)> where it.size <= 5
+
+test "a file has a problem for just the new people whom a namesake's answer is at odds with" (
+  entries: Entries,
+  spellings: (Spelling, Spelling, Spelling, Spelling),
+  lines: Lines,
+) {
+  var db = State {}
+  for number, (spelling, consent) in entries {
+    (id, address) = ("{number}", Email.read("{number}@example.com"))
+    db.candidates.insert(id, Candidate { name: spelling.name })
+    db.contacts.insert(id, for_recruiter(Contact { email: address }))
+    db.answers.insert(id, for_recruiter(Answer { consent }))
+  }
+
+  spelled = [spellings.0, spellings.1, spellings.2, spellings.3]
+  var file = Text("name,email,answer"), expected = List<Text>()
+  for at, (number, said) in lines {
+    (name, is_jose) = (Text(spelled[number].name.trim()), spelled[number].is_jose)
+    file += "\n{name},{number}@example.com,{if said is :unasked { "" } else { said.name }}"
+    if number < entries.size or lines[..at].any(it => it.0 == number) { continue }
+    answers = entries.filter(it => it.0.is_jose == is_jose).map(it => it.1)
+    if lines.has((number, :declined)) {
+      if answers.any(it => it is not :declined) { expected.push(declined_in_file(at + 2, name)) }
+    } else if answers.has(:declined) {
+      expected.push(declined_in_book(at + 2, name))
+    }
+  }
+
+  plan = import_plan.for_file(db, fake_recruiter(), "rita", day("2027-03-01"), file)
+  expect described(plan.problems) == expected
 }

@@ -5,6 +5,7 @@ import codec
 import email { Email }
 import json { Json }
 import sha256
+import unicode
 import server/backend { Now, Request, Tx, User }
 import ../share/import_limits { max_bytes }
 import ./access
@@ -84,6 +85,7 @@ export mutation save(
   // It only adds to the book, but for answers, and no refusal is so much as given a new date.
   claim if succeeds { keeps_people(old db, db) and keeps_results(old db, db) }
   claim if succeeds { adds_no_remembered_address(old db, db) }
+  claim if succeeds { splits_no_refusal(old db, db) }
 
   // No pass that it adds has a failure on its day, whether that was in the book or came with it.
   // The last condition leaves out a saved result with no candidate, which `State.invariants`
@@ -151,6 +153,24 @@ spec fn adds_no_remembered_address(before: State, after: State) -> Bool {
     if before.contacts.row(id) is none and on_record.email(after, id) is some(address) {
       before.candidates.row(id) is none
         and not on_record.remembers(before, fingerprints.of(address))
+    }
+  }
+}
+
+// Someone who is added may be the person of that name in the book. So they're declined if that entry
+// was, and a refusal isn't put on them while that entry goes on being suggested.
+spec fn splits_no_refusal(before: State, after: State) -> Bool {
+  every id: Text, other: Text {
+    if before.candidates.row(id) is none
+        and after.candidates.row(id) is some(added)
+        and before.candidates.row(other) is some(known)
+        and unicode.name_key(added.name) == unicode.name_key(known.name) {
+      if on_record.consent(before, other) == :declined {
+        on_record.consent(after, id) == :declined
+      } else {
+        identical(after.answers.row(id), before.answers.row(id))
+          or on_record.consent(after, id) != :declined
+      }
     }
   }
 }
