@@ -8,7 +8,7 @@ Someone who declined is recognized by their email address, even after they're er
 
 ## Importing a spreadsheet
 The recruiter can import past finalists and their results from a CSV file of up to 5 MB and 20,000 rows, by Import on Candidates. That screen explains the columns, and previews the file before anything is saved. An import has these limits:
-- **People are matched by address alone.** Someone who is in the book with another address, or none, is added again.
+- **People are matched by address alone.** Someone who is in the book with another address, or none, is added again. If just one of the two has declined, that's a problem instead, and the file can't be imported. **A name that's spelled differently isn't noticed,** even if it only lacks an accent.
 - **Offers aren't imported,** so someone who was hired is suggested until the recruiter records theirs.
 - **An old file brings back an erased person who hadn't declined,** since the book keeps nothing about them.
 - **A date is never read month first,** so 03/02/2027 is 3 February, whatever the spreadsheet meant.
@@ -59,6 +59,7 @@ These are proved of the server. What the page draws is only tested.
 
 **What an import does** (src/imports.stet, src/import_plan.stet)
 - It leaves every saved result, every saved refusal and the details of everyone in the book as they were, and adds nobody under a remembered address.
+- Someone whom it adds is Declined if an entry with their name already was, and isn't made Declined beside one that wasn't. That the problem is listed at the right row, and for nobody else, is only tested.
 - It adds no pass for which that candidate has a failure on the same assessment and day, whether that was in the book or is added with it.
 - It's saved only if a fresh preview finds no problem, and has the same hash as the one that was confirmed. It then adds as many results as that preview shows, and as many people and results as it reports. That a different file or preview has a different hash is only tested.
 - The rule for skipping a result is the one in NOTES.md. Applying it to the right rows, saving all the others, and the reason that's shown are only tested.
@@ -94,7 +95,7 @@ The first three are proved of the list that the file is written from. Turning th
 
 ## What's only tested
 - That the other changes which should be allowed are saved, and that each is saved just once, through lost replies, races and crashes. src/model.tests and src/refusals.tests compare the server with plain models, and a script times the reads on 2,000 candidates, and on one who has 100 results from each of 40 interviewers.
-- That a file is read as NOTES.md says, with each of its problems, and that a sound one is accepted. That a preview saves nothing, that an import saves just the people, answers and results that it showed, and that importing the file again changes nothing. src/import_model.tests compares those with a plain model, and the script checks that the largest files take under five seconds.
+- That a file is read as NOTES.md says, with each of its problems, and that a sound one is accepted. That a preview saves nothing, that an import saves just the people, answers and results that it showed, and that importing the file again changes nothing. src/import_model.tests and src/import_namesakes.tests compare those with plain models, and the script checks that the largest files take under five seconds.
 - That a download's name, columns, wording and apostrophes on phone numbers are as NOTES.md says, and that everyone on the team gets one. src/model.tests compares its rows with the plain model, and the script checks that 20,000 people take under five seconds.
 - Which results are listed as the ones you entered last, the passes in the list of candidates, the count of passes beside the age limit, the offers and warnings beside a person, and the order of the other lists.
 - That a visitor, or someone who has signed out or left, is refused even with their old ids, that a demoted recruiter loses that role's routes, and that only the recruiter manages the team.

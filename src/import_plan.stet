@@ -7,7 +7,7 @@ import ./finalists { Finalist, RowResult }
 import ./fingerprints
 import ./on_record
 import ./rows { Consent, Outcome, ResultDetails }
-import ./sheet { Problem }
+import ./sheet { Problem, quoted }
 import ./state { max_results, State }
 
 // `entry_id` is none for someone new, and `new_answer` is none if their answer stays as it is.
@@ -37,6 +37,16 @@ pub spec fn Person.fits(self, db: State, address: Email) -> Bool {
   }
 }
 
+// Someone new has declined exactly if everyone in the book with their name has.
+pub spec fn Person.agrees_with_namesakes(self, db: State) -> Bool {
+  @entry_id is not none or every id: Text {
+    if db.candidates.row(id) is some(known)
+        and unicode.name_key(known.name) == unicode.name_key(@finalist.name) {
+      (on_record.consent(db, id) == :declined) == (@new_answer == :declined)
+    }
+  }
+}
+
 // Neither the book nor the plan has a failure for the day of a pass that it adds.
 pub spec fn Plan.hides_no_failure(self, db: State) -> Bool {
   every added in @results {
@@ -59,6 +69,10 @@ pub fn for_file(db: State, recruiter: Recruiter, author_id: Str, today: Date, fi
     every address, person in result.people { person.fits(db, address) }
   }
 
+  claim if succeeds and result.problems.is_empty() {
+    every _, person in result.people { person.agrees_with_namesakes(db) }
+  }
+
   claim if succeeds { result.hides_no_failure(db) }
 
   var plan = Plan {}
@@ -66,6 +80,7 @@ pub fn for_file(db: State, recruiter: Recruiter, author_id: Str, today: Date, fi
   found = finalists.read(rows, assessments_by_name(db), today, edit plan.problems)
   plan.match_people(db, recruiter, found.people)
   plan.pick_results(db, recruiter, found.results.filter(it => plan.people.has(it.address)))
+  plan.problems.append(namesakes_at_odds(db, recruiter, plan.people))
   plan.problems.append(plan.results_over_the_limit(db, author_id))
   plan.skips.sort_by(skip => skip.row)
   plan.problems.sort_by(problem => problem.row)
@@ -113,6 +128,52 @@ fn Plan.match_people(edit self, db: State, recruiter: Recruiter, found: Map<Emai
     new_answer = if answer == saved { none } else { some(answer) }
     @people[address] = Person { finalist, entry_id, new_answer }
   }
+}
+
+// Someone new may be the person of that name in the book, whose refusal mustn't be on only one of
+// two entries.
+fn namesakes_at_odds(db: State, recruiter: Recruiter, people: Map<Email, Person>) -> List<Problem> {
+  claim if result.is_empty() {
+    every _, person in people { person.agrees_with_namesakes(db) }
+  }
+
+  known = names_and_refusals(db, recruiter)
+  var problems = List<Problem>()
+  for _, person in people {
+    if person.entry_id is not none { continue }
+    (name, has_declined) = (person.finalist.name, person.new_answer == :declined)
+    if not known.has((unicode.name_key(name), not has_declined)) { continue }
+    contrast = if has_declined {
+      "hasn't declined further contact, and this one has"
+    } else {
+      "declined further contact, and this one hasn't"
+    }
+
+    advice = "Make the addresses agree, or add this person by hand first if they're someone else."
+    problems.push(Problem {
+      row: person.finalist.rows[0],
+      column: sheet.Column.full_name.heading,
+      message: "The book has a {quoted(name)} who {contrast}. {advice}",
+    })
+  }
+
+  problems
+}
+
+// Each entry's `unicode.name_key`, and whether it's declined.
+fn names_and_refusals(db: State, recruiter: Recruiter) -> Set<(Text, Bool)> {
+  claim every id: Text {
+    if db.candidates.row(id) is some(known) {
+      result.has((unicode.name_key(known.name), on_record.consent(db, id) == :declined))
+    }
+  }
+
+  var found = Set<(Text, Bool)>()
+  for (id, known) in db.candidates.all().to_list() {
+    found.add((unicode.name_key(known.name), recruiter.answer(db, id).consent is :declined))
+  }
+
+  found
 }
 
 // ## Results

@@ -157,8 +157,8 @@ spec fn adds_no_remembered_address(before: State, after: State) -> Bool {
   }
 }
 
-// Someone who is added may be the person of that name in the book. So they're declined if that entry
-// was, and a refusal isn't put on them while that entry goes on being suggested.
+// Someone who is added may be the person of that name in the book. So they're declined if that
+// entry was, and a refusal isn't put on them while that entry goes on being suggested.
 spec fn splits_no_refusal(before: State, after: State) -> Bool {
   every id: Text, other: Text {
     if before.candidates.row(id) is none
@@ -178,14 +178,30 @@ spec fn splits_no_refusal(before: State, after: State) -> Bool {
 // Returns how many are new.
 fn save_people(edit db: State, edit tx: Tx, people: Map<Email, Person>) -> Int {
   proved require every address, person in people { person.fits(db, address) }
+  proved require every _, person in people { person.agrees_with_namesakes(db) }
   claim keeps_people(old db, db)
   claim db.candidates.size() == (old db.candidates).size() + result
   claim adds_no_remembered_address(old db, db)
+  claim splits_no_refusal(old db, db)
 
   var added = 0
   for address, person in people {
     invariant keeps_people(old db, db) and adds_no_remembered_address(old db, db)
+    invariant splits_no_refusal(old db, db)
 
+    // An answer for someone in the book never lands on a new entry, nor one for a new entry on
+    // another.
+    invariant every id: Text {
+      if (old db.candidates).row(id) is none and db.candidates.row(id) is not none {
+        (old db.contacts).row(id) is none
+      }
+    }
+
+    invariant every id: Text {
+      if db.contacts.row(id) is none { identical(db.answers.row(id), (old db.answers).row(id)) }
+    }
+
+    spec earlier = db
     answer = person.new_answer.map(consent => {
       access.for_recruiter(Answer {
         consent,
@@ -200,6 +216,13 @@ fn save_people(edit db: State, edit tx: Tx, people: Map<Email, Person>) -> Int {
       id = add_entry(edit db, edit tx, address, person.finalist)
       if answer is some(given) { db.answers.insert(id, given) }
       added += 1
+      prove every other: Text {
+        if other != id {
+          on_record.consent(db, other) == on_record.consent(earlier, other)
+        }
+      }
+
+      prove splits_no_refusal(old db, db)
     }
   }
 
