@@ -1,14 +1,17 @@
 // What becomes of an open form when someone else changes the book behind it.
-import calls { Seen }
+import calls { Edit, Seen }
 import test_tabs { BrowserTab, css }
 import server/scenarios { TestClient, stored_rows, wait }
+import ./assessments
 import ./candidates { erase_entry }
-import ./fixtures { Book, add_candidate, start_book }
+import ./fixtures { Book, add_candidate, add_opening, note_answer, record_result, start_book }
 import ./main { play }
+import ./offers { terms }
 import ./openings
 import ./people { invited }
 import ./pipeline
 import ./results
+import ./rows
 
 with scenarios, test_tabs
 
@@ -62,5 +65,121 @@ test "an interviewer is told that a result can't be saved for someone who was ju
     tab.click("Save")
     expect tab.texts(css(".form-error")) == ["That candidate isn't in the book."]
     expect tab.is_checked("Fail") and stored_rows("results").is_empty()
+  })
+}
+
+// ## Every form that's about something in the book
+
+table Kind   | field: Str                | saved_in: Str {
+  result     | "Notes for the team"      | "results"
+  offer      | "Terms, or their reasons" | "offers"
+  assessment | "What it takes to pass"   | "assessments"
+  candidate  | "Private notes"           | "contacts"
+  opening    | "Job title"               | "openings"
+}
+
+// Each is opened by `button`, after going to `screen` and following any `link` there.
+table Form              | kind: Kind  | screen: Str    | link: Str | button: Str {
+  interviews_result     | :result     | "/interviews"  | ""        | "Record Design for Ana"
+  interviews_offer      | :offer      | "/interviews"  | ""        | "Record offer to Ana for Backend"
+  interviews_terms      | :offer      | "/interviews"  | ""        | "Edit Ana's offer for Mobile"
+  interviews_correction | :result     | "/interviews"  | ""        | "Edit the Coding result of Feb 1, 2027"
+  applicant_result      | :result     | "/"            | "Backend" | "Record Design for Ana"
+  applicant_offer       | :offer      | "/"            | "Backend" | "Record offer to Ana for Backend"
+  suggestion_terms      | :offer      | "/"            | "Mobile"  | "Edit Ana's offer for Mobile"
+  opening               | :opening    | "/"            | "Backend" | "Edit opening"
+  offers_terms          | :offer      | "/offers"      | ""        | "Edit Ana's offer for Mobile"
+  assessment            | :assessment | "/assessments" | ""        | "Edit Coding"
+  candidate             | :candidate  | "/candidates"  | "Ana"     | "Edit details"
+  candidate_result      | :result     | "/candidates"  | "Ana"     | "Record a result"
+  candidate_offer       | :offer      | "/candidates"  | "Ana"     | "Record an offer"
+  candidate_correction  | :result     | "/candidates"  | "Ana"     | "Edit the Coding result of Feb 1, 2027"
+  candidate_terms       | :offer      | "/candidates"  | "Ana"     | "Edit Ana's offer for Mobile"
+}
+
+// Ana is being interviewed for Backend, has passed Coding, and hasn't answered an offer for Mobile.
+data Desk { book: Book, ana: Text, mobile: Text, tab: BrowserTab }
+
+fn filling_in(form: Form) -> Desk {
+  book = start_book()
+  (ana, mobile) = (add_candidate(book, "Ana"), add_opening(book.rita, "Mobile", [book.coding]))
+  record_result(book.rita, ana, book.coding, :passed, "2027-02-01")
+  book.rita.send(Server.pipeline.pick_up(ana, book.backend))
+  book.rita.send(Server.offers.record(ana, mobile, terms(:pending)))
+
+  tab = book.rita.open_tab(form.screen)
+  if form.link != "" { tab.click(form.link) }
+  tab.click(form.button)
+  if form is :candidate_result { tab.type("Assessment", "Design") }
+  if form is :candidate_offer { tab.type("Opening", "Backend") }
+  if form.kind is :result { tab.click("Fail") }
+  tab.type(form.kind.field, "Typed")
+  Desk { book, ana, mobile, tab }
+}
+
+// This takes Ana's rows out of every list that they can leave, and deletes nothing.
+fn Desk.move_everything(self) {
+  rita = @book.rita
+  note_answer(@book, @ana, :declined)
+  close_opening(rita, @book.backend)
+  _ = rita.send(Server.offers.update(@ana, @mobile, Edit.of(terms(:pending), terms(:turned_down))))
+  for number in 0..25 {
+    id = add_candidate(@book, rows.Name.of("Person {number}") else never)
+    record_result(rita, id, @book.coding, :passed, "2027-02-02")
+    rita.send(Server.offers.record(id, @mobile, terms(:withdrawn, made_on: "2027-02-02")))
+  }
+}
+
+fn Desk.delete_everything(self) {
+  rita = @book.rita
+  erase_entry(@book, @ana)
+  for it in rita.send(Server.openings.list()) { rita.send(Server.openings.delete(Seen.of(it))) }
+  for it in rita.send(Server.assessments.list()) {
+    rita.send(Server.assessments.delete(Seen.of(it)))
+  }
+}
+
+fn saved_with_typing(form: Form) -> List<Text> {
+  stored_rows(form.kind.saved_in).map(row => copy row.value).filter(it => it.contains("Typed"))
+}
+
+test "a form keeps what was entered and saves it, however the lists behind it change" {
+  set_time_limit(2m)
+  play(() => {
+    form = each(Form.all)
+    desk = filling_in(form)
+    desk.move_everything()
+    wait(5s)
+    tab = desk.tab
+    expect tab.count(css("dialog")) == 1 and tab.value(form.kind.field) == "Typed"
+    tab.click("Save")
+
+    // The first press only points out that the offer has been answered, and the second keeps that.
+    edits_offer = form.button == "Edit Ana's offer for Mobile"
+    if edits_offer { tab.click("Save") }
+    expect tab.count(css("dialog")) == 0
+    [saved] = saved_with_typing(form) else panic("it isn't saved just once")
+    expect saved.contains("failed") == (form.kind is :result)
+    expect saved.contains("turned_down") == edits_offer
+  })
+}
+
+test "a form stays open and says so once what it's about has left the book" {
+  set_time_limit(2m)
+  play(() => {
+    form = each(Form.all)
+    desk = filling_in(form)
+    desk.delete_everything()
+    wait(5s)
+    tab = desk.tab
+    expect tab.count(css("dialog")) == 1 and tab.value(form.kind.field) == "Typed"
+    expect tab.has_text(
+      css("dialog [role=alert]"),
+      "no longer in the book, so this can't be saved.",
+    )
+    tab.click("Save")
+    expect tab.count(css("dialog")) == 1 and saved_with_typing(form).is_empty()
+    tab.click("Cancel")
+    expect tab.count(css("dialog")) == 0
   })
 }
