@@ -72,6 +72,8 @@
 - Closing an opening stops everyone's interviews for it, even those of someone who was picked up since the screen was drawn, and reopening it resumes none.
 - An assessment can't be deleted while an opening needs it or it has results, nor an opening once anyone has been in it or had an offer for it.
 - Escape, or a click outside a dialog, asks before it drops what was typed there. Cancel doesn't ask.
+- A form stays open with all that was entered when its row leaves the list behind it, and Save still records it. If what it's about has been erased or deleted, it stays open and says that it can't be saved.
+- A recruiter who is demoted loses any open form for an offer, or for editing a candidate, an opening or an assessment, and is told so.
 
 ### An import's file
 - It's CSV with commas or semicolons, in UTF-8 or else Windows-1252. It has at most 5 MB, which is 5,000,000 bytes, and 20,000 rows after its header.

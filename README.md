@@ -102,7 +102,7 @@ The first three are proved of the list that the file is written from. Turning th
 - That an address isn't remembered by mistake, and that adding or editing a candidate declines them only for one that's remembered.
 - That disabling or demoting a recruiter withdraws their invitations, and no others. src/team.tests compares that with a plain model.
 - That assessments' names and candidates' addresses are unique, that a repeated answer keeps its date, that an offer isn't dated in the future, and that closing an opening stops its interviews.
-- Everything on the page, including the question that it asks before a refusal is replaced.
+- Everything on the page, including the question that it asks before a refusal is replaced, and that a form outlasts its row.
 
 ## Reading the code
 In src/, start with rows.stet and state.stet for what's saved, access.stet for who may see it, and counting.stet and ranking.stet for the idea. An import goes through sheet.stet, finalists.stet, import_plan.stet and imports.stet, in that order, and downloads.stet writes an opening's file. on_record.stet and privacy.stet are only for proofs. Most other files there export what the screens in site/src/ call.

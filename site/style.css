@@ -23,7 +23,7 @@
 .sign-in-again::backdrop { background: var(--background) }
 
 /* Forms and what's typed in them */
-.form-dialog { width: 32rem; text-align: start; white-space: normal }
+.form-dialog { width: 32rem }
 .form-dialog > h2 { margin-block-end: 1rem }
 .field-pair { display: grid; gap: 1rem; grid-template-columns: repeat(auto-fit, minmax(11rem, 1fr)) }
 .notes { white-space: pre-line; overflow-wrap: anywhere }

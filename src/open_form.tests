@@ -10,7 +10,6 @@ import ./offers { terms }
 import ./openings
 import ./people { invited }
 import ./pipeline
-import ./results
 import ./rows
 
 with scenarios, test_tabs
@@ -181,5 +180,32 @@ test "a form stays open and says so once what it's about has left the book" {
     expect tab.count(css("dialog")) == 1 and saved_with_typing(form).is_empty()
     tab.click("Cancel")
     expect tab.count(css("dialog")) == 0
+  })
+}
+
+test "a form closes when its screen is left, and doesn't come back with it" {
+  play(() => {
+    tab = filling_in(:candidate_result).tab
+    tab.back()
+    expect tab.address() == "/candidates" and tab.count(css("dialog")) == 0
+    tab.forward()
+    expect tab.count(css("dialog")) == 0 and tab.screen().contains("You had typed: “Typed”")
+  })
+}
+
+test "a recruiter who is demoted keeps only a result's form, and is told about any other" {
+  set_time_limit(2m)
+  play(() => {
+    form = each(
+      Form.candidate_result, :candidate_correction, :candidate_offer, :offers_terms, :candidate,
+    )
+    desk = filling_in(form)
+    rita_id = copy desk.book.rita.send(Server.people.list())[0].id
+    invited("di", :recruiter).0.send(Server.people.set_role(rita_id, :interviewer))
+    wait(5s)
+    is_kept = form.kind is :result
+    expect desk.tab.count(css("dialog")) == if is_kept { 1 } else { 0 }
+    expect desk.tab.is_visible("You're no longer a recruiter, so that form can't be saved.")
+      != is_kept
   })
 }

@@ -1,16 +1,14 @@
 // One candidate in one opening, with a way to record each assessment that they have left.
 import ../../src/candidates { Profile }
 import ../../src/pipeline { Applicant }
-import ./offer_form { NewOfferDialog }
 import ./offer_parts { OfferMentions }
-import ./result_form { NewResultDialog }
+import ./open_form
 import ./track { Track }
 import ./wording
 
 // The children are its heading.
 pub view ApplicantCard(applicant: Applicant, mentions_offers: Bool = true, children: view()) {
   live candidate = applicant.progress.candidate
-  var recording: Text? = none  // an assessment's id
 
   <li>
     <div class="row">
@@ -33,7 +31,7 @@ pub view ApplicantCard(applicant: Applicant, mentions_offers: Bool = true, child
           <button
             class="link"
             aria-label="Record {step.name} for {@candidate.name}"
-            on.click={@recording = step.assessment_id}
+            on.click={open_form.show(:new_result(@candidate, step.assessment_id))}
           >
             "Record result"
           </button>
@@ -42,9 +40,6 @@ pub view ApplicantCard(applicant: Applicant, mentions_offers: Bool = true, child
     }
     if mentions_offers and applicant.private_facts is some(facts) {
       <OfferMentions made={facts.offers}/>
-    }
-    if @recording is some(id) {
-      <NewResultDialog candidate={@candidate} assessment_id={id} on.close={@recording = none}/>
     }
   </li>
 }
@@ -82,21 +77,13 @@ view StageButton(applicant: Applicant) {
 
 view OfferButton(applicant: Applicant) {
   live candidate = applicant.progress.candidate
-  var is_offering = false
 
   <button
     class="small"
     class.primary={applicant.progress.left == 0}
     aria-label="Record offer to {@candidate.name} for {applicant.opening}"
-    on.click={@is_offering = true}
+    on.click={open_form.show(:new_offer(@candidate, applicant.opening_id))}
   >
     "Record offer"
   </button>
-  if @is_offering {
-    <NewOfferDialog
-      candidate={@candidate}
-      opening_id={applicant.opening_id}
-      on.close={@is_offering = false}
-    />
-  }
 }

@@ -1,12 +1,12 @@
 // The list of assessments, which the recruiter keeps.
 import calls
-import editing { Draft }
 import icons { Icon }
 import widgets/dialog
 import ../../src/assessments { ListedAssessment }
 import ./age_limit_card { AgeLimitCard }
-import ./forms { Field, FormButtons, FormDialog, LongField }
+import ./assessment_form { AssessmentDialog }
 import ./layout { Shell }
+import ./open_form
 import ./parts { IconButton, ScreenHeader }
 import ./wording
 import ../../src/account
@@ -47,13 +47,16 @@ view AssessmentsScreen() at "/assessments" in Shell {
 view AssessmentRow(assessment: ListedAssessment, may_change: Bool) {
   live details = assessment.details
   live decision = calls.deciding_on(assessment)
-  var is_editing = false
 
   <li>
     <div><strong>{@details.name}</strong><small class="notes">{@details.description}</small></div>
     <span class="muted">{wording.length(@details.minutes)}</span>
     if may_change {
-      <IconButton verb="Edit" subject={@details.name} on.click={@is_editing = true}>
+      <IconButton
+        verb="Edit"
+        subject={@details.name}
+        on.click={open_form.show(:assessment(assessment))}
+      >
         <Icon name={icons.pencil}/>
       </IconButton>
       <IconButton
@@ -72,38 +75,5 @@ view AssessmentRow(assessment: ListedAssessment, may_change: Bool) {
         <Icon name={icons.trash}/>
       </IconButton>
     }
-    if @is_editing {
-      <AssessmentDialog saved={assessment} on.close={@is_editing = false}/>
-    }
   </li>
-}
-
-// Edits `saved`, or adds an assessment if that's none.
-view AssessmentDialog(saved: ListedAssessment?, on.close) {
-  var draft = Draft.of(saved?.details)
-
-  <FormDialog
-    title={if saved is none { "Add an assessment" } else { "Edit the assessment" }}
-    on.close={on.close()}
-  >
-    <form
-      id="dialog-form"
-      edits={edit @draft}
-      key={saved?.id}
-      on.submit={
-        if saved is some(assessment) {
-          await Server.assessments.update(assessment.id, form)
-        } else {
-          _ = await Server.assessments.add(form)
-        }
-
-        on.close()
-      }
-    >
-      <Field label="Name" value={edit @draft.name} required autofocus/>
-      <Field label="Minutes it takes" inputmode="numeric" value={edit @draft.minutes} required/>
-      <LongField label="What it takes to pass" value={edit @draft.description}/>
-      <FormButtons on.cancel={on.close()}/>
-    </form>
-  </FormDialog>
 }

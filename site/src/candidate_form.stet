@@ -2,16 +2,17 @@
 import editing { Draft }
 import router
 import ../../src/candidates { PrivateFile }
-import ./forms { Field, FormButtons, FormDialog, LongField }
+import ./forms { Field, FormButtons, FormDialog, GoneAlert, LongField }
 
 // Edits `saved`, or adds a candidate if that's none.
-pub view CandidateDialog(saved: read PrivateFile?, on.close) {
+pub view CandidateDialog(saved: read PrivateFile?, is_gone: Bool = false, on.close) {
   var draft = Draft.of(copy saved?.details)
 
   <FormDialog
     title={if saved is none { "Add a candidate" } else { "Edit the candidate" }}
     on.close={on.close()}
   >
+    if is_gone { <GoneAlert subject="The candidate"/> }
     <form
       id="dialog-form"
       edits={edit @draft}

@@ -7,11 +7,10 @@ import ../../src/pipeline
 import ../../src/results
 import ./candidate_openings { AddToOpeningMenu, CandidateOpenings }
 import ./layout { Shell }
-import ./offer_form { NewOfferDialog }
 import ./offer_parts { OfferList }
+import ./open_form
 import ./parts { ScreenHeader }
 import ./private_card { PrivateCard }
-import ./result_form { NewResultDialog }
 import ./result_list { ResultList }
 
 view CandidateScreen(id: Text) at "/candidates/{id}" in Shell {
@@ -20,10 +19,9 @@ view CandidateScreen(id: Text) at "/candidates/{id}" in Shell {
   live history = await Server.results.of_candidate(id)
   live applications = await Server.pipeline.of_candidate(id)
   live all_openings = await Server.openings.list()
-  var is_recording = false
 
   <ScreenHeader title={@profile.name} about={@profile.headline}>
-    <button class="primary" on.click={@is_recording = true}>
+    <button class="primary" on.click={open_form.show(:new_result(@profile, ""))}>
       <Icon name={icons.plus}/>"Record a result"
     </button>
   </ScreenHeader>
@@ -50,22 +48,16 @@ view CandidateScreen(id: Text) at "/candidates/{id}" in Shell {
     </div>
     if @file is some(file) { <PrivateCard file={file}/> }
   </div>
-  if @is_recording {
-    <NewResultDialog candidate={@profile} on.close={@is_recording = false}/>
-  }
 }
 
 view OfferSection(candidate: Profile, made: [ShownOffer]) {
-  var is_offering = false
-
   <section class="stack">
     <header class="row">
       <h2>"Offers"</h2>
-      <button class="small end" on.click={@is_offering = true}>"Record an offer"</button>
+      <button class="small end" on.click={open_form.show(:new_offer(candidate, ""))}>
+        "Record an offer"
+      </button>
     </header>
     <OfferList made={made}/>
-    if @is_offering {
-      <NewOfferDialog candidate={candidate} on.close={@is_offering = false}/>
-    }
   </section>
 }

@@ -31,6 +31,12 @@ pub view FormDialog(title: Str, on.close, children: view()) {
   </dialog.Dialog>
 }
 
+pub view GoneAlert(subject: Str) {
+  <p class="alert danger" role="alert">
+    "{subject} is no longer in the book, so this can't be saved."
+  </p>
+}
+
 pub view FormButtons(submit: Str = "Save", on.cancel) {
   <footer>
     <button type="button" on.click={on.cancel()}>"Cancel"</button>

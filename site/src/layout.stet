@@ -7,6 +7,7 @@ import widgets/menus
 import widgets/toasts
 import widgets/tooltips
 import ../../src/account { Me }
+import ./open_form { OpenForm }
 import ./sign_in { SignInAgain }
 
 const app_name = "Pick Up Where We Stopped"
@@ -59,6 +60,7 @@ pub view Shell(children: view()) in Layout {
     </header>
     <main class="flow">children()</main>
   </div>
+  <OpenForm is_recruiter={@me.role is :recruiter}/>
 }
 
 // The first screen belongs to the section "openings".

@@ -6,15 +6,16 @@ import ../../src/offers { ShownOffer }
 import ../../src/office
 import ../../src/openings { ShownOpening }
 import ../../src/rows { OfferDetails, OfferStatus }
-import ./forms { Field, FormButtons, FormDialog, LongField }
+import ./forms { Field, FormButtons, FormDialog, GoneAlert, LongField }
 import ./wording
 
 // `opening_id` is the one that starts out chosen, or "" for none.
-pub view NewOfferDialog(candidate: Profile, opening_id: Str = "", on.close) {
+pub view NewOfferDialog(candidate: Profile, opening_id: Str, is_gone: Bool, on.close) {
   live today = Server.office.date()
   live listed = Server.openings.list()
 
   <FormDialog title="An offer to {candidate.name}" on.close={on.close()}>
+    if is_gone { <GoneAlert subject={candidate.name}/> }
     if @today is some(today) and @listed is some(listed) {
       <NewOfferForm
         candidate_id={candidate.id}
@@ -63,10 +64,11 @@ view NewOfferForm(
   </form>
 }
 
-pub view EditOfferDialog(saved: ShownOffer, on.close) {
+pub view EditOfferDialog(saved: ShownOffer, is_gone: Bool, on.close) {
   var draft = Draft.of(saved.details)
 
   <FormDialog title="{saved.candidate}'s offer for {saved.opening}" on.close={on.close()}>
+    if is_gone { <GoneAlert subject="The offer"/> }
     <form
       id="dialog-form"
       edits={edit @draft}

@@ -5,7 +5,7 @@ import locale
 import widgets/dialog
 import ../../src/offers { ShownOffer }
 import ../../src/rows { OfferStatus }
-import ./offer_form { EditOfferDialog }
+import ./open_form
 import ./parts { IconButton }
 import ./wording
 
@@ -50,9 +50,8 @@ pub view OfferList(made: [ShownOffer]) {
 pub view OfferButtons(offer: ShownOffer) {
   live decision = calls.deciding_on(offer)
   live subject = "{offer.candidate}'s offer for {offer.opening}"
-  var is_editing = false
 
-  <IconButton verb="Edit" subject={@subject} on.click={@is_editing = true}>
+  <IconButton verb="Edit" subject={@subject} on.click={open_form.show(:offer(offer))}>
     <Icon name={icons.pencil}/>
   </IconButton>
   <IconButton
@@ -66,7 +65,4 @@ pub view OfferButtons(offer: ShownOffer) {
   >
     <Icon name={icons.trash}/>
   </IconButton>
-  if @is_editing {
-    <EditOfferDialog saved={offer} on.close={@is_editing = false}/>
-  }
 }

@@ -7,11 +7,11 @@ import extra/sortable { Sortable }
 import widgets/combobox { Combobox }
 import ../../src/assessments { ListedAssessment }
 import ../../src/openings { ShownOpening }
-import ./forms { Field, FormButtons, FormDialog }
+import ./forms { Field, FormButtons, FormDialog, GoneAlert }
 import ./parts { IconButton }
 
 // Edits `saved`, or adds an opening if that's none.
-pub view OpeningDialog(saved: read ShownOpening?, on.close) {
+pub view OpeningDialog(saved: read ShownOpening?, is_gone: Bool = false, on.close) {
   live catalog = Server.assessments.list()
   var draft = Draft.of(copy saved?.details)
 
@@ -19,6 +19,7 @@ pub view OpeningDialog(saved: read ShownOpening?, on.close) {
     title={if saved is none { "Add an opening" } else { "Edit the opening" }}
     on.close={on.close()}
   >
+    if is_gone { <GoneAlert subject="The opening"/> }
     <form
       id="dialog-form"
       edits={edit @draft}

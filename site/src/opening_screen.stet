@@ -9,7 +9,7 @@ import ../../src/downloads
 import ../../src/openings { ShownOpening }
 import ./applicant_card { ApplicantCard }
 import ./layout { Shell }
-import ./opening_form { OpeningDialog }
+import ./open_form
 import ./parts { ScreenHeader, Who }
 import ./suggestion_list { SuggestionList }
 import ./wording
@@ -40,7 +40,6 @@ view OpeningScreen(id: Text, edit page: Int = 1) at "/openings/{id}" in Shell {
 
 view OpeningButtons(opening: ShownOpening, applicants: [Applicant]) {
   live decision = calls.deciding_on(opening)
-  var is_editing = false
 
   fn close_or_reopen() {
     if applicants.any(applicant => applicant.stage is :interviewing) {
@@ -71,13 +70,10 @@ view OpeningButtons(opening: ShownOpening, applicants: [Applicant]) {
   if applicants.is_empty() {
     <button class="ghost" on.click={await delete()}>"Delete…"</button>
   }
-  <button on.click={@is_editing = true}>"Edit opening"</button>
+  <button on.click={open_form.show(:opening(opening))}>"Edit opening"</button>
   <button on.click={await close_or_reopen()}>
     if opening.is_open { "Close opening" } else { "Reopen" }
   </button>
-  if @is_editing {
-    <OpeningDialog saved={opening} on.close={@is_editing = false}/>
-  }
 }
 
 view DownloadButton(opening_id: Str) {

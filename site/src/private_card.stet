@@ -5,8 +5,8 @@ import router
 import widgets/dialog
 import ../../src/candidates { PrivateFile }
 import ../../src/rows { Consent }
-import ./candidate_form { CandidateDialog }
 import ./consent_parts { ConsentButtons }
+import ./open_form
 
 const what_goes = "Their results, offers and answer about further contact go too."
 const what_stays = "Their results and offers go too. They declined further contact, so the book remembers each email address that they've had since, in a form that can be matched but not read back, and nothing else about them."
@@ -20,7 +20,6 @@ table what_erasing_does(said: Consent, has_address: Bool) -> Text {
 pub view PrivateCard(file: PrivateFile) {
   live details = file.details
   live decision = calls.deciding_on(file)
-  var is_editing = false
 
   fn erase() {
     effect = what_erasing_does(file.answer.consent, has_address: @details.email is not none)
@@ -61,11 +60,8 @@ pub view PrivateCard(file: PrivateFile) {
       }
     </dl>
     <div class="row">
-      <button class="small" on.click={@is_editing = true}>"Edit details"</button>
+      <button class="small" on.click={open_form.show(:candidate(file))}>"Edit details"</button>
       <button class="small ghost end" on.click={await erase()}>"Erase…"</button>
     </div>
-    if @is_editing {
-      <CandidateDialog saved={file} on.close={@is_editing = false}/>
-    }
   </aside>
 }

@@ -7,13 +7,14 @@ import ../../src/candidates { Profile }
 import ../../src/office
 import ../../src/results { ShownResult }
 import ../../src/rows { ResultDetails }
-import ./forms { Field, FormButtons, FormDialog, LongField }
+import ./forms { Field, FormButtons, FormDialog, GoneAlert, LongField }
 
 // `assessment_id` is the one that starts out chosen, or "" for none.
-pub view NewResultDialog(candidate: Profile, assessment_id: Str = "", on.close) {
+pub view NewResultDialog(candidate: Profile, assessment_id: Str, is_gone: Bool, on.close) {
   live today = Server.office.date()
 
   <FormDialog title="A result for {candidate.name}" on.close={on.close()}>
+    if is_gone { <GoneAlert subject={candidate.name}/> }
     if @today is some(today) {
       <NewResultForm
         candidate={candidate}
@@ -46,10 +47,11 @@ view NewResultForm(candidate: Profile, assessment_id: Str, today: Date, on.close
   </form>
 }
 
-pub view EditResultDialog(saved: ShownResult, on.close) {
+pub view EditResultDialog(saved: ShownResult, is_gone: Bool, on.close) {
   var draft = Draft.of(saved.details)
 
   <FormDialog title="Correct your result" on.close={on.close()}>
+    if is_gone { <GoneAlert subject="The result"/> }
     <form
       id="dialog-form"
       edits={edit @draft}

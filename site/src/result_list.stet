@@ -4,8 +4,8 @@ import icons { Icon }
 import locale
 import widgets/dialog
 import ../../src/results { ListedResult }
+import ./open_form
 import ./parts { IconButton }
-import ./result_form { EditResultDialog }
 
 pub view ResultList(listed: [ListedResult], names_candidates: Bool = false) {
   if listed.is_empty() { <p class="empty">"No results yet."</p> }
@@ -49,7 +49,6 @@ fn weight_of(entry: ListedResult) -> Text {
 view ResultButtons(entry: ListedResult) {
   live decision = calls.deciding_on(entry.shown)
   live subject = "the {entry.assessment} result of {locale.date(entry.shown.details.held_on)}"
-  var is_editing = false
 
   fn delete() {
     detail = "Another result for this assessment may count in its place."
@@ -64,7 +63,7 @@ view ResultButtons(entry: ListedResult) {
   }
 
   if entry.may_edit {
-    <IconButton verb="Edit" subject={@subject} on.click={@is_editing = true}>
+    <IconButton verb="Edit" subject={@subject} on.click={open_form.show(:result(entry.shown))}>
       <Icon name={icons.pencil}/>
     </IconButton>
   }
@@ -72,8 +71,5 @@ view ResultButtons(entry: ListedResult) {
     <IconButton verb="Delete" subject={@subject} on.click={await delete()}>
       <Icon name={icons.trash}/>
     </IconButton>
-  }
-  if @is_editing {
-    <EditResultDialog saved={entry.shown} on.close={@is_editing = false}/>
   }
 }
