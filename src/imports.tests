@@ -162,7 +162,7 @@ pub fn id_of(book: Book, name: Str) -> Text {
 }
 
 // Each of their results, the latest first.
-fn results_of(book: Book, name: Str) -> List<Text> {
+pub fn results_of(book: Book, name: Str) -> List<Text> {
   book.rita.send(Server.results.of_candidate(id_of(book, name))).map(it => {
     "{it.assessment} {it.shown.details.outcome.name} {it.shown.details.held_on}"
   })

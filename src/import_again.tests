@@ -1,0 +1,64 @@
+// Importing a sheet again, after its results have been corrected or deleted.
+import calls { Edit, Seen }
+import server/scenarios { kill, start }
+import ./assessments
+import ./candidates { erase_entry }
+import ./counting { taken }
+import ./fixtures { Book, add_assessment, add_opening, record_result }
+import ./imports { header, id_of, import_file, previewed, results_of, small_book }
+import ./main { play }
+import ./results { latest_result }
+import ./suggestions { suggested }
+
+with scenarios
+
+const olgas_file = "{header}\nOlga,olga@example.com,,Coding,passed,01/12/2026"
+const longer_file = "{olgas_file}\nOtto,otto@example.com,,Coding,passed,02/12/2026"
+
+fn delete_latest(book: Book, name: Str) {
+  book.rita.send(Server.results.delete(Seen.of(latest_result(book.rita, id_of(book, name)))))
+}
+
+test "a sheet doesn't bring back a pass that was corrected or deleted, until its person is erased" {
+  play(() => {
+    book = small_book()
+    (rita, opening) = (copy book.rita, add_opening(book.rita, "Platform", [book.coding]))
+    _ = import_file(rita, olgas_file)
+    pass = latest_result(rita, id_of(book, "Olga"))
+    correction = Edit.of(pass.details, taken(book.coding, :passed, "2025-12-01"))
+    _ = rita.send(Server.results.update(pass.candidate_id, pass.id, correction))
+    kill()
+    start([])
+    expect previewed(book, longer_file)
+      == ["Olga: Olga", "Otto: new", "1 to add", "2 imported_before"]
+    _ = import_file(rita, longer_file)
+    expect results_of(book, "Olga") == ["Coding passed 2025-12-01"]
+    expect suggested(book, opening) == ["Otto 0", "Olga 1"]
+
+    delete_latest(book, "Otto")
+    expect previewed(book, longer_file)[2..]
+      == ["0 to add", "2 imported_before", "3 imported_before"]
+    _ = import_file(rita, longer_file)
+    expect suggested(book, opening) == ["Olga 1", "Otto 1"]
+    record_result(rita, id_of(book, "Otto"), book.coding, :passed, "2026-12-02")
+    expect suggested(book, opening) == ["Otto 0", "Olga 1"]
+
+    erase_entry(book, id_of(book, "Olga"))
+    expect previewed(book, longer_file) == ["Olga: new", "Otto: Otto", "1 to add", "3 in_the_book"]
+    _ = import_file(rita, longer_file)
+    expect results_of(book, "Olga") == ["Coding passed 2026-12-01"]
+  })
+}
+
+test "an assessment can be deleted once its one imported result has been" {
+  play(() => {
+    book = small_book()
+    _ = add_assessment(book.rita, "Chess", 5)
+    _ = import_file(book.rita, olgas_file.replace("Coding", "Chess"))
+    delete_latest(book, "Olga")
+    chess = copy book.rita.send(Server.assessments.list())[0]
+    book.rita.send(Server.assessments.delete(Seen.of(chess)))
+    expect book.rita.send(Server.assessments.list()).map(it => copy it.id)
+      == [book.coding, book.screening]
+  })
+}
