@@ -1,15 +1,16 @@
 // Draws a book and a file, and compares the preview and what's saved with a plain model of
 // NOTES.md.
+import calls { Edit, Seen }
 import email { Email }
-import server/scenarios { TestClient, wait }
-import ./candidates { add_reachable, erase_after_declining, set_address }
+import server/scenarios { TestClient, kill, start, wait }
+import ./candidates { add_reachable, erase_after_declining, erase_entry, set_address }
 import ./counting { day }
 import ./fixtures { Book, note_answer, private_file, record_result }
-import ./imports { Imported, header, import_file, previewed, saved_rows, small_book }
+import ./imports { Imported, header, id_of, import_file, previewed, saved_rows, small_book }
 import ./main { play }
 import ./people { invited }
 import ./results
-import ./rows { Consent, Outcome }
+import ./rows { Consent, Outcome, ResultDetails }
 
 type Who = ana | bo
 type Start = absent | erased | edited_off | present(Consent)
@@ -175,5 +176,121 @@ test "an import saves what it previewed, as a plain model says, and a second cha
     after = saved_rows()
     expect import_file(book.rita, file) == Imported { people: 0, answers: 0, results: 0 }
     expect saved_rows() == after
+  })
+}
+
+// ## One sheet, imported again and again
+
+// A step acts on the result or the row at this place, counting round from the first.
+type Place = Int where 0 <= it <= 3
+
+type Step =
+  | import_sheet
+  | add_row(Taken)
+  | drop_row(Place)
+  | correct(Place, Taken)
+  | delete(Place)
+  | type_in(Taken)
+  | erase
+  | restart
+
+// Bo's rows in the sheet, his results in the book, and all that imports have added to his entry.
+data Ledger { rows: List<Taken>, in_book: List<Taken> = [], imported: List<Taken> = [] }
+
+fn Ledger.skip_reason(self, at: Size) -> Str? {
+  taken = @rows[at]
+  failure = Taken { ..taken, outcome: :failed }
+  if @in_book.has(taken) { return "in_the_book" }
+  if @imported.has(taken) { return "imported_before" }
+  if taken != failure and (@in_book + @rows).has(failure) { return "failure_that_day" }
+  if @rows[..at].has(taken) { "in_an_earlier_row" } else { none }
+}
+
+fn Ledger.added(self) -> List<Taken> {
+  var added = List<Taken>()
+  for at, taken in @rows {
+    if @skip_reason(at) is none { added.push(taken) }
+  }
+
+  added
+}
+
+fn Ledger.preview(self) -> List<Text> {
+  var shown: List<Text> = ["bo: bo", "{@added().size} to add"]
+  for at in 0..@rows.size {
+    if @skip_reason(at) is some(reason) { shown.push("{at + 3} {reason}") }
+  }
+
+  shown
+}
+
+const bo_alone = "{header}\nbo,bo@example.com,,,,"
+
+fn Ledger.file(self) -> Text {
+  bo_alone + @rows.map(taken => Line { who: :bo, said: :unasked, taken }.text()).join("")
+}
+
+fn Taken.details(self, book: Book) -> ResultDetails {
+  counting.taken(if @is_coding { book.coding } else { book.screening }, @outcome, @day())
+}
+
+// This takes the step on the server too.
+fn Ledger.take_step(edit self, book: Book, step: Step) {
+  (rita, bo) = (copy book.rita, id_of(book, "bo"))
+  saved =
+    rita.send(Server.results.of_candidate(bo)).map(it => copy it.shown).sorted_by(it => it.id[..])
+  expect saved.map(it => copy it.details) == @in_book.map(taken => taken.details(book))
+  match step {
+    :import_sheet => {
+      added = @added()
+      expect import_file(rita, @file()).results == added.size
+      @in_book += added
+      @imported += added
+    }
+    :add_row(taken) => @rows.push(taken)
+    :drop_row(place) => if not @rows.is_empty() { _ = @rows.remove(place % @rows.size) }
+    :correct(place, taken) => if not saved.is_empty() {
+      shown = saved[place % saved.size]
+      _ = rita.send(
+        Server.results.update(bo, shown.id, Edit.of(shown.details, taken.details(book)))
+      )
+      @in_book[place % saved.size] = taken
+    }
+    :delete(place) => if not saved.is_empty() {
+      rita.send(Server.results.delete(Seen.of(saved[place % saved.size])))
+      _ = @in_book.remove(place % saved.size)
+    }
+    :type_in(taken) => {
+      rita.send(Server.results.record(bo, taken.details(book)))
+      @in_book.push(taken)
+    }
+    :erase => {
+      erase_entry(book, bo)
+      _ = import_file(rita, bo_alone)
+      self = Ledger { rows: @rows }
+    }
+    :restart => {
+      kill()
+      start([])
+    }
+  }
+}
+
+type Rows = List<Taken> where 1 <= it.size <= 4
+type Steps = List<Step> where it.size <= 10
+
+test "no import adds a result to an entry twice, whatever was done to the first" (
+  rows: Rows,
+  steps: Steps,
+) with scenarios {
+  set_time_limit(2m)
+  play(() => {
+    book = small_book()
+    _ = import_file(book.rita, bo_alone)
+    var ledger = Ledger { rows }
+    for step in [Step.import_sheet] + steps + [:delete(0), :import_sheet, :restart] {
+      ledger.take_step(book, step)
+      expect previewed(book, ledger.file()) == ledger.preview()
+    }
   })
 }
