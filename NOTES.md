@@ -44,6 +44,7 @@
 - A preview saves nothing. An import saves exactly what its preview showed, or nothing, and a file with any problem can't be imported.
 - Importing the same file straight afterwards changes nothing.
 - No import undoes a refusal, edits or deletes a saved result, or lets a pass hide a failure of the same day.
+- No import brings back an imported result that was corrected or deleted. The book remembers the assessment, day and outcome of each result that an import adds to an entry, until that entry is erased or that assessment is deleted.
 - No import adds someone who can be suggested under the name of an entry that was already Declined.
 - Someone whose address is already in the book keeps their details. Rows for a remembered address that no entry has are skipped.
 
@@ -84,6 +85,7 @@
 - A row has a result if any of its four cells for one is filled in, even just the notes. It then needs an assessment that's in the book, `passed` or `failed`, and a date. Names and words are matched without case.
 - A date is 2026-03-31 or 31/03/2026, with all of its digits. So 3/2/2026, which is how a month-first spreadsheet writes it, is a problem.
 - Results are saved as the recruiter's, in the file's order. One is skipped if the book or an earlier row has that person, assessment, day and outcome, whoever entered it, or if it's a pass and the book or any row has a failure for that person, assessment and day.
+- A result is also skipped if an earlier import added it to that entry. If it's no longer in the book, the preview says that it was imported before, and then corrected or deleted. It can still be recorded by hand.
 - Whatever a form would refuse is a problem, even in a row that would be skipped or a detail that wouldn't be used. So is each result that would go over the recruiter's 100 for a candidate, towards which skipped results don't count.
 - A new person is a problem if someone in the book has their name, and one of the two has declined while the other hasn't. That goes by the book before the import, and is listed once, at the person's first row, under `name`. The message says to make the addresses agree, or to add the person by hand first.
 - Problems are listed by row, each with its column. After 100, the page only says how many more there are. Rows aren't checked without a `name` and an `email` column, or past a broken quote or a row that's wider than any spreadsheet.

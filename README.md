@@ -11,6 +11,7 @@ The recruiter can import past finalists and their results from a CSV file of up 
 - **People are matched by address alone.** Someone who is in the book with another address, or none, is added again. If just one of the two has declined, that's a problem instead, and the file can't be imported. **A name that's spelled differently isn't noticed,** even if it only lacks an accent.
 - **Offers aren't imported,** so someone who was hired is suggested until the recruiter records theirs.
 - **An old file brings back an erased person who hadn't declined,** since the book keeps nothing about them.
+- **A correction only holds against a sheet if an import added that result.** An import skips what an earlier one added to the same entry, even if it has since been corrected or deleted. That doesn't cover results that were typed in, or imported before the book began to remember them, in January 2027. Nor does it follow a person to a second entry, as when their address has changed in the book and not in the sheet, or outlast an assessment that's deleted and added again.
 - **A date is never read month first,** so 03/02/2027 is 3 February, whatever the spreadsheet meant.
 
 ## Downloading an opening's list
@@ -45,8 +46,9 @@ These are proved of the server. What the page draws is only tested.
 
 **What every change keeps to** (src/state.stet)
 - A result is entered or edited only by its author, and deleted only by its author or the recruiter. None is given a date after today, or added to 100 that its author has for that candidate.
-- Only the recruiter changes assessments, openings, candidates, who is in an opening, answers about contact, offers, the age limit or a colleague's name.
+- Only the recruiter changes assessments, openings, candidates, who is in an opening, answers about contact, offers, what imports have added, the age limit or a colleague's name.
 - Nobody is given a name that someone else on the team has.
+- What an import added to an entry is forgotten only when that entry is erased, or its assessment is deleted.
 - Nobody whose saved answer is "declined" is brought into an opening.
 - A refusal is deleted only with its candidate, and is never replaced as a side effect of another change. Noting an answer saves the one that was given.
 - When a declined entry loses its address, by an edit or by being erased, that address is remembered. Erasing anyone else adds none.
@@ -60,6 +62,7 @@ These are proved of the server. What the page draws is only tested.
 **What an import does** (src/imports.stet, src/import_plan.stet)
 - It leaves every saved result, every saved refusal and the details of everyone in the book as they were, and adds nobody under a remembered address.
 - Someone whom it adds is Declined if an entry with their name already was, and isn't made Declined beside one that wasn't. That the problem is listed at the right row, and for nobody else, is only tested.
+- It remembers each result that it adds, and adds none to an entry for which that assessment, day and outcome are remembered.
 - It adds no pass for which that candidate has a failure on the same assessment and day, whether that was in the book or is added with it.
 - It's saved only if a fresh preview finds no problem, and has the same hash as the one that was confirmed. It then adds as many results as that preview shows, and as many people and results as it reports. That a different file or preview has a different hash is only tested.
 - The rule for skipping a result is the one in NOTES.md. Applying it to the right rows, saving all the others, and the reason that's shown are only tested.

@@ -6,7 +6,7 @@ import extra/text_order
 import server/backend { Tx, User }
 import ./access
 import ./rows { Assessment, AssessmentDetails }
-import ./state { State }
+import ./state { ImportKey, State }
 
 pub data ListedAssessment { key id: Text, details: AssessmentDetails }
 
@@ -48,6 +48,15 @@ export mutation delete(user: User, edit db: State, seen: Seen<ListedAssessment>)
 
   if db.has_results_for(id) {
     fail calls.invalid("This assessment has results, so it has to stay.")
+  }
+
+  for key in db.imported_results.all_with_key(it => it.assessment, id).keys() {
+    invariant every other: ImportKey {
+      other.1 == id
+        or identical(db.imported_results.row(other), (old db.imported_results).row(other))
+    }
+
+    db.imported_results.remove(key)
   }
 
   db.assessments.remove(id)

@@ -106,6 +106,7 @@ export mutation erase(user: User, edit db: State, seen: Seen<PrivateFile>) {
     db.results.remove(key)
   }
 
+  _ = db.imported_results.remove_range(:under(id))
   for key in db.applications.all().under(id).keys() { db.applications.remove(key) }
   for key in db.offers.all().under(id).keys() { db.offers.remove(key) }
   db.answers.remove(id)

@@ -19,6 +19,7 @@ fn is_same_but_for_answers(before: State, after: State) -> Bool {
     invited_by,
     age_limit,
     applications,
+    imported_results,
     offers,
     assessments,
     openings,
@@ -33,6 +34,7 @@ fn is_same_but_for_answers(before: State, after: State) -> Bool {
     and candidates.all_changes(before.candidates, (_, _, _) => false)
     and contacts.all_changes(before.contacts, (_, _, _) => false)
     and applications.all_changes(before.applications, (_, _, _) => false)
+    and imported_results.all_changes(before.imported_results, (_, _, _) => false)
     and offers.all_changes(before.offers, (_, _, _) => false)
 }
 
@@ -74,6 +76,12 @@ fn adds_no_result_over_the_limit(before: State, after: State) -> Bool {
   after.results.all_changes(before.results, ((candidate_id, _), previous, current) => {
     saved = current else return true
     previous is not none or after.count_results(candidate_id, saved.author_id) <= max_results
+  })
+}
+
+fn keeps_what_was_imported(before: State, after: State) -> Bool {
+  after.imported_results.all_changes(before.imported_results, (key, _, kept) => {
+    kept is not none or not after.candidates.has(key.0) or not after.assessments.has(key.1)
   })
 }
 

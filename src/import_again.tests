@@ -1,6 +1,6 @@
 // Importing a sheet again, after its results have been corrected or deleted.
 import calls { Edit, Seen }
-import server/scenarios { kill, start }
+import server/scenarios { kill, start, stored_rows }
 import ./assessments
 import ./candidates { erase_entry }
 import ./counting { taken }
@@ -44,6 +44,7 @@ test "a sheet doesn't bring back a pass that was corrected or deleted, until its
     expect suggested(book, opening) == ["Otto 0", "Olga 1"]
 
     erase_entry(book, id_of(book, "Olga"))
+    expect stored_rows("imported_results").size == 1
     expect previewed(book, longer_file) == ["Olga: new", "Otto: Otto", "1 to add", "3 in_the_book"]
     _ = import_file(rita, longer_file)
     expect results_of(book, "Olga") == ["Coding passed 2026-12-01"]
@@ -58,6 +59,7 @@ test "an assessment can be deleted once its one imported result has been" {
     delete_latest(book, "Olga")
     chess = copy book.rita.send(Server.assessments.list())[0]
     book.rita.send(Server.assessments.delete(Seen.of(chess)))
+    expect stored_rows("imported_results").is_empty()
     expect book.rita.send(Server.assessments.list()).map(it => copy it.id)
       == [book.coding, book.screening]
   })

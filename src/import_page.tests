@@ -1,12 +1,14 @@
 // The Import screen, as the recruiter uses it.
+import calls { Seen }
 import test_tabs { BrowserTab, css }
 import server/scenarios { wait }
 import ./account { signed_in }
 import ./candidates { add_reachable, erase_after_declining }
 import ./fixtures { Book, add_candidate, note_answer, record_result }
-import ./imports { faulty_file, file_a, names_in, saved_rows, small_book }
+import ./imports { faulty_file, file_a, id_of, import_file, names_in, saved_rows, small_book }
 import ./main { play }
 import ./people { invited }
+import ./results { latest_result }
 import ./sheet
 
 with scenarios, test_tabs
@@ -71,6 +73,20 @@ test "a preview shows the name that someone has in the book, and the rows that a
     expect cells(tab, "Already in the book") == ["Maria Souza", "maria@example.com", "Maria S."]
     why = "Whole row: this address declined further contact before."
     expect cells(tab, "Skipped") == ["4", "João Lima", why, "5", "João Lima", why]
+  })
+}
+
+test "a preview says that a result was imported before, once it's no longer in the book" {
+  play(() => {
+    book = small_book()
+    _ = import_file(book.rita, file_a)
+    book.rita.send(
+      Server.results.delete(Seen.of(latest_result(book.rita, id_of(book, "Bia Reis"))))
+    )
+    tab = previewing(book, file_a)
+    expect figures(tab) == "0 3 0 0 4 0"
+    expect cells(tab, "Skipped")[9..]
+      == ["6", "Bia Reis", "Result: it was imported before, and then corrected or deleted."]
   })
 }
 

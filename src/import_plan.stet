@@ -8,13 +8,18 @@ import ./fingerprints
 import ./on_record
 import ./rows { Consent, Outcome, ResultDetails }
 import ./sheet { Problem, quoted }
-import ./state { max_results, State }
+import ./state { ImportKey, max_results, State }
 
 // `entry_id` is none for someone new, and `new_answer` is none if their answer stays as it is.
 pub data Person { finalist: Finalist, entry_id: Text?, new_answer: Consent? }
 
 // The first skips a whole row, and the others just its result.
-pub type Reason = remembered_address | in_the_book | in_an_earlier_row | failure_that_day
+pub type Reason =
+  | remembered_address
+  | in_the_book
+  | imported_before
+  | in_an_earlier_row
+  | failure_that_day
 
 pub data Skip { key row: Int, name: Text, reason: Reason }
 
@@ -64,6 +69,17 @@ pub spec fn Plan.hides_no_failure(self, db: State) -> Bool {
   }
 }
 
+// It adds nothing that an earlier import added for that address.
+pub spec fn Plan.repeats_no_import(self, db: State) -> Bool {
+  every added in @results {
+    every id: Text {
+      if on_record.email(db, id) == added.address {
+        not on_record.was_imported(db, id, added.details)
+      }
+    }
+  }
+}
+
 pub fn for_file(db: State, recruiter: Recruiter, author_id: Str, today: Date, file: [u8]) -> Plan {
   claim if succeeds {
     every address, person in result.people { person.fits(db, address) }
@@ -73,7 +89,7 @@ pub fn for_file(db: State, recruiter: Recruiter, author_id: Str, today: Date, fi
     every _, person in result.people { person.agrees_with_namesakes(db) }
   }
 
-  claim if succeeds { result.hides_no_failure(db) }
+  claim if succeeds { result.hides_no_failure(db) and result.repeats_no_import(db) }
 
   var plan = Plan {}
   rows = sheet.read(file, edit plan.problems)
@@ -187,10 +203,10 @@ fn sitting_of(address: Email, details: ResultDetails) -> Sitting {
 
 fn Plan.pick_results(edit self, db: State, recruiter: Recruiter, offered: [RowResult]) {
   proved require @results.is_empty() and every it in offered { @people.has(it.address) }
-  claim @hides_no_failure(db) and identical(@people, old @people)
+  claim @hides_no_failure(db) and @repeats_no_import(db) and identical(@people, old @people)
 
   saved = saved_outcomes(db, recruiter, @people)
-  reasons = reasons_to_skip(offered, saved)
+  reasons = reasons_to_skip(offered, saved, imported_outcomes(db, recruiter, @people))
   for at, it in offered {
     invariant every added in @results {
       any i in 0..at { identical(offered[i], added) and reasons[i] is none }
@@ -240,11 +256,53 @@ fn saved_outcomes(
   saved
 }
 
+// What earlier imports added for these people, with each outcome's name.
+fn imported_outcomes(
+  db: State,
+  recruiter: Recruiter,
+  people: Map<Email, Person>,
+) -> Set<(Sitting, Text)> {
+  claim every key: ImportKey {
+    if db.imported_results.row(key) is not none
+        and on_record.email(db, key.0) is some(address)
+        and people.has(address) {
+      result.has((Sitting { address, assessment_id: key.1, held_on: key.2 }, key.3))
+    }
+  }
+
+  var imported = Set<(Sitting, Text)>()
+  ids = db.contacts.all().keys()
+  for done, id in ids {
+    invariant every key: ImportKey {
+      if ids[..done].has(key.0)
+          and db.imported_results.row(key) is not none
+          and on_record.email(db, key.0) is some(theirs)
+          and people.has(theirs) {
+        imported.has((Sitting { address: theirs, assessment_id: key.1, held_on: key.2 }, key.3))
+      }
+    }
+
+    address = recruiter.contact(db, id).email else continue
+    if not people.has(address) { continue }
+    for (_, assessment_id, held_on, outcome) in db.imported_results.all().under(id).keys() {
+      imported.add((Sitting { address, assessment_id, held_on }, outcome))
+    }
+  }
+
+  imported
+}
+
 // This is the rule in NOTES.md.
-spec fn is_skipped(offered: [RowResult], at: Int, saved: Set<(Sitting, Outcome)>) -> Bool {
+spec fn is_skipped(
+  offered: [RowResult],
+  at: Int,
+  saved: Set<(Sitting, Outcome)>,
+  imported: Set<(Sitting, Text)>,
+) -> Bool {
   it = offered.get(at) else return false
   (sitting, outcome) = (sitting_of(it.address, it.details), it.details.outcome)
   saved.has((sitting, outcome))
+    or imported.has((sitting, outcome.name))
     or is_in_first(at, offered, sitting, outcome)
     or (outcome is :passed
       and (saved.has((sitting, :failed)) or is_in_first(offered.size, offered, sitting, :failed)))
@@ -257,9 +315,15 @@ spec fn is_in_first(count: Int, offered: [RowResult], sitting: Sitting, outcome:
 }
 
 // Gives one for each result, which is none if it's to be added.
-fn reasons_to_skip(offered: [RowResult], saved: Set<(Sitting, Outcome)>) -> List<Reason?> {
+fn reasons_to_skip(
+  offered: [RowResult],
+  saved: Set<(Sitting, Outcome)>,
+  imported: Set<(Sitting, Text)>,
+) -> List<Reason?> {
   claim result.size == offered.size
-  claim every at in 0..offered.size { (result[at] is not none) == is_skipped(offered, at, saved) }
+  claim every at in 0..offered.size {
+    (result[at] is not none) == is_skipped(offered, at, saved, imported)
+  }
 
   var failures = Set<Sitting>()
   for at, it in offered {
@@ -274,12 +338,16 @@ fn reasons_to_skip(offered: [RowResult], saved: Set<(Sitting, Outcome)>) -> List
       earlier.has(seen) == is_in_first(at, offered, seen.0, seen.1)
     }
 
-    invariant every i in 0..at { (reasons[i] is not none) == is_skipped(offered, i, saved) }
+    invariant every i in 0..at {
+      (reasons[i] is not none) == is_skipped(offered, i, saved, imported)
+    }
 
     (sitting, outcome) = (sitting_of(it.address, it.details), it.details.outcome)
     reasons.push(
       if saved.has((sitting, outcome)) {
         :in_the_book
+      } else if imported.has((sitting, outcome.name)) {
+        :imported_before
       } else if outcome is :passed and (failures.has(sitting) or saved.has((sitting, :failed))) {
         :failure_that_day
       } else if earlier.has((sitting, outcome)) {

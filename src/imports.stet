@@ -18,7 +18,7 @@ import ./results
 import ./roles { Role }
 import ./rows { Answer, Candidate, Consent, Contact }
 import ./sheet { Problem }
-import ./state { database, State }
+import ./state { ImportKey, database, import_key, State }
 
 // `name` is the file's, and `name_in_book` is none for someone new.
 pub data PreviewedPerson { key email: Text, name: Text, name_in_book: Text?, new_answer: Consent? }
@@ -103,6 +103,18 @@ export mutation save(
     }
   }
 
+  // It remembers each result that it adds, and gives no entry one that's remembered for it.
+  claim if succeeds { remembers_new_results(old db, db) }
+  claim if succeeds {
+    every key: (Text, Text) {
+      if (old db.results).row(key) is none
+          and db.results.row(key) is some(added)
+          and (old db.candidates).row(key.0) is not none {
+        not on_record.was_imported(old db, key.0, added.details)
+      }
+    }
+  }
+
   // The file's preview still has that seal, and as many results are added as it shows.
   claim if succeeds {
     read_file(user, old db, old tx.now, file.bytes) returns reading
@@ -144,6 +156,14 @@ spec fn keeps_people(before: State, after: State) -> Bool {
 spec fn keeps_results(before: State, after: State) -> Bool {
   every key: (Text, Text) {
     before.results.row(key) is none or identical(after.results.row(key), before.results.row(key))
+  }
+}
+
+spec fn remembers_new_results(before: State, after: State) -> Bool {
+  every key: (Text, Text) {
+    if before.results.row(key) is none and after.results.row(key) is some(added) {
+      on_record.was_imported(after, key.0, added.details)
+    }
   }
 }
 
@@ -246,7 +266,14 @@ fn save_results(
   ids: Map<Email, Text>,
   added: [RowResult],
 ) {
-  claim if succeeds { keeps_results(old db, db) }
+  claim if succeeds {
+    keeps_results(old db, db) and remembers_new_results(old db, db)
+  }
+
+  claim every key: ImportKey {
+    (old db.imported_results).row(key) is none or db.imported_results.row(key) is not none
+  }
+
   claim if succeeds { db.results.size() == (old db.results).size() + added.size }
   claim if succeeds { adds_only(old db, db, user.id, ids, added) }
   claim if succeeds {
@@ -257,8 +284,10 @@ fn save_results(
 
   for it in added {
     invariant keeps_results(old db, db) and adds_only(old db, db, user.id, ids, added)
+    invariant remembers_new_results(old db, db)
 
     results.record(user, edit db, edit tx, ids[it.address], it.details)
+    db.imported_results.put(import_key(ids[it.address], it.details), ())
   }
 }
 

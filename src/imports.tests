@@ -169,7 +169,10 @@ pub fn results_of(book: Book, name: Str) -> List<Text> {
 }
 
 pub fn saved_rows() -> List<List<StoredRow>> {
-  tables = ["candidates", "contacts", "answers", "results", "erased_refusals", "former_addresses"]
+  tables = [
+    "candidates", "contacts", "answers", "results", "imported_results", "erased_refusals",
+    "former_addresses",
+  ]
   tables.map(name => stored_rows(name))
 }
 

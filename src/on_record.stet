@@ -31,6 +31,11 @@ pub spec fn fails_that_day(failure: ResultDetails, other: ResultDetails) -> Bool
     and failure.held_on == other.held_on
 }
 
+pub spec fn was_imported(db: State, candidate_id: Str, details: ResultDetails) -> Bool {
+  key = (Text(candidate_id), details.assessment_id, details.held_on, Text(details.outcome.name))
+  db.imported_results.row(key) is not none
+}
+
 // A result with this id would come after all that the candidate has.
 pub spec fn sorts_last(db: State, candidate_id: Str, id: Str) -> Bool {
   every key: (Text, Text) {

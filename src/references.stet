@@ -7,6 +7,7 @@ fn has_what_rows_name(before: State, after: State) -> Bool {
     openings,
     candidates,
     results,
+    imported_results,
     contacts,
     answers,
     applications,
@@ -19,6 +20,10 @@ fn has_what_rows_name(before: State, after: State) -> Bool {
     saved = current else return true
     candidates.has(candidate_id) and assessments.has(saved.details.assessment_id)
   })
+    and imported_results.all_changes(
+      before.imported_results,
+      (key, _, row) => row is none or (candidates.has(key.0) and assessments.has(key.1)),
+    )
     and contacts.all_changes(before.contacts, (id, _, row) => row is none or candidates.has(id))
     and answers.all_changes(before.answers, (id, _, row) => row is none or candidates.has(id))
     and former_addresses.all_changes(
@@ -42,7 +47,10 @@ fn has_what_rows_name(before: State, after: State) -> Bool {
 
 fn removes_only_unused(before: State, after: State) -> Bool {
   keeps_assessments = after.assessments.all_changes(before.assessments, (id, _, kept) => {
-    kept is not none or (after.opening_that_needs(id) is none and not after.has_results_for(id))
+    kept is not none
+      or (after.opening_that_needs(id) is none
+        and not after.has_results_for(id)
+        and after.imported_results.count_by(it => it.assessment, id) == 0)
   })
 
   keeps_openings = after.openings.all_changes(before.openings, (id, _, kept) => {
@@ -72,6 +80,7 @@ fn State.has_anything_about(self, candidate_id: Str) -> Bool {
   @contacts.has(candidate_id)
     or @answers.has(candidate_id)
     or @results.count_under(candidate_id) > 0
+    or @imported_results.count_under(candidate_id) > 0
     or @applications.count_under(candidate_id) > 0
     or @offers.count_under(candidate_id) > 0
     or @former_addresses.count_under(candidate_id) > 0

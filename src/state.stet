@@ -3,6 +3,7 @@ part changes
 part references
 
 import email { Email }
+import time { Date }
 import unicode
 import server/members
 import server/private_rows { Private }
@@ -15,9 +16,17 @@ import ./on_record
 import ./roles { Role }
 import ./rows {
   AgeLimit, Answer, Application, Assessment, Candidate, Contact, Name, Offer, Opening, Result,
+  ResultDetails,
 }
 
 pub type CandidateAndOpening = (Text, Text)  // their ids
+
+// A candidate's id, an assessment's id, a day and an outcome's name.
+pub type ImportKey = (Text, Text, Date, Text)
+
+pub fn import_key(candidate_id: Str, details: ResultDetails) -> ImportKey {
+  (candidate_id, details.assessment_id, details.held_on, details.outcome.name)
+}
 
 pub type State {
   pub age_limit: AgeLimit = 12,
@@ -30,6 +39,9 @@ pub type State {
   // By candidate and id, so each candidate's are together, in the order that they were entered.
   pub results: store.Table<(Text, Text), Result, store.InMemory, ResultIndexes> = store.Table(),
   pub applications: store.Table<CandidateAndOpening, Application> = store.Table(),
+
+  // Each result that an import has added, as it was then, whatever has become of it since.
+  pub imported_results: store.Table<ImportKey, (), store.InMemory, ImportIndexes> = store.Table(),
 
   // Only the recruiter can look inside these rows. Their keys begin with a candidate's id.
   pub contacts: store.Table<Text, Private<Contact>> = store.Table(),
@@ -57,6 +69,12 @@ pub ResultIndexes is store.Indexes<(Text, Text), Result> {
     @assessment.add(saved.details.assessment_id)
     @candidate_and_author.add((key.0, saved.author_id))
   }
+}
+
+pub data ImportIndexes { assessment: store.Index<Text> }
+
+pub ImportIndexes is store.Indexes<ImportKey, ()> {
+  fn add_keys(edit self, key: ImportKey, _row: ()) { @assessment.add(key.1) }
 }
 
 pub data AddressIndexes { address: store.Index<Fingerprint> }
@@ -153,6 +171,11 @@ pub State is saved_state.Stored {
     kept_limit =
       tx.keeps_rule("no result is added to an author's 100 for a candidate", within_limit)
     proved require kept_limit
+
+    all_kept = keeps_what_was_imported(before, after)
+    kept_imports =
+      tx.keeps_rule("an import is only forgotten with its candidate or assessment", all_kept)
+    proved require kept_imports
 
     none_declined = after.applications.all_changes(before.applications, (key, _, current) => {
       current?.is_active != true or not is_refusal(after.answers.get(key.0))

@@ -40,6 +40,10 @@ fn result_by(
   Result { author_id, details: ResultDetails { assessment_id, outcome, held_on } }
 }
 
+fn imported(candidate_id: Str, assessment_id: Str) -> ImportKey {
+  (candidate_id, assessment_id, today, "passed")
+}
+
 fn opening_for(assessment_id: Str) -> Opening {
   details = OpeningDetails { title: "Backend", assessment_ids: [assessment_id] }
   Opening { details, opened_on: today }
@@ -68,6 +72,7 @@ test "only the recruiter keeps the book" {
   expect_only_recruiter(book => book.applications.put(("ana", "backend"), active))
   expect_only_recruiter(book => book.answers.put("ana", for_recruiter(Answer { consent: :agreed })))
   expect_only_recruiter(book => { book.age_limit = 24 })
+  expect_only_recruiter(book => book.imported_results.put(imported("ana", "coding"), ()))
   expect_only_recruiter(book => book.invited_by.put("bia", "ivo"))
   expect_only_recruiter(book => book.erased_refusals.put(dis_fingerprint, ()))
   expect_only_recruiter(book => book.former_addresses.put(("di", dis_fingerprint), ()))
@@ -112,6 +117,8 @@ test "a row only refers to what's in the book" {
   expect broken_rule("rita", book => book.offers.put(("ana", "mobile"), for_recruiter(offer)))
     == rule
   expect broken_rule("rita", book => book.former_addresses.put(("bo", dis_fingerprint), ())) == rule
+  stray = each(imported("bo", "coding"), imported("ana", "chess"))
+  expect broken_rule("rita", book => book.imported_results.put(stray, ())) == rule
   chess = result_by("ivo", :passed, assessment_id: "chess")
   expect broken_rule("ivo", book => book.results.put(("ana", "1"), chess)) == rule
 }
@@ -155,6 +162,14 @@ test "each kind of reference is enough by itself to keep a row" {
   expect_is_kept(
     book => book.assessments.remove("chess"),
     book => book.openings.put("mobile", opening_for("chess")),
+  )
+  expect_is_kept(
+    book => book.candidates.remove("bo"),
+    book => book.imported_results.put(imported("bo", "chess"), ()),
+  )
+  expect_is_kept(
+    book => book.assessments.remove("chess"),
+    book => book.imported_results.put(imported("bo", "chess"), ()),
   )
 }
 
@@ -220,6 +235,28 @@ test "no result is added to an author's 100 for a candidate, though any can be e
     "bia",
     book => book.results.put(("ana", "2"), result_by("bia", :passed)),
   ) is none
+}
+
+test "an import is only forgotten with its candidate or assessment" {
+  var before = sample()
+  before.candidates.insert("bo", Candidate { name: "Bo" })
+  before.assessments.insert("chess", Assessment {
+    details: rows.AssessmentDetails { name: "Chess" },
+  })
+
+  before.imported_results.put(imported("bo", "chess"), ())
+  (erases_bo, deletes_chess) = (each(false, true), each(false, true))
+  rule = broken_rule_in(before, "rita", book => {
+    book.imported_results.remove(imported("bo", "chess"))
+    if erases_bo { book.candidates.remove("bo") }
+    if deletes_chess { book.assessments.remove("chess") }
+  })
+
+  if erases_bo or deletes_chess {
+    expect rule is none
+  } else {
+    expect rule == "an import is only forgotten with its candidate or assessment"
+  }
 }
 
 test "nobody who declined is brought into an opening" {

@@ -22,6 +22,7 @@ pub view ProblemList(file_name: Str, first: [Problem], more: Int) {
 table explanation(reason: Reason) -> Str {
   :remembered_address => "Whole row: this address declined further contact before."
   :in_the_book        => "Result: the book already has it."
+  :imported_before    => "Result: it was imported before, and then corrected or deleted."
   :in_an_earlier_row  => "Result: an earlier row has it."
   :failure_that_day   => "Result: it's a pass, and there's a failure on the same day."
 }
