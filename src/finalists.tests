@@ -72,6 +72,13 @@ test "a date has one of two forms, and has to exist" {
   }
 }
 
+test "a date before 2000 is a problem" {
+  (heading, slip) = ("assessment,outcome,date", each("01/01/0026", "1999-12-31"))
+  expect problems_in(heading, "coding,failed,{slip}")
+    == ["2 date: “{slip}” is before 1 January 2000. Check its year."]
+  expect problems_in(heading, "coding,failed,01/01/2000").is_empty()
+}
+
 test "a row with any part of a result needs the rest" {
   expect problems_in("result notes", "Quick") == [
     "2 assessment: A result needs an assessment.",

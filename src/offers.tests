@@ -4,6 +4,7 @@ import ./counting { day }
 import ./fixtures { add_candidate, add_opening, start_book }
 import ./main { play }
 import ./people { invited }
+import ./results { too_early }
 import ./rows { OfferStatus }
 import ./suggestions { suggested }
 
@@ -40,6 +41,21 @@ test "an offer can't be dated in the future, or replace another" {
     expect rita.send(
       Server.offers.update(ana, book.backend, Edit.of(terms(:accepted), ahead))
     ) fails e and e.message.contains("hasn't come yet")
+  })
+}
+
+test "an offer can't be dated before 2000, whether it's new or corrected" {
+  play(() => {
+    book = start_book()
+    (rita, ana) = (copy book.rita, add_candidate(book, "Ana"))
+    slip = terms(:pending, made_on: each("0027-01-05", "1999-12-31"))
+    expect rita.send(Server.offers.record(ana, book.backend, slip)) fails e
+      and e.message == too_early
+
+    earliest = terms(:pending, made_on: "2000-01-01")
+    rita.send(Server.offers.record(ana, book.backend, earliest))
+    expect rita.send(Server.offers.update(ana, book.backend, Edit.of(earliest, slip))) fails e
+      and e.message == too_early
   })
 }
 
@@ -95,6 +111,9 @@ test "an earlier offer is recorded on a candidate's page, and deleted" with test
     tab = book.rita.open_tab("/candidates/{add_candidate(book, "Ana")}")
     tab.click("Record an offer")
     tab.type("Opening", "Backend")
+    tab.type("Day it was made", each("0026-08-14", "1926-08-14"))
+    tab.click("Save")
+    expect tab.texts(css(".field-error")) == [too_early]
     tab.type("Day it was made", "2026-08-14")
     tab.type("Monthly salary (R$)", "9500")
     tab.click("Save")

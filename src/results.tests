@@ -1,5 +1,6 @@
 import tasks
 import test_tabs { css }
+import server/saved_state
 import server/scenarios { TestClient, anonymous, kill, move_clock, power_loss, start, wait }
 import ./counting { day, taken }
 import ./fixtures { Book, add_candidate, add_opening, record_result, start_book }
@@ -106,6 +107,47 @@ test "a result can't be dated after today in São Paulo" {
     wait(1h)
     expect book.rita.send(postdating).held_on == day("2027-03-02")
   })
+}
+
+pub const too_early = "That day is before 1 January 2000. Check its year."
+
+test "a result can't be dated before 2000, whether it's new or corrected" {
+  play(() => {
+    (book, (ann, _)) = (start_book(), invited("ann"))
+    (opening, joao) =
+      (add_opening(book.rita, "Platform", [book.coding]), add_candidate(book, "João"))
+    record_result(ann, joao, book.coding, :passed, "2026-10-01")
+    (pass, slip) = (latest_result(ann, joao), each("0027-01-05", "1999-12-31"))
+    expect record_result(ann, joao, book.coding, :failed, slip) fails e and e.message == too_early
+    correction = Edit.of(pass.details, taken(book.coding, :passed, slip))
+    expect ann.send(Server.results.update(joao, pass.id, correction)) fails e
+      and e.message == too_early
+
+    record_result(ann, joao, book.coding, :failed, "2000-01-01")
+    expect suggested(book, opening) == ["João 0"]
+  })
+}
+
+test "a result that was saved with a mistyped year can be corrected or deleted" {
+  var before = State {}
+  before.candidates.insert("joao", rows.Candidate { name: "João" })
+  before.assessments.insert("coding", rows.Assessment {
+    details: rows.AssessmentDetails { name: "Coding" },
+  })
+
+  (slip, meant) = (taken("coding", :failed, "0027-01-05"), taken("coding", :failed, "2027-01-05"))
+  before.results.insert(("joao", "1"), Result { author_id: "ann", details: slip })
+
+  var db = copy before, tx = saved_state.fake_tx("ann", Clock.now())
+  ann = backend.fake_user("ann")
+  if each(false, true) {
+    expect update(ann, edit db, edit tx, "joao", "1", Edit.of(slip, meant)) == meant
+  } else {
+    delete(ann, edit db, Seen.of(ShownResult { candidate_id: "joao", id: "1", details: slip }))
+  }
+
+  saved_state.run_rules(before, db, edit tx)
+  expect tx.broken_rule is none and db.results.get(("joao", "1"))?.details != slip
 }
 
 test "a result's candidate and assessment have to be in the book, and stay there" {
@@ -305,6 +347,9 @@ test "an interviewer records a result, corrects it and deletes it" with test_tab
     tab.type("Day it was held", "2027-03-09")
     tab.click("Save")
     expect tab.texts(css(".field-error")) == ["That day hasn't come yet in São Paulo."]
+    tab.type("Day it was held", "0027-02-09")
+    tab.click("Save")
+    expect tab.texts(css(".field-error")) == [too_early]
     tab.type("Day it was held", "2027-02-09")
     tab.set_network(each(:ok, :lost_reply(1)))
     tab.click("Save")
