@@ -59,6 +59,19 @@ fn postdates_no_result(before: State, after: State, now: Moment) -> Bool {
   )
 }
 
+// This passes a row that's left alone, since an earlier release may have saved such a day.
+fn dates_nothing_before_2000(before: State, after: State) -> Bool {
+  after.results.all_changes(before.results, (_, _, current) => {
+    saved = current else return true
+    saved.details.held_on.year >= 2000
+  })
+    and after.offers.all_changes(before.offers, (_, _, current) => {
+      stored = current else return true
+      offer = stored.read(private_rows.read_as(stored.owner)) else return false
+      offer.details.made_on.year >= 2000
+    })
+}
+
 fn adds_results_at_the_end(before: State, after: State) -> Bool {
   after.results.all_changes(before.results, ((candidate_id, id), previous, current) => {
     previous is not none or current is none or is_after_the_others(before, candidate_id, id)

@@ -163,6 +163,10 @@ pub State is saved_state.Stored {
     kept_dates = tx.keeps_rule("no result is dated in the future", none_ahead)
     proved require kept_dates
 
+    none_ancient = dates_nothing_before_2000(before, after)
+    kept_years = tx.keeps_rule("no result or offer is given a day before 2000", none_ancient)
+    proved require kept_years
+
     at_the_end = adds_results_at_the_end(before, after)
     kept_order = tx.keeps_rule("a new result comes after its candidate's others", at_the_end)
     proved require kept_order

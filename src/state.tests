@@ -6,7 +6,8 @@ import ./access { for_recruiter }
 import ./office
 import ./rows { Consent, OpeningDetails, Outcome, ResultDetails }
 
-const today = office.today(Moment.epoch())
+const now = time.parse("2027-03-01T12:00:00Z") else never
+const today = office.today(now)
 const active = Application { is_active: true }
 const offer = Offer { details: rows.OfferDetails { made_on: today } }
 
@@ -56,7 +57,7 @@ fn broken_rule(user_id: Str, make_edit: fn(edit State)) -> Text? {
 
 fn broken_rule_in(before: State, user_id: Str, make_edit: fn(edit State)) -> Text? {
   role: Role = if user_id == "rita" { :recruiter } else { :interviewer }
-  var after = copy before, tx = saved_state.fake_tx(user_id, Moment.epoch(), role.rank)
+  var after = copy before, tx = saved_state.fake_tx(user_id, now, role.rank)
   make_edit(edit after)
   saved_state.run_rules(before, after, edit tx)
   tx.broken_rule.map(rule => "{rule.text()}")
@@ -203,6 +204,29 @@ test "no result is dated in the future" {
   early = result_by("ivo", :passed, held_on: today.plus_days(1) else never)
   expect broken_rule("ivo", book => book.results.put(("ana", each("1", "2")), early))
     == "no result is dated in the future"
+}
+
+test "no result or offer is given a day before 2000, though one that has such a day can go" {
+  day = Date.parse(each("0027-01-05", "1999-12-31", "2000-01-01")) else never
+  key: CandidateAndOpening = ("ana", "backend")
+  failure = result_by("rita", :failed, held_on: day)
+  made = for_recruiter(Offer { details: rows.OfferDetails { made_on: day } })
+  for rule in [
+    broken_rule("rita", book => book.results.put(("ana", "2"), failure)),
+    broken_rule("rita", book => book.offers.put(key, made)),
+  ] {
+    expect if day.year == 2000 {
+      rule is none
+    } else {
+      rule == "no result or offer is given a day before 2000"
+    }
+  }
+
+  var before = sample()
+  before.results.put(("ana", "2"), failure)
+  before.offers.put(key, made)
+  expect broken_rule_in(before, "rita", book => book.results.remove(("ana", "2"))) is none
+  expect broken_rule_in(before, "rita", book => book.offers.remove(key)) is none
 }
 
 test "a new result comes after its candidate's others" {
