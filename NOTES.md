@@ -24,6 +24,7 @@
 - A result counts only while it's within the recruiter's age limit.
 - An assessment can be skipped exactly when the result that counts is a pass.
 - No result is dated in the future.
+- No result or offer is recorded, corrected or imported with a day before 1 January 2000, and the refusal gives that day. One that was saved earlier stays and can be deleted, and any correction has to mend its day.
 
 ### Who is suggested
 - Anyone in the book is a past finalist, however far they got, unless they've accepted an offer and still work here.
@@ -83,7 +84,7 @@
 - Every row needs a name and an address. Rows with one address are one person, and must have one name. A new person gets the first nonblank cell for each detail.
 - An answer is `agreed`, `declined` or blank. Any `declined` row makes that person Declined, and otherwise `agreed` replaces only Not asked. An answer that changes is dated the day of the import, and any other isn't touched.
 - A row has a result if any of its four cells for one is filled in, even just the notes. It then needs an assessment that's in the book, `passed` or `failed`, and a date. Names and words are matched without case.
-- A date is 2026-03-31 or 31/03/2026, with all of its digits. So 3/2/2026, which is how a month-first spreadsheet writes it, is a problem.
+- A date is 2026-03-31 or 31/03/2026, with all of its digits. So 3/2/2026, which is how a month-first spreadsheet writes it, is a problem. So is a day before 1 January 2000.
 - Results are saved as the recruiter's, in the file's order. One is skipped if the book or an earlier row has that person, assessment, day and outcome, whoever entered it, or if it's a pass and the book or any row has a failure for that person, assessment and day.
 - A result is also skipped if an earlier import added it to that entry. If it's no longer in the book, the preview says that it was imported before, and then corrected or deleted. It can still be recorded by hand.
 - Whatever a form would refuse is a problem, even in a row that would be skipped or a detail that wouldn't be used. So is each result that would go over the recruiter's 100 for a candidate, towards which skipped results don't count.

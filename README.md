@@ -6,6 +6,8 @@ A lone recruiter's book of past finalists. Each opening lists the assessments th
 
 Someone who declined is recognized by their email address, even after they're erased or it's edited off their entry. **With no address, or a different one, they can't be recognized,** and a new entry for them is suggested. The address is kept as a SHA-256 hash, which can't be read back, though the recruiter or anyone with the data folder can test a guess.
 
+A result or an offer that's dated before 1 January 2000 is refused, as a mistyped year. **A slip to a later year isn't noticed,** such as 2007 for 2027, so a failure with that date would still give way to an earlier pass.
+
 ## Importing a spreadsheet
 The recruiter can import past finalists and their results from a CSV file of up to 5 MB and 20,000 rows, by Import on Candidates. That screen explains the columns, and previews the file before anything is saved. An import has these limits:
 - **People are matched by address alone.** Someone who is in the book with another address, or none, is added again. If just one of the two has declined, that's a problem instead, and the file can't be imported. **A name that's spelled differently isn't noticed,** even if it only lacks an accent.
@@ -46,6 +48,7 @@ These are proved of the server. What the page draws is only tested.
 
 **What every change keeps to** (src/state.stet)
 - A result is entered or edited only by its author, and deleted only by its author or the recruiter. None is given a date after today, or added to 100 that its author has for that candidate.
+- No result or offer is added or edited with a day before 2000.
 - Only the recruiter changes assessments, openings, candidates, who is in an opening, answers about contact, offers, what imports have added, the age limit or a colleague's name.
 - Nobody is given a name that someone else on the team has.
 - What an import added to an entry is forgotten only when that entry is erased, or its assessment is deleted.
@@ -55,7 +58,7 @@ These are proved of the server. What the page draws is only tested.
 - An entry that's given a remembered address is declined in the same change, and stays so until the address is changed or forgotten. An address is forgotten only when another answer replaces the refusal of an entry that has it, or of the entry that it was edited off.
 
 **What's accepted** (src/results.stet, src/pipeline.stet, src/consent.stet, src/age_limit.stet)
-- A result is accepted exactly when its candidate and assessment are in the book, its day has come, and its author has fewer than 100 for that candidate. The recruiter can pick up anyone who hasn't declined, for any open opening.
+- A result is accepted exactly when its candidate and assessment are in the book, its day has come and isn't before 2000, and its author has fewer than 100 for that candidate. The recruiter can pick up anyone who hasn't declined, for any open opening.
 - The recruiter can note that any candidate declined, whatever their screen showed. Agreed or Not asked is saved only if the screen showed the current answer.
 - A result, a correction or an age limit that's accepted is saved as it was given.
 

@@ -2,6 +2,7 @@
 import email { Email }
 import time { Date }
 import unicode
+import ./office
 import ./rows { Consent, Line, Name, Notes, Outcome, ResultDetails }
 import ./sheet { Column, Problem, Row, quoted }
 
@@ -158,8 +159,9 @@ fn Cells.date(edit self, today: Date) -> Date? {
     return none
   }
 
-  if day <= today { return day }
-  @refuse(:date, "{quoted(cell)} hasn't come yet in São Paulo.")
+  if office.first_day <= day <= today { return day }
+  fault = if day > today { "hasn't come yet in São Paulo." } else { office.before_first_day }
+  @refuse(:date, "{quoted(cell)} {fault}")
   none
 }
 

@@ -277,7 +277,9 @@ fn save_results(
   claim if succeeds { db.results.size() == (old db.results).size() + added.size }
   claim if succeeds { adds_only(old db, db, user.id, ids, added) }
   claim if succeeds {
-    every it in added { it.details.held_on <= office.today(old tx.now) }
+    every it in added {
+      office.first_day <= it.details.held_on <= office.today(old tx.now)
+    }
   }
 
   claim tx.now == old tx.now

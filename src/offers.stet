@@ -43,7 +43,7 @@ export mutation record(
     fail calls.invalid("{name} already has an offer for that opening. Edit that one instead.")
   }
 
-  office.check_has_come(details.made_on, tx.now, field: "made_on")
+  office.check_day(details.made_on, tx.now, field: "made_on")
   db.offers.insert((candidate_id, opening_id), access.for_recruiter(Offer { details }))
 }
 
@@ -58,7 +58,7 @@ export mutation update(
   claim on_record.differ_only_in_secrets(old db, db)
 
   details = change.over(access.recruiter(user).offer(db, (candidate_id, opening_id)).details)
-  office.check_has_come(details.made_on, tx.now, field: "made_on")
+  office.check_day(details.made_on, tx.now, field: "made_on")
   db.offers.put((candidate_id, opening_id), access.for_recruiter(Offer { details }))
   details
 }

@@ -11,8 +11,16 @@ pub fn today(now: Moment) -> Date { sao_paulo.to_local(now).date }
 // A form's date starts as this.
 export query date(_: User, now: Now) -> Date { today(now) }
 
+// A result or an offer that's dated before this has a mistyped year.
+pub const first_day = Date { year: 2000, month: 1, day: 1 }
+pub const before_first_day = "is before 1 January 2000. Check its year."
+
 // `field` is the form's field that the refusal is shown at.
-pub fn check_has_come(day: Date, now: Moment, field: Str) {
+pub fn check_day(day: Date, now: Moment, field: Str) {
+  if day < first_day {
+    fail calls.invalid("That day {before_first_day}", field: field)
+  }
+
   if day > today(now) {
     fail calls.invalid("That day hasn't come yet in São Paulo.", field: field)
   }

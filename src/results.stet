@@ -110,6 +110,7 @@ export mutation record(
   claim succeeds
     == (db.candidates.row(candidate_id) is not none
       and db.assessments.row(details.assessment_id) is not none
+      and details.held_on.year >= 2000
       and details.held_on <= office.today(old tx.now)
       and on_record.count_by_author(old db, candidate_id, user.id) < 100)
 
@@ -181,5 +182,5 @@ export mutation delete(user: User, edit db: State, seen: Seen<ShownResult>) {
 
 fn check_details(db: State, details: ResultDetails, now: Moment) {
   _ = access.assessment(db, details.assessment_id)
-  office.check_has_come(details.held_on, now, field: "held_on")
+  office.check_day(details.held_on, now, field: "held_on")
 }

@@ -6,6 +6,12 @@ import widgets/dialog
 // the div.
 pub view Field(label: Str, ...input) {<div><label>{label} <input .../></label></div>}
 
+// Without this `min`, the page stops a year such as 0027 itself, and doesn't say which day is the
+// earliest. The server's refusal does.
+pub view DayField(label: Str, ...input) {
+  <div><label>{label} <input type="date" min="0001-01-01" required .../></label></div>
+}
+
 pub view LongField(label: Str, ...textarea) {
   <div><label>{label} <textarea ...></textarea></label></div>
 }

@@ -6,7 +6,7 @@ import ../../src/offers { ShownOffer }
 import ../../src/office
 import ../../src/openings { ShownOpening }
 import ../../src/rows { OfferDetails, OfferStatus }
-import ./forms { Field, FormButtons, FormDialog, GoneAlert, LongField }
+import ./forms { DayField, Field, FormButtons, FormDialog, GoneAlert, LongField }
 import ./wording
 
 // `opening_id` is the one that starts out chosen, or "" for none.
@@ -86,7 +86,7 @@ pub view EditOfferDialog(saved: ShownOffer, is_gone: Bool, on.close) {
 
 view OfferFields(edit details: Draft<OfferDetails>) {
   <div class="field-pair">
-    <Field label="Day it was made" type="date" value={edit @details.made_on} required/>
+    <DayField label="Day it was made" value={edit @details.made_on}/>
     <Field label="Monthly salary (R$)" inputmode="numeric" value={edit @details.monthly_salary}/>
   </div>
   <label>

@@ -7,7 +7,7 @@ import ../../src/candidates { Profile }
 import ../../src/office
 import ../../src/results { ShownResult }
 import ../../src/rows { ResultDetails }
-import ./forms { Field, FormButtons, FormDialog, GoneAlert, LongField }
+import ./forms { DayField, FormButtons, FormDialog, GoneAlert, LongField }
 
 // `assessment_id` is the one that starts out chosen, or "" for none.
 pub view NewResultDialog(candidate: Profile, assessment_id: Str, is_gone: Bool, on.close) {
@@ -84,7 +84,7 @@ view ResultFields(edit details: Draft<ResultDetails>) {
       "Fail"
     </label>
   </fieldset>
-  <Field label="Day it was held" type="date" value={edit @details.held_on} required/>
+  <DayField label="Day it was held" value={edit @details.held_on}/>
   <LongField label="Notes for the team" value={edit @details.notes}/>
 }
 
