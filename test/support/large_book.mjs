@@ -260,7 +260,38 @@ async function checkLargeDownload() {
   assert.deepEqual([wide.length, wide.at(-1).length], [20_003, 56]);
 }
 
+// One interviewer gives 170 of 200 candidates 100 results each, whose notes come to more than a
+// request may hold.
+async function checkLongNotes() {
+  const assessment_id = await call("assessments/add", { details: { name: "Coding" } });
+  const id = await call("openings/add", { details: { title: "Backend", assessment_ids: [assessment_id] } });
+  const notes = "😀".repeat(4000);
+  const details = { assessment_id, outcome: "passed", held_on: await call("office/date"), notes };
+  const author = await addInterviewer(0);
+  const ids = [];
+  for (let n = 0; n < 200; n++) ids.push(await call("candidates/add", { details: { name: `Person ${n}` } }));
+  for (const candidate_id of ids.slice(0, 170)) {
+    for (let done = 0; done < resultsEach; done += batchSize) {
+      const batch = Array.from({ length: batchSize }, () => call("results/record", { candidate_id, details }, author));
+      await Promise.all(batch);
+    }
+  }
+
+  const expected = [...Array(170).fill(0), ...Array(30).fill(1)];
+  assert.equal((await timed("suggestions/previews"))[id].total, 200);
+  const left = [];
+  for (let page = 1; page <= 20; page++) {
+    const { suggestions } = await call("suggestions/for_opening", { id, page });
+    left.push(...suggestions.map((it) => it.progress.left));
+  }
+  assert.deepEqual(left, expected);
+  assert.deepEqual((await download(id)).map((cells) => Number(cells[5])), expected);
+  const listed = await timed("results/of_candidate", { id: ids[169] });
+  assert.deepEqual(listed.map((it) => it.shown.details.notes), Array(resultsEach).fill(notes));
+}
+
 async function inNewBook(...checks) {
+  log = "";
   const folder = mkdtempSync(join(tmpdir(), "large-book-"));
   const server = spawn(process.argv[2], {
     env: {
@@ -287,3 +318,4 @@ async function inNewBook(...checks) {
 
 await inNewBook(checkLargeBook, checkCrowdedCandidate, checkLargestImports);
 await inNewBook(checkLargeDownload);
+await inNewBook(checkLongNotes);
