@@ -39,6 +39,7 @@
 - An address that's edited off a Declined entry is remembered in the same way. It's also forgotten when that entry gets another answer, so erasing someone who isn't Declined leaves nothing.
 - Nobody is suggested twice, or shown as having agreed unless they did.
 - Nobody is ranked below a person who has more assessments left.
+- Long notes on results never cost the recruiter a ranking or a download.
 
 ### Importing a spreadsheet
 - Only the recruiter can preview or import, and an interviewer learns nothing by trying.

@@ -88,7 +88,7 @@ The first three are proved of the list that the file is written from. Turning th
 - The compiler also checks that contact details, answers and offers are opened only for the recruiter, or by the store's own rules.
 
 ### Where the proofs stop
-- They say that a list or a file is right if it's sent, and not that it will be sent. A call can still be refused, panic or run out of memory. The ranking and the download do run out once the notes on results come to about 256 MB ([REVIEWS.md](REVIEWS.md)).
+- They say that a list or a file is right if it's sent, and not that it will be sent. A call can still be refused, panic or run out of memory. A candidate's own page is sent all of their notes at once, and is refused if those alone come to about 130 MB, which takes over 80 accounts with 100 of the longest each.
 - They trust Stet's store and its sign-in, and take today's date from `office.today`, which is only tested.
 - The rules about changes don't cover rows that an earlier release saved. Nor can they tell who meant what: a new route that did nothing but replace one refusal would pass.
 - They go by entries, addresses and accounts, and not by people. Two names can look the same and count as different, as when one has a doubled space or an invisible character.
@@ -103,6 +103,7 @@ The first three are proved of the list that the file is written from. Turning th
 - That the other changes which should be allowed are saved, and that each is saved just once, through lost replies, races and crashes. src/model.tests and src/refusals.tests compare the server with plain models, and a script times the reads on 2,000 candidates, and on one who has 100 results from each of 40 interviewers.
 - That a file is read as NOTES.md says, with each of its problems, and that a sound one is accepted. That a preview saves nothing, that an import saves just the people, answers and results that it showed, and that importing the file again changes nothing. src/import_model.tests and src/import_namesakes.tests compare those with plain models, and the script checks that the largest files take under five seconds.
 - That a download's name, columns, wording and apostrophes on phone numbers are as NOTES.md says, and that everyone on the team gets one. src/model.tests compares its rows with the plain model, and the script checks that 20,000 people take under five seconds.
+- That notes on results take none of a request's memory unless it shows them. src/long_notes.tests tries each read that works from results, and the script ranks and downloads a book with 272 MB of notes. The server still keeps every note in its own memory.
 - Which results are listed as the ones you entered last, the passes in the list of candidates, the count of passes beside the age limit, the offers and warnings beside a person, and the order of the other lists.
 - That a visitor, or someone who has signed out or left, is refused even with their old ids, that a demoted recruiter loses that role's routes, and that only the recruiter manages the team.
 - That an address isn't remembered by mistake, and that adding or editing a candidate declines them only for one that's remembered.

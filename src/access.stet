@@ -4,9 +4,10 @@ import calls
 import email { Email }
 import server/backend { User }
 import server/private_rows { Private, Reader }
+import ./counting { Mark }
 import ./on_record
 import ./roles { Role }
-import ./rows { Answer, Assessment, Candidate, Contact, Offer, Opening, Result }
+import ./rows { Answer, Assessment, Candidate, Contact, Offer, Opening, Result, ResultDetails }
 import ./state { CandidateAndOpening, State }
 
 // ## The recruiter
@@ -83,43 +84,51 @@ pub fn candidate(db: State, id: Str) -> Candidate {
   db.candidates.get(id) else fail calls.not_found("That candidate isn't in the book.")
 }
 
-// Gives a candidate's results in the order that they were entered.
-pub fn results(db: State, candidate_id: Str) -> List<((Text, Text), Result)> {
-  claim identical(result, on_record.results(db, candidate_id))
+// Gives the keys of a candidate's results, in the order that they were entered.
+pub fn result_keys(db: State, candidate_id: Str) -> List<(Text, Text)> {
+  claim identical(result, on_record.results(db, candidate_id).map(((key, _)) => key))
 
-  walked = db.results.all().under(candidate_id).to_list()
+  walked = db.results.all().under(candidate_id).keys()
 
-  // Both lists are in the order of their keys, and each has all of the other's rows.
-  spec saved = on_record.results(db, candidate_id)
-  prove every i in 1..walked.size { walked[i - 1].0 < walked[i].0 }
-  prove every i in 1..saved.size { saved[i - 1].0 < saved[i].0 }
-  prove every row in walked {
-    any other in saved { identical(other, row) }
-  }
-
-  prove every row in saved {
-    row.0.0 == candidate_id and identical(db.results.row(row.0), some(row.1))
-  }
-
-  prove every row in saved {
-    any other in walked { other.0 == row.0 }
-  }
-
-  prove every row in saved {
-    any other in walked { identical(other, row) }
-  }
-
-  proof same_members_sorted(walked, saved, (a, b) => a.0 < b.0)
+  // Both lists are in order, and each has all of the other's keys.
+  spec saved = on_record.results(db, candidate_id).map(((key, _)) => key)
+  prove every key in saved { key.0 == candidate_id and db.results.row(key) is not none }
+  proof same_members_sorted(walked, saved, (a, b) => a < b)
   walked
 }
 
-pub fn history(db: State, candidate_id: Str) -> List<Result> {
+// This reads each row where it is, so it never copies a note.
+pub fn history(db: State, candidate_id: Str) -> List<Mark> {
   claim identical(result, on_record.history(db, candidate_id))
+  claim every key: (Text, Text) {
+    if key.0 == candidate_id and db.results.row(key) is some(saved) { result.has(mark_of(saved)) }
+  }
 
-  var found = List<Result>()
-  for (_, saved) in take results(db, candidate_id) { found.push(saved) }
+  spec keys = on_record.results(db, candidate_id).map(((key, _)) => key)
+  var marks = List<Mark>()
+  for row in db.results.all().under(candidate_id) {
+    // The rows still to come are those of the keys that have no mark yet.
+    invariant every key: (Text, Text) {
+      if _rest.rows_left().has(key) {
+        any i in marks.size..keys.size { keys[i] == key }
+      }
+    }
 
-  found
+    invariant every i in marks.size..keys.size { _rest.rows_left().has(keys[i]) }
+    invariant marks.size == keys.size or _rest.rows_left().has(keys[marks.size])
+    invariant every i, mark in marks {
+      db.results.row(keys[i]) is some(saved) and identical(mark, mark_of(saved))
+    }
+
+    marks.push(row.read(mark_of))
+  }
+
+  marks
+}
+
+fn mark_of(saved: Result) -> Mark {
+  ResultDetails { assessment_id, outcome, held_on, .. } = saved.details
+  Mark { author_id: saved.author_id, assessment_id, outcome, held_on }
 }
 
 // ## Changing a result

@@ -52,7 +52,7 @@ export query list(user: User, db: State, now: Now) -> List<ListedCandidate> {
     ListedCandidate {
       profile: profile_of(db, id),
       can_skip: passed.map(((_, assessment)) => Text(assessment.details.name)),
-      last_assessed: history.map(entry => entry.details.held_on).max(),
+      last_assessed: history.map(entry => entry.held_on).max(),
       consent: access.as_recruiter(user).map(recruiter => recruiter.answer(db, id).consent),
       is_hired: access.as_recruiter(user).map(recruiter => recruiter.has_hired(db, id)),
     }

@@ -1,7 +1,10 @@
 // Which results count. A `history` is all of one candidate's results, in the order that they were
 // entered.
 import time { Date }
-import ./rows { AgeLimit, Outcome, Result, ResultDetails }
+import ./rows { AgeLimit, Outcome }
+
+// A result without its notes, which count for nothing, and may be too long for a request to hold.
+pub data Mark { author_id: Text, assessment_id: Text, outcome: Outcome, held_on: Date }
 
 // ## The age limit
 
@@ -38,25 +41,25 @@ spec fn is_last_day(last: Date, held_on: Date, months: AgeLimit) -> Bool {
 // ## The result that decides
 
 // It's its author's last entry for the assessment's latest day.
-spec fn stands(history: [Result], assessment_id: Str, at: Int) -> Bool {
+spec fn stands(history: [Mark], assessment_id: Str, at: Int) -> Bool {
   0 <= at < history.size
-    and history[at].details.assessment_id == assessment_id
+    and history[at].assessment_id == assessment_id
     and every other in 0..history.size {
       (ours, theirs) = (history[at], history[other])
-      if theirs.details.assessment_id == assessment_id {
-        theirs.details.held_on < ours.details.held_on
-          or (theirs.details.held_on == ours.details.held_on
+      if theirs.assessment_id == assessment_id {
+        theirs.held_on < ours.held_on
+          or (theirs.held_on == ours.held_on
             and (other <= at or theirs.author_id != ours.author_id))
       }
     }
 }
 
 // Of the entries that stand, it's the last failure, or the last pass if none is a failure.
-spec fn decides(history: [Result], assessment_id: Str, at: Int) -> Bool {
+spec fn decides(history: [Mark], assessment_id: Str, at: Int) -> Bool {
   stands(history, assessment_id, at) and every other in 0..history.size {
     if stands(history, assessment_id, other) {
-      outcome = history[at].details.outcome
-      if history[other].details.outcome == outcome { other <= at } else { outcome is :failed }
+      outcome = history[at].outcome
+      if history[other].outcome == outcome { other <= at } else { outcome is :failed }
     }
   }
 }
@@ -64,29 +67,27 @@ spec fn decides(history: [Result], assessment_id: Str, at: Int) -> Bool {
 // The positions of the entries that stand, by author, and of the one that decides.
 data Verdict { by_author: Map<Text, Size>, deciding: Size }
 
-spec fn Verdict.fits(self, history: [Result], assessment_id: Str) -> Bool {
+spec fn Verdict.fits(self, history: [Mark], assessment_id: Str) -> Bool {
   decides(history, assessment_id, @deciding) and every at, entry in history {
     stands(history, assessment_id, at) == (@by_author.get(entry.author_id) == at)
   }
 }
 
-fn verdict(history: [Result], assessment_id: Str) -> Verdict? {
+fn verdict(history: [Mark], assessment_id: Str) -> Verdict? {
   claim if result is some(found) {
     found.fits(history, assessment_id)
   } else {
-    every other in history { other.details.assessment_id != assessment_id }
+    every other in history { other.assessment_id != assessment_id }
   }
 
   by_author = last_entries(history, assessment_id, try latest_day(history, assessment_id))
-  deciding = try by_author.values().max_by(at => (history[at].details.outcome is :failed, at))
+  deciding = try by_author.values().max_by(at => (history[at].outcome is :failed, at))
   Verdict { by_author, deciding }
 }
 
-fn latest_day(history: [Result], assessment_id: Str) -> Date? {
+fn latest_day(history: [Mark], assessment_id: Str) -> Date? {
   claim every entry in history {
-    if entry.details.assessment_id == assessment_id {
-      result is some(day) and entry.details.held_on <= day
-    }
+    if entry.assessment_id == assessment_id { result is some(day) and entry.held_on <= day }
   }
 
   claim if result is some(day) {
@@ -95,15 +96,15 @@ fn latest_day(history: [Result], assessment_id: Str) -> Date? {
 
   var latest: Date? = none
   for entry in history {
-    if entry.details.assessment_id != assessment_id { continue }
-    latest = max(entry.details.held_on, latest else entry.details.held_on)
+    if entry.assessment_id != assessment_id { continue }
+    latest = max(entry.held_on, latest else entry.held_on)
   }
 
   latest
 }
 
 // The position of each author's last entry for that day.
-fn last_entries(history: [Result], assessment_id: Str, day: Date) -> Map<Text, Size> {
+fn last_entries(history: [Mark], assessment_id: Str, day: Date) -> Map<Text, Size> {
   claim every author_id, at in result {
     at < history.size
       and history[at].author_id == author_id
@@ -118,7 +119,7 @@ fn last_entries(history: [Result], assessment_id: Str, day: Date) -> Map<Text, S
 
   var by_author = Map<Text, Size>()
   for at, entry in history {
-    if entry.details.assessment_id == assessment_id and entry.details.held_on == day {
+    if entry.assessment_id == assessment_id and entry.held_on == day {
       by_author[entry.author_id] = at
     }
   }
@@ -126,8 +127,8 @@ fn last_entries(history: [Result], assessment_id: Str, day: Date) -> Map<Text, S
   by_author
 }
 
-spec fn is_for(entry: Result, assessment_id: Str, day: Date) -> Bool {
-  entry.details.assessment_id == assessment_id and entry.details.held_on == day
+spec fn is_for(entry: Mark, assessment_id: Str, day: Date) -> Bool {
+  entry.assessment_id == assessment_id and entry.held_on == day
 }
 
 // ## Where a candidate stands on an assessment
@@ -141,26 +142,25 @@ pub type Standing =
 pub fn Standing.can_skip(self) -> Bool { self is :passed(_, _) }
 
 // This is the brief's rule.
-spec fn counts_as(outcome: Outcome, history: [Result], assessment_id: Str, cutoff: Cutoff) -> Bool {
+spec fn counts_as(outcome: Outcome, history: [Mark], assessment_id: Str, cutoff: Cutoff) -> Bool {
   any at in 0..history.size {
     decides(history, assessment_id, at)
-      and history[at].details.outcome == outcome
-      and is_within_limit(history[at].details.held_on, cutoff)
+      and history[at].outcome == outcome
+      and is_within_limit(history[at].held_on, cutoff)
   }
 }
 
 // All that a standing tells the reader. The claims about rankings and openings use this too.
-pub spec fn Standing.fits(self, history: [Result], assessment_id: Str, cutoff: Cutoff) -> Bool {
+pub spec fn Standing.fits(self, history: [Mark], assessment_id: Str, cutoff: Cutoff) -> Bool {
   opaque
 
   has_right_case = (self is :passed(_, _)) == counts_as(:passed, history, assessment_id, cutoff)
     and (self is :failed(_)) == counts_as(:failed, history, assessment_id, cutoff)
-    and (self is :untaken)
-      == every other in history { other.details.assessment_id != assessment_id }
+    and (self is :untaken) == every other in history { other.assessment_id != assessment_id }
 
   has_latest_day = if self is :passed(day, _) | :failed(day) | :out_of_date(day) {
     any at in 0..history.size {
-      decides(history, assessment_id, at) and history[at].details.held_on == day
+      decides(history, assessment_id, at) and history[at].held_on == day
     }
   }
 
@@ -177,7 +177,7 @@ pub spec fn Standing.fits(self, history: [Result], assessment_id: Str, cutoff: C
 pub proof fn only_one_standing_fits(
   a: Standing,
   b: Standing,
-  history: [Result],
+  history: [Mark],
   assessment_id: Str,
   cutoff: Cutoff,
 ) {
@@ -185,14 +185,14 @@ pub proof fn only_one_standing_fits(
   claim a == b
 }
 
-pub fn standing(history: [Result], assessment_id: Str, cutoff: Cutoff) -> Standing {
+pub fn standing(history: [Mark], assessment_id: Str, cutoff: Cutoff) -> Standing {
   claim result.fits(history, assessment_id, cutoff)
 
   // Nobody skips an assessment that they've failed since, or on a pass that hasn't happened yet.
   claim if result is :passed(passed_on, _) {
     passed_on <= cutoff.today and every other in history {
-      if other.details.assessment_id == assessment_id and other.details.outcome is :failed {
-        other.details.held_on <= passed_on
+      if other.assessment_id == assessment_id and other.outcome is :failed {
+        other.held_on <= passed_on
       }
     }
   }
@@ -200,7 +200,7 @@ pub fn standing(history: [Result], assessment_id: Str, cutoff: Cutoff) -> Standi
   // Nor while anyone's last entry for that day is a failure, whoever typed first.
   claim if result is :passed(passed_on, _) {
     every at, entry in history {
-      if is_for(entry, assessment_id, passed_on) and entry.details.outcome is :failed {
+      if is_for(entry, assessment_id, passed_on) and entry.outcome is :failed {
         any later in at + 1..history.size {
           history[later].author_id == entry.author_id
             and is_for(history[later], assessment_id, passed_on)
@@ -210,7 +210,7 @@ pub fn standing(history: [Result], assessment_id: Str, cutoff: Cutoff) -> Standi
   }
 
   found = verdict(history, assessment_id) else return :untaken
-  ResultDetails { outcome, held_on, .. } = history[found.deciding].details
+  Mark { outcome, held_on, .. } = history[found.deciding]
   if not cutoff.admits(held_on) { return :out_of_date(held_on) }
   match outcome {
     :passed => :passed(held_on, cutoff.last_day(held_on).day_number() - cutoff.today.day_number())
@@ -222,10 +222,10 @@ pub fn standing(history: [Result], assessment_id: Str, cutoff: Cutoff) -> Standi
 
 pub type Weight = counts_until(Date) | outweighed | replaced | out_of_date
 
-pub spec fn Weight.fits(self, history: [Result], at: Int, cutoff: Cutoff) -> Bool {
+pub spec fn Weight.fits(self, history: [Mark], at: Int, cutoff: Cutoff) -> Bool {
   opaque
 
-  entry = history.get(at)?.details else return false
+  entry = history.get(at) else return false
   if is_outweighed(history, entry.assessment_id, at) { return self is :outweighed }
   if not decides(history, entry.assessment_id, at) { return self is :replaced }
   if not is_within_limit(entry.held_on, cutoff) { return self is :out_of_date }
@@ -233,17 +233,17 @@ pub spec fn Weight.fits(self, history: [Result], at: Int, cutoff: Cutoff) -> Boo
 }
 
 // It's a pass that stands, and so does a failure.
-spec fn is_outweighed(history: [Result], assessment_id: Str, at: Int) -> Bool {
+spec fn is_outweighed(history: [Mark], assessment_id: Str, at: Int) -> Bool {
   stands(history, assessment_id, at)
-    and history[at].details.outcome is :passed
+    and history[at].outcome is :passed
     and any other in 0..history.size {
-      stands(history, assessment_id, other) and history[other].details.outcome is :failed
+      stands(history, assessment_id, other) and history[other].outcome is :failed
     }
 }
 
 // Gives one for each result. Anyone on the team can make a history long, so this looks for each
 // assessment's verdict only once.
-pub fn weights(history: [Result], cutoff: Cutoff) -> List<Weight> {
+pub fn weights(history: [Mark], cutoff: Cutoff) -> List<Weight> {
   claim result.size == history.size
   claim every at in 0..history.size { result[at].fits(history, at, cutoff) }
 
@@ -251,7 +251,7 @@ pub fn weights(history: [Result], cutoff: Cutoff) -> List<Weight> {
   for at, entry in history {
     invariant every known, kept in verdicts { kept.fits(history, known) }
 
-    id = entry.details.assessment_id
+    id = entry.assessment_id
     if not verdicts.has(id) {
       verdicts[id] = verdict(history, id) else panic("it has this result")
     }
@@ -262,11 +262,11 @@ pub fn weights(history: [Result], cutoff: Cutoff) -> List<Weight> {
   found
 }
 
-fn Verdict.weight_of(self, history: [Result], at: Size, cutoff: Cutoff) -> Weight {
-  proved require at < history.size and @fits(history, history[at].details.assessment_id)
+fn Verdict.weight_of(self, history: [Mark], at: Size, cutoff: Cutoff) -> Weight {
+  proved require at < history.size and @fits(history, history[at].assessment_id)
   claim result.fits(history, at, cutoff)
 
-  ResultDetails { outcome, held_on, .. } = history[at].details
+  Mark { outcome, held_on, .. } = history[at]
   if at == @deciding {
     return if cutoff.admits(held_on) {
       :counts_until(cutoff.last_day(held_on))
@@ -276,9 +276,5 @@ fn Verdict.weight_of(self, history: [Result], at: Size, cutoff: Cutoff) -> Weigh
   }
 
   is_standing_pass = outcome is :passed and @by_author.get(history[at].author_id) == at
-  if is_standing_pass and history[@deciding].details.outcome is :failed {
-    :outweighed
-  } else {
-    :replaced
-  }
+  if is_standing_pass and history[@deciding].outcome is :failed { :outweighed } else { :replaced }
 }

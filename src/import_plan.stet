@@ -3,6 +3,7 @@ import email { Email }
 import time { Date }
 import unicode
 import ./access { Recruiter }
+import ./counting { Mark }
 import ./finalists { Finalist, RowResult }
 import ./fingerprints
 import ./on_record
@@ -248,8 +249,8 @@ fn saved_outcomes(
 
     address = recruiter.contact(db, id).email else continue
     if not people.has(address) { continue }
-    for (_, entry) in access.results(db, id) {
-      saved.add((sitting_of(address, entry.details), entry.details.outcome))
+    for Mark { assessment_id, outcome, held_on, .. } in access.history(db, id) {
+      saved.add((Sitting { address, assessment_id, held_on }, outcome))
     }
   }
 

@@ -3,7 +3,7 @@
 import email { Email }
 import unicode
 import server/private_rows
-import ./counting { Cutoff }
+import ./counting { Cutoff, Mark }
 import ./fingerprints { Fingerprint }
 import ./office
 import ./rows { Consent, Result, ResultDetails }
@@ -14,10 +14,15 @@ pub spec fn results(db: State, candidate_id: Str) -> [((Text, Text), Result)] {
   db.results.entries().filter(((key, _)) => key.0 == candidate_id)
 }
 
-pub spec fn history(db: State, candidate_id: Str) -> [Result] {
+pub spec fn history(db: State, candidate_id: Str) -> [Mark] {
   opaque
 
-  results(db, candidate_id).map(((_, saved)) => saved)
+  results(db, candidate_id).map(((_, saved)) => Mark {
+    author_id: saved.author_id,
+    assessment_id: saved.details.assessment_id,
+    outcome: saved.details.outcome,
+    held_on: saved.details.held_on,
+  })
 }
 
 pub spec fn count_by_author(db: State, candidate_id: Str, author_id: Str) -> Int {

@@ -1,8 +1,8 @@
 // Puts candidates in order of how close they are to an opening.
-import ./counting { Cutoff, Standing }
-import ./rows { Consent, Result }
+import ./counting { Cutoff, Mark, Standing }
+import ./rows { Consent }
 
-pub data Prospect { id: Text, consent: Consent, history: List<Result> }
+pub data Prospect { id: Text, consent: Consent, history: List<Mark> }
 
 // `standings` has one for each of the opening's assessments.
 pub data Ranked { id: Text, consent: Consent, standings: List<Standing> }
@@ -73,7 +73,7 @@ spec fn may_come_before(first: Ranked, second: Ranked) -> Bool {
 
 pub spec fn all_fit(
   standings: [Standing],
-  history: [Result],
+  history: [Mark],
   needed: [Text],
   cutoff: Cutoff,
 ) -> Bool {
@@ -81,7 +81,7 @@ pub spec fn all_fit(
     and every i in 0..needed.size { standings[i].fits(history, needed[i], cutoff) }
 }
 
-pub fn standings_of(history: [Result], needed: [Text], cutoff: Cutoff) -> List<Standing> {
+pub fn standings_of(history: [Mark], needed: [Text], cutoff: Cutoff) -> List<Standing> {
   claim all_fit(result, history, needed, cutoff)
 
   needed.map(id => counting.standing(history, id, cutoff))

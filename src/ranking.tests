@@ -1,5 +1,5 @@
 import ./counting { day, entered }
-import ./rows { Outcome, ResultDetails }
+import ./rows { Outcome }
 
 const a_year = Cutoff { today: day("2027-03-01"), months: 12 }
 const needed_ids: List<Text> = ["coding", "design"]
@@ -65,16 +65,16 @@ fn model_can_skip(sittings: [Sitting], subject: Subject) -> Bool {
   })
 }
 
-fn as_result(sitting: Sitting) -> Result {
+fn as_mark(sitting: Sitting) -> Mark {
   held_on = a_year.today.plus_days(-sitting.age.days) else never
-  details = ResultDetails { assessment_id: sitting.subject.name, outcome: sitting.outcome, held_on }
-  Result { author_id: sitting.author.name, details }
+  Sitting { subject, outcome, author, .. } = sitting
+  Mark { author_id: author.name, assessment_id: subject.name, outcome, held_on }
 }
 
 test "the ranking agrees with a plain model" (people: List<(Consent, List<Sitting>)>) {
   var prospects = List<Prospect>(), expected = Map<Text, List<Bool>>()
   for i, (consent, sittings) in people {
-    prospects.push(Prospect { id: "{i}", consent, history: sittings.map(as_result) })
+    prospects.push(Prospect { id: "{i}", consent, history: sittings.map(as_mark) })
     if consent is not :declined {
       expected["{i}"] = [model_can_skip(sittings, :coding), model_can_skip(sittings, :design)]
     }

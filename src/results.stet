@@ -68,9 +68,10 @@ export query my_newest(user: User, db: State, now: Now) -> List<ListedResult> {
 
   mine = db.results.all_with_key(it => it.author, user.id).keys()
   newest_first = mine.sorted_by(key => key.1[..]).reversed()
-  newest_first[..min(newest_count, newest_first.size)].map(((candidate_id, id)) => {
-    as_entered(db, user, now, candidate_id).first_where(entry => entry.shown.id == id)
-      else panic("the key came from this table")
+  newest_first[..min(newest_count, newest_first.size)].map(key => {
+    at = access.result_keys(db, key.0).find(key) else panic("the key came from this table")
+    weights = counting.weights(access.history(db, key.0), db.cutoff(now))
+    listing(db, user, key, weights[at])
   })
 }
 
@@ -85,19 +86,25 @@ fn as_entered(db: State, user: User, now: Moment, candidate_id: Str) -> List<Lis
 
   weights = counting.weights(access.history(db, candidate_id), db.cutoff(now))
   var listed = List<ListedResult>()
-  for at, ((_, id), saved) in access.results(db, candidate_id) {
-    listed.push(ListedResult {
-      shown: ShownResult { candidate_id, id, details: saved.details },
-      candidate: access.candidate(db, candidate_id).name,
-      assessment: access.assessment(db, saved.details.assessment_id).details.name,
-      author: account.name_of(db, saved.author_id),
-      weight: weights[at],
-      may_edit: access.result_refusal(user, saved, :update) is none,
-      may_delete: access.result_refusal(user, saved, :delete) is none,
-    })
+  for at, key in access.result_keys(db, candidate_id) {
+    listed.push(listing(db, user, key, weights[at]))
   }
 
   listed
+}
+
+fn listing(db: State, user: User, key: (Text, Text), weight: Weight) -> ListedResult {
+  (candidate_id, id) = key
+  saved = db.results.get(key) else panic("the key came from this table")
+  ListedResult {
+    shown: ShownResult { candidate_id, id, details: saved.details },
+    candidate: access.candidate(db, candidate_id).name,
+    assessment: access.assessment(db, saved.details.assessment_id).details.name,
+    author: account.name_of(db, saved.author_id),
+    weight,
+    may_edit: access.result_refusal(user, saved, :update) is none,
+    may_delete: access.result_refusal(user, saved, :delete) is none,
+  }
 }
 
 export mutation record(
