@@ -68,9 +68,9 @@ pub view OpenForm(is_recruiter: Bool) {
 
 // ## Following the book
 // Each of these asks for its subject itself, so that its form shows someone else's changes to that,
-// and says if it has gone.
+// and says if it has gone. They're lazy, or every screen would wait for all of the forms' code.
 
-view NewResult(opened: Profile, assessment_id: Str) {
+lazy view NewResult(opened: Profile, assessment_id: Str) {
   live latest = Server.candidates.profile(opened.id)
 
   <NewResultDialog
@@ -81,7 +81,7 @@ view NewResult(opened: Profile, assessment_id: Str) {
   />
 }
 
-view EditResult(opened: ShownResult) {
+lazy view EditResult(opened: ShownResult) {
   live listed = Server.results.of_candidate(opened.candidate_id)
   live latest = (@listed else []).first_where(it => it.shown.id == opened.id)?.shown
 
@@ -92,7 +92,7 @@ view EditResult(opened: ShownResult) {
   />
 }
 
-view NewOffer(opened: Profile, opening_id: Str) {
+lazy view NewOffer(opened: Profile, opening_id: Str) {
   live latest = Server.candidates.profile(opened.id)
 
   <NewOfferDialog
@@ -103,7 +103,7 @@ view NewOffer(opened: Profile, opening_id: Str) {
   />
 }
 
-view EditOffer(opened: ShownOffer) {
+lazy view EditOffer(opened: ShownOffer) {
   live listed = Server.offers.list()
   live latest = (@listed else []).first_where(
     it => it.candidate_id == opened.candidate_id and it.opening_id == opened.opening_id
@@ -116,7 +116,7 @@ view EditOffer(opened: ShownOffer) {
   />
 }
 
-view EditAssessment(opened: ListedAssessment) {
+lazy view EditAssessment(opened: ListedAssessment) {
   live listed = Server.assessments.list()
   live latest = (@listed else []).first_where(it => it.id == opened.id)
 
@@ -127,7 +127,7 @@ view EditAssessment(opened: ListedAssessment) {
   />
 }
 
-view EditCandidate(opened: PrivateFile) {
+lazy view EditCandidate(opened: PrivateFile) {
   live latest = Server.candidates.private_file(opened.id)
 
   <CandidateDialog
@@ -137,7 +137,7 @@ view EditCandidate(opened: PrivateFile) {
   />
 }
 
-view EditOpening(opened: ShownOpening) {
+lazy view EditOpening(opened: ShownOpening) {
   live latest = Server.openings.one(opened.id)
 
   <OpeningDialog
