@@ -1,7 +1,7 @@
 # Notes
 
 ## Open questions
-- **Should an interviewer's download have contact details, answers or suggestions?** Everyone on the team gets the Download button, but only the recruiter may see those. That rule was kept, so an interviewer's file has just the people in the opening, with `email`, `phone` and `answer` blank.
+- **Should a corrected result stay out when its person or its assessment is added again?** An import skips what an earlier one added to the same entry, for the same assessment. So if Olga's address is changed in the book and not in the sheet, importing that adds a second Olga with the old pass, unless one of them has declined. A deleted result also comes back if its assessment is deleted and then added again, since nothing may refer to an assessment that's gone.
 
 ## Rules that always hold
 
@@ -46,12 +46,13 @@
 - A preview saves nothing. An import saves exactly what its preview showed, or nothing, and a file with any problem can't be imported.
 - Importing the same file straight afterwards changes nothing.
 - No import undoes a refusal, edits or deletes a saved result, or lets a pass hide a failure of the same day.
-- No import brings back an imported result that was corrected or deleted. The book remembers the assessment, day and outcome of each result that an import adds to an entry, until that entry is erased or that assessment is deleted.
+- No import brings back to an entry an imported result that was corrected or deleted. The book remembers the assessment, day and outcome of each result that an import adds to an entry, until that entry is erased or that assessment is deleted.
 - No import adds someone who can be suggested under the name of an entry that was already Declined.
 - Someone whose address is already in the book keeps their details. Rows for a remembered address that no entry has are skipped.
 
 ### Downloading an opening's list
 - The file agrees with the opening's page, as it is at that moment for the person who downloads it: the same people, once each, in the same order, with the same assessments left.
+- An interviewer's file has no contact details, answers or suggestions.
 - Downloading changes nothing in the book.
 - Nothing that was typed into the book runs as a formula when the file is opened.
 

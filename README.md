@@ -4,7 +4,7 @@ A lone recruiter's book of past finalists. Each opening lists the assessments th
 
 [NOTES.md](NOTES.md) has the rules.
 
-Someone who declined is recognized by their email address, even after they're erased or it's edited off their entry. **With no address, or a different one, they can't be recognized,** and a new entry for them is suggested. The address is kept as a SHA-256 hash, which can't be read back, though the recruiter or anyone with the data folder can test a guess.
+Someone who declined is recognized by their email address, even after they're erased or it's edited off their entry. **With no address, or a different one, they can't be recognized,** and a new entry for them is suggested, though an import also stops at the name of an entry that's Declined. The address is kept as a SHA-256 hash, which can't be read back, though the recruiter or anyone with the data folder can test a guess.
 
 A result or an offer that's dated before 1 January 2000 is refused, as a mistyped year. **A slip to a later year isn't noticed,** such as 2007 for 2027, so a failure with that date would still give way to an earlier pass.
 
@@ -65,7 +65,7 @@ These are proved of the server. What the page draws is only tested.
 **What an import does** (src/imports.stet, src/import_plan.stet)
 - It leaves every saved result, every saved refusal and the details of everyone in the book as they were, and adds nobody under a remembered address.
 - Someone whom it adds is Declined if an entry with their name already was, and isn't made Declined beside one that wasn't. That the problem is listed at the right row, and for nobody else, is only tested.
-- It remembers each result that it adds, and adds none to an entry for which that assessment, day and outcome are remembered.
+- It remembers each result that it adds, and adds none to an entry for which that assessment, day and outcome are remembered. That it remembers no others is only tested.
 - It adds no pass for which that candidate has a failure on the same assessment and day, whether that was in the book or is added with it.
 - It's saved only if a fresh preview finds no problem, and has the same hash as the one that was confirmed. It then adds as many results as that preview shows, and as many people and results as it reports. That a different file or preview has a different hash is only tested.
 - The rule for skipping a result is the one in NOTES.md. Applying it to the right rows, saving all the others, and the reason that's shown are only tested.

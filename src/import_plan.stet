@@ -43,7 +43,7 @@ pub spec fn Person.fits(self, db: State, address: Email) -> Bool {
   }
 }
 
-// Someone new has declined exactly if everyone in the book with their name has.
+// Someone new and each entry with their name have both declined, or neither has.
 pub spec fn Person.agrees_with_namesakes(self, db: State) -> Bool {
   @entry_id is not none or every id: Text {
     if db.candidates.row(id) is some(known)
