@@ -1,8 +1,5 @@
 # Notes
 
-## Open questions
-- **Should a corrected result stay out when its person or its assessment is added again?** An import skips what an earlier one added to the same entry, for the same assessment. So if Olga's address is changed in the book and not in the sheet, importing that adds a second Olga with the old pass, unless one of them has declined. A deleted result also comes back if its assessment is deleted and then added again, since nothing may refer to an assessment that's gone.
-
 ## Rules that always hold
 
 ### Who sees and does what
