@@ -6,7 +6,7 @@ import server/scenarios {
   Checkpoint, TestClient, anonymous, as_user, becomes_true, last_as_reply, start,
 }
 import ./main { play }
-import ./people { id_of, invited, send_invitation, team_names }
+import ./people { account_id_of, invited, send_invitation, team_names }
 
 // Returns the code in the newest mail to them, which starts with that or with a link that ends in
 // it.
@@ -105,7 +105,7 @@ test "someone who is invited or disabled holds their name, until their invitatio
         and e.message == name_is_taken
     }
 
-    rita.send(Server.people.withdraw(id_of(rita, "vic")))
+    rita.send(Server.people.withdraw(account_id_of(rita, "vic")))
     set_name(bo, "Vic")
     expect team_names(rita) == ["Recruiter", "Vic", "ann"]
   })

@@ -1,9 +1,11 @@
 // The Download button on an opening's page.
 import test_tabs { BrowserTab, css }
 import server/scenarios { anonymous, wait }
-import ./downloads { book_of_four, close_backend, first_file, header, lines_of, pick_up }
+import ./downloads {
+  book_of_four, close_backend, download_of_four, download_header, lines_of, pick_up,
+}
 import ./fixtures { add_candidate, note_answer }
-import ./imports { id_of }
+import ./imports { candidate_id_of }
 import ./main { play }
 import ./people { invited }
 
@@ -17,15 +19,15 @@ fn download(tab: BrowserTab) -> List<Text> {
   lines_of(tab.downloads()[earlier].text())
 }
 
-fn names_in(lines: [Text]) -> List<Text> { lines[1..].map(line => Text(line.cut(';').0)) }
+fn names_in_file(lines: [Text]) -> List<Text> { lines[1..].map(line => Text(line.cut(';').0)) }
 
-fn names_on(tab: BrowserTab) -> List<Text> { tab.texts(css(".people-rows .who a")) }
+fn names_on_page(tab: BrowserTab) -> List<Text> { tab.texts(css(".people-rows .who a")) }
 
 test "Download saves a file that's named for the opening and today, with one byte-order mark" {
   play(() => {
     book = book_of_four()
     tab = book.rita.open_tab("/openings/{book.backend}")
-    expect download(tab) == first_file
+    expect download(tab) == download_of_four
     expect tab.downloads()[0].name == "Backend 2027-03-01.csv"
     expect tab.downloads()[0].body.starts_with(concat([[0xef, 0xbb, 0xbf], "name;"]))
   })
@@ -39,12 +41,12 @@ test "from the second page, the file has all three pages in their order" {
     var shown = List<Text>()
     for page in 1..=3 {
       tab.visit("/openings/{book.backend}?page={page}")
-      shown.append(names_on(tab))
+      shown.append(names_on_page(tab))
     }
 
     tab.click(css("nav button", text: "2"))
-    expect names_on(tab) == shown[10..20]
-    expect names_in(download(tab)) == shown
+    expect names_on_page(tab) == shown[10..20]
+    expect names_in_file(download(tab)) == shown
     expect shown.size == 28 and shown[0] == "Maria Souza"
   })
 }
@@ -53,9 +55,9 @@ test "each press gets the book as it is then" {
   play(() => {
     book = book_of_four()
     tab = book.rita.open_tab("/openings/{book.backend}")
-    expect download(tab) == first_file
-    note_answer(book, id_of(book, "Maria Souza"), :declined)
-    expect download(tab) == [header, first_file[2], first_file[3]]
+    expect download(tab) == download_of_four
+    note_answer(book, candidate_id_of(book, "Maria Souza"), :declined)
+    expect download(tab) == [download_header, download_of_four[2], download_of_four[3]]
   })
 }
 
@@ -67,8 +69,8 @@ test "everyone on the team can download an opening, open or closed, and gets who
     if is_closed { close_backend(book) }
     tab = reader.open_tab("/openings/{book.backend}")
     suggested = if reader == book.rita and not is_closed { ", Maria Souza" } else { "" }
-    expect names_on(tab).join(", ") == "João Lima, Bia Reis{suggested}"
-    expect names_in(download(tab)) == names_on(tab)
+    expect names_on_page(tab).join(", ") == "João Lima, Bia Reis{suggested}"
+    expect names_in_file(download(tab)) == names_on_page(tab)
   })
 }
 
@@ -79,7 +81,7 @@ test "a lost reply still gives one file" {
     tab.set_network(:lost_reply(1), only: "downloads")
     tab.click("Download")
     wait(1m)
-    expect tab.downloads().map(file => lines_of(file.text())) == [first_file]
+    expect tab.downloads().map(file => lines_of(file.text())) == [download_of_four]
   })
 }
 

@@ -5,7 +5,7 @@ import ./age_limit
 import ./assessments
 import ./candidates { CandidateDetails }
 import ./fixtures { Book, add_candidate, note_answer, private_file, record_result }
-import ./imports { id_of, previewed, small_book }
+import ./imports { candidate_id_of, previewed, small_book }
 import ./main { play }
 import ./offers { terms }
 import ./people { invited }
@@ -38,7 +38,7 @@ fn add_person(book: Book, name: Name, address: Str) -> Text {
 }
 
 fn edit_person(book: Book, old_name: Str, name: Name, phone: Line) {
-  saved = private_file(book, id_of(book, old_name))
+  saved = private_file(book, candidate_id_of(book, old_name))
   change = Edit.of(saved.details, CandidateDetails { ..saved.details, name, phone })
   _ = book.rita.send(Server.candidates.update(saved.id, change))
 }
@@ -50,7 +50,7 @@ fn rename_coding(book: Book, name: Name) {
 }
 
 pub fn pick_up(book: Book, name: Str) {
-  book.rita.send(Server.pipeline.pick_up(id_of(book, name), book.backend))
+  book.rita.send(Server.pipeline.pick_up(candidate_id_of(book, name), book.backend))
 }
 
 pub fn close_backend(book: Book) {
@@ -69,10 +69,10 @@ fn lines_for(reader: TestClient, book: Book) -> List<Text> {
   lines_of(downloaded(reader, book).text)
 }
 
-pub const header = "name;email;phone;answer;status;left;Screening;Coding"
+pub const download_header = "name;email;phone;answer;status;left;Screening;Coding"
 
-pub const first_file: List<Text> = [
-  header,
+pub const download_of_four: List<Text> = [
+  download_header,
   "Maria Souza;maria@example.com;;Agreed;Suggested;0;Passed 05/11/2026;Passed 03/02/2027",
   "João Lima;joao@example.com;;Not asked;Suggested;1;Passed 10/01/2027;Failed 20/01/2027",
   "Bia Reis;;;Not asked;Suggested;2;Too old 28/02/2026;Not taken",
@@ -84,7 +84,7 @@ test "the file has the suggestions, for Excel in Brazil, and the book is as it w
     before = stored_rows()
     file = downloaded(book.rita, book)
     expect file.file_name == "Backend 2027-03-01.csv"
-    expect file.text.replace("\"", "") == "\u{feff}{first_file.join("\r\n")}\r\n"
+    expect file.text.replace("\"", "") == "\u{feff}{download_of_four.join("\r\n")}\r\n"
     expect stored_rows() == before
   })
 }
@@ -93,18 +93,18 @@ test "those in the opening come first, and are all that a closed one has" {
   play(() => {
     book = book_of_four()
     for name in ["João Lima", "Bia Reis"] { pick_up(book, name) }
-    book.rita.send(Server.pipeline.stop(id_of(book, "João Lima"), book.backend))
-    note_answer(book, id_of(book, "João Lima"), :declined)
+    book.rita.send(Server.pipeline.stop(candidate_id_of(book, "João Lima"), book.backend))
+    note_answer(book, candidate_id_of(book, "João Lima"), :declined)
     expect lines_for(book.rita, book) == [
-      header,
+      download_header,
       "Bia Reis;;;Not asked;Interviewing;2;Too old 28/02/2026;Not taken",
       "João Lima;joao@example.com;;Declined;Stopped;1;Passed 10/01/2027;Failed 20/01/2027",
-      first_file[1],
+      download_of_four[1],
     ]
 
     close_backend(book)
     expect lines_for(book.rita, book) == [
-      header,
+      download_header,
       "João Lima;joao@example.com;;Declined;Opening closed;1;Passed 10/01/2027;Failed 20/01/2027",
       "Bia Reis;;;Not asked;Opening closed;2;Too old 28/02/2026;Not taken",
     ]
@@ -130,8 +130,10 @@ test "the file follows the age limit, and the order of the opening's assessments
 test "someone who was hired isn't suggested in the file" {
   play(() => {
     book = book_of_four()
-    book.rita.send(Server.offers.record(id_of(book, "Maria Souza"), book.backend, terms(:accepted)))
-    expect lines_for(book.rita, book) == [header, first_file[2], first_file[3]]
+    book.rita.send(
+      Server.offers.record(candidate_id_of(book, "Maria Souza"), book.backend, terms(:accepted))
+    )
+    expect lines_for(book.rita, book) == [download_header, download_of_four[2], download_of_four[3]]
   })
 }
 
@@ -205,7 +207,7 @@ test "with no candidates the file is its header, and a visitor gets none" {
   play(() => {
     (book, (ann, _)) = (small_book(), invited("ann"))
     for reader in [copy book.rita, ann] {
-      expect downloaded(reader, book).text == "\u{feff}{header}\r\n"
+      expect downloaded(reader, book).text == "\u{feff}{download_header}\r\n"
     }
 
     expect anonymous().post_call(Server.downloads.of_opening(book.backend)).status() == 401
@@ -216,13 +218,13 @@ test "with no candidates the file is its header, and a visitor gets none" {
 test "an interviewer's file has no suggestions, contact details or answers" {
   play(() => {
     (book, (ann, _)) = (book_of_four(), invited("ann"))
-    expect lines_for(ann, book) == [header]
+    expect lines_for(ann, book) == [download_header]
 
     edit_person(book, "João Lima", "João Lima", "11912345678")
     for name in ["João Lima", "Bia Reis"] { pick_up(book, name) }
-    note_answer(book, id_of(book, "João Lima"), :declined)
+    note_answer(book, candidate_id_of(book, "João Lima"), :declined)
     expect lines_for(ann, book) == [
-      header,
+      download_header,
       "João Lima;;;;Interviewing;1;Passed 10/01/2027;Failed 20/01/2027",
       "Bia Reis;;;;Interviewing;2;Too old 28/02/2026;Not taken",
     ]

@@ -5,18 +5,20 @@ import ./assessments
 import ./candidates { erase_entry }
 import ./counting { taken }
 import ./fixtures { Book, add_assessment, add_opening, record_result }
-import ./imports { header, id_of, import_file, previewed, results_of, small_book }
+import ./imports { import_header, candidate_id_of, import_file, previewed, results_of, small_book }
 import ./main { play }
 import ./results { latest_result }
 import ./suggestions { suggested }
 
 with scenarios
 
-const olgas_file = "{header}\nOlga,olga@example.com,,Coding,passed,01/12/2026"
+const olgas_file = "{import_header}\nOlga,olga@example.com,,Coding,passed,01/12/2026"
 const longer_file = "{olgas_file}\nOtto,otto@example.com,,Coding,passed,02/12/2026"
 
 fn delete_latest(book: Book, name: Str) {
-  book.rita.send(Server.results.delete(Seen.of(latest_result(book.rita, id_of(book, name)))))
+  book.rita.send(
+    Server.results.delete(Seen.of(latest_result(book.rita, candidate_id_of(book, name))))
+  )
 }
 
 test "a sheet doesn't bring back a pass that was corrected or deleted, until its person is erased" {
@@ -24,7 +26,7 @@ test "a sheet doesn't bring back a pass that was corrected or deleted, until its
     book = small_book()
     (rita, opening) = (copy book.rita, add_opening(book.rita, "Platform", [book.coding]))
     _ = import_file(rita, olgas_file)
-    pass = latest_result(rita, id_of(book, "Olga"))
+    pass = latest_result(rita, candidate_id_of(book, "Olga"))
     correction = Edit.of(pass.details, taken(book.coding, :passed, "2025-12-01"))
     _ = rita.send(Server.results.update(pass.candidate_id, pass.id, correction))
     kill()
@@ -40,10 +42,10 @@ test "a sheet doesn't bring back a pass that was corrected or deleted, until its
       == ["0 to add", "2 imported_before", "3 imported_before"]
     _ = import_file(rita, longer_file)
     expect suggested(book, opening) == ["Olga 1", "Otto 1"]
-    record_result(rita, id_of(book, "Otto"), book.coding, :passed, "2026-12-02")
+    record_result(rita, candidate_id_of(book, "Otto"), book.coding, :passed, "2026-12-02")
     expect suggested(book, opening) == ["Otto 0", "Olga 1"]
 
-    erase_entry(book, id_of(book, "Olga"))
+    erase_entry(book, candidate_id_of(book, "Olga"))
     expect stored_rows("imported_results").size == 1
     expect previewed(book, longer_file) == ["Olga: new", "Otto: Otto", "1 to add", "3 in_the_book"]
     _ = import_file(rita, longer_file)

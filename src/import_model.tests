@@ -6,7 +6,9 @@ import server/scenarios { TestClient, kill, start, wait }
 import ./candidates { add_reachable, erase_after_declining, erase_entry, set_address }
 import ./counting { day }
 import ./fixtures { Book, note_answer, private_file, record_result }
-import ./imports { Imported, header, id_of, import_file, previewed, saved_rows, small_book }
+import ./imports {
+  Imported, import_header, candidate_id_of, import_file, previewed, saved_rows, small_book,
+}
 import ./main { play }
 import ./people { invited }
 import ./results
@@ -168,7 +170,7 @@ test "an import saves what it previewed, as a plain model says, and a second cha
     for who in Who.all { set_up(book, ann, model, who) }
     wait(24h)
 
-    (file, before) = (header + lines.map(line => line.text()).join(""), saved_rows())
+    (file, before) = (import_header + lines.map(line => line.text()).join(""), saved_rows())
     expect previewed(book, file) == model.preview() and saved_rows() == before
     expect import_file(book.rita, file) == model.counts()
     for who in Who.all { expect_saved(book, model, who) }
@@ -224,7 +226,7 @@ fn Ledger.preview(self) -> List<Text> {
   shown
 }
 
-const bo_alone = "{header}\nbo,bo@example.com,,,,"
+const bo_alone = "{import_header}\nbo,bo@example.com,,,,"
 
 fn Ledger.file(self) -> Text {
   bo_alone + @rows.map(taken => Line { who: :bo, said: :unasked, taken }.text()).join("")
@@ -236,7 +238,7 @@ fn Taken.details(self, book: Book) -> ResultDetails {
 
 // This takes the step on the server too.
 fn Ledger.take_step(edit self, book: Book, step: Step) {
-  (rita, bo) = (copy book.rita, id_of(book, "bo"))
+  (rita, bo) = (copy book.rita, candidate_id_of(book, "bo"))
   saved =
     rita.send(Server.results.of_candidate(bo)).map(it => copy it.shown).sorted_by(it => it.id[..])
   expect saved.map(it => copy it.details) == @in_book.map(taken => taken.details(book))

@@ -6,7 +6,10 @@ import ./candidates { add_reachable, set_address }
 import ./counting { day }
 import ./fixtures { add_candidate, note_answer, private_file }
 import ./import_plan
-import ./imports { csv_file, header, id_of, import_file, names_in, previewed, seal_of, small_book }
+import ./imports {
+  csv_file, import_header, candidate_id_of, import_file, candidate_names, previewed, seal_of,
+  small_book,
+}
 import ./main { play }
 import ./rows { Answer, Candidate, Consent, Contact, Name }
 import ./sheet { described }
@@ -23,14 +26,14 @@ fn declined_in_file(row: Int, name: Str) -> Text {
   "{row} name: The book has a “{name}” who hasn't declined further contact, and this one has. {advice}"
 }
 
-const marias_file = "{header}\nMaria Souza,maria@example.com,agreed,,,"
+const marias_file = "{import_header}\nMaria Souza,maria@example.com,agreed,,,"
 
 test "an old sheet doesn't bring back someone who declined after their address was changed"
     with scenarios {
   play(() => {
     book = small_book()
     _ = import_file(book.rita, marias_file)
-    maria = id_of(book, "Maria Souza")
+    maria = candidate_id_of(book, "Maria Souza")
     set_address(book, maria, "maria2@example.com")
     name = each("Maria Souza", "MARIA SOUZA")
     file = marias_file.replace("Maria Souza", name)
@@ -42,7 +45,7 @@ test "an old sheet doesn't bring back someone who declined after their address w
 
     _ = import_file(book.rita, file.replace("maria@", "maria2@"))
     expect private_file(book, maria).answer.consent is :declined
-    expect names_in(book) == ["Maria Souza"] and suggested(book, book.backend).is_empty()
+    expect candidate_names(book) == ["Maria Souza"] and suggested(book, book.backend).is_empty()
   })
 }
 
@@ -50,7 +53,7 @@ test "a row for a remembered address is only skipped, whoever has its name" with
   play(() => {
     book = small_book()
     _ = import_file(book.rita, marias_file)
-    maria = id_of(book, "Maria Souza")
+    maria = candidate_id_of(book, "Maria Souza")
     note_answer(book, maria, :declined)
     set_address(book, maria, "maria2@example.com")
     expect previewed(book, marias_file) == ["0 to add", "2 remembered_address"]
@@ -60,11 +63,11 @@ test "a row for a remembered address is only skipped, whoever has its name" with
 test "an imported refusal doesn't miss someone who is in the book with no address" with scenarios {
   play(() => {
     book = small_book()
-    (bia, file) = (add_candidate(book, "Bia"), "{header}\nBia,bia@example.com,declined,,,")
+    (bia, file) = (add_candidate(book, "Bia"), "{import_header}\nBia,bia@example.com,declined,,,")
     expect previewed(book, file) == [declined_in_file(2, "Bia")]
     set_address(book, bia, "bia@example.com")
     _ = import_file(book.rita, file)
-    expect names_in(book) == ["Bia"] and private_file(book, bia).answer.consent is :declined
+    expect candidate_names(book) == ["Bia"] and private_file(book, bia).answer.consent is :declined
   })
 }
 
@@ -75,7 +78,7 @@ test "a namesake of someone who declined is one problem, until they're added by 
     first = add_reachable(book, "José Silva", "jose1@example.com")
     note_answer(book, first, :declined)
     file = """
-      {header}
+      {import_header}
       José Silva,jose2@example.com,,Coding,passed,05/11/2026
       José Silva,jose2@example.com,agreed,,,
       """

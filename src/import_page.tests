@@ -5,7 +5,9 @@ import server/scenarios { wait }
 import ./account { signed_in }
 import ./candidates { add_reachable, erase_after_declining }
 import ./fixtures { Book, add_candidate, note_answer, record_result }
-import ./imports { faulty_file, file_a, id_of, import_file, names_in, saved_rows, small_book }
+import ./imports {
+  faulty_file, sound_file, candidate_id_of, import_file, candidate_names, saved_rows, small_book,
+}
 import ./main { play }
 import ./people { invited }
 import ./results { latest_result }
@@ -36,7 +38,7 @@ fn cells(tab: BrowserTab, title: Str) -> List<Text> {
 test "the recruiter previews a file, cancels, and then imports it" {
   play(() => {
     book = small_book()
-    tab = previewing(book, file_a)
+    tab = previewing(book, sound_file)
     expect figures(tab) == "3 0 2 4 0 0"
     expect cells(tab, "New people") == [
       "Maria Souza", "maria@example.com", "João Lima", "joao@example.com", "Bia Reis",
@@ -46,12 +48,12 @@ test "the recruiter previews a file, cancels, and then imports it" {
       == ["Maria Souza", "maria@example.com", "Agreed", "João Lima", "joao@example.com", "Declined"]
 
     tab.click("Cancel")
-    expect names_in(book).is_empty() and not tab.is_visible("Confirm import")
-    choose(tab, file_a)
+    expect candidate_names(book).is_empty() and not tab.is_visible("Confirm import")
+    choose(tab, sound_file)
     tab.click("Confirm import")
     expect tab.has_text(css(".alert"), "Added 3 people and 4 results, and changed 2 answers.")
 
-    choose(tab, file_a)
+    choose(tab, sound_file)
     expect figures(tab) == "0 3 0 0 4 0"
     expect cells(tab, "Skipped")[..3] == ["2", "Maria Souza", "Result: the book already has it."]
     tab.visit("/openings/{book.backend}")
@@ -67,7 +69,7 @@ test "a preview shows the name that someone has in the book, and the rows that a
     book = small_book()
     note_answer(book, add_reachable(book, "Maria S.", "maria@example.com"), :declined)
     erase_after_declining(book, "joao@example.com")
-    tab = previewing(book, file_a)
+    tab = previewing(book, sound_file)
     expect figures(tab) == "1 1 0 3 0 2"
     expect cells(tab, "New people") == ["Bia Reis", "bia@example.com"]
     expect cells(tab, "Already in the book") == ["Maria Souza", "maria@example.com", "Maria S."]
@@ -79,11 +81,11 @@ test "a preview shows the name that someone has in the book, and the rows that a
 test "a preview says that a result was imported before, once it's no longer in the book" {
   play(() => {
     book = small_book()
-    _ = import_file(book.rita, file_a)
+    _ = import_file(book.rita, sound_file)
     book.rita.send(
-      Server.results.delete(Seen.of(latest_result(book.rita, id_of(book, "Bia Reis"))))
+      Server.results.delete(Seen.of(latest_result(book.rita, candidate_id_of(book, "Bia Reis"))))
     )
-    tab = previewing(book, file_a)
+    tab = previewing(book, sound_file)
     expect figures(tab) == "0 3 0 0 4 0"
     expect cells(tab, "Skipped")[9..]
       == ["6", "Bia Reis", "Result: it was imported before, and then corrected or deleted."]
@@ -117,7 +119,7 @@ test "a file's problems are listed, and it can't be imported until they're corre
     choose(tab, "name,email" + "\nAna,".repeat(103))
     expect tab.has_text(css(".alert"), "it has 103 problems")
     expect tab.count(css(".problems strong")) == 100 and tab.is_visible("And 3 more.")
-    choose(tab, file_a)
+    choose(tab, sound_file)
     expect tab.is_visible("Confirm import") and tab.count(css(".problems")) == 0
   })
 }
@@ -138,7 +140,7 @@ test "confirming saves nothing if the preview would differ, and other changes do
     (book, (ann, _)) = (small_book(), invited("ann"))
     (maria, zeca) =
       (add_reachable(book, "Maria Souza", "maria@example.com"), add_candidate(book, "Zeca"))
-    tab = previewing(book, file_a)
+    tab = previewing(book, sound_file)
     expect figures(tab) == "2 1 2 4 0 0"
     record_result(ann, maria, book.screening, :passed, "2026-11-05")
     wait(5s)
@@ -161,11 +163,12 @@ test "confirming saves nothing if the preview would differ, and other changes do
 test "an import whose reply is lost is saved once, and still says what it added" {
   play(() => {
     book = small_book()
-    tab = previewing(book, file_a)
+    tab = previewing(book, sound_file)
     tab.set_network(each(:lost_reply(1), :late_request(5s), :repeat(5s)))
     tab.click("Confirm import")
     wait(2m)
-    expect tab.has_text(css(".alert"), "Added 3 people and 4 results") and names_in(book).size == 3
+    expect tab.has_text(css(".alert"), "Added 3 people and 4 results")
+      and candidate_names(book).size == 3
   })
 }
 

@@ -13,9 +13,9 @@ import ./consent
 
 with scenarios
 
-pub const header = "name,email,answer,assessment,outcome,date"
+pub const import_header = "name,email,answer,assessment,outcome,date"
 
-pub const file_a = """
+pub const sound_file = """
   name,email,answer,assessment,outcome,date
   Maria Souza,maria@example.com,agreed,Screening,passed,2026-11-05
   Maria Souza,MARIA@example.com,,coding,Passed,03/02/2027
@@ -54,7 +54,7 @@ pub fn previewed(book: Book, file: [u8]) -> List<Text> {
 test "a preview says who is new, and whose answer changes, and saves nothing" {
   play(() => {
     book = small_book()
-    expect previewed(book, file_a)
+    expect previewed(book, sound_file)
       == ["Maria Souza: new, agreed", "João Lima: new, declined", "Bia Reis: new", "4 to add"]
     expect book.rita.send(Server.candidates.list()).is_empty()
   })
@@ -68,11 +68,11 @@ test "a preview skips an address that was edited off a declined entry, as it doe
     note_answer(book, bia, :declined)
     set_address(book, bia, "")
     skipped = [4, 5, 6].map(row => "{row} remembered_address")
-    expect previewed(book, file_a) == ["Maria Souza: new, agreed", "2 to add"] + skipped
+    expect previewed(book, sound_file) == ["Maria Souza: new, agreed", "2 to add"] + skipped
 
     // An entry that has a remembered address is in the book like any other.
     _ = add_reachable(book, "J. Lima", "joao@example.com")
-    expect previewed(book, file_a)
+    expect previewed(book, sound_file)
       == ["Maria Souza: new, agreed", "João Lima: J. Lima", "3 to add", "6 remembered_address"]
   })
 }
@@ -91,7 +91,7 @@ test "a preview gives the reason for each result that it skips" {
       "failed,03/01/2027",
     ]
 
-    file = header + results.map(it => "\nMaria,maria@example.com,,Coding,{it}").join("")
+    file = import_header + results.map(it => "\nMaria,maria@example.com,,Coding,{it}").join("")
     expect previewed(book, file) == [
       "Maria: Maria",
       "1 to add",
@@ -126,7 +126,7 @@ test "one preview lists a problem for each faulty row" {
       "8 name: Row 2 has this address with another name, “Maria Souza”.",
     ]
 
-    expect previewed(book, file_a.replace("answer", "anwser"))
+    expect previewed(book, sound_file.replace("answer", "anwser"))
       == ["1 anwser: An import has no such column."]
   })
 }
@@ -152,18 +152,18 @@ pub fn import_file(rita: TestClient, file: [u8]) -> Imported {
   rita.send(Server.imports.save(csv_file(file), seal_of(rita, file)))
 }
 
-pub fn names_in(book: Book) -> List<Text> {
+pub fn candidate_names(book: Book) -> List<Text> {
   book.rita.send(Server.candidates.list()).map(it => copy it.profile.name)
 }
 
-pub fn id_of(book: Book, name: Str) -> Text {
+pub fn candidate_id_of(book: Book, name: Str) -> Text {
   listed = book.rita.send(Server.candidates.list()).first_where(it => it.profile.name == name)
   listed?.profile.id else panic("they aren't in the book")
 }
 
 // Each of their results, the latest first.
 pub fn results_of(book: Book, name: Str) -> List<Text> {
-  book.rita.send(Server.results.of_candidate(id_of(book, name))).map(it => {
+  book.rita.send(Server.results.of_candidate(candidate_id_of(book, name))).map(it => {
     "{it.assessment} {it.shown.details.outcome.name} {it.shown.details.held_on}"
   })
 }
@@ -176,24 +176,24 @@ pub fn saved_rows() -> List<List<StoredRow>> {
   tables.map(name => stored_rows(name))
 }
 
-fn expect_a_is_imported(book: Book) {
+fn expect_sound_file_is_imported(book: Book) {
   shortlist = book.rita.send(Server.suggestions.for_opening(book.backend, 1)) else never
   expect suggested(book, book.backend) == ["Maria Souza 0", "Bia Reis 2"]
   expect shortlist.suggestions.map(it => it.has_agreed) == [true, false]
   expect results_of(book, "Maria Souza")
     == ["Coding passed 2027-02-03", "Screening passed 2026-11-05"]
-  answer = private_file(book, id_of(book, "João Lima")).answer
+  answer = private_file(book, candidate_id_of(book, "João Lima")).answer
   expect answer.consent is :declined and answer.noted_on == day("2027-03-01")
 }
 
 test "a file is saved as the recruiter's, in its order, and importing it again changes nothing" {
   play(() => {
     (book, (ann, _)) = (small_book(), invited("ann"))
-    file = each("", "\u{feff}") + file_a
+    file = each("", "\u{feff}") + sound_file
     expect import_file(book.rita, file) == Imported { people: 3, answers: 2, results: 4 }
     kill()
     start([])
-    expect_a_is_imported(book)
+    expect_sound_file_is_imported(book)
     newest = book.rita.send(Server.results.my_newest())
     expect newest.map(it => "{it.shown.details.held_on}")
       == ["2026-02-28", "2027-01-10", "2027-02-03", "2026-11-05"]
@@ -230,7 +230,7 @@ test "a file from Excel in Brazil is imported with its accents and its notes who
     expect previewed(book, file.replace("passed;28", "maybe;28"))
       == ["6 outcome: “maybe” isn't an outcome. Write passed or failed."]
     expect import_file(book.rita, file) == Imported { people: 3, answers: 2, results: 4 }
-    expect_a_is_imported(book)
+    expect_sound_file_is_imported(book)
     expect book.rita.send(Server.results.my_newest())[3].shown.details.notes == "Calm; quick\nHire"
   })
 }
@@ -247,7 +247,7 @@ test "someone new gets the file's details, and someone in the book keeps their o
       """)
 
     expect private_file(book, ana) == before
-    bo = private_file(book, id_of(book, "Bo")).details
+    bo = private_file(book, candidate_id_of(book, "Bo")).details
     expect [bo.headline[..], bo.phone, bo.notes] == ["Engineer", "22", "Call late"]
     expect bo.email == Email.read("bo@example.com")
   })
@@ -261,7 +261,7 @@ test "an old sheet undoes no refusal, and doesn't bring back someone who decline
     erase_after_declining(book, "joao@example.com")
     before = private_file(book, maria)
     wait(24h)
-    expect previewed(book, file_a) == [
+    expect previewed(book, sound_file) == [
       "Maria Souza: Maria S.",
       "Bia Reis: new",
       "3 to add",
@@ -269,9 +269,9 @@ test "an old sheet undoes no refusal, and doesn't bring back someone who decline
       "5 remembered_address",
     ]
 
-    expect import_file(book.rita, file_a) == Imported { people: 1, answers: 0, results: 3 }
+    expect import_file(book.rita, sound_file) == Imported { people: 1, answers: 0, results: 3 }
     expect private_file(book, maria) == before and results_of(book, "Maria S.").size == 2
-    expect names_in(book) == ["Maria S.", "Bia Reis"]
+    expect candidate_names(book) == ["Maria S.", "Bia Reis"]
     expect suggested(book, book.backend) == ["Bia Reis 2"]
     joao = add_reachable(book, "João", "joao@example.com")
     expect private_file(book, joao).answer.consent is :declined
@@ -282,7 +282,7 @@ test "of a pass and a failure on one day, only the failure is saved, in either o
   play(() => {
     book = small_book()
     lines = ["passed", "failed"].map(it => "\nMaria,maria@example.com,,Coding,{it},2027-02-03")
-    _ = import_file(book.rita, header + each(lines[0] + lines[1], lines[1] + lines[0]))
+    _ = import_file(book.rita, import_header + each(lines[0] + lines[1], lines[1] + lines[0]))
     expect results_of(book, "Maria") == ["Coding failed 2027-02-03"]
     expect suggested(book, book.backend) == ["Maria 2"]
   })
@@ -293,11 +293,14 @@ test "a pass doesn't replace a failure that was recorded by hand for its day" {
     book = small_book()
     maria = add_reachable(book, "Maria", "maria@example.com")
     record_result(book.rita, maria, book.screening, :failed, "2026-11-05")
-    expect previewed(book, file_a).last() == "2 failure_that_day"
-    _ = import_file(book.rita, file_a)
+    expect previewed(book, sound_file).last() == "2 failure_that_day"
+    _ = import_file(book.rita, sound_file)
     expect private_file(book, maria).answer.consent is :agreed
     expect suggested(book, book.backend)[0] == "Maria 1"
-    _ = import_file(book.rita, "{header}\nMaria,maria@example.com,,Screening,passed,2026-11-06")
+    _ = import_file(
+      book.rita,
+      "{import_header}\nMaria,maria@example.com,,Screening,passed,2026-11-06",
+    )
     expect suggested(book, book.backend)[0] == "Maria 0"
   })
 }
@@ -312,38 +315,38 @@ test "going over the recruiter's 100 results is a problem, and skipped ones don'
       record_result(book.rita, maria, book.coding, :passed, "2026-06-01")
     }
 
-    seal = seal_of(book.rita, file_a)
+    seal = seal_of(book.rita, sound_file)
     if each(false, true) {
-      expect import_file(book.rita, file_a).results == 4
-      expect previewed(book, file_a).has("0 to add")
+      expect import_file(book.rita, sound_file).results == 4
+      expect previewed(book, sound_file).has("0 to add")
       return
     }
 
     record_result(book.rita, maria, book.coding, :passed, "2026-06-01")
-    expect previewed(book, file_a) == [
+    expect previewed(book, sound_file) == [
       "3 assessment: You can have at most 100 results for one candidate, and this is over that.",
     ]
-    expect book.rita.send(Server.imports.save(csv_file(file_a), seal)) fails e
+    expect book.rita.send(Server.imports.save(csv_file(sound_file), seal)) fails e
       and e.code == "preview_changed"
-    expect names_in(book) == ["Maria"]
+    expect candidate_names(book) == ["Maria"]
   })
 }
 
 test "a preview's seal saves no other file, even one with the same preview" {
   play(() => {
     book = small_book()
-    other = csv_file(each(file_a.replace("2026-11-05", "2026-11-06"), Text(faulty_file)))
-    expect book.rita.send(Server.imports.save(other, seal_of(book.rita, file_a))) fails e
+    other = csv_file(each(sound_file.replace("2026-11-05", "2026-11-06"), Text(faulty_file)))
+    expect book.rita.send(Server.imports.save(other, seal_of(book.rita, sound_file))) fails e
       and e.code == "preview_changed"
-    expect names_in(book).is_empty()
+    expect candidate_names(book).is_empty()
   })
 }
 
 test "an interviewer gets the same refusal for any file, whoever is in the book" {
   play(() => {
     (book, (ann, _)) = (small_book(), invited("ann"))
-    if each(false, true) { _ = import_file(book.rita, file_a) }
-    (file, seal) = (csv_file(each(file_a, faulty_file, "")), seal_of(book.rita, file_a))
+    if each(false, true) { _ = import_file(book.rita, sound_file) }
+    (file, seal) = (csv_file(each(sound_file, faulty_file, "")), seal_of(book.rita, sound_file))
     refusal = "Only the recruiter can do that."
     expect ann.send(Server.imports.preview(file)) fails e and e.message == refusal
     expect ann.send(Server.imports.save(file, seal)) fails e and e.message == refusal
@@ -355,7 +358,7 @@ test "an import that races another, a failure and a refusal is saved at most onc
   play(() => {
     (book, (ann, _)) = (small_book(), invited("ann"))
     maria = add_reachable(book, "Maria", "maria@example.com")
-    saving = Server.imports.save(csv_file(file_a), seal_of(book.rita, file_a))
+    saving = Server.imports.save(csv_file(sound_file), seal_of(book.rita, sound_file))
     failing = Server.results.record(maria, counting.taken(book.screening, :failed, "2026-11-05"))
     declining = Server.consent.note(Seen.of(private_file(book, maria).answer), :declined)
     simulate(only: [], () => {
@@ -367,7 +370,8 @@ test "an import that races another, a failure and a refusal is saved at most onc
 
       saves = replies[2..].count(reply => reply.status() == 200)
       expect saves <= 1 and replies[..2].all(reply => reply.status() == 200)
-      expect names_in(book).size == 1 + 2 * saves and stored_rows("results").size == 1 + 4 * saves
+      expect candidate_names(book).size == 1 + 2 * saves
+        and stored_rows("results").size == 1 + 4 * saves
     })
 
     expect private_file(book, maria).answer.consent is :declined

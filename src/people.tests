@@ -10,7 +10,7 @@ import ./roles { Role }
 pub fn invited(name: Str, role: Role = :interviewer) -> (TestClient, Text) {
   rita = signed_in("rita")
   accept(send_invitation(rita, name, role))
-  (signed_in(name), id_of(rita, name))
+  (signed_in(name), account_id_of(rita, name))
 }
 
 // Returns the code in their link.
@@ -28,7 +28,7 @@ pub fn team_names(recruiter: TestClient) -> List<Text> {
   recruiter.send(Server.people.list()).map(person => copy person.name).sorted()
 }
 
-pub fn id_of(recruiter: TestClient, name: Str) -> Text {
+pub fn account_id_of(recruiter: TestClient, name: Str) -> Text {
   everyone = recruiter.send(Server.people.list())
   copy (everyone.first_where(it => it.email == "{name}@example.com") else panic("not listed")).id
 }
@@ -70,7 +70,7 @@ test "an interviewer can't invite anyone, give a role, or disable a colleague" w
 test "a recruiter can disable another, even the first, but not themselves" with scenarios {
   play(() => {
     ((ann, ann_id), first) = (invited("ann", :recruiter), signed_in("rita"))
-    ann.send(Server.people.set_disabled(id_of(ann, "rita"), true))
+    ann.send(Server.people.set_disabled(account_id_of(ann, "rita"), true))
     expect first.send(Server.people.list()) fails e and e.kind is :signed_out
     expect ann.send(Server.people.set_disabled(ann_id, true)) fails e and e.kind is :forbidden
   })
@@ -113,7 +113,7 @@ test "an invitation is withdrawn even if it has expired, or its invitee is disab
     if each(false, true) {
       wait(200h)
     } else {
-      sol.send(Server.people.set_disabled(id_of(sol, "tom"), true))
+      sol.send(Server.people.set_disabled(account_id_of(sol, "tom"), true))
     }
 
     rita = signed_in("rita")

@@ -15,7 +15,7 @@ pub fn suggested(book: Book, opening_id: Str) -> List<Text> {
   found.suggestions.map(it => "{it.progress.candidate.name} {it.progress.left}")
 }
 
-fn names_on(tab: BrowserTab) -> List<Text> { tab.texts(css(".suggestions .who a")) }
+fn names_suggested_on(tab: BrowserTab) -> List<Text> { tab.texts(css(".suggestions .who a")) }
 
 // Ana has only a stale pass, Bo failed what he once passed, Cy has two passes, and Di, who passed
 // everything, declined.
@@ -38,7 +38,7 @@ test "an opening ranks earlier candidates, and shows what each can skip" with te
     book = start_book()
     add_finalists(book)
     tab = book.rita.open_tab("/openings/{book.backend}")
-    expect names_on(tab) == ["Cy", "Bo", "Ana"]
+    expect names_suggested_on(tab) == ["Cy", "Bo", "Ana"]
     expect tab.has_text(css(".suggestions"), "2 of 3 people you can approach have a head start.")
     expect tab.texts(css(".distance strong")) == ["1 left", "2 left", "3 left"]
     expect tab.texts(css(".distance small")) == [
@@ -80,10 +80,10 @@ test "someone who declines leaves a ranking that's already on the screen" with t
     book = start_book()
     ana = add_candidate(book, "Ana")
     tab = book.rita.open_tab("/openings/{book.backend}")
-    expect names_on(tab) == ["Ana"]
+    expect names_suggested_on(tab) == ["Ana"]
     note_answer(book, ana, :declined)
     expect becomes_true(15s, () => tab.has_text(css("main"), "There's nobody to suggest."))
-    expect names_on(tab).is_empty()
+    expect names_suggested_on(tab).is_empty()
   })
 }
 
@@ -117,9 +117,10 @@ test "the second page goes on from the first" with test_tabs {
     book = start_book()
     for number in 1..=12 { _ = add_candidate(book, "Person {number}") }
     tab = book.rita.open_tab("/openings/{book.backend}?page=-4")
-    expect names_on(tab).size == 10
+    expect names_suggested_on(tab).size == 10
     tab.click(css("nav button", text: "2"))
-    expect names_on(tab) == ["Person 11", "Person 12"] and tab.texts(css(".place")) == ["11", "12"]
+    expect names_suggested_on(tab) == ["Person 11", "Person 12"]
+      and tab.texts(css(".place")) == ["11", "12"]
     tab.visit("/openings/{book.backend}?page=99")
     expect tab.texts(css(".place")) == ["11", "12"]
   })

@@ -3,7 +3,7 @@
 import server/scenarios { kill, start }
 import ./account { signed_in }
 import ./main { play }
-import ./people { accept, id_of, invited, send_invitation, team_names }
+import ./people { accept, account_id_of, invited, send_invitation, team_names }
 import ./roles { Role }
 
 type Sender = sol | tess
@@ -39,26 +39,26 @@ fn Team.apply(edit self, step: Step) {
     :join(guest) => @try_link(guest)
     :withdraw(guest) => {
       if @statuses[Int(guest)] is not :invited_by(_) { return }
-      rita.send(Server.people.withdraw(id_of(rita, guest.name)))
+      rita.send(Server.people.withdraw(account_id_of(rita, guest.name)))
       @statuses[Int(guest)] = :outside
     }
     :disable_and_enable(sender) => {
       for is_disabled in [true, false] {
-        rita.send(Server.people.set_disabled(id_of(rita, sender.name), is_disabled))
+        rita.send(Server.people.set_disabled(account_id_of(rita, sender.name), is_disabled))
       }
 
       @drop_guests_of(sender)
     }
     :demote_and_promote(sender) => {
       for role in [Role.interviewer, :recruiter] {
-        rita.send(Server.people.set_role(id_of(rita, sender.name), role))
+        rita.send(Server.people.set_role(account_id_of(rita, sender.name), role))
       }
 
       @drop_guests_of(sender)
     }
     :confirm_as_recruiter(sender) => {
-      rita.send(Server.people.set_disabled(id_of(rita, sender.name), false))
-      rita.send(Server.people.set_role(id_of(rita, sender.name), :recruiter))
+      rita.send(Server.people.set_disabled(account_id_of(rita, sender.name), false))
+      rita.send(Server.people.set_role(account_id_of(rita, sender.name), :recruiter))
     }
     :restart => {
       kill()
