@@ -2,18 +2,20 @@ import calls { Edit, Seen }
 import server/access_test { Customer }
 import server/scenarios { TestClient, anonymous }
 import server/two_worlds
-import ./account { signed_in }
-import ./candidates { CandidateDetails, erase_after_declining, reachable }
+import ./candidates { CandidateDetails }
 import ./consent
-import ./fixtures { add_candidate, private_file, start_book }
-import ./imports { csv_file, import_file }
+import ./fixtures {
+  add_assessment, add_candidate, add_opening, csv_file, erase_after_declining, import_file, invited,
+  latest_result, private_file, reachable, record_result, signed_in, start_book, terms,
+}
 import ./main { play }
-import ./offers { terms }
-import ./people { invited }
 import ./pipeline
-import ./results { latest_result }
 import ./openings
 import ./rows { Consent }
+import ./people
+import ./offers
+import ./results
+import ./imports
 
 // For a test that reads a plain State, with no server.
 pub fn fake_recruiter() -> Recruiter { Recruiter { reader: private_rows.read_as(private_owner) } }
@@ -75,13 +77,13 @@ fn add_examples(rita: TestClient, colleagues: [TestClient], name: Str) {
   details = reachable(name, "candidate-{name}@example.com")
   candidate = rita.send(Server.candidates.add(details))
   _ = rita.send(Server.candidates.update(candidate, Edit.of(details, details)))
-  coding = fixtures.add_assessment(rita, name, 60)
+  coding = add_assessment(rita, name, 60)
   for colleague in colleagues {
-    fixtures.record_result(colleague, candidate, coding, :passed, "2027-02-01")
+    record_result(colleague, candidate, coding, :passed, "2027-02-01")
   }
 
-  fixtures.record_result(rita, candidate, coding, :passed, "2027-02-02")
-  opening = fixtures.add_opening(rita, name, [coding])
+  record_result(rita, candidate, coding, :passed, "2027-02-02")
+  opening = add_opening(rita, name, [coding])
   rita.send(Server.pipeline.pick_up(candidate, opening))
   rita.send(Server.offers.record(candidate, opening, terms(:pending)))
   _ = rita.send(Server.offers.update(candidate, opening, Edit.of(terms(:pending), terms(:pending))))
@@ -181,7 +183,7 @@ test "only the recruiter can tell that an answer was noted at all" with scenario
     (rita, ana) = (copy book.rita, add_candidate(book, "Ana"))
     noting = Server.consent.note(Seen.of(private_file(book, ana).answer), :declined)
     _ = worlds.secretly(owner: rita, outsiders: [ivo, anonymous()], () => rita.post_call(noting))
-    fixtures.record_result(ivo, ana, book.coding, :passed, "2027-02-01")
+    record_result(ivo, ana, book.coding, :passed, "2027-02-01")
     guess_at_secrets(ivo)
   })
 }

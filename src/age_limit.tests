@@ -1,8 +1,7 @@
 import test_tabs { css }
 import server/scenarios { kill, start }
-import ./fixtures { add_candidate, record_result, start_book }
+import ./fixtures { add_candidate, invited, record_result, start_book }
 import ./main { play }
-import ./people { invited }
 
 with scenarios
 

@@ -1,24 +1,15 @@
 import tasks
 import test_tabs { css }
 import server/scenarios { kill, start, stored_rows, wait }
-import ./fixtures { Book, add_candidate, note_answer, private_file, record_result, start_book }
+import ./fixtures {
+  Book, add_candidate, add_reachable, erase_after_declining, erase_entry, invited, note_answer,
+  private_file, reachable, record_result, set_address, start_book, suggested, terms,
+}
 import ./main { play }
-import ./offers { terms }
-import ./people { invited }
 import ./pipeline
 import ./results
-import ./suggestions { suggested }
 
 with scenarios
-
-pub fn reachable(name: Name, address: Str) -> CandidateDetails {
-  CandidateDetails {
-    name,
-    email: Email.read(address),
-    phone: "11 98888-0000",
-    notes: "Wants remote",
-  }
-}
 
 test "the recruiter adds a candidate, edits them and finds them" with test_tabs {
   play(() => {
@@ -106,26 +97,6 @@ test "erasing a candidate takes all that's about them, and nothing about anyone 
 }
 
 // ## Refusals that outlast an entry
-
-pub fn add_reachable(book: Book, name: Name, address: Str) -> Text {
-  book.rita.send(Server.candidates.add(reachable(name, address)))
-}
-
-pub fn set_address(book: Book, id: Str, address: Str) {
-  saved = private_file(book, id).details
-  changed = CandidateDetails { ..saved, email: Email.read(address) }
-  _ = book.rita.send(Server.candidates.update(id, Edit.of(saved, changed)))
-}
-
-pub fn erase_entry(book: Book, id: Str) {
-  book.rita.send(Server.candidates.erase(Seen.of(private_file(book, id))))
-}
-
-pub fn erase_after_declining(book: Book, address: Str) {
-  joao = add_reachable(book, "João", address)
-  note_answer(book, joao, :declined)
-  erase_entry(book, joao)
-}
 
 fn answer_of(book: Book, id: Str) -> Consent { private_file(book, id).answer.consent }
 

@@ -1,11 +1,8 @@
 import tasks
 import test_tabs { BrowserTab, css }
 import server/scenarios { becomes_true, wait }
-import ./counting { day }
-import ./fixtures { add_candidate, note_answer, private_file, start_book }
+import ./fixtures { add_candidate, day, invited, note_answer, private_file, start_book, suggested }
 import ./main { play }
-import ./people { invited }
-import ./suggestions { suggested }
 
 with scenarios
 

@@ -1,14 +1,5 @@
+import ./fixtures { day, entered }
 import ./rows { ResultDetails }
-
-pub fn day(text: Str) -> Date { Date.parse(text) else panic("not a date") }
-
-pub fn taken(assessment_id: Str, outcome: Outcome, held_on: Str) -> ResultDetails {
-  ResultDetails { assessment_id, outcome, held_on: day(held_on) }
-}
-
-pub fn entered(assessment_id: Str, outcome: Outcome, held_on: Str, author_id: Str = "ann") -> Mark {
-  Mark { author_id, assessment_id, outcome, held_on: day(held_on) }
-}
 
 const a_year = Cutoff { today: day("2027-03-01"), months: 12 }
 

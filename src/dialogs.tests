@@ -1,9 +1,9 @@
 // What every dialog with a form does when it's dismissed.
 import test_tabs { BrowserTab, css }
 import server/scenarios
-import ./fixtures { add_candidate, record_result, start_book }
+import ./fixtures { add_candidate, record_result, start_book, terms }
 import ./main { play }
-import ./offers { terms }
+import ./offers
 
 with scenarios
 

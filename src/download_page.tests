@@ -1,13 +1,12 @@
 // The Download button on an opening's page.
 import test_tabs { BrowserTab, css }
 import server/scenarios { anonymous, wait }
-import ./downloads {
-  book_of_four, close_backend, download_of_four, download_header, lines_of, pick_up,
+import ./fixtures {
+  add_candidate, book_of_four, candidate_id_of, close_backend, download_header, download_of_four,
+  invited, lines_of, note_answer, pick_up,
 }
-import ./fixtures { add_candidate, note_answer }
-import ./imports { candidate_id_of }
 import ./main { play }
-import ./people { invited }
+import ./people
 
 with scenarios, test_tabs
 

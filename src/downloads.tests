@@ -1,41 +1,18 @@
 import calls { Edit, Seen }
-import email { Email }
 import server/scenarios { TestClient, anonymous, stored_rows, wait }
 import ./age_limit
 import ./assessments
 import ./candidates { CandidateDetails }
-import ./fixtures { Book, add_candidate, note_answer, private_file, record_result }
-import ./imports { candidate_id_of, previewed, small_book }
+import ./fixtures {
+  Book, add_candidate, add_person, book_of_four, candidate_id_of, close_backend, download_header,
+  download_of_four, invited, lines_of, note_answer, pick_up, previewed, private_file, small_book,
+  terms,
+}
 import ./main { play }
-import ./offers { terms }
-import ./people { invited }
 import ./rows { AssessmentDetails, Line, Name, OpeningDetails }
+import ./offers
 
 with scenarios
-
-// Maria passed both, João failed what he once passed, Bia's pass is too old, and Davi declined.
-pub fn book_of_four() -> Book {
-  book = small_book()
-  Book { rita, screening, coding, .. } = book
-  maria = add_person(book, "Maria Souza", "maria@example.com")
-  joao = add_person(book, "João Lima", "joao@example.com")
-  bia = add_candidate(book, "Bia Reis")
-  davi = add_person(book, "Davi Rocha", "davi@example.com")
-  record_result(rita, maria, screening, :passed, "2026-11-05")
-  record_result(rita, maria, coding, :passed, "2027-02-03")
-  record_result(rita, joao, screening, :passed, "2027-01-10")
-  record_result(rita, joao, coding, :passed, "2026-10-01")
-  record_result(rita, joao, coding, :failed, "2027-01-20")
-  record_result(rita, bia, screening, :passed, "2026-02-28")
-  for id in [screening, coding] { record_result(rita, davi, id, :passed, "2027-02-01") }
-  note_answer(book, maria, :agreed)
-  note_answer(book, davi, :declined)
-  book
-}
-
-fn add_person(book: Book, name: Name, address: Str) -> Text {
-  book.rita.send(Server.candidates.add(CandidateDetails { name, email: Email.read(address) }))
-}
 
 fn edit_person(book: Book, old_name: Str, name: Name, phone: Line) {
   saved = private_file(book, candidate_id_of(book, old_name))
@@ -49,34 +26,13 @@ fn rename_coding(book: Book, name: Name) {
   _ = book.rita.send(Server.assessments.update(book.coding, change))
 }
 
-pub fn pick_up(book: Book, name: Str) {
-  book.rita.send(Server.pipeline.pick_up(candidate_id_of(book, name), book.backend))
-}
-
-pub fn close_backend(book: Book) {
-  seen = Seen.of(book.rita.send(Server.openings.one(book.backend)))
-  book.rita.send(Server.openings.set_open(seen, false))
-}
-
 fn downloaded(reader: TestClient, book: Book) -> Download {
   reader.send(Server.downloads.of_opening(book.backend))
 }
 
-// Each line as it reads without its quotes.
-pub fn lines_of(text: Str) -> List<Text> { csv.rows(text, ';').map(cells => cells.join(";")) }
-
 fn lines_for(reader: TestClient, book: Book) -> List<Text> {
   lines_of(downloaded(reader, book).text)
 }
-
-pub const download_header = "name;email;phone;answer;status;left;Screening;Coding"
-
-pub const download_of_four: List<Text> = [
-  download_header,
-  "Maria Souza;maria@example.com;;Agreed;Suggested;0;Passed 05/11/2026;Passed 03/02/2027",
-  "João Lima;joao@example.com;;Not asked;Suggested;1;Passed 10/01/2027;Failed 20/01/2027",
-  "Bia Reis;;;Not asked;Suggested;2;Too old 28/02/2026;Not taken",
-]
 
 test "the file has the suggestions, for Excel in Brazil, and the book is as it was" {
   play(() => {

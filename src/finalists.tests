@@ -1,5 +1,4 @@
-import ./counting { day, taken }
-import ./sheet { described }
+import ./fixtures { day, described, taken }
 
 fn reading(text: Str) -> (Finalists, List<Text>) {
   var problems = List<Problem>()

@@ -2,13 +2,12 @@
 import calls { Edit, Seen }
 import server/scenarios { kill, start, stored_rows }
 import ./assessments
-import ./candidates { erase_entry }
-import ./counting { taken }
-import ./fixtures { Book, add_assessment, add_opening, record_result }
-import ./imports { import_header, candidate_id_of, import_file, previewed, results_of, small_book }
+import ./fixtures {
+  Book, add_assessment, add_opening, candidate_id_of, erase_entry, import_file, import_header,
+  latest_result, previewed, record_result, results_of, small_book, suggested, taken,
+}
 import ./main { play }
-import ./results { latest_result }
-import ./suggestions { suggested }
+import ./results
 
 with scenarios
 

@@ -3,16 +3,16 @@
 import calls { Edit, Seen }
 import email { Email }
 import server/scenarios { TestClient, kill, start, wait }
-import ./candidates { add_reachable, erase_after_declining, erase_entry, set_address }
-import ./counting { day }
-import ./fixtures { Book, note_answer, private_file, record_result }
-import ./imports {
-  Imported, import_header, candidate_id_of, import_file, previewed, saved_rows, small_book,
+import ./fixtures {
+  Book, add_reachable, candidate_id_of, day, erase_after_declining, erase_entry, import_file,
+  import_header, invited, note_answer, previewed, private_file, record_result, saved_rows,
+  set_address, small_book,
 }
+import ./imports { Imported }
 import ./main { play }
-import ./people { invited }
 import ./results
 import ./rows { Consent, Outcome, ResultDetails }
+import ./candidates
 
 type Who = ana | bo
 type Start = absent | erased | edited_off | present(Consent)
@@ -233,7 +233,7 @@ fn Ledger.file(self) -> Text {
 }
 
 fn Taken.details(self, book: Book) -> ResultDetails {
-  counting.taken(if @is_coding { book.coding } else { book.screening }, @outcome, @day())
+  fixtures.taken(if @is_coding { book.coding } else { book.screening }, @outcome, @day())
 }
 
 // This takes the step on the server too.

@@ -2,19 +2,16 @@
 import email { Email }
 import server/scenarios
 import ./access { fake_recruiter, for_recruiter }
-import ./candidates { add_reachable, set_address }
-import ./counting { day }
-import ./fixtures { add_candidate, note_answer, private_file }
-import ./import_plan
-import ./imports {
-  csv_file, import_header, candidate_id_of, import_file, candidate_names, previewed, seal_of,
-  small_book,
+import ./fixtures {
+  add_candidate, add_reachable, candidate_id_of, candidate_names, csv_file, day, described,
+  import_file, import_header, note_answer, previewed, private_file, seal_of, set_address,
+  small_book, suggested,
 }
+import ./import_plan
 import ./main { play }
 import ./rows { Answer, Candidate, Consent, Contact, Name }
-import ./sheet { described }
 import ./state { State }
-import ./suggestions { suggested }
+import ./imports
 
 const advice = "Make the addresses agree, or add this person by hand first if they're someone else."
 

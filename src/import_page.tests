@@ -2,16 +2,14 @@
 import calls { Seen }
 import test_tabs { BrowserTab, css }
 import server/scenarios { wait }
-import ./account { signed_in }
-import ./candidates { add_reachable, erase_after_declining }
-import ./fixtures { Book, add_candidate, note_answer, record_result }
-import ./imports {
-  faulty_file, sound_file, candidate_id_of, import_file, candidate_names, saved_rows, small_book,
+import ./fixtures {
+  Book, add_candidate, add_reachable, candidate_id_of, candidate_names, erase_after_declining,
+  faulty_file, import_file, invited, latest_result, note_answer, record_result, saved_rows,
+  signed_in, small_book, sound_file,
 }
 import ./main { play }
-import ./people { invited }
-import ./results { latest_result }
 import ./sheet
+import ./results
 
 with scenarios, test_tabs
 

@@ -1,55 +1,18 @@
 import calls { Seen }
 import tasks
 import server/scenarios { StoredRow, TestClient, kill, start, stored_rows, wait }
-import ./account { signed_in }
-import ./candidates { add_reachable, erase_after_declining, set_address }
-import ./fixtures { Book, add_assessment, add_opening, note_answer, private_file, record_result }
-import ./counting { day }
+import ./fixtures {
+  Book, add_reachable, candidate_id_of, candidate_names, csv_file, day, erase_after_declining,
+  faulty_file, import_file, import_header, invited, note_answer, previewed, private_file,
+  record_result, results_of, saved_rows, seal_of, set_address, small_book, sound_file, suggested,
+  taken,
+}
 import ./main { play }
-import ./people { invited }
-import ./sheet { described }
-import ./suggestions { suggested }
 import ./consent
+import ./candidates
+import ./suggestions
 
 with scenarios
-
-pub const import_header = "name,email,answer,assessment,outcome,date"
-
-pub const sound_file = """
-  name,email,answer,assessment,outcome,date
-  Maria Souza,maria@example.com,agreed,Screening,passed,2026-11-05
-  Maria Souza,MARIA@example.com,,coding,Passed,03/02/2027
-  João Lima,joao@example.com,agreed,Coding,passed,2027-01-10
-  João Lima,joao@example.com,declined,,,
-  Bia Reis,bia@example.com,,Screening,passed,28/02/2026
-  """
-
-// It has only Screening and Coding, and its opening needs both.
-pub fn small_book() -> Book {
-  rita = signed_in("rita")
-  (screening, coding) = (add_assessment(rita, "Screening", 30), add_assessment(rita, "Coding", 90))
-  backend = add_opening(rita, "Backend", [screening, coding])
-  Book { rita, screening, coding, design: "", backend }
-}
-
-pub fn csv_file(bytes: [u8]) -> Upload<max_bytes> {
-  Upload { client_file_name: "finalists.csv", client_content_type: "text/csv", bytes }
-}
-
-// A line for each person, one for the results, and one for each skip, or else one for each problem.
-pub fn previewed(book: Book, file: [u8]) -> List<Text> {
-  match book.rita.send(Server.imports.preview(csv_file(file))) {
-    :faulty(first, more) => described(first) + if more > 0 { ["{more} more"] } else { [] }
-    :ready(shown, _) => {
-      people = shown.people.map(it => {
-        "{it.name}: {it.name_in_book else "new"}{it.new_answer.map(said => ", {said.name}") else ""}"
-      })
-
-      skips = shown.skips.map(it => "{it.row} {it.reason.name}")
-      people + ["{shown.result_count} to add"] + skips
-    }
-  }
-}
 
 test "a preview says who is new, and whose answer changes, and saves nothing" {
   play(() => {
@@ -103,17 +66,6 @@ test "a preview gives the reason for each result that it skips" {
   })
 }
 
-pub const faulty_file = """
-  name,email,answer,assessment,outcome,date
-  Maria Souza,maria@example.com,agreed,Screening,passed,2026-11-05
-  Ana,,,Coding,passed,2027-01-10
-  Bo,bo@example.com,,Design,passed,2027-01-10
-  Cy,cy@example.com,,Coding,passed,02/03/2027
-  Di,di@example.com,,Coding,passed,31/02/2026
-  Edu,edu@example.com,,Coding,passed,
-  Marta Souza,maria@example.com,,Coding,passed,2027-01-10
-  """
-
 test "one preview lists a problem for each faulty row" {
   play(() => {
     book = small_book()
@@ -142,39 +94,6 @@ test "the first 100 problems are listed in the order of their rows, and the rest
 }
 
 // ## Saving
-
-pub fn seal_of(rita: TestClient, file: [u8]) -> Text {
-  :ready(_, seal) = rita.send(Server.imports.preview(csv_file(file))) else panic("it has problems")
-  seal
-}
-
-pub fn import_file(rita: TestClient, file: [u8]) -> Imported {
-  rita.send(Server.imports.save(csv_file(file), seal_of(rita, file)))
-}
-
-pub fn candidate_names(book: Book) -> List<Text> {
-  book.rita.send(Server.candidates.list()).map(it => copy it.profile.name)
-}
-
-pub fn candidate_id_of(book: Book, name: Str) -> Text {
-  listed = book.rita.send(Server.candidates.list()).first_where(it => it.profile.name == name)
-  listed?.profile.id else panic("they aren't in the book")
-}
-
-// Each of their results, the latest first.
-pub fn results_of(book: Book, name: Str) -> List<Text> {
-  book.rita.send(Server.results.of_candidate(candidate_id_of(book, name))).map(it => {
-    "{it.assessment} {it.shown.details.outcome.name} {it.shown.details.held_on}"
-  })
-}
-
-pub fn saved_rows() -> List<List<StoredRow>> {
-  tables = [
-    "candidates", "contacts", "answers", "results", "imported_results", "erased_refusals",
-    "former_addresses",
-  ]
-  tables.map(name => stored_rows(name))
-}
 
 fn expect_sound_file_is_imported(book: Book) {
   shortlist = book.rita.send(Server.suggestions.for_opening(book.backend, 1)) else never
@@ -359,7 +278,7 @@ test "an import that races another, a failure and a refusal is saved at most onc
     (book, (ann, _)) = (small_book(), invited("ann"))
     maria = add_reachable(book, "Maria", "maria@example.com")
     saving = Server.imports.save(csv_file(sound_file), seal_of(book.rita, sound_file))
-    failing = Server.results.record(maria, counting.taken(book.screening, :failed, "2026-11-05"))
+    failing = Server.results.record(maria, taken(book.screening, :failed, "2026-11-05"))
     declining = Server.consent.note(Seen.of(private_file(book, maria).answer), :declined)
     simulate(only: [], () => {
       replies = tasks.map_index(4, i => match i {

@@ -7,8 +7,8 @@ import server/backend
 import ./access { fake_recruiter, for_recruiter }
 import ./age_limit
 import ./candidates
-import ./counting { day }
 import ./downloads
+import ./fixtures { day }
 import ./import_plan
 import ./pipeline
 import ./results

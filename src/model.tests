@@ -5,17 +5,17 @@ import calls { Edit, Seen }
 import server/scenarios { TestClient, kill, move_clock, start }
 import ./age_limit
 import ./candidates
-import ./counting { day }
-import ./downloads { lines_of }
-import ./fixtures { Book, add_candidate, note_answer, start_book }
+import ./fixtures {
+  Book, add_candidate, day, invited, lines_of, note_answer, pick_up, start_book, terms,
+}
 import ./main { play }
-import ./offers { terms }
-import ./people { invited }
 import ./pipeline
 import ./progress { Progress }
 import ./results { ShownResult }
 import ./rows { AgeLimit, Consent, Outcome, ResultDetails }
 import ./suggestions
+import ./offers
+import ./downloads
 
 type Person = ana | bo | cy
 type Subject = coding | design

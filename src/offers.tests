@@ -1,18 +1,10 @@
 import test_tabs { css }
 import server/scenarios
-import ./counting { day }
-import ./fixtures { add_candidate, add_opening, start_book }
+import ./fixtures { add_candidate, add_opening, invited, start_book, suggested, terms, too_early }
 import ./main { play }
-import ./people { invited }
-import ./results { too_early }
 import ./rows { OfferStatus }
-import ./suggestions { suggested }
 
 with scenarios
-
-pub fn terms(status: OfferStatus, made_on: Str = "2027-02-01") -> OfferDetails {
-  OfferDetails { made_on: day(made_on), status, monthly_salary: 18_000 }
-}
 
 test "only an offer that was accepted keeps someone out of the suggestions" {
   play(() => {

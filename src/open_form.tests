@@ -3,14 +3,16 @@ import calls { Edit, Seen }
 import test_tabs { BrowserTab, css }
 import server/scenarios { TestClient, stored_rows, wait }
 import ./assessments
-import ./candidates { erase_entry }
-import ./fixtures { Book, add_candidate, add_opening, note_answer, record_result, start_book }
+import ./fixtures {
+  Book, add_candidate, add_opening, erase_entry, invited, note_answer, record_result, start_book,
+  terms,
+}
 import ./main { play }
-import ./offers { terms }
 import ./openings
-import ./people { invited }
 import ./pipeline
 import ./rows
+import ./offers
+import ./people
 
 with scenarios, test_tabs
 

@@ -1,11 +1,10 @@
 import test_tabs { css, role }
 import server/scenarios
-import ./fixtures { add_candidate, add_opening, start_book }
+import ./fixtures { add_candidate, add_opening, invited, start_book, terms }
 import ./main { play }
-import ./offers { terms }
-import ./people { invited }
 import ./pipeline
 import ./assessments
+import ./offers
 
 with scenarios
 

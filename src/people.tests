@@ -1,37 +1,12 @@
 import tasks
 import test_tabs { open_tab }
 import server/scenarios { TestClient, anonymous, checkpoint, wait }
-import ./account { mailed_code, signed_in }
+import ./fixtures {
+  accept, account_id_of, invited, mailed_code, send_invitation, signed_in, team_names,
+}
 import ./main { play }
 import ./reset
 import ./roles { Role }
-
-// Returns someone whom the recruiter has invited, and their account's id.
-pub fn invited(name: Str, role: Role = :interviewer) -> (TestClient, Text) {
-  rita = signed_in("rita")
-  accept(send_invitation(rita, name, role))
-  (signed_in(name), account_id_of(rita, name))
-}
-
-// Returns the code in their link.
-pub fn send_invitation(sender: TestClient, name: Str, role: Role = :interviewer) -> Text {
-  since = checkpoint()
-  sender.send(Server.people.invite(name, "{name}@example.com", role))
-  mailed_code(name, since)
-}
-
-pub fn accept(code: Str) {
-  anonymous().send(Server.reset.set_password(code, "a-password"))
-}
-
-pub fn team_names(recruiter: TestClient) -> List<Text> {
-  recruiter.send(Server.people.list()).map(person => copy person.name).sorted()
-}
-
-pub fn account_id_of(recruiter: TestClient, name: Str) -> Text {
-  everyone = recruiter.send(Server.people.list())
-  copy (everyone.first_where(it => it.email == "{name}@example.com") else panic("not listed")).id
-}
 
 test "the recruiter invites someone, promotes them, demotes them, and disables them"
     with scenarios, test_tabs {

@@ -2,12 +2,12 @@ import calls { Edit, Seen }
 import test_tabs { css }
 import server/scenarios { becomes_true }
 import ./age_limit
-import ./fixtures { Book, add_candidate, add_opening, note_answer, record_result, start_book }
+import ./fixtures {
+  Book, add_candidate, add_opening, invited, note_answer, record_result, start_book, suggested,
+}
 import ./main { play }
 import ./openings
-import ./people { invited }
 import ./rows { OpeningDetails }
-import ./suggestions { suggested }
 
 with scenarios
 

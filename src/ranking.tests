@@ -1,4 +1,4 @@
-import ./counting { day, entered }
+import ./fixtures { day, entered }
 import ./rows { Outcome }
 
 const a_year = Cutoff { today: day("2027-03-01"), months: 12 }

@@ -1,8 +1,9 @@
 // Draws what the recruiter might do to two entries, and compares who is then declined and suggested
 // with a plain model of NOTES.md.
 import server/scenarios { kill, start }
-import ./candidates { add_reachable, erase_entry, set_address }
-import ./fixtures { Book, note_answer, private_file, start_book }
+import ./fixtures {
+  Book, add_reachable, erase_entry, note_answer, private_file, set_address, start_book,
+}
 import ./main { play }
 import ./rows { Consent }
 import ./suggestions

@@ -2,19 +2,16 @@ import tasks
 import test_tabs { css }
 import server/saved_state
 import server/scenarios { TestClient, anonymous, kill, move_clock, power_loss, start, wait }
-import ./counting { day, taken }
-import ./fixtures { Book, add_candidate, add_opening, record_result, start_book }
+import ./fixtures {
+  Book, add_assessment, add_candidate, add_opening, day, invited, latest_result, record_result,
+  start_book, suggested, taken, too_early,
+}
 import ./main { play }
-import ./people { invited }
 import ./assessments
 import ./rows { Outcome }
-import ./suggestions { suggested }
+import ./people
 
 with scenarios
-
-pub fn latest_result(viewer: TestClient, candidate_id: Str) -> ShownResult {
-  copy viewer.send(Server.results.of_candidate(candidate_id))[0].shown
-}
 
 fn turn_into_pass(editor: TestClient, shown: ShownResult) {
   change = Edit.of(shown.details, ResultDetails { ..shown.details, outcome: :passed })
@@ -109,8 +106,6 @@ test "a result can't be dated after today in São Paulo" {
   })
 }
 
-pub const too_early = "That day is before 1 January 2000. Check its year."
-
 test "a result can't be dated before 2000, whether it's new or corrected" {
   play(() => {
     (book, (ann, _)) = (start_book(), invited("ann"))
@@ -153,7 +148,7 @@ test "a result that was saved with a mistyped year can be corrected or deleted" 
 test "a result's candidate and assessment have to be in the book, and stay there" {
   play(() => {
     book = start_book()
-    (ana, chess) = (add_candidate(book, "Ana"), fixtures.add_assessment(book.rita, "Chess", 5))
+    (ana, chess) = (add_candidate(book, "Ana"), add_assessment(book.rita, "Chess", 5))
     expect record_result(book.rita, "nobody", chess, :passed, "2027-02-01") fails e
       and e.kind is :not_found
     expect record_result(book.rita, ana, "nothing", :passed, "2027-02-01") fails e

@@ -1,6 +1,4 @@
-pub fn described(problems: [Problem]) -> List<Text> {
-  problems.map(it => "{it.row} {it.column}: {it.message}")
-}
+import ./fixtures { described }
 
 // Each row as its number and its cells, and then each problem.
 fn reading(bytes: [u8]) -> List<Text> {

@@ -2,18 +2,14 @@ import calls { Edit, Seen }
 import test_tabs { BrowserTab, css }
 import server/scenarios { becomes_true, wait }
 import ./age_limit
-import ./fixtures { Book, add_candidate, add_opening, note_answer, record_result, start_book }
+import ./fixtures {
+  Book, add_candidate, add_opening, invited, latest_result, note_answer, record_result, start_book,
+  suggested,
+}
 import ./main { play }
-import ./people { invited }
-import ./results { latest_result }
+import ./results
 
 with scenarios
-
-// Each suggestion's name and how many assessments they have left.
-pub fn suggested(book: Book, opening_id: Str) -> List<Text> {
-  found = book.rita.send(Server.suggestions.for_opening(opening_id, 1)) else return []
-  found.suggestions.map(it => "{it.progress.candidate.name} {it.progress.left}")
-}
 
 fn names_suggested_on(tab: BrowserTab) -> List<Text> { tab.texts(css(".suggestions .who a")) }
 

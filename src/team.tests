@@ -1,10 +1,10 @@
 // Draws changes to the team, and compares who is then on it, and whose links work, with a plain
 // model of NOTES.md.
 import server/scenarios { kill, start }
-import ./account { signed_in }
+import ./fixtures { accept, account_id_of, invited, send_invitation, signed_in, team_names }
 import ./main { play }
-import ./people { accept, account_id_of, invited, send_invitation, team_names }
 import ./roles { Role }
+import ./people
 
 type Sender = sol | tess
 type Guest = uma | vic
