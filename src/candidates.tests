@@ -2,8 +2,8 @@ import tasks
 import test_tabs { css }
 import server/scenarios { kill, start, stored_rows, wait }
 import ./fixtures {
-  Book, add_candidate, add_reachable, erase_after_declining, erase_entry, invited, note_answer,
-  private_file, reachable, record_result, set_address, start_book, suggested, terms,
+  Book, add_candidate, erase_after_declining, erase_entry, invited, note_answer, private_file,
+  reachable, record_result, set_address, start_book, suggested, terms,
 }
 import ./main { play }
 import ./pipeline
@@ -106,7 +106,7 @@ test "someone who declined and was erased comes back as declined, until they agr
     erase_after_declining(book, "joao@example.com")
     kill()
     start([])
-    silva = add_reachable(book, "J. Silva", "JOAO@Example.com")
+    silva = add_candidate(book, "J. Silva", address: "JOAO@Example.com")
     expect answer_of(book, silva) is :declined and suggested(book, book.backend).is_empty()
     expect book.rita.send(Server.pipeline.pick_up(silva, book.backend)) fails e
       and e.message == "J. Silva has declined further contact."
@@ -114,7 +114,7 @@ test "someone who declined and was erased comes back as declined, until they agr
     note_answer(book, silva, :agreed)
     expect suggested(book, book.backend) == ["J. Silva 3"]
     erase_entry(book, silva)
-    expect answer_of(book, add_reachable(book, "João", "joao@example.com")) is :unasked
+    expect answer_of(book, add_candidate(book, "João", address: "joao@example.com")) is :unasked
     expect suggested(book, book.backend) == ["João 3"]
   })
 }
@@ -130,7 +130,7 @@ test "an address that was given to someone else by mistake is still remembered a
     set_address(book, pedro, "pedro@example.com")
     expect answer_of(book, pedro) is :declined
     note_answer(book, pedro, :agreed)
-    expect answer_of(book, add_reachable(book, "João", "joao@example.com")) is :declined
+    expect answer_of(book, add_candidate(book, "João", address: "joao@example.com")) is :declined
     expect suggested(book, book.backend) == ["Pedro 3"]
   })
 }
@@ -138,11 +138,11 @@ test "an address that was given to someone else by mistake is still remembered a
 test "a refusal isn't undone by taking its address off the entry, whether or not that's then erased" {
   play(() => {
     book = start_book()
-    joao = add_reachable(book, "João", "joao@example.com")
+    joao = add_candidate(book, "João", address: "joao@example.com")
     note_answer(book, joao, :declined)
     set_address(book, joao, each("", "silva@example.com"))
     if each(false, true) { erase_entry(book, joao) }
-    _ = add_reachable(book, "J. Silva", "joao@example.com")
+    _ = add_candidate(book, "J. Silva", address: "joao@example.com")
     expect suggested(book, book.backend).is_empty()
   })
 }
@@ -151,7 +151,7 @@ test "erasing says what will be remembered, and a later entry says why it's decl
     with test_tabs {
   play(() => {
     book = start_book()
-    joao = add_reachable(book, "João", "joao@example.com")
+    joao = add_candidate(book, "João", address: "joao@example.com")
     tab = book.rita.open_tab("/candidates/{joao}")
     tab.click("Erase…")
     expect not tab.has_text(css("dialog"), "remembers")
@@ -189,7 +189,7 @@ test "erasing warns that someone who declined without an address won't be recogn
 test "erasing leaves just the fingerprints of someone who declined, and nothing of anyone else" {
   play(() => {
     book = start_book()
-    (joao, said) = (add_reachable(book, "João", "joao@example.com"), each(Consent.all))
+    (joao, said) = (add_candidate(book, "João", address: "joao@example.com"), each(Consent.all))
     note_answer(book, joao, :declined)
     has_moved = each(false, true)
     set_address(book, joao, if has_moved { "silva@example.com" } else { "joao@example.com" })
@@ -207,7 +207,7 @@ test "erasing leaves just the fingerprints of someone who declined, and nothing 
 test "an entry that races the erasing of someone who declined doesn't get their address unmarked" {
   play(() => {
     book = start_book()
-    joao = add_reachable(book, "João", "joao@example.com")
+    joao = add_candidate(book, "João", address: "joao@example.com")
     note_answer(book, joao, :declined)
     erasing = Server.candidates.erase(Seen.of(private_file(book, joao)))
     adding = Server.candidates.add(reachable("J. Silva", "joao@example.com"))

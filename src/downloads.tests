@@ -4,8 +4,8 @@ import ./age_limit
 import ./assessments
 import ./candidates { CandidateDetails }
 import ./fixtures {
-  Book, add_candidate, add_person, book_of_four, candidate_id_of, close_backend, download_header,
-  download_of_four, invited, lines_of, note_answer, pick_up, previewed, private_file, small_book,
+  Book, add_candidate, book_of_four, candidate_id_of, close_backend, download_header,
+  download_of_four, invited, lines_of, note_answer, pick_up, previewed, private_file, start_book,
   terms,
 }
 import ./main { play }
@@ -109,9 +109,9 @@ test "formulas and phone numbers get an apostrophe, and a name can't add a cell"
 
 test "a sign gets an apostrophe in each kind of cell that's typed" {
   play(() => {
-    book = small_book()
+    book = start_book(needs: [:screening, :coding])
     typed = each("=A1", "@A1", "+1", "-1", "+55-11-91234-5678", "-2+3", "+,", "-€")
-    _ = add_person(book, "Ana", "+ana@example.com")
+    _ = add_candidate(book, "Ana", address: "+ana@example.com")
     edit_person(book, "Ana", typed, typed)
     rename_coding(book, typed)
     [headed, ana] = csv.rows(downloaded(book.rita, book).text, ';') else never
@@ -121,7 +121,7 @@ test "a sign gets an apostrophe in each kind of cell that's typed" {
 
 test "a phone number is marked unless a spreadsheet would leave it alone" {
   play(() => {
-    book = small_book()
+    book = start_book(needs: [:screening, :coding])
     (typed, cell) = each(
       ("5511912345678", "'5511912345678"),
       ("3456-12", "'3456-12"),
@@ -161,7 +161,7 @@ test "whatever is typed stays in its own cell, with only apostrophes added" (a: 
 
 test "with no candidates the file is its header, and a visitor gets none" {
   play(() => {
-    (book, (ann, _)) = (small_book(), invited("ann"))
+    (book, (ann, _)) = (start_book(needs: [:screening, :coding]), invited("ann"))
     for reader in [copy book.rita, ann] {
       expect downloaded(reader, book).text == "\u{feff}{download_header}\r\n"
     }
@@ -189,7 +189,7 @@ test "an interviewer's file has no suggestions, contact details or answers" {
 
 test "the file is named for the day in São Paulo" {
   play(() => {
-    book = small_book()
+    book = start_book(needs: [:screening, :coding])
     wait(17h)
     expect downloaded(book.rita, book).file_name == "Backend 2027-03-01.csv"
     wait(1h)

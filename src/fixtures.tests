@@ -46,6 +46,7 @@ pub fn terms(status: OfferStatus, made_on: Str = "2027-02-01") -> OfferDetails {
   OfferDetails { made_on: day(made_on), status, monthly_salary: 18_000 }
 }
 
+// Someone with every kind of private detail.
 pub fn reachable(name: Name, address: Str) -> CandidateDetails {
   CandidateDetails {
     name,
@@ -55,6 +56,7 @@ pub fn reachable(name: Name, address: Str) -> CandidateDetails {
   }
 }
 
+// What a form says of a day before 2000.
 pub const too_early = "That day is before 1 January 2000. Check its year."
 
 // ## The team
@@ -109,25 +111,20 @@ pub fn account_id_of(recruiter: TestClient, name: Str) -> Text {
 
 // ## Assessments and openings
 
-// Rita is the recruiter. The rest are the ids of three assessments, and of an opening that needs
-// all three.
+// Rita is the recruiter. The rest are the ids of three assessments and an opening.
 pub data Book { rita: TestClient, screening: Text, coding: Text, design: Text, backend: Text }
 
-pub fn start_book() -> Book {
+pub type Round = screening | coding | design
+
+// `needs` has the assessments that the opening needs.
+pub fn start_book(needs: [Round] = Round.all) -> Book {
   rita = signed_in("rita")
   screening = add_assessment(rita, "Screening", 30)
   coding = add_assessment(rita, "Coding", 90)
   design = add_assessment(rita, "Design", 60)
-  backend = add_opening(rita, "Backend", [screening, coding, design])
+  ids = [screening, coding, design]
+  backend = add_opening(rita, "Backend", needs.map(round => copy ids[Int(round)]))
   Book { rita, screening, coding, design, backend }
-}
-
-// It has only Screening and Coding, and its opening needs both.
-pub fn small_book() -> Book {
-  rita = signed_in("rita")
-  (screening, coding) = (add_assessment(rita, "Screening", 30), add_assessment(rita, "Coding", 90))
-  backend = add_opening(rita, "Backend", [screening, coding])
-  Book { rita, screening, coding, design: "", backend }
 }
 
 pub fn add_assessment(rita: TestClient, name: Name, minutes: Minutes) -> Text {
@@ -138,13 +135,13 @@ pub fn add_opening(rita: TestClient, title: Name, assessment_ids: [Text]) -> Tex
   rita.send(Server.openings.add(OpeningDetails { title, assessment_ids }))
 }
 
-pub fn pick_up(book: Book, name: Str) {
-  book.rita.send(Server.pipeline.pick_up(candidate_id_of(book, name), book.backend))
-}
-
 pub fn close_backend(book: Book) {
   seen = Seen.of(book.rita.send(Server.openings.one(book.backend)))
   book.rita.send(Server.openings.set_open(seen, false))
+}
+
+pub fn pick_up(book: Book, name: Str) {
+  book.rita.send(Server.pipeline.pick_up(candidate_id_of(book, name), book.backend))
 }
 
 // Each suggestion's name and how many assessments they have left.
@@ -155,12 +152,8 @@ pub fn suggested(book: Book, opening_id: Str) -> List<Text> {
 
 // ## Candidates
 
-pub fn add_candidate(book: Book, name: Name) -> Text {
-  book.rita.send(Server.candidates.add(CandidateDetails { name }))
-}
-
-pub fn add_reachable(book: Book, name: Name, address: Str) -> Text {
-  book.rita.send(Server.candidates.add(reachable(name, address)))
+pub fn add_candidate(book: Book, name: Name, address: Str = "") -> Text {
+  book.rita.send(Server.candidates.add(CandidateDetails { name, email: Email.read(address) }))
 }
 
 pub fn candidate_names(book: Book) -> List<Text> {
@@ -191,7 +184,7 @@ pub fn erase_entry(book: Book, id: Str) {
 }
 
 pub fn erase_after_declining(book: Book, address: Str) {
-  joao = add_reachable(book, "João", address)
+  joao = add_candidate(book, "João", address: address)
   note_answer(book, joao, :declined)
   erase_entry(book, joao)
 }
@@ -236,7 +229,7 @@ pub const faulty_file = """
   name,email,answer,assessment,outcome,date
   Maria Souza,maria@example.com,agreed,Screening,passed,2026-11-05
   Ana,,,Coding,passed,2027-01-10
-  Bo,bo@example.com,,Design,passed,2027-01-10
+  Bo,bo@example.com,,Chess,passed,2027-01-10
   Cy,cy@example.com,,Coding,passed,02/03/2027
   Di,di@example.com,,Coding,passed,31/02/2026
   Edu,edu@example.com,,Coding,passed,
@@ -287,12 +280,12 @@ pub fn saved_rows() -> List<List<StoredRow>> {
 
 // Maria passed both, João failed what he once passed, Bia's pass is too old, and Davi declined.
 pub fn book_of_four() -> Book {
-  book = small_book()
+  book = start_book(needs: [:screening, :coding])
   Book { rita, screening, coding, .. } = book
-  maria = add_person(book, "Maria Souza", "maria@example.com")
-  joao = add_person(book, "João Lima", "joao@example.com")
+  maria = add_candidate(book, "Maria Souza", address: "maria@example.com")
+  joao = add_candidate(book, "João Lima", address: "joao@example.com")
   bia = add_candidate(book, "Bia Reis")
-  davi = add_person(book, "Davi Rocha", "davi@example.com")
+  davi = add_candidate(book, "Davi Rocha", address: "davi@example.com")
   record_result(rita, maria, screening, :passed, "2026-11-05")
   record_result(rita, maria, coding, :passed, "2027-02-03")
   record_result(rita, joao, screening, :passed, "2027-01-10")
@@ -303,10 +296,6 @@ pub fn book_of_four() -> Book {
   note_answer(book, maria, :agreed)
   note_answer(book, davi, :declined)
   book
-}
-
-pub fn add_person(book: Book, name: Name, address: Str) -> Text {
-  book.rita.send(Server.candidates.add(CandidateDetails { name, email: Email.read(address) }))
 }
 
 pub const download_header = "name;email;phone;answer;status;left;Screening;Coding"

@@ -3,8 +3,8 @@ import calls { Edit, Seen }
 import server/scenarios { kill, start, stored_rows }
 import ./assessments
 import ./fixtures {
-  Book, add_assessment, add_opening, candidate_id_of, erase_entry, import_file, import_header,
-  latest_result, previewed, record_result, results_of, small_book, suggested, taken,
+  Book, add_assessment, candidate_id_of, erase_entry, import_file, import_header, latest_result,
+  previewed, record_result, results_of, start_book, suggested, taken,
 }
 import ./main { play }
 import ./results
@@ -22,8 +22,8 @@ fn delete_latest(book: Book, name: Str) {
 
 test "a sheet doesn't bring back a pass that was corrected or deleted, until its person is erased" {
   play(() => {
-    book = small_book()
-    (rita, opening) = (copy book.rita, add_opening(book.rita, "Platform", [book.coding]))
+    book = start_book(needs: [:coding])
+    rita = copy book.rita
     _ = import_file(rita, olgas_file)
     pass = latest_result(rita, candidate_id_of(book, "Olga"))
     correction = Edit.of(pass.details, taken(book.coding, :passed, "2025-12-01"))
@@ -34,15 +34,15 @@ test "a sheet doesn't bring back a pass that was corrected or deleted, until its
       == ["Olga: Olga", "Otto: new", "1 to add", "2 imported_before"]
     _ = import_file(rita, longer_file)
     expect results_of(book, "Olga") == ["Coding passed 2025-12-01"]
-    expect suggested(book, opening) == ["Otto 0", "Olga 1"]
+    expect suggested(book, book.backend) == ["Otto 0", "Olga 1"]
 
     delete_latest(book, "Otto")
     expect previewed(book, longer_file)[2..]
       == ["0 to add", "2 imported_before", "3 imported_before"]
     _ = import_file(rita, longer_file)
-    expect suggested(book, opening) == ["Olga 1", "Otto 1"]
+    expect suggested(book, book.backend) == ["Olga 1", "Otto 1"]
     record_result(rita, candidate_id_of(book, "Otto"), book.coding, :passed, "2026-12-02")
-    expect suggested(book, opening) == ["Otto 0", "Olga 1"]
+    expect suggested(book, book.backend) == ["Otto 0", "Olga 1"]
 
     erase_entry(book, candidate_id_of(book, "Olga"))
     expect stored_rows("imported_results").size == 1
@@ -54,7 +54,7 @@ test "a sheet doesn't bring back a pass that was corrected or deleted, until its
 
 test "an assessment can be deleted once its one imported result has been" {
   play(() => {
-    book = small_book()
+    book = start_book()
     _ = add_assessment(book.rita, "Chess", 5)
     _ = import_file(book.rita, olgas_file.replace("Coding", "Chess"))
     delete_latest(book, "Olga")
@@ -62,6 +62,6 @@ test "an assessment can be deleted once its one imported result has been" {
     book.rita.send(Server.assessments.delete(Seen.of(chess)))
     expect stored_rows("imported_results").is_empty()
     expect book.rita.send(Server.assessments.list()).map(it => copy it.id)
-      == [book.coding, book.screening]
+      == [book.coding, book.design, book.screening]
   })
 }

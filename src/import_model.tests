@@ -4,9 +4,9 @@ import calls { Edit, Seen }
 import email { Email }
 import server/scenarios { TestClient, kill, start, wait }
 import ./fixtures {
-  Book, add_reachable, candidate_id_of, day, erase_after_declining, erase_entry, import_file,
+  Book, add_candidate, candidate_id_of, day, erase_after_declining, erase_entry, import_file,
   import_header, invited, note_answer, previewed, private_file, record_result, saved_rows,
-  set_address, small_book,
+  set_address, start_book, taken,
 }
 import ./imports { Imported }
 import ./main { play }
@@ -121,12 +121,12 @@ fn set_up(book: Book, ann: TestClient, model: Model, who: Who) {
     :absent => {}
     :erased => erase_after_declining(book, address_of(who))
     :edited_off => {
-      id = add_reachable(book, "Moved", address_of(who))
+      id = add_candidate(book, "Moved", address: address_of(who))
       note_answer(book, id, :declined)
       set_address(book, id, "")
     }
     :present(consent) => {
-      id = add_reachable(book, "Known", address_of(who))
+      id = add_candidate(book, "Known", address: address_of(who))
       if consent is not :unasked { note_answer(book, id, consent) }
       for it in model.earlier.filter(other => other.who == who) {
         author = if it.is_anns { copy ann } else { copy book.rita }
@@ -164,7 +164,7 @@ test "an import saves what it previewed, as a plain model says, and a second cha
 ) with scenarios {
   set_time_limit(2m)
   play(() => {
-    (book, (ann, _)) = (small_book(), invited("ann"))
+    (book, (ann, _)) = (start_book(), invited("ann"))
     var model = Model { starts: [starts.0, starts.1], earlier: [], lines }
     model.earlier = earlier.filter(it => model.old_answer(it.who) is not none)
     for who in Who.all { set_up(book, ann, model, who) }
@@ -233,7 +233,7 @@ fn Ledger.file(self) -> Text {
 }
 
 fn Taken.details(self, book: Book) -> ResultDetails {
-  fixtures.taken(if @is_coding { book.coding } else { book.screening }, @outcome, @day())
+  taken(if @is_coding { book.coding } else { book.screening }, @outcome, @day())
 }
 
 // This takes the step on the server too.
@@ -287,7 +287,7 @@ test "no import adds a result to an entry twice, whatever was done to the first"
 ) with scenarios {
   set_time_limit(2m)
   play(() => {
-    book = small_book()
+    book = start_book()
     _ = import_file(book.rita, bo_alone)
     var ledger = Ledger { rows }
     for step in [Step.import_sheet] + steps + [:delete(0), :import_sheet, :restart] {

@@ -3,9 +3,8 @@ import email { Email }
 import server/scenarios
 import ./access { fake_recruiter, for_recruiter }
 import ./fixtures {
-  add_candidate, add_reachable, candidate_id_of, candidate_names, csv_file, day, described,
-  import_file, import_header, note_answer, previewed, private_file, seal_of, set_address,
-  small_book, suggested,
+  add_candidate, candidate_id_of, candidate_names, csv_file, day, described, import_file,
+  import_header, note_answer, previewed, private_file, seal_of, set_address, start_book, suggested,
 }
 import ./import_plan
 import ./main { play }
@@ -28,7 +27,7 @@ const marias_file = "{import_header}\nMaria Souza,maria@example.com,agreed,,,"
 test "an old sheet doesn't bring back someone who declined after their address was changed"
     with scenarios {
   play(() => {
-    book = small_book()
+    book = start_book(needs: [:screening, :coding])
     _ = import_file(book.rita, marias_file)
     maria = candidate_id_of(book, "Maria Souza")
     set_address(book, maria, "maria2@example.com")
@@ -48,7 +47,7 @@ test "an old sheet doesn't bring back someone who declined after their address w
 
 test "a row for a remembered address is only skipped, whoever has its name" with scenarios {
   play(() => {
-    book = small_book()
+    book = start_book()
     _ = import_file(book.rita, marias_file)
     maria = candidate_id_of(book, "Maria Souza")
     note_answer(book, maria, :declined)
@@ -59,7 +58,7 @@ test "a row for a remembered address is only skipped, whoever has its name" with
 
 test "an imported refusal doesn't miss someone who is in the book with no address" with scenarios {
   play(() => {
-    book = small_book()
+    book = start_book()
     (bia, file) = (add_candidate(book, "Bia"), "{import_header}\nBia,bia@example.com,declined,,,")
     expect previewed(book, file) == [declined_in_file(2, "Bia")]
     set_address(book, bia, "bia@example.com")
@@ -71,8 +70,8 @@ test "an imported refusal doesn't miss someone who is in the book with no addres
 test "a namesake of someone who declined is one problem, until they're added by hand"
     with scenarios {
   play(() => {
-    book = small_book()
-    first = add_reachable(book, "José Silva", "jose1@example.com")
+    book = start_book(needs: [:screening, :coding])
+    first = add_candidate(book, "José Silva", address: "jose1@example.com")
     note_answer(book, first, :declined)
     file = """
       {import_header}
@@ -81,7 +80,7 @@ test "a namesake of someone who declined is one problem, until they're added by 
       """
 
     expect previewed(book, file) == [declined_in_book(2, "José Silva")]
-    second = add_reachable(book, "José Silva", "jose2@example.com")
+    second = add_candidate(book, "José Silva", address: "jose2@example.com")
     _ = import_file(book.rita, file)
     expect [first, second].map(id => private_file(book, id).answer.consent) == [:declined, :agreed]
     expect suggested(book, book.backend) == ["José Silva 1"]  // He has only Screening left.

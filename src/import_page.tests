@@ -3,9 +3,9 @@ import calls { Seen }
 import test_tabs { BrowserTab, css }
 import server/scenarios { wait }
 import ./fixtures {
-  Book, add_candidate, add_reachable, candidate_id_of, candidate_names, erase_after_declining,
-  faulty_file, import_file, invited, latest_result, note_answer, record_result, saved_rows,
-  signed_in, small_book, sound_file,
+  Book, add_candidate, candidate_id_of, candidate_names, erase_after_declining, faulty_file,
+  import_file, invited, latest_result, note_answer, record_result, saved_rows, signed_in,
+  sound_file, start_book,
 }
 import ./main { play }
 import ./sheet
@@ -35,7 +35,7 @@ fn cells(tab: BrowserTab, title: Str) -> List<Text> {
 
 test "the recruiter previews a file, cancels, and then imports it" {
   play(() => {
-    book = small_book()
+    book = start_book(needs: [:screening, :coding])
     tab = previewing(book, sound_file)
     expect figures(tab) == "3 0 2 4 0 0"
     expect cells(tab, "New people") == [
@@ -64,8 +64,8 @@ test "the recruiter previews a file, cancels, and then imports it" {
 
 test "a preview shows the name that someone has in the book, and the rows that are skipped" {
   play(() => {
-    book = small_book()
-    note_answer(book, add_reachable(book, "Maria S.", "maria@example.com"), :declined)
+    book = start_book()
+    note_answer(book, add_candidate(book, "Maria S.", address: "maria@example.com"), :declined)
     erase_after_declining(book, "joao@example.com")
     tab = previewing(book, sound_file)
     expect figures(tab) == "1 1 0 3 0 2"
@@ -78,7 +78,7 @@ test "a preview shows the name that someone has in the book, and the rows that a
 
 test "a preview says that a result was imported before, once it's no longer in the book" {
   play(() => {
-    book = small_book()
+    book = start_book()
     _ = import_file(book.rita, sound_file)
     book.rita.send(
       Server.results.delete(Seen.of(latest_result(book.rita, candidate_id_of(book, "Bia Reis"))))
@@ -93,7 +93,7 @@ test "a preview says that a result was imported before, once it's no longer in t
 test "a long list in a preview has pages" {
   play(() => {
     lines = List.filled_by(26, n => "\nPerson {n},person{n}@example.com")
-    tab = previewing(small_book(), "name,email" + lines.join(""))
+    tab = previewing(start_book(), "name,email" + lines.join(""))
     expect cells(tab, "New people").size == 2 * 25
     tab.click("Next page")
     expect cells(tab, "New people") == ["Person 25", "person25@example.com"]
@@ -102,7 +102,7 @@ test "a long list in a preview has pages" {
 
 test "a file's problems are listed, and it can't be imported until they're corrected" {
   play(() => {
-    tab = previewing(small_book(), faulty_file)
+    tab = previewing(start_book(), faulty_file)
     expect tab.texts(css(".problems strong")).map(it => Text(it.trim())) == [
       "Row 3, email:",
       "Row 4, assessment:",
@@ -125,7 +125,7 @@ test "a file's problems are listed, and it can't be imported until they're corre
 test "a file that's over a limit is refused with that limit" {
   set_time_limit(2m)
   play(() => {
-    tab = previewing(small_book(), "name,email" + "\nAna,a".repeat(20_001))
+    tab = previewing(start_book(), "name,email" + "\nAna,a".repeat(20_001))
     expect tab.has_text(css(".uploads"), "A file can have at most 20,000 rows after its header.")
     choose(tab, List.filled(5_000_001, u8(' ')))
     expect tab.has_text(css(".uploads"), "A file can have at most 5 MB.")
@@ -135,9 +135,11 @@ test "a file that's over a limit is refused with that limit" {
 
 test "confirming saves nothing if the preview would differ, and other changes don't stop it" {
   play(() => {
-    (book, (ann, _)) = (small_book(), invited("ann"))
-    (maria, zeca) =
-      (add_reachable(book, "Maria Souza", "maria@example.com"), add_candidate(book, "Zeca"))
+    (book, (ann, _)) = (start_book(), invited("ann"))
+    (maria, zeca) = (
+      add_candidate(book, "Maria Souza", address: "maria@example.com"),
+      add_candidate(book, "Zeca"),
+    )
     tab = previewing(book, sound_file)
     expect figures(tab) == "2 1 2 4 0 0"
     record_result(ann, maria, book.screening, :passed, "2026-11-05")
@@ -160,7 +162,7 @@ test "confirming saves nothing if the preview would differ, and other changes do
 
 test "an import whose reply is lost is saved once, and still says what it added" {
   play(() => {
-    book = small_book()
+    book = start_book()
     tab = previewing(book, sound_file)
     tab.set_network(each(:lost_reply(1), :late_request(5s), :repeat(5s)))
     tab.click("Confirm import")

@@ -2,9 +2,9 @@ import calls { Seen }
 import tasks
 import server/scenarios { StoredRow, TestClient, kill, start, stored_rows, wait }
 import ./fixtures {
-  Book, add_reachable, candidate_id_of, candidate_names, csv_file, day, erase_after_declining,
-  faulty_file, import_file, import_header, invited, note_answer, previewed, private_file,
-  record_result, results_of, saved_rows, seal_of, set_address, small_book, sound_file, suggested,
+  Book, add_candidate, candidate_id_of, candidate_names, csv_file, day, erase_after_declining,
+  faulty_file, import_file, import_header, invited, note_answer, previewed, private_file, reachable,
+  record_result, results_of, saved_rows, seal_of, set_address, sound_file, start_book, suggested,
   taken,
 }
 import ./main { play }
@@ -16,7 +16,7 @@ with scenarios
 
 test "a preview says who is new, and whose answer changes, and saves nothing" {
   play(() => {
-    book = small_book()
+    book = start_book()
     expect previewed(book, sound_file)
       == ["Maria Souza: new, agreed", "João Lima: new, declined", "Bia Reis: new", "4 to add"]
     expect book.rita.send(Server.candidates.list()).is_empty()
@@ -25,16 +25,16 @@ test "a preview says who is new, and whose answer changes, and saves nothing" {
 
 test "a preview skips an address that was edited off a declined entry, as it does an erased one" {
   play(() => {
-    book = small_book()
+    book = start_book()
     erase_after_declining(book, "joao@example.com")
-    bia = add_reachable(book, "Bia", "bia@example.com")
+    bia = add_candidate(book, "Bia", address: "bia@example.com")
     note_answer(book, bia, :declined)
     set_address(book, bia, "")
     skipped = [4, 5, 6].map(row => "{row} remembered_address")
     expect previewed(book, sound_file) == ["Maria Souza: new, agreed", "2 to add"] + skipped
 
     // An entry that has a remembered address is in the book like any other.
-    _ = add_reachable(book, "J. Lima", "joao@example.com")
+    _ = add_candidate(book, "J. Lima", address: "joao@example.com")
     expect previewed(book, sound_file)
       == ["Maria Souza: new, agreed", "João Lima: J. Lima", "3 to add", "6 remembered_address"]
   })
@@ -42,8 +42,8 @@ test "a preview skips an address that was edited off a declined entry, as it doe
 
 test "a preview gives the reason for each result that it skips" {
   play(() => {
-    (book, (ann, _)) = (small_book(), invited("ann"))
-    maria = add_reachable(book, "Maria", "maria@example.com")
+    (book, (ann, _)) = (start_book(), invited("ann"))
+    maria = add_candidate(book, "Maria", address: "maria@example.com")
     record_result(ann, maria, book.coding, :passed, "2027-01-01")
     record_result(ann, maria, book.coding, :failed, "2027-01-02")
     results = [
@@ -68,10 +68,10 @@ test "a preview gives the reason for each result that it skips" {
 
 test "one preview lists a problem for each faulty row" {
   play(() => {
-    book = small_book()
+    book = start_book()
     expect previewed(book, faulty_file) == [
       "3 email: Every row needs an email address.",
-      "4 assessment: The book has no assessment called “Design”.",
+      "4 assessment: The book has no assessment called “Chess”.",
       "5 date: “02/03/2027” hasn't come yet in São Paulo.",
       "6 date: “31/02/2026” isn't a date. Write it as 2026-03-31 or 31/03/2026, day first.",
       "7 date: A result needs a date.",
@@ -85,7 +85,7 @@ test "one preview lists a problem for each faulty row" {
 
 test "the first 100 problems are listed in the order of their rows, and the rest are counted" {
   play(() => {
-    book = small_book()
+    book = start_book()
     fifty_pairs = "name,email" + "\nAna,\nBo,bo@example.com,stray".repeat(50)
     listed = previewed(book, fifty_pairs)
     expect listed.map(it => it.cut(' ').0.to_int()) == List.filled_by(100, i => some(i + 2))
@@ -107,7 +107,7 @@ fn expect_sound_file_is_imported(book: Book) {
 
 test "a file is saved as the recruiter's, in its order, and importing it again changes nothing" {
   play(() => {
-    (book, (ann, _)) = (small_book(), invited("ann"))
+    (book, (ann, _)) = (start_book(needs: [:screening, :coding]), invited("ann"))
     file = each("", "\u{feff}") + sound_file
     expect import_file(book.rita, file) == Imported { people: 3, answers: 2, results: 4 }
     kill()
@@ -134,7 +134,7 @@ test "a file is saved as the recruiter's, in its order, and importing it again c
 
 test "a file from Excel in Brazil is imported with its accents and its notes whole" {
   play(() => {
-    book = small_book()
+    book = start_book(needs: [:screening, :coding])
     text = [
       "Email;name;answer;assessment;outcome;date;result notes",
       "maria@example.com;Maria Souza;agreed;Screening;passed;2026-11-05;\"Calm; quick\nHire\"",
@@ -156,8 +156,8 @@ test "a file from Excel in Brazil is imported with its accents and its notes who
 
 test "someone new gets the file's details, and someone in the book keeps their own" {
   play(() => {
-    book = small_book()
-    ana = add_reachable(book, "Ana", "ana@example.com")
+    book = start_book()
+    ana = book.rita.send(Server.candidates.add(reachable("Ana", "ana@example.com")))
     before = private_file(book, ana)
     _ = import_file(book.rita, """
       name,email,headline,phone,private notes
@@ -174,8 +174,8 @@ test "someone new gets the file's details, and someone in the book keeps their o
 
 test "an old sheet undoes no refusal, and doesn't bring back someone who declined and was erased" {
   play(() => {
-    book = small_book()
-    maria = add_reachable(book, "Maria S.", "maria@example.com")
+    book = start_book(needs: [:screening, :coding])
+    maria = book.rita.send(Server.candidates.add(reachable("Maria S.", "maria@example.com")))
     note_answer(book, maria, :declined)
     erase_after_declining(book, "joao@example.com")
     before = private_file(book, maria)
@@ -192,14 +192,14 @@ test "an old sheet undoes no refusal, and doesn't bring back someone who decline
     expect private_file(book, maria) == before and results_of(book, "Maria S.").size == 2
     expect candidate_names(book) == ["Maria S.", "Bia Reis"]
     expect suggested(book, book.backend) == ["Bia Reis 2"]
-    joao = add_reachable(book, "João", "joao@example.com")
+    joao = add_candidate(book, "João", address: "joao@example.com")
     expect private_file(book, joao).answer.consent is :declined
   })
 }
 
 test "of a pass and a failure on one day, only the failure is saved, in either order" {
   play(() => {
-    book = small_book()
+    book = start_book(needs: [:screening, :coding])
     lines = ["passed", "failed"].map(it => "\nMaria,maria@example.com,,Coding,{it},2027-02-03")
     _ = import_file(book.rita, import_header + each(lines[0] + lines[1], lines[1] + lines[0]))
     expect results_of(book, "Maria") == ["Coding failed 2027-02-03"]
@@ -209,8 +209,8 @@ test "of a pass and a failure on one day, only the failure is saved, in either o
 
 test "a pass doesn't replace a failure that was recorded by hand for its day" {
   play(() => {
-    book = small_book()
-    maria = add_reachable(book, "Maria", "maria@example.com")
+    book = start_book(needs: [:screening, :coding])
+    maria = add_candidate(book, "Maria", address: "maria@example.com")
     record_result(book.rita, maria, book.screening, :failed, "2026-11-05")
     expect previewed(book, sound_file).last() == "2 failure_that_day"
     _ = import_file(book.rita, sound_file)
@@ -227,8 +227,8 @@ test "a pass doesn't replace a failure that was recorded by hand for its day" {
 test "going over the recruiter's 100 results is a problem, and skipped ones don't count" {
   set_time_limit(2m)
   play(() => {
-    (book, (ann, _)) = (small_book(), invited("ann"))
-    maria = add_reachable(book, "Maria", "maria@example.com")
+    (book, (ann, _)) = (start_book(), invited("ann"))
+    maria = add_candidate(book, "Maria", address: "maria@example.com")
     record_result(ann, maria, book.coding, :passed, "2026-06-01")
     for _ in 0..98 {
       record_result(book.rita, maria, book.coding, :passed, "2026-06-01")
@@ -253,7 +253,7 @@ test "going over the recruiter's 100 results is a problem, and skipped ones don'
 
 test "a preview's seal saves no other file, even one with the same preview" {
   play(() => {
-    book = small_book()
+    book = start_book()
     other = csv_file(each(sound_file.replace("2026-11-05", "2026-11-06"), Text(faulty_file)))
     expect book.rita.send(Server.imports.save(other, seal_of(book.rita, sound_file))) fails e
       and e.code == "preview_changed"
@@ -263,7 +263,7 @@ test "a preview's seal saves no other file, even one with the same preview" {
 
 test "an interviewer gets the same refusal for any file, whoever is in the book" {
   play(() => {
-    (book, (ann, _)) = (small_book(), invited("ann"))
+    (book, (ann, _)) = (start_book(), invited("ann"))
     if each(false, true) { _ = import_file(book.rita, sound_file) }
     (file, seal) = (csv_file(each(sound_file, faulty_file, "")), seal_of(book.rita, sound_file))
     refusal = "Only the recruiter can do that."
@@ -275,8 +275,8 @@ test "an interviewer gets the same refusal for any file, whoever is in the book"
 test "an import that races another, a failure and a refusal is saved at most once, and hides neither" {
   set_time_limit(2m)
   play(() => {
-    (book, (ann, _)) = (small_book(), invited("ann"))
-    maria = add_reachable(book, "Maria", "maria@example.com")
+    (book, (ann, _)) = (start_book(), invited("ann"))
+    maria = add_candidate(book, "Maria", address: "maria@example.com")
     saving = Server.imports.save(csv_file(sound_file), seal_of(book.rita, sound_file))
     failing = Server.results.record(maria, taken(book.screening, :failed, "2026-11-05"))
     declining = Server.consent.note(Seen.of(private_file(book, maria).answer), :declined)

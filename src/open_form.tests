@@ -4,8 +4,8 @@ import test_tabs { BrowserTab, css }
 import server/scenarios { TestClient, stored_rows, wait }
 import ./assessments
 import ./fixtures {
-  Book, add_candidate, add_opening, erase_entry, invited, note_answer, record_result, start_book,
-  terms,
+  Book, add_candidate, add_opening, close_backend, erase_entry, invited, note_answer, record_result,
+  start_book, terms,
 }
 import ./main { play }
 import ./openings
@@ -27,10 +27,6 @@ fn failing_joao(book: Book, notes: Str) -> (BrowserTab, Text) {
   (tab, joao)
 }
 
-fn close_opening(rita: TestClient, id: Str) {
-  rita.send(Server.openings.set_open(Seen.of(rita.send(Server.openings.one(id))), false))
-}
-
 test "a failure is saved, though its candidate was stopped or the opening closed meanwhile" {
   play(() => {
     book = start_book()
@@ -39,7 +35,7 @@ test "a failure is saved, though its candidate was stopped or the opening closed
     if stage is :stopped {
       book.rita.send(Server.pipeline.stop(joao, book.backend))
     } else {
-      close_opening(book.rita, book.backend)
+      close_backend(book)
     }
 
     wait(5s)
@@ -122,7 +118,7 @@ fn filling_in(form: Form) -> Desk {
 fn Desk.move_everything(self) {
   rita = @book.rita
   note_answer(@book, @ana, :declined)
-  close_opening(rita, @book.backend)
+  close_backend(@book)
   _ = rita.send(Server.offers.update(@ana, @mobile, Edit.of(terms(:pending), terms(:turned_down))))
   for number in 0..25 {
     id = add_candidate(@book, rows.Name.of("Person {number}") else never)

@@ -3,7 +3,8 @@ import test_tabs { css }
 import server/scenarios { becomes_true }
 import ./age_limit
 import ./fixtures {
-  Book, add_candidate, add_opening, invited, note_answer, record_result, start_book, suggested,
+  Book, add_candidate, add_opening, close_backend, invited, note_answer, record_result, start_book,
+  suggested,
 }
 import ./main { play }
 import ./openings
@@ -48,8 +49,7 @@ test "only the recruiter picks someone up, and only for an opening that's open" 
     expect ivo.send(picking_up) fails e and e.kind is :forbidden
     expect ivo.send(Server.pipeline.stop(ana, book.backend)) fails e and e.kind is :forbidden
 
-    seen = Seen.of(book.rita.send(Server.openings.one(book.backend)))
-    book.rita.send(Server.openings.set_open(seen, false))
+    close_backend(book)
     expect book.rita.send(picking_up) fails e and e.message == "That opening has been closed."
     expect suggested(book, book.backend).is_empty()
   })

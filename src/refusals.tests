@@ -2,7 +2,7 @@
 // with a plain model of NOTES.md.
 import server/scenarios { kill, start }
 import ./fixtures {
-  Book, add_reachable, erase_entry, note_answer, private_file, set_address, start_book,
+  Book, add_candidate, erase_entry, note_answer, private_file, set_address, start_book,
 }
 import ./main { play }
 import ./rows { Consent }
@@ -78,7 +78,7 @@ fn take_step(book: Book, edit ids: List<Text>, step: Step) {
     :note(slot, consent) => note_answer(book, ids[Int(slot)], consent)
     :replace(slot, address) => {
       erase_entry(book, ids[Int(slot)])
-      ids[Int(slot)] = add_reachable(book, "Someone", address.text)
+      ids[Int(slot)] = add_candidate(book, "Someone", address: address.text)
     }
     :restart => {
       kill()
@@ -108,7 +108,8 @@ test "a refusal follows its address as a plain model says" (
   play(() => {
     book = start_book()
     var model = Model {}
-    var ids = model.entries.map(entry => add_reachable(book, "Someone", entry.address.text))
+    var ids =
+      model.entries.map(entry => add_candidate(book, "Someone", address: entry.address.text))
     for drawn in [Step.note(:first, first_answers.0), :note(:second, first_answers.1)] + steps {
       step = model.without_duplicate(drawn)
       model.apply(step)
