@@ -1,9 +1,7 @@
 import calls { Edit }
 import tasks
-import test_tabs { BrowserTab, css, open_tab }
-import server/scenarios {
-  Checkpoint, TestClient, anonymous, as_user, becomes_true, last_as_reply, start,
-}
+import test_tabs { css, open_tab }
+import server/scenarios { TestClient, start }
 import ./fixtures {
   account_id_of, invited, send_invitation, sign_in_by_form, signed_in, team_names,
 }

@@ -1,5 +1,4 @@
 import ./fixtures { day, entered }
-import ./rows { ResultDetails }
 
 const a_year = Cutoff { today: day("2027-03-01"), months: 12 }
 

@@ -1,4 +1,4 @@
-import calls { Edit, Seen }
+import calls { Edit }
 import server/scenarios { TestClient, anonymous, stored_rows, wait }
 import ./age_limit
 import ./assessments

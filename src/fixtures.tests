@@ -11,6 +11,7 @@ import server/scenarios {
   stored_rows,
 }
 import ../share/import_limits { max_bytes }
+import ./access { for_recruiter }
 import ./account
 import ./assessments
 import ./candidates { CandidateDetails, PrivateFile }
@@ -24,10 +25,11 @@ import ./reset
 import ./results { ShownResult }
 import ./roles { Role }
 import ./rows {
-  AssessmentDetails, Consent, Minutes, Name, OfferDetails, OfferStatus, OpeningDetails, Outcome,
-  ResultDetails,
+  Answer, Assessment, AssessmentDetails, Candidate, Consent, Contact, Minutes, Name, OfferDetails,
+  OfferStatus, Opening, OpeningDetails, Outcome, ResultDetails,
 }
 import ./sheet { Problem }
+import ./state { State }
 import ./suggestions
 
 // ## Plain values
@@ -58,6 +60,37 @@ pub fn reachable(name: Name, address: Str) -> CandidateDetails {
 
 // What a form says of a day before 2000.
 pub const too_early = "That day is before 1 January 2000. Check its year."
+
+// ## A plain State, for a test with no server
+
+// It has the assessment "coding", and the opening "backend", which needs that.
+pub fn sample_state() -> State {
+  var db = State {}
+  put_assessment(edit db, "coding", "Coding")
+  db.openings.insert("backend", opening_for("coding"))
+  db
+}
+
+pub fn put_assessment(edit db: State, id: Str, name: Name) {
+  db.assessments.put(id, Assessment { details: AssessmentDetails { name } })
+}
+
+pub fn opening_for(assessment_id: Str) -> Opening {
+  details = OpeningDetails { title: "Backend", assessment_ids: [assessment_id] }
+  Opening { details, opened_on: day("2027-03-01") }
+}
+
+pub fn put_candidate(edit db: State, id: Str, name: Name) {
+  db.candidates.put(id, Candidate { name })
+}
+
+pub fn put_address(edit db: State, candidate_id: Str, email: Email?) {
+  db.contacts.put(candidate_id, for_recruiter(Contact { email }))
+}
+
+pub fn put_answer(edit db: State, candidate_id: Str, said: Consent) {
+  db.answers.put(candidate_id, for_recruiter(Answer { consent: said }))
+}
 
 // ## The team
 

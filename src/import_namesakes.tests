@@ -1,15 +1,15 @@
 // Importing someone new who has the name of someone in the book.
 import email { Email }
 import server/scenarios
-import ./access { fake_recruiter, for_recruiter }
+import ./access { fake_recruiter }
 import ./fixtures {
   add_candidate, candidate_id_of, candidate_names, csv_file, day, described, import_file,
-  import_header, note_answer, previewed, private_file, seal_of, set_address, start_book, suggested,
+  import_header, note_answer, previewed, private_file, put_address, put_answer, put_candidate,
+  sample_state, seal_of, set_address, start_book, suggested,
 }
 import ./import_plan
 import ./main { play }
-import ./rows { Answer, Candidate, Consent, Contact, Name }
-import ./state { State }
+import ./rows { Consent, Name }
 import ./imports
 
 const advice = "Make the addresses agree, or add this person by hand first if they're someone else."
@@ -106,12 +106,12 @@ test "a file has a problem for just the new people whom a namesake's answer is a
   spellings: (Spelling, Spelling, Spelling, Spelling),
   lines: Lines,
 ) {
-  var db = State {}
+  var db = sample_state()
   for number, (spelling, consent) in entries {
     (id, address) = ("{number}", Email.read("{number}@example.com"))
-    db.candidates.insert(id, Candidate { name: spelling.name })
-    db.contacts.insert(id, for_recruiter(Contact { email: address }))
-    db.answers.insert(id, for_recruiter(Answer { consent }))
+    put_candidate(edit db, id, spelling.name)
+    put_address(edit db, id, address)
+    put_answer(edit db, id, consent)
   }
 
   spelled = [spellings.0, spellings.1, spellings.2, spellings.3]

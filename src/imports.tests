@@ -1,6 +1,6 @@
 import calls { Seen }
 import tasks
-import server/scenarios { StoredRow, TestClient, kill, start, stored_rows, wait }
+import server/scenarios { kill, start, stored_rows, wait }
 import ./fixtures {
   Book, add_candidate, candidate_id_of, candidate_names, csv_file, day, erase_after_declining,
   faulty_file, import_file, import_header, invited, note_answer, previewed, private_file, reachable,

@@ -4,18 +4,15 @@ import email { Email }
 import tasks
 import time
 import server/backend
-import ./access { fake_recruiter, for_recruiter }
+import ./access { fake_recruiter }
 import ./age_limit
 import ./candidates
 import ./downloads
-import ./fixtures { day }
+import ./fixtures { day, put_address, put_candidate, sample_state }
 import ./import_plan
 import ./pipeline
 import ./results
-import ./rows {
-  Application, Assessment, AssessmentDetails, Candidate, Contact, Notes, Opening, OpeningDetails,
-  Result, ResultDetails,
-}
+import ./rows { Application, Notes, Result, ResultDetails }
 import ./state { State }
 import ./suggestions
 
@@ -26,13 +23,10 @@ const today = day("2027-03-01")
 // The results are dealt out among the people, and then among the authors. Some of those people are
 // in the opening.
 fn book_with(people: Int, authors: Int, in_opening: Int) -> State {
-  var db = State {}
-  db.assessments.insert("coding", Assessment { details: AssessmentDetails { name: "Coding" } })
-  details = OpeningDetails { title: "Backend", assessment_ids: ["coding"] }
-  db.openings.insert("backend", Opening { details, opened_on: today })
+  var db = sample_state()
   for id in 0..people {
-    db.candidates.insert("{id}", Candidate { name: "Ana" })
-    db.contacts.insert("{id}", for_recruiter(Contact { email: Email.read("{id}@example.com") }))
+    put_candidate(edit db, "{id}", "Ana")
+    put_address(edit db, "{id}", Email.read("{id}@example.com"))
     if id < in_opening {
       db.applications.insert(("{id}", "backend"), Application { is_active: true })
     }

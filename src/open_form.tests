@@ -1,7 +1,7 @@
 // What becomes of an open form when someone else changes the book behind it.
 import calls { Edit, Seen }
 import test_tabs { BrowserTab, css }
-import server/scenarios { TestClient, stored_rows, wait }
+import server/scenarios { stored_rows, wait }
 import ./assessments
 import ./fixtures {
   Book, add_candidate, add_opening, close_backend, erase_entry, invited, note_answer, record_result,

@@ -1,6 +1,6 @@
 import tasks
-import test_tabs { open_tab }
-import server/scenarios { TestClient, anonymous, checkpoint, wait }
+import test_tabs
+import server/scenarios { anonymous, checkpoint, wait }
 import ./fixtures {
   accept, account_id_of, invited, mailed_code, send_invitation, signed_in, team_names,
 }

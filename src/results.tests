@@ -3,8 +3,8 @@ import test_tabs { css }
 import server/saved_state
 import server/scenarios { TestClient, anonymous, kill, move_clock, power_loss, start, wait }
 import ./fixtures {
-  Book, add_assessment, add_candidate, add_opening, day, invited, latest_result, record_result,
-  start_book, suggested, taken, too_early,
+  Book, add_assessment, add_candidate, add_opening, day, invited, latest_result, put_candidate,
+  record_result, sample_state, start_book, suggested, taken, too_early,
 }
 import ./main { play }
 import ./assessments
@@ -124,12 +124,8 @@ test "a result can't be dated before 2000, whether it's new or corrected" {
 }
 
 test "a result that was saved with a mistyped year can be corrected or deleted" {
-  var before = State {}
-  before.candidates.insert("joao", rows.Candidate { name: "João" })
-  before.assessments.insert("coding", rows.Assessment {
-    details: rows.AssessmentDetails { name: "Coding" },
-  })
-
+  var before = sample_state()
+  put_candidate(edit before, "joao", "João")
   (slip, meant) = (taken("coding", :failed, "0027-01-05"), taken("coding", :failed, "2027-01-05"))
   before.results.insert(("joao", "1"), Result { author_id: "ann", details: slip })
 

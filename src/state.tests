@@ -3,33 +3,28 @@
 import email { Email }
 import time { Date }
 import ./access { for_recruiter }
+import ./fixtures {
+  day, opening_for, put_address, put_answer, put_assessment, put_candidate, sample_state,
+}
 import ./office
-import ./rows { Consent, OpeningDetails, Outcome, ResultDetails }
+import ./rows { Consent, Outcome, ResultDetails }
 
 const now = time.parse("2027-03-01T12:00:00Z") else never
 const today = office.today(now)
 const active = Application { is_active: true }
 const offer = Offer { details: rows.OfferDetails { made_on: today } }
 
+// Ana has failed Coding, and Di and Edu have declined.
 fn sample() -> State {
-  var book = State {}
-  book.assessments.insert("coding", Assessment {
-    details: rows.AssessmentDetails { name: "Coding" },
-  })
-
-  book.openings.insert("backend", opening_for("coding"))
-  book.candidates.insert("ana", Candidate { name: "Ana" })
+  var book = sample_state()
+  put_candidate(edit book, "ana", "Ana")
   book.results.insert(("ana", "1"), result_by("ivo", :failed))
   for id in ["di", "edu"] {
-    book.candidates.insert(id, Candidate { name: "Someone who declined" })
-    note(edit book, id, :declined)
+    put_candidate(edit book, id, "Someone who declined")
+    put_answer(edit book, id, :declined)
   }
 
   book
-}
-
-fn note(edit book: State, candidate_id: Str, consent: Consent) {
-  book.answers.put(candidate_id, for_recruiter(Answer { consent }))
 }
 
 fn result_by(
@@ -43,11 +38,6 @@ fn result_by(
 
 fn imported(candidate_id: Str, assessment_id: Str) -> ImportKey {
   (candidate_id, assessment_id, today, "passed")
-}
-
-fn opening_for(assessment_id: Str) -> Opening {
-  details = OpeningDetails { title: "Backend", assessment_ids: [assessment_id] }
-  Opening { details, opened_on: today }
 }
 
 // Returns the name of the rule that stops `user_id` from making this edit. Rita is the recruiter.
@@ -71,18 +61,16 @@ fn expect_only_recruiter(make_edit: fn(edit State)) {
 test "only the recruiter keeps the book" {
   expect_only_recruiter(book => book.offers.put(("ana", "backend"), for_recruiter(offer)))
   expect_only_recruiter(book => book.applications.put(("ana", "backend"), active))
-  expect_only_recruiter(book => book.answers.put("ana", for_recruiter(Answer { consent: :agreed })))
+  expect_only_recruiter(book => put_answer(edit book, "ana", :agreed))
   expect_only_recruiter(book => { book.age_limit = 24 })
   expect_only_recruiter(book => book.imported_results.put(imported("ana", "coding"), ()))
   expect_only_recruiter(book => book.invited_by.put("bia", "ivo"))
   expect_only_recruiter(book => book.erased_refusals.put(dis_fingerprint, ()))
   expect_only_recruiter(book => book.former_addresses.put(("di", dis_fingerprint), ()))
-  expect_only_recruiter(book => book.candidates.put("ana", Candidate { name: "Anna" }))
+  expect_only_recruiter(book => put_candidate(edit book, "ana", "Anna"))
   expect_only_recruiter(book => book.contacts.put("ana", for_recruiter(Contact { phone: "11" })))
   expect_only_recruiter(book => book.openings.put("mobile", opening_for("coding")))
-  expect_only_recruiter(book => book.assessments.put("coding", Assessment {
-    details: rows.AssessmentDetails { name: "Pairing" },
-  }))
+  expect_only_recruiter(book => put_assessment(edit book, "coding", "Pairing"))
 }
 
 test "only the recruiter names someone else" {
@@ -133,7 +121,7 @@ test "nothing is removed while a row refers to it" {
 test "each kind of reference is enough by itself to keep a row" {
   chess = result_by("rita", :passed, assessment_id: "chess")
   key: CandidateAndOpening = ("bo", "backend")
-  expect_is_kept(book => book.candidates.remove("bo"), book => note(edit book, "bo", :agreed))
+  expect_is_kept(book => book.candidates.remove("bo"), book => put_answer(edit book, "bo", :agreed))
   expect_is_kept(
     book => book.candidates.remove("bo"),
     book => book.contacts.put("bo", for_recruiter(Contact {})),
@@ -177,8 +165,8 @@ test "each kind of reference is enough by itself to keep a row" {
 // Expects that `remove` is allowed until `refer` has added a row.
 fn expect_is_kept(remove: fn(edit State), refer: fn(edit State)) {
   var book = sample()
-  book.candidates.insert("bo", Candidate { name: "Bo" })
-  book.assessments.insert("chess", Assessment { details: rows.AssessmentDetails { name: "Chess" } })
+  put_candidate(edit book, "bo", "Bo")
+  put_assessment(edit book, "chess", "Chess")
   expect broken_rule_in(book, "rita", remove) is none
   refer(edit book)
   expect broken_rule_in(book, "rita", remove) == "nothing is removed while a row refers to it"
@@ -207,15 +195,15 @@ test "no result is dated in the future" {
 }
 
 test "no result or offer is given a day before 2000, though one that has such a day can go" {
-  day = Date.parse(each("0027-01-05", "1999-12-31", "2000-01-01")) else never
+  dated = day(each("0027-01-05", "1999-12-31", "2000-01-01"))
   key: CandidateAndOpening = ("ana", "backend")
-  failure = result_by("rita", :failed, held_on: day)
-  made = for_recruiter(Offer { details: rows.OfferDetails { made_on: day } })
+  failure = result_by("rita", :failed, held_on: dated)
+  made = for_recruiter(Offer { details: rows.OfferDetails { made_on: dated } })
   for rule in [
     broken_rule("rita", book => book.results.put(("ana", "2"), failure)),
     broken_rule("rita", book => book.offers.put(key, made)),
   ] {
-    expect if day.year == 2000 {
+    expect if dated.year == 2000 {
       rule is none
     } else {
       rule == "no result or offer is given a day before 2000"
@@ -263,11 +251,8 @@ test "no result is added to an author's 100 for a candidate, though any can be e
 
 test "an import is only forgotten with its candidate or assessment" {
   var before = sample()
-  before.candidates.insert("bo", Candidate { name: "Bo" })
-  before.assessments.insert("chess", Assessment {
-    details: rows.AssessmentDetails { name: "Chess" },
-  })
-
+  put_candidate(edit before, "bo", "Bo")
+  put_assessment(edit before, "chess", "Chess")
   before.imported_results.put(imported("bo", "chess"), ())
   (erases_bo, deletes_chess) = (each(false, true), each(false, true))
   rule = broken_rule_in(before, "rita", book => {
@@ -285,7 +270,7 @@ test "an import is only forgotten with its candidate or assessment" {
 
 test "nobody who declined is brought into an opening" {
   rule = broken_rule("rita", book => {
-    book.answers.put("ana", for_recruiter(Answer { consent: :declined }))
+    put_answer(edit book, "ana", :declined)
     book.applications.put(("ana", "backend"), active)
   })
 
@@ -305,13 +290,13 @@ test "a refusal is only deleted with its candidate" {
 }
 
 test "a refusal is only replaced by a change of its own" {
-  expect broken_rule("rita", book => note(edit book, "di", each(:agreed, :unasked))) is none
-  expect_keeps_refusal(book => book.candidates.put("di", Candidate { name: "Diana" }))
+  expect broken_rule("rita", book => put_answer(edit book, "di", each(:agreed, :unasked))) is none
+  expect_keeps_refusal(book => put_candidate(edit book, "di", "Diana"))
   expect_keeps_refusal(book => book.contacts.put("di", for_recruiter(Contact { phone: "11" })))
   expect_keeps_refusal(book => book.offers.put(("di", "backend"), for_recruiter(offer)))
   expect_keeps_refusal(book => book.applications.put(("di", "backend"), active))
   expect_keeps_refusal(book => book.results.put(("di", "2"), result_by("rita", :passed)))
-  expect_keeps_refusal(book => note(edit book, "edu", :agreed))
+  expect_keeps_refusal(book => put_answer(edit book, "edu", :agreed))
 }
 
 // Expects that this edit can't also replace Di's refusal.
@@ -319,7 +304,7 @@ fn expect_keeps_refusal(make_edit: fn(edit State)) {
   for consent in [Consent.agreed, :unasked] {
     rule = broken_rule("rita", book => {
       make_edit(edit book)
-      note(edit book, "di", consent)
+      put_answer(edit book, "di", consent)
     })
 
     expect rule == "a refusal is only replaced by a change of its own"
@@ -331,16 +316,12 @@ fn expect_keeps_refusal(make_edit: fn(edit State)) {
 const dis_address = Email.read("di@example.com") else never
 const dis_fingerprint = fingerprints.of(dis_address)
 
-fn give_address(edit book: State, candidate_id: Str, address: Email?) {
-  book.contacts.put(candidate_id, for_recruiter(Contact { email: address }))
-}
-
 test "an address that leaves a declined entry is remembered" {
   var before = sample()
   (id, is_remembered) = (each("di", "ana"), each(false, true))
-  give_address(edit before, id, dis_address)
+  put_address(edit before, id, dis_address)
   rule = broken_rule_in(before, "rita", book => {
-    give_address(edit book, id, each(none, Email.read("other@example.com")))
+    put_address(edit book, id, each(none, Email.read("other@example.com")))
     if each(false, true) { book.contacts.remove(id) }
     if is_remembered { book.erased_refusals.put(dis_fingerprint, ()) }
   })
@@ -372,23 +353,26 @@ fn forget(edit book: State) {
 test "an entry with a remembered address is declined" {
   rule = "an entry with a remembered address is declined"
   var before = remembering(is_former: each(false, true))
-  expect broken_rule_in(before, "rita", book => give_address(edit book, "ana", dis_address)) == rule
-  expect broken_rule_in(before, "rita", book => give_address(edit book, "di", dis_address)) is none
-  give_address(edit before, "di", dis_address)
-  expect broken_rule_in(before, "rita", book => note(edit book, "di", each(:agreed, :unasked)))
-    == rule
+  expect broken_rule_in(before, "rita", book => put_address(edit book, "ana", dis_address)) == rule
+  expect broken_rule_in(before, "rita", book => put_address(edit book, "di", dis_address)) is none
+  put_address(edit before, "di", dis_address)
+  expect broken_rule_in(
+    before,
+    "rita",
+    book => put_answer(edit book, "di", each(:agreed, :unasked)),
+  ) == rule
 }
 
 test "an address is only forgotten for another answer" {
   rule = "an address is only forgotten for another answer"
   is_former = each(false, true)
   var before = remembering(is_former)
-  give_address(edit before, "di", dis_address)
+  put_address(edit before, "di", dis_address)
   expect broken_rule_in(before, "rita", forget) == rule
 
   answered = each("ana", "di", "edu")
   broken = broken_rule_in(before, "rita", book => {
-    note(edit book, answered, :agreed)
+    put_answer(edit book, answered, :agreed)
     forget(edit book)
   })
 
