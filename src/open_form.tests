@@ -1,4 +1,4 @@
-// What becomes of an open form when someone else changes the book behind it.
+// What becomes of an open form when it's dismissed, or someone else changes the book behind it.
 import calls { Edit, Seen }
 import test_tabs { BrowserTab, css }
 import server/scenarios { stored_rows, wait }
@@ -65,7 +65,7 @@ test "an interviewer is told that a result can't be saved for someone who was ju
   })
 }
 
-// ## Every form that's about something in the book
+// ## Every form
 
 table Kind   | field: Str                | saved_in: Str {
   result     | "Notes for the team"      | "results"
@@ -73,6 +73,7 @@ table Kind   | field: Str                | saved_in: Str {
   assessment | "What it takes to pass"   | "assessments"
   candidate  | "Private notes"           | "contacts"
   opening    | "Job title"               | "openings"
+  invitation | "Their name"              | "names"
 }
 
 // Each is opened by `button`, after going to `screen` and following any `link` there.
@@ -92,12 +93,22 @@ table Form              | kind: Kind  | screen: Str    | link: Str | button: Str
   candidate_offer       | :offer      | "/candidates"  | "Ana"     | "Record an offer"
   candidate_correction  | :result     | "/candidates"  | "Ana"     | "Edit the Coding result of Feb 1, 2027"
   candidate_terms       | :offer      | "/candidates"  | "Ana"     | "Edit Ana's offer for Mobile"
+  new_assessment        | :assessment | "/assessments" | ""        | "New assessment"
+  new_opening           | :opening    | "/"            | ""        | "New opening"
+  new_candidate         | :candidate  | "/candidates"  | ""        | "New candidate"
+  invitation            | :invitation | "/people"      | ""        | "Invite an interviewer"
+}
+
+// Whether it's about something that's in the book already.
+fn Form.has_subject(self) -> Bool {
+  self is not :new_assessment | :new_opening | :new_candidate | :invitation
 }
 
 // Ana is being interviewed for Backend, has passed Coding, and hasn't answered an offer for Mobile.
 data Desk { book: Book, ana: Text, mobile: Text, tab: BrowserTab }
 
-fn filling_in(form: Form) -> Desk {
+// The tab is at the form's button.
+fn desk_for(form: Form) -> Desk {
   book = start_book()
   (ana, mobile) = (add_candidate(book, "Ana"), add_opening(book.rita, "Mobile", [book.coding]))
   record_result(book.rita, ana, book.coding, :passed, "2027-02-01")
@@ -106,12 +117,18 @@ fn filling_in(form: Form) -> Desk {
 
   tab = book.rita.open_tab(form.screen)
   if form.link != "" { tab.click(form.link) }
+  Desk { book, ana, mobile, tab }
+}
+
+fn filling_in(form: Form) -> Desk {
+  desk = desk_for(form)
+  tab = desk.tab
   tab.click(form.button)
   if form is :candidate_result { tab.type("Assessment", "Design") }
   if form is :candidate_offer { tab.type("Opening", "Backend") }
   if form.kind is :result { tab.click("Fail") }
   tab.type(form.kind.field, "Typed")
-  Desk { book, ana, mobile, tab }
+  desk
 }
 
 // This takes Ana's rows out of every list that they can leave, and deletes nothing.
@@ -140,10 +157,32 @@ fn saved_with_typing(form: Form) -> List<Text> {
   stored_rows(form.kind.saved_in).map(row => copy row.value).filter(it => it.contains("Typed"))
 }
 
-test "a form keeps what was entered and saves it, however the lists behind it change" {
+test "a dialog that's dismissed asks before it drops what was typed, and only then" {
   set_time_limit(2m)
   play(() => {
     form = each(Form.all)
+    tab = desk_for(form).tab
+    tab.click(form.button)
+    tab.press("escape")
+    expect tab.count(css("dialog")) == 0
+
+    tab.click(form.button)
+    tab.type(form.kind.field, "Typed")
+    tab.press("escape")
+    expect tab.is_visible("Discard your changes?")
+    tab.click("Keep editing")
+    expect tab.value(form.kind.field) == "Typed"
+
+    tab.press("escape")
+    tab.click("Discard")
+    expect tab.count(css("dialog")) == 0
+  })
+}
+
+test "a form keeps what was entered and saves it, however the lists behind it change" {
+  set_time_limit(2m)
+  play(() => {
+    form = each(Form.all.filter(it => it.has_subject()))
     desk = filling_in(form)
     desk.move_everything()
     wait(5s)
@@ -164,7 +203,7 @@ test "a form keeps what was entered and saves it, however the lists behind it ch
 test "a form stays open and says so once what it's about has left the book" {
   set_time_limit(2m)
   play(() => {
-    form = each(Form.all)
+    form = each(Form.all.filter(it => it.has_subject()))
     desk = filling_in(form)
     desk.delete_everything()
     wait(5s)
