@@ -2,8 +2,8 @@ import tasks
 import test_tabs { css }
 import server/scenarios { kill, start, stored_rows, wait }
 import ./fixtures {
-  Book, add_candidate, erase_after_declining, erase_entry, invited, note_answer, private_file,
-  reachable, record_result, set_address, start_book, suggested, terms,
+  Book, add_candidate, erase_after_declining, erase_entry, import_header, invited, note_answer,
+  previewed, private_file, reachable, record_result, set_address, start_book, suggested, terms,
 }
 import ./main { play }
 import ./pipeline
@@ -31,6 +31,31 @@ test "the recruiter adds a candidate, edits them and finds them" with test_tabs 
     tab.type(css("input[type=search]"), "joao")
     test_tabs.wait(1s)
     expect tab.texts(css(".who a")) == ["João"]
+  })
+}
+
+test "a detail that's too long is refused at its field, or in a file at its cell" with test_tabs {
+  play(() => {
+    book = start_book(needs: [:coding])
+    ana = add_candidate(book, "Ana")
+    tab = book.rita.open_tab("/candidates/{ana}")
+    tab.click("Edit details")
+    for (field, limit, message) in [
+      ("Full name", 100, "Enter a name of up to 100 characters."),
+      ("Headline", 120, "Keep this to 120 characters."),
+    ] {
+      tab.type(field, "a".repeat(limit + 1))
+      tab.click("Save")
+      expect tab.texts(css(".field-error")) == [message]
+      expect tab.attribute(field, "aria-invalid") == "true"
+      tab.type(field, "a".repeat(limit))
+    }
+
+    tab.click("Save")
+    saved = private_file(book, ana).details
+    expect (saved.name.size, saved.headline.size) == (100, 120)
+    expect previewed(book, "{import_header}\n{"a".repeat(101)},a@example.com,,,,")
+      == ["2 name: Keep this to 100 characters."]
   })
 }
 

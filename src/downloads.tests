@@ -1,15 +1,14 @@
 import calls { Edit }
 import server/scenarios { TestClient, anonymous, stored_rows, wait }
 import ./age_limit
-import ./assessments
 import ./candidates { CandidateDetails }
 import ./fixtures {
   Book, add_candidate, book_of_four, candidate_id_of, close_backend, download_header,
-  download_of_four, invited, lines_of, note_answer, pick_up, previewed, private_file, start_book,
-  terms,
+  download_of_four, invited, lines_of, note_answer, pick_up, previewed, private_file, rename_coding,
+  start_book, terms,
 }
 import ./main { play }
-import ./rows { AssessmentDetails, Line, Name, OpeningDetails }
+import ./rows { Line, Name, OpeningDetails }
 import ./offers
 
 with scenarios
@@ -18,12 +17,6 @@ fn edit_person(book: Book, old_name: Str, name: Name, phone: Line) {
   saved = private_file(book, candidate_id_of(book, old_name))
   change = Edit.of(saved.details, CandidateDetails { ..saved.details, name, phone })
   _ = book.rita.send(Server.candidates.update(saved.id, change))
-}
-
-fn rename_coding(book: Book, name: Name) {
-  saved = AssessmentDetails { name: "Coding", minutes: 90 }
-  change = Edit.of(saved, AssessmentDetails { ..saved, name })
-  _ = book.rita.send(Server.assessments.update(book.coding, change))
 }
 
 fn downloaded(reader: TestClient, book: Book) -> Download {

@@ -164,6 +164,12 @@ pub fn add_assessment(rita: TestClient, name: Name, minutes: Minutes) -> Text {
   rita.send(Server.assessments.add(AssessmentDetails { name, minutes }))
 }
 
+pub fn rename_coding(book: Book, name: Name) {
+  saved = AssessmentDetails { name: "Coding", minutes: 90 }
+  change = Edit.of(saved, AssessmentDetails { ..saved, name })
+  _ = book.rita.send(Server.assessments.update(book.coding, change))
+}
+
 pub fn add_opening(rita: TestClient, title: Name, assessment_ids: [Text]) -> Text {
   rita.send(Server.openings.add(OpeningDetails { title, assessment_ids }))
 }

@@ -87,6 +87,26 @@ test "a namesake of someone who declined is one problem, until they're added by 
   })
 }
 
+test "a namesake is listed after its row's other problems, and before the next row's"
+    with scenarios {
+  play(() => {
+    book = start_book(needs: [:coding])
+    note_answer(book, add_candidate(book, "Maria"), :declined)
+    file = """
+      {import_header}
+      Maria,maria@example.com,maybe,Coding,passed,31/12/1999
+      Bo,,,,,
+      """
+
+    expect previewed(book, file) == [
+      "2 answer: “maybe” isn't an answer. Write agreed or declined, or leave it blank.",
+      "2 date: “31/12/1999” is before 1 January 2000. Check its year.",
+      declined_in_book(2, "Maria"),
+      "3 email: Every row needs an email address.",
+    ]
+  })
+}
+
 // ## A plain model
 
 // The first two are one name, and the last is another, since accents count.

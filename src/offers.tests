@@ -1,6 +1,8 @@
 import test_tabs { css }
 import server/scenarios
-import ./fixtures { add_candidate, add_opening, invited, start_book, suggested, terms, too_early }
+import ./fixtures {
+  add_candidate, add_opening, close_backend, invited, start_book, suggested, terms, too_early,
+}
 import ./main { play }
 import ./rows { OfferStatus }
 
@@ -113,6 +115,18 @@ test "an earlier offer is recorded on a candidate's page, and deleted" with test
     tab.click("Delete Ana's offer for Backend")
     tab.click("Delete")
     expect tab.is_visible("They haven't had an offer.")
+  })
+}
+
+test "an offer can be recorded for a closed opening, which is marked in the form" with test_tabs {
+  play(() => {
+    book = start_book()
+    close_backend(book)
+    tab = book.rita.open_tab("/candidates/{add_candidate(book, "Ana")}")
+    tab.click("Record an offer")
+    tab.type("Opening", "Backend (closed)")
+    tab.click("Save")
+    expect tab.texts(css(".offers strong, .offers .badge")) == ["Backend", "Awaiting answer"]
   })
 }
 

@@ -4,8 +4,8 @@ import test_tabs { BrowserTab, css }
 import server/scenarios { stored_rows, wait }
 import ./assessments
 import ./fixtures {
-  Book, add_candidate, add_opening, close_backend, erase_entry, invited, note_answer, record_result,
-  start_book, terms,
+  Book, account_id_of, add_candidate, add_opening, candidate_names, close_backend, erase_entry,
+  invited, note_answer, record_result, start_book, terms,
 }
 import ./main { play }
 import ./openings
@@ -230,6 +230,8 @@ test "a form closes when its screen is left, and doesn't come back with it" {
   })
 }
 
+const no_longer_a_recruiter = "You're no longer a recruiter, so that form can't be saved."
+
 test "a recruiter who is demoted keeps only a result's form, and is told about any other" {
   set_time_limit(2m)
   play(() => {
@@ -242,7 +244,25 @@ test "a recruiter who is demoted keeps only a result's form, and is told about a
     wait(5s)
     is_kept = form.kind is :result
     expect desk.tab.count(css("dialog")) == if is_kept { 1 } else { 0 }
-    expect desk.tab.is_visible("You're no longer a recruiter, so that form can't be saved.")
-      != is_kept
+    expect desk.tab.is_visible(no_longer_a_recruiter) != is_kept
+  })
+}
+
+test "a recruiter who is demoted keeps the form for a new candidate, but can't save it" {
+  play(() => {
+    (book, (di, _)) = (start_book(), invited("di", :recruiter))
+    adding = book.rita.open_tab("/candidates")
+    adding.click("New candidate")
+    adding.type("Full name", "Zeca")
+    editing = book.rita.open_tab("/assessments")
+    editing.click("Edit Coding")
+    editing.type("Name", "Pairing")
+    di.send(Server.people.set_role(account_id_of(di, "rita"), :interviewer))
+    wait(5s)
+    expect editing.count(css("dialog")) == 0 and editing.is_visible(no_longer_a_recruiter)
+    expect adding.value("Full name") == "Zeca" and not adding.is_visible(no_longer_a_recruiter)
+    adding.click("Save")
+    expect adding.texts(css(".form-error")) == ["Only the recruiter can do that."]
+    expect candidate_names(book).is_empty()
   })
 }

@@ -1,8 +1,9 @@
 import tasks
-import test_tabs
+import test_tabs { css, open_tab }
 import server/scenarios { anonymous, checkpoint, wait }
 import ./fixtures {
-  accept, account_id_of, invited, mailed_code, send_invitation, signed_in, team_names,
+  accept, account_id_of, add_candidate, invited, mailed_code, record_result, results_of,
+  send_invitation, sign_in_by_form, signed_in, start_book, team_names,
 }
 import ./main { play }
 import ./reset
@@ -29,6 +30,26 @@ test "the recruiter invites someone, promotes them, demotes them, and disables t
     expect ann.send(Server.people.list()) fails e and e.kind is :forbidden
     office.click("Disable ann@example.com")
     expect ann.send(Server.people.list()) fails e and e.kind is :signed_out
+  })
+}
+
+test "someone who is disabled and then enabled has their password and their results back"
+    with scenarios, test_tabs {
+  play(() => {
+    (book, (ann, _)) = (start_book(), invited("ann"))
+    record_result(ann, add_candidate(book, "Ana"), book.coding, :passed, "2027-02-01")
+    office = book.rita.open_tab("/people")
+    office.click("Disable ann@example.com")
+    office.click("Enable ann@example.com")
+
+    tab = open_tab("/", browser: "ann's")
+    sign_in_by_form(tab, "ann", "a-password")
+    tab.click("Interviews")
+    tab.click("Edit the Coding result of Feb 1, 2027")
+    tab.click("Fail")
+    tab.click("Save")
+    expect tab.texts(css(".results .badge")) == ["Failed"]
+    expect results_of(book, "Ana") == ["Coding failed 2027-02-01"]
   })
 }
 

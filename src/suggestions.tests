@@ -55,6 +55,21 @@ test "an opening ranks earlier candidates, and shows what each can skip" with te
   })
 }
 
+test "a pass gets a warning on its last day and the 30 before that" with test_tabs {
+  play(() => {
+    book = start_book()
+    ana = add_candidate(book, "Ana")
+    record_result(book.rita, ana, book.screening, :passed, "2026-03-01")
+    record_result(book.rita, ana, book.coding, :passed, "2026-03-31")
+    record_result(book.rita, ana, book.design, :passed, "2026-04-01")
+    tab = book.rita.open_tab("/openings/{book.backend}")
+    expect names_suggested_on(tab) == ["Ana"]
+      and tab.texts(css(".distance strong")) == ["Nothing left"]
+    expect tab.texts(css(".tile strong, .lapsing"))
+      == ["Screening", "Counts until tonight", "Coding", "Counts 30 more days", "Design"]
+  })
+}
+
 test "the first screen has the closest people for each opening" with test_tabs {
   play(() => {
     book = start_book()
