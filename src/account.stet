@@ -25,7 +25,7 @@ export mutation rename(user: User, edit db: State, change: Edit<Name>) -> Name {
 // Results are shown under their author's name, so a namesake would seem to have entered them.
 pub fn save_name(edit db: State, user_id: Str, name: Name) {
   if db.names.get(user_id) == name { return }  // A name that's shared already may be kept.
-  if db.has_namesake(user_id, name) {
+  if db.colleague_has_name(user_id, name) {
     fail calls.invalid("Someone else on the team has that name.", field: "name")
   }
 

@@ -89,8 +89,8 @@ export mutation update(
 export mutation erase(user: User, edit db: State, seen: Seen<PrivateFile>) {
   // Unless they're declined, it leaves no address remembered that wasn't already.
   claim if on_record.consent(old db, seen.value.id) != :declined {
-    every address: Fingerprint {
-      if on_record.remembers(db, address) { on_record.remembers(old db, address) }
+    every fingerprint: Fingerprint {
+      if on_record.remembers(db, fingerprint) { on_record.remembers(old db, fingerprint) }
     }
   }
 

@@ -149,17 +149,20 @@ fn is_declined_if_remembered(db: State, candidate_id: Str) -> Bool {
 }
 
 fn forgets_only_for_an_answer(before: State, after: State) -> Bool {
-  keeps_erased = after.erased_refusals.all_changes(before.erased_refusals, (address, _, kept) => {
-    kept is not none or lifts_refusal_at(before, after, address)
-  })
+  keeps_erased = after.erased_refusals.all_changes(
+    before.erased_refusals,
+    (fingerprint, _, kept) => {
+      kept is not none or lifts_refusal_at(before, after, fingerprint)
+    },
+  )
 
   keeps_former = after.former_addresses.all_changes(
     before.former_addresses,
-    ((left_by, address), _, kept) => {
+    ((left_by, fingerprint), _, kept) => {
       kept is not none
-        or after.erased_refusals.has(address)
+        or after.erased_refusals.has(fingerprint)
         or lifts_refusal_of(before, after, left_by)
-        or lifts_refusal_at(before, after, address)
+        or lifts_refusal_at(before, after, fingerprint)
     },
   )
 
@@ -171,10 +174,10 @@ fn lifts_refusal_of(before: State, after: State, candidate_id: Str) -> Bool {
   is_refusal(before.answers.get(candidate_id)) and answer is not none and not is_refusal(answer)
 }
 
-fn lifts_refusal_at(before: State, after: State, address: Fingerprint) -> Bool {
+fn lifts_refusal_at(before: State, after: State, fingerprint: Fingerprint) -> Bool {
   after.contacts.all()
     .keys()
-    .any(id => lifts_refusal_of(before, after, id) and has_address(after, id, address))
+    .any(id => lifts_refusal_of(before, after, id) and has_address(after, id, fingerprint))
 }
 
 fn has_address(db: State, candidate_id: Str, wanted: Fingerprint) -> Bool {

@@ -65,7 +65,7 @@ export mutation note(
 // This is for an entry that's about to be erased.
 pub fn remember_any_refusal(edit db: State, recruiter: Recruiter, id: Str) {
   spec declined_under = if on_record.consent(old db, id) == :declined {
-    on_record.address(old db, id)
+    on_record.fingerprint(old db, id)
   } else {
     none
   }
@@ -76,11 +76,11 @@ pub fn remember_any_refusal(edit db: State, recruiter: Recruiter, id: Str) {
       == (key.0 != id and (old db.former_addresses).row(key) is not none)
   }
 
-  claim every address: Fingerprint {
-    (db.erased_refusals.row(address) is not none)
-      == ((old db.erased_refusals).row(address) is not none
-        or (old db.former_addresses).row((id, address)) is not none
-        or declined_under == address)
+  claim every fingerprint: Fingerprint {
+    (db.erased_refusals.row(fingerprint) is not none)
+      == ((old db.erased_refusals).row(fingerprint) is not none
+        or (old db.former_addresses).row((id, fingerprint)) is not none
+        or declined_under == fingerprint)
   }
 
   keys = db.former_addresses.all().under(id).keys()
@@ -90,9 +90,10 @@ pub fn remember_any_refusal(edit db: State, recruiter: Recruiter, id: Str) {
         == (not keys[..done].has(other) and (old db.former_addresses).row(other) is not none)
     }
 
-    invariant every address: Fingerprint {
-      (db.erased_refusals.row(address) is not none)
-        == (keys[..done].has((id, address)) or (old db.erased_refusals).row(address) is not none)
+    invariant every fingerprint: Fingerprint {
+      (db.erased_refusals.row(fingerprint) is not none)
+        == (keys[..done].has((id, fingerprint))
+          or (old db.erased_refusals).row(fingerprint) is not none)
     }
 
     db.former_addresses.remove(key)
@@ -131,11 +132,11 @@ pub fn restore_any_refusal(edit db: State, edit tx: Tx, recruiter: Recruiter, id
 
 // Forgets the address that an entry has, whoever left it, and the former ones that this entry left.
 fn forget_addresses(edit db: State, recruiter: Recruiter, id: Str) {
-  spec theirs = on_record.address(old db, id)
+  spec theirs = on_record.fingerprint(old db, id)
   claim changes_only_addresses(old db, db)
-  claim every address: Fingerprint {
-    (db.erased_refusals.row(address) is not none)
-      == (theirs != address and (old db.erased_refusals).row(address) is not none)
+  claim every fingerprint: Fingerprint {
+    (db.erased_refusals.row(fingerprint) is not none)
+      == (theirs != fingerprint and (old db.erased_refusals).row(fingerprint) is not none)
   }
 
   claim every key: (Text, Fingerprint) {

@@ -34,7 +34,7 @@ export query of_opening(user: User, db: State, now: Now, id: Text) -> Download {
 type Status = in_opening(Stage) | suggested
 
 // It isn't a Progress, since 20,000 copies of each assessment's details may not fit in memory.
-data Person {
+data ListedPerson {
   id: Text,
   name: Text,
   status: Status,
@@ -45,14 +45,14 @@ data Person {
 // What only the recruiter may know.
 data Reach { email: Email?, phone: Text, consent: Consent }
 
-fn listed(user: User, db: State, now: Now, opening_id: Text) -> List<Person> {
+fn listed(user: User, db: State, now: Now, opening_id: Text) -> List<ListedPerson> {
   applicants = applicants_to(user, db, now, opening_id)
   recruiter = access.as_recruiter(user) else return applicants
   suggested = suggested_for(db, recruiter, now, opening_id)
-  (applicants + suggested).map(it => Person { ..it, reach: reach_of(db, recruiter, it.id) })
+  (applicants + suggested).map(it => ListedPerson { ..it, reach: reach_of(db, recruiter, it.id) })
 }
 
-fn applicants_to(user: User, db: State, now: Now, opening_id: Text) -> List<Person> {
+fn applicants_to(user: User, db: State, now: Now, opening_id: Text) -> List<ListedPerson> {
   claim if succeeds {
     pipeline.of_opening(user, db, now, opening_id) returns shown
       and shown.size == result.size
@@ -74,7 +74,12 @@ fn applicants_to(user: User, db: State, now: Now, opening_id: Text) -> List<Pers
   pipeline.of_opening(user, db, now, opening_id).map(from_applicant)
 }
 
-fn suggested_for(db: State, recruiter: Recruiter, now: Now, opening_id: Text) -> List<Person> {
+fn suggested_for(
+  db: State,
+  recruiter: Recruiter,
+  now: Now,
+  opening_id: Text,
+) -> List<ListedPerson> {
   claim if succeeds {
     every person in result { person.is_accurate(db, now, opening_id) }
   }
@@ -88,7 +93,7 @@ fn suggested_for(db: State, recruiter: Recruiter, now: Now, opening_id: Text) ->
   suggestions.all_pages(db, recruiter, now, opening_id).map(entry => from_ranked(db, entry))
 }
 
-fn from_applicant(applicant: Applicant) -> Person {
+fn from_applicant(applicant: Applicant) -> ListedPerson {
   claim every db: State, now: Moment {
     if applicant.is_accurate(db, now) {
       result.is_accurate(db, now, applicant.opening_id)
@@ -96,7 +101,7 @@ fn from_applicant(applicant: Applicant) -> Person {
     }
   }
 
-  Person {
+  ListedPerson {
     id: applicant.progress.candidate.id,
     name: applicant.progress.candidate.name,
     status: :in_opening(applicant.stage),
@@ -104,9 +109,9 @@ fn from_applicant(applicant: Applicant) -> Person {
   }
 }
 
-fn from_ranked(db: State, entry: Ranked) -> Person {
+fn from_ranked(db: State, entry: Ranked) -> ListedPerson {
   name = access.candidate(db, entry.id).name
-  Person { id: entry.id, name, status: :suggested, standings: entry.standings }
+  ListedPerson { id: entry.id, name, status: :suggested, standings: entry.standings }
 }
 
 fn reach_of(db: State, recruiter: Recruiter, id: Str) -> Reach {
@@ -117,7 +122,7 @@ fn reach_of(db: State, recruiter: Recruiter, id: Str) -> Reach {
 // ## What's proved of that list
 // These are lemmas, since claims on `listed` would hide its code from the proof in privacy.stet.
 
-spec fn Person.is_shown_as(self, progress: Progress, status: Status) -> Bool {
+spec fn ListedPerson.is_shown_as(self, progress: Progress, status: Status) -> Bool {
   @id == progress.candidate.id
     and @name == progress.candidate.name
     and @status == status
@@ -125,7 +130,7 @@ spec fn Person.is_shown_as(self, progress: Progress, status: Status) -> Bool {
 }
 
 // Their name and their standing on each of the opening's assessments follow from the saved book.
-spec fn Person.is_accurate(self, db: State, now: Moment, opening_id: Str) -> Bool {
+spec fn ListedPerson.is_accurate(self, db: State, now: Moment, opening_id: Str) -> Bool {
   (history, needed) = (on_record.history(db, @id), on_record.needed(db, opening_id))
   db.candidates.row(@id)?.name == @name
     and ranking.all_fit(@standings, history, needed, on_record.cutoff(db, now))
@@ -194,7 +199,7 @@ spec fn has_no_formula(file: Str) -> Bool {
   file.starts_with(byte_order_mark) and csv.is_formula_free(file.bytes[byte_order_mark.size..])
 }
 
-fn spreadsheet(assessment_names: [Text], people: [Person]) -> Text {
+fn spreadsheet(assessment_names: [Text], people: [ListedPerson]) -> Text {
   claim has_no_formula(result)
 
   header = headings + assessment_names
@@ -218,7 +223,7 @@ fn with_sign_marked(cell: Str) -> Text {
   if trial.take_text().starts_with(`"'`) { cell } else { "'{cell}" }
 }
 
-fn Person.cells(self) -> List<Text> {
+fn ListedPerson.cells(self) -> List<Text> {
   var cells: List<Text> = [
     @name,
     (@reach?.email).map(address => "{address}") else "",

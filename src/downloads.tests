@@ -140,7 +140,7 @@ fn typed_as(typing: Typing) -> Text { typing.map(n => pieces[n % pieces.size]).j
 test "whatever is typed stays in its own cell, with only apostrophes added" (a: Typing, b: Typing) {
   (name, phone) = (typed_as(a), typed_as(b))
   reach = Reach { email: none, phone, consent: :agreed }
-  person = Person { id: "1", name, status: :suggested, standings: [:untaken], reach }
+  person = ListedPerson { id: "1", name, status: :suggested, standings: [:untaken], reach }
   [headed, row] = csv.rows(spreadsheet([name], [person]), ';') else panic("it has two rows")
   expect headed.size == 7 and row.size == 7
   for (cell, typed) in [(headed[6], name), (row[0], name), (row[2], phone)] {

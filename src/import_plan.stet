@@ -12,7 +12,7 @@ import ./sheet { Problem, quoted }
 import ./state { ImportKey, max_results, State }
 
 // `entry_id` is none for someone new, and `new_answer` is none if their answer stays as it is.
-pub data Person { finalist: Finalist, entry_id: Text?, new_answer: Consent? }
+pub data PlannedPerson { finalist: Finalist, entry_id: Text?, new_answer: Consent? }
 
 // The first skips a whole row, and the others just its result.
 pub type Reason =
@@ -26,14 +26,14 @@ pub data Skip { key row: Int, name: Text, reason: Reason }
 
 // Each part is in the file's order.
 pub data Plan {
-  people: Map<Email, Person> = Map(),
+  people: Map<Email, PlannedPerson> = Map(),
   results: List<RowResult> = [],
   skips: List<Skip> = [],
   problems: List<Problem> = [],
 }
 
 // Someone new has an address that's neither in the book nor remembered, and no refusal is replaced.
-pub spec fn Person.fits(self, db: State, address: Email) -> Bool {
+pub spec fn PlannedPerson.fits(self, db: State, address: Email) -> Bool {
   if @entry_id is some(id) {
     on_record.email(db, id) == address
       and (@new_answer is none or on_record.consent(db, id) != :declined)
@@ -44,7 +44,7 @@ pub spec fn Person.fits(self, db: State, address: Email) -> Bool {
 }
 
 // Someone new and each entry with their name have both declined, or neither has.
-pub spec fn Person.agrees_with_namesakes(self, db: State) -> Bool {
+pub spec fn PlannedPerson.agrees_with_namesakes(self, db: State) -> Bool {
   @entry_id is not none or every id: Text {
     if db.candidates.row(id) is some(known)
         and unicode.name_key(known.name) == unicode.name_key(@finalist.name) {
@@ -143,13 +143,17 @@ fn Plan.match_people(edit self, db: State, recruiter: Recruiter, found: Map<Emai
     saved = entry_id.map(id => recruiter.answer(db, id).consent) else :unasked
     answer = finalists.combined(saved, finalist.said)
     new_answer = if answer == saved { none } else { some(answer) }
-    @people[address] = Person { finalist, entry_id, new_answer }
+    @people[address] = PlannedPerson { finalist, entry_id, new_answer }
   }
 }
 
 // Someone new may be the person of that name in the book, whose refusal mustn't be on only one of
 // two entries.
-fn namesakes_at_odds(db: State, recruiter: Recruiter, people: Map<Email, Person>) -> List<Problem> {
+fn namesakes_at_odds(
+  db: State,
+  recruiter: Recruiter,
+  people: Map<Email, PlannedPerson>,
+) -> List<Problem> {
   claim if result.is_empty() {
     every _, person in people { person.agrees_with_namesakes(db) }
   }
@@ -225,7 +229,7 @@ fn Plan.pick_results(edit self, db: State, recruiter: Recruiter, offered: [RowRe
 fn saved_outcomes(
   db: State,
   recruiter: Recruiter,
-  people: Map<Email, Person>,
+  people: Map<Email, PlannedPerson>,
 ) -> Set<(Sitting, Outcome)> {
   claim every key: (Text, Text) {
     if db.results.row(key) is some(entry)
@@ -261,7 +265,7 @@ fn saved_outcomes(
 fn imported_outcomes(
   db: State,
   recruiter: Recruiter,
-  people: Map<Email, Person>,
+  people: Map<Email, PlannedPerson>,
 ) -> Set<(Sitting, Text)> {
   claim every key: ImportKey {
     if db.imported_results.row(key) is not none

@@ -11,7 +11,7 @@ import ../share/import_limits { max_bytes }
 import ./access
 import ./finalists { Finalist, RowResult }
 import ./fingerprints
-import ./import_plan { Person, Plan, Skip }
+import ./import_plan { PlannedPerson, Plan, Skip }
 import ./office
 import ./on_record
 import ./results
@@ -196,7 +196,7 @@ spec fn splits_no_refusal(before: State, after: State) -> Bool {
 }
 
 // Returns how many are new.
-fn save_people(edit db: State, edit tx: Tx, people: Map<Email, Person>) -> Int {
+fn save_people(edit db: State, edit tx: Tx, people: Map<Email, PlannedPerson>) -> Int {
   proved require every address, person in people { person.fits(db, address) }
   proved require every _, person in people { person.agrees_with_namesakes(db) }
   claim keeps_people(old db, db)

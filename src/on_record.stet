@@ -48,7 +48,7 @@ pub spec fn sorts_last(db: State, candidate_id: Str, id: Str) -> Bool {
   }
 }
 
-pub spec fn has_namesake(db: State, user_id: Str, name: Str) -> Bool {
+pub spec fn colleague_has_name(db: State, user_id: Str, name: Str) -> Bool {
   any id: Text {
     id != user_id
       and db.names.row(id) is some(theirs)
@@ -86,7 +86,8 @@ pub spec fn phone(db: State, candidate_id: Str) -> Str? {
   stored.read(private_rows.read_as(stored.owner))?.phone
 }
 
-pub spec fn address(db: State, candidate_id: Str) -> Fingerprint? {
+// That of the candidate's email address.
+pub spec fn fingerprint(db: State, candidate_id: Str) -> Fingerprint? {
   stored = try db.contacts.row(candidate_id)
   fingerprints.of(try stored.read(private_rows.read_as(stored.owner))?.email)
 }

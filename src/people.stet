@@ -28,7 +28,7 @@ pub fn add_first_recruiter() {
 
 fn starting_name(db: State, recruiter_id: Str) -> Name {
   var name: Name = "Recruiter", number = 1
-  while db.has_namesake(recruiter_id, name) {
+  while db.colleague_has_name(recruiter_id, name) {
     number += 1
     name = Name.of("Recruiter {number}") else panic("that's short enough")
   }
@@ -36,7 +36,7 @@ fn starting_name(db: State, recruiter_id: Str) -> Name {
   name
 }
 
-pub data Person {
+pub data Colleague {
   key id: Text,
   name: Text,
   email: Text,
@@ -46,8 +46,8 @@ pub data Person {
   may_change: Bool,
 }
 
-export query list(staff: Staff) -> List<Person> {
-  database.members().list().items.map(member => Person {
+export query list(staff: Staff) -> List<Colleague> {
+  database.members().list().items.map(member => Colleague {
     id: member.id,
     name: account.name_of(database.state(), member.id),
     email: member.name,

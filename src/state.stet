@@ -95,8 +95,8 @@ pub fn State.cutoff(self, now: Moment) -> Cutoff {
 }
 
 // Whether anyone on the team but `user_id` has that name, even someone invited or disabled.
-pub fn State.has_namesake(self, user_id: Str, name: Str) -> Bool {
-  claim result == on_record.has_namesake(self, user_id, name)
+pub fn State.colleague_has_name(self, user_id: Str, name: Str) -> Bool {
+  claim result == on_record.colleague_has_name(self, user_id, name)
 
   wanted = unicode.name_key(name)
   @names.all()
@@ -145,7 +145,7 @@ pub State is saved_state.Stored {
 
     none_taken = after.names.all_changes(before.names, (id, _, current) => {
       name = current else return true
-      not after.has_namesake(id, name)
+      not after.colleague_has_name(id, name)
     })
 
     kept_distinct = tx.keeps_rule("nobody is given a name that someone else has", none_taken)

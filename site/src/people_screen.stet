@@ -3,7 +3,7 @@ import avatar { Avatar }
 import icons { Icon }
 import widgets/dialog
 import widgets/toasts
-import ../../src/people { Person }
+import ../../src/people { Colleague }
 import ./forms { Field, FormButtons, FormDialog }
 import ./layout { Shell }
 import ./parts { ScreenHeader }
@@ -21,7 +21,7 @@ view PeopleScreen() at "/people" in Shell {
     </button>
   </ScreenHeader>
   <ul class="list">
-    for person in @everyone { <PersonRow person={person}/> }
+    for person in @everyone { <ColleagueRow person={person}/> }
   </ul>
   if @is_inviting { <InvitationDialog on.close={@is_inviting = false}/> }
 }
@@ -44,17 +44,17 @@ view InvitationDialog(on.close) {
   </FormDialog>
 }
 
-view PersonRow(person: Person) {
+view ColleagueRow(person: Colleague) {
   <li tabindex="-1">
     <Avatar name={person.name}/>
     <div><strong>{person.name}</strong><small>"{person.email} · {person.role.name}"</small></div>
     if person.is_invited { <span class="badge">"Invited"</span> }
     if person.is_disabled { <span class="badge danger">"Disabled"</span> }
-    if person.may_change { <PersonButtons person={person}/> }
+    if person.may_change { <ColleagueButtons person={person}/> }
   </li>
 }
 
-view PersonButtons(person: Person) {
+view ColleagueButtons(person: Colleague) {
   fn switch_role() {
     if person.role is :recruiter { return await Server.people.set_role(person.id, :interviewer) }
     detail = "They'll see every offer and contact detail, and will be able to disable your account."
