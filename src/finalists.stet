@@ -2,6 +2,7 @@
 import email { Email }
 import time { Date }
 import unicode
+import ../share/text_limits { max_line, max_name, max_notes }
 import ./office
 import ./rows { Consent, Line, Name, Notes, Outcome, ResultDetails }
 import ./sheet { Column, Problem, Row, quoted }
@@ -83,9 +84,11 @@ fn Cells.required(edit self, column: Column, if_blank: Str) -> Text? {
   @row.cells.get(column)
 }
 
+fn too_long(limit: Int) -> Text { "Keep this to {limit.with_commas()} characters." }
+
 fn Cells.name(edit self) -> Name? {
   name = Name.of(try @required(:full_name, "Every row needs a name."))
-  if name is none { @refuse(:full_name, "Keep this to 100 characters.") }
+  if name is none { @refuse(:full_name, too_long(max_name)) }
   name
 }
 
@@ -98,13 +101,13 @@ fn Cells.address(edit self) -> Email? {
 
 fn Cells.line(edit self, column: Column) -> Line {
   if Line.of(@row.cells.get(column) else "") is some(line) { return line }
-  @refuse(column, "Keep this to 120 characters.")
+  @refuse(column, too_long(max_line))
   ""
 }
 
 fn Cells.notes(edit self, column: Column) -> Notes {
   if Notes.of(@row.cells.get(column) else "") is some(notes) { return notes }
-  @refuse(column, "Keep this to 4,000 characters.")
+  @refuse(column, too_long(max_notes))
   ""
 }
 
@@ -159,8 +162,7 @@ fn Cells.date(edit self, today: Date) -> Date? {
     return none
   }
 
-  if office.first_day <= day <= today { return day }
-  fault = if day > today { "hasn't come yet in São Paulo." } else { office.before_first_day }
+  fault = office.fault_of(day, today) else return day
   @refuse(:date, "{quoted(cell)} {fault}")
   none
 }

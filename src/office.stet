@@ -13,16 +13,19 @@ export query date(_: User, now: Now) -> Date { today(now) }
 
 // A result or an offer that's dated before this has a mistyped year.
 pub const first_day = Date { year: 2000, month: 1, day: 1 }
-pub const before_first_day = "is before 1 January 2000. Check its year."
+
+// Says why a result or an offer can't have that day, in words that follow a mention of it. Gives
+// none if it can.
+pub fn fault_of(day: Date, today: Date) -> Str? {
+  if day < first_day { return "is before 1 January 2000. Check its year." }
+  if day > today { return "hasn't come yet in São Paulo." }
+  none
+}
 
 // `field` is the form's field that the refusal is shown at.
 pub fn check_day(day: Date, now: Moment, field: Str) {
-  if day < first_day {
-    fail calls.invalid("That day {before_first_day}", field: field)
-  }
-
-  if day > today(now) {
-    fail calls.invalid("That day hasn't come yet in São Paulo.", field: field)
+  if fault_of(day, today(now)) is some(fault) {
+    fail calls.invalid("That day {fault}", field: field)
   }
 }
 

@@ -2,12 +2,14 @@
 // A form shows the message that follows each `where`.
 import email { Email }
 import time { Date }
+import ../share/text_limits { max_line, max_name, max_notes }
 
+// Those messages can't use a constant, so rows.tests checks that these three give their limits.
 pub type Name = Text
-  where not it.is_blank() and it.char_count() <= 100, "Enter a name of up to 100 characters."
+  where not it.is_blank() and it.char_count() <= max_name, "Enter a name of up to 100 characters."
 
-pub type Line = Text where it.char_count() <= 120, "Keep this to 120 characters."
-pub type Notes = Text where it.char_count() <= 4_000, "Keep this to 4,000 characters."
+pub type Line = Text where it.char_count() <= max_line, "Keep this to 120 characters."
+pub type Notes = Text where it.char_count() <= max_notes, "Keep this to 4,000 characters."
 
 // ## Assessments
 
