@@ -107,8 +107,8 @@ export mutation erase(user: User, edit db: State, seen: Seen<PrivateFile>) {
   }
 
   _ = db.imported_results.remove_range(:under(id))
-  for key in db.applications.all().under(id).keys() { db.applications.remove(key) }
-  for key in db.offers.all().under(id).keys() { db.offers.remove(key) }
+  _ = db.applications.remove_range(:under(id))
+  _ = db.offers.remove_range(:under(id))
   db.answers.remove(id)
   db.contacts.remove(id)
   db.candidates.remove(id)
@@ -147,6 +147,13 @@ fn save(edit db: State, edit tx: Tx, recruiter: Recruiter, id: Str, details: Can
       and on_record.email(old db, id) is some(former)
       and details.email != former {
     on_record.remembers(db, fingerprints.of(former))
+  }
+
+  // An entry that it gives a remembered address is declined.
+  claim if succeeds
+      and details.email is some(address)
+      and on_record.remembers(db, fingerprints.of(address)) {
+    on_record.consent(db, id) == :declined
   }
 
   if details.email is some(address) { check_address_is_free(db, recruiter, id, address) }

@@ -1,14 +1,24 @@
 // What a change did to the tables, for `State.rules` to judge.
 part of state
 
-fn is_same_book(before: State, after: State) -> Bool {
-  is_same_but_for_answers(before, after)
-    and after.answers.all_changes(before.answers, (_, _, _) => false)
-    and after.erased_refusals.all_changes(before.erased_refusals, (_, _, _) => false)
-    and after.former_addresses.all_changes(before.former_addresses, (_, _, _) => false)
+// ## The whole book
+
+fn is_unchanged<K: store.SavedKey, V: Copy + Owned + Equal, By: store.Indexes<K, V>>(
+  before: store.Table<K, V, store.InMemory, By>,
+  after: store.Table<K, V, store.InMemory, By>,
+) -> Bool {
+  after.all_changes(before, (_, _, _) => false)
 }
 
-fn is_same_but_for_answers(before: State, after: State) -> Bool {
+fn changes_only_results_and_names(before: State, after: State) -> Bool {
+  changes_only_answers_results_and_names(before, after)
+    and is_unchanged(before.answers, after.answers)
+    and is_unchanged(before.erased_refusals, after.erased_refusals)
+    and is_unchanged(before.former_addresses, after.former_addresses)
+}
+
+// The remembered addresses count as answers here.
+fn changes_only_answers_results_and_names(before: State, after: State) -> Bool {
   // A new table won't compile until it's listed here. Those marked _ have rules of their own.
   State {
     names: _,
@@ -28,15 +38,30 @@ fn is_same_but_for_answers(before: State, after: State) -> Bool {
   } = after
 
   age_limit == before.age_limit
-    and invited_by.all_changes(before.invited_by, (_, _, _) => false)
-    and assessments.all_changes(before.assessments, (_, _, _) => false)
-    and openings.all_changes(before.openings, (_, _, _) => false)
-    and candidates.all_changes(before.candidates, (_, _, _) => false)
-    and contacts.all_changes(before.contacts, (_, _, _) => false)
-    and applications.all_changes(before.applications, (_, _, _) => false)
-    and imported_results.all_changes(before.imported_results, (_, _, _) => false)
-    and offers.all_changes(before.offers, (_, _, _) => false)
+    and is_unchanged(before.invited_by, invited_by)
+    and is_unchanged(before.assessments, assessments)
+    and is_unchanged(before.openings, openings)
+    and is_unchanged(before.candidates, candidates)
+    and is_unchanged(before.contacts, contacts)
+    and is_unchanged(before.applications, applications)
+    and is_unchanged(before.imported_results, imported_results)
+    and is_unchanged(before.offers, offers)
 }
+
+// ## Names
+
+fn names_only_self(before: State, after: State, user_id: Str) -> Bool {
+  after.names.all_changes(before.names, (id, _, _) => id == user_id)
+}
+
+fn gives_no_taken_name(before: State, after: State) -> Bool {
+  after.names.all_changes(before.names, (id, _, current) => {
+    name = current else return true
+    not after.colleague_has_name(id, name)
+  })
+}
+
+// ## Results
 
 fn writes_only_own_results(before: State, after: State, user_id: Str) -> Bool {
   after.results.all_changes(before.results, (_, previous, current) => {
@@ -98,9 +123,17 @@ fn keeps_what_was_imported(before: State, after: State) -> Bool {
   })
 }
 
+// ## Refusals
+
 fn is_refusal(answer: Private<Answer>?) -> Bool {
   stored = answer else return false
   stored.read(private_rows.read_as(stored.owner))?.consent == :declined
+}
+
+fn picks_up_nobody_who_declined(before: State, after: State) -> Bool {
+  after.applications.all_changes(before.applications, ((candidate_id, _), _, current) => {
+    current?.is_active != true or not is_refusal(after.answers.get(candidate_id))
+  })
 }
 
 fn deletes_no_refusal(before: State, after: State) -> Bool {
@@ -109,16 +142,18 @@ fn deletes_no_refusal(before: State, after: State) -> Bool {
   })
 }
 
-// A change that replaces a refusal may do nothing else but forget its addresses, so it can't be the
-// side effect of another.
+// A change that replaces a refusal may do nothing else to the book but forget its addresses, so it
+// can't be the side effect of another. The team's names are left out of that.
 fn replaces_refusal_only_by_itself(before: State, after: State) -> Bool {
   after.answers.all_changes(before.answers, (id, previous, current) => {
     if current is none or is_refusal(current) or not is_refusal(previous) { return true }
-    is_same_but_for_answers(before, after)
-      and after.results.all_changes(before.results, (_, _, _) => false)
+    changes_only_answers_results_and_names(before, after)
+      and is_unchanged(before.results, after.results)
       and after.answers.all_changes(before.answers, (other_id, _, _) => other_id == id)
   })
 }
+
+// ## Remembered addresses
 
 fn address_in(contact: Private<Contact>?) -> Email? {
   stored = try contact

@@ -5,7 +5,7 @@ import server/backend { Tx, User }
 import ./access
 import ./office
 import ./rows { Application, Opening, OpeningDetails }
-import ./state { State }
+import ./state { CandidateAndOpening, State }
 
 pub data ShownOpening {
   key id: Text,
@@ -67,6 +67,11 @@ export mutation set_open(user: User, edit db: State, seen: Seen<ShownOpening>, i
 
   // Otherwise reopening it would resume the interviews of someone who has declined contact since.
   for key in db.applications.all().keys() {
+    invariant every other: CandidateAndOpening {
+      db.applications.row(other)?.is_active != true
+        or identical(db.applications.row(other), (old db.applications).row(other))
+    }
+
     if key.1 == id { db.applications.put(key, Application { is_active: false }) }
   }
 }

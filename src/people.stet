@@ -106,6 +106,10 @@ export mutation set_disabled(
 // An invitation rests on its sender's authority, so it ends with that. Those who have joined stay.
 fn withdraw_all_sent_by(staff: Staff, edit db: State, edit tx: Tx, sender_id: Str) {
   for (id, sent_by) in db.invited_by.all().to_list() {
+    invariant every other: Text {
+      db.names.row(other) is none or identical(db.names.row(other), (old db.names).row(other))
+    }
+
     if sent_by == sender_id and tx.members.get(id)?.invited == true {
       remove_invitee(staff, edit db, edit tx, id)
     }

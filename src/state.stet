@@ -7,7 +7,7 @@ import time { Date }
 import unicode
 import server/members
 import server/private_rows { Private }
-import server/saved_state
+import server/saved_state { Tx }
 import server/store
 import ./counting { Cutoff }
 import ./fingerprints { Fingerprint }
@@ -130,84 +130,19 @@ pub State is saved_state.Stored {
   staff_role = Role.recruiter.rank
 
   // This runs after every change, and nothing is saved if a rule is broken.
-  fn rules(before: State, after: State, edit tx: saved_state.Tx) {
-    by_recruiter = tx.role >= Role.recruiter.rank
-    kept_book = tx.keeps_rule(
+  fn rules(before: State, after: State, edit tx: Tx) {
+    // This one stays here, since a function only passes its helpers' proofs on to the routes if it
+    // has a `proved require` of its own.
+    is_kept = tx.keeps_rule(
       "only the recruiter keeps the book",
-      by_recruiter or is_same_book(before, after),
+      is_by_recruiter(tx) or changes_only_results_and_names(before, after),
     )
-    proved require kept_book
+    proved require is_kept
 
-    only_own_name = after.names.all_changes(before.names, (id, _, _) => id == tx.user_id)
-    kept_names =
-      tx.keeps_rule("only the recruiter names someone else", by_recruiter or only_own_name)
-    proved require kept_names
-
-    none_taken = after.names.all_changes(before.names, (id, _, current) => {
-      name = current else return true
-      not after.colleague_has_name(id, name)
-    })
-
-    kept_distinct = tx.keeps_rule("nobody is given a name that someone else has", none_taken)
-    proved require kept_distinct
-
-    only_own_edits = writes_only_own_results(before, after, tx.user_id)
-    kept_authors = tx.keeps_rule("only its author enters or edits a result", only_own_edits)
-    proved require kept_authors
-
-    may_delete = by_recruiter or deletes_only_own_results(before, after, tx.user_id)
-    kept_results = tx.keeps_rule("only its author or the recruiter deletes a result", may_delete)
-    proved require kept_results
-
-    none_ahead = postdates_no_result(before, after, tx.now)
-    kept_dates = tx.keeps_rule("no result is dated in the future", none_ahead)
-    proved require kept_dates
-
-    none_ancient = dates_nothing_before_2000(before, after)
-    kept_years = tx.keeps_rule("no result or offer is given a day before 2000", none_ancient)
-    proved require kept_years
-
-    at_the_end = adds_results_at_the_end(before, after)
-    kept_order = tx.keeps_rule("a new result comes after its candidate's others", at_the_end)
-    proved require kept_order
-
-    within_limit = adds_no_result_over_the_limit(before, after)
-    kept_limit =
-      tx.keeps_rule("no result is added to an author's 100 for a candidate", within_limit)
-    proved require kept_limit
-
-    all_kept = keeps_what_was_imported(before, after)
-    kept_imports =
-      tx.keeps_rule("an import is only forgotten with its candidate or assessment", all_kept)
-    proved require kept_imports
-
-    none_declined = after.applications.all_changes(before.applications, (key, _, current) => {
-      current?.is_active != true or not is_refusal(after.answers.get(key.0))
-    })
-
-    kept_wishes = tx.keeps_rule("nobody who declined is brought into an opening", none_declined)
-    proved require kept_wishes
-
-    none_deleted = deletes_no_refusal(before, after)
-    kept_refusals = tx.keeps_rule("a refusal is only deleted with its candidate", none_deleted)
-    proved require kept_refusals
-
-    by_itself = replaces_refusal_only_by_itself(before, after)
-    kept_apart = tx.keeps_rule("a refusal is only replaced by a change of its own", by_itself)
-    proved require kept_apart
-
-    none_lost = remembers_declined_addresses(before, after)
-    kept_addresses =
-      tx.keeps_rule("an address that leaves a declined entry is remembered", none_lost)
-    proved require kept_addresses
-
-    all_declined = declines_remembered_addresses(before, after)
-    kept_declined = tx.keeps_rule("an entry with a remembered address is declined", all_declined)
-    proved require kept_declined
-
-    none_forgotten = forgets_only_for_an_answer(before, after)
-    kept_memory = tx.keeps_rule("an address is only forgotten for another answer", none_forgotten)
-    proved require kept_memory
+    keep_name_rules(before, after, edit tx)
+    keep_result_rules(before, after, edit tx)
+    keep_refusal_rules(before, after, edit tx)
+    keep_address_rules(before, after, edit tx)
   }
 
   fn invariants(before: State, after: State, edit checks: saved_state.Checks) {
@@ -217,4 +152,104 @@ pub State is saved_state.Stored {
       removes_only_unused(before, after),
     )
   }
+}
+
+// ## The rules, by subject
+// `keeps_rule` stops a change that breaks one, and the line after it has the prover show that no
+// route makes such a change. changes.stet has each rule's test, in the same order.
+
+fn is_by_recruiter(tx: Tx) -> Bool { tx.role >= Role.recruiter.rank }
+
+fn keep_name_rules(before: State, after: State, edit tx: Tx) {
+  var is_kept = tx.keeps_rule(
+    "only the recruiter names someone else",
+    is_by_recruiter(tx) or names_only_self(before, after, tx.user_id),
+  )
+  proved require is_kept
+
+  is_kept = tx.keeps_rule(
+    "nobody is given a name that someone else has",
+    gives_no_taken_name(before, after),
+  )
+  proved require is_kept
+}
+
+fn keep_result_rules(before: State, after: State, edit tx: Tx) {
+  var is_kept = tx.keeps_rule(
+    "only its author enters or edits a result",
+    writes_only_own_results(before, after, tx.user_id),
+  )
+  proved require is_kept
+
+  is_kept = tx.keeps_rule(
+    "only its author or the recruiter deletes a result",
+    is_by_recruiter(tx) or deletes_only_own_results(before, after, tx.user_id),
+  )
+  proved require is_kept
+
+  is_kept =
+    tx.keeps_rule("no result is dated in the future", postdates_no_result(before, after, tx.now))
+  proved require is_kept
+
+  is_kept = tx.keeps_rule(
+    "no result or offer is given a day before 2000",
+    dates_nothing_before_2000(before, after),
+  )
+  proved require is_kept
+
+  is_kept = tx.keeps_rule(
+    "a new result comes after its candidate's others",
+    adds_results_at_the_end(before, after),
+  )
+  proved require is_kept
+
+  is_kept = tx.keeps_rule(
+    "no result is added to an author's 100 for a candidate",
+    adds_no_result_over_the_limit(before, after),
+  )
+  proved require is_kept
+
+  is_kept = tx.keeps_rule(
+    "an import is only forgotten with its candidate or assessment",
+    keeps_what_was_imported(before, after),
+  )
+  proved require is_kept
+}
+
+fn keep_refusal_rules(before: State, after: State, edit tx: Tx) {
+  var is_kept = tx.keeps_rule(
+    "nobody who declined is brought into an opening",
+    picks_up_nobody_who_declined(before, after),
+  )
+  proved require is_kept
+
+  is_kept =
+    tx.keeps_rule("a refusal is only deleted with its candidate", deletes_no_refusal(before, after))
+  proved require is_kept
+
+  is_kept = tx.keeps_rule(
+    "a refusal is only replaced by a change of its own",
+    replaces_refusal_only_by_itself(before, after),
+  )
+  proved require is_kept
+}
+
+fn keep_address_rules(before: State, after: State, edit tx: Tx) {
+  var is_kept = tx.keeps_rule(
+    "an address that leaves a declined entry is remembered",
+    remembers_declined_addresses(before, after),
+  )
+  proved require is_kept
+
+  is_kept = tx.keeps_rule(
+    "an entry with a remembered address is declined",
+    declines_remembered_addresses(before, after),
+  )
+  proved require is_kept
+
+  is_kept = tx.keeps_rule(
+    "an address is only forgotten for another answer",
+    forgets_only_for_an_answer(before, after),
+  )
+  proved require is_kept
 }
