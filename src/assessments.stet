@@ -52,7 +52,8 @@ export mutation delete(user: User, edit db: State, seen: Seen<ListedAssessment>)
 
   for key in db.imported_results.all_with_key(it => it.assessment, id).keys() {
     invariant every other: ImportKey {
-      other.1 == id
+      (_, assessment_id, _, _) = other
+      assessment_id == id
         or identical(db.imported_results.row(other), (old db.imported_results).row(other))
     }
 

@@ -119,7 +119,10 @@ fn adds_no_result_over_the_limit(before: State, after: State) -> Bool {
 
 fn keeps_what_was_imported(before: State, after: State) -> Bool {
   after.imported_results.all_changes(before.imported_results, (key, _, kept) => {
-    kept is not none or not after.candidates.has(key.0) or not after.assessments.has(key.1)
+    (candidate_id, assessment_id, _, _) = key
+    kept is not none
+      or not after.candidates.has(candidate_id)
+      or not after.assessments.has(assessment_id)
   })
 }
 

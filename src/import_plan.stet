@@ -9,7 +9,7 @@ import ./fingerprints
 import ./on_record
 import ./rows { Consent, Outcome, ResultDetails }
 import ./sheet { Problem, quoted }
-import ./state { ImportKey, max_results, State }
+import ./state { import_key, max_results, State }
 
 // `entry_id` is none for someone new, and `new_answer` is none if their answer stays as it is.
 pub data PlannedPerson { finalist: Finalist, entry_id: Text?, new_answer: Consent? }
@@ -199,19 +199,28 @@ fn names_and_refusals(db: State, recruiter: Recruiter) -> Set<(Text, Bool)> {
 
 // ## Results
 
-// One person's day on one assessment.
-data Sitting { address: Email, assessment_id: Text, held_on: Date }
+// One person's outcome for one assessment on one day. Results that agree in these are the same,
+// whatever their notes say, and whoever entered them.
+data Verdict { address: Email, assessment_id: Text, held_on: Date, outcome: Outcome }
 
-fn sitting_of(address: Email, details: ResultDetails) -> Sitting {
-  Sitting { address, assessment_id: details.assessment_id, held_on: details.held_on }
+fn verdict_of(address: Email, details: ResultDetails) -> Verdict {
+  ResultDetails { assessment_id, held_on, outcome, .. } = details
+  Verdict { address, assessment_id, held_on, outcome }
 }
+
+fn verdict_of_mark(address: Email, mark: Mark) -> Verdict {
+  Mark { assessment_id, held_on, outcome, .. } = mark
+  Verdict { address, assessment_id, held_on, outcome }
+}
+
+// What the book has for a file's people, whoever entered it, and what imports have added for them.
+data Past { saved: Set<Verdict> = Set(), imported: Set<Verdict> = Set() }
 
 fn Plan.pick_results(edit self, db: State, recruiter: Recruiter, offered: [RowResult]) {
   proved require @results.is_empty() and every it in offered { @people.has(it.address) }
   claim @hides_no_failure(db) and @repeats_no_import(db) and identical(@people, old @people)
 
-  saved = saved_outcomes(db, recruiter, @people)
-  reasons = reasons_to_skip(offered, saved, imported_outcomes(db, recruiter, @people))
+  reasons = reasons_to_skip(offered, past_of(db, recruiter, @people))
   for at, it in offered {
     invariant every added in @results {
       any i in 0..at { identical(offered[i], added) and reasons[i] is none }
@@ -225,144 +234,122 @@ fn Plan.pick_results(edit self, db: State, recruiter: Recruiter, offered: [RowRe
   }
 }
 
-// What the book has for these people, whoever entered it.
-fn saved_outcomes(
-  db: State,
-  recruiter: Recruiter,
-  people: Map<Email, PlannedPerson>,
-) -> Set<(Sitting, Outcome)> {
-  claim every key: (Text, Text) {
-    if db.results.row(key) is some(entry)
-        and on_record.email(db, key.0) is some(address)
-        and people.has(address) {
-      result.has((sitting_of(address, entry.details), entry.details.outcome))
+fn past_of(db: State, recruiter: Recruiter, people: Map<Email, PlannedPerson>) -> Past {
+  claim every id: Text {
+    if on_record.email(db, id) is some(address) and people.has(address) {
+      result.covers(db, id, address)
     }
   }
 
-  var saved = Set<(Sitting, Outcome)>()
+  var past = Past {}
   ids = db.contacts.all().keys()
   for done, id in ids {
-    invariant every key: (Text, Text) {
-      if ids[..done].has(key.0)
-          and db.results.row(key) is some(entry)
-          and on_record.email(db, key.0) is some(theirs)
+    invariant every other: Text {
+      if ids[..done].has(other)
+          and on_record.email(db, other) is some(theirs)
           and people.has(theirs) {
-        saved.has((sitting_of(theirs, entry.details), entry.details.outcome))
+        past.covers(db, other, theirs)
       }
     }
 
     address = recruiter.contact(db, id).email else continue
-    if not people.has(address) { continue }
-    for Mark { assessment_id, outcome, held_on, .. } in access.history(db, id) {
-      saved.add((Sitting { address, assessment_id, held_on }, outcome))
-    }
+    if people.has(address) { past.add_entry(db, id, address) }
   }
 
-  saved
+  past
 }
 
-// What earlier imports added for these people, with each outcome's name.
-fn imported_outcomes(
-  db: State,
-  recruiter: Recruiter,
-  people: Map<Email, PlannedPerson>,
-) -> Set<(Sitting, Text)> {
-  claim every key: ImportKey {
-    if db.imported_results.row(key) is not none
-        and on_record.email(db, key.0) is some(address)
-        and people.has(address) {
-      result.has((Sitting { address, assessment_id: key.1, held_on: key.2 }, key.3))
-    }
+fn Past.add_entry(edit self, db: State, candidate_id: Str, address: Email) {
+  claim @covers(db, candidate_id, address)
+  claim every it in old @saved { @saved.has(it) }
+  claim every it in old @imported { @imported.has(it) }
+
+  marks = access.history(db, candidate_id)
+  for done, mark in marks {
+    invariant every it in marks[..done] { @saved.has(verdict_of_mark(address, it)) }
+
+    @saved.add(verdict_of_mark(address, mark))
   }
 
-  var imported = Set<(Sitting, Text)>()
-  ids = db.contacts.all().keys()
-  for done, id in ids {
-    invariant every key: ImportKey {
-      if ids[..done].has(key.0)
-          and db.imported_results.row(key) is not none
-          and on_record.email(db, key.0) is some(theirs)
-          and people.has(theirs) {
-        imported.has((Sitting { address: theirs, assessment_id: key.1, held_on: key.2 }, key.3))
+  keys = db.imported_results.all().under(candidate_id).keys()
+  for done, (_, assessment_id, held_on, name) in keys {
+    invariant every details: ResultDetails {
+      if keys[..done].has(import_key(candidate_id, details)) {
+        @imported.has(verdict_of(address, details))
       }
     }
 
-    address = recruiter.contact(db, id).email else continue
-    if not people.has(address) { continue }
-    for (_, assessment_id, held_on, outcome) in db.imported_results.all().under(id).keys() {
-      imported.add((Sitting { address, assessment_id, held_on }, outcome))
-    }
+    outcome = Outcome.from_name(name) else panic("`import_key` made this key")
+    @imported.add(Verdict { address, assessment_id, held_on, outcome })
   }
+}
 
-  imported
+// It has each of that entry's results, and each that was imported for it, under `address`.
+spec fn Past.covers(self, db: State, candidate_id: Str, address: Email) -> Bool {
+  (every key: (Text, Text) {
+    if key.0 == candidate_id and db.results.row(key) is some(entry) {
+      @saved.has(verdict_of(address, entry.details))
+    }
+  })
+    and every details: ResultDetails {
+      if on_record.was_imported(db, candidate_id, details) {
+        @imported.has(verdict_of(address, details))
+      }
+    }
 }
 
 // This is the rule in NOTES.md.
-spec fn is_skipped(
-  offered: [RowResult],
-  at: Int,
-  saved: Set<(Sitting, Outcome)>,
-  imported: Set<(Sitting, Text)>,
-) -> Bool {
+spec fn is_skipped(offered: [RowResult], at: Int, past: Past) -> Bool {
   it = offered.get(at) else return false
-  (sitting, outcome) = (sitting_of(it.address, it.details), it.details.outcome)
-  saved.has((sitting, outcome))
-    or imported.has((sitting, outcome.name))
-    or is_in_first(at, offered, sitting, outcome)
-    or (outcome is :passed
-      and (saved.has((sitting, :failed)) or is_in_first(offered.size, offered, sitting, :failed)))
+  verdict = verdict_of(it.address, it.details)
+  failure = Verdict { ..verdict, outcome: :failed }
+  past.saved.has(verdict)
+    or past.imported.has(verdict)
+    or is_in_first(at, offered, verdict)
+    or (verdict.outcome is :passed
+      and (past.saved.has(failure) or is_in_first(offered.size, offered, failure)))
 }
 
-spec fn is_in_first(count: Int, offered: [RowResult], sitting: Sitting, outcome: Outcome) -> Bool {
-  any at, it in offered {
-    at < count and sitting_of(it.address, it.details) == sitting and it.details.outcome == outcome
-  }
+spec fn is_in_first(count: Int, offered: [RowResult], verdict: Verdict) -> Bool {
+  any at, it in offered { at < count and verdict_of(it.address, it.details) == verdict }
 }
 
 // Gives one for each result, which is none if it's to be added.
-fn reasons_to_skip(
-  offered: [RowResult],
-  saved: Set<(Sitting, Outcome)>,
-  imported: Set<(Sitting, Text)>,
-) -> List<Reason?> {
+fn reasons_to_skip(offered: [RowResult], past: Past) -> List<Reason?> {
   claim result.size == offered.size
-  claim every at in 0..offered.size {
-    (result[at] is not none) == is_skipped(offered, at, saved, imported)
-  }
+  claim every at in 0..offered.size { (result[at] is not none) == is_skipped(offered, at, past) }
 
-  var failures = Set<Sitting>()
+  var failures = Set<Verdict>()
   for at, it in offered {
-    invariant every day: Sitting { failures.has(day) == is_in_first(at, offered, day, :failed) }
-
-    if it.details.outcome is :failed { failures.add(sitting_of(it.address, it.details)) }
-  }
-
-  var earlier = Set<(Sitting, Outcome)>(), reasons = List<Reason?>()
-  for at, it in offered {
-    invariant every seen: (Sitting, Outcome) {
-      earlier.has(seen) == is_in_first(at, offered, seen.0, seen.1)
+    invariant every seen: Verdict {
+      failures.has(seen) == (seen.outcome is :failed and is_in_first(at, offered, seen))
     }
 
-    invariant every i in 0..at {
-      (reasons[i] is not none) == is_skipped(offered, i, saved, imported)
-    }
+    if it.details.outcome is :failed { failures.add(verdict_of(it.address, it.details)) }
+  }
 
-    (sitting, outcome) = (sitting_of(it.address, it.details), it.details.outcome)
+  var earlier = Set<Verdict>(), reasons = List<Reason?>()
+  for at, it in offered {
+    invariant every seen: Verdict { earlier.has(seen) == is_in_first(at, offered, seen) }
+    invariant every i in 0..at { (reasons[i] is not none) == is_skipped(offered, i, past) }
+
+    verdict = verdict_of(it.address, it.details)
+    failure = Verdict { ..verdict, outcome: :failed }
     reasons.push(
-      if saved.has((sitting, outcome)) {
+      if past.saved.has(verdict) {
         :in_the_book
-      } else if imported.has((sitting, outcome.name)) {
+      } else if past.imported.has(verdict) {
         :imported_before
-      } else if outcome is :passed and (failures.has(sitting) or saved.has((sitting, :failed))) {
+      } else if verdict.outcome is :passed and (failures.has(failure) or past.saved.has(failure)) {
         :failure_that_day
-      } else if earlier.has((sitting, outcome)) {
+      } else if earlier.has(verdict) {
         :in_an_earlier_row
       } else {
         none
       }
     )
 
-    earlier.add((sitting, outcome))
+    earlier.add(verdict)
   }
 
   reasons

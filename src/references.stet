@@ -22,7 +22,9 @@ fn has_what_rows_name(before: State, after: State) -> Bool {
   })
     and imported_results.all_changes(
       before.imported_results,
-      (key, _, row) => row is none or (candidates.has(key.0) and assessments.has(key.1)),
+      ((candidate_id, assessment_id, _, _), _, row) => {
+        row is none or (candidates.has(candidate_id) and assessments.has(assessment_id))
+      },
     )
     and contacts.all_changes(before.contacts, (id, _, row) => row is none or candidates.has(id))
     and answers.all_changes(before.answers, (id, _, row) => row is none or candidates.has(id))

@@ -21,7 +21,9 @@ import ./rows {
 
 pub type CandidateAndOpening = (Text, Text)  // their ids
 
-// A candidate's id, an assessment's id, a day and an outcome's name.
+// A candidate's id, an assessment's id, a day and an outcome's name. It holds the name since a
+// table's key can't hold a variant. Saved books have those names, so don't rename an Outcome's
+// cases.
 pub type ImportKey = (Text, Text, Date, Text)
 
 pub fn import_key(candidate_id: Str, details: ResultDetails) -> ImportKey {
@@ -74,7 +76,10 @@ pub ResultIndexes is store.Indexes<(Text, Text), Result> {
 pub data ImportIndexes { assessment: store.Index<Text> }
 
 pub ImportIndexes is store.Indexes<ImportKey, ()> {
-  fn add_keys(edit self, key: ImportKey, _row: ()) { @assessment.add(key.1) }
+  fn add_keys(edit self, key: ImportKey, _row: ()) {
+    (_, assessment_id, _, _) = key
+    @assessment.add(assessment_id)
+  }
 }
 
 pub data AddressIndexes { address: store.Index<Fingerprint> }
