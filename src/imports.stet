@@ -1,5 +1,7 @@
 // Importing past finalists from a spreadsheet. The server keeps nothing between the preview and the
 // import, so the page sends the file for each.
+part import_claims
+
 import calls { Upload }
 import codec
 import email { Email }
@@ -74,7 +76,8 @@ fn reading_of(db: State, plan: Plan, file: [u8]) -> Reading {
 
 pub data Imported { people: Int, answers: Int, results: Int }
 
-// `seal` is from the preview that the recruiter confirmed.
+// `seal` is from the preview that the recruiter confirmed. import_claims.stet spells out the
+// claims.
 export mutation save(
   user: User,
   edit db: State,
@@ -82,51 +85,17 @@ export mutation save(
   file: Upload<max_bytes>,
   seal: Text,
 ) -> Imported {
-  // It only adds to the book, but for answers, and no refusal is so much as given a new date.
   claim if succeeds { keeps_people(old db, db) and keeps_results(old db, db) }
   claim if succeeds { adds_no_remembered_address(old db, db) }
   claim if succeeds { splits_no_refusal(old db, db) }
-
-  // No pass that it adds has a failure on its day, whether that was in the book or came with it.
-  // The last condition leaves out a saved result with no candidate, which `State.invariants`
-  // forbids.
-  claim if succeeds {
-    every key: (Text, Text), other: (Text, Text) {
-      if (old db.results).row(key) is none
-          and db.results.row(key) is some(added)
-          and added.details.outcome is :passed
-          and other.0 == key.0
-          and db.results.row(other) is some(rival)
-          and ((old db.candidates).row(key.0) is not none or (old db.results).row(other) is none) {
-        not on_record.fails_that_day(rival.details, added.details)
-      }
-    }
-  }
-
-  // It remembers each result that it adds, and gives no entry one that's remembered for it.
+  claim if succeeds { hides_no_failure(old db, db) }
   claim if succeeds { remembers_new_results(old db, db) }
+  claim if succeeds { repeats_no_import(old db, db) }
   claim if succeeds {
-    every key: (Text, Text) {
-      if (old db.results).row(key) is none
-          and db.results.row(key) is some(added)
-          and (old db.candidates).row(key.0) is not none {
-        not on_record.was_imported(old db, key.0, added.details)
-      }
-    }
+    result.was_previewed(user, old db, old tx.now, file.bytes, seal)
   }
 
-  // The file's preview still has that seal, and as many results are added as it shows.
-  claim if succeeds {
-    read_file(user, old db, old tx.now, file.bytes) returns reading
-      and reading is :ready(shown, its_seal)
-      and its_seal == seal
-      and shown.result_count == result.results
-  }
-
-  claim if succeeds {
-    db.candidates.size() == (old db.candidates).size() + result.people
-      and db.results.size() == (old db.results).size() + result.results
-  }
+  claim if succeeds { result.counts_what_was_added(old db, db) }
 
   recruiter = access.recruiter(user)
   plan = import_plan.for_file(db, recruiter, user.id, office.today(tx.now), file.bytes)
@@ -140,59 +109,6 @@ export mutation save(
   save_results(user, edit db, edit tx, import_plan.entries_by_address(db, recruiter), plan.results)
   answers = plan.people.count((_, person) => person.new_answer is not none)
   Imported { people, answers, results: plan.results.size }
-}
-
-spec fn keeps_people(before: State, after: State) -> Bool {
-  every id: Text {
-    (before.candidates.row(id) is none
-        or identical(after.candidates.row(id), before.candidates.row(id)))
-      and (before.contacts.row(id) is none
-        or identical(after.contacts.row(id), before.contacts.row(id)))
-      and (on_record.consent(before, id) != :declined
-        or identical(after.answers.row(id), before.answers.row(id)))
-  }
-}
-
-spec fn keeps_results(before: State, after: State) -> Bool {
-  every key: (Text, Text) {
-    before.results.row(key) is none or identical(after.results.row(key), before.results.row(key))
-  }
-}
-
-spec fn remembers_new_results(before: State, after: State) -> Bool {
-  every key: (Text, Text) {
-    if before.results.row(key) is none and after.results.row(key) is some(added) {
-      on_record.was_imported(after, key.0, added.details)
-    }
-  }
-}
-
-// An address only comes with a new entry, and isn't one that was remembered.
-spec fn adds_no_remembered_address(before: State, after: State) -> Bool {
-  every id: Text {
-    if before.contacts.row(id) is none and on_record.email(after, id) is some(address) {
-      before.candidates.row(id) is none
-        and not on_record.remembers(before, fingerprints.of(address))
-    }
-  }
-}
-
-// Someone who is added may be the person of that name in the book. So they're declined if that
-// entry was, and a refusal isn't put on them while that entry goes on being suggested.
-spec fn splits_no_refusal(before: State, after: State) -> Bool {
-  every id: Text, other: Text {
-    if before.candidates.row(id) is none
-        and after.candidates.row(id) is some(added)
-        and before.candidates.row(other) is some(known)
-        and unicode.name_key(added.name) == unicode.name_key(known.name) {
-      if on_record.consent(before, other) == :declined {
-        on_record.consent(after, id) == :declined
-      } else {
-        identical(after.answers.row(id), before.answers.row(id))
-          or on_record.consent(after, id) != :declined
-      }
-    }
-  }
 }
 
 // Returns how many are new.
@@ -290,23 +206,5 @@ fn save_results(
 
     results.record(user, edit db, edit tx, ids[it.address], it.details)
     db.imported_results.put(import_key(ids[it.address], it.details), ())
-  }
-}
-
-// Each new result is one of `added`, and was entered as it would have been by a form.
-spec fn adds_only(
-  before: State,
-  after: State,
-  author_id: Str,
-  ids: Map<Email, Text>,
-  added: [RowResult],
-) -> Bool {
-  every key: (Text, Text) {
-    if before.results.row(key) is none and after.results.row(key) is some(saved) {
-      saved.author_id == author_id
-        and on_record.sorts_last(before, key.0, key.1)
-        and on_record.count_by_author(after, key.0, author_id) <= 100
-        and any it in added { ids.get(it.address) == key.0 and it.details == saved.details }
-    }
   }
 }
