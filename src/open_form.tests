@@ -188,6 +188,7 @@ test "a form keeps what was entered and saves it, however the lists behind it ch
     wait(5s)
     tab = desk.tab
     expect tab.count(css("dialog")) == 1 and tab.value(form.kind.field) == "Typed"
+    expect not tab.has_text(css("dialog"), "no longer in the book")
     tab.click("Save")
 
     // The first press only points out that the offer has been answered, and the second keeps that.

@@ -4,7 +4,7 @@ import icons { Icon }
 import widgets/dialog
 import ../../src/assessments { ListedAssessment }
 import ./age_limit_card { AgeLimitCard }
-import ./assessment_form { AssessmentDialog }
+import ./assessment_form { NewAssessmentDialog }
 import ./layout { Shell }
 import ./open_form
 import ./parts { IconButton, ScreenHeader }
@@ -40,7 +40,7 @@ view AssessmentsScreen() at "/assessments" in Shell {
     }
   </ul>
   if @is_adding {
-    <AssessmentDialog saved={none} on.close={@is_adding = false}/>
+    <NewAssessmentDialog on.close={@is_adding = false}/>
   }
 }
 

@@ -7,7 +7,7 @@ import extra/data_table { Column, DataTable, FilterOption }
 import ../../src/account
 import ../../src/candidates { ListedCandidate, Profile }
 import ../../src/rows { Consent }
-import ./candidate_form { CandidateDialog }
+import ./candidate_form { NewCandidateDialog }
 import ./consent_parts { ConsentStatus, consent_label }
 import ./layout { Shell }
 import ./parts { ScreenHeader, Who }
@@ -87,6 +87,6 @@ view CandidatesScreen() at "/candidates" in Shell {
     }
   </DataTable>
   if @is_adding {
-    <CandidateDialog saved={none} on.close={@is_adding = false}/>
+    <NewCandidateDialog on.close={@is_adding = false}/>
   }
 }

@@ -16,8 +16,9 @@ pub view LongField(label: Str, ...textarea) {
   <div><label>{label} <textarea ...></textarea></label></div>
 }
 
-// Its form has to say `id="dialog-form"`, or the button in FormButtons won't send it.
-pub view FormDialog(title: Str, on.close, children: view()) {
+// Its form has to say `id="dialog-form"`, or the button in FormButtons won't send it. `gone` names
+// what the form is about, once that has left the book.
+pub view FormDialog(title: Str, gone: Text? = none, on.close, children: view()) {
   // Escape or a click outside may be a slip, and the page keeps nothing from a form that's hidden.
   fn dismiss() {
     may_close = not form_state.is_dirty("dialog-form")
@@ -33,14 +34,13 @@ pub view FormDialog(title: Str, on.close, children: view()) {
 
   <dialog.Dialog class="form-dialog" aria-label="{title}" on.close={await dismiss()}>
     <h2>{title}</h2>
+    if gone is some(name) {
+      <p class="alert danger" role="alert">
+        "{name} is no longer in the book, so this can't be saved."
+      </p>
+    }
     children()
   </dialog.Dialog>
-}
-
-pub view GoneAlert(subject: Str) {
-  <p class="alert danger" role="alert">
-    "{subject} is no longer in the book, so this can't be saved."
-  </p>
 }
 
 pub view FormButtons(submit: Str = "Save", on.cancel) {

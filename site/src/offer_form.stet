@@ -6,19 +6,26 @@ import ../../src/offers { ShownOffer }
 import ../../src/office
 import ../../src/openings { ShownOpening }
 import ../../src/rows { OfferDetails, OfferStatus }
-import ./forms { DayField, Field, FormButtons, FormDialog, GoneAlert, LongField }
+import ./forms { DayField, Field, FormButtons, FormDialog, LongField }
+import ./subjects
 import ./wording
 
 // `opening_id` is the one that starts out chosen, or "" for none.
-pub view NewOfferDialog(candidate: Profile, opening_id: Str, is_gone: Bool, on.close) {
+pub lazy view NewOfferDialog(opened: Profile, opening_id: Str, on.close) {
+  live reply = Server.candidates.profile(opened.id)
+  live subject = subjects.follow(opened, @reply, @reply.failure, it => it)
+  live candidate = @subject.latest
   live today = Server.office.date()
   live listed = Server.openings.list()
 
-  <FormDialog title="An offer to {candidate.name}" on.close={on.close()}>
-    if is_gone { <GoneAlert subject={candidate.name}/> }
+  <FormDialog
+    title="An offer to {@candidate.name}"
+    gone={@subject.if_gone(@candidate.name)}
+    on.close={on.close()}
+  >
     if @today is some(today) and @listed is some(listed) {
       <NewOfferForm
-        candidate_id={candidate.id}
+        candidate_id={opened.id}
         opening_id={opening_id}
         listed={listed}
         today={today}
@@ -64,17 +71,27 @@ view NewOfferForm(
   </form>
 }
 
-pub view EditOfferDialog(saved: ShownOffer, is_gone: Bool, on.close) {
-  var draft = Draft.of(saved.details)
+pub lazy view EditOfferDialog(opened: ShownOffer, on.close) {
+  live reply = Server.offers.list()
+  live subject = subjects.follow(opened, @reply, @reply.failure, listed => {
+    listed.first_where(
+      it => it.candidate_id == opened.candidate_id and it.opening_id == opened.opening_id
+    )
+  })
 
-  <FormDialog title="{saved.candidate}'s offer for {saved.opening}" on.close={on.close()}>
-    if is_gone { <GoneAlert subject="The offer"/> }
+  var draft = Draft.of(@subject.latest.details)
+
+  <FormDialog
+    title="{@subject.latest.candidate}'s offer for {@subject.latest.opening}"
+    gone={@subject.if_gone("The offer")}
+    on.close={on.close()}
+  >
     <form
       id="dialog-form"
       edits={edit @draft}
-      key={(saved.candidate_id, saved.opening_id)}
+      key={(opened.candidate_id, opened.opening_id)}
       on.submit={
-        await Server.offers.update(saved.candidate_id, saved.opening_id, form)
+        await Server.offers.update(opened.candidate_id, opened.opening_id, form)
         on.close()
       }
     >

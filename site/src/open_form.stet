@@ -1,5 +1,9 @@
 // The form that's open for something in the book. The shell draws it, and not the row that opened
 // it, since someone else's change can take a row, or a whole screen, away at any moment.
+//
+// A screen draws its own form for a new assessment, opening, candidate or invitation. That's about
+// nothing that could be taken away, or that a demoted recruiter may no longer see, and its code
+// comes with the screen's, so it opens at once.
 import router
 import widgets/toasts
 import ../../src/assessments { ListedAssessment }
@@ -7,10 +11,10 @@ import ../../src/candidates { PrivateFile, Profile }
 import ../../src/offers { ShownOffer }
 import ../../src/openings { ShownOpening }
 import ../../src/results { ShownResult }
-import ./assessment_form { AssessmentDialog }
-import ./candidate_form { CandidateDialog }
+import ./assessment_form { EditAssessmentDialog }
+import ./candidate_form { EditCandidateDialog }
 import ./offer_form { EditOfferDialog, NewOfferDialog }
-import ./opening_form { OpeningDialog }
+import ./opening_form { EditOpeningDialog }
 import ./result_form { EditResultDialog, NewResultDialog }
 
 // Each has what its row showed. An id is the choice that the form starts with, or "" for none.
@@ -55,94 +59,18 @@ pub view OpenForm(is_recruiter: Bool) {
 
   shown = @current else return
 
+  // These are all lazy views, or every screen would wait for the code of every form.
   match shown {
-    :new_result(candidate, id) => <NewResult opened={candidate} assessment_id={id}/>
-    :result(opened) => <EditResult opened={opened}/>
-    :new_offer(candidate, id) => <NewOffer opened={candidate} opening_id={id}/>
-    :offer(opened) => <EditOffer opened={opened}/>
-    :assessment(opened) => <EditAssessment opened={opened}/>
-    :candidate(opened) => <EditCandidate opened={opened}/>
-    :opening(opened) => <EditOpening opened={opened}/>
+    :new_result(opened, id) => <NewResultDialog
+      opened={opened}
+      assessment_id={id}
+      on.close={close()}
+    />
+    :result(opened) => <EditResultDialog opened={opened} on.close={close()}/>
+    :new_offer(opened, id) => <NewOfferDialog opened={opened} opening_id={id} on.close={close()}/>
+    :offer(opened) => <EditOfferDialog opened={opened} on.close={close()}/>
+    :assessment(opened) => <EditAssessmentDialog opened={opened} on.close={close()}/>
+    :candidate(opened) => <EditCandidateDialog opened={opened} on.close={close()}/>
+    :opening(opened) => <EditOpeningDialog opened={opened} on.close={close()}/>
   }
-}
-
-// ## Following the book
-// Each of these asks for its subject itself, so that its form shows someone else's changes to that,
-// and says if it has gone. They're lazy, or every screen would wait for all of the forms' code.
-
-lazy view NewResult(opened: Profile, assessment_id: Str) {
-  live latest = Server.candidates.profile(opened.id)
-
-  <NewResultDialog
-    candidate={@latest else opened}
-    assessment_id={assessment_id}
-    is_gone={@latest.failure?.kind == :not_found}
-    on.close={close()}
-  />
-}
-
-lazy view EditResult(opened: ShownResult) {
-  live listed = Server.results.of_candidate(opened.candidate_id)
-  live latest = (@listed else []).first_where(it => it.shown.id == opened.id)?.shown
-
-  <EditResultDialog
-    saved={@latest else opened}
-    is_gone={@listed is not none and @latest is none}
-    on.close={close()}
-  />
-}
-
-lazy view NewOffer(opened: Profile, opening_id: Str) {
-  live latest = Server.candidates.profile(opened.id)
-
-  <NewOfferDialog
-    candidate={@latest else opened}
-    opening_id={opening_id}
-    is_gone={@latest.failure?.kind == :not_found}
-    on.close={close()}
-  />
-}
-
-lazy view EditOffer(opened: ShownOffer) {
-  live listed = Server.offers.list()
-  live latest = (@listed else []).first_where(
-    it => it.candidate_id == opened.candidate_id and it.opening_id == opened.opening_id
-  )
-
-  <EditOfferDialog
-    saved={@latest else opened}
-    is_gone={@listed is not none and @latest is none}
-    on.close={close()}
-  />
-}
-
-lazy view EditAssessment(opened: ListedAssessment) {
-  live listed = Server.assessments.list()
-  live latest = (@listed else []).first_where(it => it.id == opened.id)
-
-  <AssessmentDialog
-    saved={@latest else opened}
-    is_gone={@listed is not none and @latest is none}
-    on.close={close()}
-  />
-}
-
-lazy view EditCandidate(opened: PrivateFile) {
-  live latest = Server.candidates.private_file(opened.id)
-
-  <CandidateDialog
-    saved={(@latest else none) else opened}
-    is_gone={@latest.failure?.kind == :not_found}
-    on.close={close()}
-  />
-}
-
-lazy view EditOpening(opened: ShownOpening) {
-  live latest = Server.openings.one(opened.id)
-
-  <OpeningDialog
-    saved={@latest else opened}
-    is_gone={@latest.failure?.kind == :not_found}
-    on.close={close()}
-  />
 }

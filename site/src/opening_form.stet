@@ -7,44 +7,54 @@ import extra/sortable { Sortable }
 import widgets/combobox { Combobox }
 import ../../src/assessments { ListedAssessment }
 import ../../src/openings { ShownOpening }
-import ./forms { Field, FormButtons, FormDialog, GoneAlert }
+import ./forms { Field, FormButtons, FormDialog }
 import ./parts { IconButton }
+import ./subjects
+
+pub view NewOpeningDialog(on.close) {
+  <FormDialog title="Add an opening" on.close={on.close()}>
+    <OpeningForm saved={none} on.close={on.close()}/>
+  </FormDialog>
+}
+
+pub lazy view EditOpeningDialog(opened: ShownOpening, on.close) {
+  live reply = Server.openings.one(opened.id)
+  live subject = subjects.follow(opened, @reply, @reply.failure, it => it)
+
+  <FormDialog title="Edit the opening" gone={@subject.if_gone("The opening")} on.close={on.close()}>
+    <OpeningForm saved={@subject.latest} on.close={on.close()}/>
+  </FormDialog>
+}
 
 // Edits `saved`, or adds an opening if that's none.
-pub view OpeningDialog(saved: read ShownOpening?, is_gone: Bool = false, on.close) {
+view OpeningForm(saved: read ShownOpening?, on.close) {
   live catalog = Server.assessments.list()
   var draft = Draft.of(copy saved?.details)
 
-  <FormDialog
-    title={if saved is none { "Add an opening" } else { "Edit the opening" }}
-    on.close={on.close()}
+  <form
+    id="dialog-form"
+    edits={edit @draft}
+    key={saved?.id}
+    on.submit={
+      if saved is some(opening) {
+        await Server.openings.update(opening.id, form)
+        on.close()
+      } else {
+        id = await Server.openings.add(form)
+        router.push("/openings/{id}")
+      }
+    }
   >
-    if is_gone { <GoneAlert subject="The opening"/> }
-    <form
-      id="dialog-form"
-      edits={edit @draft}
-      key={saved?.id}
-      on.submit={
-        if saved is some(opening) {
-          await Server.openings.update(opening.id, form)
-          on.close()
-        } else {
-          id = await Server.openings.add(form)
-          router.push("/openings/{id}")
-        }
-      }
-    >
-      <Field label="Job title" value={edit @draft.title} required autofocus/>
-      if @catalog is some(catalog) {
-        <AssessmentPicker
-          catalog={catalog}
-          chosen={@draft.assessment_ids.value() else []}
-          on.change={@draft.assessment_ids.set(value)}
-        />
-      }
-      <FormButtons on.cancel={on.close()}/>
-    </form>
-  </FormDialog>
+    <Field label="Job title" value={edit @draft.title} required autofocus/>
+    if @catalog is some(catalog) {
+      <AssessmentPicker
+        catalog={catalog}
+        chosen={@draft.assessment_ids.value() else []}
+        on.change={@draft.assessment_ids.set(value)}
+      />
+    }
+    <FormButtons on.cancel={on.close()}/>
+  </form>
 }
 
 view AssessmentPicker(catalog: [ListedAssessment], chosen: [Text], on.change: List<Text>) {

@@ -4,7 +4,7 @@ import ../../src/account
 import ../../src/openings { ShownOpening }
 import ./first_steps { FirstSteps }
 import ./layout { Shell }
-import ./opening_form { OpeningDialog }
+import ./opening_form { NewOpeningDialog }
 import ./parts { ScreenHeader }
 import ./suggestion_list { SuggestionPreview }
 import ./wording
@@ -47,7 +47,7 @@ view OpeningsScreen() at "/" in Shell {
   }
   if not @closed.is_empty() { <ClosedOpenings closed={@closed}/> }
   if @is_adding {
-    <OpeningDialog saved={none} on.close={@is_adding = false}/>
+    <NewOpeningDialog on.close={@is_adding = false}/>
   }
 }
 

@@ -7,17 +7,24 @@ import ../../src/candidates { Profile }
 import ../../src/office
 import ../../src/results { ShownResult }
 import ../../src/rows { ResultDetails }
-import ./forms { DayField, FormButtons, FormDialog, GoneAlert, LongField }
+import ./forms { DayField, FormButtons, FormDialog, LongField }
+import ./subjects
 
 // `assessment_id` is the one that starts out chosen, or "" for none.
-pub view NewResultDialog(candidate: Profile, assessment_id: Str, is_gone: Bool, on.close) {
+pub lazy view NewResultDialog(opened: Profile, assessment_id: Str, on.close) {
+  live reply = Server.candidates.profile(opened.id)
+  live subject = subjects.follow(opened, @reply, @reply.failure, it => it)
+  live candidate = @subject.latest
   live today = Server.office.date()
 
-  <FormDialog title="A result for {candidate.name}" on.close={on.close()}>
-    if is_gone { <GoneAlert subject={candidate.name}/> }
+  <FormDialog
+    title="A result for {@candidate.name}"
+    gone={@subject.if_gone(@candidate.name)}
+    on.close={on.close()}
+  >
     if @today is some(today) {
       <NewResultForm
-        candidate={candidate}
+        candidate={@candidate}
         assessment_id={assessment_id}
         today={today}
         on.close={on.close()}
@@ -47,17 +54,27 @@ view NewResultForm(candidate: Profile, assessment_id: Str, today: Date, on.close
   </form>
 }
 
-pub view EditResultDialog(saved: ShownResult, is_gone: Bool, on.close) {
-  var draft = Draft.of(saved.details)
+pub lazy view EditResultDialog(opened: ShownResult, on.close) {
+  live reply = Server.results.of_candidate(opened.candidate_id)
+  live subject = subjects.follow(
+    opened,
+    @reply,
+    @reply.failure,
+    listed => listed.first_where(it => it.shown.id == opened.id)?.shown,
+  )
+  var draft = Draft.of(@subject.latest.details)
 
-  <FormDialog title="Correct your result" on.close={on.close()}>
-    if is_gone { <GoneAlert subject="The result"/> }
+  <FormDialog
+    title="Correct your result"
+    gone={@subject.if_gone("The result")}
+    on.close={on.close()}
+  >
     <form
       id="dialog-form"
       edits={edit @draft}
-      key={saved.id}
+      key={opened.id}
       on.submit={
-        await Server.results.update(saved.candidate_id, saved.id, form)
+        await Server.results.update(opened.candidate_id, opened.id, form)
         on.close()
       }
     >
