@@ -21,7 +21,7 @@ view CandidateScreen(id: Text) at "/candidates/{id}" in Shell {
   live all_openings = await Server.openings.list()
 
   <ScreenHeader title={@profile.name} about={@profile.headline}>
-    <button class="primary" on.click={open_form.show(:new_result(@profile, ""))}>
+    <button class="primary" on.click={open_form.show(:new_result(@profile, none))}>
       <Icon name={icons.plus}/>"Record a result"
     </button>
   </ScreenHeader>
@@ -54,7 +54,7 @@ view OfferSection(candidate: Profile, made: [ShownOffer]) {
   <section class="stack">
     <header class="row">
       <h2>"Offers"</h2>
-      <button class="small end" on.click={open_form.show(:new_offer(candidate, ""))}>
+      <button class="small end" on.click={open_form.show(:new_offer(candidate, none))}>
         "Record an offer"
       </button>
     </header>

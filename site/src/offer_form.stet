@@ -10,8 +10,8 @@ import ./forms { DayField, Field, FormButtons, FormDialog, LongField }
 import ./subjects
 import ./wording
 
-// `opening_id` is the one that starts out chosen, or "" for none.
-pub lazy view NewOfferDialog(opened: Profile, opening_id: Str, on.close) {
+// `opening_id` is the one that starts out chosen, if any.
+pub lazy view NewOfferDialog(opened: Profile, opening_id: Text?, on.close) {
   live reply = Server.candidates.profile(opened.id)
   live subject = subjects.follow(opened, @reply, @reply.failure, it => it)
   live candidate = @subject.latest
@@ -37,7 +37,7 @@ pub lazy view NewOfferDialog(opened: Profile, opening_id: Str, on.close) {
 
 view NewOfferForm(
   candidate_id: Str,
-  opening_id: Str,
+  opening_id: Text?,
   listed: [ShownOpening],
   today: Date,
   on.close,
@@ -56,7 +56,7 @@ view NewOfferForm(
     <div>
       <label>
         "Opening"
-        <select name="opening_id" value={opening_id} required>
+        <select name="opening_id" value={opening_id else ""} required>
           <option value="">"Choose one…"</option>
           for opening in listed {
             <option value={opening.id}>

@@ -17,11 +17,11 @@ import ./offer_form { EditOfferDialog, NewOfferDialog }
 import ./opening_form { EditOpeningDialog }
 import ./result_form { EditResultDialog, NewResultDialog }
 
-// Each has what its row showed. An id is the choice that the form starts with, or "" for none.
+// Each has what its row showed. An id is the choice that the form starts with, if any.
 pub type Form =
-  | new_result(candidate: Profile, assessment_id: Text)
+  | new_result(candidate: Profile, assessment_id: Text?)
   | result(ShownResult)
-  | new_offer(candidate: Profile, opening_id: Text)
+  | new_offer(candidate: Profile, opening_id: Text?)
   | offer(ShownOffer)
   | assessment(ListedAssessment)
   | candidate(PrivateFile)

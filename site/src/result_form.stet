@@ -10,8 +10,8 @@ import ../../src/rows { ResultDetails }
 import ./forms { DayField, FormButtons, FormDialog, LongField }
 import ./subjects
 
-// `assessment_id` is the one that starts out chosen, or "" for none.
-pub lazy view NewResultDialog(opened: Profile, assessment_id: Str, on.close) {
+// `assessment_id` is the one that starts out chosen, if any.
+pub lazy view NewResultDialog(opened: Profile, assessment_id: Text?, on.close) {
   live reply = Server.candidates.profile(opened.id)
   live subject = subjects.follow(opened, @reply, @reply.failure, it => it)
   live candidate = @subject.latest
@@ -33,9 +33,9 @@ pub lazy view NewResultDialog(opened: Profile, assessment_id: Str, on.close) {
   </FormDialog>
 }
 
-view NewResultForm(candidate: Profile, assessment_id: Str, today: Date, on.close) {
+view NewResultForm(candidate: Profile, assessment_id: Text?, today: Date, on.close) {
   var draft = Draft<ResultDetails>.blank().preset((edit new) => {
-    new.assessment_id.set(assessment_id)
+    if assessment_id is some(id) { new.assessment_id.set(id) }
     new.held_on.set(today)
   })
 
