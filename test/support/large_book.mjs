@@ -69,16 +69,21 @@ async function addCandidate(n, assessmentIds) {
   }
 }
 
-async function timed(name, body, caller, mostMs = limitMs) {
+async function withinLimit(name, mostMs, send) {
   const start = performance.now();
-  const result = await call(name, body, caller);
+  const result = await send();
   const ms = Math.round(performance.now() - start);
   console.log(`${name}: ${ms} ms`);
   assert.ok(ms < mostMs, `${name} took ${ms} ms`);
   return result;
 }
 
-async function checkLargeBook() {
+function timed(name, body, caller, mostMs = limitMs) {
+  return withinLimit(name, mostMs, () => call(name, body, caller));
+}
+
+// Adds four assessments, the candidates, and an opening that needs all four.
+async function fillLargeBook() {
   const assessment_ids = [];
   for (const name of ["Screening", "Coding", "Design", "Values"]) {
     assessment_ids.push(await call("assessments/add", { details: { name } }));
@@ -88,7 +93,10 @@ async function checkLargeBook() {
     await Promise.all(batch.map((n) => addCandidate(n, assessment_ids)));
   }
   const id = await call("openings/add", { details: { title: "Backend", assessment_ids } });
+  return call("openings/one", { id });
+}
 
+async function checkRanking({ id }) {
   // 200 people who haven't declined passed everything, and they fill exactly twenty pages.
   for (const [page, left] of [[20, 0], [21, 1]]) {
     const shortlist = await timed("suggestions/for_opening", { id, page });
@@ -110,8 +118,8 @@ async function addInterviewer(n) {
 }
 
 // Everyone on a large team gives one candidate all the results that they may, with the longest notes.
-async function checkCrowdedCandidate() {
-  const [opening] = await call("openings/list");
+async function checkCrowdedCandidate(opening) {
+  const countBefore = (await call("candidates/list")).length;
   const id = await call("candidates/add", { details: { name: "Crowded" } });
   const held_on = await call("office/date");
   const team = [];
@@ -125,7 +133,8 @@ async function checkCrowdedCandidate() {
     await Promise.all(batch.map((details) => call("results/record", { candidate_id: id, details }, author)));
   }
 
-  // These are all the calls that read a candidate's results, or walk through them.
+  // Each of these reads a candidate's results, or walks through them. An import does too, and
+  // checkLargestImports times that.
   await timed("suggestions/for_opening", { id: opening.id, page: 1 });
   await timed("suggestions/previews");
   await call("pipeline/pick_up", { candidate_id: id, opening_id: opening.id });
@@ -142,6 +151,7 @@ async function checkCrowdedCandidate() {
   assert.equal(listed.length, teamSize * resultsEach);
   assert.equal(listed.filter((entry) => entry.weight !== "replaced").length, 4);
   await timed("candidates/erase", { seen: await call("candidates/private_file", { id }) });
+  assert.equal((await call("candidates/list")).length, countBefore);
 }
 
 // Gives the reply's status and body.
@@ -150,13 +160,10 @@ async function sendFile(name, text, others = {}) {
   body.set("arguments", JSON.stringify({ file: 1, ...others }));
   body.set("file", new Blob([text]), "finalists.csv");
   const headers = { "idempotency-key": randomUUID(), origin, cookie: recruiter.cookie };
-  const start = performance.now();
-  const reply = await fetch(`${origin}/_calls/${name}`, { method: "POST", headers, body });
-  const result = await reply.json();
-  const ms = Math.round(performance.now() - start);
-  console.log(`${name}: ${ms} ms`);
-  assert.ok(ms < importLimitMs, `${name} took ${ms} ms`);
-  return [reply.status, result];
+  return withinLimit(name, importLimitMs, async () => {
+    const reply = await fetch(`${origin}/_calls/${name}`, { method: "POST", headers, body });
+    return [reply.status, await reply.json()];
+  });
 }
 
 async function importFile(text) {
@@ -166,10 +173,10 @@ async function importFile(text) {
 }
 
 // It has the most rows, each with a different result, and notes that bring it to the most bytes.
-function largestFile(group, peopleCount) {
+function largestFile(group, peopleCount, assessmentNames) {
   const lines = Array.from({ length: maxFileRows }, (_, i) => {
     const [person, turn] = [i % peopleCount, Math.floor(i / peopleCount)];
-    const assessment = ["Screening", "Coding", "Design", "Values"][turn % 4];
+    const assessment = assessmentNames[turn % 4];
     const day = `${String(1 + Math.floor(turn / 4)).padStart(2, "0")}/01/2026`;
     return `João ${person},${group}${person}@example.com,agreed,${assessment},passed,${day},`;
   });
@@ -190,20 +197,21 @@ async function rememberAddresses(count) {
   }
 }
 
-async function checkLargestImports() {
+async function checkLargestImports({ assessment_names }) {
+  const countBefore = (await call("candidates/list")).length;
   await rememberAddresses(1000);
   for (const [group, people] of [["few", 200], ["usual", 5000], ["many", maxFileRows]]) {
-    const file = largestFile(group, people);
+    const file = largestFile(group, people, assessment_names);
     assert.equal(Buffer.byteLength(file), maxFileBytes);
     assert.deepEqual(await importFile(file), { people, answers: people, results: maxFileRows });
     assert.deepEqual(await importFile(file), { people: 0, answers: 0, results: 0 });
   }
-  assert.equal((await timed("candidates/list")).length, candidateCount + 1 + 25_200);
+  assert.equal((await timed("candidates/list")).length, countBefore + 1 + 25_200);
   await timed("suggestions/previews");
 
   const [, tooLong] = await sendFile("imports/preview", "name,email" + "\nAna,a@example.com".repeat(maxFileRows + 1));
   assert.equal(tooLong.message, "A file can have at most 20,000 rows after its header.");
-  const [status, tooLarge] = await sendFile("imports/preview", largestFile("usual", 5000) + "n");
+  const [status, tooLarge] = await sendFile("imports/preview", largestFile("usual", 5000, assessment_names) + "n");
   assert.deepEqual([status, tooLarge.message], [400, "That file is too large."]);
 
   // These take the most memory for their size.
@@ -290,7 +298,7 @@ async function checkLongNotes() {
   assert.deepEqual(listed.map((it) => it.shown.details.notes), Array(resultsEach).fill(notes));
 }
 
-async function inNewBook(...checks) {
+async function inNewBook(check) {
   log = "";
   const folder = mkdtempSync(join(tmpdir(), "large-book-"));
   const server = spawn(process.argv[2], {
@@ -308,7 +316,7 @@ async function inNewBook(...checks) {
   try {
     await eventually("the server", () => fetch(`${origin}/healthz`).then((reply) => reply.ok, () => false));
     await call("account/sign_in", login);
-    for (const check of checks) await check();
+    await check();
   } finally {
     server.kill();
     await stopped;
@@ -316,6 +324,12 @@ async function inNewBook(...checks) {
   }
 }
 
-await inNewBook(checkLargeBook, checkCrowdedCandidate, checkLargestImports);
+// These three share a book, which is slow to fill. The ranking comes first, since it counts everyone.
+await inNewBook(async () => {
+  const opening = await fillLargeBook();
+  await checkRanking(opening);
+  await checkCrowdedCandidate(opening);
+  await checkLargestImports(opening);
+});
 await inNewBook(checkLargeDownload);
 await inNewBook(checkLongNotes);
