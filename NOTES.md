@@ -70,7 +70,7 @@ There are none.
 - Whatever a form would refuse is a problem, even in a row that would be skipped or a detail that wouldn't be used. So is each result that would go over the recruiter's 100 for a candidate, towards which skipped results don't count.
 - A new person is a problem if someone in the book has their name, and one of the two has declined while the other hasn't. That goes by the book before the import, and is listed once, at the person's first row, under `name`. The message says to make the addresses agree, or to add the person by hand first.
 - Problems are listed by row, each with its column. After 100, the page only says how many more there are. Rows aren't checked without a `name` and an `email` column, or past a broken quote or a row that's wider than any spreadsheet.
-- The preview shows who is new, who is in the book and under what name, whose answer will change, how many results will be added, and what's skipped and why. Only if it would differ by the time it's confirmed does the page refuse to save, and it then says so and shows the new one.
+- The preview shows who is new, who is in the book and under what name, whose answer will change, how many results will be added, and what's skipped and why, as that a result was imported before and then corrected or deleted. If it would differ by the time it's confirmed, nothing is saved, and the page says so and shows the new one.
 
 ### An opening's file
 - Everyone on the team can download it, whether the opening is open or closed. It's named for the opening and today, as in `Backend 2027-03-01.csv`, and the browser replaces what a file's name can't have.

@@ -48,12 +48,12 @@ To check a change, run `stet prove --thorough` and `stet test --thorough --scrip
 3. **Interviewers change only their own results.** It's proved of every route that a result is entered or edited only by its author, and deleted only by its author or the recruiter.
 
 ### What else is proved
-- **Rankings.** An opening suggests everyone who hasn't declined, wasn't hired and hasn't been in it, once each, with the fewest left first and ties broken as NOTES.md says. Each page, and the top three on an opening's card, is the right part of that ranking, and marks just those who agreed. An opening lists just the people who were brought into it, closest first, with those who were stopped last. In both lists, what each person skips, has left and saves follows from the saved book.
+- **Rankings.** An opening's ranking has everyone who hasn't declined, wasn't hired and hasn't been in it, once each, with the fewest left first and ties broken as NOTES.md says. Each page, and the top three on an opening's card, is the right part of that ranking, and marks just those who agreed. An opening lists just the people who were brought into it, closest first, with those who were stopped last. In both lists, what each person skips, has left and saves follows from the saved book.
 - **Results.** A result is accepted exactly when its candidate and assessment are in the book, its day has come and isn't before 2000, and its author has fewer than 100 for that candidate. It's saved as it was given, after the candidate's others, and a correction keeps its place. A candidate's list has each result once, with its author, whether it counts and until when.
 - **Changes.** Only the recruiter changes anything in the book but results and one's own name, and nobody is given a colleague's name. No change dates a result in the future, or a result or an offer before 2000. An age limit is saved as it was given, and the recruiter can pick up anyone who hasn't declined for any open opening.
 - **Refusals.** The recruiter can always note one, and can note another answer only from a screen that showed the current one. An address that leaves a Declined entry is remembered, and an entry that's given it is Declined. It's forgotten only for another answer, and erasing someone who isn't Declined remembers nothing new.
-- **Imports.** An import is saved only if a fresh preview has no problem and the same hash as the one that was confirmed. It adds as many results as that shows, and as many people and results as it reports. It changes no saved result, refusal or details, and adds nobody under a remembered address. Someone whom it adds is Declined if a namesake already was, and isn't made Declined beside one who wasn't. It adds no pass on the day of a failure for that assessment. It remembers each result that it adds, until the entry or the assessment goes, and adds none that's remembered for that entry.
-- **Downloads.** The list that a file is written from has the people on the user's page, from all of its pages, once each and in order. Their standings follow from the saved book, as do the addresses, phones and answers in the recruiter's. No cell starts what Stet's CSV library counts as a formula, whether it's split at semicolons, commas or tabs.
+- **Imports.** An interviewer can't preview or import a file. An import is saved only if a fresh preview has no problem and the same hash as the one that was confirmed. It adds as many results as that shows, and as many people and results as it reports. It changes no saved result, refusal or details, and adds nobody under a remembered address. Someone whom it adds is Declined if a namesake already was, and isn't made Declined beside one who wasn't. It adds no pass for which that candidate has a failure on the same assessment and day. It remembers each result that it adds, until the entry or the assessment goes, and adds none that's remembered for that entry.
+- **Downloads.** The list that a file is written from has the people whom the user sees in the opening, and then the suggestions from every page, once each and in the same order. Their standings follow from the saved book, as do the addresses, phones and answers in the recruiter's. No cell starts what Stet's CSV library counts as a formula, whether it's split at semicolons, commas or tabs.
 - **Privacy.** Nothing that the server answers an interviewer, even an error, depends on contact details, private notes, answers, remembered addresses or offers. That covers every call that reads the book, apart from those for managing the team, but a new call has to be added to src/privacy.stet by hand. Noting an answer or changing an offer changes nothing that the team reads.
 
 The compiler also checks that a download can't change the book, and that private rows are opened only for the recruiter or by the store's rules. Two things are checked on every call, and not proved: that no row refers to something that's gone, and that each value from a form is within its limits.
@@ -69,7 +69,7 @@ The compiler also checks that a download can't change the book, and that private
 Any rule in NOTES.md that isn't named above is only tested. These are the ones that could be taken for proved.
 - The proofs rely on tested code to find today's date, to hash an address, to look up a former one, to count an author's results, and to keep two entries from sharing an address.
 - It's only tested that other changes which should be allowed are saved, just once, through lost replies, races and crashes. So is it that an address isn't remembered by mistake, and that visitors and people who have left are refused.
-- For an import, reading the file, listing its problems and saving its answers are only tested. That includes that a `declined` row makes its person Declined. The rule for skipping a result is proved, but applying it to the right rows and saving all the others isn't. Nor is it proved that a different file or preview has a different hash, or that the preview's route passes the saved book to the proved code.
+- For an import, reading the file, listing its problems and saving its answers are only tested. That includes that a `declined` row makes its person Declined. The rule for skipping a result is proved, but applying it to the right rows and saving all the others isn't. Nor is it proved that an import remembers only what it added, that a different file or preview has a different hash, or that the preview's route passes the saved book to the proved code.
 - For a download, turning the list into rows and cells is only tested, as are the apostrophes on phone numbers and amounts. No test opens the file in a spreadsheet.
 - The assessment's name beside a result, the passes in the list of candidates, and the offers and warnings beside a person are only tested.
 
