@@ -161,7 +161,7 @@ pub State is saved_state.Stored {
 
 // ## The rules, by subject
 // `keeps_rule` stops a change that breaks one, and the line after it has the prover show that no
-// route makes such a change. changes.stet has each rule's test, in the same order.
+// route makes such a change. changes.stet has the functions that judge them, in the same order.
 
 fn is_by_recruiter(tx: Tx) -> Bool { tx.role >= Role.recruiter.rank }
 
